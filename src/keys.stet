@@ -1,0 +1,28 @@
+// Which key does what.
+import extra/tui { Key, Mods }
+import ./geometry { Direction }
+
+const long_stride = 5
+
+// The help screen lists these in this order.
+pub table Command | key: Char | help: Str {
+  quit            | 'q'       | "quit"
+}
+
+pub fn command_for(key: Key) -> Command? {
+  Command.all.first_where(command => key == :char(command.key))
+}
+
+// Returns which way a key moves the cursor, and by how many squares.
+pub fn stride_for(key: Key, mods: Mods) -> (Direction, Int)? {
+  direction: Direction = match key {
+    :left | :char('h' | 'H') => :left
+    :down | :char('j' | 'J') => :down
+    :up | :char('k' | 'K') => :up
+    :right | :char('l' | 'L') => :right
+    else => return none
+  }
+
+  is_long = mods.has_shift or key is :char('A'..='Z')
+  (direction, if is_long { long_stride } else { 1 })
+}
