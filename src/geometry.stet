@@ -20,3 +20,56 @@ pub fn Point.plus(self, dx: Int, dy: Int) -> Point {
 pub fn Point.step(self, direction: Direction, steps: Int = 1) -> Point {
   @plus(direction.dx * steps, direction.dy * steps)
 }
+
+// The points from the top left corner, `low`, to the bottom right one, `high`, with both included.
+pub data Rect { low: Point, high: Point }
+
+pub fn Rect.between(a: Point, b: Point) -> Rect {
+  Rect {
+    low: Point { sheet: a.sheet, x: min(a.x, b.x), y: min(a.y, b.y) },
+    high: Point { sheet: a.sheet, x: max(a.x, b.x), y: max(a.y, b.y) },
+  }
+}
+
+pub fn Rect.overlaps(self, other: Rect) -> Bool {
+  @low.sheet == other.low.sheet
+    and @low.x <= other.high.x
+    and other.low.x <= @high.x
+    and @low.y <= other.high.y
+    and other.low.y <= @high.y
+}
+
+pub fn Rect.has(self, point: Point) -> Bool { @overlaps(Rect { low: point, high: point }) }
+
+pub fn Rect.grown(self, margin: Int) -> Rect {
+  Rect { low: @low.plus(-margin, -margin), high: @high.plus(margin, margin) }
+}
+
+// Returns the way from a point that's beside this rectangle into it.
+pub fn Rect.direction_from(self, point: Point) -> Direction {
+  if point.x < @low.x { return :right }
+  if point.x > @high.x { return :left }
+  if point.y < @low.y { :down } else { :up }
+}
+
+// One of the eight ways to turn and mirror a symbol. Its axes are swapped first, and then flipped.
+pub data Orientation { swaps_axes: Bool = false, flips_x: Bool = false, flips_y: Bool = false }
+
+pub fn Orientation.apply(self, dx: Int, dy: Int) -> (Int, Int) {
+  (x, y) = if @swaps_axes { (dy, dx) } else { (dx, dy) }
+  (if @flips_x { -x } else { x }, if @flips_y { -y } else { y })
+}
+
+// Returns this orientation after a quarter turn clockwise.
+pub fn Orientation.turned(self) -> Orientation {
+  Orientation { swaps_axes: not @swaps_axes, flips_x: not @flips_y, flips_y: @flips_x }
+}
+
+// Returns this orientation with left and right exchanged.
+pub fn Orientation.mirrored(self) -> Orientation { Orientation { ..self, flips_x: not @flips_x } }
+
+test "a turn is clockwise, and a mirror exchanges left and right" (orientation: Orientation) {
+  (x, y) = orientation.apply(2, 1)
+  expect orientation.turned().apply(2, 1) == (-y, x)
+  expect orientation.mirrored().apply(2, 1) == (-x, y)
+}

@@ -1,0 +1,22 @@
+import ./geometry { Point }
+
+test "a symbol's art fits its body, and has a lead at every pin" (orientation: Orientation) {
+  for stock in Stock.all {
+    footprint = stock.footprint(Point { sheet: 1, x: 0, y: 0 }, orientation)
+    body = footprint.body
+    rows = stock_art(stock, orientation).map(row => row.char_list())
+    expect rows.size == body.high.y - body.low.y + 1
+    expect rows.all(row => row.size == 2 * (body.high.x - body.low.x) + 3)
+    for pin in footprint.pins {
+      inside = pin.at.step(pin.inward)
+      expect rows[inside.y - body.low.y][2 * (inside.x - body.low.x) + 1 - pin.inward.dx] != ' '
+    }
+  }
+}
+
+test "a diode points at its cathode whichever way it's turned" {
+  once = Orientation {}.turned()
+  expect stock_art(:diode, once) == [" │ ", " ▼ ", "─┬─"]
+  expect stock_art(:diode, once.turned()) == ["──┤◀───"]
+  expect stock_art(:diode, once.turned().turned()) == ["─┴─", " ▲ ", " │ "]
+}
