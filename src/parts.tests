@@ -1,0 +1,54 @@
+fn name(typed: Str) -> Name { Name.parse(typed) else panic("that's a name") }
+
+fn names(parts: Parts) -> Text { parts.all.map(part => "{part.name}").join(" ") }
+
+// Each place is a sheet, an x and a y.
+fn resistors_at(places: [(Int, Int, Int)]) -> Parts {
+  var parts = Parts.new()
+  for (sheet, x, y) in places { parts.add(Part.new(:resistor, Point { sheet, x, y })) }
+  parts
+}
+
+test "a name is letters and then a number" {
+  expect Name.parse("rv03") == Name { prefix: "RV", number: 3 }
+  expect Name.parse(each("", "R", "12", "R0", "R-1", "R1A", "Ω1", "R99999999999999999999")) is none
+}
+
+test "a name reads back from its text, so different names look different" (original: Name) {
+  expect Name.parse("{original}") == original
+}
+
+test "a new part gets the lowest number that's free for its prefix" {
+  var parts = resistors_at([(1, 0, 0), (1, 9, 0), (1, 18, 0)])
+  parts.remove(1)
+  for stock in [Stock.capacitor, :resistor, :electrolytic, :resistor] {
+    parts.add(Part.new(stock, Point { sheet: 2, x: 0, y: 0 }))
+  }
+
+  expect names(parts) == "R1 R3 C1 R2 C2 R4"
+}
+
+test "numbering goes by sheet, then across, then down, and skips a locked name" {
+  var parts = resistors_at([(2, -9, 0), (1, 9, 5), (1, 9, 0), (1, 0, 7), (2, 50, 0)])
+  parts.renumber()
+  expect names(parts) == "R4 R3 R2 R1 R5"
+
+  parts.rename(4, name("R1"))
+  parts.renumber()
+  expect names(parts) == "R5 R4 R3 R2 R1"
+}
+
+test "parts at the same place, and the largest locked number, don't upset numbering" {
+  var parts = resistors_at([(1, 0, 0), (1, 0, 0), (1, 0, 0)])
+  parts.rename(1, name("R9223372036854775807"))
+  parts.renumber()
+  expect names(parts) == "R1 R9223372036854775807 R2"
+}
+
+test "a name can be taken from an unlocked part, but not from a locked one" {
+  var parts = resistors_at([(1, 0, 0), (1, 9, 0), (1, 18, 0)])
+  parts.rename(2, name("R1"))
+  expect names(parts) == "R3 R2 R1" and parts.all[2].is_locked
+  expect parts.rename(1, name("R1")) fails NameIsLocked { .. }
+  expect names(parts) == "R3 R2 R1" and not parts.all[1].is_locked
+}

@@ -1,0 +1,13 @@
+// The kinds of text that a user types into a drawing.
+
+// Free text on one line, such as a part's value.
+pub type Line = Text where is_one_line(it), "can't have control characters"
+
+// What a part's name begins with. It has no digits, or R1 number 1 would read as R number 11.
+pub type Prefix = Text where is_capitals(it), "has to be letters from A to Z"
+
+fn is_one_line(text: Str) -> Bool { not text.chars.any(char => char.is_unsafe_to_print()) }
+
+fn is_capitals(text: Str) -> Bool {
+  not text.is_empty() and text.bytes.all(byte => byte is 'A'..='Z')
+}
