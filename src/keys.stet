@@ -6,10 +6,16 @@ const long_stride = 5
 
 // The help screen lists these in this order.
 pub table Command | key: Char | help: Str {
+  add_part        | 'a'       | "add a part"
+  rotate          | 'r'       | "rotate a part"
+  flip            | 'f'       | "flip a part"
+  erase           | 'd'       | "erase (or Delete)"
+  show_help       | '?'       | "show these keys"
   quit            | 'q'       | "quit"
 }
 
 pub fn command_for(key: Key) -> Command? {
+  if key is :delete { return :erase }
   Command.all.first_where(command => key == :char(command.key))
 }
 

@@ -1,7 +1,10 @@
 // Paints a sheet in the terminal's cells. A cell is about twice as tall as it's wide, so a square
 // of the grid takes two columns and one row.
 import extra/tui { Frame, Style }
-import ./geometry { Point }
+import ./art
+import ./design { Design }
+import ./geometry { Point, Rect }
+import ./parts { Part }
 
 const grid_spacing = 5
 
@@ -45,13 +48,35 @@ fn Viewport.put(self, edit frame: Frame, point: Point, shift: Int, text: Str, st
   frame.put(column + shift, row, text, style)
 }
 
-pub fn paint_grid(edit frame: Frame, viewport: Viewport) {
+fn paint_grid(edit frame: Frame, viewport: Viewport) {
   for dy in 0..viewport.height {
     for dx in 0..viewport.width {
       point = viewport.corner.plus(dx, dy)
       if point.x % grid_spacing == 0 and point.y % grid_spacing == 0 {
         viewport.put(edit frame, point, 0, "·", Style { dim: true })
       }
+    }
+  }
+}
+
+fn paint_body(edit frame: Frame, viewport: Viewport, part: Part, body: Rect, style: Style) {
+  for row, text in art.stock_art(part.symbol, part.orientation) {
+    viewport.put(edit frame, body.low.plus(0, row), -1, text, style)
+  }
+}
+
+// Paints a part that isn't connected to anything, such as one that's being placed.
+pub fn paint_lone_part(edit frame: Frame, viewport: Viewport, part: Part, style: Style) {
+  footprint = part.footprint()
+  paint_body(edit frame, viewport, part, footprint.body, style)
+  for pin in footprint.pins { viewport.put(edit frame, pin.at, 0, "○", style) }
+}
+
+pub fn paint_sheet(edit frame: Frame, viewport: Viewport, drawn: Design) {
+  paint_grid(edit frame, viewport)
+  for part in drawn.parts.all {
+    if part.at.sheet == viewport.corner.sheet {
+      paint_lone_part(edit frame, viewport, part, Style { color: :cyan })
     }
   }
 }

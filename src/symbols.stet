@@ -51,3 +51,9 @@ pub fn Stock.footprint(self, center: Point, orientation: Orientation) -> Footpri
 
   Footprint { body, pins }
 }
+
+pub fn Footprint.collides_with(self, other: Footprint) -> Bool {
+  @body.overlaps(other.body)
+    or @pins.any(pin => other.body.has(pin.at))
+    or other.pins.any(pin => @body.has(pin.at))
+}

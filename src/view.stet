@@ -1,7 +1,8 @@
 // What the screen shows, and how keys reach the editor.
 import extra/term_ui as ui
 import extra/tui { Event, Style }
-import ./app { App }
+import ./app { App, Choice }
+import ./dialogs
 import ./keys { Command }
 import ./picture { Viewport }
 
@@ -13,6 +14,7 @@ pub fn show(edit screen: Screen) {
   ui.with_size((columns, rows) => sheet(edit screen, columns, rows))
   status_line(screen.app)
   ui.on_event(event => handle(edit screen.app, event))
+  dialogs.show(edit screen.app)
 }
 
 fn sheet(edit screen: Screen, columns: Size, rows: Size) {
@@ -21,14 +23,35 @@ fn sheet(edit screen: Screen, columns: Size, rows: Size) {
     screen.viewport?.following(cursor, columns, rows) else Viewport.centered(cursor, columns, rows)
   screen.viewport = viewport
   ui.canvas((edit frame) => {
-    picture.paint_grid(edit frame, viewport)
+    picture.paint_sheet(edit frame, viewport, screen.app.design)
+    if screen.app.mode is :placing(part) {
+      fits = screen.app.design.obstacle_to(part) is none
+      picture.paint_lone_part(edit frame, viewport, part, held_style(fits))
+    }
+
     frame.cursor = viewport.cell(cursor)
   })
 }
 
+fn held_style(fits: Bool) -> Style {
+  Style { color: if fits { :green } else { :red }, bold: true }
+}
+
+fn hint(app: App) -> Str {
+  match app.mode {
+    :placing(_) => "Enter place   r rotate   f flip   Esc cancel"
+    else => "a add   d erase   ? all keys   q quit"
+  }
+}
+
 fn status_line(app: App) {
   ui.row(gap: 1, () => {
-    ui.label("q quit", style: Style { dim: true }, width: :fill)
+    if app.notice.is_empty() {
+      ui.label(hint(app), style: Style { dim: true }, width: :fill)
+    } else {
+      ui.label(app.notice, style: Style { bold: true }, width: :fill)
+    }
+
     ui.label("{app.cursor.x},{app.cursor.y}", style: Style { dim: true })
   })
 }
@@ -37,8 +60,13 @@ fn status_line(app: App) {
 fn handle(edit app: App, event: Event) -> Bool {
   :key(key, mods) = event else return false
   if mods is not :plain | :shift { return false }
+  app.notice.clear()
   if keys.stride_for(key, mods) is some((direction, steps)) {
     app.move_cursor(direction, steps)
+  } else if key is :enter | :char(' ') {
+    app.confirm()
+  } else if key is :escape {
+    app.mode = :browsing
   } else {
     run(edit app, keys.command_for(key) else return false)
   }
@@ -46,8 +74,18 @@ fn handle(edit app: App, event: Event) -> Bool {
   true
 }
 
-fn run(edit _app: App, command: Command) {
+fn run(edit app: App, command: Command) {
+  if app.mode is not :browsing and command is not :rotate | :flip {
+    app.notice = "Press Enter to finish this first, or Esc to cancel it."
+    return
+  }
+
   match command {
+    :add_part => app.mode = :choosing(Choice {})
+    :rotate => app.reorient(orientation => orientation.turned())
+    :flip => app.reorient(orientation => orientation.mirrored())
+    :erase => app.erase()
+    :show_help => app.mode = :reading_help
     :quit => ui.quit()
   }
 }

@@ -1,5 +1,7 @@
 import extra/tui { Frame }
 
+const escape = "\x1b"
+
 // An editor on a terminal that isn't there.
 type Bench { screen: Screen, session: ui.Session }
 
@@ -29,5 +31,29 @@ test "the cursor stays on a screen of any size" (columns: u8, rows: u8, strides:
   for stride in strides.first_items(20) {
     frame = bench.press(["h", "j", "k", "l", "H", "J", "K", "LLLL"][stride % 8])
     if columns >= 4 and rows >= 6 { expect frame.cursor is not none }
+  }
+}
+
+test "a part is found by its title, turned, placed and erased" {
+  expect screen_after("ares\r\r").contains("○─\u{2571}\u{2572}")
+  expect screen_after("adio\rrr\r").contains("○──┤◀───○")
+  expect screen_after("adio\rf\r").contains("○──┤◀───○")
+  expect screen_after("a\x1b[B\r\r").contains("○──┤ ├──○")
+  expect not screen_after("adio\r\rd").contains("○")
+  expect not screen_after("adio\r{escape}").contains("○")
+}
+
+test "a search that finds nothing places nothing" {
+  expect screen_after("azzz\r").contains("Add a part")
+}
+
+test "parts can meet at their pins, but can't overlap" {
+  expect screen_after("adio\r\radio\rllll\r").contains("───▶├──○")
+  expect screen_after("adio\r\radio\rlll\r").contains("A part is in the way.")
+}
+
+test "the help lists every key" {
+  for command in Command.all {
+    expect screen_after("?").contains("{command.key}  {command.help}")
   }
 }

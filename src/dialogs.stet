@@ -1,0 +1,74 @@
+// The boxes that open over the sheet.
+import extra/term_ui as ui
+import extra/tui { Style }
+import ./app { App, Choice }
+import ./geometry { Point }
+import ./keys { Command }
+import ./parts { Part }
+import ./picture { Viewport }
+import ./symbols { Stock }
+
+// Shows the dialog that the editor's mode calls for, if any.
+pub fn show(edit app: App) {
+  match app.mode {
+    :browsing | :placing(_) => {}
+    :choosing(choice) => symbol_chooser(edit app, choice)
+    :reading_help => help(edit app)
+  }
+}
+
+// A dialog that Esc closes.
+fn closable(edit app: App, title: Str, width: Size, children: fn(edit App)) {
+  ui.dialog(title, title, width: :fixed(width), () => {
+    children(edit app)
+    if ui.is_pressed(:escape, help: "close") { app.mode = :browsing }
+    ui.key_help()
+  })
+}
+
+fn preview(symbol: Stock) {
+  center = Point { sheet: 1, x: 0, y: 0 }
+  ui.canvas((edit frame) => {
+    viewport = Viewport.centered(center, frame.columns, frame.rows)
+    picture.paint_lone_part(edit frame, viewport, Part.new(symbol, center), Style {})
+  })
+}
+
+fn symbol_chooser(edit app: App, take choice: Choice) {
+  closable(edit app, "Add a part", 70, (edit state) => {
+    is_chosen = ui.text_input("search", edit choice.search, placeholder: "Type to search")
+    if ui.has_changed("search", choice.search) { choice.selected = 0 }
+    found = state.symbols_matching(choice.search)
+    ui.row(height: :fixed(14), () => {
+      choice.selected = ui.list(
+        "symbols",
+        found.size,
+        choice.selected,
+        takes_focus: false,
+        width: :fixed(26),
+        i => ui.label(found[i].title),
+      )
+
+      if found.get(choice.selected) is some(symbol) { preview(symbol) }
+    })
+
+    state.mode = :choosing(choice)
+    if is_chosen and found.get(choice.selected) is some(symbol) { state.start_placing(symbol) }
+  })
+}
+
+fn help(edit app: App) {
+  closable(edit app, "Keys", 78, (edit _state) => {
+    ui.text("Arrows or h j k l move the cursor, and go further with Shift.")
+    ui.text("Enter or Space puts down what you're holding, and Esc lets it go.")
+    ui.separator()
+    ui.row(
+      () => for half in Command.all.chunks(Command.all.size.ceil_div(2)) {
+        ui.column(
+          width: :fill,
+          () => for command in half { ui.label("{command.key}  {command.help}") },
+        )
+      }
+    )
+  })
+}
