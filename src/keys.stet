@@ -10,6 +10,8 @@ pub table Command | key: Char | help: Str {
   rotate          | 'r'       | "rotate a part"
   flip            | 'f'       | "flip a part"
   erase           | 'd'       | "erase (or Delete)"
+  wire            | 'w'       | "draw a wire"
+  dot             | '.'       | "join or part a crossing"
   show_help       | '?'       | "show these keys"
   quit            | 'q'       | "quit"
 }

@@ -3,8 +3,9 @@
 import extra/tui { Frame, Style }
 import ./art
 import ./design { Design }
-import ./geometry { Point, Rect }
+import ./geometry { Direction, Point, Rect }
 import ./parts { Part }
+import ./wiring { Wire }
 
 const grid_spacing = 5
 
@@ -36,6 +37,8 @@ fn scroll_distance(position: Int, extent: Int) -> Int {
   margin = min(scroll_margin, (extent - 1) / 2)
   if position < margin { position - margin } else { max(position - (extent - 1 - margin), 0) }
 }
+
+fn Viewport.area(self) -> Rect { Rect { low: @corner, high: @corner.plus(@width, @height) } }
 
 // Returns the column and the row that show a point.
 pub fn Viewport.cell(self, point: Point) -> (Int, Int) {
@@ -72,11 +75,64 @@ pub fn paint_lone_part(edit frame: Frame, viewport: Viewport, part: Part, style:
   for pin in footprint.pins { viewport.put(edit frame, pin.at, 0, "○", style) }
 }
 
-pub fn paint_sheet(edit frame: Frame, viewport: Viewport, drawn: Design) {
-  paint_grid(edit frame, viewport)
-  for part in drawn.parts.all {
-    if part.at.sheet == viewport.corner.sheet {
-      paint_lone_part(edit frame, viewport, part, Style { color: :cyan })
+// The lines that leave a point, with a bit for each direction. `is_knot` says that they're joined.
+data Joint { arms: Int = 0, is_knot: Bool = false }
+
+const line_glyphs = " ╴╶─╵┘└┴╷┐┌┬│┤├┼".char_list()
+
+fn Joint.add_arm(edit self, direction: Direction) { @arms |= 1 << Int(direction) }
+
+fn Joint.has_arm(self, direction: Direction) -> Bool { (@arms & (1 << Int(direction))) != 0 }
+
+fn Joint.glyph(self) -> Char {
+  count = Direction.all.count(direction => @has_arm(direction))
+  if count == 1 { return '○' }
+  if count == 2 { return line_glyphs[@arms] }
+
+  // At a crossing, the level wire is seen to pass behind the other.
+  if @is_knot { '●' } else { '│' }
+}
+
+fn trace_wire(edit joints: Map<Point, Joint>, wire: Wire, area: Rect) {
+  for y in max(wire.from.y, area.low.y)..=min(wire.to.y, area.high.y) {
+    for x in max(wire.from.x, area.low.x)..=min(wire.to.x, area.high.x) {
+      point = Point { sheet: wire.from.sheet, x, y }
+      edit joint = joints.get_or_insert(point, Joint {})
+      if wire.ends_at(point) { joint.is_knot = true }
+      for direction in Direction.all {
+        if wire.leaves(point, direction) { joint.add_arm(direction) }
+      }
     }
+  }
+}
+
+fn paint_lines(edit frame: Frame, viewport: Viewport, joints: Map<Point, Joint>) {
+  for point, joint in joints {
+    style = Style { color: :green }
+    viewport.put(edit frame, point, 0, "{joint.glyph()}", style)
+    if joint.has_arm(:right) { viewport.put(edit frame, point, 1, "─", style) }
+  }
+}
+
+pub fn paint_sheet(edit frame: Frame, viewport: Viewport, drawn: Design) {
+  area = viewport.area()
+  var joints = Map<Point, Joint>()
+  for wire in drawn.wires {
+    if wire.extent().overlaps(area) { trace_wire(edit joints, wire, area) }
+  }
+
+  parts = drawn.parts.all.filter(part => part.footprint().body.grown(1).overlaps(area))
+  for part in parts {
+    for pin in part.footprint().pins {
+      edit joint = joints.get_or_insert(pin.at, Joint {})
+      joint.add_arm(pin.inward)
+      joint.is_knot = true
+    }
+  }
+
+  paint_grid(edit frame, viewport)
+  paint_lines(edit frame, viewport, joints)
+  for part in parts {
+    paint_body(edit frame, viewport, part, part.footprint().body, Style { color: :cyan })
   }
 }

@@ -23,7 +23,7 @@ fn sheet(edit screen: Screen, columns: Size, rows: Size) {
     screen.viewport?.following(cursor, columns, rows) else Viewport.centered(cursor, columns, rows)
   screen.viewport = viewport
   ui.canvas((edit frame) => {
-    picture.paint_sheet(edit frame, viewport, screen.app.design)
+    picture.paint_sheet(edit frame, viewport, screen.app.shown())
     if screen.app.mode is :placing(part) {
       fits = screen.app.design.obstacle_to(part) is none
       picture.paint_lone_part(edit frame, viewport, part, held_style(fits))
@@ -40,7 +40,8 @@ fn held_style(fits: Bool) -> Style {
 fn hint(app: App) -> Str {
   match app.mode {
     :placing(_) => "Enter place   r rotate   f flip   Esc cancel"
-    else => "a add   d erase   ? all keys   q quit"
+    :drawing_wire(_) => "Move to draw, and go back to take it in   Enter finish   Esc cancel"
+    else => "a add   w wire   d erase   ? all keys   q quit"
   }
 }
 
@@ -75,6 +76,7 @@ fn handle(edit app: App, event: Event) -> Bool {
 }
 
 fn run(edit app: App, command: Command) {
+  if app.mode is :drawing_wire(_) and command is :wire { return app.confirm() }
   if app.mode is not :browsing and command is not :rotate | :flip {
     app.notice = "Press Enter to finish this first, or Esc to cancel it."
     return
@@ -85,6 +87,8 @@ fn run(edit app: App, command: Command) {
     :rotate => app.reorient(orientation => orientation.turned())
     :flip => app.reorient(orientation => orientation.mirrored())
     :erase => app.erase()
+    :wire => app.start_wire()
+    :dot => app.toggle_dot()
     :show_help => app.mode = :reading_help
     :quit => ui.quit()
   }

@@ -48,7 +48,7 @@ test "a search that finds nothing places nothing" {
 }
 
 test "parts can meet at their pins, but can't overlap" {
-  expect screen_after("adio\r\radio\rllll\r").contains("───▶├──○")
+  expect screen_after("adio\r\radio\rllll\r").contains("○───▶├──────▶├──○")
   expect screen_after("adio\r\radio\rlll\r").contains("A part is in the way.")
 }
 
@@ -56,4 +56,31 @@ test "the help lists every key" {
   for command in Command.all {
     expect screen_after("?").contains("{command.key}  {command.help}")
   }
+}
+
+// Two wires that cross at 2,0, where the cursor is left.
+const crossing = "wllll\rhhkkwjjjj\rkk"
+
+test "a wire follows the cursor, until Enter keeps it or Esc drops it" {
+  expect screen_after("wlllhjj\r").contains("○───┐")
+  expect screen_after("wllw").contains("○───○")
+  expect not screen_after("wlll{escape}").contains("○")
+}
+
+test "a wire stops at a part, and a part can't be put on a wire" {
+  expect screen_after("adio\r\rHwL").contains("A part is in the way.")
+  expect screen_after("adio\r\rHwL\r").contains("○─────────▶├──○")
+  expect screen_after("wL\radio\r\r").contains("A wire is in the way.")
+}
+
+test "a crossing has a dot only while one is put there" {
+  expect screen_after(crossing).contains("○───│───○")
+  expect screen_after("{crossing}.").contains("○───●───○")
+  expect screen_after("{crossing}..").contains("○───│───○")
+  expect screen_after("{crossing}l.").contains("A dot goes where two wires cross.")
+}
+
+test "a wire that ends on another has a dot, which goes when it's erased" {
+  expect screen_after("wllll\rhhwjj\r").contains("○───●───○")
+  expect screen_after("wllll\rhhwjj\rd").contains("○───────○")
 }
