@@ -1,45 +1,52 @@
 // The state of the editor, and what the user can do to it. There are no ports here.
+import unicode
 import ./design { Design, Refusal }
 import ./geometry { Direction, Orientation, Point }
-import ./parts { Part }
+import ./parts { Name, Part }
+import ./snapshot { Snapshot }
 import ./symbols { Stock }
 import ./trail { Trail }
+import ./words { Line }
 
 pub type Mode =
   | browsing
   | choosing(Choice)  // The list of symbols is open.
   | placing(Part)     // A new part follows the cursor.
   | drawing_wire(Sketch)
+  | asking(Question, Text)
   | reading_help
 
 // `preview` is the design with the trail drawn into it.
-pub data Sketch { trail: Trail, preview: Design }
+pub data Sketch { trail: Trail, preview: Frozen<Snapshot> }
 
 pub data Choice { search: Text = "", selected: Size = 0 }
 
+pub type Question = value(part: Size) | name(part: Size)
+
 // `notice` answers the last key, and goes at the next.
-pub data App { design: Design, cursor: Point, mode: Mode = :browsing, notice: Text = "" }
+pub data App { current: Frozen<Snapshot>, cursor: Point, mode: Mode = :browsing, notice: Text = "" }
 
 pub fn App.new() -> App {
-  App { design: Design.new(), cursor: Point { sheet: 1, x: 0, y: 0 } }
+  App { current: Snapshot.of(Design.new()), cursor: Point { sheet: 1, x: 0, y: 0 } }
 }
 
-// Makes an edit and goes back to browsing, or else says why it can't be made.
-fn App.change(edit self, apply: fn(edit Design) fails Refusal) {
-  var draft = @design
-  apply(edit draft) catch refusal {
-    @notice = refusal.message
-    return
-  }
+pub fn App.design(self) -> read Design { @current.design.value }
 
-  @design = draft
+// Returns the design as it's to be shown, with any edit that's under way.
+pub fn App.shown(self) -> read Snapshot {
+  if @mode is :drawing_wire(sketch) { sketch.preview.value } else { @current.value }
+}
+
+// Makes an edit and goes back to browsing. If it's refused, nothing changes.
+fn App.change(edit self, apply: fn(edit Design) fails Refusal) {
+  var draft = copy @design()
+  apply(edit draft)
+  @current = Snapshot.of(draft)
   @mode = :browsing
 }
 
-// Returns the design as it's to be shown, with any edit that's under way.
-pub fn App.shown(self) -> read Design {
-  if @mode is :drawing_wire(sketch) { sketch.preview } else { @design }
-}
+// Returns the index of the part under the cursor.
+fn App.pointed_part(self) -> Size { @design().part_at(@cursor) else fail Refusal.no_part_here }
 
 pub fn App.move_cursor(edit self, direction: Direction, steps: Int) {
   if @mode is :drawing_wire(_) {
@@ -52,21 +59,17 @@ pub fn App.move_cursor(edit self, direction: Direction, steps: Int) {
 }
 
 pub fn App.start_wire(edit self) {
-  @mode = :drawing_wire(Sketch { trail: Trail.new(@cursor), preview: @design })
+  @mode = :drawing_wire(Sketch { trail: Trail.new(@cursor), preview: @current })
 }
 
 // The cursor stops where the wire can't go.
 fn App.extend_wire(edit self, direction: Direction) {
   :drawing_wire(sketch) = @mode else return
-  var trail = sketch.trail, preview = @design
+  var trail = sketch.trail, draft = copy @design()
   trail.step(direction)
-  preview.add_wires(trail.wires()) catch refusal {
-    @notice = refusal.message
-    return
-  }
-
+  draft.add_wires(trail.wires())
   @cursor = trail.end()
-  @mode = :drawing_wire(Sketch { trail, preview })
+  @mode = :drawing_wire(Sketch { trail, preview: Snapshot.of(draft) })
 }
 
 // Returns the symbols whose titles have this text, with those that begin with it first.
@@ -78,6 +81,11 @@ pub fn App.symbols_matching(self, search: Str) -> List<Stock> {
 }
 
 pub fn App.start_placing(edit self, symbol: Stock) { @mode = :placing(Part.new(symbol, @cursor)) }
+
+// A copy has the same symbol, value and orientation, and gets a name of its own.
+pub fn App.start_copying(edit self) {
+  @mode = :placing(Part { ..@design().parts.all[@pointed_part()], at: @cursor })
+}
 
 pub fn App.reorient(edit self, change: fn(Orientation) -> Orientation) {
   if edit @mode is :placing(part) { part.orientation = change(part.orientation) }
@@ -101,4 +109,34 @@ pub fn App.erase(edit self) {
 pub fn App.toggle_dot(edit self) {
   point = @cursor
   @change((edit draft) => draft.toggle_dot(point))
+}
+
+pub fn App.toggle_lock(edit self) {
+  index = @pointed_part()
+  @change((edit draft) => draft.toggle_lock(index))
+  part = @design().parts.all[index]
+  @notice = if part.is_locked { "{part.name} is locked." } else { "{part.name} is unlocked." }
+}
+
+pub fn App.renumber(edit self) {
+  @change((edit draft) => draft.renumber())
+  @notice = "The unlocked parts are numbered from left to right, sheet by sheet."
+}
+
+pub fn App.ask_value(edit self) {
+  index = @pointed_part()
+  @mode = :asking(:value(index), @design().parts.all[index].value)
+}
+
+pub fn App.ask_name(edit self) {
+  index = @pointed_part()
+  @mode = :asking(:name(index), "{@design().parts.all[index].name}")
+}
+
+pub fn App.answer(edit self, question: Question, typed: Str) {
+  text = Line.of(unicode.trim(typed)) else fail Refusal.bad_text
+  @change((edit draft) => match question {
+    :value(part) => draft.set_value(part, text)
+    :name(part) => draft.rename(part, Name.parse(text) else fail Refusal.bad_name)
+  })
 }

@@ -1,7 +1,8 @@
 // Everything that the user has drawn, and the edits that can be made to it.
 import ./geometry { Direction, Point }
-import ./parts { Part, Parts }
+import ./parts { Name, Part, Parts }
 import ./wiring { Wire }
+import ./words { Line }
 
 // Why an edit can't be made. The design is then as it was.
 pub table Refusal | message: Str {
@@ -9,6 +10,10 @@ pub table Refusal | message: Str {
   nothing_here    | "There's nothing under the cursor."
   on_a_wire       | "A wire is in the way."
   not_a_crossing  | "A dot goes where two wires cross. Other joints get theirs by themselves."
+  no_part_here    | "Put the cursor on a part first."
+  name_is_locked  | "Another part has that name, and it's locked."
+  bad_name        | "A name is letters and then a number, such as R12."
+  bad_text        | "That can't have control characters."
 }
 
 // Every edit leaves the wires tidy.
@@ -57,6 +62,20 @@ pub fn Design.place(edit self, part: Part) {
   @parts.add(part)
   @tidy()
 }
+
+pub fn Design.set_value(edit self, index: Size, value: Line) {
+  @parts.update(index, Part { ..@parts.all[index], value })
+}
+
+pub fn Design.rename(edit self, index: Size, name: Name) {
+  @parts.rename(index, name) catch _ { fail Refusal.name_is_locked }
+}
+
+pub fn Design.toggle_lock(edit self, index: Size) {
+  @parts.update(index, Part { ..@parts.all[index], is_locked: not @parts.all[index].is_locked })
+}
+
+pub fn Design.renumber(edit self) { @parts.renumber() }
 
 pub fn Design.add_wires(edit self, wires: [Wire]) {
   for part in @parts.all {

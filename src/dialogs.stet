@@ -1,7 +1,7 @@
 // The boxes that open over the sheet.
 import extra/term_ui as ui
 import extra/tui { Style }
-import ./app { App, Choice }
+import ./app { App, Choice, Question }
 import ./geometry { Point }
 import ./keys { Command }
 import ./parts { Part }
@@ -13,6 +13,7 @@ pub fn show(edit app: App) {
   match app.mode {
     :browsing | :placing(_) | :drawing_wire(_) => {}
     :choosing(choice) => symbol_chooser(edit app, choice)
+    :asking(question, typed) => prompt(edit app, question, typed)
     :reading_help => help(edit app)
   }
 }
@@ -21,8 +22,25 @@ pub fn show(edit app: App) {
 fn closable(edit app: App, title: Str, width: Size, children: fn(edit App)) {
   ui.dialog(title, title, width: :fixed(width), () => {
     children(edit app)
-    if ui.is_pressed(:escape, help: "close") { app.mode = :browsing }
+    if not app.notice.is_empty() { ui.text(app.notice, style: Style { color: :red }) }
+    if ui.is_pressed(:escape, help: "close") { (app.mode, app.notice) = (:browsing, "") }
     ui.key_help()
+  })
+}
+
+fn prompt(edit app: App, question: Question, take typed: Text) {
+  title = match question {
+    :value(part) => "Value of {app.design().parts.all[part].name}"
+    :name(part) => "New name for {app.design().parts.all[part].name}"
+  }
+
+  closable(edit app, title, 50, (edit state) => {
+    is_entered = ui.text_input("answer", edit typed)
+    state.mode = :asking(question, typed)
+    if is_entered {
+      state.notice.clear()
+      state.answer(question, typed) catch refusal { state.notice = refusal.message }
+    }
   })
 }
 

@@ -12,6 +12,11 @@ pub table Command | key: Char | help: Str {
   erase           | 'd'       | "erase (or Delete)"
   wire            | 'w'       | "draw a wire"
   dot             | '.'       | "join or part a crossing"
+  copy_part       | 'c'       | "copy a part"
+  value           | 'v'       | "set a part's value"
+  rename          | 'n'       | "name a part, and lock it"
+  lock            | 'o'       | "lock or unlock its name"
+  renumber        | 'N'       | "number the unlocked parts"
   show_help       | '?'       | "show these keys"
   quit            | 'q'       | "quit"
 }

@@ -2,9 +2,10 @@
 // of the grid takes two columns and one row.
 import extra/tui { Frame, Style }
 import ./art
-import ./design { Design }
+import ./captions { Subject }
 import ./geometry { Direction, Point, Rect }
 import ./parts { Part }
+import ./snapshot { Snapshot }
 import ./wiring { Wire }
 
 const grid_spacing = 5
@@ -114,25 +115,43 @@ fn paint_lines(edit frame: Frame, viewport: Viewport, joints: Map<Point, Joint>)
   }
 }
 
-pub fn paint_sheet(edit frame: Frame, viewport: Viewport, drawn: Design) {
+pub fn paint_sheet(edit frame: Frame, viewport: Viewport, shown: Snapshot) {
   area = viewport.area()
   var joints = Map<Point, Joint>()
-  for wire in drawn.wires {
+  for wire in shown.design.wires {
     if wire.extent().overlaps(area) { trace_wire(edit joints, wire, area) }
   }
 
-  parts = drawn.parts.all.filter(part => part.footprint().body.grown(1).overlaps(area))
-  for part in parts {
-    for pin in part.footprint().pins {
+  for footprint in shown.footprints {
+    if not footprint.body.grown(1).overlaps(area) { continue }
+    for pin in footprint.pins {
       edit joint = joints.get_or_insert(pin.at, Joint {})
       joint.add_arm(pin.inward)
       joint.is_knot = true
     }
   }
 
+  // Where there's no room for a caption, it's the wiring that has to stay readable.
   paint_grid(edit frame, viewport)
+  paint_captions(edit frame, viewport, shown)
   paint_lines(edit frame, viewport, joints)
-  for part in parts {
-    paint_body(edit frame, viewport, part, part.footprint().body, Style { color: :cyan })
+  for index, footprint in shown.footprints {
+    if not footprint.body.grown(1).overlaps(area) { continue }
+    part = shown.design.parts.all[index]
+    paint_body(edit frame, viewport, part, footprint.body, Style { color: :cyan })
+  }
+}
+
+table caption_style(subject: Subject) -> Style {
+  :name        => Style { bold: true }
+  :locked_name => Style { bold: true, underline: true }
+  :value       => Style {}
+}
+
+fn paint_captions(edit frame: Frame, viewport: Viewport, shown: Snapshot) {
+  for caption in shown.captions {
+    if caption.at.sheet != viewport.corner.sheet { continue }
+    style = caption_style(caption.subject)
+    viewport.put(edit frame, caption.at, caption.shift(), caption.text, style)
   }
 }

@@ -1,6 +1,6 @@
 // What the screen shows, and how keys reach the editor.
 import extra/term_ui as ui
-import extra/tui { Event, Style }
+import extra/tui { Event, Key, Mods, Style }
 import ./app { App, Choice }
 import ./dialogs
 import ./keys { Command }
@@ -25,7 +25,7 @@ fn sheet(edit screen: Screen, columns: Size, rows: Size) {
   ui.canvas((edit frame) => {
     picture.paint_sheet(edit frame, viewport, screen.app.shown())
     if screen.app.mode is :placing(part) {
-      fits = screen.app.design.obstacle_to(part) is none
+      fits = screen.app.design().obstacle_to(part) is none
       picture.paint_lone_part(edit frame, viewport, part, held_style(fits))
     }
 
@@ -62,17 +62,20 @@ fn handle(edit app: App, event: Event) -> Bool {
   :key(key, mods) = event else return false
   if mods is not :plain | :shift { return false }
   app.notice.clear()
+  handle_key(edit app, key, mods) catch refusal { app.notice = refusal.message }
+  true
+}
+
+fn handle_key(edit app: App, key: Key, mods: Mods) {
   if keys.stride_for(key, mods) is some((direction, steps)) {
     app.move_cursor(direction, steps)
   } else if key is :enter | :char(' ') {
     app.confirm()
   } else if key is :escape {
     app.mode = :browsing
-  } else {
-    run(edit app, keys.command_for(key) else return false)
+  } else if keys.command_for(key) is some(command) {
+    run(edit app, command)
   }
-
-  true
 }
 
 fn run(edit app: App, command: Command) {
@@ -89,6 +92,11 @@ fn run(edit app: App, command: Command) {
     :erase => app.erase()
     :wire => app.start_wire()
     :dot => app.toggle_dot()
+    :copy_part => app.start_copying()
+    :value => app.ask_value()
+    :rename => app.ask_name()
+    :lock => app.toggle_lock()
+    :renumber => app.renumber()
     :show_help => app.mode = :reading_help
     :quit => ui.quit()
   }

@@ -1,6 +1,7 @@
 import extra/tui { Frame }
 
 const escape = "\x1b"
+const clear_line = "\x15"
 
 // An editor on a terminal that isn't there.
 type Bench { screen: Screen, session: ui.Session }
@@ -83,4 +84,35 @@ test "a crossing has a dot only while one is put there" {
 test "a wire that ends on another has a dot, which goes when it's erased" {
   expect screen_after("wllll\rhhwjj\r").contains("○───●───○")
   expect screen_after("wllll\rhhwjj\rd").contains("○───────○")
+}
+
+fn names_after(typed: Str) -> Text {
+  var bench = Bench.new()
+  bench.press(typed)
+  bench.screen.app.design().parts.all.map(part => "{part.name}").join(" ")
+}
+
+test "a part shows its name and its value, and a copy has the value too" {
+  screen = screen_after("ares\r\rv 4.7kΩ \rcLL\r")
+  expect screen.contains("R1") and screen.contains("R2") and screen.count("4.7kΩ") == 2
+  expect screen_after("v").contains("Put the cursor on a part first.")
+}
+
+test "a caption moves out of a wire's way" {
+  expect screen_after("ares\r\rv100k\rjhhhwLl\r").contains("100k")
+}
+
+test "renumbering leaves a name alone until it's unlocked" {
+  right_to_left = "ares\r\rcHH\rcHH\r"
+  expect names_after("{right_to_left}N") == "R3 R2 R1"
+  expect names_after("{right_to_left}LLoN") == "R3 R2 R1"
+  expect names_after("{right_to_left}oN") == "R2 R1 R3"
+  expect names_after("{right_to_left}n{clear_line}r10\rN") == "R2 R1 R10"
+  expect names_after("{right_to_left}n{clear_line}r10\roN") == "R3 R2 R1"
+}
+
+test "a name that's refused stays in the box, with the reason" {
+  expect screen_after("ares\r\rnx\r").contains("R1x")
+  expect screen_after("ares\r\rnx\r").contains("A name is letters")
+  expect screen_after("ares\r\rocLL\rn\x7f1\r").contains("it's locked")
 }
