@@ -24,7 +24,17 @@ pub data Choice { search: Text = "", selected: Size = 0 }
 pub type Question = value(part: Size) | name(part: Size)
 
 // `notice` answers the last key, and goes at the next.
-pub data App { current: Frozen<Snapshot>, cursor: Point, mode: Mode = :browsing, notice: Text = "" }
+pub data App {
+  current: Frozen<Snapshot>,
+  cursor: Point,
+  mode: Mode = :browsing,
+  notice: Text = "",
+  past: List<Version> = [],
+  future: List<Version> = [],
+}
+
+// A design to go back or forward to. `cursor` is where the edit between the two was made.
+pub data Version { design: Frozen<Design>, cursor: Point }
 
 pub fn App.new() -> App {
   App { current: Snapshot.of(Design.new()), cursor: Point { sheet: 1, x: 0, y: 0 } }
@@ -41,8 +51,28 @@ pub fn App.shown(self) -> read Snapshot {
 fn App.change(edit self, apply: fn(edit Design) fails Refusal) {
   var draft = copy @design()
   apply(edit draft)
-  @current = Snapshot.of(draft)
   @mode = :browsing
+  if draft == @design() { return }
+  @past.push(Version { design: @current.design, cursor: @cursor })
+  @future.clear()
+  @current = Snapshot.of(draft)
+}
+
+pub fn App.undo(edit self) {
+  version = @past.pop() else return @notice.add("There's nothing to undo.")
+  @future.push(Version { design: @current.design, cursor: version.cursor })
+  @restore(version)
+}
+
+pub fn App.redo(edit self) {
+  version = @future.pop() else return @notice.add("There's nothing to redo.")
+  @past.push(Version { design: @current.design, cursor: version.cursor })
+  @restore(version)
+}
+
+fn App.restore(edit self, version: Version) {
+  @current = Snapshot.of(version.design.value)
+  @cursor = version.cursor
 }
 
 // Returns the index of the part under the cursor.

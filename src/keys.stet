@@ -17,6 +17,8 @@ pub table Command | key: Char | help: Str {
   rename          | 'n'       | "name a part, and lock it"
   lock            | 'o'       | "lock or unlock its name"
   renumber        | 'N'       | "number the unlocked parts"
+  undo            | 'u'       | "undo"
+  redo            | 'U'       | "redo"
   show_help       | '?'       | "show these keys"
   quit            | 'q'       | "quit"
 }

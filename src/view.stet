@@ -41,7 +41,7 @@ fn hint(app: App) -> Str {
   match app.mode {
     :placing(_) => "Enter place   r rotate   f flip   Esc cancel"
     :drawing_wire(_) => "Move to draw, and go back to take it in   Enter finish   Esc cancel"
-    else => "a add   w wire   d erase   ? all keys   q quit"
+    else => "a add   w wire   d erase   u undo   ? all keys   q quit"
   }
 }
 
@@ -97,6 +97,8 @@ fn run(edit app: App, command: Command) {
     :rename => app.ask_name()
     :lock => app.toggle_lock()
     :renumber => app.renumber()
+    :undo => app.undo()
+    :redo => app.redo()
     :show_help => app.mode = :reading_help
     :quit => ui.quit()
   }

@@ -116,3 +116,15 @@ test "a name that's refused stays in the box, with the reason" {
   expect screen_after("ares\r\rnx\r").contains("A name is letters")
   expect screen_after("ares\r\rocLL\rn\x7f1\r").contains("it's locked")
 }
+
+test "undo and redo step through the edits, and go to where each was made" {
+  expect names_after("ares\r\rcLL\ru") == "R1"
+  expect names_after("ares\r\rcLL\ruuUU") == "R1 R2"
+  expect screen_after("ares\r\rcLL\rJJu").contains("10,0")
+  expect screen_after("u").contains("There's nothing to undo.")
+}
+
+test "an edit ends what could be redone, unless it changes nothing" {
+  expect names_after("ares\r\ruacap\r\rU") == "C1"
+  expect names_after("ares\r\rcLL\ruNU") == "R1 R2"
+}
