@@ -1,6 +1,6 @@
 // The state of the editor, and what the user can do to it. There are no ports here.
 import unicode
-import ./design { Design, Refusal }
+import ./design { Design, Label, Refusal }
 import ./geometry { Direction, Orientation, Point }
 import ./parts { Name, Part }
 import ./snapshot { Snapshot }
@@ -21,7 +21,7 @@ pub data Sketch { trail: Trail, preview: Frozen<Snapshot> }
 
 pub data Choice { search: Text = "", selected: Size = 0 }
 
-pub type Question = value(part: Size) | name(part: Size)
+pub type Question = value(part: Size) | name(part: Size) | label(is_rail: Bool)
 
 // `notice` answers the last key, and goes at the next.
 pub data App {
@@ -163,10 +163,25 @@ pub fn App.ask_name(edit self) {
   @mode = :asking(:name(index), "{@design().parts.all[index].name}")
 }
 
+pub fn App.ask_label(edit self, is_rail: Bool) {
+  present = @design().label_at(@cursor).map(index => @design().labels[index].name)
+  @mode = :asking(:label(is_rail), present else "")
+}
+
+pub fn App.put_ground(edit self) { @answer(:label(is_rail: true), "GND") }
+
 pub fn App.answer(edit self, question: Question, typed: Str) {
   text = Line.of(unicode.trim(typed)) else fail Refusal.bad_text
+  at = @cursor
   @change((edit draft) => match question {
     :value(part) => draft.set_value(part, text)
     :name(part) => draft.rename(part, Name.parse(text) else fail Refusal.bad_name)
+    :label(is_rail) => {
+      draft.put_label(Label {
+        at,
+        name: words.word_from(text) else fail Refusal.bad_label,
+        is_rail,
+      })
+    }
   })
 }

@@ -1,13 +1,13 @@
-// Finds room on the sheets for the text that goes beside each part, so that it hides as little as
-// it can. Two characters fit in a square.
+// Finds room on the sheets for the text that goes beside each part and label, so that it hides as
+// little as it can. Two characters fit in a square.
 import extra/tui
-import ./design { Design }
+import ./design { Design, Label }
 import ./geometry { Point, Rect }
 import ./parts { Part }
 
 pub type Align = left | center | right
 
-pub type Subject = name | locked_name | value
+pub type Subject = name | locked_name | value | label
 
 // `at` is under the text's first character, its middle one or its last, as `align` says.
 pub data Caption { text: Text, subject: Subject, at: Point, align: Align }
@@ -99,11 +99,32 @@ fn part_layouts(part: Part, body: Rect) -> List<List<Caption>> {
   })
 }
 
+fn label_layouts(label: Label) -> List<List<Caption>> {
+  above: (Int, Int, Align) = (0, -1, :center)
+  below: (Int, Int, Align) = (0, 1, :center)
+  sides: List<(Int, Int, Align)> = [(1, 0, :left), (-1, 0, :right)]
+  corners: List<(Int, Int, Align)> = [
+    (1, -1, :left),
+    (-1, -1, :right),
+    (1, 1, :left),
+    (-1, 1, :right),
+  ]
+  var places = sides
+  if label.is_rail {
+    places.insert(0, if label.is_ground() { below } else { above })
+  }
+
+  (places + [above, below] + corners).map(((dx, dy, align)) => {
+    [Caption { text: label.name, subject: :label, at: label.at.plus(dx, dy), align }]
+  })
+}
+
 pub fn lay_out(drawn: Design) -> List<Caption> {
   var clutter = Clutter {}, captions = List<Caption>()
   for wire in drawn.wires { clutter.add(wire.extent()) }
   for part in drawn.parts.all { clutter.add(part.footprint().body) }
   for point in drawn.terminals() { clutter.add(Rect.between(point, point)) }
+  for label in drawn.labels { captions.append(clutter.settle(label_layouts(label))) }
   for part in drawn.parts.all {
     captions.append(clutter.settle(part_layouts(part, part.footprint().body)))
   }

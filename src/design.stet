@@ -1,23 +1,37 @@
 // Everything that the user has drawn, and the edits that can be made to it.
 import ./geometry { Direction, Point }
+import ./nets { Link, Nets, Node }
 import ./parts { Name, Part, Parts }
 import ./wiring { Wire }
-import ./words { Line }
+import ./words { Line, Word }
 
 // Why an edit can't be made. The design is then as it was.
-pub table Refusal | message: Str {
-  on_a_part       | "A part is in the way."
-  nothing_here    | "There's nothing under the cursor."
-  on_a_wire       | "A wire is in the way."
-  not_a_crossing  | "A dot goes where two wires cross. Other joints get theirs by themselves."
-  no_part_here    | "Put the cursor on a part first."
-  name_is_locked  | "Another part has that name, and it's locked."
-  bad_name        | "A name is letters and then a number, such as R12."
-  bad_text        | "That can't have control characters."
+pub table Refusal   | message: Str {
+  on_a_part         | "A part is in the way."
+  nothing_here      | "There's nothing under the cursor."
+  on_a_wire         | "A wire is in the way."
+  not_a_crossing    | "A dot goes where two wires cross. Other joints get theirs by themselves."
+  no_part_here      | "Put the cursor on a part first."
+  name_is_locked    | "Another part has that name, and it's locked."
+  bad_name          | "A name is letters and then a number, such as R12."
+  bad_text          | "That can't have control characters."
+  bad_label         | "A label is one word, such as INPUT or +9V."
+  label_at_crossing | "Wires can't cross at a label, since it would join them."
+  on_a_label        | "A label is in the way."
 }
 
+// Labels with the same name are connected, on any sheet. A rail's label says that its net is a
+// supply, such as +9V or GND.
+pub data Label { at: Point, name: Word, is_rail: Bool = false }
+
+pub fn Label.is_ground(self) -> Bool { @is_rail and @name.ends_with("GND") }
+
 // Every edit leaves the wires tidy.
-pub type Design { pub readonly parts: Parts, pub readonly wires: List<Wire> = [] }
+pub type Design {
+  pub readonly parts: Parts,
+  pub readonly wires: List<Wire> = [],
+  pub readonly labels: List<Label> = [],
+}
 
 pub fn Design.new() -> Design { Design { parts: Parts.new() } }
 
@@ -42,9 +56,35 @@ pub fn Design.arms_at(self, point: Point) -> List<Direction> {
   Direction.all.filter(direction => @wires.any(wire => wire.leaves(point, direction)))
 }
 
-// Returns the points that have a pin.
+pub fn Design.label_at(self, point: Point) -> Size? {
+  @labels.find_where(label => label.at == point)
+}
+
+// Returns the points that have a pin or a label.
 pub fn Design.terminals(self) -> Set<Point> {
-  Set.of(@parts.all.flat_map(part => part.footprint().pins.map(pin => pin.at)))
+  pins = @parts.all.flat_map(part => part.footprint().pins.map(pin => pin.at))
+  Set.of(pins + @labels.map(label => label.at))
+}
+
+// Whether a chain of wires and matching labels leads from one node to the other. A wire counts only
+// at its two ends, and not where another crosses it.
+pub spec fn Design.connects(self, from: Node, to: Node) -> Bool {
+  nets.has_chain(
+    @wires.map(wire => Link { a: :point(wire.from), b: :point(wire.to) })
+      + @labels.map(label => Link { a: :point(label.at), b: :name(label.name) }),
+    from,
+    to,
+  )
+}
+
+pub fn Design.nets(self) -> Nets {
+  claim every a: Node {
+    every b: Node { (result.at(a) == result.at(b)) == @connects(a, b) }
+  }
+
+  wired = @wires.map(wire => Link { a: :point(wire.from), b: :point(wire.to) })
+  labeled = @labels.map(label => Link { a: :point(label.at), b: :name(label.name) })
+  Nets.of(wired + labeled)
 }
 
 fn Design.tidy(edit self) { @wires = wiring.tidy(@wires, @terminals()) }
@@ -54,6 +94,7 @@ pub fn Design.obstacle_to(self, part: Part) -> Refusal? {
   footprint = part.footprint()
   if @parts.all.any(other => other.footprint().collides_with(footprint)) { return :on_a_part }
   if @wires.any(wire => wire.extent().overlaps(footprint.body)) { return :on_a_wire }
+  if @labels.any(label => footprint.body.has(label.at)) { return :on_a_label }
   none
 }
 
@@ -83,12 +124,31 @@ pub fn Design.add_wires(edit self, wires: [Wire]) {
     if wires.any(wire => wire.extent().overlaps(body)) { fail Refusal.on_a_part }
   }
 
+  for label in @labels {
+    if wires.any(wire => @would_cross(wire, label.at)) { fail Refusal.label_at_crossing }
+  }
+
   @wires.extend(wires)
+  @tidy()
+}
+
+// Whether a new wire would pass this point at right angles to one that runs straight through it.
+fn Design.would_cross(self, wire: Wire, point: Point) -> Bool {
+  across: List<Direction> = if wire.is_level() { [:up, :down] } else { [:left, :right] }
+  wire.passes(point) and @arms_at(point) == across
+}
+
+// Adds a label, in place of any that's at the same point.
+pub fn Design.put_label(edit self, label: Label) {
+  if @parts.all.any(part => part.footprint().body.has(label.at)) { fail Refusal.on_a_part }
+  if @is_crossing(label.at) { fail Refusal.label_at_crossing }
+  if @label_at(label.at) is some(index) { @labels[index] = label } else { @labels.push(label) }
   @tidy()
 }
 
 // Joins two wires that cross at this point, or parts two that are joined there.
 pub fn Design.toggle_dot(edit self, point: Point) {
+  if @label_at(point) is not none { fail Refusal.on_a_label }
   if @is_crossing(point) {
     @wires = wiring.cut_at(@wires, Set.of([point]))
   } else {
@@ -98,9 +158,11 @@ pub fn Design.toggle_dot(edit self, point: Point) {
   @tidy()
 }
 
-// Erases a wire as far as the knots on either side, or else a part.
+// Erases a label, or else a wire as far as the knots on either side, or else a part.
 pub fn Design.erase(edit self, point: Point) {
-  if @wire_at(point) is some(index) {
+  if @label_at(point) is some(index) {
+    @labels.remove(index)
+  } else if @wire_at(point) is some(index) {
     @wires.remove(index)
   } else {
     @parts.remove(@part_at(point) else fail Refusal.nothing_here)

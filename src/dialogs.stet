@@ -32,6 +32,7 @@ fn prompt(edit app: App, question: Question, take typed: Text) {
   title = match question {
     :value(part) => "Value of {app.design().parts.all[part].name}"
     :name(part) => "New name for {app.design().parts.all[part].name}"
+    :label(is_rail) => if is_rail { "Supply rail, such as +9V" } else { "Label" }
   }
 
   closable(edit app, title, 50, (edit state) => {

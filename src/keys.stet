@@ -19,6 +19,9 @@ pub table Command | key: Char | help: Str {
   renumber        | 'N'       | "number the unlocked parts"
   undo            | 'u'       | "undo"
   redo            | 'U'       | "redo"
+  label           | 't'       | "tag a net with a label"
+  rail            | 'p'       | "put a supply rail"
+  ground          | 'g'       | "put a ground"
   show_help       | '?'       | "show these keys"
   quit            | 'q'       | "quit"
 }

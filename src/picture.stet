@@ -135,6 +135,7 @@ pub fn paint_sheet(edit frame: Frame, viewport: Viewport, shown: Snapshot) {
   paint_grid(edit frame, viewport)
   paint_captions(edit frame, viewport, shown)
   paint_lines(edit frame, viewport, joints)
+  paint_labels(edit frame, viewport, shown)
   for index, footprint in shown.footprints {
     if not footprint.body.grown(1).overlaps(area) { continue }
     part = shown.design.parts.all[index]
@@ -146,6 +147,7 @@ table caption_style(subject: Subject) -> Style {
   :name        => Style { bold: true }
   :locked_name => Style { bold: true, underline: true }
   :value       => Style {}
+  :label       => Style { color: :magenta }
 }
 
 fn paint_captions(edit frame: Frame, viewport: Viewport, shown: Snapshot) {
@@ -153,5 +155,13 @@ fn paint_captions(edit frame: Frame, viewport: Viewport, shown: Snapshot) {
     if caption.at.sheet != viewport.corner.sheet { continue }
     style = caption_style(caption.subject)
     viewport.put(edit frame, caption.at, caption.shift(), caption.text, style)
+  }
+}
+
+fn paint_labels(edit frame: Frame, viewport: Viewport, shown: Snapshot) {
+  for label in shown.design.labels {
+    if not viewport.area().has(label.at) { continue }
+    glyph = if label.is_ground() { "▽" } else if label.is_rail { "▲" } else { "◆" }
+    viewport.put(edit frame, label.at, 0, glyph, caption_style(:label))
   }
 }

@@ -41,7 +41,7 @@ fn hint(app: App) -> Str {
   match app.mode {
     :placing(_) => "Enter place   r rotate   f flip   Esc cancel"
     :drawing_wire(_) => "Move to draw, and go back to take it in   Enter finish   Esc cancel"
-    else => "a add   w wire   d erase   u undo   ? all keys   q quit"
+    else => "a add   w wire   t label   d erase   u undo   ? all keys   q quit"
   }
 }
 
@@ -99,6 +99,9 @@ fn run(edit app: App, command: Command) {
     :renumber => app.renumber()
     :undo => app.undo()
     :redo => app.redo()
+    :label => app.ask_label(is_rail: false)
+    :rail => app.ask_label(is_rail: true)
+    :ground => app.put_ground()
     :show_help => app.mode = :reading_help
     :quit => ui.quit()
   }

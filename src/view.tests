@@ -128,3 +128,16 @@ test "an edit ends what could be redone, unless it changes nothing" {
   expect names_after("ares\r\ruacap\r\rU") == "C1"
   expect names_after("ares\r\rcLL\ruNU") == "R1 R2"
 }
+
+test "a label is one word, which is shown in capitals and can be changed or erased" {
+  expect screen_after("wll\rtout\r").contains("○───◆ OUT")
+  expect screen_after("wll\rtout\rt2\r").contains("○───◆ OUT2")
+  expect screen_after("wll\rtout\rd").contains("○───○")
+  expect screen_after("tmy net\r").contains("A label is one word")
+  expect screen_after("p+9v\r").contains("+9V") and screen_after("wll\rg").contains("○───▽")
+}
+
+test "a label never joins two wires that cross" {
+  expect screen_after("{crossing}g").contains("Wires can't cross at a label")
+  expect screen_after("wllll\rhhgkkwJ").contains("Wires can't cross at a label")
+}

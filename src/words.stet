@@ -6,6 +6,17 @@ pub type Line = Text where is_one_line(it), "can't have control characters"
 // What a part's name begins with. It has no digits, or R1 number 1 would read as R number 11.
 pub type Prefix = Text where is_capitals(it), "has to be letters from A to Z"
 
+// The name of a label or a pin. It's in capitals, so that gnd and GND can't be two nets.
+pub type Word = Text where is_word(it), "has to be one word, in capitals"
+
+pub fn word_from(typed: Str) -> Word? { Word.of(typed.upper_ascii()) }
+
+fn is_word(text: Str) -> Bool {
+  not text.is_empty()
+    and is_one_line(text)
+    and not text.chars.any(char => char.is_space() or char is 'a'..='z')
+}
+
 fn is_one_line(text: Str) -> Bool { not text.chars.any(char => char.is_unsafe_to_print()) }
 
 fn is_capitals(text: Str) -> Bool {
