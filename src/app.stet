@@ -2,6 +2,7 @@
 import unicode
 import ./design { Design, Label, Refusal }
 import ./geometry { Direction, Orientation, Point }
+import ./nets { Net }
 import ./parts { Name, Part }
 import ./snapshot { Snapshot }
 import ./symbols { Stock }
@@ -46,6 +47,8 @@ pub fn App.design(self) -> read Design { @current.design.value }
 pub fn App.shown(self) -> read Snapshot {
   if @mode is :drawing_wire(sketch) { sketch.preview.value } else { @current.value }
 }
+
+pub fn App.lit_net(self) -> Net? { @shown().net_under(@cursor) }
 
 // Makes an edit and goes back to browsing. If it's refused, nothing changes.
 fn App.change(edit self, apply: fn(edit Design) fails Refusal) {

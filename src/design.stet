@@ -1,7 +1,7 @@
 // Everything that the user has drawn, and the edits that can be made to it.
 import ./geometry { Direction, Point }
 import ./nets { Link, Nets, Node }
-import ./parts { Name, Part, Parts }
+import ./parts { Name, Part, PartPin, Parts }
 import ./wiring { Wire }
 import ./words { Line, Word }
 
@@ -60,10 +60,11 @@ pub fn Design.label_at(self, point: Point) -> Size? {
   @labels.find_where(label => label.at == point)
 }
 
+pub fn Design.pins(self) -> List<PartPin> { @parts.all.flat_map(part => part.pins()) }
+
 // Returns the points that have a pin or a label.
 pub fn Design.terminals(self) -> Set<Point> {
-  pins = @parts.all.flat_map(part => part.footprint().pins.map(pin => pin.at))
-  Set.of(pins + @labels.map(label => label.at))
+  Set.of(@pins().map(pin => pin.at) + @labels.map(label => label.at))
 }
 
 // Whether a chain of wires and matching labels leads from one node to the other. A wire counts only

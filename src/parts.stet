@@ -34,6 +34,17 @@ pub fn Part.new(symbol: Stock, at: Point) -> Part {
 
 pub fn Part.footprint(self) -> Footprint { @symbol.footprint(@at, @orientation) }
 
+// A pin of a placed part, which is written as in R1.2.
+pub data PartPin { part: Name, name: Text, at: Point }
+
+pub PartPin is Shown {
+  fn text(self) -> Text { "{@part}.{@name}" }
+}
+
+pub fn Part.pins(self) -> List<PartPin> {
+  @footprint().pins.map(pin => PartPin { part: @name, name: pin.name, at: pin.at })
+}
+
 pub type Parts { pub readonly all: List<Part> }
   // No two parts have the same name.
   claim has_distinct_names(@all)

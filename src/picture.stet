@@ -4,6 +4,7 @@ import extra/tui { Frame, Style }
 import ./art
 import ./captions { Subject }
 import ./geometry { Direction, Point, Rect }
+import ./nets { Net }
 import ./parts { Part }
 import ./snapshot { Snapshot }
 import ./wiring { Wire }
@@ -76,68 +77,88 @@ pub fn paint_lone_part(edit frame: Frame, viewport: Viewport, part: Part, style:
   for pin in footprint.pins { viewport.put(edit frame, pin.at, 0, "○", style) }
 }
 
+const lit_style = Style { color: :yellow, bold: true }
+
 // The lines that leave a point, with a bit for each direction. `is_knot` says that they're joined.
-data Joint { arms: Int = 0, is_knot: Bool = false }
+data Joint { arms: Int = 0, lit_arms: Int = 0, is_knot: Bool = false }
 
+// Lit lines are heavier too, so that they stand out without color.
 const line_glyphs = " ╴╶─╵┘└┴╷┐┌┬│┤├┼".char_list()
+const lit_line_glyphs = " ╸╺━╹┛┗┻╻┓┏┳┃┫┣╋".char_list()
 
-fn Joint.add_arm(edit self, direction: Direction) { @arms |= 1 << Int(direction) }
+fn bit(direction: Direction) -> Int { 1 << Int(direction) }
 
-fn Joint.has_arm(self, direction: Direction) -> Bool { (@arms & (1 << Int(direction))) != 0 }
-
-fn Joint.glyph(self) -> Char {
-  count = Direction.all.count(direction => @has_arm(direction))
-  if count == 1 { return '○' }
-  if count == 2 { return line_glyphs[@arms] }
-
-  // At a crossing, the level wire is seen to pass behind the other.
-  if @is_knot { '●' } else { '│' }
+fn Joint.add_arm(edit self, direction: Direction, is_lit: Bool) {
+  @arms |= bit(direction)
+  if is_lit { @lit_arms |= bit(direction) }
 }
 
-fn trace_wire(edit joints: Map<Point, Joint>, wire: Wire, area: Rect) {
+fn Joint.glyph(self) -> Char {
+  glyphs = if @lit_arms == 0 { line_glyphs[..] } else { lit_line_glyphs[..] }
+  count = Direction.all.count(direction => (@arms & bit(direction)) != 0)
+  if count == 1 { return '○' }
+  if count == 2 { return glyphs[@arms] }
+  if @is_knot { return '●' }
+
+  // At a crossing, one wire is seen to pass in front: the lit one, or else the upright one.
+  level = bit(:left) | bit(:right)
+  glyphs[if @lit_arms == level { level } else { bit(:up) | bit(:down) }]
+}
+
+fn trace_wire(edit joints: Map<Point, Joint>, wire: Wire, area: Rect, is_lit: Bool) {
   for y in max(wire.from.y, area.low.y)..=min(wire.to.y, area.high.y) {
     for x in max(wire.from.x, area.low.x)..=min(wire.to.x, area.high.x) {
       point = Point { sheet: wire.from.sheet, x, y }
       edit joint = joints.get_or_insert(point, Joint {})
       if wire.ends_at(point) { joint.is_knot = true }
       for direction in Direction.all {
-        if wire.leaves(point, direction) { joint.add_arm(direction) }
+        if wire.leaves(point, direction) { joint.add_arm(direction, is_lit) }
       }
     }
   }
 }
 
-fn paint_lines(edit frame: Frame, viewport: Viewport, joints: Map<Point, Joint>) {
-  for point, joint in joints {
-    style = Style { color: :green }
-    viewport.put(edit frame, point, 0, "{joint.glyph()}", style)
-    if joint.has_arm(:right) { viewport.put(edit frame, point, 1, "─", style) }
-  }
-}
-
-pub fn paint_sheet(edit frame: Frame, viewport: Viewport, shown: Snapshot) {
-  area = viewport.area()
+fn joints_in(area: Rect, shown: Snapshot, lit: Net?) -> Map<Point, Joint> {
   var joints = Map<Point, Joint>()
   for wire in shown.design.wires {
-    if wire.extent().overlaps(area) { trace_wire(edit joints, wire, area) }
+    if wire.extent().overlaps(area) {
+      trace_wire(edit joints, wire, area, shown.net_of(wire.from) == lit)
+    }
   }
 
   for footprint in shown.footprints {
-    if not footprint.body.grown(1).overlaps(area) { continue }
     for pin in footprint.pins {
+      if not area.has(pin.at) { continue }
       edit joint = joints.get_or_insert(pin.at, Joint {})
-      joint.add_arm(pin.inward)
+      joint.add_arm(pin.inward, shown.net_of(pin.at) == lit)
       joint.is_knot = true
     }
   }
 
+  joints
+}
+
+fn paint_lines(edit frame: Frame, viewport: Viewport, shown: Snapshot, lit: Net?) {
+  plain = Style { color: :green }
+  for point, joint in joints_in(viewport.area(), shown, lit) {
+    style = if joint.lit_arms == 0 { plain } else { lit_style }
+    viewport.put(edit frame, point, 0, "{joint.glyph()}", style)
+    if (joint.lit_arms & bit(:right)) != 0 {
+      viewport.put(edit frame, point, 1, "━", lit_style)
+    } else if (joint.arms & bit(:right)) != 0 {
+      viewport.put(edit frame, point, 1, "─", plain)
+    }
+  }
+}
+
+pub fn paint_sheet(edit frame: Frame, viewport: Viewport, shown: Snapshot, lit: Net?) {
   // Where there's no room for a caption, it's the wiring that has to stay readable.
   paint_grid(edit frame, viewport)
   paint_captions(edit frame, viewport, shown)
-  paint_lines(edit frame, viewport, joints)
-  paint_labels(edit frame, viewport, shown)
+  paint_lines(edit frame, viewport, shown, lit)
+  paint_labels(edit frame, viewport, shown, lit)
   for index, footprint in shown.footprints {
-    if not footprint.body.grown(1).overlaps(area) { continue }
+    if not footprint.body.grown(1).overlaps(viewport.area()) { continue }
     part = shown.design.parts.all[index]
     paint_body(edit frame, viewport, part, footprint.body, Style { color: :cyan })
   }
@@ -158,10 +179,11 @@ fn paint_captions(edit frame: Frame, viewport: Viewport, shown: Snapshot) {
   }
 }
 
-fn paint_labels(edit frame: Frame, viewport: Viewport, shown: Snapshot) {
+fn paint_labels(edit frame: Frame, viewport: Viewport, shown: Snapshot, lit: Net?) {
   for label in shown.design.labels {
     if not viewport.area().has(label.at) { continue }
     glyph = if label.is_ground() { "▽" } else if label.is_rail { "▲" } else { "◆" }
-    viewport.put(edit frame, label.at, 0, glyph, caption_style(:label))
+    style = if shown.net_of(label.at) == lit { lit_style } else { caption_style(:label) }
+    viewport.put(edit frame, label.at, 0, glyph, style)
   }
 }

@@ -12,6 +12,7 @@ pub data Screen { app: App, viewport: Viewport? = none }
 // This runs again after every key or timer, so it changes the editor only inside a handler.
 pub fn show(edit screen: Screen) {
   ui.with_size((columns, rows) => sheet(edit screen, columns, rows))
+  ui.label(subject_line(screen.app), style: Style { reverse: true })
   status_line(screen.app)
   ui.on_event(event => handle(edit screen.app, event))
   dialogs.show(edit screen.app)
@@ -23,7 +24,7 @@ fn sheet(edit screen: Screen, columns: Size, rows: Size) {
     screen.viewport?.following(cursor, columns, rows) else Viewport.centered(cursor, columns, rows)
   screen.viewport = viewport
   ui.canvas((edit frame) => {
-    picture.paint_sheet(edit frame, viewport, screen.app.shown())
+    picture.paint_sheet(edit frame, viewport, screen.app.shown(), screen.app.lit_net())
     if screen.app.mode is :placing(part) {
       fits = screen.app.design().obstacle_to(part) is none
       picture.paint_lone_part(edit frame, viewport, part, held_style(fits))
@@ -35,6 +36,21 @@ fn sheet(edit screen: Screen, columns: Size, rows: Size) {
 
 fn held_style(fits: Bool) -> Style {
   Style { color: if fits { :green } else { :red }, bold: true }
+}
+
+// Says what's under the cursor.
+fn subject_line(app: App) -> Text {
+  shown = app.shown()
+  if app.lit_net() is some(net) {
+    note = if shown.design.is_crossing(app.cursor) { "Crossing, not joined. " } else { "" }
+    members = shown.members.get(net) else return " {note}A wire that reaches no pin"
+    pins = members.pins.map(pin => "{pin}").join(" ")
+    title = if members.labels.is_empty() { "Net" } else { "Net {members.names().join(" = ")}" }
+    return " {note}{title}: {if pins.is_empty() { "no pins" } else { pins }}"
+  }
+
+  part = shown.design.parts.all[shown.design.part_at(app.cursor) else return ""]
+  " {part.name}{if part.is_locked { " (locked)" } else { "" }}: {part.symbol.title} {part.value}"
 }
 
 fn hint(app: App) -> Str {

@@ -21,6 +21,9 @@ fn screen_after(typed: Str) -> Text {
   bench.press(typed).text()
 }
 
+// Moves the cursor off the drawing afterward, so that nothing is lit.
+fn drawing_after(typed: Str) -> Text { screen_after("{typed}JJkk") }
+
 test "letters and arrows move the cursor, and Shift moves it further" {
   expect screen_after("llj").contains("2,1")
   expect screen_after("\x1b[D\x1b[A").contains("-1,-1")
@@ -63,27 +66,27 @@ test "the help lists every key" {
 const crossing = "wllll\rhhkkwjjjj\rkk"
 
 test "a wire follows the cursor, until Enter keeps it or Esc drops it" {
-  expect screen_after("wlllhjj\r").contains("○───┐")
-  expect screen_after("wllw").contains("○───○")
+  expect drawing_after("wlllhjj\r").contains("○───┐")
+  expect drawing_after("wllw").contains("○───○")
   expect not screen_after("wlll{escape}").contains("○")
 }
 
 test "a wire stops at a part, and a part can't be put on a wire" {
   expect screen_after("adio\r\rHwL").contains("A part is in the way.")
-  expect screen_after("adio\r\rHwL\r").contains("○─────────▶├──○")
+  expect drawing_after("adio\r\rHwL\r").contains("○─────────▶├──○")
   expect screen_after("wL\radio\r\r").contains("A wire is in the way.")
 }
 
 test "a crossing has a dot only while one is put there" {
-  expect screen_after(crossing).contains("○───│───○")
-  expect screen_after("{crossing}.").contains("○───●───○")
-  expect screen_after("{crossing}..").contains("○───│───○")
+  expect drawing_after(crossing).contains("○───│───○")
+  expect drawing_after("{crossing}.").contains("○───●───○")
+  expect drawing_after("{crossing}..").contains("○───│───○")
   expect screen_after("{crossing}l.").contains("A dot goes where two wires cross.")
 }
 
 test "a wire that ends on another has a dot, which goes when it's erased" {
-  expect screen_after("wllll\rhhwjj\r").contains("○───●───○")
-  expect screen_after("wllll\rhhwjj\rd").contains("○───────○")
+  expect drawing_after("wllll\rhhwjj\r").contains("○───●───○")
+  expect drawing_after("wllll\rhhwjj\rd").contains("○───────○")
 }
 
 fn names_after(typed: Str) -> Text {
@@ -93,7 +96,7 @@ fn names_after(typed: Str) -> Text {
 }
 
 test "a part shows its name and its value, and a copy has the value too" {
-  screen = screen_after("ares\r\rv 4.7kΩ \rcLL\r")
+  screen = drawing_after("ares\r\rv 4.7kΩ \rcLL\r")
   expect screen.contains("R1") and screen.contains("R2") and screen.count("4.7kΩ") == 2
   expect screen_after("v").contains("Put the cursor on a part first.")
 }
@@ -130,14 +133,31 @@ test "an edit ends what could be redone, unless it changes nothing" {
 }
 
 test "a label is one word, which is shown in capitals and can be changed or erased" {
-  expect screen_after("wll\rtout\r").contains("○───◆ OUT")
-  expect screen_after("wll\rtout\rt2\r").contains("○───◆ OUT2")
-  expect screen_after("wll\rtout\rd").contains("○───○")
+  expect drawing_after("wll\rtout\r").contains("○───◆ OUT")
+  expect drawing_after("wll\rtout\rt2\r").contains("○───◆ OUT2")
+  expect drawing_after("wll\rtout\rd").contains("○───○")
   expect screen_after("tmy net\r").contains("A label is one word")
-  expect screen_after("p+9v\r").contains("+9V") and screen_after("wll\rg").contains("○───▽")
+  expect drawing_after("p+9v\r").contains("+9V") and drawing_after("wll\rg").contains("○───▽")
 }
 
 test "a label never joins two wires that cross" {
   expect screen_after("{crossing}g").contains("Wires can't cross at a label")
   expect screen_after("wllll\rhhgkkwJ").contains("Wires can't cross at a label")
+}
+
+test "the net under the cursor lights up, and the wire that crosses it doesn't" {
+  on_level = screen_after("{crossing}l")
+  on_upright = screen_after("{crossing}k")
+  expect on_level.contains("○━━━━━━━○") and not on_level.contains("┃")
+  expect on_upright.contains("○───┃───○")
+  expect screen_after("{crossing}.k").contains("○━━━●━━━○")
+  expect screen_after(crossing).contains("Crossing, not joined.")
+}
+
+test "the line below the sheet says what's under the cursor" {
+  wired = "ares\r\rv1M\racap\rLL\rhhwhhhh"
+  expect screen_after(wired).contains("Net: C1.1")
+  expect screen_after("{wired}hh").contains("Net: C1.1 R1.2")
+  expect screen_after("{wired}hh\rltin\r").contains("Net IN: C1.1 R1.2")
+  expect screen_after("ares\r\rv1M\ro").contains("R1 (locked): Resistor 1M")
 }
