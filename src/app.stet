@@ -1,7 +1,7 @@
 // The state of the editor, and what the user can do to it. There are no ports here.
 import unicode
 import ./design { Design, Label, Refusal }
-import ./geometry { Direction, Orientation, Point }
+import ./geometry { Direction, Orientation, Point, SheetId }
 import ./nets { Net }
 import ./parts { Name, Part }
 import ./snapshot { Snapshot }
@@ -17,18 +17,30 @@ pub type Mode =
   | asking(Question, Text)
   | reading_help
 
+// Whether keys act on the sheet, and not on a dialog.
+pub fn Mode.is_on_sheet(self) -> Bool { self is :browsing | :placing(_) | :drawing_wire(_) }
+
 // `preview` is the design with the trail drawn into it.
 pub data Sketch { trail: Trail, preview: Frozen<Snapshot> }
 
 pub data Choice { search: Text = "", selected: Size = 0 }
 
-pub type Question = value(part: Size) | name(part: Size) | label(is_rail: Bool)
+pub type Question =
+  | value(part: Size)
+  | name(part: Size)
+  | label(is_rail: Bool)
+  | sheet_title
+  | new_sheet
 
 // `notice` answers the last key, and goes at the next.
 pub data App {
   current: Frozen<Snapshot>,
   cursor: Point,
+  // Where the cursor was when it left each of the other sheets.
+  left_at: Map<SheetId, Point> = Map(),
   mode: Mode = :browsing,
+  // Whether the other sheets are shown beside this one.
+  is_split: Bool = false,
   notice: Text = "",
   past: List<Version> = [],
   future: List<Version> = [],
@@ -75,7 +87,46 @@ pub fn App.redo(edit self) {
 
 fn App.restore(edit self, version: Version) {
   @current = Snapshot.of(version.design.value)
-  @cursor = version.cursor
+  @jump_to(version.cursor)
+}
+
+// Goes to a point, or to the sheet before it if its own is gone.
+pub fn App.jump_to(edit self, point: Point) {
+  @left_at[@cursor.sheet] = @cursor
+  sheets = @design().sheets.map(sheet => sheet.id)
+  @cursor = if sheets.has(point.sheet) {
+    point
+  } else {
+    @resting_place(sheets.last_where(id => id < point.sheet) else sheets[0])
+  }
+}
+
+// Returns where the cursor last was on a sheet, or else the middle of what's drawn there.
+pub fn App.resting_place(self, sheet: SheetId) -> Point {
+  if @left_at.get(sheet) is some(point) { return point }
+  @design().bounds(sheet)?.center() else Point { sheet, x: 0, y: 0 }
+}
+
+pub fn App.sheet_index(self) -> Size {
+  @design().sheet_index(@cursor.sheet) else panic("the cursor is on a sheet")
+}
+
+// The cursor lands on the lit net if that sheet has it, so that the net stays lit.
+pub fn App.open_sheet(edit self, index: Int) {
+  id = @design().sheets.get(index)?.id else return @notice.add("There's no sheet {index + 1}.")
+  if id == @cursor.sheet { return }
+  @jump_to(@shown().label_on(id, @lit_net()) else @resting_place(id))
+}
+
+pub fn App.turn_sheets(edit self, count: Int) {
+  @open_sheet((@sheet_index() + count).floor_mod(@design().sheets.size))
+}
+
+pub fn App.remove_sheet(edit self) {
+  point = @cursor
+  @change((edit draft) => draft.remove_sheet(point.sheet))
+  @jump_to(point)
+  @notice = "The sheet is deleted. Press u to bring it back."
 }
 
 // Returns the index of the part under the cursor.
@@ -171,11 +222,15 @@ pub fn App.ask_label(edit self, is_rail: Bool) {
   @mode = :asking(:label(is_rail), present else "")
 }
 
+pub fn App.ask_sheet_title(edit self) {
+  @mode = :asking(:sheet_title, @design().sheets[@sheet_index()].title)
+}
+
 pub fn App.put_ground(edit self) { @answer(:label(is_rail: true), "GND") }
 
 pub fn App.answer(edit self, question: Question, typed: Str) {
   text = Line.of(unicode.trim(typed)) else fail Refusal.bad_text
-  at = @cursor
+  (at, sheet, new_id) = (@cursor, @sheet_index(), @design().next_sheet_id())
   @change((edit draft) => match question {
     :value(part) => draft.set_value(part, text)
     :name(part) => draft.rename(part, Name.parse(text) else fail Refusal.bad_name)
@@ -186,5 +241,9 @@ pub fn App.answer(edit self, question: Question, typed: Str) {
         is_rail,
       })
     }
+    :sheet_title => draft.retitle_sheet(sheet, text)
+    :new_sheet => draft.add_sheet(text)
   })
+
+  if question is :new_sheet { @jump_to(Point { sheet: new_id, x: 0, y: 0 }) }
 }

@@ -1,5 +1,5 @@
 // Everything that the user has drawn, and the edits that can be made to it.
-import ./geometry { Direction, Point }
+import ./geometry { Direction, Point, Rect, SheetId }
 import ./nets { Link, Nets, Node }
 import ./parts { Name, Part, PartPin, Parts }
 import ./wiring { Wire }
@@ -18,6 +18,7 @@ pub table Refusal   | message: Str {
   bad_label         | "A label is one word, such as INPUT or +9V."
   label_at_crossing | "Wires can't cross at a label, since it would join them."
   on_a_label        | "A label is in the way."
+  last_sheet        | "The only sheet can't be deleted."
 }
 
 // Labels with the same name are connected, on any sheet. A rail's label says that its net is a
@@ -26,14 +27,40 @@ pub data Label { at: Point, name: Word, is_rail: Bool = false }
 
 pub fn Label.is_ground(self) -> Bool { @is_rail and @name.ends_with("GND") }
 
-// Every edit leaves the wires tidy.
+pub data Sheet { id: SheetId, title: Line }
+
+// Every edit leaves the wires tidy, and leaves at least one sheet. The sheets' ids are in order.
 pub type Design {
+  pub readonly sheets: List<Sheet>,
   pub readonly parts: Parts,
   pub readonly wires: List<Wire> = [],
   pub readonly labels: List<Label> = [],
 }
 
-pub fn Design.new() -> Design { Design { parts: Parts.new() } }
+pub fn Design.new() -> Design {
+  Design { sheets: [Sheet { id: 1, title: "Main" }], parts: Parts.new() }
+}
+
+pub fn Design.sheet_index(self, id: SheetId) -> Size? {
+  @sheets.find_where(sheet => sheet.id == id)
+}
+
+pub fn Design.next_sheet_id(self) -> SheetId { @sheets[@sheets.size - 1].id + 1 }
+
+pub fn Design.add_sheet(edit self, title: Line) {
+  @sheets.push(Sheet { id: @next_sheet_id(), title })
+}
+
+pub fn Design.retitle_sheet(edit self, index: Size, title: Line) { @sheets[index].title = title }
+
+// Removes a sheet and all that's on it.
+pub fn Design.remove_sheet(edit self, id: SheetId) {
+  if @sheets.size == 1 { fail Refusal.last_sheet }
+  @sheets.retain(sheet => sheet.id != id)
+  @parts.clear_sheet(id)
+  @wires.retain(wire => wire.from.sheet != id)
+  @labels.retain(label => label.at.sheet != id)
+}
 
 // Returns the index of the part that has its body, or else a pin, at this point.
 pub fn Design.part_at(self, point: Point) -> Size? {
@@ -65,6 +92,20 @@ pub fn Design.pins(self) -> List<PartPin> { @parts.all.flat_map(part => part.pin
 // Returns the points that have a pin or a label.
 pub fn Design.terminals(self) -> Set<Point> {
   Set.of(@pins().map(pin => pin.at) + @labels.map(label => label.at))
+}
+
+// Returns the smallest rectangle around what's on a sheet, or none if it's blank.
+pub fn Design.bounds(self, sheet: SheetId) -> Rect? {
+  areas = @parts.all
+      .filter(part => part.at.sheet == sheet)
+      .map(part => part.footprint().body.grown(1))
+    + @wires.filter(wire => wire.from.sheet == sheet).map(wire => wire.extent())
+    + @labels
+      .filter(label => label.at.sheet == sheet)
+      .map(label => Rect.between(label.at, label.at))
+  var whole = try areas.first()
+  for area in areas { whole = whole.around(area) }
+  whole
 }
 
 // Whether a chain of wires and matching labels leads from one node to the other. A wire counts only

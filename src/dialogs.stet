@@ -33,6 +33,8 @@ fn prompt(edit app: App, question: Question, take typed: Text) {
     :value(part) => "Value of {app.design().parts.all[part].name}"
     :name(part) => "New name for {app.design().parts.all[part].name}"
     :label(is_rail) => if is_rail { "Supply rail, such as +9V" } else { "Label" }
+    :sheet_title => "Title of this sheet"
+    :new_sheet => "Title of the new sheet"
   }
 
   closable(edit app, title, 50, (edit state) => {
@@ -80,6 +82,7 @@ fn help(edit app: App) {
   closable(edit app, "Keys", 78, (edit _state) => {
     ui.text("Arrows or h j k l move the cursor, and go further with Shift.")
     ui.text("Enter or Space puts down what you're holding, and Esc lets it go.")
+    ui.text("Tab, Shift-Tab and 1 to 9 go to other sheets.")
     ui.separator()
     ui.row(
       () => for half in Command.all.chunks(Command.all.size.ceil_div(2)) {

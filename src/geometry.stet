@@ -45,6 +45,13 @@ pub fn Rect.grown(self, margin: Int) -> Rect {
   Rect { low: @low.plus(-margin, -margin), high: @high.plus(margin, margin) }
 }
 
+// Returns the smallest rectangle that has both of these, which are on one sheet.
+pub fn Rect.around(self, other: Rect) -> Rect {
+  Rect { low: Rect.between(@low, other.low).low, high: Rect.between(@high, other.high).high }
+}
+
+pub fn Rect.center(self) -> Point { @low.plus((@high.x - @low.x) / 2, (@high.y - @low.y) / 2) }
+
 // Returns the way from a point that's beside this rectangle into it.
 pub fn Rect.direction_from(self, point: Point) -> Direction {
   if point.x < @low.x { return :right }

@@ -22,6 +22,10 @@ pub table Command | key: Char | help: Str {
   label           | 't'       | "tag a net with a label"
   rail            | 'p'       | "put a supply rail"
   ground          | 'g'       | "put a ground"
+  add_sheet       | '+'       | "add a sheet"
+  retitle_sheet   | 'T'       | "retitle this sheet"
+  remove_sheet    | 'D'       | "delete this sheet"
+  split           | 'b'       | "show other sheets beside"
   show_help       | '?'       | "show these keys"
   quit            | 'q'       | "quit"
 }

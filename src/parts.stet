@@ -1,5 +1,5 @@
 // The parts that have been placed, and their names.
-import ./geometry { Orientation, Point }
+import ./geometry { Orientation, Point, SheetId }
 import ./symbols { Footprint, Stock }
 import ./words { Line, Prefix }
 
@@ -85,6 +85,8 @@ pub fn Parts.remove(edit self, index: Size) {
 
   @all.remove(index)
 }
+
+pub fn Parts.clear_sheet(edit self, id: SheetId) { @all.retain(part => part.at.sheet != id) }
 
 // Changes everything about a part but its name.
 pub fn Parts.update(edit self, index: Size, part: Part) {

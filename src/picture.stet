@@ -77,7 +77,7 @@ pub fn paint_lone_part(edit frame: Frame, viewport: Viewport, part: Part, style:
   for pin in footprint.pins { viewport.put(edit frame, pin.at, 0, "○", style) }
 }
 
-const lit_style = Style { color: :yellow, bold: true }
+pub const lit_style = Style { color: :yellow, bold: true }
 
 // The lines that leave a point, with a bit for each direction. `is_knot` says that they're joined.
 data Joint { arms: Int = 0, lit_arms: Int = 0, is_knot: Bool = false }

@@ -1,7 +1,7 @@
 // A design, with all that's worked out from it. That's done once for each edit, and not each frame.
 import ./captions { Caption }
 import ./design { Design, Label }
-import ./geometry { Point }
+import ./geometry { Point, SheetId }
 import ./nets { Net, Nets }
 import ./parts { PartPin }
 import ./symbols { Footprint }
@@ -52,4 +52,10 @@ pub fn Snapshot.net_of(self, knot: Point) -> Net { @nets.at(:point(knot)) }
 pub fn Snapshot.net_under(self, point: Point) -> Net? {
   if @design.wire_at(point) is some(index) { return @net_of(@design.wires[index].from) }
   if @members.has(@net_of(point)) { @net_of(point) } else { none }
+}
+
+// Returns where a net appears on a sheet, if it does. Only a label takes a net to another sheet.
+pub fn Snapshot.label_on(self, sheet: SheetId, net: Net?) -> Point? {
+  members = try @members.get(try net)
+  (try members.labels.first_where(label => label.at.sheet == sheet)).at
 }

@@ -1,6 +1,6 @@
 // What the screen shows, and how keys reach the editor.
 import extra/term_ui as ui
-import extra/tui { Event, Key, Mods, Style }
+import extra/tui { Event, Key, Mods, Run, Style }
 import ./app { App, Choice }
 import ./dialogs
 import ./keys { Command }
@@ -9,13 +9,66 @@ import ./picture { Viewport }
 // `viewport` is none until the first frame says how large the screen is.
 pub data Screen { app: App, viewport: Viewport? = none }
 
+// The least height that another sheet is given beside this one.
+const side_sheet_rows = 9
+
 // This runs again after every key or timer, so it changes the editor only inside a handler.
 pub fn show(edit screen: Screen) {
-  ui.with_size((columns, rows) => sheet(edit screen, columns, rows))
+  sheet_tabs(screen.app)
+  ui.row(height: :fill, () => {
+    ui.with_size((columns, rows) => sheet(edit screen, columns, rows))
+    if screen.app.is_split {
+      ui.with_size(width: :percent(45), (_, rows) => side_sheets(screen.app, rows))
+    }
+  })
+
   ui.label(subject_line(screen.app), style: Style { reverse: true })
   status_line(screen.app)
-  ui.on_event(event => handle(edit screen.app, event))
+  if screen.app.mode.is_on_sheet() { ui.intercept_keys(event => handle(edit screen.app, event)) }
   dialogs.show(edit screen.app)
+}
+
+// A sheet that has the lit net is marked, and lit too.
+fn sheet_tabs(app: App) {
+  lit = app.lit_net()
+  var tabs = List<Run>()
+  for index, each in app.design().sheets {
+    is_lit = app.shown().label_on(each.id, lit) is not none
+    style = Style {
+      ..if is_lit { picture.lit_style } else { Style {} },
+      reverse: each.id == app.cursor.sheet,
+    }
+
+    tabs.push(Run { text: " {index + 1} {each.title}{if is_lit { "◆" } else { " " }}", style })
+  }
+
+  ui.with_size(height: :fixed(1), (columns, _) => {
+    hidden = max(tui.row_width(tabs[..app.sheet_index() + 1]) + 1 - columns, 0)
+    ui.styled_text(tabs, wraps: false, first_column: hidden)
+  })
+}
+
+// Shows as many other sheets as fit, each centered on the lit net. Those that have it come first.
+fn side_sheets(app: App, rows: Size) {
+  (shown, lit) = (app.shown(), app.lit_net())
+  others = shown.design.sheets
+    .filter(other => other.id != app.cursor.sheet)
+    .sorted_by(other => shown.label_on(other.id, lit) is none)
+  if others.is_empty() {
+    ui.panel("", height: :fill, () => ui.text("Press + to add another sheet."))
+  }
+
+  for other in others.first_items(max(rows / side_sheet_rows, 1)) {
+    center = shown.label_on(other.id, lit) else app.resting_place(other.id)
+    ui.panel(other.title, height: :fill, () => ui.canvas((edit frame) => {
+      picture.paint_sheet(
+        edit frame,
+        Viewport.centered(center, frame.columns, frame.rows),
+        shown,
+        lit,
+      )
+    }))
+  }
 }
 
 fn sheet(edit screen: Screen, columns: Size, rows: Size) {
@@ -89,18 +142,26 @@ fn handle_key(edit app: App, key: Key, mods: Mods) {
     app.confirm()
   } else if key is :escape {
     app.mode = :browsing
-  } else if keys.command_for(key) is some(command) {
-    run(edit app, command)
+  } else if app.mode is :browsing {
+    browse(edit app, key, mods)
+  } else {
+    match keys.command_for(key) {
+      some(:wire) if app.mode is :drawing_wire(_) => app.confirm()
+      some(command) if command is :rotate | :flip => run(edit app, command)
+      else => app.notice = "Press Enter to finish this first, or Esc to cancel it."
+    }
+  }
+}
+
+fn browse(edit app: App, key: Key, mods: Mods) {
+  match key {
+    :tab => app.turn_sheets(if mods.has_shift { -1 } else { 1 })
+    :char(digit) if digit is '1'..='9' => app.open_sheet(Int(digit) - Int('1'))
+    else => if keys.command_for(key) is some(command) { run(edit app, command) }
   }
 }
 
 fn run(edit app: App, command: Command) {
-  if app.mode is :drawing_wire(_) and command is :wire { return app.confirm() }
-  if app.mode is not :browsing and command is not :rotate | :flip {
-    app.notice = "Press Enter to finish this first, or Esc to cancel it."
-    return
-  }
-
   match command {
     :add_part => app.mode = :choosing(Choice {})
     :rotate => app.reorient(orientation => orientation.turned())
@@ -118,6 +179,10 @@ fn run(edit app: App, command: Command) {
     :label => app.ask_label(is_rail: false)
     :rail => app.ask_label(is_rail: true)
     :ground => app.put_ground()
+    :add_sheet => app.mode = :asking(:new_sheet, "")
+    :retitle_sheet => app.ask_sheet_title()
+    :remove_sheet => app.remove_sheet()
+    :split => app.is_split = not app.is_split
     :show_help => app.mode = :reading_help
     :quit => ui.quit()
   }

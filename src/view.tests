@@ -161,3 +161,33 @@ test "the line below the sheet says what's under the cursor" {
   expect screen_after("{wired}hh\rltin\r").contains("Net IN: C1.1 R1.2")
   expect screen_after("ares\r\rv1M\ro").contains("R1 (locked): Resistor 1M")
 }
+
+// OUT is on the first and third of three sheets, and the cursor is on the first one's wire.
+const three_sheets = "wlll\rtout\rh+Power\r+Tone\rJJwL\rtout\rj1"
+
+test "sheets are added, retitled, turned and deleted" {
+  expect screen_after("+Power\rT supply\r").contains("1 Main  2 Power supply")
+  expect names_after("ares\r\r+\racap\r\r\tD") == "C1"
+  expect names_after("ares\r\r+\racap\r\r+\r\x1b[ZD") == "R1"
+  expect names_after("ares\r\r+\r1Du") == "R1"
+  expect screen_after("D").contains("The only sheet can't be deleted.")
+  expect screen_after("7").contains("There's no sheet 7.")
+  expect screen_after("w\t").contains("Press Enter to finish this first")
+}
+
+test "undoing a new sheet, or redoing its deletion, leaves the cursor on one that exists" {
+  expect not screen_after("+Power\ru").contains("Power")
+  expect not screen_after("+Power\rDuU").contains("Power")
+}
+
+test "a net lights up on every sheet that has it" {
+  expect screen_after(three_sheets).contains("1 Main◆ 2 Power  3 Tone◆")
+  expect screen_after("{three_sheets}3").contains("○━━━━━━━━━◆ OUT")
+  beside = screen_after("{three_sheets}b")
+  expect beside.contains("○━━━━━◆ OUT") and beside.contains("○━━━━━━━━━◆ OUT")
+  expect screen_after("{three_sheets}bj").contains("○─────────◆ OUT")
+}
+
+test "the tabs scroll to the sheet that's open" {
+  expect screen_after("+A long title\r".repeat(12) + "+Last\r").contains("14 Last")
+}
