@@ -15,6 +15,7 @@ pub type Mode =
   | placing(Part)     // A new part follows the cursor.
   | drawing_wire(Sketch)
   | asking(Question, Text)
+  | reading_warnings(selected: Size)
   | reading_help
 
 // Whether keys act on the sheet, and not on a dialog.
@@ -168,7 +169,7 @@ pub fn App.start_placing(edit self, symbol: Stock) { @mode = :placing(Part.new(s
 
 // A copy has the same symbol, value and orientation, and gets a name of its own.
 pub fn App.start_copying(edit self) {
-  @mode = :placing(Part { ..@design().parts.all[@pointed_part()], at: @cursor })
+  @mode = :placing(Part { ..@design().parts.all[@pointed_part()], at: @cursor, unused_pins: [] })
 }
 
 pub fn App.reorient(edit self, change: fn(Orientation) -> Orientation) {
@@ -200,6 +201,11 @@ pub fn App.toggle_lock(edit self) {
   @change((edit draft) => draft.toggle_lock(index))
   part = @design().parts.all[index]
   @notice = if part.is_locked { "{part.name} is locked." } else { "{part.name} is unlocked." }
+}
+
+pub fn App.toggle_unused(edit self) {
+  point = @cursor
+  @change((edit draft) => draft.toggle_unused(point))
 }
 
 pub fn App.renumber(edit self) {

@@ -19,6 +19,7 @@ pub table Refusal   | message: Str {
   label_at_crossing | "Wires can't cross at a label, since it would join them."
   on_a_label        | "A label is in the way."
   last_sheet        | "The only sheet can't be deleted."
+  no_pin_here       | "Put the cursor on a pin first."
 }
 
 // Labels with the same name are connected, on any sheet. A rail's label says that its net is a
@@ -111,6 +112,8 @@ pub fn Design.bounds(self, sheet: SheetId) -> Rect? {
 // Whether a chain of wires and matching labels leads from one node to the other. A wire counts only
 // at its two ends, and not where another crosses it.
 pub spec fn Design.connects(self, from: Node, to: Node) -> Bool {
+  opaque
+
   nets.has_chain(
     @wires.map(wire => Link { a: :point(wire.from), b: :point(wire.to) })
       + @labels.map(label => Link { a: :point(label.at), b: :name(label.name) }),
@@ -156,6 +159,21 @@ pub fn Design.rename(edit self, index: Size, name: Name) {
 
 pub fn Design.toggle_lock(edit self, index: Size) {
   @parts.update(index, Part { ..@parts.all[index], is_locked: not @parts.all[index].is_locked })
+}
+
+// Marks the pin at this point as one that's meant to be unconnected, or takes that mark off.
+pub fn Design.toggle_unused(edit self, point: Point) {
+  index = @part_at(point) else fail Refusal.no_pin_here
+  var part = copy @parts.all[index]
+  pins = part.pins()
+  pin = pins.first_where(each => each.at == point) else fail Refusal.no_pin_here
+  if pin.is_unused {
+    part.unused_pins.retain(name => name != pin.name)
+  } else {
+    part.unused_pins.push(pin.name)
+  }
+
+  @parts.update(index, part)
 }
 
 pub fn Design.renumber(edit self) { @parts.renumber() }

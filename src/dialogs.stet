@@ -14,6 +14,7 @@ pub fn show(edit app: App) {
     :browsing | :placing(_) | :drawing_wire(_) => {}
     :choosing(choice) => symbol_chooser(edit app, choice)
     :asking(question, typed) => prompt(edit app, question, typed)
+    :reading_warnings(selected) => warning_list(edit app, selected)
     :reading_help => help(edit app)
   }
 }
@@ -75,6 +76,24 @@ fn symbol_chooser(edit app: App, take choice: Choice) {
 
     state.mode = :choosing(choice)
     if is_chosen and found.get(choice.selected) is some(symbol) { state.start_placing(symbol) }
+  })
+}
+
+fn warning_list(edit app: App, selected: Size) {
+  closable(edit app, "Warnings", 60, (edit state) => {
+    found = copy state.current.warnings
+    if found.is_empty() {
+      return ui.text("No pin is loose, and no supply rails are joined.")
+    }
+
+    chosen =
+      ui.list("warnings", found.size, selected, height: :at_most(14), i => ui.label("{found[i]}"))
+    state.mode = :reading_warnings(selected: chosen)
+    if ui.is_pressed(:enter, help: "go there") {
+      state.mode = :browsing
+      state.jump_to(found[chosen].place())
+      state.notice = "{found[chosen]}"
+    }
   })
 }
 

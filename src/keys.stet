@@ -26,6 +26,8 @@ pub table Command | key: Char | help: Str {
   retitle_sheet   | 'T'       | "retitle this sheet"
   remove_sheet    | 'D'       | "delete this sheet"
   split           | 'b'       | "show other sheets beside"
+  unused          | 'x'       | "mark a pin as unused"
+  warnings        | '!'       | "list the warnings"
   show_help       | '?'       | "show these keys"
   quit            | 'q'       | "quit"
 }

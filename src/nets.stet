@@ -31,6 +31,8 @@ pub fn Nets.at(self, node: Node) -> Net {
   if @ids.get(node) is some(id) { :linked(@roots[id]) } else { :alone(node) }
 }
 
+pub fn Nets.at_point(self, point: Point) -> Net { @at(:point(point)) }
+
 pub fn Nets.of(links: [Link]) -> Nets {
   claim every a: Node {
     every b: Node { (result.at(a) == result.at(b)) == has_chain(links, a, b) }

@@ -25,6 +25,8 @@ pub data Part {
   value: Line = "",
   at: Point,
   orientation: Orientation = Orientation {},
+  // The names of the pins that are meant to be left unconnected.
+  unused_pins: List<Text> = [],
 }
 
 // The part gets its real number when it's added.
@@ -35,14 +37,19 @@ pub fn Part.new(symbol: Stock, at: Point) -> Part {
 pub fn Part.footprint(self) -> Footprint { @symbol.footprint(@at, @orientation) }
 
 // A pin of a placed part, which is written as in R1.2.
-pub data PartPin { part: Name, name: Text, at: Point }
+pub data PartPin { part: Name, name: Text, at: Point, is_unused: Bool }
 
 pub PartPin is Shown {
   fn text(self) -> Text { "{@part}.{@name}" }
 }
 
 pub fn Part.pins(self) -> List<PartPin> {
-  @footprint().pins.map(pin => PartPin { part: @name, name: pin.name, at: pin.at })
+  @footprint().pins.map(pin => PartPin {
+    part: @name,
+    name: pin.name,
+    at: pin.at,
+    is_unused: @unused_pins.has(pin.name),
+  })
 }
 
 pub type Parts { pub readonly all: List<Part> }

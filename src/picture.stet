@@ -78,6 +78,7 @@ pub fn paint_lone_part(edit frame: Frame, viewport: Viewport, part: Part, style:
 }
 
 pub const lit_style = Style { color: :yellow, bold: true }
+pub const warning_style = Style { color: :red, bold: true }
 
 // The lines that leave a point, with a bit for each direction. `is_knot` says that they're joined.
 data Joint { arms: Int = 0, lit_arms: Int = 0, is_knot: Bool = false }
@@ -140,8 +141,16 @@ fn joints_in(area: Rect, shown: Snapshot, lit: Net?) -> Map<Point, Joint> {
 
 fn paint_lines(edit frame: Frame, viewport: Viewport, shown: Snapshot, lit: Net?) {
   plain = Style { color: :green }
+  warned = Set.of(shown.warnings.map(warning => warning.place()))
   for point, joint in joints_in(viewport.area(), shown, lit) {
-    style = if joint.lit_arms == 0 { plain } else { lit_style }
+    style = if joint.lit_arms != 0 {
+      lit_style
+    } else if warned.has(point) {
+      warning_style
+    } else {
+      plain
+    }
+
     viewport.put(edit frame, point, 0, "{joint.glyph()}", style)
     if (joint.lit_arms & bit(:right)) != 0 {
       viewport.put(edit frame, point, 1, "━", lit_style)
@@ -161,6 +170,11 @@ pub fn paint_sheet(edit frame: Frame, viewport: Viewport, shown: Snapshot, lit: 
     if not footprint.body.grown(1).overlaps(viewport.area()) { continue }
     part = shown.design.parts.all[index]
     paint_body(edit frame, viewport, part, footprint.body, Style { color: :cyan })
+    for pin in part.pins() {
+      if pin.is_unused {
+        viewport.put(edit frame, pin.at, 0, "×", Style { dim: true })
+      }
+    }
   }
 }
 

@@ -5,6 +5,7 @@ import ./geometry { Point, SheetId }
 import ./nets { Net, Nets }
 import ./parts { PartPin }
 import ./symbols { Footprint }
+import ./warnings { Warning }
 
 pub type Snapshot {
   pub readonly design: Frozen<Design>,
@@ -13,6 +14,7 @@ pub type Snapshot {
   pub readonly captions: List<Caption>,
   // Has every net with a pin or a label on it.
   pub readonly members: Map<Net, Members>,
+  pub readonly warnings: List<Warning>,
   nets: Nets,
 }
 
@@ -29,24 +31,25 @@ pub fn Snapshot.of(take drawn: Design) -> Frozen<Snapshot> {
   found = drawn.nets()
   var members = Map<Net, Members>()
   for pin in drawn.pins().sorted_by(pin => pin.part) {
-    members.get_or_insert(found.at(:point(pin.at)), Members {}).pins.push(pin)
+    members.get_or_insert(found.at_point(pin.at), Members {}).pins.push(pin)
   }
 
   for label in drawn.labels {
-    members.get_or_insert(found.at(:point(label.at)), Members {}).labels.push(label)
+    members.get_or_insert(found.at_point(label.at), Members {}).labels.push(label)
   }
 
   Frozen.of(Snapshot {
     footprints: drawn.parts.all.map(part => part.footprint()),
     captions: captions.lay_out(drawn),
     members,
+    warnings: warnings.find(drawn),
     nets: found,
     design: Frozen.of(drawn),
   })
 }
 
 // Returns the net of a pin, a label or a wire's end.
-pub fn Snapshot.net_of(self, knot: Point) -> Net { @nets.at(:point(knot)) }
+pub fn Snapshot.net_of(self, knot: Point) -> Net { @nets.at_point(knot) }
 
 // Returns the net of whatever is at this point. At a crossing, that's the level wire's.
 pub fn Snapshot.net_under(self, point: Point) -> Net? {

@@ -5,6 +5,7 @@ import ./app { App, Choice }
 import ./dialogs
 import ./keys { Command }
 import ./picture { Viewport }
+import ./warnings { Warning }
 
 // `viewport` is none until the first frame says how large the screen is.
 pub data Screen { app: App, viewport: Viewport? = none }
@@ -14,7 +15,11 @@ const side_sheet_rows = 9
 
 // This runs again after every key or timer, so it changes the editor only inside a handler.
 pub fn show(edit screen: Screen) {
-  sheet_tabs(screen.app)
+  ui.row(gap: 1, () => {
+    sheet_tabs(screen.app)
+    warning_summary(screen.app.shown().warnings)
+  })
+
   ui.row(height: :fill, () => {
     ui.with_size((columns, rows) => sheet(edit screen, columns, rows))
     if screen.app.is_split {
@@ -46,6 +51,20 @@ fn sheet_tabs(app: App) {
     hidden = max(tui.row_width(tabs[..app.sheet_index() + 1]) + 1 - columns, 0)
     ui.styled_text(tabs, wraps: false, first_column: hidden)
   })
+}
+
+fn warning_summary(found: [Warning]) {
+  match found.first() {
+    none => ui.label("No warnings", style: Style { dim: true })
+    some(:joined_rails(first, other)) => {
+      ui.label("! {first.name} joined to {other.name}", style: Style {
+        ..picture.warning_style,
+        reverse: true,
+      })
+    }
+    some(:loose_pin(_)) =>
+      ui.label("! {found.size.with_noun("loose pin", "loose pins")}", style: picture.warning_style)
+  }
 }
 
 // Shows as many other sheets as fit, each centered on the lit net. Those that have it come first.
@@ -183,6 +202,8 @@ fn run(edit app: App, command: Command) {
     :retitle_sheet => app.ask_sheet_title()
     :remove_sheet => app.remove_sheet()
     :split => app.is_split = not app.is_split
+    :unused => app.toggle_unused()
+    :warnings => app.mode = :reading_warnings(selected: 0)
     :show_help => app.mode = :reading_help
     :quit => ui.quit()
   }

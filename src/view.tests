@@ -191,3 +191,17 @@ test "a net lights up on every sheet that has it" {
 test "the tabs scroll to the sheet that's open" {
   expect screen_after("+A long title\r".repeat(12) + "+Last\r").contains("14 Last")
 }
+
+test "loose pins are counted, listed and visited, and can be marked as unused" {
+  expect screen_after("!").contains("No pin is loose")
+  expect screen_after("adio\r\r").contains("! 2 loose pins")
+  visited = "adio\r\r+\r!\x1b[B\r"
+  expect screen_after(visited).contains("Net: D1.K")
+  expect screen_after("{visited}x").contains("○───▶├──×")
+  expect screen_after("{visited}xhhhhg").contains("No warnings")
+}
+
+test "joined rails show while the wire that joins them is still being drawn" {
+  expect screen_after("gLp+9v\rwH").contains("! GND joined to +9V")
+  expect screen_after("gLp+9v\rwHl").contains("No warnings")
+}

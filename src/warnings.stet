@@ -1,0 +1,151 @@
+// Finds the mistakes that a drawing can hide: loose pins, and supply rails that are joined.
+import ./design { Design, Label }
+import ./geometry { Point }
+import ./nets { Net, Nets }
+import ./parts { PartPin }
+
+pub type Warning = joined_rails(Label, Label) | loose_pin(PartPin)
+
+pub Warning is Shown {
+  fn text(self) -> Text {
+    match self {
+      :joined_rails(first, other) => "The supply rails {first.name} and {other.name} are joined."
+      :loose_pin(pin) => "Pin {pin} is loose."
+    }
+  }
+}
+
+pub fn Warning.place(self) -> Point {
+  match self {
+    :joined_rails(_, other) => other.at
+    :loose_pin(pin) => pin.at
+  }
+}
+
+// A pin is loose if it's connected to no pin but itself and to no rail, and isn't marked as unused.
+spec fn is_loose(drawn: Design, pins: [PartPin], pin: PartPin) -> Bool {
+  not pin.is_unused
+    and pins.count(other => drawn.connects(:point(other.at), :point(pin.at))) == 1
+    and not drawn.labels.any(
+      label => label.is_rail and drawn.connects(:point(label.at), :point(pin.at))
+    )
+}
+
+spec fn is_short(drawn: Design, a: Label, b: Label) -> Bool {
+  are_different_rails(a, b) and drawn.connects(:point(a.at), :point(b.at))
+}
+
+spec fn are_different_rails(a: Label, b: Label) -> Bool {
+  a.is_rail and b.is_rail and a.name != b.name
+}
+
+spec fn names_rail(found: [Warning], name: Str) -> Bool {
+  any warning in found { warning is :joined_rails(_, other) and other.name == name }
+}
+
+// Joined rails come first, since they do the most damage.
+pub fn find(drawn: Design) -> List<Warning> {
+  // Every loose pin gets a warning, and so does at least one of any two rails that are joined.
+  claim every pin in drawn.pins() {
+    if is_loose(drawn, drawn.pins(), pin) { result.has(:loose_pin(pin)) }
+  }
+
+  claim every a in drawn.labels {
+    every b in drawn.labels {
+      if is_short(drawn, a, b) { names_rail(result, a.name) or names_rail(result, b.name) }
+    }
+  }
+
+  // No warning is false.
+  claim every warning in result {
+    match warning {
+      :loose_pin(pin) => is_loose(drawn, drawn.pins(), pin)
+      :joined_rails(a, b) => is_short(drawn, a, b)
+    }
+  }
+
+  found = drawn.nets()
+  pins = drawn.pins()
+  loose = loose_pins(pins, drawn.labels, found)
+  prove every pin: PartPin {
+    is_alone(pins, drawn.labels, found, pin) == is_loose(drawn, pins, pin)
+  }
+
+  joined_rails(drawn.labels, found) + loose.map(pin => Warning.loose_pin(pin))
+}
+
+// The same as `is_loose`, in terms of nets.
+spec fn is_alone(pins: [PartPin], labels: [Label], found: Nets, pin: PartPin) -> Bool {
+  not pin.is_unused
+    and pins.count(other => found.at_point(other.at) == found.at_point(pin.at)) == 1
+    and not labels.any(
+      label => label.is_rail and found.at_point(label.at) == found.at_point(pin.at)
+    )
+}
+
+fn loose_pins(pins: [PartPin], labels: [Label], found: Nets) -> List<PartPin> {
+  claim every pin in pins {
+    if is_alone(pins, labels, found, pin) { result.has(pin) }
+  }
+
+  claim every pin in result { is_alone(pins, labels, found, pin) }
+
+  counts = pin_counts(pins, found)
+  supplies = Set.of(labels.filter(label => label.is_rail).map(label => found.at_point(label.at)))
+  loose = pins.filter(pin => {
+    net = found.at_point(pin.at)
+    not pin.is_unused and counts.get(net) == 1 and not supplies.has(net)
+  })
+
+  loose.sorted_by(pin => pin.part)
+}
+
+fn pin_counts(pins: [PartPin], found: Nets) -> Map<Net, Int> {
+  claim every net: Net {
+    (result.get(net) else 0) == pins.count(pin => found.at_point(pin.at) == net)
+  }
+
+  var counts = Map<Net, Int>()
+  for pin in pins { counts.increment(found.at_point(pin.at)) }
+  counts
+}
+
+spec fn share_a_net(found: Nets, a: Label, b: Label) -> Bool {
+  are_different_rails(a, b) and found.at_point(a.at) == found.at_point(b.at)
+}
+
+// Pairs the first rail on each net with each other rail that's on it.
+fn joined_rails(labels: [Label], found: Nets) -> List<Warning> {
+  claim every warning in result { warning is :joined_rails(a, b) and share_a_net(found, a, b) }
+  claim every a in labels {
+    every b in labels {
+      if share_a_net(found, a, b) { names_rail(result, a.name) or names_rail(result, b.name) }
+    }
+  }
+
+  var firsts = Map<Net, Label>(), joined = List<Warning>()
+  for done, label in labels {
+    invariant every net, first in firsts { first.is_rail and found.at_point(first.at) == net }
+    invariant every warning in joined {
+      warning is :joined_rails(a, b) and share_a_net(found, a, b)
+    }
+
+    invariant every seen in labels[..done] {
+      if seen.is_rail {
+        firsts.get(found.at_point(seen.at)) is some(first)
+          and (first.name == seen.name or names_rail(joined, seen.name))
+      }
+    }
+
+    if not label.is_rail { continue }
+    net = found.at_point(label.at)
+    if not firsts.has(net) { firsts[net] = label }
+    is_named =
+      joined.any(warning => warning is :joined_rails(_, other) and other.name == label.name)
+    if firsts[net].name != label.name and not is_named {
+      joined.push(:joined_rails(firsts[net], label))
+    }
+  }
+
+  joined
+}

@@ -1,0 +1,46 @@
+import ./parts { Part }
+import ./wiring { Wire }
+
+fn point(x: Int, sheet: Int = 1) -> Point { Point { sheet, x, y: 0 } }
+
+fn messages(drawn: Design) -> List<Text> { find(drawn).map(warning => "{warning}") }
+
+fn Design.rail(edit self, name: Str, at: Point) { @put_label(Label { at, name, is_rail: true }) }
+
+test "a pin is loose until it reaches another pin or a rail" {
+  var drawn = Design.new()
+  drawn.place(Part.new(:resistor, point(0)))
+  drawn.add_wires([Wire.between(point(2), point(5))])
+  drawn.put_label(Label { at: point(5), name: "OUT" })
+  expect messages(drawn) == ["Pin R1.1 is loose.", "Pin R1.2 is loose."]
+
+  drawn.rail("GND", point(-2))
+  drawn.place(Part.new(:diode, point(0, sheet: 2)))
+  drawn.put_label(Label { at: point(2, sheet: 2), name: "OUT" })
+  expect messages(drawn) == ["Pin D1.A is loose."]
+}
+
+test "a pin that's marked as unused gets no warning" {
+  var drawn = Design.new()
+  drawn.place(Part.new(:resistor, point(0)))
+  drawn.toggle_unused(point(2))
+  expect messages(drawn) == ["Pin R1.1 is loose."]
+  drawn.toggle_unused(point(2))
+  expect messages(drawn).size == 2
+}
+
+test "rails are joined through a label on another sheet, but not through a part" {
+  var drawn = Design.new()
+  drawn.place(Part.new(:resistor, point(0)))
+  drawn.add_wires([Wire.between(point(2), point(5))])
+  drawn.rail("GND", point(-2))
+  drawn.rail("+9V", point(4))
+  drawn.put_label(Label { at: point(5), name: "VCC" })
+  expect messages(drawn).is_empty()
+
+  drawn.add_wires([Wire.between(point(0, sheet: 2), point(9, sheet: 2))])
+  drawn.put_label(Label { at: point(0, sheet: 2), name: "VCC" })
+  for x, name in ["GND", "GND", "VB"] { drawn.rail(name, point(x + 1, sheet: 2)) }
+  expect messages(drawn)
+    == ["The supply rails GND and +9V are joined.", "The supply rails GND and VB are joined."]
+}
