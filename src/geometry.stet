@@ -13,6 +13,13 @@ pub table Direction | dx: Int | dy: Int {
   down              | 0       | 1
 }
 
+pub table Direction.opposite(self) -> Direction {
+  :left  => :right
+  :right => :left
+  :up    => :down
+  :down  => :up
+}
+
 pub fn Point.plus(self, dx: Int, dy: Int) -> Point {
   Point { sheet: @sheet, x: @x + dx, y: @y + dy }
 }
@@ -48,6 +55,12 @@ pub fn Rect.grown(self, margin: Int) -> Rect {
 // Returns the smallest rectangle that has both of these, which are on one sheet.
 pub fn Rect.around(self, other: Rect) -> Rect {
   Rect { low: Rect.between(@low, other.low).low, high: Rect.between(@high, other.high).high }
+}
+
+// Returns how many steps it takes to get from a point on the same sheet into this rectangle.
+pub fn Rect.distance(self, point: Point) -> Int {
+  (point.x - point.x.clamp(@low.x, @high.x)).abs()
+    + (point.y - point.y.clamp(@low.y, @high.y)).abs()
 }
 
 pub fn Rect.center(self) -> Point { @low.plus((@high.x - @low.x) / 2, (@high.y - @low.y) / 2) }
