@@ -6,20 +6,22 @@ import ./wiring { Wire }
 import ./words { Line, Word }
 
 // Why an edit can't be made. The design is then as it was.
-pub table Refusal   | message: Str {
-  on_a_part         | "A part is in the way."
-  nothing_here      | "There's nothing under the cursor."
-  on_a_wire         | "A wire is in the way."
-  not_a_crossing    | "A dot goes where two wires cross. Other joints get theirs by themselves."
-  no_part_here      | "Put the cursor on a part first."
-  name_is_locked    | "Another part has that name, and it's locked."
-  bad_name          | "A name is letters and then a number, such as R12."
-  bad_text          | "That can't have control characters."
-  bad_label         | "A label is one word, such as INPUT or +9V."
-  label_at_crossing | "Wires can't cross at a label, since it would join them."
-  on_a_label        | "A label is in the way."
-  last_sheet        | "The only sheet can't be deleted."
-  no_pin_here       | "Put the cursor on a pin first."
+pub table Refusal     | message: Str {
+  on_a_part           | "A part is in the way."
+  nothing_here        | "There's nothing under the cursor."
+  on_a_wire           | "A wire is in the way."
+  not_a_crossing      | "A dot goes where two wires cross. Other joints get theirs by themselves."
+  no_part_here        | "Put the cursor on a part first."
+  name_is_locked      | "Another part has that name, and it's locked."
+  bad_name            | "A name is letters and then a number, such as R12."
+  bad_text            | "That can't have control characters."
+  bad_label           | "A label is one word, such as INPUT or +9V."
+  label_at_crossing   | "Wires can't cross at a label, since it would join them."
+  on_a_label          | "A label is in the way."
+  last_sheet          | "The only sheet can't be deleted."
+  no_pin_here         | "Put the cursor on a pin first."
+  no_route            | "Its wires can't follow it there."
+  changes_connections | "That would change which pins are connected."
 }
 
 // Labels with the same name are connected, on any sheet. A rail's label says that its net is a
@@ -135,9 +137,13 @@ pub fn Design.nets(self) -> Nets {
 fn Design.tidy(edit self) { @wires = wiring.tidy(@wires, @terminals()) }
 
 // Says what a part would hide, or be hidden by. Pins may meet, which connects them.
-pub fn Design.obstacle_to(self, part: Part) -> Refusal? {
+// `replacing` is the index of a part to leave out.
+pub fn Design.obstacle_to(self, part: Part, replacing: Size? = none) -> Refusal? {
   footprint = part.footprint()
-  if @parts.all.any(other => other.footprint().collides_with(footprint)) { return :on_a_part }
+  for index, other in @parts.all {
+    if index != replacing and other.footprint().collides_with(footprint) { return :on_a_part }
+  }
+
   if @wires.any(wire => wire.extent().overlaps(footprint.body)) { return :on_a_wire }
   if @labels.any(label => footprint.body.has(label.at)) { return :on_a_label }
   none
@@ -146,6 +152,25 @@ pub fn Design.obstacle_to(self, part: Part) -> Refusal? {
 pub fn Design.place(edit self, part: Part) {
   if @obstacle_to(part) is some(refusal) { fail refusal }
   @parts.add(part)
+  @tidy()
+}
+
+// The first step of a drag: puts a part at its new place, among the wires and labels that are left.
+pub fn Design.relocate(
+  edit self,
+  index: Size,
+  moved: Part,
+  take wires: List<Wire>,
+  take labels: List<Label>,
+) {
+  draft = Design { ..self, wires, labels }
+  if draft.obstacle_to(moved, replacing: index) is some(refusal) { fail refusal }
+  if Set.of(draft.labels.map(label => label.at)).size < draft.labels.size {
+    fail Refusal.on_a_label
+  }
+
+  self = draft
+  @parts.update(index, moved)
   @tidy()
 }
 

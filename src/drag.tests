@@ -1,0 +1,87 @@
+import ./design { Label }
+
+fn point(x: Int, y: Int) -> Point { Point { sheet: 1, x, y } }
+
+fn Design.draw(edit self, corners: [(Int, Int)]) {
+  @add_wires(wiring.wires_along(corners.map(((x, y)) => point(x, y))))
+}
+
+fn wire(x1: Int, y1: Int, x2: Int, y2: Int) -> Wire { Wire.between(point(x1, y1), point(x2, y2)) }
+
+fn shifted(drawn: Design, dx: Int, dy: Int) -> Design {
+  part = drawn.parts.all[0]
+  dragged(drawn, 0, part.at.plus(dx, dy), part.orientation)
+}
+
+// R1 is at the origin, and R2 is ten squares to its right.
+fn two_resistors() -> Design {
+  var drawn = Design.new()
+  drawn.place(Part.new(:resistor, point(0, 0)))
+  drawn.place(Part.new(:resistor, point(10, 0)))
+  drawn
+}
+
+test "a wire stretches, bends, straightens again, and vanishes when the pins meet" {
+  var drawn = two_resistors()
+  drawn.draw([(2, 0), (8, 0)])
+  expect shifted(drawn, -3, 0).wires == [wire(-1, 0, 8, 0)]
+  expect shifted(drawn, 0, 3).wires.size == 2
+  expect shifted(shifted(drawn, 0, 3), 0, -3) == drawn
+  expect shifted(drawn, 6, 0).wires.is_empty()
+  expect shifted(shifted(drawn, 6, 0), -6, 0) == drawn
+}
+
+test "a part that's turned round keeps its wire on the same pin" {
+  var drawn = two_resistors()
+  drawn.draw([(2, 0), (8, 0)])
+  after = dragged(drawn, 0, point(0, 0), Orientation {}.mirrored())
+  expect after.arms_at(point(-2, 0)).size == 1 and after.arms_at(point(2, 0)).is_empty()
+}
+
+test "a branch slides along the wire that it hangs from" {
+  var drawn = two_resistors()
+  drawn.draw([(-9, -4), (9, -4)])
+  drawn.draw([(2, 0), (2, -4)])
+  expect shifted(drawn, 3, 0).wires == [wire(5, -4, 5, 0), wire(-9, -4, 5, -4), wire(5, -4, 9, -4)]
+}
+
+test "a route that cuts a corner leaves no stub" {
+  var drawn = two_resistors()
+  drawn.draw([(2, 0), (4, 0), (4, 6), (12, 6), (12, 0)])
+  expect shifted(drawn, 5, 8).wires == [wire(7, 6, 7, 8), wire(12, 0, 12, 6), wire(7, 6, 12, 6)]
+}
+
+test "a label on a pin goes with it, and so does a wire between two of the part's pins" {
+  var drawn = two_resistors()
+  drawn.put_label(Label { at: point(-2, 0), name: "GND", is_rail: true })
+  drawn.draw([(-2, 0), (-2, 2), (2, 2), (2, 0)])
+  expect shifted(drawn, 0, -5).labels[0].at == point(-2, -5)
+}
+
+test "a move is refused if a pin would land on another net, or the body on something" {
+  var drawn = two_resistors()
+  expect shifted(drawn, 6, 0) fails Refusal.changes_connections
+  expect shifted(drawn, 9, 0) fails Refusal.on_a_part
+
+  drawn.draw([(8, 0), (8, 9)])
+  expect shifted(drawn, 6, 4) fails Refusal.changes_connections
+  expect shifted(drawn, 8, 4) fails Refusal.on_a_wire
+
+  drawn.put_label(Label { at: point(2, 7), name: "IN" })
+  expect shifted(drawn, 0, 7) fails Refusal.changes_connections
+}
+
+test "a move is refused if its wire can't follow" {
+  var drawn = two_resistors()
+  drawn.draw([(2, 0), (8, 0)])
+  for at in [point(2, 19), point(2, 21), point(3, 20)] { drawn.put_label(Label { at, name: "X" }) }
+  expect shifted(drawn, 0, 20) fails Refusal.no_route
+}
+
+test "the check refuses a net that's split, and two that are joined" {
+  apart = two_resistors()
+  var wired = two_resistors()
+  wired.draw([(2, 0), (8, 0)])
+  expect keeps_connections(wired, wired)
+  expect not keeps_connections(wired, apart) and not keeps_connections(apart, wired)
+}
