@@ -1,6 +1,7 @@
 // The state of the editor, and what the user can do to it. There are no ports here.
 import unicode
 import ./design { Design, Label, Refusal }
+import ./drag
 import ./geometry { Direction, Orientation, Point, SheetId }
 import ./nets { Net }
 import ./parts { Name, Part }
@@ -13,13 +14,19 @@ pub type Mode =
   | browsing
   | choosing(Choice)  // The list of symbols is open.
   | placing(Part)     // A new part follows the cursor.
+  | dragging(Drag)
   | drawing_wire(Sketch)
   | asking(Question, Text)
   | reading_warnings(selected: Size)
   | reading_help
 
 // Whether keys act on the sheet, and not on a dialog.
-pub fn Mode.is_on_sheet(self) -> Bool { self is :browsing | :placing(_) | :drawing_wire(_) }
+pub fn Mode.is_on_sheet(self) -> Bool {
+  self is :browsing | :placing(_) | :dragging(_) | :drawing_wire(_)
+}
+
+// `held` is the part as it would be put down. `preview` is none while that would be refused.
+pub data Drag { index: Size, held: Part, preview: Frozen<Snapshot>? }
 
 // `preview` is the design with the trail drawn into it.
 pub data Sketch { trail: Trail, preview: Frozen<Snapshot> }
@@ -58,7 +65,11 @@ pub fn App.design(self) -> read Design { @current.design.value }
 
 // Returns the design as it's to be shown, with any edit that's under way.
 pub fn App.shown(self) -> read Snapshot {
-  if @mode is :drawing_wire(sketch) { sketch.preview.value } else { @current.value }
+  match @mode {
+    :drawing_wire(Sketch { preview, .. }) | :dragging(Drag { preview: some(preview), .. }) =>
+      preview.value
+    else => @current.value
+  }
 }
 
 pub fn App.lit_net(self) -> Net? { @shown().net_under(@cursor) }
@@ -67,6 +78,10 @@ pub fn App.lit_net(self) -> Net? { @shown().net_under(@cursor) }
 fn App.change(edit self, apply: fn(edit Design) fails Refusal) {
   var draft = copy @design()
   apply(edit draft)
+  @commit(draft)
+}
+
+fn App.commit(edit self, take draft: Design) {
   @mode = :browsing
   if draft == @design() { return }
   @past.push(Version { design: @current.design, cursor: @cursor })
@@ -141,6 +156,26 @@ pub fn App.move_cursor(edit self, direction: Direction, steps: Int) {
 
   @cursor = @cursor.step(direction, steps)
   if edit @mode is :placing(part) { part.at = @cursor }
+  if @mode is :dragging(Drag { index, held, .. }) { @hold(index, Part { ..held, at: @cursor }) }
+}
+
+pub fn App.start_dragging(edit self) {
+  index = @pointed_part()
+  held = @design().parts.all[index]
+  @cursor = held.at
+  @mode = :dragging(Drag { index, held, preview: @current })
+}
+
+// Each place is tried from where the drag began, so the way that the cursor came leaves no trace.
+fn App.hold(edit self, index: Size, held: Part) {
+  @mode = :dragging(Drag { index, held, preview: none })
+  preview = Snapshot.of(drag.dragged(@design(), index, held.at, held.orientation))
+  @mode = :dragging(Drag { index, held, preview })
+}
+
+fn App.put_down(edit self, index: Size, held: Part) {
+  @commit(drag.dragged(@design(), index, held.at, held.orientation))
+  @cursor = held.at
 }
 
 pub fn App.start_wire(edit self) {
@@ -172,15 +207,26 @@ pub fn App.start_copying(edit self) {
   @mode = :placing(Part { ..@design().parts.all[@pointed_part()], at: @cursor, unused_pins: [] })
 }
 
+// Turns or flips the part that's being held, or else the one under the cursor.
 pub fn App.reorient(edit self, change: fn(Orientation) -> Orientation) {
-  if edit @mode is :placing(part) { part.orientation = change(part.orientation) }
+  match copy @mode {
+    :placing(part) => @mode = :placing(Part { ..part, orientation: change(part.orientation) })
+    :dragging(Drag { index, held, .. }) =>
+      @hold(index, Part { ..held, orientation: change(held.orientation) })
+    :browsing => {
+      index = @pointed_part()
+      part = @design().parts.all[index]
+      @put_down(index, Part { ..part, orientation: change(part.orientation) })
+    }
+    else => {}
+  }
 }
 
 // Finishes whatever is following the cursor.
 pub fn App.confirm(edit self) {
-  mode = copy @mode
-  match mode {
+  match copy @mode {
     :placing(part) => @change((edit draft) => draft.place(part))
+    :dragging(Drag { index, held, .. }) => @put_down(index, held)
     :drawing_wire(sketch) => @change((edit draft) => draft.add_wires(sketch.trail.wires()))
     else => {}
   }

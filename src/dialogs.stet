@@ -11,7 +11,7 @@ import ./symbols { Stock }
 // Shows the dialog that the editor's mode calls for, if any.
 pub fn show(edit app: App) {
   match app.mode {
-    :browsing | :placing(_) | :drawing_wire(_) => {}
+    :browsing | :placing(_) | :dragging(_) | :drawing_wire(_) => {}
     :choosing(choice) => symbol_chooser(edit app, choice)
     :asking(question, typed) => prompt(edit app, question, typed)
     :reading_warnings(selected) => warning_list(edit app, selected)

@@ -7,6 +7,7 @@ const long_stride = 5
 // The help screen lists these in this order.
 pub table Command | key: Char | help: Str {
   add_part        | 'a'       | "add a part"
+  move_part       | 'm'       | "move a part"
   rotate          | 'r'       | "rotate a part"
   flip            | 'f'       | "flip a part"
   erase           | 'd'       | "erase (or Delete)"

@@ -102,6 +102,10 @@ fn sheet(edit screen: Screen, columns: Size, rows: Size) {
       picture.paint_lone_part(edit frame, viewport, part, held_style(fits))
     }
 
+    if screen.app.mode is :dragging(drag) and drag.preview is none {
+      picture.paint_lone_part(edit frame, viewport, drag.held, held_style(false))
+    }
+
     frame.cursor = viewport.cell(cursor)
   })
 }
@@ -127,9 +131,9 @@ fn subject_line(app: App) -> Text {
 
 fn hint(app: App) -> Str {
   match app.mode {
-    :placing(_) => "Enter place   r rotate   f flip   Esc cancel"
+    :placing(_) | :dragging(_) => "Enter put down   r rotate   f flip   Esc cancel"
     :drawing_wire(_) => "Move to draw, and go back to take it in   Enter finish   Esc cancel"
-    else => "a add   w wire   t label   d erase   u undo   ? all keys   q quit"
+    else => "a add   w wire   t label   m move   d erase   u undo   ? all keys   q quit"
   }
 }
 
@@ -166,6 +170,7 @@ fn handle_key(edit app: App, key: Key, mods: Mods) {
   } else {
     match keys.command_for(key) {
       some(:wire) if app.mode is :drawing_wire(_) => app.confirm()
+      some(:move_part) if app.mode is :dragging(_) => app.confirm()
       some(command) if command is :rotate | :flip => run(edit app, command)
       else => app.notice = "Press Enter to finish this first, or Esc to cancel it."
     }
@@ -183,6 +188,7 @@ fn browse(edit app: App, key: Key, mods: Mods) {
 fn run(edit app: App, command: Command) {
   match command {
     :add_part => app.mode = :choosing(Choice {})
+    :move_part => app.start_dragging()
     :rotate => app.reorient(orientation => orientation.turned())
     :flip => app.reorient(orientation => orientation.mirrored())
     :erase => app.erase()

@@ -205,3 +205,20 @@ test "joined rails show while the wire that joins them is still being drawn" {
   expect screen_after("gLp+9v\rwH").contains("! GND joined to +9V")
   expect screen_after("gLp+9v\rwHl").contains("No warnings")
 }
+
+// D1's cathode is wired to D2's anode, and the cursor is on D2.
+const two_diodes = "adio\r\rcLL\rhhwHh\rLlll"
+
+test "a dragged part takes its wire along, and Esc puts it back" {
+  expect drawing_after("{two_diodes}mhhh\r").contains("○───▶├────────────▶├──○")
+  expect screen_after("{two_diodes}mjjr\rkk").contains("Net: D1.K D2.A")
+  expect screen_after("{two_diodes}f!").contains("Pin D2.K is loose")
+  expect screen_after("{two_diodes}mjj{escape}kk") == screen_after(two_diodes)
+}
+
+test "a drag can pass over a place that's refused, but can't end there" {
+  expect screen_after("{two_diodes}mHH").contains("A part is in the way.")
+  expect screen_after("{two_diodes}mHH\r").contains("A part is in the way.")
+  expect screen_after("{two_diodes}mHH\rLL\r") == screen_after(two_diodes)
+  expect screen_after("adio\r\rcLL\rmHh\r").contains("That would change which pins are connected.")
+}
