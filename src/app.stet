@@ -6,7 +6,7 @@ import ./geometry { Direction, Orientation, Point, SheetId }
 import ./nets { Net }
 import ./parts { Name, Part }
 import ./snapshot { Snapshot }
-import ./symbols { Stock }
+import ./symbols { Stock, Symbol }
 import ./trail { Trail }
 import ./words { Line }
 
@@ -193,14 +193,15 @@ fn App.extend_wire(edit self, direction: Direction) {
 }
 
 // Returns the symbols whose titles have this text, with those that begin with it first.
-pub fn App.symbols_matching(self, search: Str) -> List<Stock> {
+pub fn App.symbols_matching(self, search: Str) -> List<Symbol> {
   wanted = search.trim().lower_ascii()
   Stock.all
-    .filter(symbol => symbol.title.lower_ascii().contains(wanted))
-    .sorted_by(symbol => not symbol.title.lower_ascii().starts_with(wanted))
+    .map(stock => Symbol.stock(stock))
+    .filter(symbol => symbol.title().lower_ascii().contains(wanted))
+    .sorted_by(symbol => not symbol.title().lower_ascii().starts_with(wanted))
 }
 
-pub fn App.start_placing(edit self, symbol: Stock) { @mode = :placing(Part.new(symbol, @cursor)) }
+pub fn App.start_placing(edit self, symbol: Symbol) { @mode = :placing(Part.new(symbol, @cursor)) }
 
 // A copy has the same symbol, value and orientation, and gets a name of its own.
 pub fn App.start_copying(edit self) {

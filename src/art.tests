@@ -1,8 +1,9 @@
 import ./geometry { Point }
+import ./symbols { Symbol }
 
 test "a symbol's art fits its body, and has a lead at every pin" (orientation: Orientation) {
   for stock in Stock.all {
-    footprint = stock.footprint(Point { sheet: 1, x: 0, y: 0 }, orientation)
+    footprint = Symbol.stock(stock).footprint(Point { sheet: 1, x: 0, y: 0 }, orientation)
     body = footprint.body
     rows = stock_art(stock, orientation).map(row => row.char_list())
     expect rows.size == body.high.y - body.low.y + 1

@@ -4,10 +4,11 @@ import extra/tui
 import ./design { Design, Label }
 import ./geometry { Point, Rect }
 import ./parts { Part }
+import ./symbols { Footprint }
 
 pub type Align = left | center | right
 
-pub type Subject = name | locked_name | value | label
+pub type Subject = name | locked_name | value | label | pin
 
 // `at` is under the text's first character, its middle one or its last, as `align` says.
 pub data Caption { text: Text, subject: Subject, at: Point, align: Align }
@@ -116,6 +117,19 @@ fn label_layouts(label: Label) -> List<List<Caption>> {
 
   (places + [above, below] + corners).map(((dx, dy, align)) => {
     [Caption { text: label.name, subject: :label, at: label.at.plus(dx, dy), align }]
+  })
+}
+
+// Returns the names that go inside the box of a user's own symbol.
+pub fn pin_names(footprint: Footprint) -> List<Caption> {
+  footprint.pins.map(pin => {
+    align: Align = match pin.inward {
+      :right => :left
+      :left => :right
+      :up | :down => :center
+    }
+
+    Caption { text: pin.name, subject: :pin, at: pin.at.step(pin.inward, 2), align }
   })
 }
 

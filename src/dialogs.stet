@@ -6,7 +6,7 @@ import ./geometry { Point }
 import ./keys { Command }
 import ./parts { Part }
 import ./picture { Viewport }
-import ./symbols { Stock }
+import ./symbols { Symbol }
 
 // Shows the dialog that the editor's mode calls for, if any.
 pub fn show(edit app: App) {
@@ -48,7 +48,7 @@ fn prompt(edit app: App, question: Question, take typed: Text) {
   })
 }
 
-fn preview(symbol: Stock) {
+fn preview(symbol: Symbol) {
   center = Point { sheet: 1, x: 0, y: 0 }
   ui.canvas((edit frame) => {
     viewport = Viewport.centered(center, frame.columns, frame.rows)
@@ -68,7 +68,7 @@ fn symbol_chooser(edit app: App, take choice: Choice) {
         choice.selected,
         takes_focus: false,
         width: :fixed(26),
-        i => ui.label(found[i].title),
+        i => ui.label(found[i].title()),
       )
 
       if found.get(choice.selected) is some(symbol) { preview(symbol) }

@@ -16,8 +16,8 @@ fn shifted(drawn: Design, dx: Int, dy: Int) -> Design {
 // R1 is at the origin, and R2 is ten squares to its right.
 fn two_resistors() -> Design {
   var drawn = Design.new()
-  drawn.place(Part.new(:resistor, point(0, 0)))
-  drawn.place(Part.new(:resistor, point(10, 0)))
+  drawn.place(Part.new(:stock(:resistor), point(0, 0)))
+  drawn.place(Part.new(:stock(:resistor), point(10, 0)))
   drawn
 }
 

@@ -80,6 +80,12 @@ pub fn Orientation.apply(self, dx: Int, dy: Int) -> (Int, Int) {
   (if @flips_x { -x } else { x }, if @flips_y { -y } else { y })
 }
 
+// Returns the side of a symbol that this one becomes.
+pub fn Orientation.side_for(self, side: Direction) -> Direction {
+  Direction.all.first_where(each => (each.dx, each.dy) == @apply(side.dx, side.dy))
+    else panic("a turned side is a side")
+}
+
 // Returns this orientation after a quarter turn clockwise.
 pub fn Orientation.turned(self) -> Orientation {
   Orientation { swaps_axes: not @swaps_axes, flips_x: not @flips_y, flips_y: @flips_x }

@@ -107,7 +107,7 @@ fn draw_on_both(edit drawn: Design, edit paper: Paper, from: Point, to: Point) {
 fn take_step(edit drawn: Design, edit paper: Paper, step: Step) {
   match step {
     :place(stock, spot, orientation) =>
-      drawn.place(Part { ..Part.new(stock, spot.point()), orientation })
+      drawn.place(Part { ..Part.new(:stock(stock), spot.point()), orientation })
     :wire(spot, direction, length) => {
       draw_on_both(edit drawn, edit paper, spot.point(), spot.point().step(direction, length))
     }

@@ -1,6 +1,6 @@
 // The parts that have been placed, and their names.
 import ./geometry { Orientation, Point, SheetId }
-import ./symbols { Footprint, Stock }
+import ./symbols { Footprint, Symbol }
 import ./words { Line, Prefix }
 
 pub type Number = Int where it >= 1
@@ -21,7 +21,8 @@ pub fn Name.parse(typed: Str) -> Name? {
 pub data Part {
   name: Name,
   is_locked: Bool = false,
-  symbol: Stock,
+  // A part has its own copy, so changing a symbol never moves the pins of one that's wired.
+  symbol: Symbol,
   value: Line = "",
   at: Point,
   orientation: Orientation = Orientation {},
@@ -30,8 +31,9 @@ pub data Part {
 }
 
 // The part gets its real number when it's added.
-pub fn Part.new(symbol: Stock, at: Point) -> Part {
-  Part { name: Name { prefix: symbol.prefix, number: 1 }, symbol, at }
+pub fn Part.new(symbol: Symbol, at: Point) -> Part {
+  value = if symbol is :own(own) { own.title } else { "" }
+  Part { name: Name { prefix: symbol.prefix(), number: 1 }, symbol, value, at }
 }
 
 pub fn Part.footprint(self) -> Footprint { @symbol.footprint(@at, @orientation) }

@@ -5,7 +5,10 @@ fn names(parts: Parts) -> Text { parts.all.map(part => "{part.name}").join(" ") 
 // Each place is a sheet, an x and a y.
 fn resistors_at(places: [(Int, Int, Int)]) -> Parts {
   var parts = Parts.new()
-  for (sheet, x, y) in places { parts.add(Part.new(:resistor, Point { sheet, x, y })) }
+  for (sheet, x, y) in places {
+    parts.add(Part.new(:stock(:resistor), Point { sheet, x, y }))
+  }
+
   parts
 }
 
@@ -21,8 +24,8 @@ test "a name reads back from its text, so different names look different" (origi
 test "a new part gets the lowest number that's free for its prefix" {
   var parts = resistors_at([(1, 0, 0), (1, 9, 0), (1, 18, 0)])
   parts.remove(1)
-  for stock in [Stock.capacitor, :resistor, :electrolytic, :resistor] {
-    parts.add(Part.new(stock, Point { sheet: 2, x: 0, y: 0 }))
+  for stock in [symbols.Stock.capacitor, :resistor, :electrolytic, :resistor] {
+    parts.add(Part.new(:stock(stock), Point { sheet: 2, x: 0, y: 0 }))
   }
 
   expect names(parts) == "R1 R3 C1 R2 C2 R4"

@@ -7,6 +7,7 @@ import ./geometry { Direction, Point, Rect }
 import ./nets { Net }
 import ./parts { Part }
 import ./snapshot { Snapshot }
+import ./symbols { Footprint }
 import ./wiring { Wire }
 
 const grid_spacing = 5
@@ -64,16 +65,56 @@ fn paint_grid(edit frame: Frame, viewport: Viewport) {
   }
 }
 
-fn paint_body(edit frame: Frame, viewport: Viewport, part: Part, body: Rect, style: Style) {
-  for row, text in art.stock_art(part.symbol, part.orientation) {
-    viewport.put(edit frame, body.low.plus(0, row), -1, text, style)
+fn paint_body(
+  edit frame: Frame,
+  viewport: Viewport,
+  part: Part,
+  footprint: Footprint,
+  style: Style,
+) {
+  match part.symbol {
+    :stock(stock) => for row, text in art.stock_art(stock, part.orientation) {
+      viewport.put(edit frame, footprint.body.low.plus(0, row), -1, text, style)
+    }
+    :own(_) => paint_box(edit frame, viewport, footprint, style)
+  }
+}
+
+fn paint_box(edit frame: Frame, viewport: Viewport, footprint: Footprint, style: Style) {
+  (body, area) = (footprint.body, viewport.area())
+  inner = 2 * (body.high.x - body.low.x) - 1
+  for y in max(body.low.y, area.low.y)..=min(body.high.y, area.high.y) {
+    text = if y == body.low.y {
+      "╭{"─".repeat(inner)}╮"
+    } else if y == body.high.y {
+      "╰{"─".repeat(inner)}╯"
+    } else {
+      "│{" ".repeat(inner)}│"
+    }
+
+    viewport.put(edit frame, Point { ..body.low, y }, 0, text, style)
+  }
+
+  for pin in footprint.pins {
+    (shift, lead) = match pin.inward {
+      :right => (-1, "─┤")
+      :left => (0, "├─")
+      :down => (0, "┴")
+      :up => (0, "┬")
+    }
+
+    viewport.put(edit frame, pin.at.step(pin.inward), shift, lead, style)
+  }
+
+  for name in captions.pin_names(footprint) {
+    viewport.put(edit frame, name.at, name.shift(), name.text, style)
   }
 }
 
 // Paints a part that isn't connected to anything, such as one that's being placed.
 pub fn paint_lone_part(edit frame: Frame, viewport: Viewport, part: Part, style: Style) {
   footprint = part.footprint()
-  paint_body(edit frame, viewport, part, footprint.body, style)
+  paint_body(edit frame, viewport, part, footprint, style)
   for pin in footprint.pins { viewport.put(edit frame, pin.at, 0, "○", style) }
 }
 
@@ -169,7 +210,7 @@ pub fn paint_sheet(edit frame: Frame, viewport: Viewport, shown: Snapshot, lit: 
   for index, footprint in shown.footprints {
     if not footprint.body.grown(1).overlaps(viewport.area()) { continue }
     part = shown.design.parts.all[index]
-    paint_body(edit frame, viewport, part, footprint.body, Style { color: :cyan })
+    paint_body(edit frame, viewport, part, footprint, Style { color: :cyan })
     for pin in part.pins() {
       if pin.is_unused {
         viewport.put(edit frame, pin.at, 0, "×", Style { dim: true })
@@ -179,10 +220,10 @@ pub fn paint_sheet(edit frame: Frame, viewport: Viewport, shown: Snapshot, lit: 
 }
 
 table caption_style(subject: Subject) -> Style {
-  :name        => Style { bold: true }
-  :locked_name => Style { bold: true, underline: true }
-  :value       => Style {}
-  :label       => Style { color: :magenta }
+  :name          => Style { bold: true }
+  :locked_name   => Style { bold: true, underline: true }
+  :value or :pin => Style {}
+  :label         => Style { color: :magenta }
 }
 
 fn paint_captions(edit frame: Frame, viewport: Viewport, shown: Snapshot) {

@@ -1,7 +1,33 @@
 // The symbols that can be placed, and the room that each takes on the grid.
+import extra/tui
 import ./geometry { Direction, Orientation, Point, Rect }
+import ./words { Line, Prefix, Word }
 
-// A body is three squares wide, and reaches `half_height` squares above and below its center.
+pub type Symbol = stock(Stock) | own(OwnSymbol)
+
+pub fn Symbol.title(self) -> Text {
+  match self {
+    :stock(stock) => stock.title
+    :own(own) => own.title
+  }
+}
+
+pub fn Symbol.prefix(self) -> Prefix {
+  match self {
+    :stock(stock) => stock.prefix
+    :own(own) => own.prefix
+  }
+}
+
+pub fn Symbol.footprint(self, center: Point, orientation: Orientation) -> Footprint {
+  match self {
+    :stock(stock) => stock.footprint(center, orientation)
+    :own(own) => own.footprint(center, orientation)
+  }
+}
+
+// A stock symbol's body is three squares wide, and reaches `half_height` squares above and
+// below its center.
 pub table Stock | title: Str               | prefix: Str | half_height: Int {
   resistor      | "Resistor"               | "R"         | 0
   capacitor     | "Capacitor"              | "C"         | 0
@@ -40,7 +66,7 @@ pub data Pin { name: Text, at: Point, inward: Direction }
 // A symbol's pins come in the same order wherever it is, and however it's turned.
 pub data Footprint { body: Rect, pins: List<Pin> }
 
-pub fn Stock.footprint(self, center: Point, orientation: Orientation) -> Footprint {
+fn Stock.footprint(self, center: Point, orientation: Orientation) -> Footprint {
   (reach_x, reach_y) = orientation.apply(1, @half_height)
   body = Rect.between(center.plus(-reach_x, -reach_y), center.plus(reach_x, reach_y))
   pins = @pins().map(((name, x, y)) => {
@@ -57,3 +83,62 @@ pub fn Footprint.collides_with(self, other: Footprint) -> Bool {
     or @pins.any(pin => other.body.has(pin.at))
     or other.pins.any(pin => @body.has(pin.at))
 }
+
+// A box that the user has defined. The pins on each side are in order, from the top or the left.
+pub data OwnSymbol { title: Line, prefix: Prefix, pins: List<OwnPin> }
+  where has_distinct_names(pins), "has two pins with the same name"
+
+pub data OwnPin { name: Word, side: Direction }
+
+pub fn has_distinct_names(pins: [OwnPin]) -> Bool {
+  Set.of(pins.map(pin => pin.name)).size == pins.size
+}
+
+// The box is sized afresh for each orientation, since the pins' names inside it stay level.
+fn OwnSymbol.footprint(self, center: Point, orientation: Orientation) -> Footprint {
+  sides = Direction.all.map(side => @pins.filter(pin => orientation.side_for(pin.side) == side))
+  [left, right, top, bottom] = sides.map(pins => Rank.of(pins)) else panic("there are four sides")
+  rows = max(max(left.count, right.count), 1)
+  half_width = max(
+    (left.name_width + right.name_width + 4).ceil_div(4),
+    max(top.half_width(), bottom.half_width()),
+  )
+
+  // The names at the top and the bottom have rows of their own.
+  body = Rect {
+    low: center.plus(-half_width, -(rows / 2) - 1 - min(top.count, 1)),
+    high: center.plus(half_width, rows - rows / 2 + min(bottom.count, 1)),
+  }
+
+  var counts = [0; 4], pins = List<Pin>()
+  for pin in @pins {
+    side = orientation.side_for(pin.side)
+    count = sides[Int(side)].size
+    is_reversed = if side is :left | :right { orientation.flips_y } else { orientation.flips_x }
+    position = if is_reversed { count - 1 - counts[Int(side)] } else { counts[Int(side)] }
+    counts[Int(side)] += 1
+    offset = position - count / 2
+    at = match side {
+      :left => Point { ..center, x: body.low.x - 1, y: center.y + offset }
+      :right => Point { ..center, x: body.high.x + 1, y: center.y + offset }
+      :up => Point { ..center, x: center.x + offset * top.spacing(), y: body.low.y - 1 }
+      :down => Point { ..center, x: center.x + offset * bottom.spacing(), y: body.high.y + 1 }
+    }
+
+    pins.push(Pin { name: pin.name, at, inward: side.opposite() })
+  }
+
+  Footprint { body, pins }
+}
+
+// The pins along one side of a box. `name_width` is in characters, two of which fit in a square.
+data Rank { count: Size, name_width: Size }
+
+fn Rank.of(pins: [OwnPin]) -> Rank {
+  Rank { count: pins.size, name_width: pins.map(pin => tui.display_width(pin.name)).max() else 0 }
+}
+
+// How many squares apart the pins are, and how far the box has to reach, if this side is level.
+fn Rank.spacing(self) -> Int { @name_width / 2 + 1 }
+
+fn Rank.half_width(self) -> Int { @count / 2 * @spacing() + @spacing() / 2 + 1 }

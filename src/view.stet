@@ -126,7 +126,7 @@ fn subject_line(app: App) -> Text {
   }
 
   part = shown.design.parts.all[shown.design.part_at(app.cursor) else return ""]
-  " {part.name}{if part.is_locked { " (locked)" } else { "" }}: {part.symbol.title} {part.value}"
+  " {part.name}{if part.is_locked { " (locked)" } else { "" }}: {part.symbol.title()} {part.value}"
 }
 
 fn hint(app: App) -> Str {

@@ -9,20 +9,20 @@ fn Design.rail(edit self, name: Str, at: Point) { @put_label(Label { at, name, i
 
 test "a pin is loose until it reaches another pin or a rail" {
   var drawn = Design.new()
-  drawn.place(Part.new(:resistor, point(0)))
+  drawn.place(Part.new(:stock(:resistor), point(0)))
   drawn.add_wires([Wire.between(point(2), point(5))])
   drawn.put_label(Label { at: point(5), name: "OUT" })
   expect messages(drawn) == ["Pin R1.1 is loose.", "Pin R1.2 is loose."]
 
   drawn.rail("GND", point(-2))
-  drawn.place(Part.new(:diode, point(0, sheet: 2)))
+  drawn.place(Part.new(:stock(:diode), point(0, sheet: 2)))
   drawn.put_label(Label { at: point(2, sheet: 2), name: "OUT" })
   expect messages(drawn) == ["Pin D1.A is loose."]
 }
 
 test "a pin that's marked as unused gets no warning" {
   var drawn = Design.new()
-  drawn.place(Part.new(:resistor, point(0)))
+  drawn.place(Part.new(:stock(:resistor), point(0)))
   drawn.toggle_unused(point(2))
   expect messages(drawn) == ["Pin R1.1 is loose."]
   drawn.toggle_unused(point(2))
@@ -31,7 +31,7 @@ test "a pin that's marked as unused gets no warning" {
 
 test "rails are joined through a label on another sheet, but not through a part" {
   var drawn = Design.new()
-  drawn.place(Part.new(:resistor, point(0)))
+  drawn.place(Part.new(:stock(:resistor), point(0)))
   drawn.add_wires([Wire.between(point(2), point(5))])
   drawn.rail("GND", point(-2))
   drawn.rail("+9V", point(4))
