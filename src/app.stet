@@ -6,6 +6,7 @@ import ./geometry { Direction, Orientation, Point, SheetId }
 import ./nets { Net }
 import ./parts { Name, Part }
 import ./snapshot { Snapshot }
+import ./symbol_form { SymbolForm }
 import ./symbols { Stock, Symbol }
 import ./trail { Trail }
 import ./words { Line }
@@ -17,6 +18,8 @@ pub type Mode =
   | dragging(Drag)
   | drawing_wire(Sketch)
   | asking(Question, Text)
+  | listing_symbols(selected: Size)
+  | defining_symbol(SymbolForm)
   | reading_warnings(selected: Size)
   | reading_help
 
@@ -195,13 +198,27 @@ fn App.extend_wire(edit self, direction: Direction) {
 // Returns the symbols whose titles have this text, with those that begin with it first.
 pub fn App.symbols_matching(self, search: Str) -> List<Symbol> {
   wanted = search.trim().lower_ascii()
-  Stock.all
-    .map(stock => Symbol.stock(stock))
+  (Stock.all.map(stock => Symbol.stock(stock)) + @design().own_symbols.map(own => Symbol.own(own)))
     .filter(symbol => symbol.title().lower_ascii().contains(wanted))
     .sorted_by(symbol => not symbol.title().lower_ascii().starts_with(wanted))
 }
 
 pub fn App.start_placing(edit self, symbol: Symbol) { @mode = :placing(Part.new(symbol, @cursor)) }
+
+// A new symbol is ready to place at once.
+pub fn App.define_symbol(edit self, form: SymbolForm) {
+  symbol = form.symbol()
+  @change((edit draft) => draft.define_symbol(symbol, form.replacing))
+  if form.replacing is none { return @start_placing(:own(symbol)) }
+  @notice = "The symbol is changed. Parts that are already placed stay as they were."
+}
+
+pub fn App.remove_symbol(edit self, index: Size) {
+  var draft = copy @design()
+  draft.remove_symbol(index)
+  @commit(draft)
+  @notice = "The symbol is deleted. Parts that are already placed stay as they were."
+}
 
 // A copy has the same symbol, value and orientation, and gets a name of its own.
 pub fn App.start_copying(edit self) {

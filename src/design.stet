@@ -2,6 +2,7 @@
 import ./geometry { Direction, Point, Rect, SheetId }
 import ./nets { Link, Nets, Node }
 import ./parts { Name, Part, PartPin, Parts }
+import ./symbols { OwnSymbol }
 import ./wiring { Wire }
 import ./words { Line, Word }
 
@@ -22,6 +23,10 @@ pub table Refusal     | message: Str {
   no_pin_here         | "Put the cursor on a pin first."
   no_route            | "Its wires can't follow it there."
   changes_connections | "That would change which pins are connected."
+  bad_prefix          | "A prefix is letters only, such as U or SW."
+  repeated_pin        | "Two pins have the same name."
+  blank_symbol        | "A symbol needs a title, and at least one pin."
+  title_is_taken      | "Another of your symbols has that title."
 }
 
 // Labels with the same name are connected, on any sheet. A rail's label says that its net is a
@@ -38,6 +43,7 @@ pub type Design {
   pub readonly parts: Parts,
   pub readonly wires: List<Wire> = [],
   pub readonly labels: List<Label> = [],
+  pub readonly own_symbols: List<OwnSymbol> = [],
 }
 
 pub fn Design.new() -> Design {
@@ -64,6 +70,18 @@ pub fn Design.remove_sheet(edit self, id: SheetId) {
   @wires.retain(wire => wire.from.sheet != id)
   @labels.retain(label => label.at.sheet != id)
 }
+
+// Adds a symbol to choose from, or changes the one at `replacing`. No placed part changes.
+pub fn Design.define_symbol(edit self, symbol: OwnSymbol, replacing: Size?) {
+  if symbol.title.is_empty() or symbol.pins.is_empty() { fail Refusal.blank_symbol }
+  for index, other in @own_symbols {
+    if index != replacing and other.title == symbol.title { fail Refusal.title_is_taken }
+  }
+
+  if replacing is some(index) { @own_symbols[index] = symbol } else { @own_symbols.push(symbol) }
+}
+
+pub fn Design.remove_symbol(edit self, index: Size) { @own_symbols.remove(index) }
 
 // Returns the index of the part that has its body, or else a pin, at this point.
 pub fn Design.part_at(self, point: Point) -> Size? {

@@ -2,10 +2,11 @@
 import extra/term_ui as ui
 import extra/tui { Style }
 import ./app { App, Choice, Question }
-import ./geometry { Point }
+import ./geometry { Direction, Point }
 import ./keys { Command }
 import ./parts { Part }
 import ./picture { Viewport }
+import ./symbol_form { SymbolForm }
 import ./symbols { Symbol }
 
 // Shows the dialog that the editor's mode calls for, if any.
@@ -14,6 +15,8 @@ pub fn show(edit app: App) {
     :browsing | :placing(_) | :dragging(_) | :drawing_wire(_) => {}
     :choosing(choice) => symbol_chooser(edit app, choice)
     :asking(question, typed) => prompt(edit app, question, typed)
+    :listing_symbols(selected) => own_symbol_list(edit app, selected)
+    :defining_symbol(form) => symbol_editor(edit app, form)
     :reading_warnings(selected) => warning_list(edit app, selected)
     :reading_help => help(edit app)
   }
@@ -76,6 +79,69 @@ fn symbol_chooser(edit app: App, take choice: Choice) {
 
     state.mode = :choosing(choice)
     if is_chosen and found.get(choice.selected) is some(symbol) { state.start_placing(symbol) }
+  })
+}
+
+// The first row is for a new symbol.
+fn own_symbol_list(edit app: App, selected: Size) {
+  closable(edit app, "Your symbols", 70, (edit state) => {
+    own = copy state.design().own_symbols
+    var row = selected
+    ui.row(height: :fixed(14), () => {
+      row = ui.list("own", own.size + 1, row, width: :fixed(26), i => {
+        ui.label(if i == 0 { "New symbol…" } else { own[i - 1].title })
+      })
+
+      if row > 0 { preview(:own(own[row - 1])) }
+    })
+
+    state.mode = :listing_symbols(selected: row)
+    if ui.is_pressed(:enter, help: "open") {
+      form = if row == 0 { SymbolForm {} } else { SymbolForm.of(own[row - 1], row - 1) }
+      state.mode = :defining_symbol(form)
+    }
+
+    if row > 0 and ui.is_pressed(:delete, help: "delete") { state.remove_symbol(row - 1) }
+  })
+}
+
+table side_title(side: Direction) -> Str {
+  :left  => "Left pins"
+  :right => "Right pins"
+  :up    => "Top pins"
+  :down  => "Bottom pins"
+}
+
+// Returns true at Enter.
+fn field(title: Str, edit value: Text, example: Str) -> Bool {
+  var is_entered = false
+  ui.row(() => {
+    ui.label(title, width: :fixed(13))
+    is_entered = ui.text_input(title, edit value, placeholder: example)
+  })
+
+  is_entered
+}
+
+fn symbol_editor(edit app: App, take form: SymbolForm) {
+  closable(edit app, "Symbol: Tab for the next line, Enter when it's done", 70, (edit state) => {
+    var is_entered = field("Title", edit form.title, "such as PT2399")
+    if field("Prefix", edit form.prefix, "such as U") { is_entered = true }
+    for side in Direction.all {
+      if field(side_title(side), edit form.sides[Int(side)], "names, with spaces between") {
+        is_entered = true
+      }
+    }
+
+    ui.column(height: :fixed(11), () => {
+      preview(:own(form.symbol())) catch refusal { ui.text(refusal.message) }
+    })
+
+    state.mode = :defining_symbol(form)
+    if is_entered {
+      state.notice.clear()
+      state.define_symbol(form) catch refusal { state.notice = refusal.message }
+    }
   })
 }
 

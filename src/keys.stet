@@ -29,6 +29,7 @@ pub table Command | key: Char | help: Str {
   split           | 'b'       | "show other sheets beside"
   unused          | 'x'       | "mark a pin as unused"
   warnings        | '!'       | "list the warnings"
+  own_symbols     | 's'       | "symbols of your own"
   show_help       | '?'       | "show these keys"
   quit            | 'q'       | "quit"
 }

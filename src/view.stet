@@ -210,6 +210,7 @@ fn run(edit app: App, command: Command) {
     :split => app.is_split = not app.is_split
     :unused => app.toggle_unused()
     :warnings => app.mode = :reading_warnings(selected: 0)
+    :own_symbols => app.mode = :listing_symbols(selected: 0)
     :show_help => app.mode = :reading_help
     :quit => ui.quit()
   }
