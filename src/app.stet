@@ -60,8 +60,9 @@ pub data App {
 // A design to go back or forward to. `cursor` is where the edit between the two was made.
 pub data Version { design: Frozen<Design>, cursor: Point }
 
-pub fn App.new() -> App {
-  App { current: Snapshot.of(Design.new()), cursor: Point { sheet: 1, x: 0, y: 0 } }
+pub fn App.new(take drawn: Design) -> App {
+  first = drawn.sheets[0].id
+  App { cursor: drawn.middle(first), current: Snapshot.of(drawn) }
 }
 
 pub fn App.design(self) -> read Design { @current.design.value }
@@ -85,6 +86,8 @@ fn App.change(edit self, apply: fn(edit Design) fails Refusal) {
 }
 
 fn App.commit(edit self, take draft: Design) {
+  // A design that broke this could be saved, but not opened again.
+  if not draft.is_on_paper() { fail Refusal.off_the_paper }
   @mode = :browsing
   if draft == @design() { return }
   @past.push(Version { design: @current.design, cursor: @cursor })
@@ -122,8 +125,7 @@ pub fn App.jump_to(edit self, point: Point) {
 
 // Returns where the cursor last was on a sheet, or else the middle of what's drawn there.
 pub fn App.resting_place(self, sheet: SheetId) -> Point {
-  if @left_at.get(sheet) is some(point) { return point }
-  @design().bounds(sheet)?.center() else Point { sheet, x: 0, y: 0 }
+  @left_at.get(sheet) else @design().middle(sheet)
 }
 
 pub fn App.sheet_index(self) -> Size {
@@ -214,9 +216,7 @@ pub fn App.define_symbol(edit self, form: SymbolForm) {
 }
 
 pub fn App.remove_symbol(edit self, index: Size) {
-  var draft = copy @design()
-  draft.remove_symbol(index)
-  @commit(draft)
+  @change((edit draft) => draft.remove_symbol(index))
   @notice = "The symbol is deleted. Parts that are already placed stay as they were."
 }
 
@@ -300,10 +300,10 @@ pub fn App.put_ground(edit self) { @answer(:label(is_rail: true), "GND") }
 
 pub fn App.answer(edit self, question: Question, typed: Str) {
   text = Line.of(unicode.trim(typed)) else fail Refusal.bad_text
-  (at, sheet, new_id) = (@cursor, @sheet_index(), @design().next_sheet_id())
+  (at, sheet) = (@cursor, @sheet_index())
   @change((edit draft) => match question {
     :value(part) => draft.set_value(part, text)
-    :name(part) => draft.rename(part, Name.parse(text) else fail Refusal.bad_name)
+    :name(part) => draft.rename(part, Name.read(text) else fail Refusal.bad_name)
     :label(is_rail) => {
       draft.put_label(Label {
         at,
@@ -315,5 +315,7 @@ pub fn App.answer(edit self, question: Question, typed: Str) {
     :new_sheet => draft.add_sheet(text)
   })
 
-  if question is :new_sheet { @jump_to(Point { sheet: new_id, x: 0, y: 0 }) }
+  if question is :new_sheet {
+    @jump_to(Point { sheet: @design().last_sheet_id(), x: 0, y: 0 })
+  }
 }

@@ -1,4 +1,5 @@
 // Everything that the user has drawn, and the edits that can be made to it.
+import json { Json }
 import ./geometry { Direction, Point, Rect, SheetId }
 import ./nets { Link, Nets, Node }
 import ./parts { Name, Part, PartPin, Parts }
@@ -27,6 +28,8 @@ pub table Refusal     | message: Str {
   repeated_pin        | "Two pins have the same name."
   blank_symbol        | "A symbol needs a title, and at least one pin."
   title_is_taken      | "Another of your symbols has that title."
+  off_the_paper       | "That's beyond the edge of the sheet."
+  too_many_sheets     | "There are no sheet numbers left."
 }
 
 // Labels with the same name are connected, on any sheet. A rail's label says that its net is a
@@ -50,14 +53,70 @@ pub fn Design.new() -> Design {
   Design { sheets: [Sheet { id: 1, title: "Main" }], parts: Parts.new() }
 }
 
+// A design as its file has it, which nothing has checked yet.
+pub data Contents {
+  sheets: List<Sheet>,
+  own_symbols: List<OwnSymbol>,
+  parts: List<Part>,
+  wires: List<Wire>,
+  labels: List<Label>,
+}
+
+pub Contents is Json { is_saved = true }
+
+pub table Flaw   | message: LogLine {
+  bad_sheets     | "it needs at least one sheet, and the sheets' ids have to be in order"
+  repeated_name  | "two parts have the same name"
+  repeated_label | "two labels are at the same point"
+  stray_point    | "something is on a sheet that isn't listed, or beyond its edge"
+}
+
+pub fn Design.contents(self) -> Contents {
+  Contents {
+    sheets: @sheets,
+    own_symbols: @own_symbols,
+    parts: @parts.all,
+    wires: @wires,
+    labels: @labels,
+  }
+}
+
+// Fails with a Flaw. A file may have been edited by hand, so its wires are tidied.
+pub fn Design.of(take contents: Contents) -> Design {
+  Contents { sheets, own_symbols, parts, wires, labels } = take contents
+  ids = sheets.map(sheet => sheet.id)
+  if ids.is_empty() or not ids.is_sorted() or Set.of(ids).size < ids.size { fail Flaw.bad_sheets }
+  if has_shared_point(labels) { fail Flaw.repeated_label }
+
+  named = Parts.of(parts) else fail Flaw.repeated_name
+  var loaded = Design { sheets, own_symbols, parts: named, wires, labels }
+  if not loaded.is_on_paper() { fail Flaw.stray_point }
+  loaded.tidy()
+  loaded
+}
+
+fn has_shared_point(labels: [Label]) -> Bool {
+  Set.of(labels.map(label => label.at)).size < labels.size
+}
+
+pub fn Design.is_on_paper(self) -> Bool {
+  ids = Set.of(@sheets.map(sheet => sheet.id))
+  points = @parts.all.map(part => part.at)
+    + @labels.map(label => label.at)
+    + @wires.map(wire => wire.from)
+    + @wires.map(wire => wire.to)
+  points.all(point => ids.has(point.sheet) and point.is_on_paper())
+}
+
 pub fn Design.sheet_index(self, id: SheetId) -> Size? {
   @sheets.find_where(sheet => sheet.id == id)
 }
 
-pub fn Design.next_sheet_id(self) -> SheetId { @sheets[@sheets.size - 1].id + 1 }
+pub fn Design.last_sheet_id(self) -> SheetId { @sheets[@sheets.size - 1].id }
 
 pub fn Design.add_sheet(edit self, title: Line) {
-  @sheets.push(Sheet { id: @next_sheet_id(), title })
+  id = SheetId.of(@last_sheet_id() + 1) else fail Refusal.too_many_sheets
+  @sheets.push(Sheet { id, title })
 }
 
 pub fn Design.retitle_sheet(edit self, index: Size, title: Line) { @sheets[index].title = title }
@@ -129,6 +188,10 @@ pub fn Design.bounds(self, sheet: SheetId) -> Rect? {
   whole
 }
 
+pub fn Design.middle(self, sheet: SheetId) -> Point {
+  @bounds(sheet)?.center() else Point { sheet, x: 0, y: 0 }
+}
+
 // Whether a chain of wires and matching labels leads from one node to the other. A wire counts only
 // at its two ends, and not where another crosses it.
 pub spec fn Design.connects(self, from: Node, to: Node) -> Bool {
@@ -183,9 +246,7 @@ pub fn Design.relocate(
 ) {
   draft = Design { ..self, wires, labels }
   if draft.obstacle_to(moved, replacing: index) is some(refusal) { fail refusal }
-  if Set.of(draft.labels.map(label => label.at)).size < draft.labels.size {
-    fail Refusal.on_a_label
-  }
+  if has_shared_point(draft.labels) { fail Refusal.on_a_label }
 
   self = draft
   @parts.update(index, moved)

@@ -101,7 +101,9 @@ fn own_symbol_list(edit app: App, selected: Size) {
       state.mode = :defining_symbol(form)
     }
 
-    if row > 0 and ui.is_pressed(:delete, help: "delete") { state.remove_symbol(row - 1) }
+    if row > 0 and ui.is_pressed(:delete, help: "delete") {
+      state.remove_symbol(row - 1) catch refusal { state.notice = refusal.message }
+    }
   })
 }
 

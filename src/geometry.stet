@@ -2,9 +2,16 @@
 // downward.
 
 // Tells one sheet from the others, for as long as that sheet exists.
-pub type SheetId = Int
+pub type SheetId = Int where 1 <= it <= 1_000_000_000
 
 pub data Point is Ordered { sheet: SheetId, x: Int, y: Int }
+
+// How far a sheet reaches in each direction. It's there only so that arithmetic can't overflow.
+const sheet_reach = 1_000_000_000
+
+pub fn Point.is_on_paper(self) -> Bool {
+  -sheet_reach <= @x <= sheet_reach and -sheet_reach <= @y <= sheet_reach
+}
 
 pub table Direction | dx: Int | dy: Int {
   left              | -1      | 0

@@ -7,6 +7,7 @@ import screen_io { ScreenIo }
 import terminal
 import extra/term_ui as ui
 import ./app { App }
+import ./design { Design }
 import ./view { Screen }
 
 // Draws a schematic.
@@ -30,7 +31,7 @@ fn run_on_screen(edit state: Screen) -> ui.Ending {
 
 fn main() -> u8 {
   _ = cli.read<Options>("sketcher") catch e { return cli.report(e) }
-  var state = Screen { app: App.new() }
+  var state = Screen { app: App.new(Design.new()) }
   ending = run_on_screen(edit state) catch e {
     return io.report(1, "sketcher: can't use the terminal: {e}")
   }

@@ -2,6 +2,7 @@
 // reader of the drawing would.
 import ./design { Design, Label }
 import ./drag
+import ./file_format
 import ./geometry { Direction, Orientation, Point }
 import ./parts { Part }
 import ./symbols { Stock }
@@ -181,6 +182,8 @@ fn play(steps: [Step]) {
     take_step(edit drawn, edit paper, step) catch _ { expect drawn == before }
     expect_agreement(drawn, paper)
   }
+
+  expect file_format.decode(file_format.encode(drawn)) == drawn
 }
 
 test "the nets are what a reader of the drawing would find" (steps: List<Step>) {

@@ -11,11 +11,13 @@ pub Name is Shown {
   fn text(self) -> Text { "{@prefix}{@number}" }
 }
 
-// Reads a name such as "R12" or "rv3".
-pub fn Name.parse(typed: Str) -> Name? {
-  digits_at = try typed.bytes.find_where(byte => byte.is_digit())
-  prefix = try Prefix.of(typed[..digits_at].upper_ascii())
-  Name { prefix, number: try Number.of(try typed[digits_at..].parse_digits(10)) }
+pub Name is FromText {
+  // Reads a name such as "R12" or "rv3".
+  fn read(typed: Str) -> Name? {
+    digits_at = try typed.bytes.find_where(byte => byte.is_digit())
+    prefix = try Prefix.of(typed[..digits_at].upper_ascii())
+    Name { prefix, number: try Number.of(try typed[digits_at..].parse_digits(10)) }
+  }
 }
 
 pub data Part {
@@ -65,6 +67,24 @@ spec fn has_distinct_names(parts: [Part]) -> Bool {
 }
 
 pub fn Parts.new() -> Parts { Parts { all: [] } }
+
+// Returns none if two of them have the same name.
+pub fn Parts.of(all: [Part]) -> Parts? {
+  claim (result is not none) == has_distinct_names(all)
+
+  var names = Set<Name>()
+  for done, part in all {
+    invariant has_distinct_names(all[..done])
+    invariant every name: Name {
+      names.has(name) == all[..done].any(seen => seen.name == name)
+    }
+
+    if names.has(part.name) { return none }
+    names.add(part.name)
+  }
+
+  Parts { all }
+}
 
 // Returns the first name that isn't taken, counting up from `first`.
 fn free_name(taken: Set<Name>, first: Name) -> Name {

@@ -1,4 +1,4 @@
-fn name(typed: Str) -> Name { Name.parse(typed) else panic("that's a name") }
+fn name(typed: Str) -> Name { Name.read(typed) else panic("that's a name") }
 
 fn names(parts: Parts) -> Text { parts.all.map(part => "{part.name}").join(" ") }
 
@@ -13,12 +13,12 @@ fn resistors_at(places: [(Int, Int, Int)]) -> Parts {
 }
 
 test "a name is letters and then a number" {
-  expect Name.parse("rv03") == Name { prefix: "RV", number: 3 }
-  expect Name.parse(each("", "R", "12", "R0", "R-1", "R1A", "Ω1", "R99999999999999999999")) is none
+  expect Name.read("rv03") == Name { prefix: "RV", number: 3 }
+  expect Name.read(each("", "R", "12", "R0", "R-1", "R1A", "Ω1", "R99999999999999999999")) is none
 }
 
 test "a name reads back from its text, so different names look different" (original: Name) {
-  expect Name.parse("{original}") == original
+  expect Name.read("{original}") == original
 }
 
 test "a new part gets the lowest number that's free for its prefix" {

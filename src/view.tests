@@ -1,4 +1,5 @@
 import extra/tui { Frame }
+import ./design { Design }
 
 const escape = "\x1b"
 const clear_line = "\x15"
@@ -7,7 +8,7 @@ const clear_line = "\x15"
 type Bench { screen: Screen, session: ui.Session }
 
 fn Bench.new(size: (Int, Int) = (80, 24)) -> Bench {
-  Bench { screen: Screen { app: App.new() }, session: ui.Session.new(size) }
+  Bench { screen: Screen { app: App.new(Design.new()) }, session: ui.Session.new(size) }
 }
 
 // Types the keys, and returns the screen after them.

@@ -1,0 +1,70 @@
+import ./design { Label }
+import ./geometry { Point }
+import ./parts { Part }
+import ./snapshot { Snapshot }
+import ./symbols { OwnPin, OwnSymbol }
+import ./wiring { Wire }
+
+fn point(x: Int, y: Int) -> Point { Point { sheet: 1, x, y } }
+
+// Has something of every kind.
+fn sample() -> Design {
+  chip = OwnSymbol { title: "Chip", prefix: "U", pins: [OwnPin { name: "IN", side: :left }] }
+  var drawn = Design.new()
+  drawn.add_sheet("Power")
+  drawn.define_symbol(chip, none)
+  drawn.place(Part.new(:own(chip), point(20, 20)))
+  drawn.place(Part { ..Part.new(:stock(:resistor), point(-2, 0)), value: "4.7kΩ" })
+  drawn.place(Part.new(:stock(:resistor), point(-2, 9)))
+  drawn.toggle_lock(1)
+  drawn.toggle_unused(point(-4, 0))
+  drawn.add_wires([Wire.between(point(0, 0), point(8, 0))])
+  for x in [2, 4] { drawn.add_wires([Wire.between(point(x, -3), point(x, 3))]) }
+  drawn.toggle_dot(point(4, 0))
+  drawn.put_label(Label { at: point(8, 0), name: "GND", is_rail: true })
+  drawn.put_label(Label { at: point(9, 0), name: "OUT" })
+  drawn
+}
+
+test "a design reads back as it was, with its crossings and its dots" {
+  expect decode(encode(sample())) == sample()
+}
+
+fn reason_after(before: Str, after: Str) -> Text {
+  text = json.encode(sample().contents())
+  expect text.contains(before)
+  _ = decode(text.replace(before, after)) catch e { return "{e.reason}" }
+  "it was read"
+}
+
+test "a file that breaks a rule is refused, with the reason" {
+  expect reason_after(`"R2"`, `"R1"`).contains("two parts have the same name")
+  expect reason_after(`"id":2`, `"id":1`).contains("in order")
+  expect reason_after(`"sheet":1`, `"sheet":3`).contains("a sheet that isn't listed")
+  expect reason_after(`"x":20`, `"x":-9223372036854775808`).contains("beyond its edge")
+  expect reason_after(`"x":9`, `"x":8`).contains("two labels")
+  expect reason_after(`"x":2,"y":3`, `"x":3,"y":3`).contains("has to run straight")
+  expect reason_after(`"GND"`, `"gnd"`).contains("in capitals")
+  expect reason_after(`"Power"`, `"\u001b[2J"`).contains("control characters")
+  expect reason_after(`"labels"`, `"notes":[],"labels"`).contains("isn't known")
+}
+
+// Most damage spoils the JSON, but a changed digit reaches the checks that come after it.
+type Damage = cut_short | any_byte(u8) | digit(u8)
+
+test "a damaged file is refused, or else can be worked on and saved" (
+  position: u16,
+  damage: Damage,
+) {
+  var text = copy json.encode(sample().contents()).bytes
+  digits = List.filled_by(text.size, i => i).filter(i => text[i].is_digit())
+  match damage {
+    :cut_short => text.truncate(Int(position) % text.size)
+    :any_byte(byte) => text[Int(position) % text.size] = byte
+    :digit(value) => text[digits[Int(position) % digits.size]] = '0' + value % 10
+  }
+
+  loaded = decode(text) catch _ { return }
+  _ = Snapshot.of(loaded)
+  expect decode(encode(loaded)) == loaded
+}
