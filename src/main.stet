@@ -1,6 +1,6 @@
-// sketcher
+// sketcher FOLDER
 //
-// Draws schematics on the terminal.
+// Draws a schematic on the terminal, and saves it in FOLDER as it changes.
 import cli
 import io
 import screen_io { ScreenIo }
@@ -8,19 +8,47 @@ import terminal
 import extra/term_ui as ui
 import ./app { App }
 import ./design { Design }
+import ./file_format
+import ./project { Failure }
 import ./view { Screen }
 
-// Draws a schematic.
-data Options is cli.Cli {}
+// Draws an electronic schematic. Press ? in it for the keys.
+data Options {
+  folder: cli.File,  // where the schematic is kept, which is created if it's new
+}
+
+Options is cli.Cli { folder as "FOLDER" }
 
 // How long the program has to finish after a signal such as SIGTERM.
 const time_to_stop = 5s
+const save_interval = 500ms
+
+// `saved` is the design that the folder holds.
+type Session { screen: Screen, saved: Frozen<Design> }
+
+fn Session.is_saved(self) -> Bool { @saved == @screen.app.current.design }
+
+fn save_changes(folder: Path, edit session: Session) {
+  if session.is_saved() { return }
+  project.save(folder, session.screen.app.design())
+  session.saved = session.screen.app.current.design
+}
+
+// After a failure the drawing goes on, and the save is tried again.
+fn autosave(folder: Path, edit session: Session) {
+  if ui.every("save", save_interval) {
+    session.screen.save_problem = none
+    save_changes(folder, edit session) catch e { session.screen.save_problem = "Not saved: {e}" }
+  }
+}
 
 // Takes over the terminal, runs the view until it ends, and then puts the terminal back.
-fn run_on_screen(edit state: Screen) -> ui.Ending {
+fn run_on_screen(folder: Path, edit session: Session) -> ui.Ending {
+  options = ui.Options { uses_mouse: false, uses_alt: false }
   (ending, received) = terminal.full_screen(time_to_stop, screen => with ScreenIo = screen.io() {
-    ui.run(edit state, (edit draft, edit provider) => with ui.View = edit provider {
-      view.show(edit draft)
+    ui.run(edit session, options, (edit draft, edit provider) => with ui.View = edit provider {
+      view.show(edit draft.screen)
+      autosave(folder, edit draft)
     })
   })
 
@@ -29,14 +57,32 @@ fn run_on_screen(edit state: Screen) -> ui.Ending {
   ending
 }
 
-fn main() -> u8 {
-  _ = cli.read<Options>("sketcher") catch e { return cli.report(e) }
-  var state = Screen { app: App.new(Design.new()) }
-  ending = run_on_screen(edit state) catch e {
-    return io.report(1, "sketcher: can't use the terminal: {e}")
+fn edit_schematic(folder: Path) -> ui.Ending {
+  _lock = project.reserve(folder)
+  editor = App.new(project.load(folder) else Design.new())
+  var session = Session { saved: editor.current.design, screen: Screen { app: editor } }
+  ending = run_on_screen(folder, edit session) catch e {
+    save_at_exit(folder, edit session)
+    fail Failure { message: "can't use the terminal: {e}" }
   }
 
-  // Save the user's work however it ended, but act on what they chose only after a quit.
+  save_at_exit(folder, edit session)
+  ending
+}
+
+fn save_at_exit(folder: Path, edit session: Session) {
+  save_changes(folder, edit session) catch e {
+    Console.print(file_format.encode(session.screen.app.design()))
+    fail Failure { message: "can't save the schematic, so it's printed above: {e}" }
+  }
+}
+
+fn main() -> u8 {
+  options = cli.read<Options>("sketcher") catch e { return cli.report(e) }
+  ending = edit_schematic(options.folder.path()) catch failure {
+    return io.report(1, "sketcher: {failure.message}")
+  }
+
   match ending {
     :quit => 0
     :interrupted => 130  // as a shell reports Ctrl-C

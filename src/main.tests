@@ -1,38 +1,133 @@
-// These tests run the real main on a fake terminal. Time is simulated, so waiting takes no time.
-import sockets { FakeSignals }
-import system { FakeEnv, FakeLog, FakeStdin, FakeStdout }
-import unix { FakeTerminal }
-
-with Env = FakeEnv.new(),
-  Log = FakeLog.new(),
-  Signals = FakeSignals.new(),
-  Stdin = FakeStdin { input: [], stays_open: true },
-  Stdout, Console = FakeStdout.new(),
-  Terminal = FakeTerminal.new()
-
-test "q quits, and the terminal is put back" {
-  // If the q were lost, the program would rightly keep running.
-  run_as_written()
-  Stdin.after(1s, "l")
-  Stdin.after(2s, "q")
-  expect main() == 0 and Terminal.mode is :normal
-  expect Stdout.out.contains("quit")
+// These tests run the real main on a simulated machine, where waiting takes no time.
+import sim
+import tasks
+import extra/tui
+import server/scenarios {
+  HostProcess, becomes_true, main_host, read_file, run_command, start_command, write_file,
 }
 
-test "Ctrl-C isn't a success" {
-  run_as_written()
-  Stdin.after(1s, "\x03")
-  expect main() == 130
+const file = "fuzz/schematic.json"
+
+fn on_machine(scene: fn()) { scenarios.run(main, autostart: false, scene) }
+
+fn screen(editor: HostProcess) -> Text {
+  var pane = tui.Pane.new(80, 24, 0)
+  _ = pane.push(editor.terminal_output().bytes)
+  pane.frame(0).text()
 }
 
-test "the terminal is put back after SIGTERM" {
-  run_as_written()  // If the signal were lost, the program would rightly keep running.
-  Signals.after(1s, :term)
-  _ = main()
-  expect Terminal.mode is :normal and Signals.exit_signal == :term
+// Types the keys, and waits for the screen to show the text.
+fn press(editor: HostProcess, keys: Str, expected: Str) {
+  editor.type_text(keys)
+  expect becomes_true(2s, () => screen(editor).contains(expected))
 }
 
-test "it says so if there's no terminal" {
-  Terminal.attached = false
-  expect main() == 1 and Log.lines.any(line => line.contains("can't use the terminal"))
+fn open_editor() -> HostProcess {
+  editor = start_command("fuzz", has_terminal: true)
+  press(editor, "", "q quit")
+  editor
+}
+
+fn saved_names() -> Text {
+  saved = file_format.decode(read_file(file) else return "")
+  saved.parts.all.map(part => "{part.name}").join(" ")
+}
+
+test "a drawing is saved at the quit, and opens again" with scenarios {
+  on_machine(() => {
+    first = open_editor()
+    first.type_text("ares\r\rv470k\rq")
+    expect first.wait_for_exit(1s) == 0
+    press(open_editor(), "", "R1: Resistor 470k")
+  })
+}
+
+test "it's saved at Ctrl-C and at a signal too" with scenarios {
+  on_machine(() => {
+    first = open_editor()
+    first.type_text("ares\r\r\x03")
+    expect first.wait_for_exit(1s) == 130 and saved_names() == "R1"
+
+    second = open_editor()
+    press(second, "cLL\r", "4 loose pins")
+    second.signal(each(:term, :hup))
+    expect second.wait_for_exit(1s) is not none and saved_names() == "R1 R2"
+  })
+}
+
+test "an edit that's a second old survives a kill, and so does an undo" with scenarios {
+  on_machine(() => {
+    editor = open_editor()
+    editor.type_text("ares\r\rcLL\r")
+    _ = tasks.sleep(1s)
+    editor.type_text("u")
+    _ = tasks.sleep(1s)
+    editor.signal(:kill)
+    expect saved_names() == "R1"
+  })
+}
+
+test "a second editor is kept out while the first is open" with scenarios {
+  on_machine(() => {
+    first = open_editor()
+    second = start_command("fuzz", has_terminal: true)
+    second.type_text("acap\r\rq")
+    first.type_text("ares\r\r")
+    expect second.wait_for_exit(1s) == 1 and second.terminal_output().contains("already open")
+    first.type_text("q")
+    expect first.wait_for_exit(1s) == 0 and saved_names() == "R1"
+  })
+}
+
+test "a save that fails is reported and tried again, and at the quit it's printed" with scenarios {
+  on_machine(() => {
+    editor = open_editor()
+    main_host().edit_disk(disk => disk.free_bytes = 0)
+    press(editor, "ares\r\r", "Not saved")
+    main_host().edit_disk(disk => disk.free_bytes = 1 << 20)
+    expect becomes_true(
+      2s,
+      () => saved_names() == "R1" and not screen(editor).contains("Not saved"),
+    )
+
+    main_host().edit_disk(disk => disk.free_bytes = 0)
+    editor.type_text("cLL\rq")
+    expect editor.wait_for_exit(1s) == 1 and saved_names() == "R1"
+    expect editor.terminal_output().contains(`"name": "R2"`)
+  })
+}
+
+test "whatever fails, the file has the old drawing or the new one" with scenarios {
+  on_machine(() => {
+    first = open_editor()
+    first.type_text("ares\r\rq")
+    expect first.wait_for_exit(1s) == 0
+
+    var exit_code: Int? = none
+    simulate(() => {
+      second = start_command("fuzz", has_terminal: true)
+      _ = tasks.sleep(1s)
+      second.type_text("cLL\rq")
+      exit_code = second.wait_for_exit(1m)
+    })
+
+    expect saved_names() == "R1 R2" or (saved_names() == "R1" and exit_code != 0)
+  })
+}
+
+test "a file that can't be read is left alone" with scenarios {
+  scenarios.run(main, autostart: false, files: [(file, "shopping list")], () => {
+    editor = start_command("fuzz", has_terminal: true)
+    editor.type_text("ares\r\rq")
+    expect editor.wait_for_exit(1s) == 1 and editor.terminal_output().contains("is damaged")
+    expect read_file(file) == "shopping list"
+  })
+}
+
+test "it says so if there's no terminal, or no folder" with scenarios {
+  on_machine(() => {
+    result = run_command("fuzz")
+    expect result.exit_code == 1 and result.stderr.contains("can't use the terminal")
+    expect run_command("").exit_code == 2
+  })
 }
