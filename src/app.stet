@@ -52,6 +52,8 @@ pub data App {
   mode: Mode = :browsing,
   // Whether the other sheets are shown beside this one.
   is_split: Bool = false,
+  // Main does the exporting, and clears this.
+  wants_export: Bool = false,
   notice: Text = "",
   past: List<Version> = [],
   future: List<Version> = [],

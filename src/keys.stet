@@ -30,6 +30,7 @@ pub table Command | key: Char | help: Str {
   unused          | 'x'       | "mark a pin as unused"
   warnings        | '!'       | "list the warnings"
   own_symbols     | 's'       | "symbols of your own"
+  export          | 'e'       | "export the drawing and lists"
   show_help       | '?'       | "show these keys"
   quit            | 'q'       | "quit"
 }

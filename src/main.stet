@@ -10,11 +10,13 @@ import ./app { App }
 import ./design { Design }
 import ./file_format
 import ./project { Failure }
+import ./snapshot { Snapshot }
 import ./view { Screen }
 
 // Draws an electronic schematic. Press ? in it for the keys.
 data Options {
   folder: cli.File,  // where the schematic is kept, which is created if it's new
+  export: Bool,      // export it and exit, without opening the editor
 }
 
 Options is cli.Cli { folder as "FOLDER" }
@@ -42,12 +44,20 @@ fn autosave(folder: Path, edit session: Session) {
   }
 }
 
+fn export_if_wanted(folder: Path, edit editor: App) {
+  if not editor.wants_export { return }
+  editor.wants_export = false
+  editor.notice = "Exported drawing.svg, connections.txt and parts.csv."
+  project.export(folder, editor.current.value) catch e { editor.notice = "Can't export: {e}" }
+}
+
 // Takes over the terminal, runs the view until it ends, and then puts the terminal back.
 fn run_on_screen(folder: Path, edit session: Session) -> ui.Ending {
   options = ui.Options { uses_mouse: false, uses_alt: false }
   (ending, received) = terminal.full_screen(time_to_stop, screen => with ScreenIo = screen.io() {
     ui.run(edit session, options, (edit draft, edit provider) => with ui.View = edit provider {
       view.show(edit draft.screen)
+      export_if_wanted(folder, edit draft.screen.app)
       autosave(folder, edit draft)
     })
   })
@@ -77,11 +87,22 @@ fn save_at_exit(folder: Path, edit session: Session) {
   }
 }
 
+fn export_schematic(folder: Path) {
+  drawn = project.load(folder) else fail Failure { message: "there's no schematic in that folder" }
+  shown = Snapshot.of(drawn)
+  project.export(folder, shown.value) catch e { fail Failure { message: "can't export: {e}" } }
+  for warning in shown.warnings { io.print_error("{warning}") }
+}
+
+fn run(options: Options) -> ui.Ending {
+  if not options.export { return edit_schematic(options.folder.path()) }
+  export_schematic(options.folder.path())
+  :quit
+}
+
 fn main() -> u8 {
   options = cli.read<Options>("sketcher") catch e { return cli.report(e) }
-  ending = edit_schematic(options.folder.path()) catch failure {
-    return io.report(1, "sketcher: {failure.message}")
-  }
+  ending = run(options) catch failure { return io.report(1, "sketcher: {failure.message}") }
 
   match ending {
     :quit => 0

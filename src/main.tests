@@ -3,7 +3,7 @@ import sim
 import tasks
 import extra/tui
 import server/scenarios {
-  HostProcess, becomes_true, main_host, read_file, run_command, start_command, write_file,
+  CommandResult, HostProcess, becomes_true, main_host, read_file, run_command, start_command,
 }
 
 const file = "fuzz/schematic.json"
@@ -129,5 +129,29 @@ test "it says so if there's no terminal, or no folder" with scenarios {
     result = run_command("fuzz")
     expect result.exit_code == 1 and result.stderr.contains("can't use the terminal")
     expect run_command("").exit_code == 2
+  })
+}
+
+test "e exports the drawing as it is then, and --export what was saved" with scenarios {
+  on_machine(() => {
+    expect run_command("fuzz --export").exit_code == 1
+    editor = open_editor()
+    press(editor, "ares\r\rllge", "Exported")
+    editor.type_text("hhv1k\rq")
+    expect editor.wait_for_exit(1s) == 0
+    expect read_file("fuzz/connections.txt")?.starts_with("GND: R1.2\n") == true
+    expect read_file("fuzz/parts.csv")?.contains("1,Resistor,,R1") == true
+
+    expect run_command("fuzz --export") == CommandResult { stderr: "Pin R1.1 is loose.\n" }
+    expect read_file("fuzz/parts.csv")?.contains("1,Resistor,1k,R1") == true
+    expect read_file("fuzz/drawing.svg")?.contains(">1k</text>") == true
+  })
+}
+
+test "an export that fails says so" with scenarios {
+  on_machine(() => {
+    editor = open_editor()
+    main_host().edit_disk(disk => disk.free_bytes = 0)
+    press(editor, "e", "Can't export")
   })
 }

@@ -2,6 +2,9 @@
 import io
 import ./design { Design }
 import ./file_format { Unreadable }
+import ./lists
+import ./snapshot { Snapshot }
+import ./svg
 
 pub data Failure { message: LogLine }
 
@@ -33,4 +36,10 @@ pub fn load(folder: Path) -> Design? {
 
 pub fn save(folder: Path, drawn: Design) {
   io.save("{folder}/schematic.json", file_format.encode(drawn))
+}
+
+pub fn export(folder: Path, shown: Snapshot) {
+  io.save("{folder}/drawing.svg", svg.drawing(shown))
+  io.save("{folder}/connections.txt", lists.connection_list(shown))
+  io.save("{folder}/parts.csv", lists.parts_list(shown.design.value))
 }

@@ -212,6 +212,7 @@ fn run(edit app: App, command: Command) {
     :unused => app.toggle_unused()
     :warnings => app.mode = :reading_warnings(selected: 0)
     :own_symbols => app.mode = :listing_symbols(selected: 0)
+    :export => app.wants_export = true
     :show_help => app.mode = :reading_help
     :quit => ui.quit()
   }

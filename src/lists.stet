@@ -1,0 +1,39 @@
+// The connection list and the parts list.
+import csv
+import ./design { Design }
+import ./snapshot { Snapshot }
+
+// Has a line for each net that has a pin, and then the warnings. The nets that have labels come
+// first. The others are numbered in lower case, which no label can be.
+pub fn connection_list(shown: Snapshot) -> Text {
+  nets = shown.members.values().filter(net => not net.pins.is_empty())
+  var text = "", unnamed_count = 0
+  for net in nets.sorted_by(net => (net.labels.is_empty(), net.names().join(" "))) {
+    pins = net.pins.map(pin => "{pin}").join(" ")
+    if not net.labels.is_empty() {
+      text.add("{net.names().join(" = ")}: {pins}\n")
+    } else if net.pins.size == 1 {
+      text.add("unconnected: {pins}\n")
+    } else {
+      unnamed_count += 1
+      text.add("net{unnamed_count}: {pins}\n")
+    }
+  }
+
+  if not shown.warnings.is_empty() { text.add("\n") }
+  for warning in shown.warnings { text.add("Warning: {warning}\n") }
+  text
+}
+
+// Has a row for each kind of part and value, as CSV for a spreadsheet.
+pub fn parts_list(drawn: Design) -> Text {
+  var sheet = csv.Writer.for_people(',', [:general, :words, :words, :words])
+  sheet.write_row(["Quantity", "Part", "Value", "Names"])
+  parts = drawn.parts.all.sorted_by(part => part.name)
+  for (title, value), group in parts.group_by(part => (part.symbol.title(), "{part.value}")) {
+    sheet.write_row(["{group.size}", title, value, group.map(part => "{part.name}").join(" ")])
+  }
+
+  // Without this mark, Excel garbles µ and Ω.
+  "\u{feff}{sheet.take_text()}"
+}

@@ -1,0 +1,54 @@
+import ./design { Label }
+import ./geometry { Point }
+import ./parts { Part }
+import ./symbols { Stock }
+
+fn point(x: Int) -> Point { Point { sheet: 1, x, y: 0 } }
+
+// Each part's right pin meets the next one's left pin.
+fn in_series(parts: [(Stock, Str)]) -> Design {
+  var drawn = Design.new()
+  for index, (stock, value) in parts {
+    drawn.place(Part { ..Part.new(:stock(stock), point(4 * index)), value })
+  }
+
+  drawn
+}
+
+test "the connection list has each pin once, under its net" {
+  var drawn = in_series([(:resistor, ""), (:diode, ""), (:capacitor, ""), (:resistor, "")])
+  drawn.put_label(Label { at: point(2), name: "VB", is_rail: true })
+  drawn.put_label(Label { at: point(14), name: "OUT" })
+  drawn.put_label(Label { at: point(30), name: "SPARE" })
+  expect connection_list(Snapshot.of(drawn).value) == """
+    OUT: R2.2
+    VB: D1.A R1.2
+    net1: C1.1 D1.K
+    net2: C1.2 R2.1
+    unconnected: R1.1
+
+    Warning: Pin R1.1 is loose.
+    Warning: Pin R2.2 is loose.
+
+    """
+}
+
+test "the parts list groups by kind and value, and counts R10 after R9" {
+  var parts: List<(Stock, Str)> = List.filled(10, (Stock.resistor, "10k"))
+  parts[1] = (:resistor, "1k, 1%")
+  parts.extend([(:capacitor, "1µ"), (:electrolytic, "1µ"), (:potentiometer, "10k"), (:led, "")])
+  expect parts_list(in_series(parts)).starts_with("\u{feff}")  // `lines` drops it.
+  expect parts_list(in_series(parts)).lines() == [
+    "Quantity,Part,Value,Names",
+    "1,Capacitor,1µ,C1",
+    "1,Electrolytic capacitor,1µ,C2",
+    "1,LED,,D1",
+    "9,Resistor,10k,R1 R3 R4 R5 R6 R7 R8 R9 R10",
+    `1,Resistor,"1k, 1%",R2`,
+    "1,Potentiometer,10k,RV1",
+  ]
+}
+
+test "a value can't run as a formula" {
+  expect parts_list(in_series([(:resistor, "=1+1")])).contains("'=1+1")
+}
