@@ -10,16 +10,19 @@ pub type Align = left | center | right
 
 pub type Subject = name | locked_name | value | label | pin
 
-// `at` is under the text's first character, its middle one or its last, as `align` says.
+// The text begins at `at`, is centered on it or ends there, as `align` says.
 pub data Caption { text: Text, subject: Subject, at: Point, align: Align }
 
 // Returns how many columns to the right of `at` the text begins.
 pub fn Caption.shift(self) -> Int {
   last = tui.display_width(@text) - 1
+
+  // A part's art spills one column past its body.
+  gap = if @subject is :name | :locked_name | :value { 1 } else { 0 }
   match @align {
-    :left => 0
+    :left => gap
     :center => -last / 2
-    :right => -last
+    :right => -last - gap
   }
 }
 

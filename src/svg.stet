@@ -1,5 +1,6 @@
 // The drawing as an SVG picture, with the sheets one below another.
 import markup
+import extra/tui
 import ./captions { Caption }
 import ./design { Label, Sheet }
 import ./geometry { Point, Rect }
@@ -60,10 +61,13 @@ fn Page.line(self, from: Point, to: Point) -> Text {
 
 fn Page.caption(self, caption: Caption) -> Html {
   (x, y) = @pixel(caption.at)
-  (anchor, dx) = match caption.align {
-    :left => ("start", -4)
-    :center => ("middle", 0)
-    :right => ("end", 4)
+  half_cell = square / 4
+  start = x + (2 * caption.shift() - 1) * half_cell
+  width = 2 * half_cell * tui.display_width(caption.text)
+  (anchor, at) = match caption.align {
+    :left => ("start", start)
+    :center => ("middle", x)
+    :right => ("end", start + width)
   }
 
   (color, weight) = match caption.subject {
@@ -72,7 +76,7 @@ fn Page.caption(self, caption: Caption) -> Html {
     :label => ("#14529c", "normal")
   }
 
-  "<text x='{x + dx}' y='{y + 5}' text-anchor='{anchor}' fill='{color}' font-weight='{weight}'>{caption.text}</text>\n"
+  "<text x='{at}' y='{y + 5}' text-anchor='{anchor}' fill='{color}' font-weight='{weight}'>{caption.text}</text>\n"
 }
 
 fn Page.stock_part(self, stock: Stock, part: Part) -> Html {
