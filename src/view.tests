@@ -1,5 +1,6 @@
 import extra/tui { Frame }
 import ./design { Design }
+import ./file_format
 
 const escape = "\x1b"
 const clear_line = "\x15"
@@ -245,4 +246,24 @@ test "a symbol is refused with a reason" {
   expect screen_after("s\rChip\t1\ta\r").contains("A prefix is letters only")
   expect screen_after("s\rChip\t\ta\tA\r").contains("Two pins have the same name.")
   expect screen_after("{buffer_form}\r\r{buffer_form}\r").contains("has that title")
+}
+
+// Each of these is typed as a whole, so that generated runs get past the dialogs.
+const gestures: List<Text> = Command.all.map(command => "{command.key}").filter(key => key != "q")
+  + ["h", "j", "k", "l", "hh", "ll", "H", "L", "\r", "\r", "\t", "2", escape, "\x1b[B", "\x1b[3~"]
+  + ["ares\r\r", "aop\rr\r", "wllj\r", "mjr\r", "tx\r", "n{clear_line}R1\r", "{buffer_form}\r"]
+
+test "whatever keys are pressed, the design can be saved, and undone to the start" (
+  choices: List<u8>,
+  columns: u8,
+  rows: u8,
+) {
+  var bench = Bench.new((Int(columns) / 2, Int(rows) / 6))
+  bench.press(two_diodes)
+  for choice in choices.first_items(40) { bench.press(gestures[choice % gestures.size]) }
+
+  drawn = copy bench.screen.app.design()
+  expect file_format.decode(file_format.encode(drawn)) == drawn
+  while not bench.screen.app.past.is_empty() { bench.screen.app.undo() }
+  expect bench.screen.app.design() == Design.new()
 }
