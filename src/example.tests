@@ -1,0 +1,42 @@
+// Works on the pedal in examples/, which was drawn with the program itself.
+import ./design { Design }
+import ./drag
+import ./file_format
+import ./geometry { Direction }
+import ./lists
+import ./snapshot { Snapshot }
+
+const saved: [u8] = embed "../examples/pedal/schematic.json"
+
+const connections = """
+  +9V: C3.+ D3.K R2.1 R4.1
+  GND: BT1.- C3.- D1.K D2.A D4.K J1.SLEEVE J2.SLEEVE R3.2 RV1.3
+  OUT: J2.TIP RV1.2
+  net1: BT1.+ D3.A
+  net2: C1.1 J1.TIP
+  net3: C1.2 Q1.B R1.1
+  net4: C2.1 Q1.C R1.2 R2.2
+  net5: C2.2 D1.A D2.K RV1.1
+  net6: D4.A R4.2
+  net7: Q1.E R3.1
+
+  """
+
+fn connections_of(drawn: Design) -> Text { lists.connection_list(Snapshot.of(drawn).value) }
+
+test "the pedal has the connections that it was drawn with" {
+  expect connections_of(file_format.decode(saved)) == connections
+}
+
+// A drag that always refused would keep its claim, so this shows that ordinary ones go through.
+test "every part of the pedal can be nudged each way, flipped, and taken far off" {
+  pedal = file_format.decode(saved)
+  index = each(0..pedal.parts.all.size)
+  part = pedal.parts.all[index]
+  for target in Direction.all.map(direction => part.at.step(direction)) + [part.at.plus(3, 30)] {
+    expect connections_of(drag.dragged(pedal, index, target, part.orientation)) == connections
+  }
+
+  expect connections_of(drag.dragged(pedal, index, part.at, part.orientation.mirrored()))
+    == connections
+}
