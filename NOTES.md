@@ -17,3 +17,31 @@ SPEC.md leaves these open. Each says what the program does until the owner decid
 5. Automatic numbering never changes a name that I've locked.
 6. I'm warned of every loose pin, and of every two supply rails that are joined.
 7. My drawing isn't lost: it opens again as I left it, and a file that can't be read is left alone.
+
+## Other rules
+- A wire is joined to any pin, label or wire's end that it touches, even in passing. Two pins at one
+  point are joined too.
+- A wire can't be drawn across another at a label, and a label can't be put on a crossing.
+- Nothing can be under a part's body. A wire that's being drawn stops there, and a part can't be put
+  down on one.
+- The names of labels and pins are one word, and a to z become capitals. A plain label joins a rail
+  that has its name. A rail whose name ends in GND is drawn as a ground.
+- A pin is loose if it reaches no other pin and no rail, even if it has a wire or a label.
+- Rails are joined if two with different names are on one net.
+- At a crossing, the cursor lights and erases the level wire. Erasing takes a label first, then a
+  wire as far as its next corner or joint, and then a part, whose wires stay.
+- A drag takes along the labels that are on the part's pins, and redraws up to two stretches of each
+  of its wires. A loose pin may be put down on a wire that reaches no pin or label.
+- A new part gets the lowest free number. Renumbering goes sheet by sheet, from left to right and
+  then from the top, and skips locked names, which are underlined.
+- Naming a part by hand locks it. That takes the name from an unlocked part that has it, and is
+  refused if a locked one does.
+- A symbol of your own is a box with named pins. Changing or deleting it doesn't change the parts
+  that are already placed.
+- The parts list groups parts whose symbol's title and value are exactly the same, so 10k and 10K
+  get a row each.
+- Going to a sheet that has the lit net puts the cursor on that net's label.
+- An edit is saved within a second, and at exit. If the last save fails, the schematic is printed
+  instead, and the exit code is 1. Undo doesn't reach back past the start of the run.
+- Only one editor can have a folder open. It overwrites a change that's made to the file meanwhile.
+- A sheet reaches a billion squares each way from its center.
