@@ -55,9 +55,20 @@ pub fn tidy(wires: [Wire], terminals: Set<Point>) -> List<Wire> {
       and (terminals.has(wire.to) or has_end_at(wires, wire.to))
   }
 
+  merge_straight_runs(cut_at(wires, knots_of(wires, terminals)), terminals)
+}
+
+fn knots_of(wires: [Wire], terminals: Set<Point>) -> Set<Point> {
+  claim all_end_in(wires, result)
+  claim every knot in result { terminals.has(knot) or has_end_at(wires, knot) }
+
   var knots = terminals
-  for wire in wires { knots.extend([wire.from, wire.to]) }
-  merge_straight_runs(cut_at(wires, knots), terminals)
+  for wire in wires {
+    knots.add(wire.from)
+    knots.add(wire.to)
+  }
+
+  knots
 }
 
 pub fn cut_at(wires: [Wire], knots: Set<Point>) -> List<Wire> {
