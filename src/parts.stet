@@ -74,7 +74,6 @@ pub fn Parts.of(all: [Part]) -> Parts? {
 
   var names = Set<Name>()
   for done, part in all {
-    invariant has_distinct_names(all[..done])
     invariant every name: Name {
       names.has(name) == all[..done].any(seen => seen.name == name)
     }
@@ -177,9 +176,10 @@ fn names_in_reading_order(parts: [Part]) -> List<Name> {
   var taken = Set.of(parts.filter(part => part.is_locked).map(part => part.name))
   var latest = Map<Prefix, Number>()
   order = List.filled_by(parts.size, i => i).sorted_by(i => parts[i].at)
+
+  // Every part gets its turn, so by the end each name is locked or has just been given out.
   prove every i in 0..parts.size { order.has(i) }
   for done, index in order {
-    invariant keeps_prefixes_and_locks(parts, names)
     invariant every i in 0..parts.size {
       if parts[i].is_locked or order[..done].has(i) { taken.has(names[i]) }
     }

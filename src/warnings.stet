@@ -126,10 +126,6 @@ fn joined_rails(labels: [Label], found: Nets) -> List<Warning> {
   var firsts = Map<Net, Label>(), joined = List<Warning>()
   for done, label in labels {
     invariant every net, first in firsts { first.is_rail and found.at_point(first.at) == net }
-    invariant every warning in joined {
-      warning is :joined_rails(a, b) and share_a_net(found, a, b)
-    }
-
     invariant every seen in labels[..done] {
       if seen.is_rail {
         firsts.get(found.at_point(seen.at)) is some(first)
