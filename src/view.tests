@@ -267,3 +267,10 @@ test "whatever keys are pressed, the design can be saved, and undone to the star
   while not bench.screen.app.past.is_empty() { bench.screen.app.undo() }
   expect bench.screen.app.design() == Design.new()
 }
+
+test "nothing can be drawn beyond the edge of a sheet, where it couldn't be read back" {
+  var bench = Bench.new()
+  bench.screen.app.cursor.x = 1_000_000_000
+  expect bench.press("wl\r").text().contains("beyond the edge")
+  expect bench.screen.app.design() == Design.new()
+}
