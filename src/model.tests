@@ -1,11 +1,12 @@
 // Checks the editor's nets against a slow model, which follows the ink from square to square as a
 // reader of the drawing would.
+import random { Rng }
 import ./design { Design, Label }
 import ./drag
 import ./file_format
 import ./geometry { Direction, Orientation, Point }
 import ./parts { Part }
-import ./symbols { Stock }
+import ./symbols { OwnPin, OwnSymbol, Stock, Symbol }
 import ./warnings
 import ./wiring { Wire }
 
@@ -84,13 +85,18 @@ type Length = Int where 1 <= it <= 9
 type Shift = Int where -4 <= it <= 4
 type LabelName = a | b | c
 data Spot { is_on_first_sheet: Bool, x: Coordinate, y: Coordinate }
+type Sides = List<Direction> where 1 <= it.size <= 6
 
 type Step =
   | place(Stock, Spot, Orientation)
+  | place_own(Sides, Spot, Orientation)
   | wire(Spot, Direction, Length)
   | wire_from_pin(u8, Direction, Length)
+  | wire_between_pins(u8, u8)
   | dot(u8)
   | label(Spot, LabelName, Bool)
+  | label_pin(u8, LabelName, Bool)
+  | mark_unused(u8)
   | erase(Spot)
   | drag(u8, Shift, Shift, Orientation)
 
@@ -100,23 +106,50 @@ fn Spot.point(self) -> Point {
 
 fn pin_points(drawn: Design) -> List<Point> { drawn.pins().map(pin => pin.at) }
 
-fn draw_on_both(edit drawn: Design, edit paper: Paper, from: Point, to: Point) {
-  drawn.add_wires([Wire.between(from, to)])
-  paper.draw(from, to)
+fn terminal_points(drawn: Design) -> List<Point> {
+  pin_points(drawn) + drawn.labels.map(label => label.at)
+}
+
+fn chosen_pin(drawn: Design, choice: u8) -> Point? {
+  pins = pin_points(drawn)
+  if pins.is_empty() { none } else { pins[choice % pins.size] }
+}
+
+// Has a pin on each of these sides. Their names differ in length, which changes the box's size.
+fn box_with(sides: [Direction]) -> Symbol {
+  pins = List.filled_by(sides.size, i => OwnPin { name: "{i}".repeat(i % 3 + 1), side: sides[i] })
+  :own(OwnSymbol { title: "Chip", prefix: "U", pins })
+}
+
+fn draw_on_both(edit drawn: Design, edit paper: Paper, corners: [Point]) {
+  drawn.add_wires(List.filled_by(corners.size - 1, i => Wire.between(corners[i], corners[i + 1])))
+  for i in 1..corners.size { paper.draw(corners[i - 1], corners[i]) }
+}
+
+fn label_both(edit drawn: Design, edit paper: Paper, at: Point, name: LabelName, is_rail: Bool) {
+  drawn.put_label(Label { at, name: name.name.upper_ascii(), is_rail })
+  paper.labels[at] = name.name.upper_ascii()
 }
 
 fn take_step(edit drawn: Design, edit paper: Paper, step: Step) {
   match step {
     :place(stock, spot, orientation) =>
       drawn.place(Part { ..Part.new(:stock(stock), spot.point()), orientation })
-    :wire(spot, direction, length) => {
-      draw_on_both(edit drawn, edit paper, spot.point(), spot.point().step(direction, length))
-    }
+    :place_own(sides, spot, orientation) =>
+      drawn.place(Part { ..Part.new(box_with(sides), spot.point()), orientation })
+    :wire(spot, direction, length) =>
+      draw_on_both(edit drawn, edit paper, [spot.point(), spot.point().step(direction, length)])
     :wire_from_pin(choice, direction, length) => {
-      pins = pin_points(drawn)
-      if pins.is_empty() { return }
-      from = pins[choice % pins.size]
-      draw_on_both(edit drawn, edit paper, from, from.step(direction, length))
+      from = chosen_pin(drawn, choice) else return
+      draw_on_both(edit drawn, edit paper, [from, from.step(direction, length)])
+    }
+    :wire_between_pins(first, second) => {
+      from = chosen_pin(drawn, first) else return
+      to = chosen_pin(drawn, second) else return
+      if from.sheet != to.sheet or from == to { return }
+      var corners: List<Point> = [from, Point { ..from, x: to.x }, to]
+      corners.dedup()
+      draw_on_both(edit drawn, edit paper, corners)
     }
     :dot(choice) => {
       places = paper.ink.map(line => line.0).filter(at => paper.line_count(at) == 4)
@@ -129,10 +162,10 @@ fn take_step(edit drawn: Design, edit paper: Paper, step: Step) {
         paper.crossings.add(at)
       }
     }
-    :label(spot, name, is_rail) => {
-      drawn.put_label(Label { at: spot.point(), name: name.name.upper_ascii(), is_rail })
-      paper.labels[spot.point()] = name.name.upper_ascii()
-    }
+    :label(spot, name, is_rail) => label_both(edit drawn, edit paper, spot.point(), name, is_rail)
+    :label_pin(choice, name, is_rail) =>
+      label_both(edit drawn, edit paper, chosen_pin(drawn, choice) else return, name, is_rail)
+    :mark_unused(choice) => drawn.toggle_unused(chosen_pin(drawn, choice) else return)
     :erase(spot) => {
       drawn.erase(spot.point())
       crossings = paper.crossings
@@ -143,10 +176,10 @@ fn take_step(edit drawn: Design, edit paper: Paper, step: Step) {
       if drawn.parts.all.is_empty() { return }
       index = choice % drawn.parts.all.size
       target = offset(drawn.parts.all[index].at, dx, dy)
-      before = paper.connections(pin_points(drawn))
+      before = paper.connections(terminal_points(drawn))
       after = drag.dragged(drawn, index, target, orientation)
       paper = Paper.traced_from(after)
-      expect paper.connections(pin_points(after)) == before
+      expect paper.connections(terminal_points(after)) == before
       expect after.parts.all[index] == Part { ..drawn.parts.all[index], at: target, orientation }
       drawn = after
     }
@@ -168,22 +201,26 @@ fn expect_agreement(drawn: Design, paper: Paper) {
   warned = warnings.find(drawn)
   for pin in drawn.pins() {
     reached = paper.reached_from(pin.at)
-    is_loose = pin_points(drawn).count(at => reached.has(at)) == 1
+    is_loose = not pin.is_unused
+      and pin_points(drawn).count(at => reached.has(at)) == 1
       and not drawn.labels.any(label => label.is_rail and reached.has(label.at))
     expect warned.has(:loose_pin(pin)) == is_loose
   }
 }
 
-fn play(steps: [Step]) {
-  var drawn = Design.new(), paper = Paper {}
+// Returns the steps that changed the design.
+fn play(steps: [Step]) -> ignorable List<Step> {
+  var drawn = Design.new(), paper = Paper {}, taken = List<Step>()
   drawn.add_sheet("Second")
   for step in steps {
     before = copy drawn
     take_step(edit drawn, edit paper, step) catch _ { expect drawn == before }
+    if drawn != before { taken.push(step) }
     expect_agreement(drawn, paper)
   }
 
   expect file_format.decode(file_format.encode(drawn)) == drawn
+  taken
 }
 
 test "the nets are what a reader of the drawing would find" (steps: List<Step>) {
@@ -208,3 +245,62 @@ test "and they still are on a busy sheet" (steps: [Step; 8]) {
 }
 
 fn spot_at(x: Coordinate, y: Coordinate) -> Spot { Spot { is_on_first_sheet: true, x, y } }
+
+test "a wired symbol of one's own can be dragged, however it's turned" {
+  orientation = Orientation {
+    swaps_axes: each(false, true),
+    flips_x: each(false, true),
+    flips_y: each(false, true),
+  }
+
+  steps: List<Step> = [
+    :place_own([:left, :left, :right, :up, :down], spot_at(0, 0), Orientation {}),
+    :place(:resistor, spot_at(9, 9), Orientation {}),
+    :wire_from_pin(0, :left, 9),
+    :wire_from_pin(3, :up, 9),
+    :wire_between_pins(2, 5),
+    :label_pin(4, :a, true),
+    :drag(0, -1, 1, orientation),
+  ]
+  expect play(steps) == steps
+}
+
+// Generated numbers lean toward the ends of their ranges. These are spread evenly, so that more
+// wires cross and more drags have wires to take along.
+fn random_step(edit rng: Rng) -> Step {
+  spot = Spot { is_on_first_sheet: rng.chance(0.8), x: rng.below(10), y: rng.below(10) }
+  orientation = Orientation {
+    swaps_axes: rng.chance(0.5),
+    flips_x: rng.chance(0.5),
+    flips_y: rng.chance(0.5),
+  }
+
+  (choice, direction) = (u8(rng.below(256)), Direction.all[rng.below(4)])
+  (name, is_rail) = (LabelName.all[rng.below(3)], rng.chance(0.6))
+  match rng.below(20) {
+    0 | 1 => :place(Stock.all[rng.below(Stock.all.size)], spot, orientation)
+    2 => {
+      sides = List.filled_by(rng.between(1, 6), _ => Direction.all[rng.below(4)])
+      :place_own(sides, spot, orientation)
+    }
+    3 | 4 => :wire(spot, direction, rng.between(1, 9))
+    5..=7 => :wire_from_pin(choice, direction, rng.between(1, 9))
+    8 | 9 => :wire_between_pins(choice, u8(rng.below(256)))
+    10 => :dot(choice)
+    11 => :label(spot, name, is_rail)
+    12 => :label_pin(choice, name, is_rail)
+    13 => :mark_unused(choice)
+    14 => :erase(spot)
+    else => :drag(choice, rng.between(-4, 4), rng.between(-4, 4), orientation)
+  }
+}
+
+fn random_steps(seed: u64, count: Size) -> List<Step> {
+  var rng = random.new(seed)
+  List.filled_by(count, _ => random_step(edit rng))
+}
+
+test "and after a long run of edits" (seed: u64) {
+  set_time_limit(120s)
+  play(random_steps(seed, 40))
+}
