@@ -1,13 +1,15 @@
-// Checks the editor's nets against a slow model, which follows the ink from square to square as a
-// reader of the drawing would.
+// Checks the editor's nets, its warnings and its connection list against a slow model, which
+// follows the ink from square to square as a reader of the drawing would.
 import random { Rng }
 import ./design { Design, Label }
 import ./drag
 import ./file_format
 import ./geometry { Direction, Orientation, Point }
+import ./lists
 import ./parts { Part }
+import ./snapshot { Snapshot }
 import ./symbols { OwnPin, OwnSymbol, Stock, Symbol }
-import ./warnings
+import ./warnings { Warning }
 import ./wiring { Wire }
 
 // A place that's been reached, and whether that was along the level line or the upright one.
@@ -15,7 +17,7 @@ data Visit { at: Point, is_level: Bool }
 
 // `ink` has each way that a line leaves each point. Lines meet wherever they touch, but at
 // `crossings`.
-type Paper {
+pub type Paper {
   ink: Set<(Point, Int, Int)> = Set(),
   crossings: Set<Point> = Set(),
   labels: Map<Point, Text> = Map(),
@@ -198,14 +200,80 @@ fn expect_agreement(drawn: Design, paper: Paper) {
     expect not paper.ink.any(line => body.has(line.0)) and not points.any(at => body.has(at))
   }
 
-  warned = warnings.find(drawn)
+  shown = Snapshot.of(drawn)
+  expect_loose_pins(drawn, paper, shown.warnings)
+  expect_joined_rails(drawn, paper, shown.warnings)
+  expect_connection_list(drawn, paper, shown.value)
+}
+
+fn expect_loose_pins(drawn: Design, paper: Paper, warned: [Warning]) {
   for pin in drawn.pins() {
     reached = paper.reached_from(pin.at)
     is_loose = not pin.is_unused
       and pin_points(drawn).count(at => reached.has(at)) == 1
       and not drawn.labels.any(label => label.is_rail and reached.has(label.at))
-    expect warned.has(:loose_pin(pin)) == is_loose
+    expect warned.count(warning => warning == :loose_pin(pin)) == if is_loose { 1 } else { 0 }
   }
+}
+
+// The warnings on a net name all of its rails if it has several, with as few pairs as can do that.
+fn expect_joined_rails(drawn: Design, paper: Paper, warned: [Warning]) {
+  for label in drawn.labels {
+    reached = paper.reached_from(label.at)
+    rails = drawn.labels.filter(other => other.is_rail and reached.has(other.at))
+    names = Set.of(rails.map(rail => "{rail.name}"))
+    var named = Set<Text>(), count = 0
+    for warning in warned {
+      if warning is :joined_rails(a, b) and reached.has(b.at) {
+        expect rails.has(a) and rails.has(b)
+        named.extend([a.name, b.name])
+        count += 1
+      }
+    }
+
+    expect count == max(names.size - 1, 0) and (count == 0 or named == names)
+  }
+}
+
+// The names of the labels and of the pins on a net, each in the order of its text.
+pub data Listing is Ordered { labels: List<Text>, pins: List<Text> }
+
+// Reads what's on each side of the colon in a line such as "GND = VB: C1.2 R1.1".
+pub fn Listing.read(title: Str, pins: Str) -> Listing {
+  // A word with small letters, such as "net1", isn't a label.
+  labels = title.words().filter(word => word != "=" and word == word.upper_ascii())
+  Listing {
+    labels: labels.map(word => "{word}").sorted(),
+    pins: pins.words().map(word => "{word}").sorted(),
+  }
+}
+
+pub fn Paper.listing(self, drawn: Design, start: Point) -> Listing {
+  reached = @reached_from(start)
+  names = @labels.filter((at, _) => reached.has(at)).values()
+  pins = drawn.pins().filter(pin => reached.has(pin.at))
+  Listing {
+    labels: Set.of(names).keys().sorted(),
+    pins: pins.map(pin => "{pin.part.prefix}{pin.part.number}.{pin.name}").sorted(),
+  }
+}
+
+fn expect_connection_list(drawn: Design, paper: Paper, shown: Snapshot) {
+  var listed = List<Listing>(), titles = List<Text>(), warned = List<Text>()
+  for line in lists.connection_list(shown).lines() {
+    (title, some(rest)) = line.cut_text(": ") else continue
+    if title == "Warning" {
+      warned.push(rest)
+    } else {
+      listed.push(Listing.read(title, rest))
+      if title == "unconnected" { expect rest.words().count() == 1 } else { titles.push(title) }
+    }
+  }
+
+  nets = Set.of(pin_points(drawn).map(at => paper.listing(drawn, at)))
+  expect listed.sorted() == nets.keys().sorted()
+  expect Set.of(titles).size == titles.size
+  expect warned == shown.warnings.map(warning => "{warning}")
 }
 
 // Returns the steps that changed the design.
@@ -261,6 +329,19 @@ test "a wired symbol of one's own can be dragged, however it's turned" {
     :wire_between_pins(2, 5),
     :label_pin(4, :a, true),
     :drag(0, -1, 1, orientation),
+  ]
+  expect play(steps) == steps
+}
+
+test "three rails that are joined, on two sheets, are all named" {
+  elsewhere = Spot { is_on_first_sheet: false, x: 0, y: 0 }
+  steps: List<Step> = [
+    :wire(spot_at(0, 0), :right, 5),
+    :label(spot_at(0, 0), :a, true),
+    :label(spot_at(5, 0), :b, false),
+    :wire(elsewhere, :down, 5),
+    :label(elsewhere, :b, true),
+    :label(Spot { ..elsewhere, y: 3 }, :c, true),
   ]
   expect play(steps) == steps
 }
