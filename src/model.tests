@@ -13,11 +13,11 @@ import ./warnings { Warning }
 import ./wiring { Wire }
 
 // A place that's been reached, and whether that was along the level line or the upright one.
-data Visit { at: Point, is_level: Bool }
+pub data Visit { at: Point, is_level: Bool }
 
 // `ink` has each way that a line leaves each point. Lines meet wherever they touch, but at
 // `crossings`.
-pub type Paper {
+pub data Paper {
   ink: Set<(Point, Int, Int)> = Set(),
   crossings: Set<Point> = Set(),
   labels: Map<Point, Text> = Map(),
@@ -43,7 +43,8 @@ fn Paper.draw(edit self, from: Point, to: Point) {
   @crossings.retain(crossing => crossing != from and crossing != to)
 }
 
-fn Paper.reached_from(self, start: Point) -> Set<Point> {
+// From a crossing, this follows the level line.
+pub fn Paper.visits_from(self, start: Point) -> Set<Visit> {
   var seen = Set<Visit>(), waiting: List<Visit> = [Visit { at: start, is_level: true }]
   while waiting.pop() is some(visit) {
     if seen.has(visit) { continue }
@@ -64,7 +65,11 @@ fn Paper.reached_from(self, start: Point) -> Set<Point> {
     }
   }
 
-  Set.of(seen.map(visit => visit.at))
+  seen
+}
+
+fn Paper.reached_from(self, start: Point) -> Set<Point> {
+  Set.of(@visits_from(start).map(visit => visit.at))
 }
 
 // Returns which of these points each of them is connected to.
@@ -108,7 +113,7 @@ fn Spot.point(self) -> Point {
 
 fn pin_points(drawn: Design) -> List<Point> { drawn.pins().map(pin => pin.at) }
 
-fn terminal_points(drawn: Design) -> List<Point> {
+pub fn terminal_points(drawn: Design) -> List<Point> {
   pin_points(drawn) + drawn.labels.map(label => label.at)
 }
 
@@ -379,6 +384,17 @@ fn random_step(edit rng: Rng) -> Step {
 fn random_steps(seed: u64, count: Size) -> List<Step> {
   var rng = random.new(seed)
   List.filled_by(count, _ => random_step(edit rng))
+}
+
+// Returns a busy design with two sheets, and the model of it.
+pub fn random_drawing(seed: u64) -> (Design, Paper) {
+  var drawn = Design.new(), paper = Paper {}
+  drawn.add_sheet("Second")
+  for step in random_steps(seed, 40) {
+    take_step(edit drawn, edit paper, step) catch _ {}
+  }
+
+  (drawn, paper)
 }
 
 test "and after a long run of edits" (seed: u64) {

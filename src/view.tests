@@ -1,6 +1,7 @@
 import extra/tui { Frame }
 import ./design { Design }
 import ./file_format
+import ./model { Listing }
 
 const escape = "\x1b"
 const clear_line = "\x15"
@@ -188,6 +189,24 @@ test "a net lights up on every sheet that has it" {
   beside = screen_after("{three_sheets}b")
   expect beside.contains("○━━━━━◆ OUT") and beside.contains("○━━━━━━━━━◆ OUT")
   expect screen_after("{three_sheets}bj").contains("○─────────◆ OUT")
+}
+
+test "the line below the sheet, and the tabs, say what the slow model finds" (seed: u64) {
+  set_time_limit(120s)
+  (drawn, paper) = model.random_drawing(seed)
+  var bench = Bench { screen: Screen { app: App.new(drawn) }, session: ui.Session.new((200, 6)) }
+  for cursor in model.terminal_points(drawn) {
+    bench.screen.app.cursor = cursor
+    lines = bench.press("").text().lines().map(line => "{line}")
+    (title, some(pins)) = lines[4].cut_text(": ") else panic("there's no net in {lines[4]}")
+    expect Listing.read(title, pins.trim().trim_prefix("no pins")) == paper.listing(drawn, cursor)
+
+    // A tab is marked if the net has a label on that sheet.
+    labels = paper.visits_from(cursor).map(visit => visit.at).filter(at => paper.labels.has(at))
+    for sheet in drawn.sheets {
+      expect lines[0].contains("{sheet.title}◆") == labels.any(at => at.sheet == sheet.id)
+    }
+  }
 }
 
 test "the tabs scroll to the sheet that's open" {

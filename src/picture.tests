@@ -1,0 +1,60 @@
+import ./app { App }
+import ./design { Design }
+import ./model { Paper }
+
+// A character's place on a sheet: the point that it shows, and 1 if it's in the gap after that.
+type Cell = (Point, Int)
+
+// Paints the whole of every sheet, as the editor would.
+fn lit_cells(editor: App) -> Set<Cell> {
+  var cells = Set<Cell>()
+  for sheet in editor.design().sheets {
+    area = editor.design().bounds(sheet.id) else continue
+    (width, height) = (area.high.x - area.low.x + 1, area.high.y - area.low.y + 1)
+    var frame = Frame.new((2 * width, height))
+    viewport = Viewport { corner: area.low, width, height }
+    paint_sheet(edit frame, viewport, editor.shown(), editor.lit_net())
+    for row, runs in frame.runs() {
+      var column = 0
+      for run in runs {
+        for _ in run.text.chars {
+          if run.style == lit_style { cells.add((area.low.plus(column / 2, row), column % 2)) }
+          column += 1
+        }
+      }
+    }
+  }
+
+  cells
+}
+
+fn cells_reached(drawn: Design, paper: Paper, start: Point) -> Set<Cell> {
+  var cells = Set<Cell>()
+  for visit in paper.visits_from(start) {
+    cells.add((visit.at, 0))
+    if visit.is_level and paper.ink.has((visit.at, 1, 0)) { cells.add((visit.at, 1)) }
+  }
+
+  // An unused pin keeps its dim cross.
+  for pin in drawn.pins() {
+    if pin.is_unused { _ = cells.swap_remove((pin.at, 0)) }
+  }
+
+  cells
+}
+
+test "what's lit on every sheet is what the slow model reaches from the cursor" (seed: u64) {
+  set_time_limit(120s)
+  (drawn, paper) = model.random_drawing(seed)
+  var editor = App.new(drawn)
+  along_wires = drawn.wires.map(wire => wire.extent().center())
+  for cursor in Set.of(model.terminal_points(drawn) + along_wires + paper.crossings.keys()) {
+    editor.cursor = cursor
+    expect lit_cells(editor) == cells_reached(drawn, paper, cursor)
+  }
+
+  for cursor in drawn.parts.all.map(part => part.at) + [Point { sheet: 1, x: 99, y: 99 }] {
+    editor.cursor = cursor
+    expect lit_cells(editor).is_empty()
+  }
+}
