@@ -1,5 +1,6 @@
 import ./design { Design }
 import ./geometry { Orientation }
+import ./svg_reader { Pixel, Shape }
 import ./wiring { Wire }
 
 fn point(x: Int, y: Int) -> Point { Point { sheet: 1, x, y } }
@@ -30,4 +31,120 @@ test "every sheet is in the picture, even a blank one" {
   picture = picture_of(drawn)
   expect picture.contains("Sheet 1 of 2: Main") and picture.contains("Sheet 2 of 2: Power")
   expect picture.count(">VB<") == 1
+}
+
+// Says where a sheet's points are in the picture, given one that's known.
+data Registration { point: Point, pixel: Pixel }
+
+fn Registration.pixel_of(self, at: Point) -> Pixel {
+  @pixel.plus((at.x - @point.x) * square, (at.y - @point.y) * square)
+}
+
+// Returns how many pixels outside this area a pixel is.
+fn Registration.gap(self, area: Rect, pixel: Pixel) -> Int {
+  (low, high) = (@pixel_of(area.low), @pixel_of(area.high))
+  pixel.distance(Pixel { x: pixel.x.clamp(low.x, high.x), y: pixel.y.clamp(low.y, high.y) })
+}
+
+// Returns the ink that can be reached from a pixel without crossing blank paper.
+fn ink_joined_to(ink: Set<Pixel>, start: Pixel) -> Set<Pixel> {
+  var joined = Set<Pixel>(), waiting: List<Pixel> = [start]
+  while waiting.pop() is some(pixel) {
+    if joined.has(pixel) or not ink.has(pixel) { continue }
+    joined.add(pixel)
+    for dx in -1..=1 {
+      for dy in -1..=1 { waiting.push(pixel.plus(dx, dy)) }
+    }
+  }
+
+  joined
+}
+
+// A wire may run one square from a body. Ink that's nearer to it than this would seem to touch it.
+const clearance = 4
+
+fn expect_leads_on_pins(shape: Shape, footprint: Footprint, page: Registration) {
+  ink = shape.ink()
+  leads = footprint.pins.map(pin => Rect.between(pin.at, pin.at.step(pin.inward)))
+  strays = ink.filter(pixel => {
+    page.gap(footprint.body, pixel) > square - clearance
+      and not leads.any(lead => page.gap(lead, pixel) == 0)
+  })
+
+  expect strays.is_empty()
+  for pin in footprint.pins {
+    joined = ink_joined_to(ink, page.pixel_of(pin.at))
+    expect joined.any(pixel => page.gap(footprint.body, pixel) <= square / 2)
+  }
+}
+
+// Exports a part by itself, and reads its shape back.
+fn exported(part: Part) -> (Shape, Registration) {
+  var drawn = Design.new()
+  drawn.place(part)
+  [element] =
+    picture_of(drawn).lines().filter(line => line.starts_with("<g ")) else panic("there's one part")
+  shape = svg_reader.read_shape(element)
+  (shape, Registration { point: part.at, pixel: shape.origin })
+}
+
+fn any_orientation() -> Orientation {
+  Orientation {
+    swaps_axes: each(false, true),
+    flips_x: each(false, true),
+    flips_y: each(false, true),
+  }
+}
+
+fn turned_part(stock: Stock) -> Part {
+  Part { ..Part.new(:stock(stock), point(3, -7)), orientation: any_orientation() }
+}
+
+test "each shape has a lead to every pin, and nothing else of it could touch a wire" {
+  part = turned_part(each(Stock.all))
+  (shape, page) = exported(part)
+  expect_leads_on_pins(shape, part.footprint(), page)
+}
+
+fn nearest_pin(part: Part, page: Registration, to: Pixel) -> Text {
+  nearest = part.pins().min_by(pin => {
+    at = page.pixel_of(pin.at)
+    (at.x - to.x).pow(2) + (at.y - to.y).pow(2)
+  })
+
+  nearest?.name else panic("it has pins")
+}
+
+// A plus sign is two short lines that have the same middle.
+fn plus_signs(shape: Shape) -> List<Pixel> {
+  middles = shape.strokes
+    .filter(stroke => stroke.size == 2 and stroke[0].distance(stroke[1]) < square / 2)
+    .map(line => Pixel { x: (line[0].x + line[1].x) / 2, y: (line[0].y + line[1].y) / 2 })
+  Set.of(middles.filter(middle => middles.count(other => other == middle) == 2)).keys()
+}
+
+test "a plus sign is beside each pin that has one in its name, and no other" {
+  part = turned_part(each(Stock.all))
+  (shape, page) = exported(part)
+  expect plus_signs(shape).map(sign => nearest_pin(part, page, sign)).sorted()
+    == part.pins().map(pin => pin.name).filter(name => name.ends_with("+")).sorted()
+}
+
+test "an arrow is beside the pin that it marks" {
+  (stock, marked) = each(
+    (Stock.diode, "A"),
+    (Stock.led, "A"),
+    (Stock.npn, "E"),
+    (Stock.pnp, "E"),
+    (Stock.jfet, "G"),
+    (Stock.potentiometer, "2"),
+  )
+
+  // The first triangle is the arrow. A diode's has its weight toward the anode.
+  part = turned_part(stock)
+  (shape, page) = exported(part)
+  triangles = shape.strokes.filter(stroke => stroke.size == 4 and stroke[0] == stroke[3])
+  [[a, b, c, _], ..] = triangles else panic("it has an arrow")
+  center = Pixel { x: (a.x + b.x + c.x) / 3, y: (a.y + b.y + c.y) / 3 }
+  expect nearest_pin(part, page, center) == marked
 }
