@@ -25,11 +25,11 @@ pub data Paper {
 
 fn offset(at: Point, dx: Int, dy: Int) -> Point { Point { ..at, x: at.x + dx, y: at.y + dy } }
 
-fn Paper.line_count(self, at: Point) -> Int {
+pub fn Paper.line_count(self, at: Point) -> Int {
   [(1, 0), (-1, 0), (0, 1), (0, -1)].count(((dx, dy)) => @ink.has((at, dx, dy)))
 }
 
-fn Paper.draw(edit self, from: Point, to: Point) {
+pub fn Paper.draw(edit self, from: Point, to: Point) {
   (dx, dy) = ((to.x - from.x).sign(), (to.y - from.y).sign())
   var at = from
   while at != to {

@@ -1,5 +1,6 @@
 import ./design { Design }
 import ./geometry { Orientation }
+import ./model { Paper }
 import ./svg_reader { Pixel, Shape }
 import ./wiring { Wire }
 
@@ -147,4 +148,117 @@ test "an arrow is beside the pin that it marks" {
   [[a, b, c, _], ..] = triangles else panic("it has an arrow")
   center = Pixel { x: (a.x + b.x + c.x) / 3, y: (a.y + b.y + c.y) / 3 }
   expect nearest_pin(part, page, center) == marked
+}
+
+// What the picture has for one sheet, from the row `top` to the row `bottom`.
+data Printed {
+  top: Int,
+  bottom: Int,
+  wires: List<Shape> = [],
+  parts: List<Shape> = [],
+  labels: List<Shape> = [],
+  dots: List<Pixel> = [],
+  words: List<(Text, Pixel)> = [],
+}
+
+fn number_in(element: Str, name: Str) -> Int {
+  svg_reader.attribute(element, name).to_int() else panic("{name} isn't a number")
+}
+
+// Things are told apart as a reader would, by their colors.
+fn read_sheets(picture: Str) -> List<Printed> {
+  bottom = number_in(picture, "height")
+  var sheets: List<Printed> = [Printed { top: 0, bottom }]
+  for line in picture.lines() {
+    edit sheet = sheets[sheets.size - 1]
+    if line.starts_with("<line ") {
+      sheet.bottom = number_in(line, "y1")
+      sheets.push(Printed { top: number_in(line, "y1"), bottom })
+    } else if line.starts_with("<circle ") {
+      sheet.dots.push(Pixel { x: number_in(line, "cx"), y: number_in(line, "cy") })
+    } else if line.starts_with("<text ") {
+      text = (line.cut('>').1 else "").trim_suffix("</text>")
+      sheet.words.push((text, Pixel { x: number_in(line, "x"), y: number_in(line, "y") - 5 }))
+    } else if line.contains("stroke='#1b6b34'") {
+      sheet.wires.push(svg_reader.read_shape(line))
+    } else if line.contains("stroke='#8c1c13'") {
+      sheet.parts.push(svg_reader.read_shape(line))
+    } else if line.contains("stroke='#14529c'") {
+      sheet.labels.push(svg_reader.read_shape(line))
+    }
+  }
+
+  sheets
+}
+
+fn Printed.has_word(self, word: Str, near: Pixel, reach: Int) -> Bool {
+  @words.any(((text, at)) => text == word and at.distance(near) <= reach)
+}
+
+fn Registration.point_at(self, pixel: Pixel) -> Point {
+  at = @point.plus((pixel.x - @pixel.x) / square, (pixel.y - @pixel.y) / square)
+  expect @pixel_of(at) == pixel
+  at
+}
+
+fn expect_wires_and_dots(printed: Printed, page: Registration, drawn: Design, paper: Paper) {
+  var traced = Paper {}
+  for wire in printed.wires {
+    [[from, to]] = wire.strokes else panic("a wire is one line")
+    traced.draw(page.point_at(from), page.point_at(to))
+  }
+
+  expect traced.ink == paper.ink.filter(line => line.0.sheet == page.point.sheet)
+  pins = drawn.pins().map(pin => pin.at).filter(at => at.sheet == page.point.sheet)
+  joints = (traced.ink.map(line => line.0) + pins).filter(at => {
+    paper.line_count(at) + pins.count(pin => pin == at) >= 3 and not paper.crossings.has(at)
+  })
+
+  expect Set.of(printed.dots.map(dot => page.point_at(dot))) == Set.of(joints)
+}
+
+fn expect_part(printed: Printed, page: Registration, shape: Shape, part: Part) {
+  expect_leads_on_pins(shape, part.footprint(), page)
+  if part.symbol is not :own(_) { return }
+  for pin in part.footprint().pins {
+    expect printed.has_word(pin.name, page.pixel_of(pin.at.step(pin.inward, 2)), square / 4)
+  }
+}
+
+test "the picture has the slow model's wires, dots, pins and labels, sheet by sheet" (seed: u64) {
+  set_time_limit(120s)
+  (drawn, paper) = model.random_drawing(seed)
+  picture = picture_of(drawn)
+  sheets = read_sheets(picture)
+  expect sheets.size == drawn.sheets.size
+  for index, printed in sheets {
+    id = drawn.sheets[index].id
+    parts = drawn.parts.all.filter(part => part.at.sheet == id)
+    labels = drawn.labels.filter(label => label.at.sheet == id)
+    expect printed.parts.size == parts.size and printed.labels.size == labels.size
+
+    // The picture is lined up with the sheet by the leftmost thing on each. A box begins at a
+    // corner.
+    shapes = printed.wires + printed.parts + printed.labels
+    origins = paper.ink.map(line => line.0).filter(at => at.sheet == id)
+      + parts.map(part => if part.symbol is :own(_) { part.footprint().body.low } else { part.at })
+      + labels.map(label => label.at)
+    expect shapes.is_empty() == origins.is_empty()
+    page = Registration {
+      point: origins.min() else continue,
+      pixel: shapes.map(shape => shape.origin).min() else continue,
+    }
+
+    expect_wires_and_dots(printed, page, drawn, paper)
+    for i, part in parts { expect_part(printed, page, printed.parts[i], part) }
+    for i, label in labels {
+      expect page.point_at(printed.labels[i].origin) == label.at
+      expect printed.has_word(label.name, page.pixel_of(label.at), 3 * square / 2)
+    }
+
+    // Nothing is cut off, or strays onto another sheet.
+    width = number_in(picture, "width")
+    corners = shapes.flat_map(shape => shape.strokes.flat_map(stroke => stroke))
+    expect corners.all(at => 0 < at.x < width and printed.top < at.y < printed.bottom)
+  }
 }
