@@ -42,6 +42,48 @@ pub spec fn has_end_at(wires: [Wire], point: Point) -> Bool {
   any wire in wires { wire.from == point or wire.to == point }
 }
 
+pub spec fn lies_on(point: Point, wire: Wire) -> Bool {
+  point.sheet == wire.from.sheet
+    and wire.from.x <= point.x <= wire.to.x
+    and wire.from.y <= point.y <= wire.to.y
+}
+
+pub spec fn runs_past(wire: Wire, point: Point) -> Bool {
+  lies_on(point, wire) and point != wire.from and point != wire.to
+}
+
+// The line from a point to the next one on its right if `is_level`, and otherwise to the one below.
+pub data Stretch { start: Point, is_level: Bool }
+
+pub spec fn has_stretch(wire: Wire, stretch: Stretch) -> Bool {
+  wire.is_level() == stretch.is_level and lies_on(stretch.start, wire) and stretch.start != wire.to
+}
+
+pub spec fn covers(wires: [Wire], stretch: Stretch) -> Bool {
+  any wire in wires { has_stretch(wire, stretch) }
+}
+
+pub spec fn has_same_lines(a: [Wire], b: [Wire]) -> Bool {
+  every stretch: Stretch { covers(a, stretch) == covers(b, stretch) }
+}
+
+// Whether a level wire and an upright one both run past this point.
+pub spec fn cross_at(wires: [Wire], point: Point) -> Bool {
+  (any wire in wires { wire.is_level() and runs_past(wire, point) })
+    and (any wire in wires { not wire.is_level() and runs_past(wire, point) })
+}
+
+pub spec fn is_passed(wires: [Wire], point: Point) -> Bool {
+  any wire in wires { runs_past(wire, point) }
+}
+
+// No wire runs past a knot. `terminals` are the points that have a pin or a label.
+pub spec fn is_tidy(wires: [Wire], terminals: Set<Point>) -> Bool {
+  every point: Point {
+    if is_passed(wires, point) { not terminals.has(point) and not has_end_at(wires, point) }
+  }
+}
+
 spec fn all_end_in(wires: [Wire], points: Set<Point>) -> Bool {
   every wire in wires { points.has(wire.from) and points.has(wire.to) }
 }
@@ -49,17 +91,50 @@ spec fn all_end_in(wires: [Wire], points: Set<Point>) -> Bool {
 // Returns wires that cover the same stretches, each once. They're cut at every knot, and run on
 // unbroken where nothing branches off. `terminals` are the points that have a pin or a label.
 pub fn tidy(wires: [Wire], terminals: Set<Point>) -> List<Wire> {
-  // No new knot appears, so wires that merely crossed still do.
-  claim every wire in result {
-    (terminals.has(wire.from) or has_end_at(wires, wire.from))
-      and (terminals.has(wire.to) or has_end_at(wires, wire.to))
+  claim is_tidy(result, terminals)
+  claim has_same_lines(result, wires)
+
+  // Wires that merely crossed still do, and those that were joined don't come to cross.
+  claim every point: Point {
+    cross_at(result, point)
+      == (cross_at(wires, point) and not has_end_at(wires, point) and not terminals.has(point))
   }
 
-  merge_straight_runs(cut_at(wires, knots_of(wires, terminals)), terminals)
+  // No new knot appears.
+  claim every point: Point {
+    if has_end_at(result, point) {
+      has_end_at(wires, point) or (terminals.has(point) and is_passed(wires, point))
+    }
+  }
+
+  pieces = lined_up(cut_at(wires, knots_of(wires, terminals)))
+  merged = merge_straight_runs(pieces, terminals)
+  prove every point: Point {
+    if not has_end_at(wires, point) and not has_end_at(merged, point) {
+      cross_at(merged, point) == cross_at(wires, point)
+    }
+  } by {
+    lines_decide_crossings(merged, wires, point)
+  }
+
+  merged
+}
+
+// Where no wire ends, the lines alone say whether there's a crossing.
+pub proof fn lines_decide_crossings(a: [Wire], b: [Wire], point: Point) {
+  require has_same_lines(a, b), not has_end_at(a, point), not has_end_at(b, point)
+
+  claim cross_at(a, point) == cross_at(b, point)
+
+  level = Stretch { start: point, is_level: true }
+  upright = Stretch { start: point, is_level: false }
+  prove cross_at(a, point) == (covers(a, level) and covers(a, upright))
+  prove cross_at(b, point) == (covers(b, level) and covers(b, upright))
 }
 
 fn knots_of(wires: [Wire], terminals: Set<Point>) -> Set<Point> {
   claim all_end_in(wires, result)
+  claim every terminal in terminals { result.has(terminal) }
   claim every knot in result { terminals.has(knot) or has_end_at(wires, knot) }
 
   var knots = terminals
@@ -72,30 +147,108 @@ fn knots_of(wires: [Wire], terminals: Set<Point>) -> Set<Point> {
 }
 
 pub fn cut_at(wires: [Wire], knots: Set<Point>) -> List<Wire> {
-  claim if all_end_in(wires, knots) { all_end_in(result, knots) }
+  claim has_same_lines(result, wires)
+  claim every knot in knots { not is_passed(result, knot) }
+  claim every point: Point {
+    has_end_at(result, point)
+      == (has_end_at(wires, point) or (knots.has(point) and is_passed(wires, point)))
+  }
 
-  by_row = knots.keys().sorted_by(knot => position(knot, true))
-  by_column = knots.keys().sorted_by(knot => position(knot, false))
+  by_row = in_order(knots, true)
+  by_column = in_order(knots, false)
   var pieces = List<Wire>()
-  for wire in wires {
-    is_level = wire.is_level()
-    stops = if is_level { by_row[..] } else { by_column[..] }
-    first = stops.partition_point(stop => position(stop, is_level) <= position(wire.from, is_level))
-    var from = wire.from
-    for stop in stops[first..] {
-      if not wire.passes(stop) { break }
-      pieces.push(Wire { from, to: stop })
-      from = stop
+  for done, wire in wires {
+    invariant every stretch: Stretch { covers(pieces, stretch) == covers(wires[..done], stretch) }
+    invariant every knot in knots { not is_passed(pieces, knot) }
+    invariant every point: Point {
+      has_end_at(pieces, point)
+        == (has_end_at(wires[..done], point)
+          or (knots.has(point) and is_passed(wires[..done], point)))
     }
 
-    pieces.push(Wire { from, to: wire.to })
+    pieces.append(pieces_of(wire, if wire.is_level() { by_row[..] } else { by_column[..] }))
   }
 
   pieces
 }
 
+spec fn is_in_order(points: [Point], is_level: Bool) -> Bool {
+  every i in 0..points.size {
+    every j in 0..i {
+      position(points[j], is_level) <= position(points[i], is_level)
+    }
+  }
+}
+
+fn in_order(points: Set<Point>, is_level: Bool) -> List<Point> {
+  claim is_in_order(result, is_level)
+  claim every point: Point { result.has(point) == points.has(point) }
+
+  points.keys().sorted_by(point => position(point, is_level))
+}
+
+// Cuts a wire at each of these stops that it passes.
+fn pieces_of(wire: Wire, stops: [Point]) -> List<Wire> {
+  proved require is_in_order(stops, wire.is_level())
+
+  claim every stretch: Stretch { covers(result, stretch) == has_stretch(wire, stretch) }
+  claim every stop in stops { not is_passed(result, stop) }
+  claim every point: Point {
+    has_end_at(result, point)
+      == (wire.ends_at(point) or (stops.has(point) and runs_past(wire, point)))
+  }
+
+  passed = stops_along(wire, stops)
+  var pieces = List<Wire>(), from = wire.from
+  for done, stop in passed {
+    invariant from == if done == 0 { wire.from } else { passed[done - 1] }
+    invariant every stretch: Stretch {
+      covers(pieces, stretch) == (has_stretch(wire, stretch) and stretch.start < from)
+    }
+
+    invariant every point in stops { not is_passed(pieces, point) }
+    invariant every point: Point {
+      (has_end_at(pieces, point) or point == from)
+        == (point == wire.from or passed[..done].has(point))
+    }
+
+    pieces.push(Wire { from, to: stop })
+    from = stop
+  }
+
+  pieces.push(Wire { from, to: wire.to })
+  pieces
+}
+
+// Returns the stops that a wire passes, by a binary search for the first.
+fn stops_along(wire: Wire, stops: [Point]) -> [Point] {
+  proved require is_in_order(stops, wire.is_level())
+
+  claim is_in_order(result, wire.is_level())
+  claim every point: Point {
+    result.has(point) == (stops.has(point) and runs_past(wire, point))
+  }
+
+  is_level = wire.is_level()
+  first = stops.partition_point(stop => position(stop, is_level) <= position(wire.from, is_level))
+  var end = first
+  while end < stops.size and wire.passes(stops[end]) {
+    invariant every i in first..end { runs_past(wire, stops[i]) }
+
+    end += 1
+  }
+
+  stops[first..end]
+}
+
+pub spec fn end_count(wires: [Wire], point: Point) -> Int {
+  wires.count(wire => wire.from == point or wire.to == point)
+}
+
 // Returns how many wires end at each point.
 pub fn end_counts(wires: [Wire]) -> Map<Point, Int> {
+  claim every point: Point { (result.get(point) else 0) == end_count(wires, point) }
+
   var counts = Map<Point, Int>()
   for wire in wires {
     counts.increment(wire.from)
@@ -105,16 +258,48 @@ pub fn end_counts(wires: [Wire]) -> Map<Point, Int> {
   counts
 }
 
-fn merge_straight_runs(take pieces: List<Wire>, terminals: Set<Point>) -> List<Wire> {
-  claim every wire in result {
-    has_end_at(old pieces, wire.from) and has_end_at(old pieces, wire.to)
-  }
+// Puts the pieces of each straight line next to each other, in order.
+fn lined_up(take pieces: List<Wire>) -> List<Wire> {
+  claim every wire in result { (old pieces).has(wire) }
+  claim every wire in old pieces { result.has(wire) }
 
   pieces.sort_by(piece => (piece.is_level(), position(piece.from, piece.is_level())))
   pieces.dedup()
+  pieces
+}
+
+// Joins each piece to the one before it, if it carries straight on and nothing else is there.
+fn merge_straight_runs(pieces: [Wire], terminals: Set<Point>) -> List<Wire> {
+  proved require is_tidy(pieces, terminals)
+
+  claim is_tidy(result, terminals)
+  claim has_same_lines(result, pieces)
+  claim every point: Point {
+    if has_end_at(result, point) { has_end_at(pieces, point) }
+  }
+
+  claim every point: Point {
+    if cross_at(result, point) { not has_end_at(pieces, point) }
+  }
+
   counts = end_counts(pieces)
   var merged = List<Wire>()
-  for piece in pieces {
+  for done, piece in pieces {
+    invariant done == 0
+      or (merged.size > 0
+        and merged[merged.size - 1].to == pieces[done - 1].to
+        and merged[merged.size - 1].is_level() == pieces[done - 1].is_level())
+    invariant merged.size <= done
+    invariant every stretch: Stretch { covers(merged, stretch) == covers(pieces[..done], stretch) }
+    invariant every point: Point { end_count(merged, point) <= end_count(pieces[..done], point) }
+    invariant every point: Point {
+      if is_passed(merged, point) {
+        not terminals.has(point)
+          and end_count(merged, point) == 0
+          and end_count(pieces[done..], point) == 0
+      }
+    }
+
     is_plain = counts.get(piece.from) == 2 and not terminals.has(piece.from)
     if is_plain
         and merged.last() is some(run)
