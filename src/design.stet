@@ -4,7 +4,7 @@ import ./geometry { Direction, Point, Rect, SheetId }
 import ./nets { Link, Nets, Node }
 import ./parts { Name, Part, PartPin, Parts }
 import ./symbols { OwnSymbol }
-import ./wiring { Wire }
+import ./wiring { Wire, cross_at, has_end_at, is_passed, lies_on }
 import ./words { Line, Word }
 
 // Why an edit can't be made. The design is then as it was.
@@ -40,13 +40,23 @@ pub fn Label.is_ground(self) -> Bool { @is_rail and @name.ends_with("GND") }
 
 pub data Sheet { id: SheetId, title: Line }
 
-// Every edit leaves the wires tidy, and leaves at least one sheet. The sheets' ids are in order.
+// Every edit leaves at least one sheet. The sheets' ids are in order.
 pub type Design {
   pub readonly sheets: List<Sheet>,
   pub readonly parts: Parts,
   pub readonly wires: List<Wire> = [],
   pub readonly labels: List<Label> = [],
   pub readonly own_symbols: List<OwnSymbol> = [],
+}
+  // The wires are tidy: none runs past a pin, a label or the end of another.
+  claim every point: Point {
+    if is_passed(@wires, point) {
+      not is_terminal(@parts.all, @labels, point) and not has_end_at(@wires, point)
+    }
+  }
+
+pub spec fn is_terminal(parts: [Part], labels: [Label], point: Point) -> Bool {
+  (any part in parts { part.has_pin_at(point) }) or (any label in labels { label.at == point })
 }
 
 pub fn Design.new() -> Design {
@@ -89,22 +99,22 @@ pub fn Design.of(take contents: Contents) -> Design {
   if has_shared_point(labels) { fail Flaw.repeated_label }
 
   named = Parts.of(parts) else fail Flaw.repeated_name
-  var loaded = Design { sheets, own_symbols, parts: named, wires, labels }
-  if not loaded.is_on_paper() { fail Flaw.stray_point }
-  loaded.tidy()
-  loaded
+  if not are_on_paper(sheets, named, wires, labels) { fail Flaw.stray_point }
+  Design { wires: tidied(wires, named, labels), sheets, own_symbols, parts: named, labels }
 }
 
 fn has_shared_point(labels: [Label]) -> Bool {
   Set.of(labels.map(label => label.at)).size < labels.size
 }
 
-pub fn Design.is_on_paper(self) -> Bool {
-  ids = Set.of(@sheets.map(sheet => sheet.id))
-  points = @parts.all.map(part => part.at)
-    + @labels.map(label => label.at)
-    + @wires.map(wire => wire.from)
-    + @wires.map(wire => wire.to)
+pub fn Design.is_on_paper(self) -> Bool { are_on_paper(@sheets, @parts, @wires, @labels) }
+
+fn are_on_paper(sheets: [Sheet], parts: Parts, wires: [Wire], labels: [Label]) -> Bool {
+  ids = Set.of(sheets.map(sheet => sheet.id))
+  points = parts.all.map(part => part.at)
+    + labels.map(label => label.at)
+    + wires.map(wire => wire.from)
+    + wires.map(wire => wire.to)
   points.all(point => ids.has(point.sheet) and point.is_on_paper())
 }
 
@@ -170,8 +180,22 @@ pub fn Design.label_at(self, point: Point) -> Size? {
 pub fn Design.pins(self) -> List<PartPin> { @parts.all.flat_map(part => part.pins()) }
 
 // Returns the points that have a pin or a label.
-pub fn Design.terminals(self) -> Set<Point> {
-  Set.of(@pins().map(pin => pin.at) + @labels.map(label => label.at))
+pub fn Design.terminals(self) -> Set<Point> { terminals_of(@parts, @labels) }
+
+fn terminals_of(parts: Parts, labels: [Label]) -> Set<Point> {
+  claim every point: Point { result.has(point) == is_terminal(parts.all, labels, point) }
+
+  var points = Set<Point>()
+  for done, part in parts.all {
+    invariant every point: Point {
+      points.has(point) == any seen in parts.all[..done] { seen.has_pin_at(point) }
+    }
+
+    points.extend(part.footprint().pins.map(pin => pin.at))
+  }
+
+  points.extend(labels.map(label => label.at))
+  points
 }
 
 // Returns the smallest rectangle around what's on a sheet, or none if it's blank.
@@ -197,12 +221,55 @@ pub fn Design.middle(self, sheet: SheetId) -> Point {
 pub spec fn Design.connects(self, from: Node, to: Node) -> Bool {
   opaque
 
-  nets.has_chain(
-    @wires.map(wire => Link { a: :point(wire.from), b: :point(wire.to) })
-      + @labels.map(label => Link { a: :point(label.at), b: :name(label.name) }),
-    from,
-    to,
-  )
+  nets.has_chain(@links(), from, to)
+}
+
+spec fn Design.links(self) -> [Link] {
+  @wires.map(wire => Link { a: :point(wire.from), b: :point(wire.to) })
+    + @labels.map(label => Link { a: :point(label.at), b: :name(label.name) })
+}
+
+// Since the wires are tidy, counting only their ends gives the connections that the drawing shows.
+// A pin or a label is connected to a wire that it touches anywhere along its length.
+pub proof fn touching_connects(drawn: Design, wire: Wire, point: Point) {
+  require drawn.wires.has(wire), lies_on(point, wire)
+  require is_terminal(drawn.parts.all, drawn.labels, point) or has_end_at(drawn.wires, point)
+
+  claim drawn.connects(:point(point), :point(wire.from))
+
+  nets.a_link_is_a_chain(drawn.links(), Link { a: :point(wire.from), b: :point(wire.to) })
+  nets.a_node_reaches_itself(drawn.links(), :point(wire.from))
+}
+
+// Two wires that have a point in common are connected, unless it's a crossing.
+pub proof fn meeting_connects(drawn: Design, a: Wire, b: Wire, point: Point) {
+  require drawn.wires.has(a), drawn.wires.has(b), lies_on(point, a), lies_on(point, b)
+  require not cross_at(drawn.wires, point)
+
+  claim drawn.connects(:point(a.from), :point(b.from))
+
+  // If neither ends at the point, they lie along each other from where the later one begins.
+  knot = if has_end_at(drawn.wires, point) {
+    point
+  } else if a.from < b.from {
+    b.from
+  } else {
+    a.from
+  }
+
+  touching_connects(drawn, a, knot)
+  touching_connects(drawn, b, knot)
+  nets.chains_reverse(drawn.links(), :point(knot), :point(a.from))
+  nets.chains_join(drawn.links(), :point(a.from), :point(knot), :point(b.from))
+}
+
+// No chain goes through a crossing.
+pub proof fn crossings_join_nothing(drawn: Design, point: Point, other: Node) {
+  require cross_at(drawn.wires, point)
+
+  claim drawn.connects(:point(point), other) == (other == :point(point))
+
+  nets.no_chain_without_a_link(drawn.links(), :point(point), other)
 }
 
 pub fn Design.nets(self) -> Nets {
@@ -215,25 +282,37 @@ pub fn Design.nets(self) -> Nets {
   Nets.of(wired + labeled)
 }
 
-fn Design.tidy(edit self) { @wires = wiring.tidy(@wires, @terminals()) }
+fn tidied(wires: [Wire], parts: Parts, labels: [Label]) -> List<Wire> {
+  wiring.tidy(wires, terminals_of(parts, labels))
+}
 
 // Says what a part would hide, or be hidden by. Pins may meet, which connects them.
+pub fn Design.obstacle_to(self, part: Part) -> Refusal? {
+  obstacle_among(@parts, @wires, @labels, part, replacing: none)
+}
+
 // `replacing` is the index of a part to leave out.
-pub fn Design.obstacle_to(self, part: Part, replacing: Size? = none) -> Refusal? {
+fn obstacle_among(
+  parts: Parts,
+  wires: [Wire],
+  labels: [Label],
+  part: Part,
+  replacing: Size?,
+) -> Refusal? {
   footprint = part.footprint()
-  for index, other in @parts.all {
+  for index, other in parts.all {
     if index != replacing and other.footprint().collides_with(footprint) { return :on_a_part }
   }
 
-  if @wires.any(wire => wire.extent().overlaps(footprint.body)) { return :on_a_wire }
-  if @labels.any(label => footprint.body.has(label.at)) { return :on_a_label }
+  if wires.any(wire => wire.extent().overlaps(footprint.body)) { return :on_a_wire }
+  if labels.any(label => footprint.body.has(label.at)) { return :on_a_label }
   none
 }
 
 pub fn Design.place(edit self, part: Part) {
   if @obstacle_to(part) is some(refusal) { fail refusal }
   @parts.add(part)
-  @tidy()
+  @wires = tidied(@wires, @parts, @labels)
 }
 
 // The first step of a drag: puts a part at its new place, among the wires and labels that are left.
@@ -241,16 +320,18 @@ pub fn Design.relocate(
   edit self,
   index: Size,
   moved: Part,
-  take wires: List<Wire>,
+  wires: [Wire],
   take labels: List<Label>,
 ) {
-  draft = Design { ..self, wires, labels }
-  if draft.obstacle_to(moved, replacing: index) is some(refusal) { fail refusal }
-  if has_shared_point(draft.labels) { fail Refusal.on_a_label }
+  if obstacle_among(@parts, wires, labels, moved, replacing: index) is some(refusal) {
+    fail refusal
+  }
 
-  self = draft
+  if has_shared_point(labels) { fail Refusal.on_a_label }
+
   @parts.update(index, moved)
-  @tidy()
+  @labels = labels
+  @wires = tidied(wires, @parts, @labels)
 }
 
 pub fn Design.set_value(edit self, index: Size, value: Line) {
@@ -293,7 +374,7 @@ pub fn Design.add_wires(edit self, wires: [Wire]) {
   }
 
   @wires.extend(wires)
-  @tidy()
+  @wires = tidied(@wires, @parts, @labels)
 }
 
 // Whether a new wire would pass this point at right angles to one that runs straight through it.
@@ -307,7 +388,7 @@ pub fn Design.put_label(edit self, label: Label) {
   if @parts.all.any(part => part.footprint().body.has(label.at)) { fail Refusal.on_a_part }
   if @is_crossing(label.at) { fail Refusal.label_at_crossing }
   if @label_at(label.at) is some(index) { @labels[index] = label } else { @labels.push(label) }
-  @tidy()
+  @wires = tidied(@wires, @parts, @labels)
 }
 
 // Joins two wires that cross at this point, or parts two that are joined there.
@@ -319,7 +400,7 @@ pub fn Design.toggle_dot(edit self, point: Point) {
     @wires = wiring.uncrossed(@wires, point) else fail Refusal.not_a_crossing
   }
 
-  @tidy()
+  @wires = tidied(@wires, @parts, @labels)
 }
 
 // Erases a label, or else a wire as far as the knots on either side, or else a part.
@@ -332,5 +413,5 @@ pub fn Design.erase(edit self, point: Point) {
     @parts.remove(@part_at(point) else fail Refusal.nothing_here)
   }
 
-  @tidy()
+  @wires = tidied(@wires, @parts, @labels)
 }

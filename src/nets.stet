@@ -81,3 +81,32 @@ pub proof fn chains_stay_inside(links: [Link], inside: Set<Node>, from: Node, to
 
   claim if has_chain(links, from, to) { inside.has(from) == inside.has(to) }
 }
+
+pub proof fn a_node_reaches_itself(links: [Link], node: Node) { claim has_chain(links, node, node) }
+
+pub proof fn a_link_is_a_chain(links: [Link], link: Link) {
+  require links.has(link)
+
+  claim has_chain(links, link.a, link.b) and has_chain(links, link.b, link.a)
+
+  rest = links[..links.size - 1]
+  a_node_reaches_itself(rest, link.a)
+  a_node_reaches_itself(rest, link.b)
+  if rest.has(link) { a_link_is_a_chain(rest, link) }
+}
+
+pub proof fn chains_reverse(links: [Link], from: Node, to: Node) {
+  claim has_chain(links, from, to) == has_chain(links, to, from)
+}
+
+pub proof fn chains_join(links: [Link], from: Node, through: Node, to: Node) {
+  claim if has_chain(links, from, through) and has_chain(links, through, to) {
+    has_chain(links, from, to)
+  }
+}
+
+pub proof fn no_chain_without_a_link(links: [Link], from: Node, to: Node) {
+  require every link in links { link.a != from and link.b != from }
+
+  claim has_chain(links, from, to) == (from == to)
+}

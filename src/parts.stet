@@ -40,6 +40,11 @@ pub fn Part.new(symbol: Symbol, at: Point) -> Part {
 
 pub fn Part.footprint(self) -> Footprint { @symbol.footprint(@at, @orientation) }
 
+pub spec fn Part.has_pin_at(self, point: Point) -> Bool {
+  @symbol.footprint(@at, @orientation) returns _
+    and any pin in @symbol.footprint(@at, @orientation).pins { pin.at == point }
+}
+
 // A pin of a placed part, which is written as in R1.2.
 pub data PartPin { part: Name, name: Text, at: Point, is_unused: Bool }
 
@@ -48,6 +53,8 @@ pub PartPin is Shown {
 }
 
 pub fn Part.pins(self) -> List<PartPin> {
+  claim every pin in result { @has_pin_at(pin.at) }
+
   @footprint().pins.map(pin => PartPin {
     part: @name,
     name: pin.name,
