@@ -4,7 +4,7 @@ import ./geometry { Direction, Point, Rect, SheetId }
 import ./nets { Link, Nets, Node }
 import ./parts { Name, Part, PartPin, Parts }
 import ./symbols { OwnSymbol }
-import ./wiring { Wire, cross_at, has_end_at, is_passed, lies_on }
+import ./wiring { Wire, cross_at, has_end_at, has_same_lines, is_passed, lies_on }
 import ./words { Line, Word }
 
 // Why an edit can't be made. The design is then as it was.
@@ -93,6 +93,15 @@ pub fn Design.contents(self) -> Contents {
 
 // Fails with a Flaw. A file may have been edited by hand, so its wires are tidied.
 pub fn Design.of(take contents: Contents) -> Design {
+  // Nothing that the file has is lost.
+  claim if succeeds {
+    result.sheets == (old contents).sheets
+      and result.own_symbols == (old contents).own_symbols
+      and result.parts.all == (old contents).parts
+      and result.labels == (old contents).labels
+      and result.shows((old contents).wires)
+  }
+
   Contents { sheets, own_symbols, parts, wires, labels } = take contents
   ids = sheets.map(sheet => sheet.id)
   if ids.is_empty() or not ids.is_sorted() or Set.of(ids).size < ids.size { fail Flaw.bad_sheets }
@@ -165,7 +174,10 @@ pub fn Design.wire_at(self, point: Point) -> Size? {
 }
 
 pub fn Design.is_crossing(self, point: Point) -> Bool {
-  @wires.count(wire => wire.passes(point)) == 2
+  claim result == cross_at(@wires, point)
+
+  @wires.any(wire => wire.is_level() and wire.passes(point))
+    and @wires.any(wire => not wire.is_level() and wire.passes(point))
 }
 
 // Returns the directions in which wires leave a point.
@@ -282,6 +294,16 @@ pub fn Design.nets(self) -> Nets {
   Nets.of(wired + labeled)
 }
 
+// Whether the wires run just where these do, and merely cross wherever these do with no knot there.
+spec fn Design.shows(self, wires: [Wire]) -> Bool {
+  has_same_lines(@wires, wires) and every point: Point {
+    cross_at(@wires, point)
+      == (cross_at(wires, point)
+        and not has_end_at(wires, point)
+        and not is_terminal(@parts.all, @labels, point))
+  }
+}
+
 fn tidied(wires: [Wire], parts: Parts, labels: [Label]) -> List<Wire> {
   wiring.tidy(wires, terminals_of(parts, labels))
 }
@@ -310,6 +332,9 @@ fn obstacle_among(
 }
 
 pub fn Design.place(edit self, part: Part) {
+  claim if succeeds { @shows(old @wires) }
+  claim if fails { self == old self }
+
   if @obstacle_to(part) is some(refusal) { fail refusal }
   @parts.add(part)
   @wires = tidied(@wires, @parts, @labels)
@@ -364,6 +389,9 @@ pub fn Design.toggle_unused(edit self, point: Point) {
 pub fn Design.renumber(edit self) { @parts.renumber() }
 
 pub fn Design.add_wires(edit self, wires: [Wire]) {
+  claim self == Design { ..old self, wires: @wires }
+  claim if succeeds { @shows(old @wires + wires) } else { @wires == old @wires }
+
   for part in @parts.all {
     body = part.footprint().body
     if wires.any(wire => wire.extent().overlaps(body)) { fail Refusal.on_a_part }
@@ -385,6 +413,9 @@ fn Design.would_cross(self, wire: Wire, point: Point) -> Bool {
 
 // Adds a label, in place of any that's at the same point.
 pub fn Design.put_label(edit self, label: Label) {
+  claim has_same_lines(@wires, old @wires)
+  claim every point: Point { cross_at(@wires, point) == cross_at(old @wires, point) }
+
   if @parts.all.any(part => part.footprint().body.has(label.at)) { fail Refusal.on_a_part }
   if @is_crossing(label.at) { fail Refusal.label_at_crossing }
   if @label_at(label.at) is some(index) { @labels[index] = label } else { @labels.push(label) }
@@ -393,18 +424,44 @@ pub fn Design.put_label(edit self, label: Label) {
 
 // Joins two wires that cross at this point, or parts two that are joined there.
 pub fn Design.toggle_dot(edit self, point: Point) {
-  if @label_at(point) is not none { fail Refusal.on_a_label }
-  if @is_crossing(point) {
-    @wires = wiring.cut_at(@wires, Set.of([point]))
-  } else {
-    @wires = wiring.uncrossed(@wires, point) else fail Refusal.not_a_crossing
+  claim has_same_lines(@wires, old @wires)
+  claim every other: Point {
+    other == point or cross_at(@wires, other) == cross_at(old @wires, other)
   }
 
-  @wires = tidied(@wires, @parts, @labels)
+  claim if cross_at(old @wires, point) { succeeds and not cross_at(@wires, point) }
+
+  if @label_at(point) is not none { fail Refusal.on_a_label }
+  toggled = if @is_crossing(point) {
+    wiring.cut_at(@wires, Set.of([point]))
+  } else {
+    wiring.uncrossed(@wires, point) else fail Refusal.not_a_crossing
+  }
+
+  prove has_same_lines(toggled, @wires)
+  prove has_end_at(toggled, point) == cross_at(@wires, point)
+  prove every other: Point {
+    other == point or has_end_at(toggled, other) == has_end_at(@wires, other)
+  }
+
+  prove every other: Point {
+    if not has_end_at(toggled, other) and not has_end_at(@wires, other) {
+      cross_at(toggled, other) == cross_at(@wires, other)
+    }
+  } by {
+    wiring.lines_decide_crossings(toggled, @wires, other)
+  }
+
+  @wires = tidied(toggled, @parts, @labels)
 }
 
 // Erases a label, or else a wire as far as the knots on either side, or else a part.
 pub fn Design.erase(edit self, point: Point) {
+  // Erasing never joins wires.
+  claim every other: Point {
+    if has_end_at(@wires, other) { has_end_at(old @wires, other) }
+  }
+
   if @label_at(point) is some(index) {
     @labels.remove(index)
   } else if @wire_at(point) is some(index) {

@@ -78,6 +78,7 @@ pub fn Parts.new() -> Parts { Parts { all: [] } }
 // Returns none if two of them have the same name.
 pub fn Parts.of(all: [Part]) -> Parts? {
   claim (result is not none) == has_distinct_names(all)
+  claim if result is some(parts) { parts.all == all }
 
   var names = Set<Name>()
   for done, part in all {

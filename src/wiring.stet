@@ -316,6 +316,15 @@ fn merge_straight_runs(pieces: [Wire], terminals: Set<Point>) -> List<Wire> {
 
 // Makes the four wires that meet at a point into two that cross there, if there are four.
 pub fn uncrossed(wires: [Wire], point: Point) -> List<Wire>? {
+  proved require is_tidy(wires, Set())
+
+  claim if result is some(parted) { has_same_lines(parted, wires) and cross_at(parted, point) }
+  claim if result is some(parted) {
+    every other: Point {
+      has_end_at(parted, other) == (has_end_at(wires, other) and other != point)
+    }
+  }
+
   [a, b] = wires.filter(wire => wire.is_level() and wire.ends_at(point)) else return none
   [c, d] = wires.filter(wire => not wire.is_level() and wire.ends_at(point)) else return none
   var kept = wires.filter(wire => not wire.ends_at(point))
