@@ -31,7 +31,7 @@ SPEC.md leaves these open. Each says what the program does until the owner decid
 - At a crossing, the cursor lights and erases the level wire. Erasing takes a label first, then a
   wire as far as its next corner or joint, and then a part, whose wires stay.
 - A drag takes along the labels that are on the part's pins, and redraws up to two stretches of each
-  of its wires. A loose pin may be put down on a wire that reaches no pin or label.
+  of its wires. A pin may be put down on a wire that reaches no pin or label.
 - A new part gets the lowest free number. Renumbering goes sheet by sheet, from left to right and
   then from the top, and skips locked names, which are underlined.
 - Naming a part by hand locks it. That takes the name from an unlocked part that has it, and is

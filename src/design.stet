@@ -348,6 +348,16 @@ pub fn Design.relocate(
   wires: [Wire],
   take labels: List<Label>,
 ) {
+  claim if succeeds {
+    @parts.all == (old @parts.all).with_item_at(index, Part {
+      ..moved,
+      name: (old @parts.all)[index].name,
+    })
+      and @labels == old labels
+      and @sheets == old @sheets
+      and @own_symbols == old @own_symbols
+  }
+
   if obstacle_among(@parts, wires, labels, moved, replacing: index) is some(refusal) {
     fail refusal
   }
@@ -465,10 +475,20 @@ pub fn Design.erase(edit self, point: Point) {
   if @label_at(point) is some(index) {
     @labels.remove(index)
   } else if @wire_at(point) is some(index) {
-    @wires.remove(index)
+    return @erase_wire(index)
   } else {
     @parts.remove(@part_at(point) else fail Refusal.nothing_here)
   }
 
+  @wires = tidied(@wires, @parts, @labels)
+}
+
+pub fn Design.erase_wire(edit self, index: Size) {
+  claim self == Design { ..old self, wires: @wires }
+  claim every point: Point {
+    if has_end_at(@wires, point) { has_end_at(old @wires, point) }
+  }
+
+  @wires.remove(index)
   @wires = tidied(@wires, @parts, @labels)
 }

@@ -1,6 +1,6 @@
 // Moves a part and takes its wires along. `propose` does its best, and then a check that's proved
 // decides whether the result may stand.
-import ./design { Design, Refusal }
+import ./design { Design, Label, Refusal }
 import ./geometry { Orientation, Point }
 import ./nets { Net, Node }
 import ./parts { Part, PartPin }
@@ -12,6 +12,10 @@ pub fn dragged(before: Design, index: Size, at: Point, orientation: Orientation)
   require index < before.parts.all.size
 
   claim if succeeds {
+    moves_one_part(before, result, index, Part { ..before.parts.all[index], at, orientation })
+  }
+
+  claim if succeeds {
     has_same_connections(before, before.pins(), result, result.pins())
   }
 
@@ -20,6 +24,24 @@ pub fn dragged(before: Design, index: Size, at: Point, orientation: Orientation)
   after = propose(before, index, Part { ..part, at, orientation })
   if not keeps_connections(before, after) { fail Refusal.changes_connections }
   after
+}
+
+// The part is where it was put. No other part changes, and nor does a label, except that one on
+// the part's pin may move.
+spec fn moves_one_part(before: Design, after: Design, index: Size, moved: Part) -> Bool {
+  index < before.parts.all.size
+    and after.parts.all == before.parts.all.with_item_at(index, moved)
+    and carries_labels(before.parts.all[index], before.labels, after.labels)
+    and after.sheets == before.sheets
+    and after.own_symbols == before.own_symbols
+}
+
+spec fn carries_labels(part: Part, before: [Label], after: [Label]) -> Bool {
+  after.size == before.size and every i, label in before {
+    after[i].name == label.name
+      and after[i].is_rail == label.is_rail
+      and (after[i].at == label.at or part.has_pin_at(label.at))
+  }
 }
 
 // Both have the same pins, and each pin is connected to the same pins and labels in both.
@@ -100,6 +122,10 @@ fn Pairing.add(edit self, was: Net, now: Net) -> Bool {
 data Lead { pin: Point, anchor: Point }
 
 fn propose(before: Design, index: Size, moved: Part) -> Design {
+  proved require index < before.parts.all.size and moved.name == before.parts.all[index].name
+
+  claim if succeeds { moves_one_part(before, result, index, moved) }
+
   old_pins = before.parts.all[index].pins().map(pin => pin.at)
   new_pins = moved.pins().map(pin => pin.at)
   destinations = Map.of(List.filled_by(old_pins.size, i => i), i => (old_pins[i], new_pins[i]))
@@ -108,6 +134,8 @@ fn propose(before: Design, index: Size, moved: Part) -> Design {
 
   var wires = before.wires, labels = before.labels, leads = List<Lead>()
   for from, to in destinations {
+    invariant carries_labels(before.parts.all[index], before.labels, labels)
+
     // Where two parts meet at their pins, the other one keeps what's there.
     if pin_places.count(place => place == from) > 1 {
       leads.push(Lead { pin: to, anchor: from })
@@ -134,8 +162,12 @@ fn propose(before: Design, index: Size, moved: Part) -> Design {
 
   // A route that ends partway along a wire can leave the rest of that wire going nowhere.
   for lead in leads {
+    invariant moves_one_part(before, after, index, moved)
+
     is_stub = before.arms_at(lead.anchor).size > 1 and after.arms_at(lead.anchor).size == 1
-    if is_stub and not after.terminals().has(lead.anchor) { after.erase(lead.anchor) }
+    if is_stub and not after.terminals().has(lead.anchor) {
+      after.erase_wire(after.wire_at(lead.anchor) else panic("a stub is a wire"))
+    }
   }
 
   after

@@ -58,6 +58,22 @@ test "a label on a pin goes with it, and so does a wire between two of the part'
   expect shifted(drawn, 0, -5).labels[0].at == point(-2, -5)
 }
 
+test "three wires that meet at a pin may come to meet at a dot" {
+  var drawn = Design.new()
+  drawn.place(Part.new(:stock(:pnp), point(4, 2)))
+  drawn.draw([(2, 2), (-1, 2)])
+  drawn.draw([(2, 9), (2, 1)])
+  after = dragged(drawn, 0, point(4, 2), Orientation { swaps_axes: true })
+  expect wiring.end_counts(after.wires).values().has(4)
+}
+
+test "a pin may be put down on a wire that reaches nothing, even where its own wire crossed that" {
+  var drawn = two_resistors()
+  drawn.draw([(2, 0), (8, 0)])
+  drawn.draw([(4, -2), (4, 2)])
+  expect shifted(drawn, 2, 0).wires == [wire(4, -2, 4, 0), wire(4, 0, 4, 2), wire(4, 0, 8, 0)]
+}
+
 test "a move is refused if a pin would land on another net, or the body on something" {
   var drawn = two_resistors()
   expect shifted(drawn, 6, 0) fails Refusal.changes_connections

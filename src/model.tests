@@ -183,13 +183,35 @@ fn take_step(edit drawn: Design, edit paper: Paper, step: Step) {
       if drawn.parts.all.is_empty() { return }
       index = choice % drawn.parts.all.size
       target = offset(drawn.parts.all[index].at, dx, dy)
-      before = paper.connections(terminal_points(drawn))
+      before = copy paper
       after = drag.dragged(drawn, index, target, orientation)
       paper = Paper.traced_from(after)
-      expect paper.connections(terminal_points(after)) == before
+      expect paper.connections(terminal_points(after)) == before.connections(terminal_points(drawn))
+      expect_other_nets_left_alone(before, drawn.parts.all[index], paper, after.parts.all[index])
       expect after.parts.all[index] == Part { ..drawn.parts.all[index], at: target, orientation }
       drawn = after
     }
+  }
+}
+
+// Returns the lines that leave the points which were visited.
+fn Paper.ink_on(self, visits: Set<Visit>) -> Set<(Point, Int, Int)> {
+  @ink.filter(((at, dx, _)) => visits.has(Visit { at, is_level: dx != 0 }))
+}
+
+// A net that isn't the dragged part's keeps exactly its lines, even if it has no pin or label.
+fn expect_other_nets_left_alone(before: Paper, part: Part, after: Paper, moved: Part) {
+  var done = Set<Visit>()
+  for pin in part.pins() { done.add_all(before.visits_from(pin.at)) }
+  for (at, _, _) in before.ink {
+    if before.crossings.has(at) or done.has(Visit { at, is_level: true }) { continue }
+    visits = before.visits_from(at)
+    done.add_all(visits)
+    expect after.ink.has_all(before.ink_on(visits))
+
+    // It's joined to more only if a pin is put down on it.
+    if moved.pins().any(pin => visits.any(visit => visit.at == pin.at)) { continue }
+    expect after.ink_on(after.visits_from(at)) == before.ink_on(visits)
   }
 }
 
