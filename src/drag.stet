@@ -2,10 +2,10 @@
 // decides whether the result may stand.
 import ./design { Design, Label, Refusal }
 import ./geometry { Orientation, Point }
-import ./nets { Net, Node }
+import ./nets { Net, Nets, Node }
 import ./parts { Part, PartPin }
 import ./router { Field }
-import ./wiring { Wire }
+import ./wiring { Wire, has_end_at, lies_on, runs_past }
 
 // Returns the design with one part at a new place, or fails with a Refusal.
 pub fn dragged(before: Design, index: Size, at: Point, orientation: Orientation) -> Design {
@@ -16,13 +16,18 @@ pub fn dragged(before: Design, index: Size, at: Point, orientation: Orientation)
   }
 
   claim if succeeds {
-    has_same_connections(before, before.pins(), result, result.pins())
+    dragged_pins = before.parts.all[index].pins() + result.parts.all[index].pins()
+    has_same_connections(before, before.pins(), result, result.pins(), dragged_pins)
+      and leaves_other_wires(before, result, dragged_pins)
   }
 
   part = before.parts.all[index]
   if part.at == at and part.orientation == orientation { return before }
   after = propose(before, index, Part { ..part, at, orientation })
-  if not keeps_connections(before, after) { fail Refusal.changes_connections }
+  if not keeps_connections(before, after, part.pins() + after.parts.all[index].pins()) {
+    fail Refusal.changes_connections
+  }
+
   after
 }
 
@@ -44,35 +49,83 @@ spec fn carries_labels(part: Part, before: [Label], after: [Label]) -> Bool {
   }
 }
 
-// Both have the same pins, and each pin is connected to the same pins and labels in both.
+// Whether the dragged part touches no wire of this one's net. `dragged_pins` has its pins both
+// where they were and where they're put.
+spec fn is_bystander(before: Design, dragged_pins: [PartPin], wire: Wire) -> Bool {
+  every other in before.wires {
+    if any pin in dragged_pins { lies_on(pin.at, other) } {
+      not before.connects(:point(other.from), :point(wire.from))
+    }
+  }
+}
+
+// A wire of another net stays whole, so a new wire that crosses it isn't joined to it there.
+spec fn leaves_other_wires(before: Design, after: Design, dragged_pins: [PartPin]) -> Bool {
+  every wire in before.wires {
+    if is_bystander(before, dragged_pins, wire) {
+      after.wires.has(wire) and every point: Point {
+        if runs_past(wire, point) { not has_end_at(after.wires, point) }
+      }
+    }
+  }
+}
+
+// The names of labels, and the wires of other nets, mean the same after a drag as before it.
+spec fn is_fixed(before: Design, dragged_pins: [PartPin], node: Node) -> Bool {
+  match node {
+    :name(name) => any label in before.labels { label.name == name }
+    :point(at) => any wire in before.wires {
+      wire.from == at and is_bystander(before, dragged_pins, wire)
+    }
+  }
+}
+
+// Both have the same pins. Any two things that are pins, labels or wires of other nets are
+// connected in both or in neither.
 spec fn has_same_connections(
   before: Design,
   old_pins: [PartPin],
   after: Design,
   new_pins: [PartPin],
+  dragged_pins: [PartPin],
 ) -> Bool {
-  new_pins.size == old_pins.size and every i, pin in old_pins {
-    new_pins[i].part == pin.part
-      and new_pins[i].name == pin.name
-      and (every j, other in old_pins {
-        after.connects(:point(new_pins[i].at), :point(new_pins[j].at))
-          == before.connects(:point(pin.at), :point(other.at))
-      })
-      and (every label in before.labels {
-        after.connects(:point(new_pins[i].at), :name(label.name))
-          == before.connects(:point(pin.at), :name(label.name))
-      })
-  }
+  new_pins.size == old_pins.size
+    and (every i, pin in old_pins {
+      new_pins[i].part == pin.part
+        and new_pins[i].name == pin.name
+        and (every j, other in old_pins {
+          after.connects(:point(new_pins[i].at), :point(new_pins[j].at))
+            == before.connects(:point(pin.at), :point(other.at))
+        })
+        and (every node: Node {
+          if is_fixed(before, dragged_pins, node) {
+            after.connects(:point(new_pins[i].at), node) == before.connects(:point(pin.at), node)
+          }
+        })
+    })
+    and (every a: Node {
+      every b: Node {
+        if is_fixed(before, dragged_pins, a) and is_fixed(before, dragged_pins, b) {
+          after.connects(a, b) == before.connects(a, b)
+        }
+      }
+    })
 }
 
-fn keeps_connections(before: Design, after: Design) -> Bool {
+fn keeps_connections(before: Design, after: Design, dragged_pins: [PartPin]) -> Bool {
   claim if result {
-    has_same_connections(before, before.pins(), after, after.pins())
+    has_same_connections(before, before.pins(), after, after.pins(), dragged_pins)
   }
+
+  claim if result { leaves_other_wires(before, after, dragged_pins) }
 
   (old_pins, new_pins) = (before.pins(), after.pins())
   if new_pins.size != old_pins.size { return false }
   (old_nets, new_nets) = (before.nets(), after.nets())
+  others = bystanders(before, old_nets, dragged_pins)
+  kept = Set.of(after.wires)
+  if not others.all(wire => kept.has(wire)) { return false }
+
   var pairing = Pairing {}
   for i, pin in old_pins {
     invariant every j in 0..i {
@@ -87,20 +140,37 @@ fn keeps_connections(before: Design, after: Design) -> Bool {
     }
   }
 
-  for done, label in before.labels {
+  fixed =
+    before.labels.map(label => Node.name(label.name)) + others.map(wire => Node.point(wire.from))
+  prove every node: Node {
+    if is_fixed(before, dragged_pins, node) { fixed.has(node) }
+  }
+
+  for done, node in fixed {
     invariant every j, pin in old_pins {
       pairing.has(old_nets.at_point(pin.at), new_nets.at_point(new_pins[j].at))
     }
 
-    invariant every seen in before.labels[..done] {
-      pairing.has(old_nets.at(:name(seen.name)), new_nets.at(:name(seen.name)))
-    }
+    invariant every seen in fixed[..done] { pairing.has(old_nets.at(seen), new_nets.at(seen)) }
 
-    name: Node = :name(label.name)
-    if not pairing.add(old_nets.at(name), new_nets.at(name)) { return false }
+    if not pairing.add(old_nets.at(node), new_nets.at(node)) { return false }
   }
 
   true
+}
+
+fn bystanders(before: Design, found: Nets, dragged_pins: [PartPin]) -> List<Wire> {
+  proved require every a: Node {
+    every b: Node { (found.at(a) == found.at(b)) == before.connects(a, b) }
+  }
+
+  claim every wire in before.wires {
+    if is_bystander(before, dragged_pins, wire) { result.has(wire) }
+  }
+
+  touched = before.wires.filter(wire => dragged_pins.any(pin => wire.extent().has(pin.at)))
+  touched_nets = Set.of(touched.map(wire => found.at_point(wire.from)))
+  before.wires.filter(wire => not touched_nets.has(found.at_point(wire.from)))
 }
 
 // Matches nets from before a move with nets from after it, one to one.

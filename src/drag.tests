@@ -58,6 +58,17 @@ test "a label on a pin goes with it, and so does a wire between two of the part'
   expect shifted(drawn, 0, -5).labels[0].at == point(-2, -5)
 }
 
+test "a wire that's drawn again crosses another without a dot" {
+  var drawn = two_resistors()
+  drawn.draw([(2, 0), (8, 0)])
+  drawn.draw([(-20, -4), (20, -4)])
+  after = shifted(drawn, 4, -8)
+  expect after.wires.has(wire(-20, -4, 20, -4))
+  expect after.wires.count(
+    other => after.is_crossing(point(other.from.x, -4)) and not other.is_level()
+  ) == 1
+}
+
 test "three wires that meet at a pin may come to meet at a dot" {
   var drawn = Design.new()
   drawn.place(Part.new(:stock(:pnp), point(4, 2)))
@@ -94,10 +105,38 @@ test "a move is refused if its wire can't follow" {
   expect shifted(drawn, 0, 20) fails Refusal.no_route
 }
 
+// Asks the check about a drag of R1 that ended where it began.
+fn allows(before: Design, after: Design) -> Bool {
+  keeps_connections(before, after, before.parts.all[0].pins())
+}
+
 test "the check refuses a net that's split, and two that are joined" {
   apart = two_resistors()
   var wired = two_resistors()
   wired.draw([(2, 0), (8, 0)])
-  expect keeps_connections(wired, wired)
-  expect not keeps_connections(wired, apart) and not keeps_connections(apart, wired)
+  expect allows(wired, wired)
+  expect not allows(wired, apart) and not allows(apart, wired)
+}
+
+test "the check refuses to join two rails that have no pin, or to part them" {
+  var apart = two_resistors()
+  apart.put_label(Label { at: point(0, 5), name: "GND", is_rail: true })
+  apart.put_label(Label { at: point(4, 5), name: "+9V", is_rail: true })
+  var joined = copy apart
+  joined.draw([(0, 5), (4, 5)])
+  expect not allows(apart, joined) and not allows(joined, apart)
+}
+
+test "the check lets a new wire cross one that reaches nothing, but not join it or erase it" {
+  var before = two_resistors()
+  before.draw([(5, -2), (5, 2)])
+  var crossed = copy before
+  crossed.draw([(2, 0), (6, 0)])
+  expect allows(before, crossed)
+
+  var dotted = crossed, at_its_end = copy before
+  dotted.toggle_dot(point(5, 0))
+  at_its_end.draw([(2, 0), (2, 2), (6, 2)])
+  expect not allows(before, dotted) and not allows(before, at_its_end)
+  expect not allows(before, two_resistors())
 }
