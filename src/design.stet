@@ -275,6 +275,16 @@ pub proof fn meeting_connects(drawn: Design, a: Wire, b: Wire, point: Point) {
   nets.chains_join(drawn.links(), :point(a.from), :point(knot), :point(b.from))
 }
 
+pub proof fn matching_labels_connect(drawn: Design, a: Label, b: Label) {
+  require drawn.labels.has(a), drawn.labels.has(b), a.name == b.name
+
+  claim drawn.connects(:point(a.at), :point(b.at))
+
+  nets.a_link_is_a_chain(drawn.links(), Link { a: :point(a.at), b: :name(a.name) })
+  nets.a_link_is_a_chain(drawn.links(), Link { a: :point(b.at), b: :name(b.name) })
+  nets.chains_join(drawn.links(), :point(a.at), :name(a.name), :point(b.at))
+}
+
 // No chain goes through a crossing.
 pub proof fn crossings_join_nothing(drawn: Design, point: Point, other: Node) {
   require cross_at(drawn.wires, point)

@@ -40,19 +40,25 @@ spec fn are_different_rails(a: Label, b: Label) -> Bool {
 }
 
 spec fn names_rail(found: [Warning], name: Str) -> Bool {
+  any warning in found {
+    warning is :joined_rails(a, b) and (a.name == name or b.name == name)
+  }
+}
+
+spec fn names_second(found: [Warning], name: Str) -> Bool {
   any warning in found { warning is :joined_rails(_, other) and other.name == name }
 }
 
 // Joined rails come first, since they do the most damage.
 pub fn find(drawn: Design) -> List<Warning> {
-  // Every loose pin gets a warning, and so does at least one of any two rails that are joined.
+  // Every loose pin gets a warning, and any two rails that are joined are both named in warnings.
   claim every pin in drawn.pins() {
     if is_loose(drawn, drawn.pins(), pin) { result.has(:loose_pin(pin)) }
   }
 
   claim every a in drawn.labels {
     every b in drawn.labels {
-      if is_short(drawn, a, b) { names_rail(result, a.name) or names_rail(result, b.name) }
+      if is_short(drawn, a, b) { names_rail(result, a.name) and names_rail(result, b.name) }
     }
   }
 
@@ -69,6 +75,14 @@ pub fn find(drawn: Design) -> List<Warning> {
   loose = loose_pins(pins, drawn.labels, found)
   prove every pin: PartPin {
     is_alone(pins, drawn.labels, found, pin) == is_loose(drawn, pins, pin)
+  }
+
+  prove every a in drawn.labels {
+    every b in drawn.labels {
+      if a.name == b.name { drawn.connects(:point(a.at), :point(b.at)) }
+    }
+  } by {
+    design.matching_labels_connect(drawn, a, b)
   }
 
   joined_rails(drawn.labels, found) + loose.map(pin => Warning.loose_pin(pin))
@@ -116,20 +130,30 @@ spec fn share_a_net(found: Nets, a: Label, b: Label) -> Bool {
 
 // Pairs the first rail on each net with each other rail that's on it.
 fn joined_rails(labels: [Label], found: Nets) -> List<Warning> {
+  proved require every a in labels {
+    every b in labels {
+      if a.name == b.name { found.at_point(a.at) == found.at_point(b.at) }
+    }
+  }
+
   claim every warning in result { warning is :joined_rails(a, b) and share_a_net(found, a, b) }
   claim every a in labels {
     every b in labels {
-      if share_a_net(found, a, b) { names_rail(result, a.name) or names_rail(result, b.name) }
+      if share_a_net(found, a, b) { names_rail(result, a.name) and names_rail(result, b.name) }
     }
   }
 
   var firsts = Map<Net, Label>(), joined = List<Warning>()
   for done, label in labels {
     invariant every net, first in firsts { first.is_rail and found.at_point(first.at) == net }
+    invariant every warning in joined {
+      warning is :joined_rails(a, b) and labels.has(b) and firsts.get(found.at_point(b.at)) == a
+    }
+
     invariant every seen in labels[..done] {
       if seen.is_rail {
         firsts.get(found.at_point(seen.at)) is some(first)
-          and (first.name == seen.name or names_rail(joined, seen.name))
+          and (first.name == seen.name or names_second(joined, seen.name))
       }
     }
 
