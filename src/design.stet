@@ -341,9 +341,17 @@ fn obstacle_among(
   none
 }
 
+// Each part that was locked still is, and has the same name.
+spec fn keeps_locked_names(before: [Part], after: [Part]) -> Bool {
+  after.size >= before.size and every i, part in before {
+    if part.is_locked { after[i].is_locked and after[i].name == part.name }
+  }
+}
+
 pub fn Design.place(edit self, part: Part) {
   claim if succeeds { @shows(old @wires) }
   claim if fails { self == old self }
+  claim keeps_locked_names(old @parts.all, @parts.all)
 
   if @obstacle_to(part) is some(refusal) { fail refusal }
   @parts.add(part)
@@ -380,6 +388,8 @@ pub fn Design.relocate(
 }
 
 pub fn Design.set_value(edit self, index: Size, value: Line) {
+  claim keeps_locked_names(old @parts.all, @parts.all)
+
   @parts.update(index, Part { ..@parts.all[index], value })
 }
 
@@ -393,6 +403,8 @@ pub fn Design.toggle_lock(edit self, index: Size) {
 
 // Marks the pin at this point as one that's meant to be unconnected, or takes that mark off.
 pub fn Design.toggle_unused(edit self, point: Point) {
+  claim keeps_locked_names(old @parts.all, @parts.all)
+
   index = @part_at(point) else fail Refusal.no_pin_here
   var part = copy @parts.all[index]
   pins = part.pins()
@@ -406,7 +418,11 @@ pub fn Design.toggle_unused(edit self, point: Point) {
   @parts.update(index, part)
 }
 
-pub fn Design.renumber(edit self) { @parts.renumber() }
+pub fn Design.renumber(edit self) {
+  claim keeps_locked_names(old @parts.all, @parts.all)
+
+  @parts.renumber()
+}
 
 pub fn Design.add_wires(edit self, wires: [Wire]) {
   claim self == Design { ..old self, wires: @wires }
