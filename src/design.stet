@@ -189,7 +189,14 @@ pub fn Design.label_at(self, point: Point) -> Size? {
   @labels.find_where(label => label.at == point)
 }
 
-pub fn Design.pins(self) -> List<PartPin> { @parts.all.flat_map(part => part.pins()) }
+pub fn Design.pins(self) -> List<PartPin> {
+  // The claims about warnings and drags speak of these pins, so none may be left out.
+  claim every point: Point {
+    (any pin in result { pin.at == point }) == (any part in @parts.all { part.has_pin_at(point) })
+  }
+
+  @parts.all.flat_map(part => part.pins())
+}
 
 // Returns the points that have a pin or a label.
 pub fn Design.terminals(self) -> Set<Point> { terminals_of(@parts, @labels) }

@@ -53,7 +53,9 @@ pub PartPin is Shown {
 }
 
 pub fn Part.pins(self) -> List<PartPin> {
-  claim every pin in result { @has_pin_at(pin.at) }
+  claim every point: Point {
+    (any pin in result { pin.at == point }) == @has_pin_at(point)
+  }
 
   @footprint().pins.map(pin => PartPin {
     part: @name,
