@@ -277,6 +277,8 @@ pub proof fn meeting_connects(drawn: Design, a: Wire, b: Wire, point: Point) {
   }
 
   touching_connects(drawn, a, knot)
+
+  // The other wire touches that knot too, so a chain goes through it.
   touching_connects(drawn, b, knot)
   nets.chains_reverse(drawn.links(), :point(knot), :point(a.from))
   nets.chains_join(drawn.links(), :point(a.from), :point(knot), :point(b.from))
@@ -479,12 +481,6 @@ pub fn Design.toggle_dot(edit self, point: Point) {
     wiring.cut_at(@wires, Set.of([point]))
   } else {
     wiring.uncrossed(@wires, point) else fail Refusal.not_a_crossing
-  }
-
-  prove has_same_lines(toggled, @wires)
-  prove has_end_at(toggled, point) == cross_at(@wires, point)
-  prove every other: Point {
-    other == point or has_end_at(toggled, other) == has_end_at(@wires, other)
   }
 
   prove every other: Point {

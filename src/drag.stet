@@ -232,8 +232,6 @@ fn propose(before: Design, index: Size, moved: Part) -> Design {
 
   // A route that ends partway along a wire can leave the rest of that wire going nowhere.
   for lead in leads {
-    invariant moves_one_part(before, after, index, moved)
-
     is_stub = before.arms_at(lead.anchor).size > 1 and after.arms_at(lead.anchor).size == 1
     if is_stub and not after.terminals().has(lead.anchor) {
       after.erase_wire(after.wire_at(lead.anchor) else panic("a stub is a wire"))

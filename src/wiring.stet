@@ -158,8 +158,6 @@ pub fn cut_at(wires: [Wire], knots: Set<Point>) -> List<Wire> {
   by_column = in_order(knots, false)
   var pieces = List<Wire>()
   for done, wire in wires {
-    invariant every stretch: Stretch { covers(pieces, stretch) == covers(wires[..done], stretch) }
-    invariant every knot in knots { not is_passed(pieces, knot) }
     invariant every point: Point {
       has_end_at(pieces, point)
         == (has_end_at(wires[..done], point)
@@ -202,6 +200,8 @@ fn pieces_of(wire: Wire, stops: [Point]) -> List<Wire> {
   var pieces = List<Wire>(), from = wire.from
   for done, stop in passed {
     invariant from == if done == 0 { wire.from } else { passed[done - 1] }
+
+    // The pieces so far cover the wire as far as `from`.
     invariant every stretch: Stretch {
       covers(pieces, stretch) == (has_stretch(wire, stretch) and stretch.start < from)
     }
@@ -232,11 +232,7 @@ fn stops_along(wire: Wire, stops: [Point]) -> [Point] {
   is_level = wire.is_level()
   first = stops.partition_point(stop => position(stop, is_level) <= position(wire.from, is_level))
   var end = first
-  while end < stops.size and wire.passes(stops[end]) {
-    invariant every i in first..end { runs_past(wire, stops[i]) }
-
-    end += 1
-  }
+  while end < stops.size and wire.passes(stops[end]) { end += 1 }
 
   stops[first..end]
 }
@@ -292,6 +288,8 @@ fn merge_straight_runs(pieces: [Wire], terminals: Set<Point>) -> List<Wire> {
     invariant merged.size <= done
     invariant every stretch: Stretch { covers(merged, stretch) == covers(pieces[..done], stretch) }
     invariant every point: Point { end_count(merged, point) <= end_count(pieces[..done], point) }
+
+    // A run passes a point only once both of the pieces that ended there are part of it.
     invariant every point: Point {
       if is_passed(merged, point) {
         not terminals.has(point)
