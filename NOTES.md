@@ -23,7 +23,7 @@ SPEC.md leaves these open. Each says what the program does until the owner decid
   point are joined too.
 - A wire can't be drawn across another at a label, and a label can't be put on a crossing.
 - Nothing can be under a part's body. A wire that's being drawn stops there, and a part can't be put
-  down on one.
+  down on one. A file that was edited by hand isn't checked for this.
 - The names of labels and pins are one word, and a to z become capitals. A plain label joins a rail
   that has its name. A rail whose name ends in GND is drawn as a ground.
 - A pin is loose if it reaches no other pin and no rail, even if it has a wire or a label.
@@ -32,6 +32,7 @@ SPEC.md leaves these open. Each says what the program does until the owner decid
   wire as far as its next corner or joint, and then a part, whose wires stay.
 - A drag takes along the labels that are on the part's pins, and redraws up to two stretches of each
   of its wires. A pin may be put down on a wire that reaches no pin or label.
+- A drag is also refused if it would join or part two labels, or change a wire of another net.
 - A new part gets the lowest free number. Renumbering goes sheet by sheet, from left to right and
   then from the top, and skips locked names, which are underlined.
 - Naming a part by hand locks it. That takes the name from an unlocked part that has it, and is

@@ -42,21 +42,49 @@ A wire that ends on another is joined to it, and gets a dot. One that's drawn st
 until you press `.` there. Labels with the same name are joined, on any sheet.
 
 ## What's proved
+Each of these is about the design that's in memory, and about calls that finish without a panic.
+
 - **Nets.** Two things are put in one net exactly when a chain of wires and matching labels leads
-  from one to the other. A wire counts only at its two ends, so a crossing joins nothing.
-- **Crossings.** Wires are cut and merged after an edit, and that never puts a wire's end at a point
-  that had no end, pin or label. That they still run where you drew them is only tested.
+  from one to the other. A pin, a label or a wire's end is connected to a wire that it touches
+  anywhere, and two wires that meet are connected unless they merely cross. No chain goes through a
+  crossing. That holds after every edit, and in a file that was edited by hand. The proof takes each
+  symbol's pins as given, and where they lie is only tested.
+- **Lines and crossings.** Drawing a wire adds just its own lines. Putting down a part, a label or a
+  dot adds none and loses none. After any of these, two wires that cross are joined only if there's
+  a wire's end, a pin, a label or a dot at that point, and a joint has become a crossing only if its
+  dot was taken off. Erasing never puts a dot on a crossing. What it erases, and that a wire, a part
+  or a label is accepted where there's room, are only tested.
+- **The lit net.** On any wire, other than at a crossing, the cursor picks that wire's net. The pins
+  and labels that are gathered for a net are exactly those on it, and the warnings come from the
+  same nets. Painting the screen and writing the connection list from them are only tested.
 - **Names.** No two parts have the same prefix and number, even in a file that was edited by hand.
   Adding a part renames no other, and renumbering changes only the numbers of unlocked parts.
-- **Warnings.** Every loose pin gets one, at least one of any two joined rails is named in one, and
-  none is false.
+- **Warnings.** Every loose pin gets one, any two joined rails are both named in them, and none is
+  false.
+- **Opening a file.** If it's accepted, the design has all its sheets, symbols, parts, labels and
+  lines. Reading and writing the JSON are only tested.
+- **A drag that goes through** leaves the part where it was put, and turned as it was asked to be.
+  No other part changes, and no label does, except that one on the part's pin may move.
 
-**Dragging is checked on every move,** and so are rotating and flipping. That check is proved to
-pass only if each pin is connected to exactly the same pins and labels as before. Otherwise the move
-is refused. That ordinary moves go through is only tested.
+## What's checked on every move
+A drag's new wires aren't proved right. They're checked, as are those of a rotation or a flip, and
+the move is refused if the check fails. The check is proved to pass only if:
+- Any two pins or label names are connected just as they were, so two rails stay apart even if
+  neither has a pin.
+- Each wire of a net that the part doesn't touch, before or after the move, is still there in one
+  piece and connected to the same things. So a new wire that crosses it isn't joined to it.
+
+The check doesn't say where the wires of the part's own nets run, or where they have dots. That
+ordinary moves go through is only tested.
 
 ## What's only tested
-Where each symbol's pins lie, what each key does, the order of numbering, routing, the screen and
-its lit net, undo, saving and the three exports. Nets, drags and loose pins are also compared with a
-slow model that follows the drawn lines, saving is tried with kills and a failing disk, and the built
-program edits and exports a schematic of 10,000 parts.
+Where each symbol's pins lie, that nothing is under a part, that no wire is there twice, what each
+key does, the order of numbering, routing, the screen, undo, saving and the three exports.
+
+- A slow model follows the drawn lines through random edits and drags, with symbols of your own too.
+  It's compared with the nets, both kinds of warning, the connection list, the lit cells on every
+  sheet, the tabs, the line below the sheet, and the wires, dots and labels of the exported drawing.
+- Each exported shape is read back in all eight orientations. It has a lead to every pin and no
+  other ink where a wire could run, and its plus signs and its arrow are beside the right pins.
+- Saving is tried with kills and a failing disk, and the built program edits and exports a schematic
+  of 10,000 parts.

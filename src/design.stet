@@ -496,7 +496,7 @@ pub fn Design.toggle_dot(edit self, point: Point) {
 
 // Erases a label, or else a wire as far as the knots on either side, or else a part.
 pub fn Design.erase(edit self, point: Point) {
-  // Erasing never joins wires.
+  // No new knot appears, so no crossing gets a dot.
   claim every other: Point {
     if has_end_at(@wires, other) { has_end_at(old @wires, other) }
   }
