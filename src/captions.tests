@@ -1,8 +1,10 @@
 // Reads the text on a painted sheet, as a person would.
-import extra/tui { Frame }
-import ./geometry { Orientation }
+import random
+import extra/tui { Frame, Style }
+import ./geometry { Direction, Orientation }
 import ./picture { Viewport }
 import ./snapshot { Snapshot }
+import ./symbols { Stock }
 import ./wiring { Wire }
 
 fn point(x: Int, y: Int) -> Point { Point { sheet: 1, x, y } }
@@ -16,10 +18,10 @@ fn painted(drawn: Design) -> Frame {
 }
 
 // Resistors that lie side by side, `pitch` squares apart, with a wire at each end.
-fn ladder(values: [Str], pitch: Int, is_upright: Bool) -> Design {
+fn ladder(ratings: [Str], pitch: Int, is_upright: Bool) -> Design {
   orientation = Orientation { swaps_axes: is_upright }
   var drawn = Design.new()
-  for index, value in values {
+  for index, value in ratings {
     (x, y) = orientation.apply(0, index * pitch)
     part = Part { ..Part.new(:stock(:resistor), point(x, y)), orientation, value }
     drawn.place(part)
@@ -48,4 +50,111 @@ test "a label's name isn't written beside the label above it" {
   drawn.put_label(Label { at: point(0, 1), name: "OUT" })
   drawn.put_label(Label { at: point(0, 0), name: "IN" })
   expect not painted(drawn).text().contains("OUT ◆")
+}
+
+// No piece of one of these is another, and nor are pieces of two.
+const values: List<Text> = ["", "", "470k", "1M", "2N3904"]
+const label_names: List<Text> = ["A", "+9V", "GND", "OUTPUT"]
+
+fn crowded_sheet(seed: u64) -> Design {
+  var rng = random.new(seed), drawn = Design.new()
+  for _ in 0..rng.between(1, 40) {
+    at = point(rng.below(12), rng.below(12))
+    match rng.below(3) {
+      0 => drawn.place(Part {
+        ..Part.new(:stock(Stock.all[rng.below(Stock.all.size)]), at),
+        orientation: Orientation { swaps_axes: rng.chance(0.5) },
+        value: values[rng.below(values.size)],
+      }) catch _ {}
+      1 => drawn.put_label(Label {
+        at,
+        name: label_names[rng.below(label_names.size)],
+        is_rail: rng.chance(0.5),
+      }) catch _ {}
+      else => {
+        end = at.step(Direction.all[rng.below(4)], rng.between(1, 9))
+        drawn.add_wires([Wire.between(at, end)]) catch _ {}
+      }
+    }
+  }
+
+  drawn
+}
+
+// A word on the screen, and the squares that it's in.
+data Sighting { text: Text, area: Rect }
+
+fn words_in(frame: Frame, style: Style) -> List<Sighting> {
+  var found = List<Sighting>()
+  for row, runs in frame.runs() {
+    // Everything else in the row is blanked, including the labels' own marks.
+    var line = ""
+    for run in runs {
+      for char in run.text.chars {
+        line.push_char(if run.style == style and char is '!'..='~' { char } else { ' ' })
+      }
+    }
+
+    var column = 0
+    for text in line.split(' ') {
+      low = viewport.corner.plus(column / 2, row)
+      high = viewport.corner.plus((column + text.size) / 2, row)
+      if not text.is_empty() { found.push(Sighting { text, area: Rect { low, high } }) }
+      column += text.size + 1
+    }
+  }
+
+  found
+}
+
+// A word is taken to name what's right beside it, or else what's just above or below it.
+fn Sighting.seems_to_name(self, things: [(Text, Rect)]) -> List<Text> {
+  for (dx, dy) in [(1, 0), (0, 1)] {
+    near = Rect { low: @area.low.plus(-dx, -dy), high: @area.high.plus(dx, dy) }
+    names = things.filter(thing => thing.1.overlaps(near)).map(thing => thing.0)
+    if not names.is_empty() { return names }
+  }
+
+  []
+}
+
+test "however crowded a sheet is, each word on it is whole, and names the right thing" (seed: u64) {
+  drawn = crowded_sheet(seed)
+  frame = painted(drawn)
+  for word in words_in(frame, Style {}) { expect values.has(word.text) }
+
+  labels = drawn.labels.map(label => ("{label.name}", Rect.between(label.at, label.at)))
+  for word in words_in(frame, Style { color: :magenta }) {
+    expect label_names.has(word.text)
+    named = word.seems_to_name(labels)
+    expect named.is_empty() or named.has(word.text)
+  }
+
+  bodies = drawn.parts.all.map(part => ("{part.name}", part.footprint().body))
+  for word in words_in(frame, Style { bold: true }) {
+    expect bodies.any(body => body.0 == word.text)
+
+    // A name that has a value with it may stand further off, beyond the value.
+    if drawn.parts.all.any(part => "{part.name}" == word.text and part.value.is_empty()) {
+      named = word.seems_to_name(bodies)
+      expect named.is_empty() or named.has(word.text)
+    }
+  }
+}
+
+test "a row of parts has all its text in the export, and none of it is on other text or a part" {
+  drawn = ladder(["10k", "47k", "1M", "2k2"], each(1..=5), is_upright: each(false, true))
+  texts = lay_out(drawn)
+  expect texts.size == 8
+
+  var cells = Set<(Int, Int)>()
+  for caption in texts {
+    start = 2 * caption.at.x + caption.shift()
+    for column in start..start + caption.text.size {
+      expect not cells.has((column, caption.at.y))
+      cells.add((column, caption.at.y))
+    }
+
+    expect not drawn.parts.all.any(part => part.footprint().body.overlaps(caption.room()))
+  }
 }
