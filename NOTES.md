@@ -24,6 +24,10 @@ SPEC.md leaves these open. Each says what the program does until the owner decid
 - A wire can't be drawn across another at a label, and a label can't be put on a crossing.
 - Nothing can be under a part's body. A wire that's being drawn stops there, and a part can't be put
   down on one. A file that was edited by hand isn't checked for this.
+- A name or a value is never put closer to another label or part than to its own. If there's no room
+  for it whole, the screen leaves it out, and the line below the sheet gives it when the cursor's
+  there. The exported drawing always has it, over a wire if need be, and over other text as a last
+  resort.
 - The names of labels and pins are one word, and a to z become capitals. A plain label joins a rail
   that has its name. A rail whose name ends in GND is drawn as a ground.
 - A pin is loose if it reaches no other pin and no rail, even if it has a wire or a label.

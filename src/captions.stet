@@ -10,8 +10,9 @@ pub type Align = left | center | right
 
 pub type Subject = name | locked_name | value | label | pin
 
-// The text begins at `at`, is centered on it or ends there, as `align` says.
-pub data Caption { text: Text, subject: Subject, at: Point, align: Align }
+// The text begins at `at`, is centered on it or ends there, as `align` says. It's `is_crowded` if
+// there was no room for it, so that it overlaps something.
+pub data Caption { text: Text, subject: Subject, at: Point, align: Align, is_crowded: Bool = false }
 
 // Returns how many columns to the right of `at` the text begins.
 pub fn Caption.shift(self) -> Int {
@@ -31,14 +32,14 @@ pub fn Caption.room(self) -> Rect {
   Rect { low: @at.plus(@shift().floor_div(2), 0), high: @at.plus(last.ceil_div(2), 0) }
 }
 
-// What's on the sheets so far. An upright wire is kept by its sheet and its column, and anything
-// else by its sheet and each of its rows.
-type Clutter {
+// An upright wire is kept by its sheet and its column, and anything else by its sheet and each of
+// its rows.
+type Areas {
   by_row: Map<(Int, Int), List<Rect>> = Map(),
   by_column: Map<(Int, Int), List<Rect>> = Map(),
 }
 
-fn Clutter.add(edit self, area: Rect) {
+fn Areas.add(edit self, area: Rect) {
   if area.low.x == area.high.x {
     @by_column.get_or_insert((area.low.sheet, area.low.x), []).push(area)
   } else {
@@ -46,12 +47,11 @@ fn Clutter.add(edit self, area: Rect) {
   }
 }
 
-// Returns how many things a caption would overlap.
-fn Clutter.clashes(self, caption: Caption) -> Int {
-  room = caption.room()
-  var count = overlap_count(@by_row, (room.low.sheet, room.low.y), room)
-  for x in room.low.x..=room.high.x {
-    count += overlap_count(@by_column, (room.low.sheet, x), room)
+// Returns how many of them overlap a strip that's one row high.
+fn Areas.count_in(self, strip: Rect) -> Int {
+  var count = overlap_count(@by_row, (strip.low.sheet, strip.low.y), strip)
+  for x in strip.low.x..=strip.high.x {
+    count += overlap_count(@by_column, (strip.low.sheet, x), strip)
   }
 
   count
@@ -62,13 +62,54 @@ fn overlap_count(index: Map<(Int, Int), List<Rect>>, key: (Int, Int), room: Rect
   areas.count(area => area.overlaps(room))
 }
 
-// Takes the first of these layouts that has the fewest clashes.
-fn Clutter.settle(edit self, layouts: [List<Caption>]) -> List<Caption> {
-  best = layouts.first_where(layout => layout.all(caption => @clashes(caption) == 0))
-    else layouts.min_by(layout => layout.sum(caption => @clashes(caption)))
-    else panic("there's always a layout to choose")
-  for caption in best { @add(caption.room()) }
-  best
+// What's on the sheets so far. `lines` has the wires and the pins.
+type Clutter {
+  lines: Areas = Areas {},
+  bodies: Areas = Areas {},
+  labels: Areas = Areas {},
+  captions: Areas = Areas {},
+}
+
+// Returns how many things these captions would overlap: first those that would make them
+// unreadable even in the exported drawing, and then the lines.
+fn Clutter.clashes(self, layout: [Caption]) -> (Int, Int) {
+  rooms = layout.map(caption => caption.room())
+  (
+    rooms.sum(room => @bodies.count_in(room) + @labels.count_in(room) + @captions.count_in(room)),
+    rooms.sum(room => @lines.count_in(room)),
+  )
+}
+
+// Returns 2 if there's something right beside these captions, 1 if it's just above or below them,
+// and otherwise 0.
+fn closeness(layout: [Caption], is_in: fn(Rect) -> Bool) -> Int {
+  rooms = layout.map(caption => caption.room())
+  if rooms.any(room => is_in(Rect { low: room.low.step(:left), high: room.high.step(:right) })) {
+    return 2
+  }
+
+  is_above_or_below = rooms.any(room => [-1, 1].any(dy => {
+    is_in(Rect { low: room.low.plus(0, dy), high: room.high.plus(0, dy) })
+  }))
+
+  if is_above_or_below { 1 } else { 0 }
+}
+
+// Whether a reader would take these captions to be about some other label or part than their owner.
+fn Clutter.misleads(self, layout: [Caption], owner: Rect) -> Bool {
+  others = if layout[0].subject is :label { @labels } else { @bodies }
+  closeness(layout, strip => others.count_in(strip) > 0)
+    > closeness(layout, strip => owner.overlaps(strip))
+}
+
+// Takes the first of these layouts that has the fewest clashes, of those that don't mislead.
+fn Clutter.settle(edit self, layouts: [List<Caption>], owner: Rect) -> List<Caption> {
+  best = layouts.first_where(layout => @clashes(layout) == (0, 0) and not @misleads(layout, owner))
+    else layouts.filter(layout => not @misleads(layout, owner)).min_by(layout => @clashes(layout))
+    else panic("one layout is right beside its owner")
+  placed = best.map(caption => Caption { ..caption, is_crowded: @clashes([caption]) != (0, 0) })
+  for caption in placed { @captions.add(caption.room()) }
+  placed
 }
 
 fn part_layouts(part: Part, body: Rect) -> List<List<Caption>> {
@@ -91,16 +132,21 @@ fn part_layouts(part: Part, body: Rect) -> List<List<Caption>> {
     (left, bottom, bottom + 1, :right),
   ]
 
-  name = "{part.name}"
   subject: Subject = if part.is_locked { :locked_name } else { :name }
-  places.map(((dx, name_dy, value_dy, align)) => {
-    lines = [
-      Caption { text: name, subject, at: part.at.plus(dx, name_dy), align },
-      Caption { text: part.value, subject: :value, at: part.at.plus(dx, value_dy), align },
-    ]
+  name = Caption { text: "{part.name}", subject, at: part.at, align: :right }
+  value = Caption { text: part.value, subject: :value, at: part.at, align: :left }
+  stacked = places.map(((dx, name_dy, value_dy, align)) => [
+    Caption { ..name, at: part.at.plus(dx, name_dy), align },
+    Caption { ..value, at: part.at.plus(dx, value_dy), align },
+  ])
 
-    lines.filter(line => not line.text.is_empty())
-  })
+  // Between two parts there may be only one row for both.
+  in_one_row = [top, bottom].map(dy => [
+    Caption { ..name, at: part.at.plus(0, dy) },
+    Caption { ..value, at: part.at.plus(0, dy) },
+  ])
+
+  (stacked + in_one_row).map(lines => lines.filter(line => not line.text.is_empty()))
 }
 
 fn label_layouts(label: Label) -> List<List<Caption>> {
@@ -138,12 +184,19 @@ pub fn pin_names(footprint: Footprint) -> List<Caption> {
 
 pub fn lay_out(drawn: Design) -> List<Caption> {
   var clutter = Clutter {}, captions = List<Caption>()
-  for wire in drawn.wires { clutter.add(wire.extent()) }
-  for part in drawn.parts.all { clutter.add(part.footprint().body) }
-  for point in drawn.terminals() { clutter.add(Rect.between(point, point)) }
-  for label in drawn.labels { captions.append(clutter.settle(label_layouts(label))) }
+  for wire in drawn.wires { clutter.lines.add(wire.extent()) }
+  for pin in drawn.pins() { clutter.lines.add(Rect.between(pin.at, pin.at)) }
+  for part in drawn.parts.all { clutter.bodies.add(part.footprint().body) }
+  for label in drawn.labels { clutter.labels.add(Rect.between(label.at, label.at)) }
+
+  for label in drawn.labels {
+    mark = Rect.between(label.at, label.at)
+    captions.append(clutter.settle(label_layouts(label), mark))
+  }
+
   for part in drawn.parts.all {
-    captions.append(clutter.settle(part_layouts(part, part.footprint().body)))
+    body = part.footprint().body
+    captions.append(clutter.settle(part_layouts(part, body), body))
   }
 
   captions

@@ -202,7 +202,6 @@ fn paint_lines(edit frame: Frame, viewport: Viewport, shown: Snapshot, lit: Net?
 }
 
 pub fn paint_sheet(edit frame: Frame, viewport: Viewport, shown: Snapshot, lit: Net?) {
-  // Where there's no room for a caption, it's the wiring that has to stay readable.
   paint_grid(edit frame, viewport)
   paint_captions(edit frame, viewport, shown)
   paint_lines(edit frame, viewport, shown, lit)
@@ -228,7 +227,8 @@ table caption_style(subject: Subject) -> Style {
 
 fn paint_captions(edit frame: Frame, viewport: Viewport, shown: Snapshot) {
   for caption in shown.captions {
-    if caption.at.sheet != viewport.corner.sheet { continue }
+    // A cell holds one character, and what was left of 470k could be read as 47.
+    if caption.is_crowded or caption.at.sheet != viewport.corner.sheet { continue }
     style = caption_style(caption.subject)
     viewport.put(edit frame, caption.at, caption.shift(), caption.text, style)
   }
