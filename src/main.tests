@@ -97,6 +97,31 @@ test "a save that fails is reported and tried again, and at the quit it's printe
   })
 }
 
+test "an edit that's undone after its save failed doesn't come back" with scenarios {
+  on_machine(() => {
+    editor = open_editor()
+    editor.type_text("ares\r\r")
+    expect becomes_true(2s, () => saved_names() == "R1")
+
+    // The new file takes the old one's place, and then the folder can't be synced.
+    main_host().edit_disk(disk => disk.syncs_before_failure = 1)
+    press(editor, "d", "Not saved")
+    main_host().edit_disk(disk => disk.syncs_before_failure = none)
+    editor.type_text("uq")
+    expect editor.wait_for_exit(1s) == 0
+    expect saved_names() == "R1"
+  })
+}
+
+test "an edit is saved even if Ctrl-Z comes right after it" with scenarios {
+  on_machine(() => {
+    editor = open_editor()
+    editor.type_text("ares\r\r\x1a")
+    _ = tasks.sleep(1s)
+    expect saved_names() == "R1"
+  })
+}
+
 test "whatever fails, the file has the old drawing or the new one" with scenarios {
   on_machine(() => {
     first = open_editor()
