@@ -122,6 +122,48 @@ test "an edit is saved even if Ctrl-Z comes right after it" with scenarios {
   })
 }
 
+type Departure = quit | ctrl_c | ctrl_z | hang_up | kill_a_second_later
+
+fn leave(editor: HostProcess, departure: Departure) {
+  match departure {
+    :quit => editor.type_text("q")
+    :ctrl_c => editor.type_text("\x03")
+    :ctrl_z => editor.type_text("\x1a")
+    :hang_up => editor.signal(:hup)
+    :kill_a_second_later => {}
+  }
+
+  _ = tasks.sleep(1s)
+  if editor.exit_code() is none { editor.signal(:kill) }
+}
+
+// Gives the editor time to save, on a disk that may fail. A save syncs twice: before the new file
+// takes the old one's place, and after.
+fn try_to_save() {
+  working_syncs = each(0, 1, 2)
+  main_host().edit_disk(disk => disk.syncs_before_failure = working_syncs)
+  _ = tasks.sleep(600ms)
+  main_host().edit_disk(disk => disk.syncs_before_failure = none)
+}
+
+test "whichever saves failed, and however I leave, the file has what was on the screen"
+    with scenarios {
+  set_time_limit(120s)
+  on_machine(() => {
+    editor = open_editor()
+    editor.type_text("ares\r\r")
+    try_to_save()
+    editor.type_text("cLL\r")
+    try_to_save()
+
+    (keys, names) = each(("", "R1 R2"), ("u", "R1"), ("uu", ""), ("cLL\r", "R1 R2 R3"))
+    editor.type_text(keys)
+    _ = tasks.sleep(1ms)
+    leave(editor, each(Departure.all))
+    expect saved_names() == names
+  })
+}
+
 test "whatever fails, the file has the old drawing or the new one" with scenarios {
   on_machine(() => {
     first = open_editor()
