@@ -25,13 +25,16 @@ Options is cli.Cli { folder as "FOLDER" }
 const time_to_stop = 5s
 const save_interval = 500ms
 
-// `saved` is the design that the folder holds.
-type Session { screen: Screen, saved: Frozen<Design> }
+// `saved` is the design that the folder holds, if that's known.
+type Session { screen: Screen, saved: Frozen<Design>? }
 
 fn Session.is_saved(self) -> Bool { @saved == @screen.app.current.design }
 
 fn save_changes(folder: Path, edit session: Session) {
   if session.is_saved() { return }
+
+  // A save that fails may still have replaced the file.
+  session.saved = none
   project.save(folder, session.screen.app.design())
   session.saved = session.screen.app.current.design
 }
