@@ -46,7 +46,7 @@ SPEC.md leaves these open. Each says what the program does until the owner decid
 - The parts list groups parts whose symbol's title and value are exactly the same, so 10k and 10K
   get a row each.
 - Going to a sheet that has the lit net puts the cursor on that net's label.
-- An edit is saved within a second, and at exit. If the last save fails, the schematic is printed
-  instead, and the exit code is 1. Undo doesn't reach back past the start of the run.
+- An edit is saved within a second, at Ctrl-Z and at exit. If the last save fails, the schematic is
+  printed instead, and the exit code is 1. Undo doesn't reach back past the start of the run.
 - Only one editor can have a folder open. It overwrites a change that's made to the file meanwhile.
 - A sheet reaches a billion squares each way from its center.

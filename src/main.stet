@@ -40,11 +40,19 @@ fn save_changes(folder: Path, edit session: Session) {
 }
 
 // After a failure the drawing goes on, and the save is tried again.
+fn save_or_warn(folder: Path, edit session: Session) {
+  session.screen.save_problem = none
+  save_changes(folder, edit session) catch e { session.screen.save_problem = "Not saved: {e}" }
+}
+
 fn autosave(folder: Path, edit session: Session) {
-  if ui.every("save", save_interval) {
-    session.screen.save_problem = none
-    save_changes(folder, edit session) catch e { session.screen.save_problem = "Not saved: {e}" }
-  }
+  if ui.every("save", save_interval) { save_or_warn(folder, edit session) }
+
+  // No timer runs while the program is suspended. The key goes on to term_ui, which suspends it.
+  ui.intercept_keys(event => {
+    if event is :key(:char('z'), :ctrl) { save_or_warn(folder, edit session) }
+    false
+  })
 }
 
 fn export_if_wanted(folder: Path, edit editor: App) {
