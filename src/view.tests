@@ -143,6 +143,23 @@ test "a label is one word, which is shown in capitals and can be changed or eras
   expect drawing_after("p+9v\r").contains("+9V") and drawing_after("wll\rg").contains("○───▽")
 }
 
+test "labels that read the same are joined, however their letters were typed or pasted" {
+  (first, second) = each(
+    ("R\u{c9}F", "RE\u{301}F"),
+    ("r\u{e9}f", "re\u{301}f"),
+    ("8\u{3a9}", "8\u{2126}"),
+    ("OUT", "\u{200b}OUT"),
+    ("VBIAS", "V\u{ad}BIAS\u{feff}"),
+  )
+
+  expect screen_after("ares\r\rllp{first}\rJacap\r\rllp{second}\r").contains(": C1.2 R1.2")
+}
+
+test "a label can't be invisible, and two pins can't have names that read the same" {
+  expect screen_after("t\u{200b}\r").contains("A label is one word")
+  expect screen_after("s\rChip\t\tin\tin\u{200b}\r").contains("Two pins have the same name.")
+}
+
 test "a label never joins two wires that cross" {
   expect screen_after("{crossing}g").contains("Wires can't cross at a label")
   expect screen_after("wllll\rhhgkkwJ").contains("Wires can't cross at a label")
