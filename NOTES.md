@@ -28,8 +28,9 @@ SPEC.md leaves these open. Each says what the program does until the owner decid
   for it whole, the screen leaves it out, and the line below the sheet gives it when the cursor's
   there. The exported drawing always has it, over a wire if need be, and over other text as a last
   resort.
-- The names of labels and pins are one word, and a to z become capitals. A plain label joins a rail
-  that has its name. A rail whose name ends in GND is drawn as a ground.
+- The names of labels and pins are one word, and a to z become capitals. As a name is entered,
+  characters that don't show are dropped, and an accented letter is the same however it was typed.
+- A plain label joins a rail that has its name. A rail whose name ends in GND is drawn as a ground.
 - A pin is loose if it reaches no other pin and no rail, even if it has a wire or a label.
 - Rails are joined if two with different names are on one net.
 - At a crossing, the cursor lights and erases the level wire. Erasing takes a label first, then a

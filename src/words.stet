@@ -1,4 +1,5 @@
 // The kinds of text that a user types into a drawing.
+import unicode
 
 // Free text on one line, such as a part's value.
 pub type Line = Text where is_one_line(it), "can't have control characters"
@@ -9,7 +10,12 @@ pub type Prefix = Text where is_capitals(it), "has to be letters from A to Z"
 // The name of a label or a pin. It's in capitals, so that gnd and GND can't be two nets.
 pub type Word = Text where is_word(it), "has to be one word, in capitals"
 
-pub fn word_from(typed: Str) -> Word? { Word.of(typed.upper_ascii()) }
+// Pasted text can have characters that don't show, and an accented letter can be one character or
+// two. Neither may keep two labels apart.
+pub fn word_from(typed: Str) -> Word? {
+  visible = unicode.split_where(typed, char => unicode.is_default_ignorable(char)).join("")
+  Word.of(unicode.nfc(visible).upper_ascii())
+}
 
 fn is_word(text: Str) -> Bool {
   not text.is_empty()
