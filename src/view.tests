@@ -261,6 +261,12 @@ test "a drag can pass over a place that's refused, but can't end there" {
   expect screen_after("adio\r\rcLL\rmHh\r").contains("That would change which pins are connected.")
 }
 
+test "a pin's unused mark can be taken off where it meets another pin" {
+  met = "{two_diodes}hhxllmHh\rhh"
+  expect screen_after(met).contains("├──×───▶")
+  expect not screen_after("{met}x").contains("×")
+}
+
 const buffer_form = "s\rBuffer\t\tin\tout\tv+\tgnd"
 
 test "a symbol of one's own is previewed, placed and wired" {
