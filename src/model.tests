@@ -117,6 +117,11 @@ pub fn terminal_points(drawn: Design) -> List<Point> {
   pin_points(drawn) + drawn.labels.map(label => label.at)
 }
 
+// Returns the points that are drawn with the cross of an unused pin.
+fn crosses(drawn: Design) -> Set<Point> {
+  Set.of(drawn.pins().filter(pin => pin.is_unused).map(pin => pin.at))
+}
+
 fn chosen_pin(drawn: Design, choice: u8) -> Point? {
   pins = pin_points(drawn)
   if pins.is_empty() { none } else { pins[choice % pins.size] }
@@ -172,7 +177,14 @@ fn take_step(edit drawn: Design, edit paper: Paper, step: Step) {
     :label(spot, name, is_rail) => label_both(edit drawn, edit paper, spot.point(), name, is_rail)
     :label_pin(choice, name, is_rail) =>
       label_both(edit drawn, edit paper, chosen_pin(drawn, choice) else return, name, is_rail)
-    :mark_unused(choice) => drawn.toggle_unused(chosen_pin(drawn, choice) else return)
+    :mark_unused(choice) => {
+      at = chosen_pin(drawn, choice) else return
+      before = crosses(drawn)
+      drawn.toggle_unused(at)
+      after = crosses(drawn)
+      expect after.has(at) != before.has(at)
+      expect after.filter(other => other != at) == before.filter(other => other != at)
+    }
     :erase(spot) => {
       drawn.erase(spot.point())
       crossings = paper.crossings
@@ -358,6 +370,20 @@ test "a wired symbol of one's own can be dragged, however it's turned" {
     :drag(0, -1, 1, orientation),
   ]
   expect play(steps) == steps
+}
+
+// Random edits seldom bring marked pins together.
+test "a cross comes and goes where three pins meet, whichever of them were marked before" {
+  var drawn = Design.new(), paper = Paper {}
+  for (x, y, swaps_axes) in [(5, 5, false), (1, 5, false), (3, 7, true)] {
+    drawn.place(Part {
+      ..Part.new(:stock(:resistor), spot_at(x, y).point()),
+      orientation: Orientation { swaps_axes },
+      unused_pins: each("", "1", "2", "1 2").words().map(name => "{name}"),
+    })
+  }
+
+  for _ in 0..2 { take_step(edit drawn, edit paper, :mark_unused(0)) }
 }
 
 test "three rails that are joined, on two sheets, are all named" {
