@@ -410,21 +410,21 @@ pub fn Design.toggle_lock(edit self, index: Size) {
   @parts.update(index, Part { ..@parts.all[index], is_locked: not @parts.all[index].is_locked })
 }
 
-// Marks the pin at this point as one that's meant to be unconnected, or takes that mark off.
+// Marks the pins at this point as meant to be unconnected, or takes that mark off if any has it.
 pub fn Design.toggle_unused(edit self, point: Point) {
   claim keeps_locked_names(old @parts.all, @parts.all)
 
-  index = @part_at(point) else fail Refusal.no_pin_here
-  var part = copy @parts.all[index]
-  pins = part.pins()
-  pin = pins.first_where(each => each.at == point) else fail Refusal.no_pin_here
-  if pin.is_unused {
-    part.unused_pins.retain(name => name != pin.name)
-  } else {
-    part.unused_pins.push(pin.name)
-  }
+  here = @pins().filter(pin => pin.at == point)
+  if here.is_empty() { fail Refusal.no_pin_here }
+  is_marked = here.any(pin => pin.is_unused)
+  for pin in here { @set_unused(pin, not is_marked) }
+}
 
-  @parts.update(index, part)
+fn Design.set_unused(edit self, pin: PartPin, is_unused: Bool) {
+  index = @parts.all.find_where(part => part.name == pin.part) else panic("a pin is on a part")
+  var unused_pins = @parts.all[index].unused_pins.filter(name => name != pin.name)
+  if is_unused { unused_pins.push(pin.name) }
+  @parts.update(index, Part { ..@parts.all[index], unused_pins })
 }
 
 pub fn Design.renumber(edit self) {
