@@ -58,9 +58,9 @@ Each of these is about the design that's in memory, and about calls that finish 
   and labels that are gathered for a net are exactly those on it, and the warnings come from the
   same nets. Painting the screen and writing the connection list from them are only tested.
 - **Names.** No two parts have the same prefix and number, even in a file that was edited by hand.
-  Adding a part renames no other, and renumbering changes only the numbers of unlocked parts.
-- **Warnings.** Every loose pin gets one, any two joined rails are both named in them, and none is
-  false.
+  Adding a part changes no other, and renumbering changes only the numbers of unlocked parts.
+- **Warnings.** Every loose pin gets one unless it's marked as unused, any two joined rails are both
+  named in them, and none is false. That each pin is counted just once is only tested.
 - **Opening a file.** If it's accepted, the design has all its sheets, symbols, parts, labels and
   lines. Reading and writing the JSON are only tested.
 - **A drag that goes through** leaves the part where it was put, and turned as it was asked to be.

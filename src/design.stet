@@ -195,6 +195,13 @@ pub fn Design.pins(self) -> List<PartPin> {
     (any pin in result { pin.at == point }) == (any part in @parts.all { part.has_pin_at(point) })
   }
 
+  // Nor may one escape its warning by passing for unused.
+  claim every pin in result {
+    any part in @parts.all {
+      part.name == pin.part and pin.is_unused == part.unused_pins.has(pin.name)
+    }
+  }
+
   @parts.all.flat_map(part => part.pins())
 }
 
@@ -362,6 +369,12 @@ pub fn Design.place(edit self, part: Part) {
   claim if fails { self == old self }
   claim keeps_locked_names(old @parts.all, @parts.all)
 
+  // There's one more part, and no other is changed, even if it's unlocked.
+  claim if succeeds {
+    @parts.all.size == old @parts.all.size + 1
+      and @parts.all[..old @parts.all.size] == old @parts.all
+  }
+
   if @obstacle_to(part) is some(refusal) { fail refusal }
   @parts.add(part)
   @wires = tidied(@wires, @parts, @labels)
@@ -429,6 +442,12 @@ fn Design.set_unused(edit self, pin: PartPin, is_unused: Bool) {
 
 pub fn Design.renumber(edit self) {
   claim keeps_locked_names(old @parts.all, @parts.all)
+
+  // Nothing changes but numbers.
+  claim self == Design { ..old self, parts: @parts } and @parts.all.size == old @parts.all.size
+  claim every i, part in old @parts.all {
+    @parts.all[i] == Part { ..part, name: Name { ..part.name, number: @parts.all[i].name.number } }
+  }
 
   @parts.renumber()
 }

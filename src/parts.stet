@@ -57,6 +57,10 @@ pub fn Part.pins(self) -> List<PartPin> {
     (any pin in result { pin.at == point }) == @has_pin_at(point)
   }
 
+  claim every pin in result {
+    pin.part == @name and pin.is_unused == @unused_pins.has(pin.name)
+  }
+
   @footprint().pins.map(pin => PartPin {
     part: @name,
     name: pin.name,
