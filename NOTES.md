@@ -7,6 +7,19 @@ SPEC.md leaves these open. Each says what the program does until the owner decid
   joined to it, and the dot appears by itself. Only a crossing needs one placed.
 - **Is a pin loose if it goes to a supply rail and nothing else?** No, since the supply may be off
   the page. So a misspelled rail gets no warning.
+- **Should a file be refused if something in it is under a part?** It isn't, since that would keep
+  you out of it, and only editing the file by hand can do it. But a wire through a capacitor then
+  shorts it with no warning, and looks on the screen like its two leads. It could be a warning.
+- **Should a pin that's marked as unused get a warning if it's wired?** It gets none. It's in its net
+  like any other, and is still drawn with a cross.
+- **Should quitting restore a file that was changed or deleted while the editor was open?** Only the
+  next edit does, by overwriting it. So quitting with no more edits keeps the other program's change,
+  and loses what was on the screen without a word.
+- **Should a drag take along short wires that end in labels?** They stay, and are routed to. So a
+  chip with 8 pins wired that way gets tangled wires when it's moved up or down, and one with 16 may
+  be refused.
+- **Should parts.csv guard values from a spreadsheet?** It does, so 0.047 and 1/4 are written as
+  '0.047 and '1/4, and Excel shows the mark. Without it, 1/4 would turn into a date.
 
 ## Rules that must always hold
 1. Wires that merely cross are never connected.
@@ -23,7 +36,7 @@ SPEC.md leaves these open. Each says what the program does until the owner decid
   point are joined too.
 - A wire can't be drawn across another at a label, and a label can't be put on a crossing.
 - Nothing can be under a part's body. A wire that's being drawn stops there, and a part can't be put
-  down on one. A file that was edited by hand isn't checked for this.
+  down on one.
 - A name or a value is never put closer to another label or part than to its own. If there's no room
   for it whole, the screen leaves it out, and the line below the sheet gives it when the cursor's
   there. The exported drawing always has it, over a wire if need be, and over other text as a last
@@ -31,7 +44,8 @@ SPEC.md leaves these open. Each says what the program does until the owner decid
 - The names of labels and pins are one word, and a to z become capitals. As a name is entered,
   characters that don't show are dropped, and an accented letter is the same however it was typed.
 - A plain label joins a rail that has its name. A rail whose name ends in GND is drawn as a ground.
-- A pin is loose if it reaches no other pin and no rail, even if it has a wire or a label.
+- A pin is loose if it reaches no other pin and no rail, even if it has a wire or a label. Where
+  pins meet, they're marked as unused, or unmarked, together.
 - Rails are joined if two with different names are on one net.
 - At a crossing, the cursor lights and erases the level wire. Erasing takes a label first, then a
   wire as far as its next corner or joint, and then a part, whose wires stay.
@@ -49,5 +63,5 @@ SPEC.md leaves these open. Each says what the program does until the owner decid
 - Going to a sheet that has the lit net puts the cursor on that net's label.
 - An edit is saved within a second, at Ctrl-Z and at exit. If the last save fails, the schematic is
   printed instead, and the exit code is 1. Undo doesn't reach back past the start of the run.
-- Only one editor can have a folder open. It overwrites a change that's made to the file meanwhile.
+- Only one editor can have a folder open.
 - A sheet reaches a billion squares each way from its center.
