@@ -10,11 +10,11 @@ SPEC.md leaves these open. Each says what the program does until the owner decid
 - **Should a file be refused if something in it is under a part?** It isn't, since that would keep
   you out of it, and only editing the file by hand can do it. But a wire through a capacitor then
   shorts it with no warning, and looks on the screen like its two leads. It could be a warning.
-- **Should a pin that's marked as unused get a warning if it's wired?** It gets none. It's in its net
-  like any other, and is still drawn with a cross.
+- **Should a pin that's marked as unused get a warning if it's wired?** It gets none. It's in its
+  net like any other, and is still drawn with a cross.
 - **Should quitting restore a file that was changed or deleted while the editor was open?** Only the
-  next edit does, by overwriting it. So quitting with no more edits keeps the other program's change,
-  and loses what was on the screen without a word.
+  next edit does, by overwriting it. So quitting with no more edits keeps the other program's
+  change, and loses what was on the screen without a word.
 - **Should a drag take along short wires that end in labels?** They stay, and are routed to. So a
   chip with 8 pins wired that way gets tangled wires when it's moved up or down, and one with 16 may
   be refused.
@@ -37,10 +37,10 @@ SPEC.md leaves these open. Each says what the program does until the owner decid
 - A wire can't be drawn across another at a label, and a label can't be put on a crossing.
 - Nothing can be under a part's body. A wire that's being drawn stops there, and a part can't be put
   down on one.
-- A name or a value is never put closer to another label or part than to its own. If there's no room
-  for it whole, the screen leaves it out, and the line below the sheet gives it when the cursor's
-  there. The exported drawing always has it, over a wire if need be, and over other text as a last
-  resort.
+- A label's name, or a part's name and value as a pair, is never put next to another label or part
+  and away from its own. Text that has no room is left off the screen, and the line below the sheet
+  gives it when the cursor's there. The exported drawing always has it, over a wire if need be, and
+  over other text as a last resort.
 - The names of labels and pins are one word, and a to z become capitals. As a name is entered,
   characters that don't show are dropped, and an accented letter is the same however it was typed.
 - A plain label joins a rail that has its name. A rail whose name ends in GND is drawn as a ground.

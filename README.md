@@ -84,8 +84,8 @@ key does, the order of numbering, routing, the screen, undo, saving and the thre
 - A slow model follows the drawn lines through random edits and drags, with symbols of your own too.
   It's compared with the nets, both kinds of warning, the connection list, the lit cells on every
   sheet, the tabs, the line below the sheet, and the wires, dots and labels of the exported drawing.
-- The words on random crowded sheets are read back. Each is whole, and isn't closer to another label
-  or part than to its own.
+- The words on random crowded sheets are read back. Each is whole, and no label's name is next to
+  the wrong label.
 - Each exported shape is read back in all eight orientations. It has a lead to every pin and no
   other ink where a wire could run, and its plus signs and its arrow are beside the right pins.
 - Saving is tried with kills and a failing disk, and the built program edits and exports a schematic

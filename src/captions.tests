@@ -52,6 +52,16 @@ test "a label's name isn't written beside the label above it" {
   expect not painted(drawn).text().contains("OUT ◆")
 }
 
+test "text that has no width, or is very wide, still gets a place on a crowded sheet" {
+  text = each("\u{301}", "W".repeat(300))
+  var drawn = ladder([text, text, text], 1, is_upright: each(false, true))
+  for pin in drawn.pins() {
+    drawn.put_label(Label { at: pin.at, name: text, is_rail: true })
+  }
+
+  expect lay_out(drawn).size == 12
+}
+
 // No piece of one of these is another, and nor are pieces of two.
 const values: List<Text> = ["", "", "470k", "1M", "2N3904"]
 const label_names: List<Text> = ["A", "+9V", "GND", "OUTPUT"]
