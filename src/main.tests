@@ -3,10 +3,12 @@ import sim
 import tasks
 import extra/tui
 import server/scenarios {
-  CommandResult, HostProcess, becomes_true, main_host, read_file, run_command, start_command,
+  CommandResult, HostProcess, becomes_true, main_host, read_file, remove_file, run_command,
+  start_command, write_file,
 }
 
 const file = "fuzz/schematic.json"
+const pedal: [u8] = embed "../examples/pedal/schematic.json"
 
 fn on_machine(scene: fn()) { scenarios.run(main, autostart: false, scene) }
 
@@ -179,6 +181,58 @@ test "whatever fails, the file has the old drawing or the new one" with scenario
     })
 
     expect saved_names() == "R1 R2" or (saved_names() == "R1" and exit_code != 0)
+  })
+}
+
+fn other_file(number: Int) -> Text { "fuzz/schematic.other{number}.json" }
+
+fn saved_sheet_count() -> Int {
+  file_format.decode(read_file(file) else return 0).sheets.size
+}
+
+fn open_pedal() -> HostProcess {
+  write_file(file, pedal)
+  open_editor()
+}
+
+fn add_third_sheet(editor: HostProcess) {
+  editor.type_text("+Tone\r")
+  expect becomes_true(2s, () => saved_sheet_count() == 3)
+}
+
+test "quitting writes the drawing again if its file has gone" with scenarios {
+  on_machine(() => {
+    editor = open_pedal()
+    add_third_sheet(editor)
+    remove_file(file)
+    editor.type_text("q")
+    expect editor.wait_for_exit(1s) == 0
+    expect saved_sheet_count() == 3 and read_file(other_file(1)) is none
+    press(open_editor(), "", "3 Tone")
+  })
+}
+
+test "an older copy that replaces the file is kept, and so is the new sheet" with scenarios {
+  on_machine(() => {
+    editor = open_pedal()
+    add_third_sheet(editor)
+    write_file(file, pedal)
+    editor.type_text("q")
+    expect editor.wait_for_exit(1s) == 0
+    expect saved_sheet_count() == 3 and read_file(other_file(1)) == pedal.utf8_lossy()
+  })
+}
+
+test "another version gets the lowest free number, even if nothing was edited" with scenarios {
+  on_machine(() => {
+    for number in [1, 3] { write_file(other_file(number), "taken") }
+    editor = open_pedal()
+    write_file(file, "oops")
+    editor.type_text("q")
+    expect editor.wait_for_exit(1s) == 0
+    expect read_file(other_file(2)) == "oops" and read_file(file) == pedal.utf8_lossy()
+    expect editor.terminal_output().contains("schematic.other2.json")
+    for number in [1, 3] { expect read_file(other_file(number)) == "taken" }
   })
 }
 
