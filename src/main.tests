@@ -3,8 +3,8 @@ import sim
 import tasks
 import extra/tui
 import server/scenarios {
-  CommandResult, HostProcess, becomes_true, main_host, read_file, remove_file, run_command,
-  start_command, write_file,
+  CommandResult, HostProcess, becomes_true, main_host, read_file, read_file_bytes, remove_file,
+  run_command, start_command, write_file,
 }
 
 const file = "fuzz/schematic.json"
@@ -233,6 +233,78 @@ test "another version gets the lowest free number, even if nothing was edited" w
     expect read_file(other_file(2)) == "oops" and read_file(file) == pedal.utf8_lossy()
     expect editor.terminal_output().contains("schematic.other2.json")
     for number in [1, 3] { expect read_file(other_file(number)) == "taken" }
+  })
+}
+
+type WorkingSyncs = Int where 0 <= it <= 3
+
+type Incident =
+  | add_sheet
+  | undo
+  | deleted
+  | replaced(is_readable: Bool)
+  | time_to_save(WorkingSyncs?)
+
+// What the folder should hold in the end. `others` are the versions that another program left.
+data Expected { sheet_count: Int = 2, others: List<List<u8>> = [] }
+
+// A version that the other program itself deletes or overwrites isn't the editor's to keep.
+fn Expected.forget_current_file(edit self) {
+  if @others.last() == read_file_bytes(file) { _ = @others.pop() }
+}
+
+// `serial` makes each version differ from the rest.
+fn Expected.follow(edit self, editor: HostProcess, incident: Incident, serial: Size) {
+  match incident {
+    :add_sheet => {
+      editor.type_text("+\r")
+      @sheet_count += 1
+    }
+    :undo => {
+      editor.type_text("u")
+      @sheet_count = max(@sheet_count - 1, 2)
+    }
+    :deleted => {
+      @forget_current_file()
+      remove_file(file)
+    }
+    :replaced(is_readable) => {
+      @forget_current_file()
+      version = concat([if is_readable { pedal } else { [0xff, 0] }, " ".repeat(serial + 1)])
+      write_file(file, version)
+      @others.push(version)
+    }
+    :time_to_save(working_syncs) => {
+      main_host().edit_disk(disk => disk.syncs_before_failure = working_syncs)
+      _ = tasks.sleep(1100ms)
+      main_host().edit_disk(disk => disk.syncs_before_failure = none)
+    }
+  }
+
+  _ = tasks.sleep(1ms)
+}
+
+test "whatever happens to the file, the folder ends with my drawing and each other version once" (
+  incidents: [Incident; 10],
+  departure: Departure,
+) with scenarios {
+  set_time_limit(120s)
+  on_machine(() => {
+    editor = open_pedal()
+    var expected = Expected {}
+    for serial, incident in incidents { expected.follow(editor, incident, serial) }
+
+    // A kill gives the editor no last look at the file, so an edit has to.
+    if departure is :kill_a_second_later { expected.follow(editor, :add_sheet, incidents.size) }
+    leave(editor, departure)
+
+    expect saved_sheet_count() == expected.sheet_count
+    expect read_file_bytes(other_file(expected.others.size + 1)) is none
+    for index, version in expected.others {
+      expect read_file_bytes(other_file(index + 1)) == version
+      expect editor.terminal_output().contains("schematic.other{index + 1}.json")
+        or departure is :ctrl_z | :kill_a_second_later
+    }
   })
 }
 
