@@ -12,9 +12,6 @@ SPEC.md leaves these open. Each says what the program does until the owner decid
   shorts it with no warning, and looks on the screen like its two leads. It could be a warning.
 - **Should a pin that's marked as unused get a warning if it's wired?** It gets none. It's in its
   net like any other, and is still drawn with a cross.
-- **Should quitting restore a file that was changed or deleted while the editor was open?** Only the
-  next edit does, by overwriting it. So quitting with no more edits keeps the other program's
-  change, and loses what was on the screen without a word.
 - **Should a drag take along short wires that end in labels?** They stay, and are routed to. So a
   chip with 8 pins wired that way gets tangled wires when it's moved up or down, and one with 16 may
   be refused.
@@ -29,7 +26,9 @@ SPEC.md leaves these open. Each says what the program does until the owner decid
 4. No two parts ever have the same name.
 5. Automatic numbering never changes a name that I've locked.
 6. I'm warned of every loose pin, and of every two supply rails that are joined.
-7. My drawing isn't lost: it opens again as I left it, and a file that can't be read is left alone.
+7. My drawing isn't lost: it opens again as I left it, and a file that can't be opened is left alone.
+8. After I quit, my drawing is in the folder or I'm told that it isn't, and a version that the editor
+   finds there is never destroyed.
 
 ## Other rules
 - A wire is joined to any pin, label or wire's end that it touches, even in passing. Two pins at one
@@ -63,5 +62,11 @@ SPEC.md leaves these open. Each says what the program does until the owner decid
 - Going to a sheet that has the lit net puts the cursor on that net's label.
 - An edit is saved within a second, at Ctrl-Z and at exit. If the last save fails, the schematic is
   printed instead, and the exit code is 1. Undo doesn't reach back past the start of the run.
-- Only one editor can have a folder open.
+- Every save looks at schematic.json first, and so do Ctrl-Z and exit, even with no new edit. If the
+  file or its folder has gone, it's written again. If nothing has changed, nothing is written.
+- A version whose bytes aren't those that the editor last read or wrote is renamed to
+  schematic.other1.json, or the lowest free number. If that fails, or it isn't a file, it's left
+  alone and the save fails. The screen names the latest kept file for the rest of the run, and
+  standard error names them all at exit.
+- Only one editor can have a folder open, unless the folder itself is deleted meanwhile.
 - A sheet reaches a billion squares each way from its center.

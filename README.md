@@ -19,7 +19,9 @@ J1            C1      │           ┠─┘  Q1             │  D1
     out/sketcher my-pedal --export  # exports without opening the editor
 
 Changes are saved as you go, in the folder's schematic.json. An export writes drawing.svg,
-connections.txt and parts.csv beside it.
+connections.txt and parts.csv beside it. If schematic.json is deleted or changed while the editor is
+open, your drawing is written again at the next save or when you leave. The other version is kept
+first, as schematic.other1.json or with the lowest free number.
 
 ## Keys
 | To | Press |
@@ -88,5 +90,6 @@ key does, the order of numbering, routing, the screen, undo, saving and the thre
   the wrong label.
 - Each exported shape is read back in all eight orientations. It has a lead to every pin and no
   other ink where a wire could run, and its plus signs and its arrow are beside the right pins.
-- Saving is tried with kills and a failing disk, and the built program edits and exports a schematic
-  of 10,000 parts.
+- Saving is tried with kills, a failing disk, and another program that deletes or replaces the file.
+  A write by another program in the instant between a save's last look and its rename can be lost.
+- The built program edits and exports a schematic of 10,000 parts.

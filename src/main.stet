@@ -7,9 +7,8 @@ import screen_io { ScreenIo }
 import terminal
 import extra/term_ui as ui
 import ./app { App }
-import ./design { Design }
 import ./file_format
-import ./project { Failure }
+import ./project { Failure, SavedFile }
 import ./snapshot { Snapshot }
 import ./view { Screen }
 
@@ -25,28 +24,25 @@ Options is cli.Cli { folder as "FOLDER" }
 const time_to_stop = 5s
 const save_interval = 500ms
 
-// `saved` is the design that the folder holds, if that's known.
-type Session { screen: Screen, saved: Frozen<Design>? }
+type Session { screen: Screen, saved: SavedFile }
 
-fn Session.is_saved(self) -> Bool { @saved == @screen.app.current.design }
+fn Session.is_saved(self) -> Bool { @saved.has_saved(@screen.app.current.design) }
 
-fn save_changes(folder: Path, edit session: Session) {
-  if session.is_saved() { return }
+fn Session.save(edit self, folder: Path) { @saved.save(folder, @screen.app.current.design) }
 
-  // A save that fails may still have replaced the file.
-  session.saved = none
-  project.save(folder, session.screen.app.design())
-  session.saved = session.screen.app.current.design
-}
+fn kept_message(name: Str) -> Text { "Another program's version is kept as {name}." }
 
 // After a failure the drawing goes on, and the save is tried again.
 fn save_or_warn(folder: Path, edit session: Session) {
   session.screen.save_problem = none
-  save_changes(folder, edit session) catch e { session.screen.save_problem = "Not saved: {e}" }
+  session.save(folder) catch e { session.screen.save_problem = "Not saved: {e}" }
+  session.screen.kept_notice = session.saved.kept_names.last().map(name => kept_message(name))
 }
 
 fn autosave(folder: Path, edit session: Session) {
-  if ui.every("save", save_interval) { save_or_warn(folder, edit session) }
+  if ui.every("save", save_interval) and not session.is_saved() {
+    save_or_warn(folder, edit session)
+  }
 
   // No timer runs while the program is suspended. The key goes on to term_ui, which suspends it.
   ui.intercept_keys(event => {
@@ -80,8 +76,8 @@ fn run_on_screen(folder: Path, edit session: Session) -> ui.Ending {
 
 fn edit_schematic(folder: Path) -> ui.Ending {
   _lock = project.reserve(folder)
-  editor = App.new(project.load(folder) else Design.new())
-  var session = Session { saved: editor.current.design, screen: Screen { app: editor } }
+  saved = project.load(folder) else SavedFile.new()
+  var session = Session { screen: Screen { app: App.new(saved.design.value) }, saved }
   ending = run_on_screen(folder, edit session) catch e {
     save_at_exit(folder, edit session)
     fail Failure { message: "can't use the terminal: {e}" }
@@ -92,15 +88,23 @@ fn edit_schematic(folder: Path) -> ui.Ending {
 }
 
 fn save_at_exit(folder: Path, edit session: Session) {
-  save_changes(folder, edit session) catch e {
+  session.save(folder) catch e {
     Console.print(file_format.encode(session.screen.app.design()))
+    name_kept_files(session.saved)
     fail Failure { message: "can't save the schematic, so it's printed above: {e}" }
   }
+
+  name_kept_files(session.saved)
+}
+
+// The screen names only the latest, and it's gone by now.
+fn name_kept_files(saved: SavedFile) {
+  for name in saved.kept_names { io.print_error(kept_message(name)) }
 }
 
 fn export_schematic(folder: Path) {
-  drawn = project.load(folder) else fail Failure { message: "there's no schematic in that folder" }
-  shown = Snapshot.of(drawn)
+  saved = project.load(folder) else fail Failure { message: "there's no schematic in that folder" }
+  shown = Snapshot.of(saved.design.value)
   project.export(folder, shown.value) catch e { fail Failure { message: "can't export: {e}" } }
   for warning in shown.warnings { io.print_error("{warning}") }
 }

@@ -236,6 +236,79 @@ test "another version gets the lowest free number, even if nothing was edited" w
   })
 }
 
+test "a save names the kept file on the screen, where the next key doesn't clear it"
+    with scenarios {
+  on_machine(() => {
+    editor = open_pedal()
+    write_file(file, "oops")
+    press(editor, "+Tone\r", "is kept")
+    press(editor, "l", "1,0")
+    expect screen(editor).contains("is kept as schematic.other1.json.")
+  })
+}
+
+test "a version that can't be kept is left alone, and the save fails" with scenarios {
+  on_machine(() => {
+    editor = open_pedal()
+    write_file(file, "oops")
+    main_host().edit_disk(disk => disk.denied = [other_file(1)])
+    editor.type_text("q")
+    expect editor.wait_for_exit(1s) == 1 and read_file(file) == "oops"
+    expect editor.terminal_output().contains(`"name": "Q1"`)
+    expect not editor.terminal_output().contains("is kept")
+  })
+}
+
+test "a kept file is named even if my drawing then can't be written" with scenarios {
+  on_machine(() => {
+    editor = open_pedal()
+    write_file(file, "oops")
+    working_syncs = each(0, 1)
+    main_host().edit_disk(disk => disk.syncs_before_failure = working_syncs)
+    editor.type_text("q")
+    expect editor.wait_for_exit(1s) == 1 and read_file(other_file(1)) == "oops"
+    expect editor.terminal_output().contains("is kept as schematic.other1.json.")
+  })
+}
+
+test "opening and quitting writes nothing, to a new folder or a file laid out by hand"
+    with scenarios {
+  on_machine(() => {
+    if each(false, true) { write_file(file, pedal.replace("\n", "")) }
+    before = read_file(file)
+    editor = open_editor()
+    main_host().edit_disk(disk => disk.free_bytes = 0)
+    _ = tasks.sleep(1s)
+    editor.type_text("q")
+    expect editor.wait_for_exit(1s) == 0
+    expect read_file(file) == before and read_file(other_file(1)) is none
+  })
+}
+
+test "a version that arrives while another is being kept isn't destroyed" with scenarios {
+  set_time_limit(120s)
+  on_machine(() => {
+    editor = open_pedal()
+    write_file(file, "first")
+    operation = each(1..=60)
+    (exit_code, arrival) = sim.pause_at_file_operation(
+      operation,
+      1m,
+      () => {
+        editor.type_text("q")
+        editor.wait_for_exit(1m)
+      },
+      _ => write_file(file, "second"),
+    )
+
+    // The save ended before that operation, so none was left out.
+    if operation == 60 { expect arrival is none }
+    if arrival is none { return }
+    expect [file, other_file(1)].any(path => read_file(path) == "second")
+    expect exit_code == 0 or editor.terminal_output().contains(`"name": "Q1"`)
+  })
+}
+
 type WorkingSyncs = Int where 0 <= it <= 3
 
 type Incident =

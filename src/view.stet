@@ -8,7 +8,12 @@ import ./picture { Viewport }
 import ./warnings { Warning }
 
 // `viewport` is none until the first frame says how large the screen is.
-pub data Screen { app: App, viewport: Viewport? = none, save_problem: Text? = none }
+pub data Screen {
+  app: App,
+  viewport: Viewport? = none,
+  save_problem: Text? = none,
+  kept_notice: Text? = none,
+}
 
 // The least height that another sheet is given beside this one.
 const side_sheet_rows = 9
@@ -29,6 +34,7 @@ pub fn show(edit screen: Screen) {
 
   ui.label(subject_line(screen.app), style: Style { reverse: true })
   status_line(screen.app)
+  if screen.kept_notice is some(notice) { ui.label(notice, style: Style { bold: true }) }
   if screen.save_problem is some(problem) { ui.label(problem, style: picture.warning_style) }
   if screen.app.mode.is_on_sheet() { ui.intercept_keys(event => handle(edit screen.app, event)) }
   dialogs.show(edit screen.app)
