@@ -414,6 +414,28 @@ test "e exports the drawing as it is then, and --export what was saved" with sce
   })
 }
 
+test "a wire that's hidden under a part is warned of until it's erased" with scenarios {
+  on_machine(() => {
+    short = `{"from": {"sheet": 1, "x": -15, "y": 0}, "to": {"sheet": 1, "x": -11, "y": 0}}`
+    write_file(file, pedal.replace(`"wires": [`, "\"wires\": [{short},"))
+    expect run_command("fuzz --export") == CommandResult { stderr: "Something is under C1.\n" }
+    listed = read_file("fuzz/connections.txt") else panic("nothing was exported")
+    expect listed.contains("\nnet2: C1.1 C1.2 J1.TIP Q1.B R1.1\n")
+    expect listed.ends_with("\nWarning: Something is under C1.\n")
+
+    editor = open_editor()
+    press(editor, "", "! Something is under C1")
+    press(editor, "!\r", "-14,0")
+    press(editor, "ld", "No warnings")
+    press(editor, "e", "Exported")
+    mended = read_file("fuzz/connections.txt")
+    editor.signal(:kill)
+    write_file(file, pedal)
+    expect run_command("fuzz --export") == CommandResult {}
+    expect read_file("fuzz/connections.txt") == mended
+  })
+}
+
 test "an export that fails says so" with scenarios {
   on_machine(() => {
     editor = open_editor()
