@@ -6,7 +6,7 @@ import ./drag
 import ./file_format
 import ./geometry { Direction, Orientation, Point }
 import ./lists
-import ./parts { Part }
+import ./parts { Name, Part }
 import ./snapshot { Snapshot }
 import ./symbols { OwnPin, OwnSymbol, Stock, Symbol }
 import ./warnings { Warning }
@@ -399,22 +399,23 @@ test "three rails that are joined, on two sheets, are all named" {
   expect play(steps) == steps
 }
 
+fn random_direction(edit rng: Rng) -> Direction { Direction.all[rng.below(4)] }
+
+fn random_orientation(edit rng: Rng) -> Orientation {
+  Orientation { swaps_axes: rng.chance(0.5), flips_x: rng.chance(0.5), flips_y: rng.chance(0.5) }
+}
+
 // Generated numbers lean toward the ends of their ranges. These are spread evenly, so that more
 // wires cross and more drags have wires to take along.
 fn random_step(edit rng: Rng) -> Step {
   spot = Spot { is_on_first_sheet: rng.chance(0.8), x: rng.below(10), y: rng.below(10) }
-  orientation = Orientation {
-    swaps_axes: rng.chance(0.5),
-    flips_x: rng.chance(0.5),
-    flips_y: rng.chance(0.5),
-  }
-
-  (choice, direction) = (u8(rng.below(256)), Direction.all[rng.below(4)])
+  orientation = random_orientation(edit rng)
+  (choice, direction) = (u8(rng.below(256)), random_direction(edit rng))
   (name, is_rail) = (LabelName.all[rng.below(3)], rng.chance(0.6))
   match rng.below(20) {
     0 | 1 => :place(Stock.all[rng.below(Stock.all.size)], spot, orientation)
     2 => {
-      sides = List.filled_by(rng.between(1, 6), _ => Direction.all[rng.below(4)])
+      sides = List.filled_by(rng.between(1, 6), _ => random_direction(edit rng))
       :place_own(sides, spot, orientation)
     }
     3 | 4 => :wire(spot, direction, rng.between(1, 9))
@@ -448,4 +449,74 @@ pub fn random_drawing(seed: u64) -> (Design, Paper) {
 test "and after a long run of edits" (seed: u64) {
   set_time_limit(120s)
   play(random_steps(seed, 40))
+}
+
+// Returns a design such as a file that was edited by hand may have, with anything anywhere.
+fn scattered_drawing(seed: u64) -> Design {
+  var rng = random.new(seed), blank = Design.new()
+  blank.add_sheet("Second")
+  var contents = blank.contents()
+  reach = rng.between(2, 30)
+  for number in 1..rng.between(2, 150) {
+    at = Point {
+      sheet: rng.between(1, 2),
+      x: rng.between(-reach, reach),
+      y: rng.between(-reach, reach),
+    }
+
+    match rng.below(5) {
+      0 => contents.wires.push(
+        Wire.between(at, at.step(random_direction(edit rng), rng.between(1, 20)))
+      )
+      1 => contents.labels.push_unique(Label { at, name: "A" })
+      else => contents.parts.push(Part {
+        name: Name { prefix: "X", number },
+        symbol: random_symbol(edit rng),
+        at,
+        orientation: random_orientation(edit rng),
+      })
+    }
+  }
+
+  Design.of(contents)
+}
+
+fn random_symbol(edit rng: Rng) -> Symbol {
+  if rng.chance(0.8) { return :stock(Stock.all[rng.below(Stock.all.size)]) }
+  box_with(List.filled_by(rng.between(1, 6), _ => random_direction(edit rng)))
+}
+
+fn body_squares(part: Part) -> List<Point> {
+  body = part.footprint().body
+  var squares = List<Point>()
+  for x in body.low.x..=body.high.x {
+    for y in body.low.y..=body.high.y { squares.push(Point { ..part.at, x, y }) }
+  }
+
+  squares
+}
+
+test "a part gets one warning if it covers anything, which leads to a covered square" (seed: u64) {
+  set_time_limit(120s)
+  drawn = scattered_drawing(seed)
+  paper = Paper.traced_from(drawn)
+  var occupants = Map<Point, List<Name>>()
+  for part in drawn.parts.all {
+    for at in body_squares(part) + part.pins().map(pin => pin.at) {
+      occupants.get_or_insert(at, []).push(part.name)
+    }
+  }
+
+  found = warnings.find(drawn)
+  for part in drawn.parts.all {
+    covered = body_squares(part).filter(at => {
+      paper.line_count(at) > 0
+        or paper.labels.has(at)
+        or occupants[at].any(name => name != part.name)
+    })
+
+    warned = found.filter(warning => "{warning}" == "Something is under {part.name}.")
+    expect warned.size == min(covered.size, 1)
+    expect warned.all(warning => covered.has(warning.place()))
+  }
 }
