@@ -7,9 +7,6 @@ SPEC.md leaves these open. Each says what the program does until the owner decid
   joined to it, and the dot appears by itself. Only a crossing needs one placed.
 - **Is a pin loose if it goes to a supply rail and nothing else?** No, since the supply may be off
   the page. So a misspelled rail gets no warning.
-- **Should a file be refused if something in it is under a part?** It isn't, since that would keep
-  you out of it, and only editing the file by hand can do it. But a wire through a capacitor then
-  shorts it with no warning, and looks on the screen like its two leads. It could be a warning.
 - **Should a pin that's marked as unused get a warning if it's wired?** It gets none. It's in its
   net like any other, and is still drawn with a cross.
 - **Should a drag take along short wires that end in labels?** They stay, and are routed to. So a
@@ -25,7 +22,7 @@ SPEC.md leaves these open. Each says what the program does until the owner decid
 3. Dragging a part keeps exactly the same pins connected, or the move is refused.
 4. No two parts ever have the same name.
 5. Automatic numbering never changes a name that I've locked.
-6. I'm warned of every loose pin, and of every two supply rails that are joined.
+6. I'm warned of every loose pin, joined rail, and part with something under it. No warning is false.
 7. My drawing isn't lost: it opens again as I left it, and a file that can't be opened is left alone.
 8. After I quit, my drawing is in the folder or I'm told that it isn't, and a version that the editor
    finds there is never destroyed.
@@ -34,8 +31,10 @@ SPEC.md leaves these open. Each says what the program does until the owner decid
 - A wire is joined to any pin, label or wire's end that it touches, even in passing. Two pins at one
   point are joined too.
 - A wire can't be drawn across another at a label, and a label can't be put on a crossing.
-- Nothing can be under a part's body. A wire that's being drawn stops there, and a part can't be put
-  down on one.
+- No edit puts anything under a part's body. A wire that's being drawn stops there, and a part can't
+  be put down on one.
+- A file with something under a part still opens. Each part whose body covers a wire, a label, or
+  another part's pin or body is drawn in red, and gets one warning, which leads to a covered square.
 - A label's name, or a part's name and value as a pair, is never put next to another label or part
   and away from its own. Text that has no room is left off the screen, and the line below the sheet
   gives it when the cursor's there. The exported drawing always has it, over a wire if need be, and

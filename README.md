@@ -2,7 +2,7 @@
 
 Draws electronic schematics in the terminal. You place symbols and draw wires across several sheets,
 and it works out which pins are really connected, lights up the net under the cursor, warns of loose
-pins and joined supply rails, and numbers the parts.
+pins, joined supply rails and things hidden under parts, and numbers the parts.
 
 ```
                             R1      │         C2
@@ -62,7 +62,8 @@ Each of these is about the design that's in memory, and about calls that finish 
 - **Names.** No two parts have the same prefix and number, even in a file that was edited by hand.
   Adding a part changes no other, and renumbering changes only the numbers of unlocked parts.
 - **Warnings.** Every loose pin gets one unless it's marked as unused, any two joined rails are both
-  named in them, and none is false. That each pin is counted just once is only tested.
+  named in them, every part with something under it gets one, and none is false. That each pin is
+  counted just once, and that no part gets two, are only tested.
 - **Opening a file.** If it's accepted, the design has all its sheets, symbols, parts, labels and
   lines. Reading and writing the JSON are only tested.
 - **A drag that goes through** leaves the part where it was put, and turned as it was asked to be.
@@ -80,8 +81,8 @@ The check doesn't say where the wires of the part's own nets run, or where they 
 ordinary moves go through is only tested.
 
 ## What's only tested
-Where each symbol's pins lie, that nothing is under a part, that no wire is there twice, what each
-key does, the order of numbering, routing, the screen, undo, saving and the three exports.
+Where each symbol's pins lie, that no edit puts anything under a part, that no wire is there twice,
+what each key does, the order of numbering, routing, the screen, undo, saving and the three exports.
 
 - A slow model follows the drawn lines through random edits and drags, with symbols of your own too.
   It's compared with the nets, both kinds of warning, the connection list, the lit cells on every

@@ -45,6 +45,11 @@ pub spec fn Part.has_pin_at(self, point: Point) -> Bool {
     and any pin in @symbol.footprint(@at, @orientation).pins { pin.at == point }
 }
 
+pub spec fn Part.has_body_at(self, point: Point) -> Bool {
+  @symbol.footprint(@at, @orientation) returns _
+    and @symbol.footprint(@at, @orientation).body.has(point)
+}
+
 // A pin of a placed part, which is written as in R1.2.
 pub data PartPin { part: Name, name: Text, at: Point, is_unused: Bool }
 

@@ -5,7 +5,7 @@ import ./art
 import ./captions { Subject }
 import ./geometry { Direction, Point, Rect }
 import ./nets { Net }
-import ./parts { Part }
+import ./parts { Name, Part }
 import ./snapshot { Snapshot }
 import ./symbols { Footprint }
 import ./wiring { Wire }
@@ -206,10 +206,20 @@ pub fn paint_sheet(edit frame: Frame, viewport: Viewport, shown: Snapshot, lit: 
   paint_captions(edit frame, viewport, shown)
   paint_lines(edit frame, viewport, shown, lit)
   paint_labels(edit frame, viewport, shown, lit)
+  paint_parts(edit frame, viewport, shown)
+}
+
+fn paint_parts(edit frame: Frame, viewport: Viewport, shown: Snapshot) {
+  var warned_parts = Set<Name>()
+  for warning in shown.warnings {
+    if warning is :under_part(cover) { warned_parts.add(cover.part) }
+  }
+
   for index, footprint in shown.footprints {
     if not footprint.body.grown(1).overlaps(viewport.area()) { continue }
     part = shown.design.parts.all[index]
-    paint_body(edit frame, viewport, part, footprint, Style { color: :cyan })
+    style = if warned_parts.has(part.name) { warning_style } else { Style { color: :cyan } }
+    paint_body(edit frame, viewport, part, footprint, style)
     for pin in part.pins() {
       if pin.is_unused {
         viewport.put(edit frame, pin.at, 0, "×", Style { dim: true })

@@ -1,12 +1,12 @@
 import ./app { App }
-import ./design { Design }
+import ./design { Design, Label }
 import ./model { Paper }
 
 // A character's place on a sheet: the point that it shows, and 1 if it's in the gap after that.
 type Cell = (Point, Int)
 
 // Paints the whole of every sheet, as the editor would.
-fn lit_cells(editor: App) -> Set<Cell> {
+fn cells_in(style: Style, editor: App) -> Set<Cell> {
   var cells = Set<Cell>()
   for sheet in editor.design().sheets {
     area = editor.design().bounds(sheet.id) else continue
@@ -18,7 +18,7 @@ fn lit_cells(editor: App) -> Set<Cell> {
       var column = 0
       for run in runs {
         for _ in run.text.chars {
-          if run.style == lit_style { cells.add((area.low.plus(column / 2, row), column % 2)) }
+          if run.style == style { cells.add((area.low.plus(column / 2, row), column % 2)) }
           column += 1
         }
       }
@@ -27,6 +27,8 @@ fn lit_cells(editor: App) -> Set<Cell> {
 
   cells
 }
+
+fn lit_cells(editor: App) -> Set<Cell> { cells_in(lit_style, editor) }
 
 fn cells_reached(drawn: Design, paper: Paper, start: Point) -> Set<Cell> {
   var cells = Set<Cell>()
@@ -57,4 +59,18 @@ test "what's lit on every sheet is what the slow model reaches from the cursor" 
     editor.cursor = cursor
     expect lit_cells(editor).is_empty()
   }
+}
+
+const origin = Point { sheet: 1, x: 0, y: 0 }
+
+fn is_red(drawn: Design, point: Point) -> Bool {
+  cells_in(warning_style, App.new(drawn)).has((point, 0))
+}
+
+test "a part is red if something is under it" {
+  var contents = Design.new().contents()
+  contents.parts.push(Part.new(:stock(:resistor), origin))
+  expect not is_red(Design.of(contents), origin)
+  contents.labels.push(Label { at: origin.plus(1, 0), name: "A" })
+  expect is_red(Design.of(contents), origin)
 }

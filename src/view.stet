@@ -69,6 +69,10 @@ fn warning_summary(found: [Warning]) {
         reverse: true,
       })
     }
+    some(:under_part(cover)) =>
+      ui.label("! Something is under {cover.part}", style: picture.warning_style)
+
+    // Loose pins come last, so there's no other kind.
     some(:loose_pin(_)) =>
       ui.label("! {found.size.with_noun("loose pin", "loose pins")}", style: picture.warning_style)
   }

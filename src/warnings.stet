@@ -1,15 +1,17 @@
-// Finds the mistakes that a drawing can hide: loose pins, and supply rails that are joined.
+// Finds the mistakes that a drawing can hide: joined rails, things under parts and loose pins.
+import ./covering { Cover, covers_something }
 import ./design { Design, Label }
 import ./geometry { Point }
 import ./nets { Net, Nets }
 import ./parts { PartPin }
 
-pub type Warning = joined_rails(Label, Label) | loose_pin(PartPin)
+pub type Warning = joined_rails(Label, Label) | under_part(Cover) | loose_pin(PartPin)
 
 pub Warning is Shown {
   fn text(self) -> Text {
     match self {
       :joined_rails(first, other) => "The supply rails {first.name} and {other.name} are joined."
+      :under_part(cover) => "Something is under {cover.part}."
       :loose_pin(pin) => "Pin {pin} is loose."
     }
   }
@@ -18,6 +20,7 @@ pub Warning is Shown {
 pub fn Warning.place(self) -> Point {
   match self {
     :joined_rails(_, other) => other.at
+    :under_part(cover) => cover.at
     :loose_pin(pin) => pin.at
   }
 }
@@ -62,11 +65,23 @@ pub fn find(drawn: Design) -> List<Warning> {
     }
   }
 
+  // Every part that has something under it gets a warning.
+  claim every part in drawn.parts.all {
+    every point: Point {
+      if covers_something(drawn, part, point) {
+        any warning in result { warning is :under_part(cover) and cover.part == part.name }
+      }
+    }
+  }
+
   // No warning is false.
   claim every warning in result {
     match warning {
       :loose_pin(pin) => is_loose(drawn, drawn.pins(), pin)
       :joined_rails(a, b) => is_short(drawn, a, b)
+      :under_part(cover) => any part in drawn.parts.all {
+        part.name == cover.part and covers_something(drawn, part, cover.at)
+      }
     }
   }
 
@@ -85,7 +100,9 @@ pub fn find(drawn: Design) -> List<Warning> {
     design.matching_labels_connect(drawn, a, b)
   }
 
-  joined_rails(drawn.labels, found) + loose.map(pin => Warning.loose_pin(pin))
+  joined_rails(drawn.labels, found)
+    + covering.find(drawn).map(cover => Warning.under_part(cover))
+    + loose.map(pin => Warning.loose_pin(pin))
 }
 
 // The same as `is_loose`, in terms of nets.
