@@ -1,28 +1,17 @@
 # Notes
 
 ## Open questions
-SPEC.md leaves these open. Each says what the program does until the owner decides.
-
-- **Does a wire that ends on another need a dot placed by hand?** No. Whatever ends on a wire is
-  joined to it, and the dot appears by itself. Only a crossing needs one placed.
-- **Is a pin loose if it goes to a supply rail and nothing else?** No, since the supply may be off
-  the page. So a misspelled rail gets no warning.
-- **Should a pin that's marked as unused get a warning if it's wired?** It gets none. It's in its
-  net like any other, and is still drawn with a cross.
-- **Should a drag take along short wires that end in labels?** They stay, and are routed to. So a
-  chip with 8 pins wired that way gets tangled wires when it's moved up or down, and one with 16 may
-  be refused.
-- **Should parts.csv guard values from a spreadsheet?** It does, so 0.047 and 1/4 are written as
-  '0.047 and '1/4, and Excel shows the mark. Without it, 1/4 would turn into a date.
+None.
 
 ## Rules that must always hold
 1. Wires that merely cross are never connected.
 2. Two pins are connected exactly when a chain of wires, dots and matching labels leads from one to
    the other, on any sheet. The lit net, the warnings and the connection list all say the same.
-3. Dragging a part keeps exactly the same pins connected, or the move is refused.
+3. A move keeps exactly the same pins and labels connected, tags or not, or is refused.
 4. No two parts ever have the same name.
 5. Automatic numbering never changes a name that I've locked.
-6. I'm warned of every loose pin, joined rail, and part with something under it. No warning is false.
+6. I'm warned of every loose pin, joined rail, connected pin that's marked as unused, and part with
+   something under it. No warning is false.
 7. My drawing isn't lost: it opens again as I left it, and a file that can't be opened is left alone.
 8. After I quit, my drawing is in the folder or I'm told that it isn't, and a version that the editor
    finds there is never destroyed.
@@ -42,13 +31,22 @@ SPEC.md leaves these open. Each says what the program does until the owner decid
 - The names of labels and pins are one word, and a to z become capitals. As a name is entered,
   characters that don't show are dropped, and an accented letter is the same however it was typed.
 - A plain label joins a rail that has its name. A rail whose name ends in GND is drawn as a ground.
-- A pin is loose if it reaches no other pin and no rail, even if it has a wire or a label. Where
-  pins meet, they're marked as unused, or unmarked, together.
+- A pin is loose if it reaches no other pin, even if it has a wire, a label or a rail, unless it's
+  marked as unused. Where pins meet, they're marked, or unmarked, together.
+- A marked pin that reaches another pin gets a warning, and keeps its mark and its net.
+- The order of warnings is joined rails, things under parts, marked pins and loose pins. The top
+  line speaks only of the first kind that there is.
 - Rails are joined if two with different names are on one net.
 - At a crossing, the cursor lights and erases the level wire. Erasing takes a label first, then a
   wire as far as its next corner or joint, and then a part, whose wires stay.
 - A drag takes along the labels that are on the part's pins, and redraws up to two stretches of each
   of its wires. A pin may be put down on a wire that reaches no pin or label.
+- A *tag* is one straight wire, of five squares or fewer, from a pin to a label, rail or ground,
+  which no other wire, pin or label touches, except by merely crossing. A drag, rotation or flip
+  takes all of the part's tags along, with their labels. Each keeps its length, and turns with it.
+- If that would put something under a part or join a tag to anything new, even a wire that reaches
+  nothing, or if the move would be refused for any other reason, it's tried again with all those
+  labels staying, and their wires redrawn like any others.
 - A drag is also refused if it would join or part two labels, or change a wire of another net.
 - A new part gets the lowest free number. Renumbering goes sheet by sheet, from left to right and
   then from the top, and skips locked names, which are underlined.
