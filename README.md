@@ -43,6 +43,10 @@ first, as schematic.other1.json or with the lowest free number.
 A wire that ends on another is joined to it, and gets a dot. One that's drawn straight across isn't,
 until you press `.` there. Labels with the same name are joined, on any sheet.
 
+A pin is loose if it reaches no other pin, even on a rail, so 9V typed for +9V gets a warning. For a
+supply that's off the page, `x` on the pin silences it. A misspelled rail with two pins on it isn't
+caught.
+
 ## What's proved
 Each of these is about the design that's in memory, and about calls that finish without a panic.
 

@@ -1,10 +1,11 @@
 // Works on the pedal in examples/, which was drawn with the program itself.
-import ./design { Design }
+import ./design { Design, Label }
 import ./drag
 import ./file_format
-import ./geometry { Direction }
+import ./geometry { Direction, Point }
 import ./lists
 import ./snapshot { Snapshot }
+import ./warnings
 
 const saved: [u8] = embed "../examples/pedal/schematic.json"
 
@@ -39,4 +40,21 @@ test "every part of the pedal can be nudged each way, flipped, and taken far off
 
   expect connections_of(drag.dragged(pedal, index, part.at, part.orientation.mirrored()))
     == connections
+}
+
+fn messages(drawn: Design) -> List<Text> { warnings.find(drawn).map(warning => "{warning}") }
+
+const above_r2 = Point { sheet: 1, x: -2, y: -11 }
+
+fn with_misspelled_rail() -> Design {
+  var pedal = file_format.decode(saved)
+  pedal.put_label(Label { at: above_r2, name: "9V", is_rail: true })
+  pedal
+}
+
+test "a misspelled rail leaves its pin loose, until that's marked as unused" {
+  var pedal = with_misspelled_rail()
+  expect messages(pedal) == ["Pin R2.1 is loose."]
+  pedal.toggle_unused(above_r2)
+  expect messages(pedal).is_empty() and connections_of(pedal).contains("\n9V: R2.1\n")
 }

@@ -408,7 +408,8 @@ test "e exports the drawing as it is then, and --export what was saved" with sce
     expect read_file("fuzz/connections.txt")?.starts_with("GND: R1.2\n") == true
     expect read_file("fuzz/parts.csv")?.contains("1,Resistor,,R1") == true
 
-    expect run_command("fuzz --export") == CommandResult { stderr: "Pin R1.1 is loose.\n" }
+    expect run_command("fuzz --export")
+      == CommandResult { stderr: "Pin R1.1 is loose.\nPin R1.2 is loose.\n" }
     expect read_file("fuzz/parts.csv")?.contains("1,Resistor,1k,R1") == true
     expect read_file("fuzz/drawing.svg")?.contains(">1k</text>") == true
   })

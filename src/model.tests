@@ -248,9 +248,7 @@ fn expect_agreement(drawn: Design, paper: Paper) {
 fn expect_loose_pins(drawn: Design, paper: Paper, warned: [Warning]) {
   for pin in drawn.pins() {
     reached = paper.reached_from(pin.at)
-    is_loose = not pin.is_unused
-      and pin_points(drawn).count(at => reached.has(at)) == 1
-      and not drawn.labels.any(label => label.is_rail and reached.has(label.at))
+    is_loose = not pin.is_unused and pin_points(drawn).count(at => reached.has(at)) == 1
     expect warned.count(warning => warning == :loose_pin(pin)) == if is_loose { 1 } else { 0 }
   }
 }

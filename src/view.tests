@@ -236,7 +236,8 @@ test "loose pins are counted, listed and visited, and can be marked as unused" {
   visited = "adio\r\r+\r!\x1b[B\r"
   expect screen_after(visited).contains("Net: D1.K")
   expect screen_after("{visited}x").contains("○───▶├──×")
-  expect screen_after("{visited}xhhhhg").contains("No warnings")
+  expect screen_after("{visited}xhhhhg").contains("! 1 loose pin")
+  expect screen_after("{visited}xhhhhgx").contains("No warnings")
 }
 
 test "joined rails show while the wire that joins them is still being drawn" {

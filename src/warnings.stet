@@ -25,13 +25,15 @@ pub fn Warning.place(self) -> Point {
   }
 }
 
-// A pin is loose if it's connected to no pin but itself and to no rail, and isn't marked as unused.
+// How many pins are connected to this one, counting itself.
+spec fn pins_reached(drawn: Design, pins: [PartPin], pin: PartPin) -> Int {
+  pins.count(other => drawn.connects(:point(other.at), :point(pin.at)))
+}
+
+// A pin is loose if it's connected to no pin but itself, and isn't marked as unused. A rail doesn't
+// count, since its name may be misspelled.
 spec fn is_loose(drawn: Design, pins: [PartPin], pin: PartPin) -> Bool {
-  not pin.is_unused
-    and pins.count(other => drawn.connects(:point(other.at), :point(pin.at))) == 1
-    and not drawn.labels.any(
-      label => label.is_rail and drawn.connects(:point(label.at), :point(pin.at))
-    )
+  not pin.is_unused and pins_reached(drawn, pins, pin) == 1
 }
 
 spec fn is_short(drawn: Design, a: Label, b: Label) -> Bool {
@@ -87,10 +89,8 @@ pub fn find(drawn: Design) -> List<Warning> {
 
   found = drawn.nets()
   pins = drawn.pins()
-  loose = loose_pins(pins, drawn.labels, found)
-  prove every pin: PartPin {
-    is_alone(pins, drawn.labels, found, pin) == is_loose(drawn, pins, pin)
-  }
+  loose = loose_pins(pins, found)
+  prove every pin: PartPin { is_alone(pins, found, pin) == is_loose(drawn, pins, pin) }
 
   prove every a in drawn.labels {
     every b in drawn.labels {
@@ -106,28 +106,19 @@ pub fn find(drawn: Design) -> List<Warning> {
 }
 
 // The same as `is_loose`, in terms of nets.
-spec fn is_alone(pins: [PartPin], labels: [Label], found: Nets, pin: PartPin) -> Bool {
-  not pin.is_unused
-    and pins.count(other => found.at_point(other.at) == found.at_point(pin.at)) == 1
-    and not labels.any(
-      label => label.is_rail and found.at_point(label.at) == found.at_point(pin.at)
-    )
+spec fn is_alone(pins: [PartPin], found: Nets, pin: PartPin) -> Bool {
+  not pin.is_unused and pins.count(other => found.at_point(other.at) == found.at_point(pin.at)) == 1
 }
 
-fn loose_pins(pins: [PartPin], labels: [Label], found: Nets) -> List<PartPin> {
+fn loose_pins(pins: [PartPin], found: Nets) -> List<PartPin> {
   claim every pin in pins {
-    if is_alone(pins, labels, found, pin) { result.has(pin) }
+    if is_alone(pins, found, pin) { result.has(pin) }
   }
 
-  claim every pin in result { is_alone(pins, labels, found, pin) }
+  claim every pin in result { is_alone(pins, found, pin) }
 
   counts = pin_counts(pins, found)
-  supplies = Set.of(labels.filter(label => label.is_rail).map(label => found.at_point(label.at)))
-  loose = pins.filter(pin => {
-    net = found.at_point(pin.at)
-    not pin.is_unused and counts.get(net) == 1 and not supplies.has(net)
-  })
-
+  loose = pins.filter(pin => not pin.is_unused and counts.get(found.at_point(pin.at)) == 1)
   loose.sorted_by(pin => pin.part)
 }
 

@@ -7,7 +7,7 @@ fn messages(drawn: Design) -> List<Text> { find(drawn).map(warning => "{warning}
 
 fn Design.rail(edit self, name: Str, at: Point) { @put_label(Label { at, name, is_rail: true }) }
 
-test "a pin is loose until it reaches another pin or a rail" {
+test "a pin is loose until it reaches another pin, even on a rail" {
   var drawn = Design.new()
   drawn.place(Part.new(:stock(:resistor), point(0)))
   drawn.add_wires([Wire.between(point(2), point(5))])
@@ -17,7 +17,10 @@ test "a pin is loose until it reaches another pin or a rail" {
   drawn.rail("GND", point(-2))
   drawn.place(Part.new(:stock(:diode), point(0, sheet: 2)))
   drawn.put_label(Label { at: point(2, sheet: 2), name: "OUT" })
-  expect messages(drawn) == ["Pin D1.A is loose."]
+  expect messages(drawn) == ["Pin D1.A is loose.", "Pin R1.1 is loose."]
+
+  drawn.rail("GND", point(-2, sheet: 2))
+  expect messages(drawn).is_empty()
 }
 
 test "a pin that's marked as unused gets no warning" {
@@ -36,7 +39,7 @@ test "rails are joined through a label on another sheet, but not through a part"
   drawn.rail("GND", point(-2))
   drawn.rail("+9V", point(4))
   drawn.put_label(Label { at: point(5), name: "VCC" })
-  expect messages(drawn).is_empty()
+  expect messages(drawn) == ["Pin R1.1 is loose.", "Pin R1.2 is loose."]
 
   drawn.add_wires([Wire.between(point(0, sheet: 2), point(9, sheet: 2))])
   drawn.put_label(Label { at: point(0, sheet: 2), name: "VCC" })
