@@ -2,7 +2,8 @@
 
 Draws electronic schematics in the terminal. You place symbols and draw wires across several sheets,
 and it works out which pins are really connected, lights up the net under the cursor, warns of loose
-pins, joined supply rails and things hidden under parts, and numbers the parts.
+pins, joined supply rails, things hidden under parts and connected pins that are marked as unused,
+and numbers the parts.
 
 ```
                             R1      │         C2
@@ -65,9 +66,10 @@ Each of these is about the design that's in memory, and about calls that finish 
   same nets. Painting the screen and writing the connection list from them are only tested.
 - **Names.** No two parts have the same prefix and number, even in a file that was edited by hand.
   Adding a part changes no other, and renumbering changes only the numbers of unlocked parts.
-- **Warnings.** Every loose pin gets one unless it's marked as unused, any two joined rails are both
-  named in them, every part with something under it gets one, and none is false. That each pin is
-  counted just once, and that no part gets two, are only tested.
+- **Warnings.** A pin that reaches no other gets one unless it's marked as unused, and a marked pin
+  gets one if it does reach another. Any two joined rails are both named in them, and so is every
+  part with something under it. None is false. That each pin is counted just once, that no warning
+  is repeated, and their order are only tested.
 - **Opening a file.** If it's accepted, the design has all its sheets, symbols, parts, labels and
   lines. Reading and writing the JSON are only tested.
 - **A drag that goes through** leaves the part where it was put, and turned as it was asked to be.
@@ -89,7 +91,7 @@ Where each symbol's pins lie, that no edit puts anything under a part, that no w
 what each key does, the order of numbering, routing, the screen, undo, saving and the three exports.
 
 - A slow model follows the drawn lines through random edits and drags, with symbols of your own too.
-  It's compared with the nets, both kinds of warning, the connection list, the lit cells on every
+  It's compared with the nets, the warnings, the connection list, the lit cells on every
   sheet, the tabs, the line below the sheet, and the wires, dots and labels of the exported drawing.
 - The words on random crowded sheets are read back. Each is whole, and no label's name is next to
   the wrong label.

@@ -58,3 +58,17 @@ test "a misspelled rail leaves its pin loose, until that's marked as unused" {
   pedal.toggle_unused(above_r2)
   expect messages(pedal).is_empty() and connections_of(pedal).contains("\n9V: R2.1\n")
 }
+
+test "a wired pin that's marked as unused gets a warning, and keeps its net" {
+  left_of_c1 = Point { sheet: 1, x: -15, y: 0 }
+  var pedal = with_misspelled_rail()
+  pedal.toggle_unused(left_of_c1)
+  expect messages(pedal)
+    == ["Pin C1.1 is marked as unused, but is connected.", "Pin R2.1 is loose."]
+  for line in ["9V: R2.1", "net2: C1.1 J1.TIP"] {
+    expect connections_of(pedal).contains("\n{line}\n")
+  }
+
+  for pin in [left_of_c1, above_r2] { pedal.toggle_unused(pin) }
+  expect messages(pedal).is_empty()
+}

@@ -240,16 +240,19 @@ fn expect_agreement(drawn: Design, paper: Paper) {
   }
 
   shown = Snapshot.of(drawn)
-  expect_loose_pins(drawn, paper, shown.warnings)
+  expect_pin_warnings(drawn, paper, shown.warnings)
   expect_joined_rails(drawn, paper, shown.warnings)
   expect_connection_list(drawn, paper, shown.value)
 }
 
-fn expect_loose_pins(drawn: Design, paper: Paper, warned: [Warning]) {
+fn expect_pin_warnings(drawn: Design, paper: Paper, warned: [Warning]) {
   for pin in drawn.pins() {
     reached = paper.reached_from(pin.at)
-    is_loose = not pin.is_unused and pin_points(drawn).count(at => reached.has(at)) == 1
-    expect warned.count(warning => warning == :loose_pin(pin)) == if is_loose { 1 } else { 0 }
+    is_alone = pin_points(drawn).count(at => reached.has(at)) == 1
+    expect warned.count(warning => warning == :loose_pin(pin))
+      == if is_alone and not pin.is_unused { 1 } else { 0 }
+    expect warned.count(warning => warning == :marked_pin(pin))
+      == if pin.is_unused and not is_alone { 1 } else { 0 }
   }
 }
 

@@ -210,9 +210,10 @@ pub fn paint_sheet(edit frame: Frame, viewport: Viewport, shown: Snapshot, lit: 
 }
 
 fn paint_parts(edit frame: Frame, viewport: Viewport, shown: Snapshot) {
-  var warned_parts = Set<Name>()
+  var warned_parts = Set<Name>(), warned_marks = Set<Point>()
   for warning in shown.warnings {
     if warning is :under_part(cover) { warned_parts.add(cover.part) }
+    if warning is :marked_pin(pin) { warned_marks.add(pin.at) }
   }
 
   for index, footprint in shown.footprints {
@@ -222,7 +223,8 @@ fn paint_parts(edit frame: Frame, viewport: Viewport, shown: Snapshot) {
     paint_body(edit frame, viewport, part, footprint, style)
     for pin in part.pins() {
       if pin.is_unused {
-        viewport.put(edit frame, pin.at, 0, "×", Style { dim: true })
+        mark_style = if warned_marks.has(pin.at) { warning_style } else { Style { dim: true } }
+        viewport.put(edit frame, pin.at, 0, "×", mark_style)
       }
     }
   }

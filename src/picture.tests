@@ -37,7 +37,7 @@ fn cells_reached(drawn: Design, paper: Paper, start: Point) -> Set<Cell> {
     if visit.is_level and paper.ink.has((visit.at, 1, 0)) { cells.add((visit.at, 1)) }
   }
 
-  // An unused pin keeps its dim cross.
+  // An unused pin keeps its cross, which isn't lit.
   for pin in drawn.pins() {
     if pin.is_unused { _ = cells.swap_remove((pin.at, 0)) }
   }
@@ -73,4 +73,13 @@ test "a part is red if something is under it" {
   expect not is_red(Design.of(contents), origin)
   contents.labels.push(Label { at: origin.plus(1, 0), name: "A" })
   expect is_red(Design.of(contents), origin)
+}
+
+test "an unused pin's cross is red if it's connected" {
+  var drawn = Design.new()
+  drawn.place(Part.new(:stock(:resistor), origin))
+  drawn.toggle_unused(origin.plus(2, 0))
+  expect not is_red(drawn, origin.plus(2, 0))
+  drawn.place(Part.new(:stock(:resistor), origin.plus(4, 0)))
+  expect is_red(drawn, origin.plus(2, 0))
 }

@@ -71,6 +71,8 @@ fn warning_summary(found: [Warning]) {
     }
     some(:under_part(cover)) =>
       ui.label("! Something is under {cover.part}", style: picture.warning_style)
+    some(:marked_pin(pin)) =>
+      ui.label("! Unused pin {pin} is connected", style: picture.warning_style)
 
     // Loose pins come last, so there's no other kind.
     some(:loose_pin(_)) =>

@@ -1,5 +1,5 @@
 import extra/tui { Frame }
-import ./design { Design }
+import ./design { Design, Label }
 import ./file_format
 import ./model { Listing }
 
@@ -243,6 +243,26 @@ test "loose pins are counted, listed and visited, and can be marked as unused" {
 test "joined rails show while the wire that joins them is still being drawn" {
   expect screen_after("gLp+9v\rwH").contains("! GND joined to +9V")
   expect screen_after("gLp+9v\rwHl").contains("No warnings")
+}
+
+test "the warnings are listed worst first, and the top line counts only loose pins as loose" {
+  var bench = Bench.new()
+  bench.press("ares\r\rcllll\rhhxJgLp+9v\rwH\r")
+  var contents = bench.screen.app.design().contents()
+  contents.labels.push(Label { at: contents.parts[1].at, name: "HIDDEN" })
+  bench.screen.app = App.new(Design.of(contents))
+
+  // Each of these keys mends the fault that its warning leads to.
+  for (summary, first, key) in [
+    ("! GND joined to +9V", "The supply rails GND and +9V are joined.", "d"),
+    ("! Something is under R2", "Something is under R2.", "d"),
+    ("! Unused pin R1.2 is connected", "Pin R1.2 is marked as unused, but is connected.", "x"),
+    ("! 2 loose pins", "Pin R1.1 is loose.", "x"),
+  ] {
+    screen = bench.press("!").text()
+    expect screen.lines()[0].ends_with(summary) and screen.contains(first)
+    bench.press("\r{key}")
+  }
 }
 
 // D1's cathode is wired to D2's anode, and the cursor is on D2.

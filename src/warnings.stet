@@ -1,17 +1,23 @@
-// Finds the mistakes that a drawing can hide: joined rails, things under parts and loose pins.
+// Finds the mistakes that a drawing can hide: joined rails, things under parts, connected pins that
+// are marked as unused, and loose pins.
 import ./covering { Cover, covers_something }
 import ./design { Design, Label }
 import ./geometry { Point }
 import ./nets { Net, Nets }
 import ./parts { PartPin }
 
-pub type Warning = joined_rails(Label, Label) | under_part(Cover) | loose_pin(PartPin)
+pub type Warning =
+  | joined_rails(Label, Label)
+  | under_part(Cover)
+  | marked_pin(PartPin)
+  | loose_pin(PartPin)
 
 pub Warning is Shown {
   fn text(self) -> Text {
     match self {
       :joined_rails(first, other) => "The supply rails {first.name} and {other.name} are joined."
       :under_part(cover) => "Something is under {cover.part}."
+      :marked_pin(pin) => "Pin {pin} is marked as unused, but is connected."
       :loose_pin(pin) => "Pin {pin} is loose."
     }
   }
@@ -21,7 +27,7 @@ pub fn Warning.place(self) -> Point {
   match self {
     :joined_rails(_, other) => other.at
     :under_part(cover) => cover.at
-    :loose_pin(pin) => pin.at
+    :marked_pin(pin) | :loose_pin(pin) => pin.at
   }
 }
 
@@ -34,6 +40,10 @@ spec fn pins_reached(drawn: Design, pins: [PartPin], pin: PartPin) -> Int {
 // count, since its name may be misspelled.
 spec fn is_loose(drawn: Design, pins: [PartPin], pin: PartPin) -> Bool {
   not pin.is_unused and pins_reached(drawn, pins, pin) == 1
+}
+
+spec fn is_wrongly_marked(drawn: Design, pins: [PartPin], pin: PartPin) -> Bool {
+  pin.is_unused and pins_reached(drawn, pins, pin) > 1
 }
 
 spec fn is_short(drawn: Design, a: Label, b: Label) -> Bool {
@@ -67,6 +77,11 @@ pub fn find(drawn: Design) -> List<Warning> {
     }
   }
 
+  // Every pin that's marked as unused gets a warning if it reaches another.
+  claim every pin in drawn.pins() {
+    if is_wrongly_marked(drawn, drawn.pins(), pin) { result.has(:marked_pin(pin)) }
+  }
+
   // Every part that has something under it gets a warning.
   claim every part in drawn.parts.all {
     every point: Point {
@@ -80,6 +95,7 @@ pub fn find(drawn: Design) -> List<Warning> {
   claim every warning in result {
     match warning {
       :loose_pin(pin) => is_loose(drawn, drawn.pins(), pin)
+      :marked_pin(pin) => is_wrongly_marked(drawn, drawn.pins(), pin)
       :joined_rails(a, b) => is_short(drawn, a, b)
       :under_part(cover) => any part in drawn.parts.all {
         part.name == cover.part and covers_something(drawn, part, cover.at)
@@ -89,8 +105,10 @@ pub fn find(drawn: Design) -> List<Warning> {
 
   found = drawn.nets()
   pins = drawn.pins()
-  loose = loose_pins(pins, found)
-  prove every pin: PartPin { is_alone(pins, found, pin) == is_loose(drawn, pins, pin) }
+  (marked, loose) = faulty_pins(pins, found)
+  prove every pin: PartPin {
+    pins_on_net(pins, found, pin) == pins_reached(drawn, pins, pin)
+  }
 
   prove every a in drawn.labels {
     every b in drawn.labels {
@@ -102,24 +120,32 @@ pub fn find(drawn: Design) -> List<Warning> {
 
   joined_rails(drawn.labels, found)
     + covering.find(drawn).map(cover => Warning.under_part(cover))
+    + marked.map(pin => Warning.marked_pin(pin))
     + loose.map(pin => Warning.loose_pin(pin))
 }
 
-// The same as `is_loose`, in terms of nets.
-spec fn is_alone(pins: [PartPin], found: Nets, pin: PartPin) -> Bool {
-  not pin.is_unused and pins.count(other => found.at_point(other.at) == found.at_point(pin.at)) == 1
+// The same as `pins_reached`, in terms of nets.
+spec fn pins_on_net(pins: [PartPin], found: Nets, pin: PartPin) -> Int {
+  pins.count(other => found.at_point(other.at) == found.at_point(pin.at))
 }
 
-fn loose_pins(pins: [PartPin], found: Nets) -> List<PartPin> {
-  claim every pin in pins {
-    if is_alone(pins, found, pin) { result.has(pin) }
+// Returns the pins that are wrongly marked, and those that are loose.
+fn faulty_pins(pins: [PartPin], found: Nets) -> (List<PartPin>, List<PartPin>) {
+  claim every pin: PartPin {
+    result.0.has(pin) == (pins.has(pin) and pin.is_unused and pins_on_net(pins, found, pin) > 1)
   }
 
-  claim every pin in result { is_alone(pins, found, pin) }
+  claim every pin: PartPin {
+    result.1.has(pin)
+      == (pins.has(pin) and not pin.is_unused and pins_on_net(pins, found, pin) == 1)
+  }
 
   counts = pin_counts(pins, found)
+  marked = pins.filter(
+    pin => pin.is_unused and counts.get(found.at_point(pin.at)) is some(count) and count > 1
+  )
   loose = pins.filter(pin => not pin.is_unused and counts.get(found.at_point(pin.at)) == 1)
-  loose.sorted_by(pin => pin.part)
+  (marked.sorted_by(pin => pin.part), loose.sorted_by(pin => pin.part))
 }
 
 fn pin_counts(pins: [PartPin], found: Nets) -> Map<Net, Int> {
