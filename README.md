@@ -44,6 +44,10 @@ first, as schematic.other1.json or with the lowest free number.
 A wire that ends on another is joined to it, and gets a dot. One that's drawn straight across isn't,
 until you press `.` there. Labels with the same name are joined, on any sheet.
 
+A *tag* is a straight wire of up to five squares from a pin to a label, a rail or a ground, which
+nothing else touches. A part takes its tags along when it's moved, rotated or flipped. If there's no
+room for one of them, all their labels stay, and the wires are drawn again.
+
 A pin is loose if it reaches no other pin, even on a rail, so 9V typed for +9V gets a warning. For a
 supply that's off the page, `x` on the pin silences it. A misspelled rail with two pins on it isn't
 caught.
@@ -73,7 +77,8 @@ Each of these is about the design that's in memory, and about calls that finish 
 - **Opening a file.** If it's accepted, the design has all its sheets, symbols, parts, labels and
   lines. Reading and writing the JSON are only tested.
 - **A drag that goes through** leaves the part where it was put, and turned as it was asked to be.
-  No other part changes, and no label does, except that one on the part's pin may move.
+  No other part changes, and no label does, except that one may move if it's on the part's pin, or
+  at the end of a wire of up to five squares from that pin, which no other wire or label touches.
 
 ## What's checked on every move
 A drag's new wires aren't proved right. They're checked, as are those of a rotation or a flip, and
@@ -83,8 +88,9 @@ the move is refused if the check fails. The check is proved to pass only if:
 - Each wire of a net that the part doesn't touch, before or after the move, is still there in one
   piece and connected to the same things. So a new wire that crosses it isn't joined to it.
 
-The check doesn't say where the wires of the part's own nets run, or where they have dots. That
-ordinary moves go through is only tested.
+That's the same with tags or without. The check doesn't say where the wires of the part's own nets
+run, or where they have dots. That ordinary moves go through is only tested, and so is that tags go
+along, keep their length and touch nothing new.
 
 ## What's only tested
 Where each symbol's pins lie, that no edit puts anything under a part, that no wire is there twice,

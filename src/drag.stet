@@ -5,6 +5,7 @@ import ./geometry { Orientation, Point }
 import ./nets { Net, Nets, Node }
 import ./parts { Part, PartPin }
 import ./router { Field }
+import ./tags { Tag, is_tag }
 import ./wiring { Wire, has_end_at, lies_on, runs_past }
 
 // Returns the design with one part at a new place, or fails with a Refusal.
@@ -23,8 +24,32 @@ pub fn dragged(before: Design, index: Size, at: Point, orientation: Orientation)
 
   part = before.parts.all[index]
   if part.at == at and part.orientation == orientation { return before }
-  after = propose(before, index, Part { ..part, at, orientation })
-  if not keeps_connections(before, after, part.pins() + after.parts.all[index].pins()) {
+  moved = Part { ..part, at, orientation }
+  own_tags = tags.find(before, part)
+  attempt(before, index, moved, own_tags) catch refusal {
+    if own_tags.is_empty() { fail refusal }
+    attempt(before, index, moved, carried: [])
+  }
+}
+
+// Takes these tags along. Any others have their wires redrawn, and their labels stay.
+fn attempt(before: Design, index: Size, moved: Part, carried: [Tag]) -> Design {
+  proved require index < before.parts.all.size and moved.name == before.parts.all[index].name
+  proved require are_tags_of(before, before.parts.all[index], carried)
+
+  claim if succeeds { moves_one_part(before, result, index, moved) }
+  claim if succeeds {
+    dragged_pins = before.parts.all[index].pins() + result.parts.all[index].pins()
+    has_same_connections(before, before.pins(), result, result.pins(), dragged_pins)
+      and leaves_other_wires(before, result, dragged_pins)
+  }
+
+  after = propose(before, index, moved, carried)
+  if not keeps_connections(
+    before,
+    after,
+    before.parts.all[index].pins() + after.parts.all[index].pins(),
+  ) {
     fail Refusal.changes_connections
   }
 
@@ -32,20 +57,32 @@ pub fn dragged(before: Design, index: Size, at: Point, orientation: Orientation)
 }
 
 // The part is where it was put. No other part changes, and nor does a label, except that one on
-// the part's pin may move.
+// the part's pin or on one of its tags may move.
 spec fn moves_one_part(before: Design, after: Design, index: Size, moved: Part) -> Bool {
   index < before.parts.all.size
     and after.parts.all == before.parts.all.with_item_at(index, moved)
-    and carries_labels(before.parts.all[index], before.labels, after.labels)
+    and carries_labels(before, before.parts.all[index], after.labels)
     and after.sheets == before.sheets
     and after.own_symbols == before.own_symbols
 }
 
-spec fn carries_labels(part: Part, before: [Label], after: [Label]) -> Bool {
-  after.size == before.size and every i, label in before {
+spec fn are_tags_of(drawn: Design, part: Part, found: [Tag]) -> Bool {
+  every tag in found { part.has_pin_at(tag.pin) and is_tag(drawn, tag) }
+}
+
+spec fn has_tag_to(drawn: Design, part: Part, point: Point) -> Bool {
+  any tag: Tag {
+    tag.label == point and part.has_pin_at(tag.pin) and is_tag(drawn, tag)
+  }
+}
+
+spec fn carries_labels(before: Design, part: Part, after: [Label]) -> Bool {
+  after.size == before.labels.size and every i, label in before.labels {
     after[i].name == label.name
       and after[i].is_rail == label.is_rail
-      and (after[i].at == label.at or part.has_pin_at(label.at))
+      and (after[i].at == label.at
+        or part.has_pin_at(label.at)
+        or has_tag_to(before, part, label.at))
   }
 }
 
@@ -191,8 +228,9 @@ fn Pairing.add(edit self, was: Net, now: Net) -> Bool {
 // A connection that has to be drawn again, from a pin's new place to a point that stays.
 data Lead { pin: Point, anchor: Point }
 
-fn propose(before: Design, index: Size, moved: Part) -> Design {
+fn propose(before: Design, index: Size, moved: Part, carried: [Tag]) -> Design {
   proved require index < before.parts.all.size and moved.name == before.parts.all[index].name
+  proved require are_tags_of(before, before.parts.all[index], carried)
 
   claim if succeeds { moves_one_part(before, result, index, moved) }
 
@@ -202,9 +240,19 @@ fn propose(before: Design, index: Size, moved: Part) -> Design {
   terminals = before.terminals()
   pin_places = before.pins().map(pin => pin.at)
 
-  var wires = before.wires, labels = before.labels, leads = List<Lead>()
+  var wires = before.wires, labels = before.labels, leads = List<Lead>(), new_tags = List<Tag>()
+  for tag in carried {
+    invariant carries_labels(before, before.parts.all[index], labels)
+
+    new_tag =
+      tag.carried(destinations[tag.pin], before.parts.all[index].orientation, moved.orientation)
+    _ = lift_wire(edit wires, tag.pin)
+    labels[before.label_at(tag.label) else panic("a tag has a label")].at = new_tag.label
+    new_tags.push(new_tag)
+  }
+
   for from, to in destinations {
-    invariant carries_labels(before.parts.all[index], before.labels, labels)
+    invariant carries_labels(before, before.parts.all[index], labels)
 
     // Where two parts meet at their pins, the other one keeps what's there.
     if pin_places.count(place => place == from) > 1 {
@@ -224,8 +272,12 @@ fn propose(before: Design, index: Size, moved: Part) -> Design {
     }
   }
 
+  // A tag would swallow a wire that it was laid over, and afterward nothing would show that it had.
+  if new_tags.any(tag => wires.any(wire => tag.wire().includes(wire))) { fail Refusal.on_a_wire }
+
   var after = before
   after.relocate(index, moved, wires, labels)
+  if not new_tags.is_empty() { after.add_wires(new_tags.map(tag => tag.wire())) }
   after.add_wires(
     route_all(after, leads) else route_all(after, leads.reversed()) else fail Refusal.no_route
   )
@@ -238,7 +290,15 @@ fn propose(before: Design, index: Size, moved: Part) -> Design {
     }
   }
 
+  if not new_tags.is_empty() { check_tags(after, moved, new_tags) }
   after
+}
+
+// Refuses tags that anything has come to touch, or that have left the sheet.
+fn check_tags(after: Design, moved: Part, new_tags: [Tag]) {
+  found = tags.find(after, moved)
+  if not new_tags.all(tag => found.has(tag)) { fail Refusal.changes_connections }
+  if not after.is_on_paper() { fail Refusal.off_the_paper }
 }
 
 // Takes away a wire that ends at this point, and returns its other end.

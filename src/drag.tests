@@ -1,4 +1,6 @@
 import ./design { Label }
+import ./lists
+import ./snapshot { Snapshot }
 
 fn point(x: Int, y: Int) -> Point { Point { sheet: 1, x, y } }
 
@@ -103,6 +105,84 @@ test "a move is refused if its wire can't follow" {
   drawn.draw([(2, 0), (8, 0)])
   for at in [point(2, 19), point(2, 21), point(3, 20)] { drawn.put_label(Label { at, name: "X" }) }
   expect shifted(drawn, 0, 20) fails Refusal.no_route
+}
+
+// R1 is at the origin, with a wire from its right pin to the label A.
+fn tagged_resistor(label_x: Int) -> Design {
+  var drawn = Design.new()
+  drawn.place(Part.new(:stock(:resistor), point(0, 0)))
+  drawn.draw([(2, 0), (label_x, 0)])
+  drawn.put_label(Label { at: point(label_x, 0), name: "A" })
+  drawn
+}
+
+fn lists_just_a(drawn: Design) -> Bool {
+  lists.connection_list(Snapshot.of(drawn).value).starts_with("A: R1.2\n")
+}
+
+test "a tag turns and flips with its part" {
+  turned = dragged(tagged_resistor(7), 0, point(0, 0), Orientation {}.turned())
+  expect turned.labels[0].at == point(0, 7) and turned.wires == [wire(0, 2, 0, 7)]
+  flipped = dragged(tagged_resistor(7), 0, point(0, 0), Orientation {}.mirrored())
+  expect flipped.labels[0].at == point(-7, 0) and flipped.wires == [wire(-7, 0, -2, 0)]
+  expect lists_just_a(turned) and lists_just_a(flipped)
+}
+
+test "a wire of six squares isn't a tag" {
+  after = shifted(tagged_resistor(8), 0, 2)
+  expect after.labels[0].at == point(8, 0) and lists_just_a(after)
+}
+
+type Intruder = branch | label | pin
+
+test "nor is one that anything else touches" {
+  var drawn = tagged_resistor(6)
+  x = each(2, 4, 6)
+  match each(Intruder.all) {
+    :branch => drawn.draw([(x, 0), (x, -3)])
+    :label => drawn.put_label(Label { at: point(min(x, 5), 0), name: "A" })
+    :pin => drawn.place(Part {
+      ..Part.new(:stock(:diode), point(x, -2)),
+      orientation: Orientation {}.turned(),
+    })
+  }
+
+  expect shifted(drawn, 0, 4).labels[0].at == point(6, 0)
+}
+
+test "a tag may cross a wire, both before a move and after it" {
+  var drawn = tagged_resistor(6)
+  drawn.draw([(4, -9), (4, 9)])
+  expect shifted(drawn, 0, 2).wires == [wire(4, -9, 4, 9), wire(2, 2, 6, 2)]
+}
+
+type Obstacle = other_net | bare_wire | same_wire | same_name | body
+
+test "every label stays if one tag would touch something new, or be under a part" {
+  var drawn = tagged_resistor(4)
+  if each(false, true) {
+    drawn.draw([(-2, 0), (-4, 0)])
+    drawn.put_label(Label { at: point(-4, 0), name: "GND", is_rail: true })
+  }
+
+  match each(Obstacle.all) {
+    :other_net => {
+      drawn.draw([(4, 2), (8, 2)])
+      drawn.put_label(Label { at: point(8, 2), name: "B" })
+    }
+    :bare_wire => drawn.draw([(3, 2), (3, 5)])
+    :same_wire => drawn.draw([(2, 2), (4, 2)])
+    :same_name => drawn.put_label(Label { at: point(3, 2), name: "A" })
+    :body => drawn.place(Part.new(:stock(:jack), point(5, 3)))
+  }
+
+  after = shifted(drawn, 0, 2)
+  expect after.parts.all[0].at == point(0, 2) and after.labels == drawn.labels
+  expect lists_just_a(after)
+}
+
+test "a label stays if its tag would leave the sheet" {
+  expect shifted(tagged_resistor(4), 999_999_997, 2).labels[0].at == point(4, 0)
 }
 
 // Asks the check about a drag of R1 that ended where it began.

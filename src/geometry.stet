@@ -87,6 +87,12 @@ pub fn Orientation.apply(self, dx: Int, dy: Int) -> (Int, Int) {
   (if @flips_x { -x } else { x }, if @flips_y { -y } else { y })
 }
 
+// The reverse of `apply`.
+pub fn Orientation.undo(self, dx: Int, dy: Int) -> (Int, Int) {
+  (x, y) = (if @flips_x { -dx } else { dx }, if @flips_y { -dy } else { dy })
+  if @swaps_axes { (y, x) } else { (x, y) }
+}
+
 // Returns the side of a symbol that this one becomes.
 pub fn Orientation.side_for(self, side: Direction) -> Direction {
   Direction.all.first_where(each => (each.dx, each.dy) == @apply(side.dx, side.dy))

@@ -296,6 +296,35 @@ test "a symbol of one's own is previewed, placed and wired" {
   expect screen_after("{buffer_form}\r\rabuf\rLL\rhhhhwhh").contains("Net: U1.OUT U2.IN")
 }
 
+fn Bench.label_place(self, name: Str) -> (Int, Int)? {
+  label = try @screen.app.design().labels.first_where(each => each.name == name)
+  (label.at.x, label.at.y)
+}
+
+test "a chip with 16 tags takes them all along, and one undo puts them back" {
+  var bench = Bench.new()
+  bench.press("s\rChip\t\t1 2 3 4 5 6 7 8\t16 15 14 13 12 11 10 9\r\r")
+  center = bench.screen.app.cursor
+  for pin in bench.screen.app.design().pins() {
+    bench.screen.app.cursor = pin.at
+    bench.press("w{if pin.at.x < 0 { "hh" } else { "ll" }}\rtp{pin.name}\r")
+  }
+
+  before = copy bench.screen.app.design()
+  expect bench.label_place("P1") == (-5, -4) and bench.label_place("P9") == (5, 3)
+
+  bench.screen.app.cursor = center
+  bench.press("mk\r")
+  expect bench.label_place("P1") == (-5, -5) and bench.label_place("P9") == (5, 2)
+  wires = bench.screen.app.design().wires
+  expect wires.size == 16 and wires.all(wire => wire.to == wire.from.plus(2, 0))
+
+  bench.press("u")
+  expect bench.screen.app.design() == before
+  bench.press("mL\r")
+  expect bench.label_place("P1") == (0, -4) and bench.label_place("P9") == (10, 3)
+}
+
 test "a symbol that's changed or deleted leaves its parts as they were" {
   changed = "{buffer_form}\r\rs\x1b[B\r\t\t\t2\r"
   expect screen_after(changed).contains("IN    OUT ├")

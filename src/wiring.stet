@@ -22,11 +22,17 @@ pub fn wires_along(corners: [Point]) -> List<Wire> {
 
 pub fn Wire.is_level(self) -> Bool { @from.y == @to.y }
 
+pub fn Wire.length(self) -> Int { @to.x - @from.x + @to.y - @from.y }
+
 pub fn Wire.extent(self) -> Rect { Rect { low: @from, high: @to } }
 
 pub fn Wire.ends_at(self, point: Point) -> Bool { point == @from or point == @to }
 
 pub fn Wire.passes(self, point: Point) -> Bool { @extent().has(point) and not @ends_at(point) }
+
+pub fn Wire.includes(self, other: Wire) -> Bool {
+  @extent().has(other.from) and @extent().has(other.to)
+}
 
 // Whether this wire has the stretch from a point to the next one in that direction.
 pub fn Wire.leaves(self, point: Point, direction: Direction) -> Bool {
