@@ -99,6 +99,8 @@ what each key does, the order of numbering, routing, the screen, undo, saving an
 - A slow model follows the drawn lines through random edits and drags, with symbols of your own too.
   It's compared with the nets, the warnings, the connection list, the lit cells on every
   sheet, the tabs, the line below the sheet, and the wires, dots and labels of the exported drawing.
+- The model finds tags square by square, and says where each label may be after a move. It also
+  finds what's under each part, on sheets with anything anywhere.
 - The words on random crowded sheets are read back. Each is whole, and no label's name is next to
   the wrong label.
 - Each exported shape is read back in all eight orientations. It has a lead to every pin and no

@@ -25,9 +25,9 @@ pub data Paper {
 
 fn offset(at: Point, dx: Int, dy: Int) -> Point { Point { ..at, x: at.x + dx, y: at.y + dy } }
 
-pub fn Paper.line_count(self, at: Point) -> Int {
-  [(1, 0), (-1, 0), (0, 1), (0, -1)].count(((dx, dy)) => @ink.has((at, dx, dy)))
-}
+const ways: List<(Int, Int)> = [(1, 0), (-1, 0), (0, 1), (0, -1)]
+
+pub fn Paper.line_count(self, at: Point) -> Int { ways.count(((dx, dy)) => @ink.has((at, dx, dy))) }
 
 pub fn Paper.draw(edit self, from: Point, to: Point) {
   (dx, dy) = ((to.x - from.x).sign(), (to.y - from.y).sign())
@@ -201,6 +201,7 @@ fn take_step(edit drawn: Design, edit paper: Paper, step: Step) {
       expect paper.connections(terminal_points(after)) == before.connections(terminal_points(drawn))
       expect_other_nets_left_alone(before, drawn.parts.all[index], paper, after.parts.all[index])
       expect after.parts.all[index] == Part { ..drawn.parts.all[index], at: target, orientation }
+      expect_tags_carried(drawn, after, index)
       drawn = after
     }
   }
@@ -224,6 +225,113 @@ fn expect_other_nets_left_alone(before: Paper, part: Part, after: Paper, moved: 
     // It's joined to more only if a pin is put down on it.
     if moved.pins().any(pin => visits.any(visit => visit.at == pin.at)) { continue }
     expect after.ink_on(after.visits_from(at)) == before.ink_on(visits)
+  }
+}
+
+// A straight line from one of a part's pins, which takes `length` steps of `dx` and `dy`.
+data Stub { pin: Size, dx: Int, dy: Int, length: Size }
+
+fn Stub.squares(self, part: Part) -> List<Point> {
+  List.filled_by(@length + 1, i => offset(part.pins()[@pin].at, i * @dx, i * @dy))
+}
+
+fn Stub.end(self, part: Part) -> Point { @squares(part)[@length] }
+
+fn Stub.turned(self, part: Part, moved: Part) -> Stub {
+  (x, y) = ways.first_where(way => part.orientation.apply(way.0, way.1) == (@dx, @dy))
+    else panic("a stub goes one of four ways")
+  (dx, dy) = moved.orientation.apply(x, y)
+  Stub { ..self, dx, dy }
+}
+
+// Tries every short line from every pin, square by square.
+fn tags_on(drawn: Design, part: Part) -> List<Stub> {
+  (paper, pins) = (Paper.traced_from(drawn), pin_points(drawn))
+  var found = List<Stub>()
+  for pin, start in part.pins().map(each => each.at) {
+    if paper.line_count(start) != 1 or paper.labels.has(start) { continue }
+    if pins.count(at => at == start) > 1 { continue }
+    for (dx, dy) in ways {
+      for length in 1..=5 {
+        at = offset(start, length * dx, length * dy)
+        if not paper.ink.has((at, -dx, -dy)) or pins.has(at) { break }
+        if paper.labels.has(at) and paper.line_count(at) == 1 {
+          found.push(Stub { pin, dx, dy, length })
+        }
+
+        if paper.labels.has(at) or (paper.line_count(at) > 2 and not paper.crossings.has(at)) {
+          break
+        }
+      }
+    }
+  }
+
+  found
+}
+
+// Whether the tags fit at the part's new place, where they may only cross other lines.
+fn has_room_for(stubs: [Stub], before: Design, after: Design, index: Size) -> Bool {
+  (part, moved) = (before.parts.all[index], after.parts.all[index])
+  old_ends = stubs.map(stub => stub.end(part))
+  var paper = Paper {}
+  for wire in before.wires {
+    if not old_ends.has(wire.from) and not old_ends.has(wire.to) { paper.draw(wire.from, wire.to) }
+  }
+
+  turned = stubs.map(stub => stub.turned(part, moved))
+  taken = pin_points(after)
+    + List
+      .filled_by(before.labels.size, i => i)
+      .filter(i => not old_ends.has(before.labels[i].at))
+      .map(i => after.labels[i].at)
+    + turned.map(stub => stub.end(moved))
+  for stub in turned {
+    for i, at in stub.squares(moved) {
+      is_end = i == 0 or i == stub.length
+      is_crossed = paper.line_count(at) == 2
+        and paper.ink.has((at, stub.dy, stub.dx))
+        and paper.ink.has((at, -stub.dy, -stub.dx))
+      if paper.line_count(at) > 0 and (is_end or not is_crossed) { return false }
+      if taken.count(other => other == at) > (if is_end { 1 } else { 0 }) { return false }
+      if after.parts.all.any(other => other.footprint().body.has(at)) { return false }
+    }
+
+    paper.draw(stub.squares(moved)[0], stub.end(moved))
+  }
+
+  true
+}
+
+// All the tags go along or none does, and no other label moves unless it's on one of the pins.
+fn expect_tags_carried(before: Design, after: Design, index: Size) {
+  (part, moved) = (before.parts.all[index], after.parts.all[index])
+  stubs = tags_on(before, part)
+  var staying = before.labels, carried = before.labels
+  for i, label in before.labels {
+    pin = part.pins().find_where(each => each.at == label.at)
+    if pin is some(n) and pin_points(before).count(at => at == label.at) == 1 {
+      staying[i].at = moved.pins()[n].at
+    }
+
+    stub = stubs.first_where(each => each.end(part) == label.at)
+    carried[i].at = stub.map(each => each.turned(part, moved).end(moved)) else staying[i].at
+  }
+
+  new_stubs = tags_on(after, moved)
+  went_along =
+    after.labels == carried and stubs.all(stub => new_stubs.has(stub.turned(part, moved)))
+  expect went_along or after.labels == staying
+
+  // The model can't route, so it says which of the two only if no other wire has to follow.
+  paper = Paper.traced_from(before)
+  leads = part.pins()
+    .count(pin => paper.line_count(pin.at) > 0 or pin_points(before).count(at => at == pin.at) > 1)
+  if leads == stubs.size {
+    expect if has_room_for(stubs, before, after, index) {
+      went_along
+    } else {
+      after.labels == staying
+    }
   }
 }
 
@@ -450,6 +558,30 @@ pub fn random_drawing(seed: u64) -> (Design, Paper) {
 test "and after a long run of edits" (seed: u64) {
   set_time_limit(120s)
   play(random_steps(seed, 40))
+}
+
+// Random edits seldom make tags, so this tries to give one to most of the first part's pins.
+test "a part's tags go with it wherever there's room for them all" (seed: u64) {
+  set_time_limit(120s)
+  var rng = random.new(seed), drawn = Design.new(), paper = Paper {}
+  drawn.add_sheet("Second")
+  drawn.place(Part.new(random_symbol(edit rng), spot_at(5, 5).point()))
+  for pin in pin_points(drawn) {
+    end = pin.step(random_direction(edit rng), rng.between(1, 6))
+    {
+      draw_on_both(edit drawn, edit paper, [pin, end])
+      label_both(edit drawn, edit paper, end, LabelName.all[rng.below(3)], rng.chance(0.5))
+    } catch _ {}
+  }
+
+  for _ in 0..15 {
+    move = Step.drag(0, rng.between(-2, 2), rng.between(-2, 2), random_orientation(edit rng))
+    for step in [move, random_step(edit rng)] {
+      take_step(edit drawn, edit paper, step) catch _ {}
+    }
+
+    expect_agreement(drawn, paper)
+  }
 }
 
 // Returns a design such as a file that was edited by hand may have, with anything anywhere.
