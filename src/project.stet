@@ -95,7 +95,10 @@ type Found = own(Version) | missing | other
 fn SavedFile.inspect(self, folder: Path) -> Found {
   path = schematic_in(folder)
   stat = io.stat(path) else return :missing
-  if stat.kind is not :file { fail io.error(path, :not_file) }
+  if stat.kind is not :file {
+    fail io.error(path, if stat.kind is :folder { :is_folder } else { :not_file })
+  }
+
   bytes = io.read(path) catch io.Error { reason: :denied, .. } { return :other }
   :own(@own_versions.first_where(version => version.value == bytes) else return :other)
 }

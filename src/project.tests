@@ -33,7 +33,7 @@ test "a folder that has taken the file's name is left alone" {
   var saved = saved_file()
   io.remove("fuzz/schematic.json")
   io.make_folders("fuzz/schematic.json")
-  expect saved.save_again() fails io.Error { reason: :not_file, .. }
+  expect saved.save_again() fails io.Error { reason: :is_folder, .. }
   expect io.list_names("fuzz") == ["schematic.json"] and not saved.has_saved(saved.design)
 }
 
