@@ -43,9 +43,9 @@ pub fn Paper.draw(edit self, from: Point, to: Point) {
   @crossings.retain(crossing => crossing != from and crossing != to)
 }
 
-// From a crossing, this follows the level line.
-pub fn Paper.visits_from(self, start: Point) -> Set<Visit> {
-  var seen = Set<Visit>(), waiting: List<Visit> = [Visit { at: start, is_level: true }]
+// From a crossing, this follows the level line if `is_level`, and otherwise the upright one.
+pub fn Paper.visits_from(self, start: Point, is_level: Bool = true) -> Set<Visit> {
+  var seen = Set<Visit>(), waiting: List<Visit> = [Visit { at: start, is_level }]
   while waiting.pop() is some(visit) {
     if seen.has(visit) { continue }
     seen.add(visit)
@@ -216,7 +216,7 @@ fn Paper.ink_on(self, visits: Set<Visit>) -> Set<(Point, Int, Int)> {
 fn expect_other_nets_left_alone(before: Paper, part: Part, after: Paper, moved: Part) {
   var done = Set<Visit>()
   for pin in part.pins() { done.add_all(before.visits_from(pin.at)) }
-  for (at, _, _) in before.ink {
+  for (at, dx, _) in before.ink {
     if before.crossings.has(at) or done.has(Visit { at, is_level: true }) { continue }
     visits = before.visits_from(at)
     done.add_all(visits)
@@ -224,7 +224,7 @@ fn expect_other_nets_left_alone(before: Paper, part: Part, after: Paper, moved: 
 
     // It's joined to more only if a pin is put down on it.
     if moved.pins().any(pin => visits.any(visit => visit.at == pin.at)) { continue }
-    expect after.ink_on(after.visits_from(at)) == before.ink_on(visits)
+    expect after.ink_on(after.visits_from(at, is_level: dx != 0)) == before.ink_on(visits)
   }
 }
 
@@ -574,13 +574,22 @@ test "a part's tags go with it wherever there's room for them all" (seed: u64) {
     } catch _ {}
   }
 
+  // Each move starts from the same place, since one that leaves the labels behind spoils the tags.
   for _ in 0..15 {
-    move = Step.drag(0, rng.between(-2, 2), rng.between(-2, 2), random_orientation(edit rng))
-    for step in [move, random_step(edit rng)] {
-      take_step(edit drawn, edit paper, step) catch _ {}
+    spot = spot_at(rng.below(10), rng.below(10))
+    for step in [
+      Step.wire(spot, random_direction(edit rng), rng.between(1, 3)),
+      random_step(edit rng),
+    ] {
+      if step is not :drag(..) {
+        take_step(edit drawn, edit paper, step) catch _ {}
+      }
     }
 
-    expect_agreement(drawn, paper)
+    var moved = copy drawn, moved_paper = copy paper
+    move = Step.drag(0, rng.between(-3, 3), rng.between(-3, 3), random_orientation(edit rng))
+    take_step(edit moved, edit moved_paper, move) catch _ { continue }
+    expect_agreement(moved, moved_paper)
   }
 }
 
