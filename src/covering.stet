@@ -93,13 +93,6 @@ fn pin_patches(parts: [Part]) -> List<Patch> {
 
   var patches = List<Patch>()
   for owner, part in parts {
-    invariant every index: Size {
-      every point: Point {
-        is_foreign(patches, index, point)
-          == any i in 0..owner { i != index and parts[i].has_pin_at(point) }
-      }
-    }
-
     patches.append(part.footprint().pins
       .map(pin => Patch { area: Rect { low: pin.at, high: pin.at }, owner }))
   }

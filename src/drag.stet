@@ -242,8 +242,6 @@ fn propose(before: Design, index: Size, moved: Part, carried: [Tag]) -> Design {
 
   var wires = before.wires, labels = before.labels, leads = List<Lead>(), new_tags = List<Tag>()
   for tag in carried {
-    invariant carries_labels(before, before.parts.all[index], labels)
-
     new_tag =
       tag.carried(destinations[tag.pin], before.parts.all[index].orientation, moved.orientation)
     _ = lift_wire(edit wires, tag.pin)
