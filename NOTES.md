@@ -12,9 +12,10 @@ None.
 5. Automatic numbering never changes a name that I've locked.
 6. I'm warned of every loose pin, joined rail, connected pin that's marked as unused, and part with
    something under it. No warning is false.
-7. My drawing isn't lost: it opens again as I left it, and a file that can't be opened is left alone.
-8. After I quit, my drawing is in the folder or I'm told that it isn't, and a version that the editor
-   finds there is never destroyed.
+7. My drawing isn't lost: it opens again as I left it, and a file that can't be opened is left
+   alone.
+8. After I quit, my drawing is in the folder or I'm told that it isn't, and a version that the
+   editor finds there is never destroyed.
 
 ## Other rules
 - A wire is joined to any pin, label or wire's end that it touches, even in passing. Two pins at one

@@ -72,8 +72,8 @@ Each of these is about the design that's in memory, and about calls that finish 
   Adding a part changes no other, and renumbering changes only the numbers of unlocked parts.
 - **Warnings.** A pin that reaches no other gets one unless it's marked as unused, and a marked pin
   gets one if it does reach another. Any two joined rails are both named in them, and so is every
-  part with something under it. None is false. That each pin is counted just once, that no warning
-  is repeated, and their order are only tested.
+  part with something under it. None is false. Where a symbol's body lies, that each pin is counted
+  just once, that no warning is repeated, and their order are only tested.
 - **Opening a file.** If it's accepted, the design has all its sheets, symbols, parts, labels and
   lines. Reading and writing the JSON are only tested.
 - **A drag that goes through** leaves the part where it was put, and turned as it was asked to be.
@@ -97,8 +97,8 @@ Where each symbol's pins lie, that no edit puts anything under a part, that no w
 what each key does, the order of numbering, routing, the screen, undo, saving and the three exports.
 
 - A slow model follows the drawn lines through random edits and drags, with symbols of your own too.
-  It's compared with the nets, the warnings, the connection list, the lit cells on every
-  sheet, the tabs, the line below the sheet, and the wires, dots and labels of the exported drawing.
+  It's compared with the nets, the warnings, the connection list, the lit cells on every sheet, the
+  tabs, the line below the sheet, and the wires, dots and labels of the exported drawing.
 - The model finds tags square by square, and says where each label may be after a move. It also
   finds what's under each part, on sheets with anything anywhere.
 - The words on random crowded sheets are read back. Each is whole, and no label's name is next to
