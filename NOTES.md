@@ -1,7 +1,9 @@
 # Notes
 
 ## Open questions
-None.
+- **Does a version count as found if it arrives after a save's last look at the file?** No. That
+  look comes just before the new file takes its place, typically by less than a millisecond. A write
+  by another program in between is never seen, and is lost.
 
 ## Rules that must always hold
 1. Wires that merely cross are never connected.

@@ -309,6 +309,36 @@ test "a version that arrives while another is being kept isn't destroyed" with s
   })
 }
 
+// No system call replaces a file only if it's unchanged, so a version can still arrive unseen in
+// the five quick operations from the library's last look to its rename.
+test "a version that arrives during a save survives, up to the save's last look" with scenarios {
+  set_time_limit(120s)
+  on_machine(() => {
+    var lost = List<Int>(), operation = 0
+    loop {
+      operation += 1
+      editor = open_pedal()
+      version = "version {operation}"
+      (_, arrival) = sim.pause_at_file_operation(
+        operation,
+        1m,
+        () => {
+          editor.type_text("+\rq")
+          editor.wait_for_exit(1m)
+        },
+        _ => write_file(file, version),
+      )
+
+      if arrival is none { break }
+      if not [file, other_file(1)].any(path => read_file(path) == version) { lost.push(operation) }
+      remove_file(other_file(1))
+    }
+
+    expect operation > 10
+    expect lost.all(each => each < lost[0] + 5)
+  })
+}
+
 type WorkingSyncs = Int where 0 <= it <= 3
 
 type Incident =
@@ -354,7 +384,8 @@ fn Expected.follow(edit self, editor: HostProcess, incident: Incident, serial: S
     }
   }
 
-  _ = tasks.sleep(1ms)
+  // A key that the editor hasn't read yet isn't part of the drawing.
+  _ = tasks.sleep(20ms)
 }
 
 test "whatever happens to the file, the folder ends with my drawing and each other version once" (
@@ -367,8 +398,8 @@ test "whatever happens to the file, the folder ends with my drawing and each oth
     var expected = Expected {}
     for serial, incident in incidents { expected.follow(editor, incident, serial) }
 
-    // A kill gives the editor no last look at the file, so an edit has to.
-    if departure is :kill_a_second_later { expected.follow(editor, :add_sheet, incidents.size) }
+    // A kill gives the editor no last look at the file, so an edit that needs saving has to.
+    if departure is :kill_a_second_later { editor.type_text("T last\r") }
     leave(editor, departure)
 
     expect saved_sheet_count() == expected.sheet_count
