@@ -1,23 +1,26 @@
 # Notes
 
 ## Open questions
-- **Does a version count as found if it arrives after a save's last look at the file?** No. That
-  look comes just before the new file takes its place, typically by less than a millisecond. A write
-  by another program in between is never seen, and is lost.
+- **Should a turned section of my own symbol be able to take a letter whose pins have longer
+  names?** It can't. Each box is sized for its own pins' names, so a CD4093's A and D have one shape
+  when they're level, and two when they're turned. Naming one as the other is then refused.
 
 ## Rules that must always hold
 1. Wires that merely cross are never connected.
 2. Two pins are connected exactly when a chain of wires, dots and matching labels leads from one to
    the other, on any sheet. The lit net, the warnings and the connection list all say the same.
 3. A move keeps exactly the same pins and labels connected, tags or not, or is refused.
-4. No two parts ever have the same name.
-5. Automatic numbering never changes a name that I've locked.
-6. I'm warned of every loose pin, joined rail, connected pin that's marked as unused, and part with
-   something under it. No warning is false.
+4. No two parts ever have the same name. A part's sections always share one name, symbol, value and
+   lock, and none is there twice, even in a file that was edited by hand.
+5. Naming and numbering never change what's wired to what. Automatic numbering never regroups
+   sections, or changes a name that I've locked.
+6. I'm warned of every loose pin, joined rail, connected pin that's marked as unused, missing
+   section, and part with something under it. No warning is false.
 7. My drawing isn't lost: it opens again as I left it, and a file that can't be opened is left
    alone.
 8. After I quit, my drawing is in the folder or I'm told that it isn't, and a version that the
-   editor finds there is never destroyed.
+   editor finds there is never destroyed. A write after a save's last look may still be lost.
+9. The parts list counts each part once.
 
 ## Other rules
 - A wire is joined to any pin, label or wire's end that it touches, even in passing. Two pins at one
@@ -37,8 +40,8 @@
 - A pin is loose if it reaches no other pin, even if it has a wire, a label or a rail, unless it's
   marked as unused. Where pins meet, they're marked, or unmarked, together.
 - A marked pin that reaches another pin gets a warning, and keeps its mark and its net.
-- The order of warnings is joined rails, things under parts, marked pins and loose pins. The top
-  line speaks only of the first kind that there is.
+- The order of warnings is joined rails, things under parts, marked pins, missing sections and loose
+  pins. The top line speaks only of the first kind that there is.
 - Rails are joined if two with different names are on one net.
 - At a crossing, the cursor lights and erases the level wire. Erasing takes a label first, then a
   wire as far as its next corner or joint, and then a part, whose wires stay.
@@ -52,11 +55,29 @@
   labels staying, and their wires redrawn like any others.
 - A drag is also refused if it would join or part two labels, or change a wire of another net.
 - A new part gets the lowest free number. Renumbering goes sheet by sheet, from left to right and
-  then from the top, and skips locked names, which are underlined.
+  then from the top, and skips locked names, which are underlined. It numbers a part by the first of
+  its sections that it meets, and keeps the letters.
 - Naming a part by hand locks it. That takes the name from an unlocked part that has it, and is
   refused if a locked one does.
-- A symbol of your own is a box with named pins. Changing or deleting it doesn't change the parts
-  that are already placed.
+- Each section is placed, moved, turned and erased by itself, and "Something is under" names it,
+  even if what it covers is another section of its part. A part goes when its last section does.
+- A missing section's warning leads to its part's first placed letter. Its pins are in no list.
+- A part's pins are listed by section, from A, and then in the symbol's order: U1.2, U1.3, U1.1.
+- The exported drawing has each number of a stock section beside that pin's lead. The screen has it
+  only where there's room that's next to no other pin, once names and values have their places.
+- A name such as U2B makes just that section U2's B, with U2's value and lock, and locks nothing. If
+  U2B is placed, the two swap. Wires and unused marks stay put, and the pins take their new numbers.
+- That's refused if U2 doesn't exist, has another symbol or has no such letter, if either section's
+  body or pins would move as it's now turned, or if the swap is with another part that's locked. A
+  section may leave a locked part. A part that has no sections has no letter, not even A.
+- A file is refused if a part's sections differ in symbol, value or lock, or if one is there twice
+  or isn't one of its symbol's.
+- A symbol of your own is a box with named pins, or a box for each section. Changing or deleting it
+  doesn't change the parts that are already placed, and once it's changed it's another symbol.
+- A lone `|` among a side's pins starts the next section. An empty section, a pin's name that's used
+  twice and more than 26 sections are refused. A pin that an older file calls `|` is still a pin,
+  until that symbol is next changed.
+- The line below the sheet leaves out a value that equals the symbol's title.
 - The parts list groups parts whose symbol's title and value are exactly the same, so 10k and 10K
   get a row each.
 - Going to a sheet that has the lit net puts the cursor on that net's label.
