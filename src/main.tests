@@ -446,6 +446,20 @@ test "e exports the drawing as it is then, and --export what was saved" with sce
   })
 }
 
+// These were exported before parts had sections.
+const pedal_exports = embed "../test/pedal_exports/"
+
+test "the pedal opens with no warnings, and exports byte for byte as it did" with scenarios {
+  on_machine(() => {
+    write_file(file, pedal)
+    editor = open_editor()
+    expect screen(editor).contains("No warnings")
+    press(editor, "e", "Exported")
+    expect pedal_exports.size == 3
+    for (name, bytes) in pedal_exports { expect read_file_bytes("fuzz/{name}") == bytes }
+  })
+}
+
 test "a wire that's hidden under a part is warned of until it's erased" with scenarios {
   on_machine(() => {
     short = `{"from": {"sheet": 1, "x": -15, "y": 0}, "to": {"sheet": 1, "x": -11, "y": 0}}`
