@@ -296,6 +296,16 @@ test "a symbol of one's own is previewed, placed and wired" {
   expect screen_after("{buffer_form}\r\rabuf\rLL\rhhhhwhh").contains("Net: U1.OUT U2.IN")
 }
 
+fn Bench.subject(self) -> Text { subject_line(@screen.app).trim() }
+
+test "the line below the sheet leaves out a value that's the same as the title" {
+  var bench = Bench.new()
+  bench.press("s\r3PDT\t\t1 2 3\r\r")
+  expect bench.subject() == "U1: 3PDT"
+  bench.press("v latching\r")
+  expect bench.subject() == "U1: 3PDT 3PDT latching"
+}
+
 fn Bench.label_place(self, name: Str) -> (Int, Int)? {
   label = try @screen.app.design().labels.first_where(each => each.name == name)
   (label.at.x, label.at.y)
