@@ -28,6 +28,9 @@ pub fn Mode.is_on_sheet(self) -> Bool {
   self is :browsing | :placing(_) | :dragging(_) | :drawing_wire(_)
 }
 
+// A wire, or a part that has wires to take along, has to stay on its sheet.
+pub fn Mode.can_leave_sheet(self) -> Bool { self is :browsing | :placing(_) }
+
 // `held` is the part as it would be put down. `preview` is none while that would be refused.
 pub data Drag { index: Size, held: Part, preview: Frozen<Snapshot>? }
 
@@ -134,11 +137,13 @@ pub fn App.sheet_index(self) -> Size {
   @design().sheet_index(@cursor.sheet) else panic("the cursor is on a sheet")
 }
 
-// The cursor lands on the lit net if that sheet has it, so that the net stays lit.
+// The cursor lands on the lit net if that sheet has it, so that the net stays lit. A new part
+// that's being held goes along.
 pub fn App.open_sheet(edit self, index: Int) {
   id = @design().sheets.get(index)?.id else return @notice.add("There's no sheet {index + 1}.")
   if id == @cursor.sheet { return }
   @jump_to(@shown().label_on(id, @lit_net()) else @resting_place(id))
+  if edit @mode is :placing(part) { part.at = @cursor }
 }
 
 pub fn App.turn_sheets(edit self, count: Int) {

@@ -146,7 +146,8 @@ fn subject_line(app: App) -> Text {
 
 fn hint(app: App) -> Str {
   match app.mode {
-    :placing(_) | :dragging(_) => "Enter put down   r rotate   f flip   Esc cancel"
+    :placing(_) => "Enter put down   r rotate   f flip   Tab next sheet   Esc cancel"
+    :dragging(_) => "Enter put down   r rotate   f flip   Esc cancel"
     :drawing_wire(_) => "Move to draw, and go back to take it in   Enter finish   Esc cancel"
     else => "a add   w wire   t label   m move   d erase   u undo   ? all keys   q quit"
   }
@@ -180,8 +181,12 @@ fn handle_key(edit app: App, key: Key, mods: Mods) {
     app.confirm()
   } else if key is :escape {
     app.mode = :browsing
+  } else if key is :tab and app.mode.can_leave_sheet() {
+    app.turn_sheets(if mods.has_shift { -1 } else { 1 })
+  } else if key is :char(digit) and digit is '1'..='9' and app.mode.can_leave_sheet() {
+    app.open_sheet(Int(digit) - Int('1'))
   } else if app.mode is :browsing {
-    browse(edit app, key, mods)
+    if keys.command_for(key) is some(command) { run(edit app, command) }
   } else {
     match keys.command_for(key) {
       some(:wire) if app.mode is :drawing_wire(_) => app.confirm()
@@ -189,14 +194,6 @@ fn handle_key(edit app: App, key: Key, mods: Mods) {
       some(command) if command is :rotate | :flip => run(edit app, command)
       else => app.notice = "Press Enter to finish this first, or Esc to cancel it."
     }
-  }
-}
-
-fn browse(edit app: App, key: Key, mods: Mods) {
-  match key {
-    :tab => app.turn_sheets(if mods.has_shift { -1 } else { 1 })
-    :char(digit) if digit is '1'..='9' => app.open_sheet(Int(digit) - Int('1'))
-    else => if keys.command_for(key) is some(command) { run(edit app, command) }
   }
 }
 
