@@ -1,41 +1,48 @@
 // How symbols look in the terminal's cells. A symbol's art covers its body, and one more column on
 // each side, which is where the leads to its left and right pins run.
 import ./geometry { Orientation }
-import ./symbols { Stock }
+import ./symbols { Letter, Stock }
 
 table plain_art(stock: Stock) -> List<Str> {
-  :resistor      => [`─/\/\/─`]
-  :capacitor     => ["──┤ ├──"]
-  :electrolytic  => ["─+┤ (──"]
-  :potentiometer => [`─/\▼\/─`]
-  :inductor      => ["─∩∩∩∩∩─"]
-  :diode         => ["───▶├──"]
-  :led           => ["───▷├↗─"]
-  :npn           => ["   ┠─┘ ", "───┨   ", "   ┠▶┐ "]
-  :pnp           => ["   ┠─┘ ", "───┨   ", "   ┠◀┐ "]
-  :jfet          => ["  d┠─┘ ", "──▶┨   ", "  s┠─┐ "]
-  :op_amp        => [`─┤-\⁺  `, " │  ▷──", `─┤+/⁻  `]
-  :switch        => ["   ╭─o─", "─o─╯   ", "     o─"]
-  :jack          => [" ┃ ▽───", " ┃     ", " ┠─────"]
-  :battery       => ["─+┨ ├──"]
+  :resistor                                    => [`─/\/\/─`]
+  :capacitor                                   => ["──┤ ├──"]
+  :electrolytic                                => ["─+┤ (──"]
+  :potentiometer or :dual_potentiometer        => [`─/\▼\/─`]
+  :inductor                                    => ["─∩∩∩∩∩─"]
+  :diode                                       => ["───▶├──"]
+  :led                                         => ["───▷├↗─"]
+  :npn                                         => ["   ┠─┘ ", "───┨   ", "   ┠▶┐ "]
+  :pnp                                         => ["   ┠─┘ ", "───┨   ", "   ┠◀┐ "]
+  :jfet                                        => ["  d┠─┘ ", "──▶┨   ", "  s┠─┐ "]
+  :op_amp                                      => [`─┤-\⁺  `, " │  ▷──", `─┤+/⁻  `]
+  :dual_op_amp or :quad_op_amp                 => [`─┤-\   `, " │  ▷──", `─┤+/   `]
+  :switch or :dpdt_switch or :three_pdt_switch => ["   ╭─o─", "─o─╯   ", "     o─"]
+  :jack                                        => [" ┃ ▽───", " ┃     ", " ┠─────"]
+  :battery                                     => ["─+┨ ├──"]
 }
 
 // A cell isn't square, so a symbol whose axes are swapped has to be drawn afresh.
 table swapped_art(stock: Stock) -> List<Str> {
-  :resistor      => [` \ `, ` / `, ` \ `]
-  :capacitor     => [" │ ", "═══", " │ "]
-  :electrolytic  => ["+│ ", "═══", " │ "]
-  :potentiometer => [` \ `, `▶/ `, ` \ `]
-  :inductor      => [" ) ", " ) ", " ) "]
-  :diode         => [" │ ", " ▼ ", "─┬─"]
-  :led           => [" │ ", " ▽↗", "─┬─"]
-  :npn           => ["   │   ", " ┯━┷━┯ ", "─┘   └▶"]
-  :pnp           => ["   │   ", " ┯━┷━┯ ", "─┘   └◀"]
-  :jfet          => ["   ▼   ", " ┯━┷━┯ ", "─┘d s└─"]
-  :op_amp        => [" ┴-─+┴ ", `⁺─\ /─⁻`, "   ▽   "]
-  :switch        => ["   o   ", " ╭─╯   ", " o   o "]
-  :jack          => [" ━━━━┯ ", " ▷   │ ", " │   │ "]
-  :battery       => ["+│ ", "━┷━", " ┬ "]
+  :resistor                                    => [` \ `, ` / `, ` \ `]
+  :capacitor                                   => [" │ ", "═══", " │ "]
+  :electrolytic                                => ["+│ ", "═══", " │ "]
+  :potentiometer or :dual_potentiometer        => [` \ `, `▶/ `, ` \ `]
+  :inductor                                    => [" ) ", " ) ", " ) "]
+  :diode                                       => [" │ ", " ▼ ", "─┬─"]
+  :led                                         => [" │ ", " ▽↗", "─┬─"]
+  :npn                                         => ["   │   ", " ┯━┷━┯ ", "─┘   └▶"]
+  :pnp                                         => ["   │   ", " ┯━┷━┯ ", "─┘   └◀"]
+  :jfet                                        => ["   ▼   ", " ┯━┷━┯ ", "─┘d s└─"]
+  :op_amp                                      => [" ┴-─+┴ ", `⁺─\ /─⁻`, "   ▽   "]
+  :dual_op_amp or :quad_op_amp                 => [" ┴-─+┴ ", `  \ /  `, "   ▽   "]
+  :switch or :dpdt_switch or :three_pdt_switch => ["   o   ", " ╭─╯   ", " o   o "]
+  :jack                                        => [" ━━━━┯ ", " ▷   │ ", " │   │ "]
+  :battery                                     => ["+│ ", "━┷━", " ┬ "]
+}
+
+table supply_art(swaps_axes: Bool) -> List<Str> {
+  false => [` ┌─\⁺  `, " │  ▷  ", ` └─/⁻  `]
+  true  => [" ┌───┐ ", `⁺─\ /─⁻`, "   ▽   "]
 }
 
 // Each pair of characters are each other's reflection.
@@ -60,8 +67,15 @@ fn text_of(chars: [Char]) -> Text {
 }
 
 // Returns a row of text for each row of the symbol's body.
-pub fn stock_art(stock: Stock, orientation: Orientation) -> List<Text> {
-  drawn = if orientation.swaps_axes { swapped_art(stock) } else { plain_art(stock) }
+pub fn stock_art(stock: Stock, section: Letter?, orientation: Orientation) -> List<Text> {
+  drawn = if stock.is_supply(section) {
+    supply_art(orientation.swaps_axes)
+  } else if orientation.swaps_axes {
+    swapped_art(stock)
+  } else {
+    plain_art(stock)
+  }
+
   var rows = drawn.map(row => row.char_list())
   if orientation.flips_x {
     rows = rows.map(row => row.reversed().map(char => reflected(char, left_right_pairs)))

@@ -1,11 +1,12 @@
 import ./geometry { Point }
+import ./model
 import ./symbols { Symbol }
 
 test "a symbol's art fits its body, and has a lead at every pin" (orientation: Orientation) {
-  for stock in Stock.all {
-    footprint = Symbol.stock(stock).footprint(Point { sheet: 1, x: 0, y: 0 }, orientation)
+  for (stock, section) in model.stock_sections() {
+    footprint = Symbol.stock(stock).footprint(section, Point { sheet: 1, x: 0, y: 0 }, orientation)
     body = footprint.body
-    rows = stock_art(stock, orientation).map(row => row.char_list())
+    rows = stock_art(stock, section, orientation).map(row => row.char_list())
     expect rows.size == body.high.y - body.low.y + 1
     expect rows.all(row => row.size == 2 * (body.high.x - body.low.x) + 3)
     for pin in footprint.pins {
@@ -17,7 +18,7 @@ test "a symbol's art fits its body, and has a lead at every pin" (orientation: O
 
 test "a diode points at its cathode whichever way it's turned" {
   once = Orientation {}.turned()
-  expect stock_art(:diode, once) == [" │ ", " ▼ ", "─┬─"]
-  expect stock_art(:diode, once.turned()) == ["──┤◀───"]
-  expect stock_art(:diode, once.turned().turned()) == ["─┴─", " ▲ ", " │ "]
+  expect stock_art(:diode, none, once) == [" │ ", " ▼ ", "─┬─"]
+  expect stock_art(:diode, none, once.turned()) == ["──┤◀───"]
+  expect stock_art(:diode, none, once.turned().turned()) == ["─┴─", " ▲ ", " │ "]
 }

@@ -133,7 +133,7 @@ fn part_layouts(part: Part, body: Rect) -> List<List<Caption>> {
   ]
 
   subject: Subject = if part.is_locked { :locked_name } else { :name }
-  name = Caption { text: "{part.name}", subject, at: part.at, align: :right }
+  name = Caption { text: "{part.section_name()}", subject, at: part.at, align: :right }
   value = Caption { text: part.value, subject: :value, at: part.at, align: :left }
   stacked = places.map(((dx, name_dy, value_dy, align)) => [
     Caption { ..name, at: part.at.plus(dx, name_dy), align },

@@ -140,12 +140,12 @@ test "however crowded a sheet is, each word on it is whole, and names the right 
     expect named.is_empty() or named.has(word.text)
   }
 
-  bodies = drawn.parts.all.map(part => ("{part.name}", part.footprint().body))
+  bodies = drawn.parts.all.map(part => ("{part.section_name()}", part.footprint().body))
   for word in words_in(frame, Style { bold: true }) {
     expect bodies.any(body => body.0 == word.text)
 
     // A name that has a value with it may stand further off, beyond the value.
-    if drawn.parts.all.any(part => "{part.name}" == word.text and part.value.is_empty()) {
+    if drawn.parts.all.any(part => "{part.section_name()}" == word.text and part.value.is_empty()) {
       named = word.seems_to_name(bodies)
       expect named.is_empty() or named.has(word.text)
     }

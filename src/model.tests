@@ -8,7 +8,7 @@ import ./geometry { Direction, Orientation, Point }
 import ./lists
 import ./parts { Name, Part }
 import ./snapshot { Snapshot }
-import ./symbols { OwnPin, OwnSymbol, Stock, Symbol }
+import ./symbols { Letter, OwnPin, OwnSymbol, Stock, Symbol }
 import ./warnings { Warning }
 import ./wiring { Wire }
 
@@ -125,6 +125,10 @@ fn crosses(drawn: Design) -> Set<Point> {
 fn chosen_pin(drawn: Design, choice: u8) -> Point? {
   pins = pin_points(drawn)
   if pins.is_empty() { none } else { pins[choice % pins.size] }
+}
+
+pub fn stock_sections() -> List<(Stock, Letter?)> {
+  Stock.all.flat_map(stock => Symbol.stock(stock).sections().map(section => (stock, section)))
 }
 
 // Has a pin on each of these sides. Their names differ in length, which changes the box's size.
@@ -612,9 +616,8 @@ fn scattered_drawing(seed: u64) -> Design {
       )
       1 => contents.labels.push_unique(Label { at, name: "A" })
       else => contents.parts.push(Part {
+        ..Part.new(random_symbol(edit rng), at),
         name: Name { prefix: "X", number },
-        symbol: random_symbol(edit rng),
-        at,
         orientation: random_orientation(edit rng),
       })
     }

@@ -1,6 +1,6 @@
 // The parts that have been placed, and their names.
 import ./geometry { Orientation, Point, SheetId }
-import ./symbols { Footprint, Symbol }
+import ./symbols { Footprint, Letter, Symbol }
 import ./words { Line, Prefix }
 
 pub type Number = Int where it >= 1
@@ -20,8 +20,19 @@ pub Name is FromText {
   }
 }
 
+// What a section is shown as, such as U1B. `section` is none for a part that has no sections.
+pub data SectionName { name: Name, section: Letter? }
+
+pub SectionName is Shown {
+  fn text(self) -> Text {
+    if @section is some(letter) { "{@name}{letter}" } else { "{@name}" }
+  }
+}
+
+// One section of a part, as it's placed on a sheet. For most symbols, that's the whole part.
 pub data Part {
   name: Name,
+  section: Letter? = none,
   is_locked: Bool = false,
   // A part has its own copy, so changing a symbol never moves the pins of one that's wired.
   symbol: Symbol,
@@ -30,24 +41,32 @@ pub data Part {
   orientation: Orientation = Orientation {},
   // The names of the pins that are meant to be left unconnected.
   unused_pins: List<Text> = [],
-}
+} where symbol.has_section(section), "has to be one of its symbol's sections"
 
-// The part gets its real number when it's added.
+// The part starts at A if it has sections, and gets its real number when it's added.
 pub fn Part.new(symbol: Symbol, at: Point) -> Part {
   value = if symbol is :own(own) { own.title } else { "" }
-  Part { name: Name { prefix: symbol.prefix(), number: 1 }, symbol, value, at }
+  Part {
+    name: Name { prefix: symbol.prefix(), number: 1 },
+    section: symbol.letters().first(),
+    symbol,
+    value,
+    at,
+  }
 }
 
-pub fn Part.footprint(self) -> Footprint { @symbol.footprint(@at, @orientation) }
+pub fn Part.section_name(self) -> SectionName { SectionName { name: @name, section: @section } }
+
+pub fn Part.footprint(self) -> Footprint { @symbol.footprint(@section, @at, @orientation) }
 
 pub spec fn Part.has_pin_at(self, point: Point) -> Bool {
-  @symbol.footprint(@at, @orientation) returns _
-    and any pin in @symbol.footprint(@at, @orientation).pins { pin.at == point }
+  @symbol.footprint(@section, @at, @orientation) returns _
+    and any pin in @symbol.footprint(@section, @at, @orientation).pins { pin.at == point }
 }
 
 pub spec fn Part.has_body_at(self, point: Point) -> Bool {
-  @symbol.footprint(@at, @orientation) returns _
-    and @symbol.footprint(@at, @orientation).body.has(point)
+  @symbol.footprint(@section, @at, @orientation) returns _
+    and @symbol.footprint(@section, @at, @orientation).body.has(point)
 }
 
 // A pin of a placed part, which is written as in R1.2.

@@ -73,7 +73,7 @@ fn paint_body(
   style: Style,
 ) {
   match part.symbol {
-    :stock(stock) => for row, text in art.stock_art(stock, part.orientation) {
+    :stock(stock) => for row, text in art.stock_art(stock, part.section, part.orientation) {
       viewport.put(edit frame, footprint.body.low.plus(0, row), -1, text, style)
     }
     :own(_) => paint_box(edit frame, viewport, footprint, style)

@@ -24,24 +24,31 @@ const bipolar = "{envelope}M-40 0H-6M-6-14V14M-6-6L20-20V-40M-6 6L20 20V40"
 
 // Returns the path to draw as lines, and the one to fill.
 table paths(stock: Stock) -> (Text, Text) {
-  :resistor      => (zigzag, "")
-  :capacitor     => ("M-40 0H-4M-4-11V11M4-11V11M4 0H40", "")
-  :electrolytic  => ("M-40 0H-4M-4-11V11M8-11Q0 0 8 11M4 0H40{plus_sign}", "")
-  :potentiometer => ("{zigzag}M0-20v4", "M0-8l-4-8h8z")
-  :inductor      => ("M-40 0H-24{"q6-18 12 0".repeat(4)}H40", "")
-  :diode         => (diode_lines, diode_arrow)
-  :led           => ("{diode_lines}M13-5l5-5M21-5l5-5", "{diode_arrow}M19-11h-3l3 3zM27-11h-3l3 3z")
-  :npn           => (bipolar, "M16 18L5 16 9 10z")
-  :pnp           => (bipolar, "M-2 8L9 10 5 16z")
-  :jfet          => ("{envelope}M-40 0H-28V10H0M0-16V16M0-10H20V-40M0 10H20V40", "M-1 10l-10-4v8z")
-  :op_amp        => (op_amp_lines, "")
-  :switch        => ("M-40 0H-20L18-13M40-20H20M40 20H20", "M-22-2h4v4h-4zM18-22h4v4h-4zM18 18h4v4h-4z")
-  :jack          => ("M40-20H4L-4-8-12-20M40 20H-22V8M-27-14h10v22h-10z", "")
-  :battery       => ("M-40 0H-4M-4-13V13M4 0H40{plus_sign}", "M3-6h3v12h-3z")
+  :resistor                                    => (zigzag, "")
+  :capacitor                                   => ("M-40 0H-4M-4-11V11M4-11V11M4 0H40", "")
+  :electrolytic                                => ("M-40 0H-4M-4-11V11M8-11Q0 0 8 11M4 0H40{plus_sign}", "")
+  :potentiometer or :dual_potentiometer        => ("{zigzag}M0-20v4", "M0-8l-4-8h8z")
+  :inductor                                    => ("M-40 0H-24{"q6-18 12 0".repeat(4)}H40", "")
+  :diode                                       => (diode_lines, diode_arrow)
+  :led                                         => ("{diode_lines}M13-5l5-5M21-5l5-5", "{diode_arrow}M19-11h-3l3 3zM27-11h-3l3 3z")
+  :npn                                         => (bipolar, "M16 18L5 16 9 10z")
+  :pnp                                         => (bipolar, "M-2 8L9 10 5 16z")
+  :jfet                                        => ("{envelope}M-40 0H-28V10H0M0-16V16M0-10H20V-40M0 10H20V40", "M-1 10l-10-4v8z")
+  :op_amp                                      => ("{triangle}{signal_leads}{supply_leads}{input_signs}{supply_signs}", "")
+  :dual_op_amp or :quad_op_amp                 => ("{triangle}{signal_leads}{input_signs}", "")
+  :switch or :dpdt_switch or :three_pdt_switch => ("M-40 0H-20L18-13M40-20H20M40 20H20", "M-22-2h4v4h-4zM18-22h4v4h-4zM18 18h4v4h-4z")
+  :jack                                        => ("M40-20H4L-4-8-12-20M40 20H-22V8M-27-14h10v22h-10z", "")
+  :battery                                     => ("M-40 0H-4M-4-13V13M4 0H40{plus_sign}", "M3-6h3v12h-3z")
 }
 
-const op_amp_lines = "M-24-32V32L32 0zM-40-20H-24M-40 20H-24M32 0H40M0-40V-19M0 40V19"
-  + "M-20-16h8M-20 16h8M-16 12v8M5-30h6M8-33v6M5 30h6"
+// The pieces of an op amp.
+const triangle = "M-24-32V32L32 0z"
+const signal_leads = "M-40-20H-24M-40 20H-24M32 0H40"
+const input_signs = "M-20-16h8M-20 16h8M-16 12v8"
+const supply_leads = "M0-40V-19M0 40V19"
+const supply_signs = "M5-30h6M8-33v6M5 30h6"
+
+const supply_paths: (Text, Text) = ("{triangle}{supply_leads}{supply_signs}", "")
 
 // Places a sheet's points in the picture.
 data Page { area: Rect, top: Int }
@@ -80,7 +87,7 @@ fn Page.caption(self, caption: Caption) -> Html {
 }
 
 fn Page.stock_part(self, stock: Stock, part: Part) -> Html {
-  (lines, solids) = paths(stock)
+  (lines, solids) = if stock.is_supply(part.section) { supply_paths } else { paths(stock) }
   (a, b) = part.orientation.apply(1, 0)
   (c, d) = part.orientation.apply(0, 1)
   (x, y) = @pixel(part.at)

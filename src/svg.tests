@@ -2,6 +2,7 @@ import ./design { Design }
 import ./geometry { Orientation }
 import ./model { Paper }
 import ./svg_reader { Pixel, Shape }
+import ./symbols { Letter, Symbol }
 import ./wiring { Wire }
 
 fn point(x: Int, y: Int) -> Point { Point { sheet: 1, x, y } }
@@ -97,12 +98,13 @@ fn any_orientation() -> Orientation {
   }
 }
 
-fn turned_part(stock: Stock) -> Part {
-  Part { ..Part.new(:stock(stock), point(3, -7)), orientation: any_orientation() }
+fn turned_part(stock: Stock, section: Letter?) -> Part {
+  Part { ..Part.new(:stock(stock), point(3, -7)), section, orientation: any_orientation() }
 }
 
 test "each shape has a lead to every pin, and nothing else of it could touch a wire" {
-  part = turned_part(each(Stock.all))
+  (stock, section) = each(model.stock_sections())
+  part = turned_part(stock, section)
   (shape, page) = exported(part)
   expect_leads_on_pins(shape, part.footprint(), page)
 }
@@ -124,11 +126,22 @@ fn plus_signs(shape: Shape) -> List<Pixel> {
   Set.of(middles.filter(middle => middles.count(other => other == middle) == 2)).keys()
 }
 
+// The pins that are IN+ or V+, but go by their numbers.
+table positive_numbers(stock: Stock) -> List<Str> {
+  :dual_op_amp => ["3", "5", "8"]
+  :quad_op_amp => ["3", "5", "10", "12", "4"]
+  else         => []
+}
+
 test "a plus sign is beside each pin that has one in its name, and no other" {
-  part = turned_part(each(Stock.all))
+  (stock, section) = each(model.stock_sections())
+  part = turned_part(stock, section)
   (shape, page) = exported(part)
   expect plus_signs(shape).map(sign => nearest_pin(part, page, sign)).sorted()
-    == part.pins().map(pin => pin.name).filter(name => name.ends_with("+")).sorted()
+    == part.pins()
+      .map(pin => pin.name)
+      .filter(name => name.ends_with("+") or positive_numbers(stock).has(name))
+      .sorted()
 }
 
 test "an arrow is beside the pin that it marks" {
@@ -139,10 +152,11 @@ test "an arrow is beside the pin that it marks" {
     (Stock.pnp, "E"),
     (Stock.jfet, "G"),
     (Stock.potentiometer, "2"),
+    (Stock.dual_potentiometer, "2"),
   )
 
   // The first triangle is the arrow. A diode's has its weight toward the anode.
-  part = turned_part(stock)
+  part = turned_part(stock, Symbol.stock(stock).letters().first())
   (shape, page) = exported(part)
   triangles = shape.strokes.filter(stroke => stroke.size == 4 and stroke[0] == stroke[3])
   [[a, b, c, _], ..] = triangles else panic("it has an arrow")

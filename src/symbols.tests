@@ -1,4 +1,5 @@
 import ./captions
+import ./model
 
 const origin = Point { sheet: 1, x: 0, y: 0 }
 
@@ -10,14 +11,41 @@ fn expect_pins_around_body(footprint: Footprint) {
 }
 
 test "every pin has its own name, and its own place beside the body" (orientation: Orientation) {
-  for stock in Stock.all {
-    expect_pins_around_body(stock.footprint(origin, orientation))
+  for (stock, section) in model.stock_sections() {
+    expect_pins_around_body(stock.footprint(section, origin, orientation))
   }
 }
 
 test "a turned diode has its anode at the top" {
-  pins = Stock.diode.footprint(origin, Orientation {}.turned()).pins
+  pins = Stock.diode.footprint(none, origin, Orientation {}.turned()).pins
   expect pins[0] == Pin { name: "A", at: origin.plus(0, -2), inward: :down }
+}
+
+test "a section has the single symbol's prefix, body and pins, with the package's numbers" (
+  orientation: Orientation,
+) {
+  amplifiers = "IN-=2 IN+=3 OUT=1, IN-=6 IN+=5 OUT=7"
+  poles = "COM=2 A=1 B=3, COM=5 A=4 B=6"
+  for (stock, single, numbers) in [
+    (Stock.dual_op_amp, Stock.op_amp, "{amplifiers}, V+=8 V-=4"),
+    (:quad_op_amp, :op_amp, "{amplifiers}, IN-=9 IN+=10 OUT=8, IN-=13 IN+=12 OUT=14, V+=4 V-=11"),
+    (:dpdt_switch, :switch, "{poles}"),
+    (:three_pdt_switch, :switch, "{poles}, COM=8 A=7 B=9"),
+    (:dual_potentiometer, :potentiometer, "1=1 2=2 3=3, 1=4 2=5 3=6"),
+  ] {
+    plain = single.footprint(none, origin, orientation)
+    sections =
+      Symbol.stock(stock).letters().map(letter => stock.footprint(letter, origin, orientation))
+    expect stock.prefix == single.prefix and sections.all(section => section.body == plain.body)
+    found = sections.map(
+      section => section.pins
+        .map(pin => {
+          "{plain.pins.first_where(other => other.at == pin.at)?.name else "none"}={pin.name}"
+        })
+        .join(" ")
+    )
+    expect found.join(", ") == numbers
+  }
 }
 
 type NameLength = Int where 0 <= it <= 7

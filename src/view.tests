@@ -50,6 +50,13 @@ test "a part is found by its title, turned, placed and erased" {
   expect not screen_after("adio\r{escape}").contains("○")
 }
 
+test "a part that has sections starts at A, and its symbols are listed after the single ones" {
+  expect screen_after("adual op\r\r").contains("U1A: Dual op amp")
+  expect drawing_after("adual op\r\ra3pdt\rLL\r").contains("SW1A")
+  expect App.new(Design.new()).symbols_matching("")[13..].map(symbol => symbol.title()).join(", ")
+    == "Battery, Dual op amp, Quad op amp, DPDT switch, 3PDT switch, Dual potentiometer"
+}
+
 test "a search that finds nothing places nothing" {
   expect screen_after("azzz\r").contains("Add a part")
 }
