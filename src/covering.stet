@@ -1,41 +1,43 @@
 // Finds the parts that have something under them, which a file that was edited by hand may have.
 import ./design { Design }
 import ./geometry { Point, Rect }
-import ./parts { Name, Part }
+import ./parts { Part, SectionName }
 import ./wiring { lies_on }
 
 // Whether the part's body covers a wire, a label, or another part's pin or body at this point.
+// Each section counts as a part here, since it can cover another of the same part.
 pub spec fn covers_something(drawn: Design, part: Part, point: Point) -> Bool {
   part.has_body_at(point)
     and ((any wire in drawn.wires { lies_on(point, wire) })
       or (any label in drawn.labels { label.at == point })
       or (any other in drawn.parts.all {
-        other.name != part.name and (other.has_pin_at(point) or other.has_body_at(point))
+        other.section_name() != part.section_name()
+          and (other.has_pin_at(point) or other.has_body_at(point))
       }))
 }
 
 // A part, and a square at which it covers something.
-pub data Cover { part: Name, at: Point }
+pub data Cover { part: SectionName, at: Point }
 
 // Returns a Cover for each part that has anything under it, in the order of their names.
 pub fn find(drawn: Design) -> List<Cover> {
   claim every part in drawn.parts.all {
     every point: Point {
       if covers_something(drawn, part, point) {
-        any cover in result { cover.part == part.name }
+        any cover in result { cover.part == part.section_name() }
       }
     }
   }
 
   claim every cover in result {
     any part in drawn.parts.all {
-      part.name == cover.part and covers_something(drawn, part, cover.at)
+      part.section_name() == cover.part and covers_something(drawn, part, cover.at)
     }
   }
 
-  covers =
-    covered_squares(drawn).map(((index, at)) => Cover { part: drawn.parts.all[index].name, at })
-  covers.sorted_by(cover => cover.part)
+  covers = covered_squares(drawn)
+    .map(((index, at)) => Cover { part: drawn.parts.all[index].section_name(), at })
+  covers.sorted_by(cover => cover.part.sort_key())
 }
 
 // The same, with each part's index in place of its name.

@@ -2,7 +2,7 @@
 import json { Json }
 import ./geometry { Direction, Point, Rect, SheetId }
 import ./nets { Link, Nets, Node }
-import ./parts { Name, Part, PartPin, Parts }
+import ./parts { Name, Part, PartPin, Parts, keeps_groups }
 import ./symbols { OwnSymbol }
 import ./wiring { Wire, cross_at, has_end_at, has_same_lines, is_passed, lies_on }
 import ./words { Line, Word }
@@ -74,11 +74,12 @@ pub data Contents {
 
 pub Contents is Json { is_saved = true }
 
-pub table Flaw   | message: LogLine {
-  bad_sheets     | "it needs at least one sheet, and the sheets' ids have to be in order"
-  repeated_name  | "two parts have the same name"
-  repeated_label | "two labels are at the same point"
-  stray_point    | "something is on a sheet that isn't listed, or beyond its edge"
+pub table Flaw    | message: LogLine {
+  bad_sheets      | "it needs at least one sheet, and the sheets' ids have to be in order"
+  repeated_name   | "two parts have the same name"
+  unlike_sections | "a part's sections have different symbols, values or locks"
+  repeated_label  | "two labels are at the same point"
+  stray_point     | "something is on a sheet that isn't listed, or beyond its edge"
 }
 
 pub fn Design.contents(self) -> Contents {
@@ -107,9 +108,15 @@ pub fn Design.of(take contents: Contents) -> Design {
   if ids.is_empty() or not ids.is_sorted() or Set.of(ids).size < ids.size { fail Flaw.bad_sheets }
   if has_shared_point(labels) { fail Flaw.repeated_label }
 
-  named = Parts.of(parts) else fail Flaw.repeated_name
+  named = Parts.of(parts) else fail flaw_in(parts)
   if not are_on_paper(sheets, named, wires, labels) { fail Flaw.stray_point }
   Design { wires: tidied(wires, named, labels), sheets, own_symbols, parts: named, labels }
+}
+
+// Says why these can't be a design's parts.
+fn flaw_in(parts: [Part]) -> Flaw {
+  is_repeated = Set.of(parts.map(part => part.section_name())).size < parts.size
+  if is_repeated { :repeated_name } else { :unlike_sections }
 }
 
 fn has_shared_point(labels: [Label]) -> Bool {
@@ -198,7 +205,7 @@ pub fn Design.pins(self) -> List<PartPin> {
   // Nor may one escape its warning by passing for unused.
   claim every pin in result {
     any part in @parts.all {
-      part.name == pin.part and pin.is_unused == part.unused_pins.has(pin.name)
+      part.section_name() == pin.part and pin.is_unused == part.unused_pins.has(pin.name)
     }
   }
 
@@ -380,6 +387,16 @@ pub fn Design.place(edit self, part: Part) {
   @wires = tidied(@wires, @parts, @labels)
 }
 
+// Places a section that its part lacks.
+pub fn Design.place_section(edit self, part: Part) {
+  claim if succeeds { @shows(old @wires) and @parts.all == old @parts.all + [part] }
+  claim if fails { self == old self }
+
+  if @obstacle_to(part) is some(refusal) { fail refusal }
+  @parts.add_section(part)
+  @wires = tidied(@wires, @parts, @labels)
+}
+
 // The first step of a drag: puts a part at its new place, among the wires and labels that are left.
 pub fn Design.relocate(
   edit self,
@@ -390,8 +407,9 @@ pub fn Design.relocate(
 ) {
   claim if succeeds {
     @parts.all == (old @parts.all).with_item_at(index, Part {
-      ..moved,
-      name: (old @parts.all)[index].name,
+      ..(old @parts.all)[index],
+      at: moved.at,
+      orientation: moved.orientation,
     })
       and @labels == old labels
       and @sheets == old @sheets
@@ -404,7 +422,7 @@ pub fn Design.relocate(
 
   if has_shared_point(labels) { fail Refusal.on_a_label }
 
-  @parts.update(index, moved)
+  @parts.move(index, moved.at, moved.orientation)
   @labels = labels
   @wires = tidied(wires, @parts, @labels)
 }
@@ -412,15 +430,21 @@ pub fn Design.relocate(
 pub fn Design.set_value(edit self, index: Size, value: Line) {
   claim keeps_locked_names(old @parts.all, @parts.all)
 
-  @parts.update(index, Part { ..@parts.all[index], value })
+  @parts.set_value(@parts.all[index].name, value)
 }
 
 pub fn Design.rename(edit self, index: Size, name: Name) {
+  // Nothing changes but names and locks, and every section stays with its part.
+  claim self == Design { ..old self, parts: @parts } and keeps_groups(old @parts.all, @parts.all)
+  claim every i, part in old @parts.all {
+    @parts.all[i] == Part { ..part, name: @parts.all[i].name, is_locked: @parts.all[i].is_locked }
+  }
+
   @parts.rename(index, name) catch _ { fail Refusal.name_is_locked }
 }
 
 pub fn Design.toggle_lock(edit self, index: Size) {
-  @parts.update(index, Part { ..@parts.all[index], is_locked: not @parts.all[index].is_locked })
+  @parts.set_lock(@parts.all[index].name, not @parts.all[index].is_locked)
 }
 
 // Marks the pins at this point as meant to be unconnected, or takes that mark off if any has it.
@@ -434,17 +458,17 @@ pub fn Design.toggle_unused(edit self, point: Point) {
 }
 
 fn Design.set_unused(edit self, pin: PartPin, is_unused: Bool) {
-  index = @parts.all.find_where(part => part.name == pin.part) else panic("a pin is on a part")
+  index = @parts.find(pin.part) else panic("a pin is on a part")
   var unused_pins = @parts.all[index].unused_pins.filter(name => name != pin.name)
   if is_unused { unused_pins.push(pin.name) }
-  @parts.update(index, Part { ..@parts.all[index], unused_pins })
+  @parts.set_unused_pins(index, unused_pins)
 }
 
 pub fn Design.renumber(edit self) {
   claim keeps_locked_names(old @parts.all, @parts.all)
 
-  // Nothing changes but numbers.
-  claim self == Design { ..old self, parts: @parts } and @parts.all.size == old @parts.all.size
+  // Nothing changes but numbers, and every section stays with its part.
+  claim self == Design { ..old self, parts: @parts } and keeps_groups(old @parts.all, @parts.all)
   claim every i, part in old @parts.all {
     @parts.all[i] == Part { ..part, name: Name { ..part.name, number: @parts.all[i].name.number } }
   }

@@ -34,7 +34,7 @@ pub fn dragged(before: Design, index: Size, at: Point, orientation: Orientation)
 
 // Takes these tags along. Any others have their wires redrawn, and their labels stay.
 fn attempt(before: Design, index: Size, moved: Part, carried: [Tag]) -> Design {
-  proved require index < before.parts.all.size and moved.name == before.parts.all[index].name
+  proved require index < before.parts.all.size and is_moved(before.parts.all[index], moved)
   proved require are_tags_of(before, before.parts.all[index], carried)
 
   claim if succeeds { moves_one_part(before, result, index, moved) }
@@ -64,6 +64,10 @@ spec fn moves_one_part(before: Design, after: Design, index: Size, moved: Part) 
     and carries_labels(before, before.parts.all[index], after.labels)
     and after.sheets == before.sheets
     and after.own_symbols == before.own_symbols
+}
+
+spec fn is_moved(part: Part, moved: Part) -> Bool {
+  moved == Part { ..part, at: moved.at, orientation: moved.orientation }
 }
 
 spec fn are_tags_of(drawn: Design, part: Part, found: [Tag]) -> Bool {
@@ -229,7 +233,7 @@ fn Pairing.add(edit self, was: Net, now: Net) -> Bool {
 data Lead { pin: Point, anchor: Point }
 
 fn propose(before: Design, index: Size, moved: Part, carried: [Tag]) -> Design {
-  proved require index < before.parts.all.size and moved.name == before.parts.all[index].name
+  proved require index < before.parts.all.size and is_moved(before.parts.all[index], moved)
   proved require are_tags_of(before, before.parts.all[index], carried)
 
   claim if succeeds { moves_one_part(before, result, index, moved) }

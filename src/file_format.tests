@@ -16,6 +16,8 @@ fn sample() -> Design {
   drawn.place(Part.new(:own(chip), point(20, 20)))
   drawn.place(Part { ..Part.new(:stock(:resistor), point(-2, 0)), value: "4.7kΩ" })
   drawn.place(Part.new(:stock(:resistor), point(-2, 9)))
+  drawn.place(Part { ..Part.new(:stock(:dpdt_switch), point(40, 0)), value: "Tone" })
+  drawn.place_section(Part { ..drawn.parts.all[3], section: 'B', at: point(40, 5) })
   drawn.toggle_lock(1)
   drawn.toggle_unused(point(-4, 0))
   drawn.add_wires([Wire.between(point(0, 0), point(8, 0))])
@@ -47,6 +49,23 @@ test "a file that breaks a rule is refused, with the reason" {
   expect reason_after(`"GND"`, `"gnd"`).contains("in capitals")
   expect reason_after(`"Power"`, `"\u001b[2J"`).contains("control characters")
   expect reason_after(`"labels"`, `"notes":[],"labels"`).contains("isn't known")
+}
+
+test "a file is refused if a part's sections disagree, or one is there twice or doesn't exist" {
+  second = `"section":"B","is_locked":false,"symbol":{"stock":"dpdt_switch"},"value":"Tone"`
+  for (before, after, reason) in [
+    ("Tone", "Gain", "different symbols, values or locks"),
+    ("false", "true", "different symbols, values or locks"),
+    ("dpdt_switch", "three_pdt_switch", "different symbols, values or locks"),
+    (`"B"`, `"A"`, "the same name"),
+    (`"B"`, `"C"`, "one of its symbol's sections"),
+    (`"section":"B",`, "", "one of its symbol's sections"),
+    ("dpdt_switch", "switch", "one of its symbol's sections"),
+  ] {
+    expect reason_after(second, second.replace(before, after)).contains(reason)
+  }
+
+  expect reason_after(`"R2"`, `"SW1"`).contains("different symbols")
 }
 
 // Most damage spoils the JSON, but a changed digit reaches the checks that come after it.

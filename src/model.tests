@@ -406,7 +406,7 @@ pub fn Paper.listing(self, drawn: Design, start: Point) -> Listing {
   pins = drawn.pins().filter(pin => reached.has(pin.at))
   Listing {
     labels: Set.of(names).keys().sorted(),
-    pins: pins.map(pin => "{pin.part.prefix}{pin.part.number}.{pin.name}").sorted(),
+    pins: pins.map(pin => "{pin.part.name.prefix}{pin.part.name.number}.{pin.name}").sorted(),
   }
 }
 
@@ -660,7 +660,7 @@ test "a part gets one warning if it covers anything, which leads to a covered sq
         or occupants[at].any(name => name != part.name)
     })
 
-    warned = found.filter(warning => "{warning}" == "Something is under {part.name}.")
+    warned = found.filter(warning => "{warning}" == "Something is under {part.section_name()}.")
     expect warned.size == min(covered.size, 1)
     expect warned.all(warning => covered.has(warning.place()))
   }

@@ -29,6 +29,8 @@ pub SectionName is Shown {
   }
 }
 
+pub fn SectionName.sort_key(self) -> (Name, Letter) { (@name, @section else 'A') }
+
 // One section of a part, as it's placed on a sheet. For most symbols, that's the whole part.
 pub data Part {
   name: Name,
@@ -69,11 +71,11 @@ pub spec fn Part.has_body_at(self, point: Point) -> Bool {
     and @symbol.footprint(@section, @at, @orientation).body.has(point)
 }
 
-// A pin of a placed part, which is written as in R1.2.
-pub data PartPin { part: Name, name: Text, at: Point, is_unused: Bool }
+// A pin of a placed part, which is written as in R1.2, without its section's letter.
+pub data PartPin { part: SectionName, name: Text, at: Point, is_unused: Bool }
 
 pub PartPin is Shown {
-  fn text(self) -> Text { "{@part}.{@name}" }
+  fn text(self) -> Text { "{@part.name}.{@name}" }
 }
 
 pub fn Part.pins(self) -> List<PartPin> {
@@ -82,45 +84,71 @@ pub fn Part.pins(self) -> List<PartPin> {
   }
 
   claim every pin in result {
-    pin.part == @name and pin.is_unused == @unused_pins.has(pin.name)
+    pin.part == @section_name() and pin.is_unused == @unused_pins.has(pin.name)
   }
 
   @footprint().pins.map(pin => PartPin {
-    part: @name,
+    part: @section_name(),
     name: pin.name,
     at: pin.at,
     is_unused: @unused_pins.has(pin.name),
   })
 }
 
+// Has an item for each section that's placed. Those with the same name make up one part.
 pub type Parts { pub readonly all: List<Part> }
-  // No two parts have the same name.
-  claim has_distinct_names(@all)
+  // A part's sections share one symbol, value and lock, and none is there twice. So a part that has
+  // no sections has its name to itself.
+  claim are_consistent(@all)
 
-spec fn has_distinct_names(parts: [Part]) -> Bool {
+spec fn are_consistent(parts: [Part]) -> Bool {
   every i in 0..parts.size {
-    every j in 0..i { parts[i].name != parts[j].name }
+    every j in 0..i { can_coexist(parts[i], parts[j]) }
   }
+}
+
+spec fn can_coexist(a: Part, b: Part) -> Bool {
+  a.name != b.name
+    or (a.section != b.section
+      and a.symbol == b.symbol
+      and a.value == b.value
+      and a.is_locked == b.is_locked)
+}
+
+// Whether these two could be sections of one part.
+fn Part.is_like(self, other: Part) -> Bool {
+  @symbol == other.symbol and @value == other.value and @is_locked == other.is_locked
 }
 
 pub fn Parts.new() -> Parts { Parts { all: [] } }
 
-// Returns none if two of them have the same name.
+// Returns none if two that have the same name aren't different sections of one part.
 pub fn Parts.of(all: [Part]) -> Parts? {
-  claim (result is not none) == has_distinct_names(all)
+  claim (result is not none) == are_consistent(all)
   claim if result is some(parts) { parts.all == all }
 
-  var names = Set<Name>()
+  var placed = Set<SectionName>(), latest = Map<Name, Size>()
   for done, part in all {
-    invariant every name: Name {
-      names.has(name) == all[..done].any(seen => seen.name == name)
+    invariant are_consistent(all[..done])
+    invariant every name: SectionName {
+      placed.has(name) == all[..done].any(seen => seen.section_name() == name)
     }
 
-    if names.has(part.name) { return none }
-    names.add(part.name)
+    invariant every name, index in latest { index < done and all[index].name == name }
+    invariant every seen in all[..done] { latest.has(seen.name) }
+
+    if placed.has(part.section_name()) { return none }
+    if latest.get(part.name) is some(index) and not part.is_like(all[index]) { return none }
+    placed.add(part.section_name())
+    latest[part.name] = done
   }
 
   Parts { all }
+}
+
+// Returns the index of a section, if it's placed.
+pub fn Parts.find(self, wanted: SectionName) -> Size? {
+  @all.find_where(part => part.section_name() == wanted)
 }
 
 // Returns the first name that isn't taken, counting up from `first`.
@@ -132,18 +160,31 @@ fn free_name(taken: Set<Name>, first: Name) -> Name {
   name
 }
 
-fn lowest_free_name(parts: [Part], prefix: Prefix) -> Name {
-  claim every part in parts { part.name != result }
+fn lowest_free_name(taken: [Name], prefix: Prefix) -> Name {
+  claim not taken.has(result)
 
-  free_name(Set.of(parts.map(part => part.name)), Name { prefix, number: 1 })
+  free_name(Set.of(taken), Name { prefix, number: 1 })
 }
 
-// Adds a part, unlocked, under the lowest number that's free.
+// Starts a new part, unlocked, under the lowest number that's free.
 pub fn Parts.add(edit self, part: Part) {
-  // No part that's already there is renamed.
+  // No part that's already there is renamed, or gains a section.
   claim @all.size == old @all.size + 1 and @all[..old @all.size] == old @all
+  claim every other in old @all { other.name != @all[old @all.size].name }
 
-  @all.push(Part { ..part, name: lowest_free_name(@all, part.name.prefix), is_locked: false })
+  name = lowest_free_name(@all.map(other => other.name), part.name.prefix)
+  @all.push(Part { ..part, name, is_locked: false })
+}
+
+// Adds a section that its part lacks.
+pub fn Parts.add_section(edit self, part: Part) {
+  require @all.all(
+    other => other.name != part.name or (other.section != part.section and other.is_like(part))
+  )
+
+  claim @all == old @all + [part]
+
+  @all.push(part)
 }
 
 pub fn Parts.remove(edit self, index: Size) {
@@ -154,39 +195,74 @@ pub fn Parts.remove(edit self, index: Size) {
 
 pub fn Parts.clear_sheet(edit self, id: SheetId) { @all.retain(part => part.at.sheet != id) }
 
-// Changes everything about a part but its name.
-pub fn Parts.update(edit self, index: Size, part: Part) {
+pub fn Parts.move(edit self, index: Size, at: Point, orientation: Orientation) {
   require index < @all.size
 
-  @all[index] = Part { ..part, name: @all[index].name }
+  @all[index] = Part { ..@all[index], at, orientation }
+}
+
+pub fn Parts.set_unused_pins(edit self, index: Size, take names: List<Text>) {
+  require index < @all.size
+
+  @all[index].unused_pins = names
+}
+
+pub fn Parts.set_value(edit self, name: Name, value: Line) {
+  @all = @all.map(part => if part.name == name { Part { ..part, value } } else { part })
+}
+
+pub fn Parts.set_lock(edit self, name: Name, is_locked: Bool) {
+  @all = @all.map(part => if part.name == name { Part { ..part, is_locked } } else { part })
+}
+
+// Two sections are in one part afterward exactly if they were before.
+pub spec fn keeps_groups(before: [Part], after: [Part]) -> Bool {
+  after.size == before.size and every i in 0..before.size {
+    every j in 0..before.size {
+      (after[i].name == after[j].name) == (before[i].name == before[j].name)
+    }
+  }
 }
 
 pub data NameIsLocked { name: Name }
 
-// Gives a part a name, and locks it. An unlocked part that had that name gets another number.
+// Gives a whole part a name, and locks it. An unlocked part that had that name gets another number.
 pub fn Parts.rename(edit self, index: Size, name: Name) {
   require index < @all.size
 
-  claim @all.size == old @all.size
+  claim keeps_groups(old @all, @all)
   claim if succeeds {
     @all[index] == Part { ..(old @all)[index], name, is_locked: true }
   }
 
   claim every i, part in old @all {
-    if part.is_locked and i != index { @all[i] == part }
+    @all[i] == Part { ..part, name: @all[i].name, is_locked: @all[i].is_locked }
   }
 
-  holder = @all.find_where(part => part.name == name) else index
-  if holder != index and @all[holder].is_locked { fail NameIsLocked { name } }
+  claim every i, part in old @all {
+    if part.is_locked and part.name != (old @all)[index].name { @all[i] == part }
+  }
 
-  @all[index].name = name
-  @all[index].is_locked = true
-  if holder != index { @all[holder].name = lowest_free_name(@all, name.prefix) }
+  was = @all[index].name
+  if name != was and @all.any(part => part.name == name and part.is_locked) {
+    fail NameIsLocked { name }
+  }
+
+  spare =
+    lowest_free_name(@all.map(part => if part.name == was { name } else { part.name }), name.prefix)
+  @all = @all.map(part => if part.name == was {
+    Part { ..part, name, is_locked: true }
+  } else if part.name == name {
+    Part { ..part, name: spare }
+  } else {
+    part
+  })
 }
 
-// Numbers the unlocked parts afresh: sheet by sheet, from left to right, and then from the top.
+// Numbers the unlocked parts afresh: sheet by sheet, from left to right, and then from the top. A
+// part takes its turn at the first of its sections.
 pub fn Parts.renumber(edit self) {
-  claim @all.size == old @all.size
+  claim keeps_groups(old @all, @all)
 
   // A locked part stays just as it was, and any other changes only its number.
   claim every i, part in old @all {
@@ -198,52 +274,43 @@ pub fn Parts.renumber(edit self) {
   }
 
   names = names_in_reading_order(@all)
-  @all = List.filled_by(@all.size, i => Part { ..@all[i], name: names[i] })
+  @all = @all.map(part => Part { ..part, name: names[part.name] })
 }
 
-// Returns a name for each part.
-fn names_in_reading_order(parts: [Part]) -> List<Name> {
-  proved require has_distinct_names(parts)
-
-  claim keeps_prefixes_and_locks(parts, result)
-  claim every i in 0..result.size {
-    every j in 0..i { result[i] != result[j] }
+// Returns the new name for each old one.
+fn names_in_reading_order(parts: [Part]) -> Map<Name, Name> {
+  claim every part in parts {
+    result.has(part.name) and (not part.is_locked or result[part.name] == part.name)
   }
 
-  var names = parts.map(part => part.name)
+  claim is_renumbering(result)
+
   var taken = Set.of(parts.filter(part => part.is_locked).map(part => part.name))
+  var names = Map.of(taken.keys(), name => (name, name))
   var latest = Map<Prefix, Number>()
-  order = List.filled_by(parts.size, i => i).sorted_by(i => parts[i].at)
-
-  // Every part gets its turn, so by the end each name is locked or has just been given out.
-  prove every i in 0..parts.size { order.has(i) }
-  for done, index in order {
-    invariant every i in 0..parts.size {
-      if parts[i].is_locked or order[..done].has(i) { taken.has(names[i]) }
+  order = parts.map(part => (part.at, part.name)).sorted_by(((at, _)) => at)
+  for done, (_, was) in order {
+    invariant is_renumbering(names)
+    invariant every _, name in names { taken.has(name) }
+    invariant every seen in order[..done] { names.has(seen.1) }
+    invariant every part in parts {
+      if part.is_locked { names.get(part.name) == part.name }
     }
 
-    invariant every i in 0..parts.size {
-      every j in 0..i {
-        if (parts[i].is_locked or order[..done].has(i))
-            and (parts[j].is_locked or order[..done].has(j)) {
-          names[i] != names[j]
-        }
-      }
-    }
-
-    if parts[index].is_locked { continue }
-    prefix = parts[index].name.prefix
-    name = free_name(taken, Name { prefix, number: latest.get(prefix) else 1 })
+    if names.has(was) { continue }
+    name = free_name(taken, Name { ..was, number: latest.get(was.prefix) else 1 })
     taken.add(name)
-    latest[prefix] = name.number
-    names[index] = name
+    latest[was.prefix] = name.number
+    names[was] = name
   }
 
   names
 }
 
-spec fn keeps_prefixes_and_locks(parts: [Part], names: [Name]) -> Bool {
-  names.size == parts.size and every i, part in parts {
-    names[i].prefix == part.name.prefix and (not part.is_locked or names[i] == part.name)
+// Each name keeps its prefix, and no two become one.
+spec fn is_renumbering(names: Map<Name, Name>) -> Bool {
+  every was, name in names {
+    name.prefix == was.prefix
+      and every other_was, other in names { other_was == was or other != name }
   }
 }

@@ -1,6 +1,6 @@
 fn name(typed: Str) -> Name { Name.read(typed) else panic("that's a name") }
 
-fn names(parts: Parts) -> Text { parts.all.map(part => "{part.name}").join(" ") }
+fn names(parts: Parts) -> Text { parts.all.map(part => "{part.section_name()}").join(" ") }
 
 // Each place is a sheet, an x and a y.
 fn resistors_at(places: [(Int, Int, Int)]) -> Parts {
@@ -54,4 +54,34 @@ test "a name can be taken from an unlocked part, but not from a locked one" {
   expect names(parts) == "R3 R2 R1" and parts.all[2].is_locked
   expect parts.rename(1, name("R1")) fails NameIsLocked { .. }
   expect names(parts) == "R3 R2 R1" and not parts.all[1].is_locked
+}
+
+// U1A is at x = 20 and U1B at x = 0, with U2A between them.
+fn two_duals() -> Parts {
+  var parts = Parts.new()
+  for x in [20, 10] {
+    parts.add(Part.new(:stock(:dual_op_amp), Point { sheet: 1, x, y: 0 }))
+  }
+
+  parts.add_section(Part { ..parts.all[0], section: 'B', at: Point { sheet: 1, x: 0, y: 0 } })
+  parts
+}
+
+test "a value or a lock is set for all of a part's sections, and for no other part" {
+  var parts = two_duals()
+  parts.set_value(name("U1"), "TL072")
+  parts.set_lock(name("U1"), true)
+  expect parts.all.map(part => ("{part.value}", part.is_locked))
+    == [("TL072", true), ("", false), ("TL072", true)]
+}
+
+test "sections stay together when their part takes a name, loses one or is numbered" {
+  var parts = two_duals()
+  parts.rename(1, name("U1"))
+  expect names(parts) == "U2A U1A U2B"
+  parts.set_lock(name("U1"), false)
+  parts.renumber()
+  expect names(parts) == "U1A U2A U1B"
+  parts.rename(2, name("IC7"))
+  expect names(parts) == "IC7A U2A IC7B" and parts.all[0].is_locked
 }

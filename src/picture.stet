@@ -5,7 +5,7 @@ import ./art
 import ./captions { Subject }
 import ./geometry { Direction, Point, Rect }
 import ./nets { Net }
-import ./parts { Name, Part }
+import ./parts { Part, SectionName }
 import ./snapshot { Snapshot }
 import ./symbols { Footprint }
 import ./wiring { Wire }
@@ -210,7 +210,7 @@ pub fn paint_sheet(edit frame: Frame, viewport: Viewport, shown: Snapshot, lit: 
 }
 
 fn paint_parts(edit frame: Frame, viewport: Viewport, shown: Snapshot) {
-  var warned_parts = Set<Name>(), warned_marks = Set<Point>()
+  var warned_parts = Set<SectionName>(), warned_marks = Set<Point>()
   for warning in shown.warnings {
     if warning is :under_part(cover) { warned_parts.add(cover.part) }
     if warning is :marked_pin(pin) { warned_marks.add(pin.at) }
@@ -219,7 +219,12 @@ fn paint_parts(edit frame: Frame, viewport: Viewport, shown: Snapshot) {
   for index, footprint in shown.footprints {
     if not footprint.body.grown(1).overlaps(viewport.area()) { continue }
     part = shown.design.parts.all[index]
-    style = if warned_parts.has(part.name) { warning_style } else { Style { color: :cyan } }
+    style = if warned_parts.has(part.section_name()) {
+      warning_style
+    } else {
+      Style { color: :cyan }
+    }
+
     paint_body(edit frame, viewport, part, footprint, style)
     for pin in part.pins() {
       if pin.is_unused {

@@ -23,7 +23,7 @@ pub type Snapshot {
     every b: Node { (@nets.at(a) == @nets.at(b)) == @design.connects(a, b) }
   }
 
-// What's on one net. The pins are in the order of their parts' names.
+// What's on one net. The pins are in the order of their parts' names, and then of their letters.
 pub data Members { pins: List<PartPin> = [], labels: List<Label> = [] }
 
 // Returns each name that the labels give the net, with those of rails first.
@@ -37,7 +37,7 @@ pub fn Snapshot.of(take drawn: Design) -> Frozen<Snapshot> {
   claim lists_members(result.members, result.nets, (old drawn).pins(), (old drawn).labels)
 
   found = drawn.nets()
-  members = group_by_net(drawn.pins().sorted_by(pin => pin.part), drawn.labels, found)
+  members = group_by_net(drawn.pins().sorted_by(pin => pin.part.sort_key()), drawn.labels, found)
   Frozen.of(Snapshot {
     footprints: drawn.parts.all.map(part => part.footprint()),
     captions: captions.lay_out(drawn),

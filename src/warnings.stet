@@ -86,7 +86,9 @@ pub fn find(drawn: Design) -> List<Warning> {
   claim every part in drawn.parts.all {
     every point: Point {
       if covers_something(drawn, part, point) {
-        any warning in result { warning is :under_part(cover) and cover.part == part.name }
+        any warning in result {
+          warning is :under_part(cover) and cover.part == part.section_name()
+        }
       }
     }
   }
@@ -98,7 +100,7 @@ pub fn find(drawn: Design) -> List<Warning> {
       :marked_pin(pin) => is_wrongly_marked(drawn, drawn.pins(), pin)
       :joined_rails(a, b) => is_short(drawn, a, b)
       :under_part(cover) => any part in drawn.parts.all {
-        part.name == cover.part and covers_something(drawn, part, cover.at)
+        part.section_name() == cover.part and covers_something(drawn, part, cover.at)
       }
     }
   }
@@ -145,7 +147,7 @@ fn faulty_pins(pins: [PartPin], found: Nets) -> (List<PartPin>, List<PartPin>) {
     pin => pin.is_unused and counts.get(found.at_point(pin.at)) is some(count) and count > 1
   )
   loose = pins.filter(pin => not pin.is_unused and counts.get(found.at_point(pin.at)) == 1)
-  (marked.sorted_by(pin => pin.part), loose.sorted_by(pin => pin.part))
+  (marked.sorted_by(pin => pin.part.sort_key()), loose.sorted_by(pin => pin.part.sort_key()))
 }
 
 fn pin_counts(pins: [PartPin], found: Nets) -> Map<Net, Int> {

@@ -47,3 +47,11 @@ test "rails are joined through a label on another sheet, but not through a part"
   expect messages(drawn)
     == ["The supply rails GND and +9V are joined.", "The supply rails GND and VB are joined."]
 }
+
+test "a section that covers another of its own part is warned of by its letter" {
+  var contents = Design.new().contents()
+  first = Part.new(:stock(:dual_op_amp), point(0))
+  contents.parts.extend([Part { ..first, section: 'C', at: point(3) }, first])
+  expect messages(Design.of(contents)).filter(message => message.contains("under"))
+    == ["Something is under U1C."]
+}
