@@ -1,6 +1,7 @@
 // The connection list and the parts list.
 import csv
 import ./design { Design }
+import ./sections
 import ./snapshot { Snapshot }
 
 // Has a line for each net that has a pin, and then the warnings. The nets that have labels come
@@ -25,11 +26,12 @@ pub fn connection_list(shown: Snapshot) -> Text {
   text
 }
 
-// Has a row for each kind of part and value, as CSV for a spreadsheet.
+// Has a row for each kind of part and value, as CSV for a spreadsheet. A part counts once,
+// however many of its sections are placed.
 pub fn parts_list(drawn: Design) -> Text {
   var sheet = csv.Writer.for_people(',', [:general, :words, :words, :words])
   sheet.write_row(["Quantity", "Part", "Value", "Names"])
-  parts = drawn.parts.all.sorted_by(part => part.name)
+  parts = sections.firsts(drawn.parts.all)
   for (title, value), group in parts.group_by(part => (part.symbol.title(), "{part.value}")) {
     sheet.write_row(["{group.size}", title, value, group.map(part => "{part.name}").join(" ")])
   }

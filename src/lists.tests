@@ -52,3 +52,13 @@ test "the parts list groups by kind and value, and counts R10 after R9" {
 test "a value can't run as a formula" {
   expect parts_list(in_series([(:resistor, "=1+1")])).contains("'=1+1")
 }
+
+test "the parts list counts a part once, whichever of its sections are placed" {
+  var drawn = in_series([(:dual_op_amp, "TL072"), (:op_amp, "TL072"), (:dual_op_amp, "TL072")])
+  for (section, x) in [('C', 20), ('B', 30)] {
+    drawn.place_section(Part { ..drawn.parts.all[0], section, at: point(x) })
+  }
+
+  if each(false, true) { drawn.erase(point(0)) }
+  expect parts_list(drawn).lines()[1..] == ["2,Dual op amp,TL072,U1 U3", "1,Op amp,TL072,U2"]
+}

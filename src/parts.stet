@@ -201,10 +201,10 @@ pub fn Parts.move(edit self, index: Size, at: Point, orientation: Orientation) {
   @all[index] = Part { ..@all[index], at, orientation }
 }
 
-pub fn Parts.set_unused_pins(edit self, index: Size, take names: List<Text>) {
+pub fn Parts.set_unused_pins(edit self, index: Size, unused_pins: [Text]) {
   require index < @all.size
 
-  @all[index].unused_pins = names
+  @all[index] = Part { ..@all[index], unused_pins }
 }
 
 pub fn Parts.set_value(edit self, name: Name, value: Line) {

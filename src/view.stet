@@ -73,6 +73,8 @@ fn warning_summary(found: [Warning]) {
       ui.label("! Something is under {cover.part}", style: picture.warning_style)
     some(:marked_pin(pin)) =>
       ui.label("! Unused pin {pin} is connected", style: picture.warning_style)
+    some(:missing_section(gap)) =>
+      ui.label("! Section {gap.missing} isn't placed", style: picture.warning_style)
 
     // Loose pins come last, so there's no other kind.
     some(:loose_pin(_)) =>

@@ -1,15 +1,18 @@
 // Finds the mistakes that a drawing can hide: joined rails, things under parts, connected pins that
-// are marked as unused, and loose pins.
+// are marked as unused, missing sections and loose pins.
 import ./covering { Cover, covers_something }
 import ./design { Design, Label }
 import ./geometry { Point }
 import ./nets { Net, Nets }
 import ./parts { PartPin }
+import ./sections { Gap, is_gap, lacks }
+import ./symbols { Letter }
 
 pub type Warning =
   | joined_rails(Label, Label)
   | under_part(Cover)
   | marked_pin(PartPin)
+  | missing_section(Gap)
   | loose_pin(PartPin)
 
 pub Warning is Shown {
@@ -18,6 +21,7 @@ pub Warning is Shown {
       :joined_rails(first, other) => "The supply rails {first.name} and {other.name} are joined."
       :under_part(cover) => "Something is under {cover.part}."
       :marked_pin(pin) => "Pin {pin} is marked as unused, but is connected."
+      :missing_section(gap) => "Section {gap.missing} isn't placed."
       :loose_pin(pin) => "Pin {pin} is loose."
     }
   }
@@ -27,6 +31,7 @@ pub fn Warning.place(self) -> Point {
   match self {
     :joined_rails(_, other) => other.at
     :under_part(cover) => cover.at
+    :missing_section(gap) => gap.at
     :marked_pin(pin) | :loose_pin(pin) => pin.at
   }
 }
@@ -93,11 +98,25 @@ pub fn find(drawn: Design) -> List<Warning> {
     }
   }
 
+  // Every section that a part lacks gets a warning.
+  claim every part in drawn.parts.all {
+    every letter: Letter {
+      if lacks(drawn.parts.all, part, letter) {
+        any warning in result {
+          warning is :missing_section(gap)
+            and gap.missing.name == part.name
+            and gap.missing.section == letter
+        }
+      }
+    }
+  }
+
   // No warning is false.
   claim every warning in result {
     match warning {
       :loose_pin(pin) => is_loose(drawn, drawn.pins(), pin)
       :marked_pin(pin) => is_wrongly_marked(drawn, drawn.pins(), pin)
+      :missing_section(gap) => is_gap(drawn.parts.all, gap)
       :joined_rails(a, b) => is_short(drawn, a, b)
       :under_part(cover) => any part in drawn.parts.all {
         part.section_name() == cover.part and covers_something(drawn, part, cover.at)
@@ -123,6 +142,7 @@ pub fn find(drawn: Design) -> List<Warning> {
   joined_rails(drawn.labels, found)
     + covering.find(drawn).map(cover => Warning.under_part(cover))
     + marked.map(pin => Warning.marked_pin(pin))
+    + sections.gaps(drawn.parts).map(gap => Warning.missing_section(gap))
     + loose.map(pin => Warning.loose_pin(pin))
 }
 

@@ -55,3 +55,24 @@ test "a section that covers another of its own part is warned of by its letter" 
   expect messages(Design.of(contents)).filter(message => message.contains("under"))
     == ["Something is under U1C."]
 }
+
+test "missing sections come after marked pins and before loose ones, and lead to the first letter" {
+  var drawn = Design.new()
+  quad = Part.new(:stock(:quad_op_amp), point(0))
+  drawn.place(Part { ..quad, section: 'E' })
+  drawn.place_section(Part { ..quad, section: 'C', at: point(10) })
+  drawn.place(Part.new(:stock(:resistor), point(14)))
+  drawn.toggle_unused(point(16))
+  drawn.rail("VB", point(16))
+  drawn.rail("VB", point(0).plus(0, 2))
+  expect messages(drawn) == [
+    "Pin R1.2 is marked as unused, but is connected.",
+    "Section U1A isn't placed.",
+    "Section U1B isn't placed.",
+    "Section U1D isn't placed.",
+    "Pin U1.9 is loose.",
+    "Pin U1.10 is loose.",
+    "Pin U1.4 is loose.",
+  ]
+  expect find(drawn)[1..4].all(warning => warning.place() == point(10))
+}
