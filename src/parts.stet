@@ -198,13 +198,15 @@ pub fn Parts.clear_sheet(edit self, id: SheetId) { @all.retain(part => part.at.s
 pub fn Parts.move(edit self, index: Size, at: Point, orientation: Orientation) {
   require index < @all.size
 
-  @all[index] = Part { ..@all[index], at, orientation }
+  @all[index].at = at
+  @all[index].orientation = orientation
 }
 
 pub fn Parts.set_unused_pins(edit self, index: Size, unused_pins: [Text]) {
   require index < @all.size
 
-  @all[index] = Part { ..@all[index], unused_pins }
+  edit part = @all[index]
+  part.unused_pins = unused_pins
 }
 
 pub fn Parts.set_value(edit self, name: Name, value: Line) {
