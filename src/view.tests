@@ -1,23 +1,7 @@
-import extra/tui { Frame }
+import ./bench { Bench, clear_line, escape }
 import ./design { Design, Label }
 import ./file_format
 import ./model { Listing }
-
-const escape = "\x1b"
-const clear_line = "\x15"
-
-// An editor on a terminal that isn't there.
-type Bench { screen: Screen, session: ui.Session }
-
-fn Bench.new(size: (Int, Int) = (80, 24)) -> Bench {
-  Bench { screen: Screen { app: App.new(Design.new()) }, session: ui.Session.new(size) }
-}
-
-// Types the keys, and returns the screen after them.
-fn Bench.press(edit self, typed: Str) -> ignorable Frame {
-  @session.send_keys(typed, uses_alt: false)
-  @session.render((edit provider) => with ui.View = edit provider { show(edit @screen) })
-}
 
 fn screen_after(typed: Str) -> Text {
   var bench = Bench.new()
@@ -310,8 +294,6 @@ test "a symbol of one's own is previewed, placed and wired" {
   expect screen_after("{buffer_form}\r\r").contains("U1: Buffer")
   expect screen_after("{buffer_form}\r\rabuf\rLL\rhhhhwhh").contains("Net: U1.OUT U2.IN")
 }
-
-fn Bench.subject(self) -> Text { subject_line(@screen.app).trim() }
 
 test "the line below the sheet leaves out a value that's the same as the title" {
   var bench = Bench.new()
