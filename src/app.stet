@@ -5,6 +5,7 @@ import ./drag
 import ./geometry { Direction, Orientation, Point, SheetId }
 import ./nets { Net }
 import ./parts { Name, Part }
+import ./sections
 import ./snapshot { Snapshot }
 import ./symbol_form { SymbolForm }
 import ./symbols { Stock, Symbol }
@@ -13,8 +14,8 @@ import ./words { Line }
 
 pub type Mode =
   | browsing
-  | choosing(Choice)  // The list of symbols is open.
-  | placing(Part)     // A new part follows the cursor.
+  | choosing(Choice)    // The list of symbols is open.
+  | placing(Placement)  // A new part or section follows the cursor.
   | dragging(Drag)
   | drawing_wire(Sketch)
   | asking(Question, Text)
@@ -30,6 +31,9 @@ pub fn Mode.is_on_sheet(self) -> Bool {
 
 // A wire, or a part that has wires to take along, has to stay on its sheet.
 pub fn Mode.can_leave_sheet(self) -> Bool { self is :browsing | :placing(_) }
+
+// Unless it `starts_part`, `held` is a missing section of the part whose name it has.
+pub data Placement { held: Part, starts_part: Bool }
 
 // `held` is the part as it would be put down. `preview` is none while that would be refused.
 pub data Drag { index: Size, held: Part, preview: Frozen<Snapshot>? }
@@ -143,7 +147,7 @@ pub fn App.open_sheet(edit self, index: Int) {
   id = @design().sheets.get(index)?.id else return @notice.add("There's no sheet {index + 1}.")
   if id == @cursor.sheet { return }
   @jump_to(@shown().label_on(id, @lit_net()) else @resting_place(id))
-  if edit @mode is :placing(part) { part.at = @cursor }
+  if edit @mode is :placing(placement) { placement.held.at = @cursor }
 }
 
 pub fn App.turn_sheets(edit self, count: Int) {
@@ -167,7 +171,7 @@ pub fn App.move_cursor(edit self, direction: Direction, steps: Int) {
   }
 
   @cursor = @cursor.step(direction, steps)
-  if edit @mode is :placing(part) { part.at = @cursor }
+  if edit @mode is :placing(placement) { placement.held.at = @cursor }
   if @mode is :dragging(Drag { index, held, .. }) { @hold(index, Part { ..held, at: @cursor }) }
 }
 
@@ -212,7 +216,9 @@ pub fn App.symbols_matching(self, search: Str) -> List<Symbol> {
     .sorted_by(symbol => not symbol.title().lower_ascii().starts_with(wanted))
 }
 
-pub fn App.start_placing(edit self, symbol: Symbol) { @mode = :placing(Part.new(symbol, @cursor)) }
+pub fn App.start_placing(edit self, symbol: Symbol) {
+  @mode = :placing(Placement { held: Part.new(symbol, @cursor), starts_part: true })
+}
 
 // A new symbol is ready to place at once.
 pub fn App.define_symbol(edit self, form: SymbolForm) {
@@ -227,15 +233,23 @@ pub fn App.remove_symbol(edit self, index: Size) {
   @notice = "The symbol is deleted. Parts that are already placed stay as they were."
 }
 
-// A copy has the same symbol, value and orientation, and gets a name of its own.
+// A copy has the same symbol, value and orientation. It's the part's first missing section, or else
+// it starts a part that gets a name of its own.
 pub fn App.start_copying(edit self) {
-  @mode = :placing(Part { ..@design().parts.all[@pointed_part()], at: @cursor, unused_pins: [] })
+  original = @design().parts.all[@pointed_part()]
+  gap = sections.gaps(@design().parts).first_where(each => each.missing.name == original.name)
+  section = gap?.missing.section else original.symbol.letters().first()
+  held = Part { ..original, section, at: @cursor, unused_pins: [] }
+  @mode = :placing(Placement { held, starts_part: gap is none })
 }
 
 // Turns or flips the part that's being held, or else the one under the cursor.
 pub fn App.reorient(edit self, change: fn(Orientation) -> Orientation) {
   match copy @mode {
-    :placing(part) => @mode = :placing(Part { ..part, orientation: change(part.orientation) })
+    :placing(Placement { held, starts_part }) => {
+      turned = Part { ..held, orientation: change(held.orientation) }
+      @mode = :placing(Placement { held: turned, starts_part })
+    }
     :dragging(Drag { index, held, .. }) =>
       @hold(index, Part { ..held, orientation: change(held.orientation) })
     :browsing => {
@@ -250,7 +264,11 @@ pub fn App.reorient(edit self, change: fn(Orientation) -> Orientation) {
 // Finishes whatever is following the cursor.
 pub fn App.confirm(edit self) {
   match copy @mode {
-    :placing(part) => @change((edit draft) => draft.place(part))
+    :placing(Placement { held, starts_part }) => @change((edit draft) => if starts_part {
+      draft.place(held)
+    } else {
+      draft.place_section(held)
+    })
     :dragging(Drag { index, held, .. }) => @put_down(index, held)
     :drawing_wire(sketch) => @change((edit draft) => draft.add_wires(sketch.trail.wires()))
     else => {}

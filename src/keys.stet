@@ -13,7 +13,7 @@ pub table Command | key: Char | help: Str {
   erase           | 'd'       | "erase (or Delete)"
   wire            | 'w'       | "draw a wire"
   dot             | '.'       | "join or part a crossing"
-  copy_part       | 'c'       | "copy a part"
+  copy_part       | 'c'       | "copy a part, or add a section"
   value           | 'v'       | "set a part's value"
   rename          | 'n'       | "name a part, and lock it"
   lock            | 'o'       | "lock or unlock its name"

@@ -112,9 +112,9 @@ fn sheet(edit screen: Screen, columns: Size, rows: Size) {
   screen.viewport = viewport
   ui.canvas((edit frame) => {
     picture.paint_sheet(edit frame, viewport, screen.app.shown(), screen.app.lit_net())
-    if screen.app.mode is :placing(part) {
-      fits = screen.app.design().obstacle_to(part) is none
-      picture.paint_lone_part(edit frame, viewport, part, held_style(fits))
+    if screen.app.mode is :placing(placement) {
+      fits = screen.app.design().obstacle_to(placement.held) is none
+      picture.paint_lone_part(edit frame, viewport, placement.held, held_style(fits))
     }
 
     if screen.app.mode is :dragging(drag) and drag.preview is none {
