@@ -4,7 +4,7 @@ import ./design { Design, Label, Refusal }
 import ./drag
 import ./geometry { Direction, Orientation, Point, SheetId }
 import ./nets { Net }
-import ./parts { Name, Part }
+import ./parts { Part, SectionName }
 import ./sections
 import ./snapshot { Snapshot }
 import ./symbol_form { SymbolForm }
@@ -309,7 +309,7 @@ pub fn App.ask_value(edit self) {
 
 pub fn App.ask_name(edit self) {
   index = @pointed_part()
-  @mode = :asking(:name(index), "{@design().parts.all[index].name}")
+  @mode = :asking(:name(index), "{@design().parts.all[index].section_name()}")
 }
 
 pub fn App.ask_label(edit self, is_rail: Bool) {
@@ -328,7 +328,10 @@ pub fn App.answer(edit self, question: Question, typed: Str) {
   (at, sheet) = (@cursor, @sheet_index())
   @change((edit draft) => match question {
     :value(part) => draft.set_value(part, text)
-    :name(part) => draft.rename(part, Name.read(text) else fail Refusal.bad_name)
+    :name(part) => match (SectionName.read(text) else fail Refusal.bad_name) {
+      SectionName { name, section: none } => draft.rename(part, name)
+      SectionName { name, section: some(letter) } => draft.name_section(part, name, letter)
+    }
     :label(is_rail) => {
       draft.put_label(Label {
         at,

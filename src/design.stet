@@ -2,8 +2,8 @@
 import json { Json }
 import ./geometry { Direction, Point, Rect, SheetId }
 import ./nets { Link, Nets, Node }
-import ./parts { Name, Part, PartPin, Parts, keeps_groups }
-import ./symbols { OwnSymbol }
+import ./parts { Name, Part, PartPin, Parts, SectionName, has_same_place, keeps_groups, plays }
+import ./symbols { Letter, OwnSymbol }
 import ./wiring { Wire, cross_at, has_end_at, has_same_lines, is_passed, lies_on }
 import ./words { Line, Word }
 
@@ -16,6 +16,11 @@ pub table Refusal     | message: Str {
   no_part_here        | "Put the cursor on a part first."
   name_is_locked      | "Another part has that name, and it's locked."
   bad_name            | "A name is letters and then a number, such as R12."
+  no_sections         | "A name is letters and then a number. This part has no sections."
+  no_such_part        | "No part has that name, so it has no sections."
+  other_symbol        | "That part has another symbol."
+  no_such_section     | "That part has no section with that letter."
+  changes_shape       | "That would change a section's shape."
   bad_text            | "That can't have control characters."
   bad_label           | "A label is one word, such as INPUT or +9V."
   label_at_crossing   | "Wires can't cross at a label, since it would join them."
@@ -441,6 +446,45 @@ pub fn Design.rename(edit self, index: Size, name: Name) {
   }
 
   @parts.rename(index, name) catch _ { fail Refusal.name_is_locked }
+}
+
+// Makes one section that letter of the part with this name. If that's already placed, the two swap.
+pub fn Design.name_section(edit self, index: Size, name: Name, letter: Letter) {
+  require index < @parts.all.size
+
+  claim if fails { self == old self }
+
+  // No wire, label or pin moves.
+  claim self == Design { ..old self, parts: @parts } and @parts.all.size == old @parts.all.size
+  claim every i, part in old @parts.all { has_same_place(part, @parts.all[i]) }
+
+  // The section gets the name, and no other changes, but for one that had it.
+  claim if succeeds {
+    @parts.all[index].name == name and @parts.all[index].section == letter
+  }
+
+  claim every i, part in old @parts.all {
+    if i != index and @parts.all[i] != part {
+      part.name == name and part.section == letter and plays(@parts.all[i], (old @parts.all)[index])
+    }
+  }
+
+  // Nothing is taken from another part that's locked.
+  claim every i, part in old @parts.all {
+    if part.is_locked and part.name != (old @parts.all)[index].name { @parts.all[i] == part }
+  }
+
+  (part, wanted) = (@parts.all[index], SectionName { name, section: letter })
+  if part.section is none { fail Refusal.no_sections }
+  if part.section_name() == wanted { return }
+  owner = @parts.all.find_where(other => other.name == name) else fail Refusal.no_such_part
+  if @parts.all[owner].symbol != part.symbol { fail Refusal.other_symbol }
+  if not part.symbol.has_section(letter) { fail Refusal.no_such_section }
+  if name != part.name and @parts.all[owner].is_locked and @parts.find(wanted) is not none {
+    fail Refusal.name_is_locked
+  }
+
+  @parts.reassign(index, owner, letter) catch _ { fail Refusal.changes_shape }
 }
 
 pub fn Design.toggle_lock(edit self, index: Size) {

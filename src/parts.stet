@@ -29,6 +29,16 @@ pub SectionName is Shown {
   }
 }
 
+pub SectionName is FromText {
+  // Reads a name such as "U2B" or "r12".
+  fn read(typed: Str) -> SectionName? {
+    if Name.read(typed) is some(name) { return SectionName { name, section: none } }
+    var rest = typed.upper_ascii()
+    letter = try Letter.of(try rest.pop())
+    SectionName { name: try Name.read(rest), section: letter }
+  }
+}
+
 pub fn SectionName.sort_key(self) -> (Name, Letter) { (@name, @section else 'A') }
 
 // One section of a part, as it's placed on a sheet. For most symbols, that's the whole part.
@@ -259,6 +269,68 @@ pub fn Parts.rename(edit self, index: Size, name: Name) {
   } else {
     part
   })
+}
+
+// Both have their bodies and their pins on the same squares, so the same wires reach them.
+pub spec fn has_same_place(a: Part, b: Part) -> Bool {
+  every point: Point {
+    a.has_pin_at(point) == b.has_pin_at(point) and a.has_body_at(point) == b.has_body_at(point)
+  }
+}
+
+// Whether `part` has the name, letter, symbol, value and lock of `role`.
+pub spec fn plays(part: Part, role: Part) -> Bool {
+  part.section_name() == role.section_name()
+    and part.symbol == role.symbol
+    and part.value == role.value
+    and part.is_locked == role.is_locked
+}
+
+pub data ShapeWouldChange {}
+
+// Returns another section as it would be in this one's place, with its marks on the same squares.
+fn Part.recast_as(self, role: Part) -> Part {
+  claim if succeeds { plays(result, role) and has_same_place(self, result) }
+
+  var recast = Part { ..role, at: @at, orientation: @orientation }
+  footprint = recast.footprint()
+  if not footprint.has_shape_of(@footprint()) { fail ShapeWouldChange {} }
+  marked = @pins().filter(pin => pin.is_unused).map(pin => pin.at)
+  recast.unused_pins = footprint.pins.filter(pin => marked.has(pin.at)).map(pin => pin.name)
+  recast
+}
+
+// Makes one section that letter of the part at `owner`. If that's already placed, the two swap.
+pub fn Parts.reassign(edit self, index: Size, owner: Size, letter: Letter) {
+  require index < @all.size, owner < @all.size, @all[owner].symbol.has_section(letter)
+
+  claim if fails { self == old self }
+  claim if succeeds {
+    is_reassigned(old @all, @all, index, Part { ..(old @all)[owner], section: letter })
+  }
+
+  role = Part { ..@all[owner], section: letter }
+  recast = @all[index].recast_as(role)
+  if @find(role.section_name()) is some(holder) {
+    @all[holder] = @all[holder].recast_as(@all[index])
+  }
+
+  @all[index] = recast
+}
+
+// The section at `index` has the role, and any that had it has that section's. No other changes,
+// and every pin is where it was.
+pub spec fn is_reassigned(before: [Part], after: [Part], index: Size, role: Part) -> Bool {
+  after.size == before.size and index < before.size and every i, part in before {
+    has_same_place(part, after[i])
+      and if i == index {
+        plays(after[i], role)
+      } else if part.section_name() == role.section_name() {
+        plays(after[i], before[index])
+      } else {
+        after[i] == part
+      }
+  }
 }
 
 // Numbers the unlocked parts afresh: sheet by sheet, from left to right, and then from the top. A

@@ -21,6 +21,12 @@ test "a name reads back from its text, so different names look different" (origi
   expect Name.read("{original}") == original
 }
 
+test "a section's name has one letter more, and reads back too" (original: SectionName) {
+  expect SectionName.read("{original}") == original
+  expect SectionName.read("sw02c") == SectionName { name: name("SW2"), section: 'C' }
+  expect SectionName.read(each("", "B", "UB", "1B", "U0B", "U1AB", "U1 B", "U1É", "U1B2")) is none
+}
+
 test "a new part gets the lowest number that's free for its prefix" {
   var parts = resistors_at([(1, 0, 0), (1, 9, 0), (1, 18, 0)])
   parts.remove(1)

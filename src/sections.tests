@@ -1,6 +1,6 @@
 // Works on parts that have sections, by the keys that a user would press.
 import ./app { App }
-import ./bench { Bench, escape }
+import ./bench { Bench, clear_line, escape }
 import ./file_format
 import ./lists
 
@@ -20,6 +20,21 @@ fn Bench.add(edit self, title: Str, x: Int, value: Str = "") {
 fn Bench.copy_to(edit self, x: Int) {
   @press("c")
   @press_at(x, 0, "\r")
+}
+
+fn Bench.name(edit self, x: Int, typed: Str) { @press_at(x, 0, "n{clear_line}{typed}\r") }
+
+fn Bench.expect_refusal(edit self, x: Int, typed: Str, reason: Str) {
+  (before, undo_count) = (copy @screen.app.design(), @screen.app.past.size)
+  @name(x, typed)
+  expect @screen.app.notice.contains(reason)
+  expect @screen.app.design() == before and @screen.app.past.size == undo_count
+  @press(escape)
+}
+
+fn Bench.subject_at(edit self, x: Int) -> Text {
+  @press_at(x, 0, "")
+  @subject()
 }
 
 // Returns what's placed, sheet by sheet and from left to right, with a star for a lock.
@@ -129,4 +144,92 @@ test "a section is dragged by itself, with its tag and its wire to another secti
   expect drawn.parts.all.map(part => (part.at.x, part.at.y)) == [(0, -3), (10, 0)]
   expect drawn.labels.map(label => (label.at.x, label.at.y)) == [(-4, -2)]
   expect bench.connections().has("net1: U1.1 U1.5")
+}
+
+test "two sections of a part swap, and their pins take new numbers on the same wires" {
+  var bench = whole_tl072()
+  bench.press_at(0, -2, "p+9V\r")
+  bench.press_at(0, 2, "g1")
+  for (x, y, label) in [(-2, 1, "IN"), (2, 0, "MID"), (8, 1, "MID"), (12, 0, "OUT")] {
+    bench.press_at(x, y, "t{label}\r")
+  }
+
+  bench.press_at(8, -1, "x")
+  before = bench.connections()
+  expect before[..5] == ["+9V: U1.8", "GND: U1.4", "IN: U1.3", "MID: U1.1 U1.5", "OUT: U1.7"]
+
+  bench.name(0, "U1B")
+  expect bench.connections()[2..5] == ["IN: U1.5", "MID: U1.3 U1.7", "OUT: U1.1"]
+  marked = bench.screen.app.design().pins().filter(pin => pin.is_unused)
+  expect marked.map(pin => ("{pin}", pin.at.x, pin.at.y)) == [("U1.2", 8, -1)]
+  expect bench.names() == "U1B U1A U1C"
+
+  bench.expect_refusal(0, "U1C", "shape")
+  bench.expect_refusal(0, "U1D", "no section with that letter")
+  bench.expect_refusal(0, "U7A", "No part has that name")
+  bench.press("u")
+  expect bench.connections() == before
+}
+
+test "a section swaps with another part's unless that's locked, or takes a letter that's free" {
+  var bench = Bench.new()
+  bench.add("Dual op amp", 0, "TL072")
+  bench.add("Dual op amp", 10, "NE5532")
+  bench.name(10, "U1A")
+  expect bench.subject_at(10) == "U1A: Dual op amp TL072"
+  expect bench.subject_at(0) == "U2A: Dual op amp NE5532"
+
+  bench.press("u")
+  bench.press_at(0, 0, "o")
+  bench.expect_refusal(10, "U1A", "locked")
+  bench.name(10, "U1B")
+  expect bench.subject() == "U1B (locked): Dual op amp TL072" and bench.names() == "U1A* U1B*"
+  expect bench.parts_rows() == ["1,Dual op amp,TL072,U1"] and bench.missing() == "U1C"
+}
+
+test "a locked part's sections can swap with each other, and with an unlocked part's" {
+  var bench = Bench.new()
+  bench.add("DPDT", 20)
+  bench.add("DPDT", 0)
+  bench.press("o")
+  bench.copy_to(10)
+  bench.name(10, "sw2a")
+  expect bench.names() == "SW2B* SW2A* SW1A"
+  bench.name(0, "SW1A")
+  expect bench.names() == "SW1A SW2A* SW2B*"
+}
+
+test "a section can't join a part with another symbol, and a plain part has no letter" {
+  var bench = Bench.new()
+  bench.add("Dual op amp", 0)
+  bench.add("Quad op amp", 10)
+  bench.add("Op amp", 20)
+  bench.expect_refusal(0, each("U2A", "U2B", "U3A"), "another symbol")
+  bench.expect_refusal(20, each("U1B", "U3A"), "This part has no sections.")
+}
+
+test "a section's name is offered as it stands, and entering that changes nothing" {
+  var bench = Bench.new()
+  bench.add("Dual op amp", 0)
+  bench.press("llxhhhhkxjll")
+  undo_count = bench.screen.app.past.size
+  bench.press("n\r")
+  expect bench.screen.app.mode is :browsing and bench.screen.app.past.size == undo_count
+  bench.press("n\x7fb\r")
+  expect bench.names() == "U1B"
+}
+
+test "numbering goes by a part's first section on the page, and a plain name is for all of them" {
+  var bench = Bench.new()
+  bench.add("Op amp", 10)
+  bench.add("Dual op amp", 20)
+  bench.copy_to(0)
+  bench.add("Dual op amp", 30)
+  expect bench.names() == "U2B U1 U2A U3A"
+  bench.press("N")
+  expect bench.names() == "U1B U2 U1A U3A"
+  bench.name(0, "U3")
+  expect bench.names() == "U3B* U2 U3A* U1A"
+  bench.press("N")
+  expect bench.names() == "U3B* U1 U3A* U2A"
 }

@@ -143,6 +143,11 @@ fn Stock.footprint(self, section: Letter?, center: Point, orientation: Orientati
   Footprint { body, pins }
 }
 
+// Whether the two differ only in their pins' names.
+pub fn Footprint.has_shape_of(self, other: Footprint) -> Bool {
+  @body == other.body and Set.of(@pins.map(pin => pin.at)) == Set.of(other.pins.map(pin => pin.at))
+}
+
 pub fn Footprint.collides_with(self, other: Footprint) -> Bool {
   @body.overlaps(other.body)
     or @pins.any(pin => other.body.has(pin.at))
