@@ -31,6 +31,8 @@ pub table Refusal     | message: Str {
   changes_connections | "That would change which pins are connected."
   bad_prefix          | "A prefix is letters only, such as U or SW."
   repeated_pin        | "Two pins have the same name."
+  empty_section       | "Every section needs at least one pin."
+  too_many_sections   | "A symbol can have 26 sections, from A to Z."
   blank_symbol        | "A symbol needs a title, and at least one pin."
   title_is_taken      | "Another of your symbols has that title."
   off_the_paper       | "That's beyond the edge of the sheet."

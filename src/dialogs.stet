@@ -2,7 +2,7 @@
 import extra/term_ui as ui
 import extra/tui { Style }
 import ./app { App, Choice, Question }
-import ./geometry { Direction, Point }
+import ./geometry { Direction, Orientation, Point }
 import ./keys { Command }
 import ./parts { Part }
 import ./picture { Viewport }
@@ -51,11 +51,23 @@ fn prompt(edit app: App, question: Question, take typed: Text) {
   })
 }
 
+// Shows a symbol's sections side by side, from A, as far as there's room.
 fn preview(symbol: Symbol) {
-  center = Point { sheet: 1, x: 0, y: 0 }
+  origin = Point { sheet: 1, x: 0, y: 0 }
+  var row = List<Part>(), width = 0
+  for section in symbol.sections() {
+    // It reaches as far as its pins, on both sides.
+    reach = symbol.footprint(section, origin, Orientation {}).body.high.x + 1
+    row.push(Part { ..Part.new(symbol, origin.plus(width + reach, 0)), section })
+    width += 2 * reach + 1
+  }
+
   ui.canvas((edit frame) => {
-    viewport = Viewport.centered(center, frame.columns, frame.rows)
-    picture.paint_lone_part(edit frame, viewport, Part.new(symbol, center), Style {})
+    middle = max(min(width / 2, frame.columns / 4), row[0].at.x)
+    viewport = Viewport.centered(origin.plus(middle, 0), frame.columns, frame.rows)
+    for part in row {
+      picture.paint_lone_part(edit frame, viewport, part, Style {})
+    }
   })
 }
 
@@ -130,7 +142,11 @@ fn symbol_editor(edit app: App, take form: SymbolForm) {
     var is_entered = field("Title", edit form.title, "such as PT2399")
     if field("Prefix", edit form.prefix, "such as U") { is_entered = true }
     for side in Direction.all {
-      if field(side_title(side), edit form.sides[Int(side)], "names, with spaces between") {
+      if field(
+        side_title(side),
+        edit form.sides[Int(side)],
+        "names, with spaces between, and | between sections",
+      ) {
         is_entered = true
       }
     }

@@ -68,6 +68,13 @@ test "a file is refused if a part's sections disagree, or one is there twice or 
   expect reason_after(`"R2"`, `"SW1"`).contains("different symbols")
 }
 
+test "a file's own symbol can't have an empty section, but may have a pin that's called |" {
+  pin = `{"name":"IN","side":"left"}`
+  expect reason_after(pin, `{"name":"IN","side":"left","section":"B"}`).contains("an empty section")
+  expect reason_after(pin, `{"name":"X","side":"up","section":"A"},` + pin).contains("in none")
+  expect reason_after(`"IN"`, `"|"`) == "it was read"
+}
+
 // Most damage spoils the JSON, but a changed digit reaches the checks that come after it.
 type Damage = cut_short | any_byte(u8) | digit(u8)
 

@@ -233,3 +233,44 @@ test "numbering goes by a part's first section on the page, and a plain name is 
   bench.press("N")
   expect bench.names() == "U3B* U1 U3A* U2A"
 }
+
+const cd4093 = "s\rCD4093\t\t1 2 | 5 6 | 8 9 | 12 13\t3 | 4 | 10 | 11\t| | | | 14\t| | | | 7"
+
+fn Bench.pins_by_section(self) -> List<Text> {
+  @screen.app.design().parts.all.map(part => part.pins().map(pin => pin.name).join(" "))
+}
+
+test "a symbol of one's own has a box for each section" {
+  var bench = Bench.new()
+  preview = bench.press(cd4093).text()
+  expect preview.contains("┤ 1 ") and preview.contains("┤ 13 ")
+  bench.press("\r\r")
+  expect bench.subject() == "U1A: CD4093"
+  for x in [10, 20, 30, 40] { bench.copy_to(x) }
+  expect bench.names() == "U1A U1B U1C U1D U1E" and bench.missing() == ""
+  expect bench.pins_by_section() == ["1 2 3", "5 6 4", "8 9 10", "12 13 11", "14 7"]
+  expect file_format.decode(file_format.encode(bench.screen.app.design()))
+    == bench.screen.app.design()
+}
+
+test "a box takes a letter whose box has the same shape, and no other" {
+  var bench = Bench.new()
+  bench.press("{cd4093}\r\r")
+  bench.name(0, "U1D")
+  expect bench.pins_by_section() == ["12 13 11"]
+  bench.expect_refusal(0, "U1E", "shape")
+
+  // Turned, A's pins are closer together than D's, whichever of the two is being named.
+  bench.copy_to(10)
+  bench.press("r")
+  bench.expect_refusal(10, "U1D", "shape")
+  bench.expect_refusal(0, "U1A", "shape")
+}
+
+test "a part keeps its sections when its symbol is changed, and is then of another symbol" {
+  var bench = Bench.new()
+  bench.press("s\rGate\t\t1 | 2\r\rs\x1b[B\r\t\t | 3\r")
+  bench.add("Gate", 10)
+  expect bench.missing() == "U1B U2B U2C"
+  bench.expect_refusal(0, "U2B", "another symbol")
+}

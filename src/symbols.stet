@@ -31,7 +31,7 @@ pub fn Symbol.prefix(self) -> Prefix {
 pub fn Symbol.letters(self) -> [Letter] {
   alphabet.first_items(match self {
     :stock(stock) => stock.pin_numbers().size
-    :own(_) => 0
+    :own(own) => own.pins.filter_map(pin => place_in_alphabet(try pin.section) + 1).max() else 0
   })
 }
 
@@ -52,7 +52,7 @@ pub fn Symbol.footprint(
 ) -> Footprint {
   match self {
     :stock(stock) => stock.footprint(section, center, orientation)
-    :own(own) => own.footprint(center, orientation)
+    :own(own) => own.footprint(section, center, orientation)
   }
 }
 
@@ -154,19 +154,35 @@ pub fn Footprint.collides_with(self, other: Footprint) -> Bool {
     or other.pins.any(pin => @body.has(pin.at))
 }
 
-// A box that the user has defined. The pins on each side are in order, from the top or the left.
+// A box that the user has defined, or one for each section. The pins on each side are in order,
+// from the top or the left.
 pub data OwnSymbol { title: Line, prefix: Prefix, pins: List<OwnPin> }
-  where has_distinct_names(pins), "has two pins with the same name"
+  where has_distinct_names(pins), "has two pins with the same name",
+    has_no_empty_section(pins), "has an empty section, or a pin that's in none"
 
-pub data OwnPin { name: Word, side: Direction }
+pub data OwnPin { name: Word, side: Direction, section: Letter? = none }
+
+// Either no pin has a letter, or they all do, and the letters run on from A.
+fn has_no_empty_section(pins: [OwnPin]) -> Bool {
+  if pins.all(pin => pin.section is none) { return true }
+  used = Set.of(pins.map(pin => pin.section))
+  alphabet.first_items(used.size).count(letter => used.has(letter)) == used.size
+}
 
 pub fn has_distinct_names(pins: [OwnPin]) -> Bool {
   Set.of(pins.map(pin => pin.name)).size == pins.size
 }
 
 // The box is sized afresh for each orientation, since the pins' names inside it stay level.
-fn OwnSymbol.footprint(self, center: Point, orientation: Orientation) -> Footprint {
-  sides = Direction.all.map(side => @pins.filter(pin => orientation.side_for(pin.side) == side))
+fn OwnSymbol.footprint(
+  self,
+  section: Letter?,
+  center: Point,
+  orientation: Orientation,
+) -> Footprint {
+  sides = Direction.all.map(
+    side => @pins.filter(pin => pin.section == section and orientation.side_for(pin.side) == side)
+  )
   [left, right, top, bottom] = sides.map(pins => Rank.of(pins)) else panic("there are four sides")
   rows = max(max(left.count, right.count), 1)
   half_width = max(
@@ -182,6 +198,7 @@ fn OwnSymbol.footprint(self, center: Point, orientation: Orientation) -> Footpri
 
   var counts = [0; 4], pins = List<Pin>()
   for pin in @pins {
+    if pin.section != section { continue }
     side = orientation.side_for(pin.side)
     count = sides[Int(side)].size
     is_reversed = if side is :left | :right { orientation.flips_y } else { orientation.flips_x }

@@ -60,7 +60,7 @@ test "a box has room for every pin and its name" (
   pins: List<(Direction, NameLength)>,
   orientation: Orientation,
 ) {
-  footprint = own_symbol(pins).footprint(origin, orientation)
+  footprint = own_symbol(pins).footprint(none, origin, orientation)
   expect_pins_around_body(footprint)
   expect footprint.body.has(origin)
 
@@ -79,6 +79,6 @@ test "a box has room for every pin and its name" (
 }
 
 test "a quarter turn takes a box's left pins to the top, with the first on the right" {
-  pins = own_symbol([(:left, 0), (:left, 0)]).footprint(origin, Orientation {}.turned()).pins
+  pins = own_symbol([(:left, 0), (:left, 0)]).footprint(none, origin, Orientation {}.turned()).pins
   expect pins.all(pin => pin.inward is :down) and pins[0].at.x > pins[1].at.x
 }
