@@ -3,6 +3,7 @@ import ./app { App }
 import ./bench { Bench, clear_line, escape }
 import ./file_format
 import ./lists
+import ./svg
 
 // Moves the cursor to a square of its sheet, with whatever it holds, and then types the keys.
 fn Bench.press_at(edit self, x: Int, y: Int, typed: Str) {
@@ -89,6 +90,9 @@ test "c gives each missing section, on any sheet, and then starts a part with th
   expect bench.names() == "U1A U1B U1C" and bench.missing() == ""
   expect bench.screen.app.design().parts.all[2].at == Point { sheet: 2, x: 0, y: 0 }
   expect bench.parts_rows() == ["1,Dual op amp,TL072,U1"]
+  picture = svg.drawing(bench.screen.app.shown())
+  for word in "U1A U1B U1C 1 2 3 4 5 6 7 8".words() { expect picture.count(">{word}<") == 1 }
+
   bench.press("o")
   bench.copy_to(10)
   expect bench.names() == "U1A* U1B* U1C* U2A" and bench.subject() == "U2A: Dual op amp TL072"

@@ -48,7 +48,18 @@ const input_signs = "M-20-16h8M-20 16h8M-16 12v8"
 const supply_leads = "M0-40V-19M0 40V19"
 const supply_signs = "M5-30h6M8-33v6M5 30h6"
 
-const supply_paths: (Text, Text) = ("{triangle}{supply_leads}{supply_signs}", "")
+// A supply section has its signs inside, since pin 4 beside a minus would read as -4.
+const supply_paths: (Text, Text) = ("{triangle}{supply_leads}M-3-10h6M0-13v6M-3 10h6", "")
+
+// Where the middle of each pin's number goes, in pixels before the section is turned. That's beside
+// the pin's lead and off the grid, so there's room for it however crowded the sheet is.
+table number_places(stock: Stock, is_supply: Bool) -> List<(Int, Int)> {
+  _                                 | true => [(10, -31), (10, 31)]
+  :dual_op_amp or :quad_op_amp      | _    => [(-32, -29), (-32, 29), (32, -10)]
+  :dpdt_switch or :three_pdt_switch | _    => [(-31, -9), (31, -29), (31, 29)]
+  :dual_potentiometer               | _    => [(-31, -9), (10, -14), (31, -9)]
+  _                                 | _    => []
+}
 
 // Places a sheet's points in the picture.
 data Page { area: Rect, top: Int }
@@ -93,6 +104,19 @@ fn Page.stock_part(self, stock: Stock, part: Part) -> Html {
   (x, y) = @pixel(part.at)
   solid: Html = if solids.is_empty() { "" } else { "<path fill='#8c1c13' d='{solids}'/>" }
   "<g stroke='#8c1c13' transform='matrix({a} {b} {c} {d} {x} {y})'><path fill='none' d='{lines}'/>{solid}</g>\n"
+}
+
+fn Page.pin_numbers(self, stock: Stock, part: Part, footprint: Footprint) -> List<Html> {
+  (x, y) = @pixel(part.at)
+  var numbers = List<Html>()
+  for i, place in number_places(stock, stock.is_supply(part.section)) {
+    (dx, dy) = part.orientation.apply(place.0, place.1)
+    numbers.push(
+      "<text x='{x + dx}' y='{y + dy + 4}' text-anchor='middle' fill='#444' font-size='11'>{footprint.pins[i].name}</text>\n"
+    )
+  }
+
+  numbers
 }
 
 fn Page.own_part(self, footprint: Footprint) -> Html {
@@ -151,10 +175,13 @@ fn Page.contents(self, shown: Snapshot) -> List<Html> {
 
   for index, part in shown.design.parts.all {
     if not @area.has(part.at) { continue }
-    items.push(match part.symbol {
-      :stock(stock) => @stock_part(stock, part)
-      :own(_) => @own_part(shown.footprints[index])
-    })
+    match part.symbol {
+      :stock(stock) => {
+        items.push(@stock_part(stock, part))
+        items.append(@pin_numbers(stock, part, shown.footprints[index]))
+      }
+      :own(_) => items.push(@own_part(shown.footprints[index]))
+    }
   }
 
   items.append(@marks(shown))

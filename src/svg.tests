@@ -233,9 +233,12 @@ fn expect_wires_and_dots(printed: Printed, page: Registration, drawn: Design, pa
 
 fn expect_part(printed: Printed, page: Registration, shape: Shape, part: Part) {
   expect_leads_on_pins(shape, part.footprint(), page)
-  if part.symbol is not :own(_) { return }
   for pin in part.footprint().pins {
-    expect printed.has_word(pin.name, page.pixel_of(pin.at.step(pin.inward, 2)), square / 4)
+    if part.symbol is :own(_) {
+      expect printed.has_word(pin.name, page.pixel_of(pin.at.step(pin.inward, 2)), square / 4)
+    } else if part.section is not none {
+      expect printed.has_word(pin.name, page.pixel_of(pin.at), 3 * square / 4)
+    }
   }
 }
 
@@ -274,5 +277,31 @@ test "the picture has the slow model's wires, dots, pins and labels, sheet by sh
     width = number_in(picture, "width")
     corners = shapes.flat_map(shape => shape.strokes.flat_map(stroke => stroke))
     expect corners.all(at => 0 < at.x < width and printed.top < at.y < printed.bottom)
+  }
+}
+
+test "each pin's number is nearest to that pin, and clear of the shape and of the grid's lines" {
+  (stock, section) = each(model.stock_sections().filter(each => each.1 is not none))
+  part = turned_part(stock, section)
+  (shape, page) = exported(part)
+  var drawn = Design.new()
+  drawn.place(part)
+  numbers = read_sheets(picture_of(drawn))[0].words.filter(word => word.0.to_int() is not none)
+  expect numbers.map(word => word.0) == part.pins().map(pin => pin.name)
+
+  ink = shape.ink()
+  for (number, at) in numbers {
+    // A digit is about 7 pixels wide and 8 high.
+    (middle, reach_x, reach_y) = (at.plus(0, 1), 3 * number.size + 1, 5)
+    expect nearest_pin(part, page, middle) == number
+    expect not ink.any(
+      pixel => (pixel.x - middle.x).abs() <= reach_x and (pixel.y - middle.y).abs() <= reach_y
+    )
+
+    // A wire can run along any line of the grid that's outside the body.
+    (low, high) =
+      (page.pixel_of(part.footprint().body.low), page.pixel_of(part.footprint().body.high))
+    for x in [low.x - square, high.x + square] { expect (x - middle.x).abs() > reach_x }
+    for y in [low.y - square, high.y + square] { expect (y - middle.y).abs() > reach_y }
   }
 }
