@@ -2,13 +2,13 @@
 // little as it can. Two characters fit in a square.
 import extra/tui
 import ./design { Design, Label }
-import ./geometry { Point, Rect }
+import ./geometry { Direction, Point, Rect }
 import ./parts { Part }
-import ./symbols { Footprint }
+import ./symbols { Footprint, Pin }
 
 pub type Align = left | center | right
 
-pub type Subject = name | locked_name | value | label | pin
+pub type Subject = name | locked_name | value | label | pin | pin_number
 
 // The text begins at `at`, is centered on it or ends there, as `align` says. It's `is_crowded` if
 // there was no room for it, so that it overlaps something.
@@ -55,6 +55,14 @@ fn Areas.count_in(self, strip: Rect) -> Int {
   }
 
   count
+}
+
+// The same for the strip and the squares around it. One that's in several rows counts in each.
+fn Areas.count_around(self, strip: Rect) -> Int {
+  [-1, 0, 1].sum(dy => @count_in(Rect {
+    low: strip.low.plus(-1, dy),
+    high: strip.high.plus(1, dy),
+  }))
 }
 
 fn overlap_count(index: Map<(Int, Int), List<Rect>>, key: (Int, Int), room: Rect) -> Int {
@@ -182,6 +190,42 @@ pub fn pin_names(footprint: Footprint) -> List<Caption> {
   })
 }
 
+// Returns the places for a pin's number: beside the pin, and then a square in or out from there.
+fn number_places(pin: Pin) -> List<Caption> {
+  sides: List<Direction> = if pin.inward is :left | :right { [:up, :down] } else { [:right, :left] }
+  [0, 1, -1].flat_map(steps => sides.map(side => {
+    at = pin.at.step(side).step(pin.inward, steps)
+
+    // A second digit goes away from the pin, or else away from the body.
+    is_leftward = if at.x == pin.at.x { pin.inward is :right } else { at.x < pin.at.x }
+    Caption {
+      text: pin.name,
+      subject: :pin_number,
+      at,
+      align: if is_leftward { :right } else { :left },
+    }
+  }))
+}
+
+// Returns the numbers of stock sections' pins, where there's room that's next to no other pin.
+fn Clutter.settle_numbers(edit self, drawn: Design) -> List<Caption> {
+  numbered = drawn.parts.all.filter(part => part.symbol is :stock(_) and part.section is not none)
+  if numbered.is_empty() { return [] }
+
+  var pins = Areas {}, numbers = List<Caption>()
+  for pin in drawn.pins() { pins.add(Rect.between(pin.at, pin.at)) }
+  for pin in numbered.flat_map(part => part.footprint().pins) {
+    places = number_places(pin)
+    number = places.first_where(
+      place => @clashes([place]) == (0, 0) and pins.count_around(place.room()) == 1
+    ) else continue
+    @captions.add(number.room())
+    numbers.push(number)
+  }
+
+  numbers
+}
+
 pub fn lay_out(drawn: Design) -> List<Caption> {
   var clutter = Clutter {}, captions = List<Caption>()
   for wire in drawn.wires { clutter.lines.add(wire.extent()) }
@@ -199,5 +243,6 @@ pub fn lay_out(drawn: Design) -> List<Caption> {
     captions.append(clutter.settle(part_layouts(part, body), body))
   }
 
+  captions.append(clutter.settle_numbers(drawn))
   captions
 }

@@ -2,9 +2,9 @@
 import random
 import extra/tui { Frame, Style }
 import ./geometry { Direction, Orientation }
+import ./model
 import ./picture { Viewport }
 import ./snapshot { Snapshot }
-import ./symbols { Stock }
 import ./wiring { Wire }
 
 fn point(x: Int, y: Int) -> Point { Point { sheet: 1, x, y } }
@@ -66,16 +66,23 @@ test "text that has no width, or is very wide, still gets a place on a crowded s
 const values: List<Text> = ["", "", "470k", "1M", "2N3904"]
 const label_names: List<Text> = ["A", "+9V", "GND", "OUTPUT"]
 
+const number_style = Style { color: :cyan, dim: true }
+
 fn crowded_sheet(seed: u64) -> Design {
   var rng = random.new(seed), drawn = Design.new()
+  kinds = model.stock_sections()
   for _ in 0..rng.between(1, 40) {
     at = point(rng.below(12), rng.below(12))
     match rng.below(3) {
-      0 => drawn.place(Part {
-        ..Part.new(:stock(Stock.all[rng.below(Stock.all.size)]), at),
-        orientation: Orientation { swaps_axes: rng.chance(0.5) },
-        value: values[rng.below(values.size)],
-      }) catch _ {}
+      0 => {
+        (stock, section) = kinds[rng.below(kinds.size)]
+        drawn.place(Part {
+          ..Part.new(:stock(stock), at),
+          section,
+          orientation: Orientation { swaps_axes: rng.chance(0.5) },
+          value: values[rng.below(values.size)],
+        }) catch _ {}
+      }
       1 => drawn.put_label(Label {
         at,
         name: label_names[rng.below(label_names.size)],
@@ -149,6 +156,36 @@ test "however crowded a sheet is, each word on it is whole, and names the right 
       named = word.seems_to_name(bodies)
       expect named.is_empty() or named.has(word.text)
     }
+  }
+}
+
+// Returns the names of the pins that are next to a number, even diagonally.
+fn Sighting.pins_nearby(self, drawn: Design) -> List<Text> {
+  drawn.pins().filter(pin => @area.grown(1).has(pin.at)).map(pin => pin.name)
+}
+
+test "a section that has room shows its name, its value and every number" (
+  orientation: Orientation,
+) {
+  for (stock, section) in model.stock_sections() {
+    if section is none { continue }
+    var drawn = Design.new()
+    part = Part { ..Part.new(:stock(stock), point(0, 0)), section, orientation, value: "TL072" }
+    drawn.place(part)
+    drawn.add_wires(
+      part.footprint().pins.map(pin => Wire.between(pin.at, pin.at.step(pin.inward, -4)))
+    )
+    frame = painted(drawn)
+    expect frame.text().contains("{part.section_name()}") and frame.text().contains("TL072")
+    expect words_in(frame, number_style).map(word => word.text).sorted()
+      == part.pins().map(pin => pin.name).sorted()
+  }
+}
+
+test "however crowded a sheet is, a number on it is next to its own pin and no other" (seed: u64) {
+  drawn = crowded_sheet(seed)
+  for word in words_in(painted(drawn), number_style) {
+    expect word.pins_nearby(drawn) == [word.text]
   }
 }
 

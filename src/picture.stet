@@ -239,6 +239,7 @@ table caption_style(subject: Subject) -> Style {
   :name          => Style { bold: true }
   :locked_name   => Style { bold: true, underline: true }
   :value or :pin => Style {}
+  :pin_number    => Style { color: :cyan, dim: true }
   :label         => Style { color: :magenta }
 }
 

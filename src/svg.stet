@@ -90,7 +90,7 @@ fn Page.caption(self, caption: Caption) -> Html {
 
   (color, weight) = match caption.subject {
     :name | :locked_name => ("#222", "bold")
-    :value | :pin => ("#444", "normal")
+    :value | :pin | :pin_number => ("#444", "normal")
     :label => ("#14529c", "normal")
   }
 
@@ -189,8 +189,11 @@ fn Page.contents(self, shown: Snapshot) -> List<Html> {
     if @area.has(label.at) { items.push(@label(label)) }
   }
 
+  // The pins' numbers have been written already, with those that the screen has no room for.
   for caption in shown.captions {
-    if @area.has(caption.at) { items.push(@caption(caption)) }
+    if @area.has(caption.at) and caption.subject is not :pin_number {
+      items.push(@caption(caption))
+    }
   }
 
   items
