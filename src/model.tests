@@ -6,9 +6,9 @@ import ./drag
 import ./file_format
 import ./geometry { Direction, Orientation, Point }
 import ./lists
-import ./parts { Name, Part }
+import ./parts { Name, Part, SectionName }
 import ./snapshot { Snapshot }
-import ./symbols { Letter, OwnPin, OwnSymbol, Stock, Symbol }
+import ./symbols { Letter, OwnPin, OwnSymbol, Stock, Symbol, alphabet }
 import ./warnings { Warning }
 import ./wiring { Wire }
 
@@ -97,6 +97,10 @@ type Sides = List<Direction> where 1 <= it.size <= 6
 type Step =
   | place(Stock, Spot, Orientation)
   | place_own(Sides, Spot, Orientation)
+  | place_split(Sides, Spot, Orientation)
+  | place_section(u8, Spot, Orientation)
+  | name_section(u8, u8, u8)
+  | renumber
   | wire(Spot, Direction, Length)
   | wire_from_pin(u8, Direction, Length)
   | wire_between_pins(u8, u8)
@@ -137,6 +141,35 @@ fn box_with(sides: [Direction]) -> Symbol {
   :own(OwnSymbol { title: "Chip", prefix: "U", pins })
 }
 
+// The same, with its pins in two sections, which may or may not have one shape.
+fn boxes_with(sides: [Direction]) -> Symbol {
+  pins = List.filled_by(2 * sides.size, i => OwnPin {
+    name: "{i}".repeat(i % 3 + 1),
+    side: sides[i / 2],
+    section: alphabet[i % 2],
+  })
+
+  :own(OwnSymbol { title: "Chips", prefix: "U", pins })
+}
+
+fn unplaced_letters(drawn: Design, part: Part) -> List<Letter> {
+  part.symbol.letters().filter(letter => {
+    not drawn.parts.all.any(other => other.name == part.name and other.section == letter)
+  })
+}
+
+fn chosen_section(drawn: Design, choice: u8) -> Size? {
+  indexes =
+    List.filled_by(drawn.parts.all.size, i => i).filter(i => drawn.parts.all[i].section is not none)
+  if indexes.is_empty() { none } else { indexes[choice % indexes.size] }
+}
+
+// The model's paper stays as it is, so the nets have to as well.
+fn expect_only_names_changed(before: Design, after: Design) {
+  expect pin_points(after).sorted() == pin_points(before).sorted()
+  expect crosses(after) == crosses(before)
+}
+
 fn draw_on_both(edit drawn: Design, edit paper: Paper, corners: [Point]) {
   drawn.add_wires(List.filled_by(corners.size - 1, i => Wire.between(corners[i], corners[i + 1])))
   for i in 1..corners.size { paper.draw(corners[i - 1], corners[i]) }
@@ -153,6 +186,26 @@ fn take_step(edit drawn: Design, edit paper: Paper, step: Step) {
       drawn.place(Part { ..Part.new(:stock(stock), spot.point()), orientation })
     :place_own(sides, spot, orientation) =>
       drawn.place(Part { ..Part.new(box_with(sides), spot.point()), orientation })
+    :place_split(sides, spot, orientation) =>
+      drawn.place(Part { ..Part.new(boxes_with(sides), spot.point()), orientation })
+    :place_section(choice, spot, orientation) => {
+      part = drawn.parts.all[chosen_section(drawn, choice) else return]
+      section = unplaced_letters(drawn, part).last() else return
+      drawn.place_section(Part { ..part, section, at: spot.point(), orientation, unused_pins: [] })
+    }
+    :name_section(choice, owner_choice, letter_choice) => {
+      index = chosen_section(drawn, choice) else return
+      owner = drawn.parts.all[chosen_section(drawn, owner_choice) else return]
+      letters = owner.symbol.letters()
+      before = copy drawn
+      drawn.name_section(index, owner.name, letters[letter_choice % letters.size])
+      expect_only_names_changed(before, drawn)
+    }
+    :renumber => {
+      before = copy drawn
+      drawn.renumber()
+      expect_only_names_changed(before, drawn)
+    }
     :wire(spot, direction, length) =>
       draw_on_both(edit drawn, edit paper, [spot.point(), spot.point().step(direction, length)])
     :wire_from_pin(choice, direction, length) => {
@@ -354,6 +407,7 @@ fn expect_agreement(drawn: Design, paper: Paper) {
   shown = Snapshot.of(drawn)
   expect_pin_warnings(drawn, paper, shown.warnings)
   expect_joined_rails(drawn, paper, shown.warnings)
+  expect_missing_sections(drawn, shown.warnings)
   expect_connection_list(drawn, paper, shown.value)
 }
 
@@ -366,6 +420,18 @@ fn expect_pin_warnings(drawn: Design, paper: Paper, warned: [Warning]) {
     expect warned.count(warning => warning == :marked_pin(pin))
       == if pin.is_unused and not is_alone { 1 } else { 0 }
   }
+}
+
+fn expect_missing_sections(drawn: Design, warned: [Warning]) {
+  messages = drawn.parts.all.flat_map(part => {
+    unplaced_letters(drawn, part).map(letter => "Section {part.name}{letter} isn't placed.")
+  })
+
+  expect warned
+      .filter(warning => warning is :missing_section(_))
+      .map(warning => "{warning}")
+      .sorted()
+    == Set.of(messages).keys().sorted()
 }
 
 // The warnings on a net name all of its rails if it has several, with as few pairs as can do that.
@@ -485,6 +551,22 @@ test "a wired symbol of one's own can be dragged, however it's turned" {
   expect play(steps) == steps
 }
 
+test "wired and marked sections swap and are dragged, however they're turned" (
+  orientation: Orientation,
+) {
+  steps: List<Step> = [
+    :place(:dpdt_switch, spot_at(1, 1), Orientation {}),
+    :place_section(0, spot_at(8, 8), orientation),
+    :wire_from_pin(1, :right, 4),
+    :label(spot_at(7, 0), :a, false),
+    :label_pin(3, :a, false),
+    :mark_unused(5),
+    :name_section(0, 0, 1),
+    :drag(0, 0, -2, orientation),
+  ]
+  expect play(steps) == steps
+}
+
 // Random edits seldom bring marked pins together.
 test "a cross comes and goes where three pins meet, whichever of them were marked before" {
   var drawn = Design.new(), paper = Paper {}
@@ -525,11 +607,15 @@ fn random_step(edit rng: Rng) -> Step {
   orientation = random_orientation(edit rng)
   (choice, direction) = (u8(rng.below(256)), random_direction(edit rng))
   (name, is_rail) = (LabelName.all[rng.below(3)], rng.chance(0.6))
-  match rng.below(20) {
+  match rng.below(24) {
     0 | 1 => :place(Stock.all[rng.below(Stock.all.size)], spot, orientation)
     2 => {
       sides = List.filled_by(rng.between(1, 6), _ => random_direction(edit rng))
-      :place_own(sides, spot, orientation)
+      if rng.chance(0.5) {
+        :place_own(sides, spot, orientation)
+      } else {
+        :place_split(sides, spot, orientation)
+      }
     }
     3 | 4 => :wire(spot, direction, rng.between(1, 9))
     5..=7 => :wire_from_pin(choice, direction, rng.between(1, 9))
@@ -539,6 +625,9 @@ fn random_step(edit rng: Rng) -> Step {
     12 => :label_pin(choice, name, is_rail)
     13 => :mark_unused(choice)
     14 => :erase(spot)
+    15 | 16 => :place_section(choice, spot, orientation)
+    17 => :name_section(choice, u8(rng.below(256)), u8(rng.below(256)))
+    18 => :renumber
     else => :drag(choice, rng.between(-4, 4), rng.between(-4, 4), orientation)
   }
 }
@@ -552,7 +641,7 @@ fn random_steps(seed: u64, count: Size) -> List<Step> {
 pub fn random_drawing(seed: u64) -> (Design, Paper) {
   var drawn = Design.new(), paper = Paper {}
   drawn.add_sheet("Second")
-  for step in random_steps(seed, 40) {
+  for step in random_steps(seed, 48) {
     take_step(edit drawn, edit paper, step) catch _ {}
   }
 
@@ -561,7 +650,7 @@ pub fn random_drawing(seed: u64) -> (Design, Paper) {
 
 test "and after a long run of edits" (seed: u64) {
   set_time_limit(120s)
-  play(random_steps(seed, 40))
+  play(random_steps(seed, 48))
 }
 
 // Random edits seldom make tags, so this tries to give one to most of the first part's pins.
@@ -615,6 +704,8 @@ fn scattered_drawing(seed: u64) -> Design {
         Wire.between(at, at.step(random_direction(edit rng), rng.between(1, 20)))
       )
       1 => contents.labels.push_unique(Label { at, name: "A" })
+      2 if contents.parts.last() is some(last) and last.section == 'A' =>
+        contents.parts.push(Part { ..last, section: 'B', at: last.at.plus(rng.between(-4, 4), 2) })
       else => contents.parts.push(Part {
         ..Part.new(random_symbol(edit rng), at),
         name: Name { prefix: "X", number },
@@ -645,10 +736,10 @@ test "a part gets one warning if it covers anything, which leads to a covered sq
   set_time_limit(120s)
   drawn = scattered_drawing(seed)
   paper = Paper.traced_from(drawn)
-  var occupants = Map<Point, List<Name>>()
+  var occupants = Map<Point, List<SectionName>>()
   for part in drawn.parts.all {
     for at in body_squares(part) + part.pins().map(pin => pin.at) {
-      occupants.get_or_insert(at, []).push(part.name)
+      occupants.get_or_insert(at, []).push(part.section_name())
     }
   }
 
@@ -657,7 +748,7 @@ test "a part gets one warning if it covers anything, which leads to a covered sq
     covered = body_squares(part).filter(at => {
       paper.line_count(at) > 0
         or paper.labels.has(at)
-        or occupants[at].any(name => name != part.name)
+        or occupants[at].any(name => name != part.section_name())
     })
 
     warned = found.filter(warning => "{warning}" == "Something is under {part.section_name()}.")

@@ -351,6 +351,7 @@ test "a symbol is refused with a reason" {
 const gestures: List<Text> = Command.all.map(command => "{command.key}").filter(key => key != "q")
   + ["h", "j", "k", "l", "hh", "ll", "H", "L", "\r", "\r", "\t", "2", escape, "\x1b[B", "\x1b[3~"]
   + ["ares\r\r", "aop\rr\r", "wllj\r", "mjr\r", "tx\r", "n{clear_line}R1\r", "{buffer_form}\r"]
+  + ["adual op\rJ\r", "cJ\r", "c\t", "n{clear_line}U1B\r", "s\rGates\t\t1 | 2\r"]
 
 test "whatever keys are pressed, the design can be saved, and undone to the start" (
   choices: List<u8>,
