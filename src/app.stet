@@ -239,6 +239,8 @@ pub fn App.start_copying(edit self) {
   original = @design().parts.all[@pointed_part()]
   gap = sections.gaps(@design().parts).first_where(each => each.missing.name == original.name)
   section = gap?.missing.section else original.symbol.letters().first()
+
+  // allow(slow-guard): it looks through one symbol's letters.
   held = Part { ..original, section, at: @cursor, unused_pins: [] }
   @mode = :placing(Placement { held, starts_part: gap is none })
 }

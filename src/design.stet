@@ -400,6 +400,8 @@ pub fn Design.place_section(edit self, part: Part) {
   claim if fails { self == old self }
 
   if @obstacle_to(part) is some(refusal) { fail refusal }
+
+  // allow(slow-guard): placing goes through every part anyway.
   @parts.add_section(part)
   @wires = tidied(@wires, @parts, @labels)
 }

@@ -58,6 +58,8 @@ fn preview(symbol: Symbol) {
   for section in symbol.sections() {
     // It reaches as far as its pins, on both sides.
     reach = symbol.footprint(section, origin, Orientation {}).body.high.x + 1
+
+    // allow(slow-guard): it looks through one symbol's letters.
     row.push(Part { ..Part.new(symbol, origin.plus(width + reach, 0)), section })
     width += 2 * reach + 1
   }

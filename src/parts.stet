@@ -359,9 +359,15 @@ fn names_in_reading_order(parts: [Part]) -> Map<Name, Name> {
 
   claim is_renumbering(result)
 
-  var taken = Set.of(parts.filter(part => part.is_locked).map(part => part.name))
-  var names = Map.of(taken.keys(), name => (name, name))
-  var latest = Map<Prefix, Number>()
+  var names = Map<Name, Name>()
+  for done, part in parts {
+    invariant every was, name in names { name == was }
+    invariant every seen in parts[..done] { not seen.is_locked or names.has(seen.name) }
+
+    if part.is_locked { names[part.name] = part.name }
+  }
+
+  var taken = Set.of(names.keys()), latest = Map<Prefix, Number>()
   order = parts.map(part => (part.at, part.name)).sorted_by(((at, _)) => at)
   for done, (_, was) in order {
     invariant is_renumbering(names)

@@ -48,6 +48,8 @@ pub fn SymbolForm.symbol(self) -> OwnSymbol {
   }
 
   if not symbols.has_distinct_names(pins) { fail Refusal.repeated_pin }
+
+  // allow(slow-guard): it looks through the pins once more.
   OwnSymbol { title, prefix, pins }
 }
 

@@ -145,7 +145,9 @@ fn Stock.footprint(self, section: Letter?, center: Point, orientation: Orientati
 
 // Whether the two differ only in their pins' names.
 pub fn Footprint.has_shape_of(self, other: Footprint) -> Bool {
-  @body == other.body and Set.of(@pins.map(pin => pin.at)) == Set.of(other.pins.map(pin => pin.at))
+  @body == other.body
+    and @pins.all(pin => other.pins.any(each => each.at == pin.at))
+    and other.pins.all(pin => @pins.any(each => each.at == pin.at))
 }
 
 pub fn Footprint.collides_with(self, other: Footprint) -> Bool {

@@ -139,10 +139,41 @@ pub fn find(drawn: Design) -> List<Warning> {
     design.matching_labels_connect(drawn, a, b)
   }
 
-  joined_rails(drawn.labels, found)
-    + covering.find(drawn).map(cover => Warning.under_part(cover))
+  in_order(
+    joined_rails(drawn.labels, found),
+    covering.find(drawn),
+    marked,
+    sections.gaps(drawn.parts),
+    loose,
+  )
+}
+
+fn in_order(
+  joined: [Warning],
+  covers: [Cover],
+  marked: [PartPin],
+  gaps: [Gap],
+  loose: [PartPin],
+) -> List<Warning> {
+  claim every warning in joined { result.has(warning) }
+  claim every cover in covers { result.has(:under_part(cover)) }
+  claim every pin in marked { result.has(:marked_pin(pin)) }
+  claim every gap in gaps { result.has(:missing_section(gap)) }
+  claim every pin in loose { result.has(:loose_pin(pin)) }
+  claim every warning in result {
+    joined.has(warning) or match warning {
+      :joined_rails(_, _) => false
+      :under_part(cover) => covers.has(cover)
+      :marked_pin(pin) => marked.has(pin)
+      :missing_section(gap) => gaps.has(gap)
+      :loose_pin(pin) => loose.has(pin)
+    }
+  }
+
+  joined
+    + covers.map(cover => Warning.under_part(cover))
     + marked.map(pin => Warning.marked_pin(pin))
-    + sections.gaps(drawn.parts).map(gap => Warning.missing_section(gap))
+    + gaps.map(gap => Warning.missing_section(gap))
     + loose.map(pin => Warning.loose_pin(pin))
 }
 
