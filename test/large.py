@@ -1,5 +1,5 @@
 #!/usr/bin/env python3
-"""Edits and exports a schematic of 10,000 parts with the built program, $PROGRAM."""
+"""Edits and exports a schematic of 10,000 parts or sections with the built program, $PROGRAM."""
 import csv
 import fcntl
 import json
@@ -81,3 +81,23 @@ assert moved == [{"sheet": 1, "x": 251, "y": 151}], moved
 assert export() == nets
 
 assert len({part["name"] for part in edit(b"N")}) == PART_COUNT
+
+# Now they're 10,000 sections. Each quad op amp has a gate on every sheet, and lacks its supply.
+CHIP_COUNT = ROWS * COLUMNS
+for index, part in enumerate(parts):
+    name, letter = f"U{CHIP_COUNT - index % CHIP_COUNT}", "ABCD"[index // CHIP_COUNT]
+    part.update(name=name, section=letter, symbol={"stock": "quad_op_amp"}, value="TL074")
+with open("large/schematic.json", "w") as file:
+    json.dump({"sheets": sheets, "own_symbols": [], "parts": parts, "wires": wires, "labels": labels}, file)
+
+# Number them, make the A at 250,150 U1's B, and put U1's supply down between two rows.
+edited = edit(b"Nlljjn\x15U1B\rcjjjlll\r")
+by_place = {tuple(part["at"].values()): part["name"] + part["section"] for part in edited}
+assert [by_place[at] for at in [(1, 250, 150), (2, 0, 0), (1, 253, 153)]] == ["U1B", "U1276A", "U1E"]
+
+result = subprocess.run([os.environ["PROGRAM"], "large", "--export"], capture_output=True, check=True)
+assert result.stderr.count(b"isn't placed") == CHIP_COUNT - 1
+with open("large/parts.csv", encoding="utf-8-sig") as file:
+    assert [row[:3] for row in csv.reader(file)][1:] == [[str(CHIP_COUNT), "Quad op amp", "TL074"]]
+texts = ElementTree.parse("large/drawing.svg").findall("{*}text")
+assert sum(text.text.isdigit() for text in texts) == 3 * PART_COUNT + 2
