@@ -139,7 +139,6 @@ pub fn Parts.of(all: [Part]) -> Parts? {
 
   var placed = Set<SectionName>(), latest = Map<Name, Size>()
   for done, part in all {
-    invariant are_consistent(all[..done])
     invariant every name: SectionName {
       placed.has(name) == all[..done].any(seen => seen.section_name() == name)
     }

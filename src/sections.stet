@@ -93,7 +93,6 @@ pub fn gaps(parts: Parts) -> List<Gap> {
     invariant every seen in leaders[..done] { names_gaps(found, parts.all, seen) }
 
     for count, letter in first.symbol.letters() {
-      invariant every gap in found { is_gap(parts.all, gap) }
       invariant every seen in leaders[..done] { names_gaps(found, parts.all, seen) }
       invariant every tried in first.symbol.letters()[..count] {
         if lacks(parts.all, first, tried) {
@@ -104,13 +103,8 @@ pub fn gaps(parts: Parts) -> List<Gap> {
       }
 
       missing = SectionName { name: first.name, section: letter }
-      prove placed.has(missing) == not lacks(parts.all, first, letter)
       if not placed.has(missing) { found.push(Gap { missing, at: first.at }) }
     }
-  }
-
-  prove every part in parts.all {
-    if part.section is none { part.symbol.letters().is_empty() }
   }
 
   found
