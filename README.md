@@ -2,8 +2,8 @@
 
 Draws electronic schematics in the terminal. You place symbols and draw wires across several sheets,
 and it works out which pins are really connected, lights up the net under the cursor, warns of loose
-pins, joined supply rails, things hidden under parts and connected pins that are marked as unused,
-and numbers the parts.
+pins, joined supply rails, things hidden under parts, missing sections and connected pins that are
+marked as unused, and numbers the parts.
 
 ```
                             R1      │         C2
@@ -52,6 +52,20 @@ A pin is loose if it reaches no other pin, even on a rail, so 9V typed for +9V g
 supply that's off the page, `x` on the pin silences it. A misspelled rail with two pins on it isn't
 caught.
 
+## Sections
+A dual or quad op amp, a DPDT or 3PDT switch and a dual potentiometer are each one part with several
+*sections*, such as U1A and U1B. An op amp's last section is its supply. Each is placed by itself,
+on any sheet, and they share a name, a value and a lock. Pins go by their numbers on the package, as
+in U1.5, and the parts list counts the part once.
+
+- `a` starts a new part, at A. `c` on a section gives its part's first missing section, or else
+  starts a new part with the same value. While you hold anything new, Tab, Shift-Tab and `1` to `9`
+  take it to another sheet.
+- A name such as U3 is for the whole part. One such as U2B makes just this section U2's B, and swaps
+  it with any that's already placed. The wires stay put, and the pins take their new numbers.
+- In a symbol of your own, a lone `|` among a side's pins starts the next section. So the left pins
+  `1 2 | 5 6`, the right pins `3 | 4` and the top pins `| | 14 7` make two gates and a supply.
+
 ## What's proved
 Each of these is about the design that's in memory, and about calls that finish without a panic.
 
@@ -68,17 +82,27 @@ Each of these is about the design that's in memory, and about calls that finish 
 - **The lit net.** On any wire, other than at a crossing, the cursor picks that wire's net. The pins
   and labels that are gathered for a net are exactly those on it, and the warnings come from the
   same nets. Painting the screen and writing the connection list from them are only tested.
-- **Names.** No two parts have the same prefix and number, even in a file that was edited by hand.
-  Adding a part changes no other, and renumbering changes only the numbers of unlocked parts.
+- **Names.** Whatever has one prefix and number is one part: its sections share a symbol, a value
+  and a lock, and none is there twice, even in a file that was edited by hand. Adding a part or a
+  section changes no other. Renumbering changes only the numbers of unlocked parts, and naming a
+  whole part only names and locks. Neither regroups sections.
+- **Naming a section** moves no wire or label, and leaves pins on just the same squares. If it goes
+  through, the section has that name, and no other changes except one that had it, which gets the
+  old name. Another part that's locked loses nothing. Which names are accepted, the pins' new
+  numbers and that unused marks stay put are only tested.
+- **The parts list** is written from a list that has each part just once, whichever of its sections
+  are placed. Grouping that into rows is only tested.
 - **Warnings.** A pin that reaches no other gets one unless it's marked as unused, and a marked pin
   gets one if it does reach another. Any two joined rails are both named in them, and so is every
-  part with something under it. None is false. Where a symbol's body lies, that each pin is counted
-  just once, that no warning is repeated, and their order are only tested.
+  part or section with something under it. Every missing section gets one, which leads to its part's
+  first placed letter. None is false. Where a symbol's body lies, which sections it has, that each
+  pin is counted just once, that no warning is repeated, and their order are only tested.
 - **Opening a file.** If it's accepted, the design has all its sheets, symbols, parts, labels and
   lines. Reading and writing the JSON are only tested.
 - **A drag that goes through** leaves the part where it was put, and turned as it was asked to be.
-  No other part changes, and no label does, except that one may move if it's on the part's pin, or
-  at the end of a wire of up to five squares from that pin, which no other wire or label touches.
+  No other part or section changes, and no label does, except that one may move if it's on the
+  part's pin, or at the end of a wire of up to five squares from that pin, which no other wire or
+  label touches.
 
 ## What's checked on every move
 A drag's new wires aren't proved right. They're checked, as are those of a rotation or a flip, and
@@ -99,12 +123,15 @@ what each key does, the order of numbering, routing, the screen, undo, saving an
 - A slow model follows the drawn lines through random edits and drags, with symbols of your own too.
   It's compared with the nets, the warnings, the connection list, the lit cells on every sheet, the
   tabs, the line below the sheet, and the wires, dots and labels of the exported drawing.
-- The model finds tags square by square, and says where each label may be after a move. It also
-  finds what's under each part, on sheets with anything anywhere.
+- A second model keeps each part once, with its sections' places. It's compared with the names,
+  values, locks, missing sections and parts list through random edits, and as they're undone.
+- The first model finds tags square by square, and says where each label may be after a move. It
+  also finds what's under each part, on sheets with anything anywhere.
 - The words on random crowded sheets are read back. Each is whole, and no label's name is next to
-  the wrong label.
+  the wrong label. A pin's number is next to that pin and no other.
 - Each exported shape is read back in all eight orientations. It has a lead to every pin and no
   other ink where a wire could run, and its plus signs and its arrow are beside the right pins.
+  So are a section's numbers, which touch neither the shape nor a line where a wire could run.
 - Saving is tried with kills, a failing disk, and another program that deletes or replaces the file.
   A write by another program in the instant between a save's last look and its rename can be lost.
-- The built program edits and exports a schematic of 10,000 parts.
+- The built program edits and exports a schematic of 10,000 parts, and one of 10,000 sections.
