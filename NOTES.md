@@ -1,9 +1,7 @@
 # Notes
 
 ## Open questions
-- **Should a turned section of my own symbol be able to take a letter whose pins have longer
-  names?** It can't. Each box is sized for its own pins' names, so a CD4093's A and D have one shape
-  when they're level, and two when they're turned. Naming one as the other is then refused.
+None.
 
 ## Rules that must always hold
 1. Wires that merely cross are never connected.

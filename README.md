@@ -65,6 +65,8 @@ in U1.5, and the parts list counts the part once.
   it with any that's already placed. The wires stay put, and the pins take their new numbers.
 - In a symbol of your own, a lone `|` among a side's pins starts the next section. So the left pins
   `1 2 | 5 6`, the right pins `3 | 4` and the top pins `| | 14 7` make two gates and a supply.
+- Turned sections whose boxes differ in size can't take each other's letters. Each box is sized for
+  its own pins' names, so a CD4093's A and D can swap when they're level, but not when turned.
 
 ## What's proved
 Each of these is about the design that's in memory, and about calls that finish without a panic.
