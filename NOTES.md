@@ -7,7 +7,8 @@ None.
 1. Wires that merely cross are never connected.
 2. Two pins are connected exactly when a chain of wires, dots and matching labels leads from one to
    the other, on any sheet. The lit net, the warnings and the connection list all say the same.
-3. A move keeps exactly the same pins and labels connected, tags or not, or is refused.
+3. A move keeps exactly the same pins and labels connected, tags or not, and to whichever sheet, or
+   is refused.
 4. No two parts ever have the same name. A part's sections always share one name, symbol, value and
    lock, and none is there twice, even in a file that was edited by hand.
 5. Naming and numbering never change what's wired to what. Automatic numbering never regroups
@@ -52,6 +53,18 @@ None.
   nothing, or if the move would be refused for any other reason, it's tried again with all those
   labels staying, and their wires redrawn like any others.
 - A drag is also refused if it would join or part two labels, or change a wire of another net.
+- A move that ends on another sheet is a *transfer*, and one that ends on its own is a drag, however
+  it got there. A transfer and its labels are one undo. A wire that's being drawn can't change sheet.
+- A transfer takes one section, with its name, value, lock, unused marks and tags, and any label on
+  a pin that touches nothing else. Every other wire stays as it's drawn.
+- A pin that leaves a wire or a pin behind gets a copy of the label on the square that it left. If
+  there's none, both get the net's first name in the connection list, as a rail if it's a rail's, or
+  else a plain label named after the pin, such as R1_2.
+- Those names go by the drawing before the move, so two pins on one unnamed net each give it theirs.
+- If any label is already called R1_2, the new ones are R1_2_2, or have the next free number.
+- A transfer is refused if it would put something under a part, a pin on a crossing, or a label on a
+  different one, or if a tag would touch anything new. It never leaves tags behind to make room. A
+  label that lands on one just like it becomes that one, so a part can go back where it was.
 - A new part gets the lowest free number. Renumbering goes sheet by sheet, from left to right and
   then from the top, and skips locked names, which are underlined. It numbers a part by the first of
   its sections that it meets, and keeps the letters.
