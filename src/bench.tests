@@ -3,6 +3,7 @@ import extra/term_ui as ui
 import extra/tui { Frame }
 import ./app { App }
 import ./design { Design }
+import ./lists
 import ./view { Screen }
 
 pub const escape = "\x1b"
@@ -25,4 +26,34 @@ pub fn Bench.subject(edit self) -> Text {
   screen = @press("").text()
   lines = screen.lines()
   lines[lines.size - 2].trim()
+}
+
+// Moves the cursor to a square of its sheet, with whatever it holds, and then types the keys.
+pub fn Bench.press_at(edit self, x: Int, y: Int, typed: Str) {
+  (dx, dy) = (x - @screen.app.cursor.x, y - @screen.app.cursor.y)
+  across = (if dx < 0 { "h" } else { "l" }).repeat(dx.abs())
+  upward = (if dy < 0 { "k" } else { "j" }).repeat(dy.abs())
+  @press("{across}{upward}{typed}")
+}
+
+pub fn Bench.add(edit self, title: Str, x: Int, value: Str = "") {
+  @press_at(x, 0, "a{title}\r\rv{value}\r")
+}
+
+// Returns what's placed, sheet by sheet and from left to right, with a star for a lock.
+pub fn Bench.names(self) -> Text {
+  placed = @screen.app.design().parts.all.sorted_by(part => part.at)
+  placed.map(part => "{part.section_name()}{if part.is_locked { "*" } else { "" }}").join(" ")
+}
+
+pub fn Bench.warnings(self) -> List<Text> {
+  @screen.app.shown().warnings.map(warning => "{warning}")
+}
+
+pub fn Bench.connections(self) -> List<Text> {
+  lists.connection_list(@screen.app.shown()).lines().map(line => "{line}")
+}
+
+pub fn Bench.parts_rows(self) -> List<Text> {
+  lists.parts_list(@screen.app.design()).lines()[1..].map(line => "{line}")
 }

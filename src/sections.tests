@@ -2,20 +2,7 @@
 import ./app { App }
 import ./bench { Bench, clear_line, escape }
 import ./file_format
-import ./lists
 import ./svg
-
-// Moves the cursor to a square of its sheet, with whatever it holds, and then types the keys.
-fn Bench.press_at(edit self, x: Int, y: Int, typed: Str) {
-  (dx, dy) = (x - @screen.app.cursor.x, y - @screen.app.cursor.y)
-  across = (if dx < 0 { "h" } else { "l" }).repeat(dx.abs())
-  upward = (if dy < 0 { "k" } else { "j" }).repeat(dy.abs())
-  @press("{across}{upward}{typed}")
-}
-
-fn Bench.add(edit self, title: Str, x: Int, value: Str = "") {
-  @press_at(x, 0, "a{title}\r\rv{value}\r")
-}
 
 // Presses c where the cursor is, and puts down what that gives.
 fn Bench.copy_to(edit self, x: Int) {
@@ -38,24 +25,8 @@ fn Bench.subject_at(edit self, x: Int) -> Text {
   @subject()
 }
 
-// Returns what's placed, sheet by sheet and from left to right, with a star for a lock.
-fn Bench.names(self) -> Text {
-  placed = @screen.app.design().parts.all.sorted_by(part => part.at)
-  placed.map(part => "{part.section_name()}{if part.is_locked { "*" } else { "" }}").join(" ")
-}
-
-fn Bench.warnings(self) -> List<Text> { @screen.app.shown().warnings.map(warning => "{warning}") }
-
 fn Bench.missing(self) -> Text {
   gaps(@screen.app.design().parts).map(gap => "{gap.missing}").join(" ")
-}
-
-fn Bench.connections(self) -> List<Text> {
-  lists.connection_list(@screen.app.shown()).lines().map(line => "{line}")
-}
-
-fn Bench.parts_rows(self) -> List<Text> {
-  lists.parts_list(@screen.app.design()).lines()[1..].map(line => "{line}")
 }
 
 // U1A is at 0,0 and U1B at 10,0. U1C is at 0,0 of the second sheet, and the cursor is on it.
