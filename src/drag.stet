@@ -274,8 +274,7 @@ fn propose(before: Design, index: Size, moved: Part, carried: [Tag]) -> Design {
     }
   }
 
-  // A tag would swallow a wire that it was laid over, and afterward nothing would show that it had.
-  if new_tags.any(tag => wires.any(wire => tag.wire().includes(wire))) { fail Refusal.on_a_wire }
+  if new_tags.any(tag => tag.swallows_any(wires)) { fail Refusal.on_a_wire }
 
   var after = before
   after.relocate(index, moved, wires, labels)
@@ -292,15 +291,8 @@ fn propose(before: Design, index: Size, moved: Part, carried: [Tag]) -> Design {
     }
   }
 
-  if not new_tags.is_empty() { check_tags(after, moved, new_tags) }
+  if not new_tags.is_empty() { tags.check(after, moved, new_tags) }
   after
-}
-
-// Refuses tags that anything has come to touch, or that have left the sheet.
-fn check_tags(after: Design, moved: Part, new_tags: [Tag]) {
-  found = tags.find(after, moved)
-  if not new_tags.all(tag => found.has(tag)) { fail Refusal.changes_connections }
-  if not after.is_on_paper() { fail Refusal.off_the_paper }
 }
 
 // Takes away a wire that ends at this point, and returns its other end.

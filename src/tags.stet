@@ -1,5 +1,5 @@
 // The short wires that lead from a pin to a label, and move with the pin's part.
-import ./design { Design }
+import ./design { Design, Refusal }
 import ./geometry { Orientation, Point }
 import ./parts { Part }
 import ./wiring { Wire }
@@ -56,4 +56,14 @@ pub fn Tag.carried(self, pin: Point, was: Orientation, now: Orientation) -> Tag 
   (x, y) = was.undo(@label.x - @pin.x, @label.y - @pin.y)
   (dx, dy) = now.apply(x, y)
   Tag { pin, label: pin.plus(dx, dy) }
+}
+
+// A tag would swallow a wire that it was laid over, and afterward nothing would show that it had.
+pub fn Tag.swallows_any(self, wires: [Wire]) -> Bool { wires.any(wire => @wire().includes(wire)) }
+
+// Refuses tags that anything has come to touch, or that are beyond the sheet's edge.
+pub fn check(after: Design, moved: Part, new_tags: [Tag]) {
+  found = find(after, moved)
+  if not new_tags.all(tag => found.has(tag)) { fail Refusal.changes_connections }
+  if not after.is_on_paper() { fail Refusal.off_the_paper }
 }
