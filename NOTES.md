@@ -62,9 +62,9 @@ None.
   else a plain label named after the pin, such as R1_2.
 - Those names go by the drawing before the move, so two pins on one unnamed net each give it theirs.
 - If any label is already called R1_2, the new ones are R1_2_2, or have the next free number.
-- A transfer is refused if it would put something under a part, a pin on a crossing, or a label on a
-  different one, or if a tag would touch anything new. It never leaves tags behind to make room. A
-  label that lands on one just like it becomes that one, so a part can go back where it was.
+- A transfer is refused if it would put something under a part or a label on a different one, or if
+  a tag would touch anything new. It never leaves tags behind to make room. A label that lands on
+  one just like it becomes that one, so a part can go back where it was.
 - A new part gets the lowest free number. Renumbering goes sheet by sheet, from left to right and
   then from the top, and skips locked names, which are underlined. It numbers a part by the first of
   its sections that it meets, and keeps the letters.

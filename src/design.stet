@@ -29,6 +29,7 @@ pub table Refusal     | message: Str {
   no_pin_here         | "Put the cursor on a pin first."
   no_route            | "Its wires can't follow it there."
   changes_connections | "That would change which pins are connected."
+  tag_is_touched      | "One of its tags would touch something there."
   bad_prefix          | "A prefix is letters only, such as U or SW."
   repeated_pin        | "Two pins have the same name."
   empty_section       | "Every section needs at least one pin."
@@ -44,6 +45,9 @@ pub table Refusal     | message: Str {
 pub data Label { at: Point, name: Word, is_rail: Bool = false }
 
 pub fn Label.is_ground(self) -> Bool { @is_rail and @name.ends_with("GND") }
+
+// A net's names are listed in this order, which has those of rails first.
+pub fn Label.sort_key(self) -> (Bool, Str) { (not @is_rail, @name) }
 
 pub data Sheet { id: SheetId, title: Line }
 

@@ -153,7 +153,7 @@ spec fn has_same_connections(
     })
 }
 
-fn keeps_connections(before: Design, after: Design, dragged_pins: [PartPin]) -> Bool {
+pub fn keeps_connections(before: Design, after: Design, dragged_pins: [PartPin]) -> Bool {
   claim if result {
     has_same_connections(before, before.pins(), after, after.pins(), dragged_pins)
   }

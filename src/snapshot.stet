@@ -28,8 +28,7 @@ pub data Members { pins: List<PartPin> = [], labels: List<Label> = [] }
 
 // Returns each name that the labels give the net, with those of rails first.
 pub fn Members.names(self) -> List<Text> {
-  Set.of(@labels.sorted_by(label => (not label.is_rail, label.name[..])).map(label => label.name))
-    .keys()
+  Set.of(@labels.sorted_by(label => label.sort_key()).map(label => label.name)).keys()
 }
 
 pub fn Snapshot.of(take drawn: Design) -> Frozen<Snapshot> {

@@ -64,6 +64,6 @@ pub fn Tag.swallows_any(self, wires: [Wire]) -> Bool { wires.any(wire => @wire()
 // Refuses tags that anything has come to touch, or that are beyond the sheet's edge.
 pub fn check(after: Design, moved: Part, new_tags: [Tag]) {
   found = find(after, moved)
-  if not new_tags.all(tag => found.has(tag)) { fail Refusal.changes_connections }
+  if not new_tags.all(tag => found.has(tag)) { fail Refusal.tag_is_touched }
   if not after.is_on_paper() { fail Refusal.off_the_paper }
 }

@@ -1,0 +1,93 @@
+// Takes a part to another sheet. Its wires can't follow it there, so labels stand in for them. The
+// check that decides whether a drag may stand decides here too.
+import ./design { Design, Label, Refusal }
+import ./drag
+import ./geometry { Orientation, Point }
+import ./nets { Nets }
+import ./parts { Part, PartPin }
+import ./tags { Tag }
+import ./words
+
+// Returns the design with one part on another sheet, or fails with a Refusal.
+pub fn transferred(before: Design, index: Size, at: Point, orientation: Orientation) -> Design {
+  require index < before.parts.all.size, at.sheet != before.parts.all[index].at.sheet
+
+  part = before.parts.all[index]
+  moved = Part { ..part, at, orientation }
+  plan = Plan.of(before, part, moved)
+  after = plan.carried_out(before, index, moved)
+  if not drag.keeps_connections(before, after, part.pins() + after.parts.all[index].pins()) {
+    fail Refusal.changes_connections
+  }
+
+  after
+}
+
+// What has to change besides the part. A label that goes along is lifted, and then added again.
+data Plan {
+  old_tags: List<Tag>,
+  new_tags: List<Tag> = [],
+  lifted_labels: List<Label> = [],
+  new_labels: List<Label> = [],
+}
+
+fn Plan.of(before: Design, part: Part, moved: Part) -> Plan {
+  (found, all_pins, new_pins) = (before.nets(), before.pins(), moved.pins())
+  var plan = Plan { old_tags: tags.find(before, part) }
+  for i, pin in part.pins() {
+    to = new_pins[i].at
+    is_attached = before.wires.any(wire => wire.ends_at(pin.at))
+      or all_pins.count(other => other.at == pin.at) > 1
+    if plan.old_tags.first_where(each => each.pin == pin.at) is some(tag) {
+      new_tag = tag.carried(to, part.orientation, moved.orientation)
+      plan.carry(label_on(before, tag.label) else panic("a tag has a label"), new_tag.label)
+      plan.new_tags.push(new_tag)
+    } else if is_attached {
+      staying = label_on(before, pin.at) else plan.leave_label(before, found, pin)
+      plan.new_labels.push(Label { ..staying, at: to })
+    } else if label_on(before, pin.at) is some(label) {
+      plan.carry(label, to)
+    }
+  }
+
+  plan
+}
+
+fn label_on(drawn: Design, point: Point) -> Label? { drawn.labels[try drawn.label_at(point)] }
+
+fn Plan.carry(edit self, label: Label, to: Point) {
+  @lifted_labels.push(label)
+  @new_labels.push(Label { ..label, at: to })
+}
+
+// Adds a label on the square that a pin leaves, and returns it.
+fn Plan.leave_label(edit self, before: Design, found: Nets, pin: PartPin) -> Label {
+  net = found.at_point(pin.at)
+  on_net = before.labels.filter(label => found.at_point(label.at) == net)
+  left = if on_net.min_by(label => label.sort_key()) is some(first) {
+    Label { ..first, at: pin.at }
+  } else {
+    name = words.word_from("{pin.part.name}_{pin.name}") else panic("a pin's name is a word")
+    Label { at: pin.at, name }
+  }
+
+  @new_labels.push(left)
+  left
+}
+
+fn Plan.carried_out(self, before: Design, index: Size, moved: Part) -> Design {
+  wires = before.wires.filter(wire => not @old_tags.any(tag => wire.ends_at(tag.label)))
+  labels = before.labels.filter(label => not @lifted_labels.has(label)) + @new_labels
+
+  var after = before
+  after.relocate(index, moved, wires, labels)
+  after.add_wires(@new_tags.map(tag => tag.wire()))
+  if @new_tags.any(tag => tag.swallows_any(wires)) { fail Refusal.on_a_wire }
+
+  // In a file that was edited by hand, even the square that a pin leaves may be under a part.
+  bodies = after.parts.all.map(part => part.footprint().body)
+  if @new_labels.any(label => bodies.any(body => body.has(label.at))) { fail Refusal.on_a_part }
+
+  tags.check(after, moved, @new_tags)
+  after
+}

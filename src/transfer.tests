@@ -1,0 +1,111 @@
+import ./geometry { SheetId }
+import ./wiring { Wire }
+
+fn point(sheet: SheetId, x: Int, y: Int) -> Point { Point { sheet, x, y } }
+
+fn wire(sheet: SheetId, from: (Int, Int), to: (Int, Int)) -> Wire {
+  Wire.between(point(sheet, from.0, from.1), point(sheet, to.0, to.1))
+}
+
+// Lists a sheet's labels from left to right, as in "IN -4,0" or "rail GND 2,0".
+fn Design.labels_on(self, sheet: SheetId) -> List<Text> {
+  @labels
+    .filter(label => label.at.sheet == sheet)
+    .sorted_by(label => label.at)
+    .map(
+      label => "{if label.is_rail { "rail " } else { "" }}{label.name} {label.at.x},{label.at.y}"
+    )
+}
+
+// R1 is at 0,0, with a tag to IN at -4,0 and a wire to R2 at 10,0. The second sheet is empty.
+fn two_resistors() -> Design {
+  var drawn = Design.new()
+  drawn.add_sheet("Second")
+  for x in [0, 10] { drawn.place(Part.new(:stock(:resistor), point(1, x, 0))) }
+  drawn.add_wires([wire(1, (2, 0), (8, 0)), wire(1, (-2, 0), (-4, 0))])
+  drawn.put_label(Label { at: point(1, -4, 0), name: "IN" })
+  drawn
+}
+
+// Takes a part to 0,0 of the second sheet.
+fn sent_away(drawn: Design, index: Size = 0) -> Design {
+  transferred(drawn, index, point(2, 0, 0), Orientation {})
+}
+
+test "a tag goes along and turns, and any other wire stays and gets a label" {
+  after = transferred(two_resistors(), 0, point(2, 5, 5), Orientation {}.turned())
+  expect after.labels_on(1) == ["R1_2 2,0"] and after.labels_on(2) == ["IN 5,1", "R1_2 5,7"]
+  expect after.wires == [wire(2, (5, 1), (5, 3)), wire(1, (2, 0), (8, 0))]
+}
+
+test "a pin that touches nothing gets no label, and takes along one that it has" {
+  var drawn = two_resistors()
+  expect sent_away(drawn, index: 1).labels_on(2) == ["R2_1 -2,0"]
+  drawn.put_label(Label { at: point(1, 12, 0), name: "OUT" })
+  after = sent_away(drawn, index: 1)
+  expect after.labels_on(1) == ["IN -4,0", "R2_1 8,0"]
+  expect after.labels_on(2) == ["R2_1 -2,0", "OUT 2,0"]
+}
+
+test "a wire that reaches nothing gets a label too" {
+  var drawn = two_resistors()
+  drawn.erase(point(1, 10, 0))
+  expect sent_away(drawn).labels_on(1) == ["R1_2 2,0"]
+}
+
+test "the labels copy one on the square, or else take the net's first name, with rails first" {
+  var drawn = two_resistors()
+  for (x, name, is_rail, expected) in [
+    (4, "OUT", false, "OUT 2,0"),
+    (5, "BIAS", false, "BIAS 2,0"),
+    (6, "VB", true, "rail VB 2,0"),
+    (30, "OUT", true, "rail OUT 2,0"),
+    (2, "VB", false, "VB 2,0"),
+  ] {
+    drawn.put_label(Label { at: point(1, x, 0), name, is_rail })
+    after = sent_away(drawn)
+    expect after.labels_on(1)[0] == expected and after.labels_on(2) == ["IN -4,0", expected]
+  }
+}
+
+test "two pins on one unnamed net each give it their name" {
+  var drawn = two_resistors()
+  drawn.add_wires([wire(1, (8, 0), (8, 2)), wire(1, (8, 2), (12, 2)), wire(1, (12, 2), (12, 0))])
+  expect sent_away(drawn, index: 1).labels_on(2) == ["R2_1 -2,0", "R2_2 2,0"]
+}
+
+test "it's refused if the part would cover something, or its tag would be under a part" {
+  var wired = two_resistors(), labeled = two_resistors(), crowded = two_resistors()
+  wired.add_wires([wire(2, (0, -3), (0, 3))])
+  labeled.put_label(Label { at: point(2, 1, 0), name: "X" })
+  crowded.place(Part.new(:stock(:jack), point(2, -5, 0)))
+  expect sent_away(wired) fails Refusal.on_a_wire
+  expect sent_away(labeled) fails Refusal.on_a_label
+  expect sent_away(crowded) fails Refusal.on_a_part
+}
+
+test "it's refused if it would leave a label under a part, in a file that was edited by hand" {
+  var contents = two_resistors().contents()
+  contents.parts.push(Part.new(:stock(:jack), point(1, 3, 1)))
+  expect sent_away(Design.of(contents)) fails Refusal.on_a_part
+}
+
+test "a pin may land on a wire that reaches nothing, but not on another net" {
+  var drawn = two_resistors()
+  drawn.add_wires([wire(2, (2, -3), (2, 3))])
+  expect sent_away(drawn).arms_at(point(2, 2, 0)) == [:up, :down]
+
+  var named = copy drawn
+  named.put_label(Label { at: point(2, 2, 3), name: "X" })
+  expect sent_away(named) fails Refusal.changes_connections
+}
+
+test "a tag may cross a wire, but not touch one or lie over one" {
+  var crossed = two_resistors(), touched = two_resistors(), covered = two_resistors()
+  crossed.add_wires([wire(2, (-3, -3), (-3, 3))])
+  touched.add_wires([wire(2, (-3, 0), (-3, 3))])
+  covered.add_wires([wire(2, (-4, 0), (-3, 0))])
+  expect sent_away(crossed).is_crossing(point(2, -3, 0))
+  expect sent_away(touched) fails Refusal.tag_is_touched
+  expect sent_away(covered) fails Refusal.on_a_wire
+}
