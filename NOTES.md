@@ -1,7 +1,9 @@
 # Notes
 
 ## Open questions
-None.
+- **What should a moved pin's labels be called if another net already has a label such as R1_2?**
+  That happens once the parts are numbered again. Using it would join the two nets, against rule 3,
+  so they're R1_2_2, or have the next free number.
 
 ## Rules that must always hold
 1. Wires that merely cross are never connected.
@@ -61,7 +63,6 @@ None.
   there's none, both get the net's first name in the connection list, as a rail if it's a rail's, or
   else a plain label named after the pin, such as R1_2.
 - Those names go by the drawing before the move, so two pins on one unnamed net each give it theirs.
-- If any label is already called R1_2, the new ones are R1_2_2, or have the next free number.
 - A transfer is refused if it would put something under a part or a label on a different one, or if
   a tag would touch anything new. It never leaves tags behind to make room. A label that lands on
   one just like it becomes that one, so a part can go back where it was.

@@ -6,7 +6,7 @@ import ./geometry { Orientation, Point }
 import ./nets { Nets }
 import ./parts { Part, PartPin }
 import ./tags { Tag }
-import ./words
+import ./words { Word }
 
 // Returns the design with one part on another sheet, or fails with a Refusal.
 pub fn transferred(before: Design, index: Size, at: Point, orientation: Orientation) -> Design {
@@ -67,12 +67,24 @@ fn Plan.leave_label(edit self, before: Design, found: Nets, pin: PartPin) -> Lab
   left = if on_net.min_by(label => label.sort_key()) is some(first) {
     Label { ..first, at: pin.at }
   } else {
-    name = words.word_from("{pin.part.name}_{pin.name}") else panic("a pin's name is a word")
-    Label { at: pin.at, name }
+    Label { at: pin.at, name: free_name(pin, before.labels + @new_labels) }
   }
 
   @new_labels.push(left)
   left
+}
+
+// Returns a name such as R1_2. If a label has that, it would join two nets, so a number is added.
+fn free_name(pin: PartPin, labels: [Label]) -> Word {
+  taken = Set.of(labels.map(label => label.name))
+  var suffix = "", count = 1
+  loop {
+    name =
+      words.word_from("{pin.part.name}_{pin.name}{suffix}") else panic("a pin's name is a word")
+    if not taken.has(name) { return name }
+    count += 1
+    suffix = "_{count}"
+  }
 }
 
 fn Plan.carried_out(self, before: Design, index: Size, moved: Part) -> Design {

@@ -1,4 +1,5 @@
 import ./geometry { SheetId }
+import ./symbols { OwnPin, OwnSymbol }
 import ./wiring { Wire }
 
 fn point(sheet: SheetId, x: Int, y: Int) -> Point { Point { sheet, x, y } }
@@ -72,6 +73,27 @@ test "two pins on one unnamed net each give it their name" {
   var drawn = two_resistors()
   drawn.add_wires([wire(1, (8, 0), (8, 2)), wire(1, (8, 2), (12, 2)), wire(1, (12, 2), (12, 0))])
   expect sent_away(drawn, index: 1).labels_on(2) == ["R2_1 -2,0", "R2_2 2,0"]
+}
+
+test "a name that's left from before the parts were numbered isn't used for another net" {
+  var drawn = sent_away(two_resistors())
+  drawn.add_wires([wire(1, (12, 0), (20, 0))])
+  drawn.renumber()
+  expect transferred(drawn, 1, point(2, 10, 0), Orientation {}).labels_on(1)
+    == ["R1_2 2,0", "R1_2 8,0", "R1_2_2 12,0"]
+
+  drawn.put_label(Label { at: point(2, 0, 9), name: "R1_2_2" })
+  expect transferred(drawn, 1, point(2, 10, 0), Orientation {}).labels_on(1).has("R1_2_3 12,0")
+}
+
+test "nor is one that another pin has just been given" {
+  pins: List<OwnPin> = [OwnPin { name: "A", side: :left }, OwnPin { name: "A_2", side: :right }]
+  var drawn = Design.new()
+  drawn.add_sheet("Second")
+  drawn.place(Part.new(:own(OwnSymbol { title: "Chip", prefix: "U", pins }), point(1, 0, 0)))
+  drawn.add_wires(drawn.pins().map(pin => Wire.between(pin.at, pin.at.step(:down))))
+  drawn.put_label(Label { at: point(1, 0, 9), name: "U1_A" })
+  expect sent_away(drawn).labels_on(2) == ["U1_A_2 -3,0", "U1_A_2_2 3,0"]
 }
 
 test "it's refused if the part would cover something, or its tag would be under a part" {
