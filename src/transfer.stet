@@ -89,7 +89,10 @@ fn free_name(pin: PartPin, labels: [Label]) -> Word {
 
 fn Plan.carried_out(self, before: Design, index: Size, moved: Part) -> Design {
   wires = before.wires.filter(wire => not @old_tags.any(tag => wire.ends_at(tag.label)))
-  labels = before.labels.filter(label => not @lifted_labels.has(label)) + @new_labels
+  staying = before.labels.filter(label => not @lifted_labels.has(label))
+
+  // A part that goes back where it was finds its labels there already.
+  labels = staying + @new_labels.filter(label => not staying.has(label))
 
   var after = before
   after.relocate(index, moved, wires, labels)

@@ -131,3 +131,13 @@ test "a tag may cross a wire, but not touch one or lie over one" {
   expect sent_away(touched) fails Refusal.tag_is_touched
   expect sent_away(covered) fails Refusal.on_a_wire
 }
+
+test "a label may land on one just like it, so a part can go back where it was" {
+  var away = sent_away(two_resistors())
+  back = transferred(away, 0, point(1, 0, 0), Orientation {})
+  expect back.labels_on(1) == ["IN -4,0", "R1_2 2,0"] and back.wires == two_resistors().wires
+
+  (name, is_rail) = each(("OUT", false), ("R1_2", true))
+  away.put_label(Label { at: point(1, 2, 0), name, is_rail })
+  expect transferred(away, 0, point(1, 0, 0), Orientation {}) fails Refusal.on_a_label
+}
