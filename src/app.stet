@@ -10,6 +10,7 @@ import ./snapshot { Snapshot }
 import ./symbol_form { SymbolForm }
 import ./symbols { Stock, Symbol }
 import ./trail { Trail }
+import ./transfer
 import ./words { Line }
 
 pub type Mode =
@@ -29,8 +30,8 @@ pub fn Mode.is_on_sheet(self) -> Bool {
   self is :browsing | :placing(_) | :dragging(_) | :drawing_wire(_)
 }
 
-// A wire, or a part that has wires to take along, has to stay on its sheet.
-pub fn Mode.can_leave_sheet(self) -> Bool { self is :browsing | :placing(_) }
+// A wire that's being drawn has to stay on its sheet.
+pub fn Mode.can_leave_sheet(self) -> Bool { self is :browsing | :placing(_) | :dragging(_) }
 
 // Unless it `starts_part`, `held` is a missing section of the part whose name it has.
 pub data Placement { held: Part, starts_part: Bool }
@@ -141,13 +142,13 @@ pub fn App.sheet_index(self) -> Size {
   @design().sheet_index(@cursor.sheet) else panic("the cursor is on a sheet")
 }
 
-// The cursor lands on the lit net if that sheet has it, so that the net stays lit. A new part
-// that's being held goes along.
+// The cursor lands on the lit net if that sheet has it, so that the net stays lit. A part that's
+// being held goes along.
 pub fn App.open_sheet(edit self, index: Int) {
   id = @design().sheets.get(index)?.id else return @notice.add("There's no sheet {index + 1}.")
   if id == @cursor.sheet { return }
   @jump_to(@shown().label_on(id, @lit_net()) else @resting_place(id))
-  if edit @mode is :placing(placement) { placement.held.at = @cursor }
+  @bring_held_part()
 }
 
 pub fn App.turn_sheets(edit self, count: Int) {
@@ -171,6 +172,11 @@ pub fn App.move_cursor(edit self, direction: Direction, steps: Int) {
   }
 
   @cursor = @cursor.step(direction, steps)
+  @bring_held_part()
+}
+
+// Has any part that's being held follow the cursor.
+fn App.bring_held_part(edit self) {
   if edit @mode is :placing(placement) { placement.held.at = @cursor }
   if @mode is :dragging(Drag { index, held, .. }) { @hold(index, Part { ..held, at: @cursor }) }
 }
@@ -185,13 +191,21 @@ pub fn App.start_dragging(edit self) {
 // Each place is tried from where the drag began, so the way that the cursor came leaves no trace.
 fn App.hold(edit self, index: Size, held: Part) {
   @mode = :dragging(Drag { index, held, preview: none })
-  preview = Snapshot.of(drag.dragged(@design(), index, held.at, held.orientation))
+  preview = Snapshot.of(with_part_moved(@design(), index, held))
   @mode = :dragging(Drag { index, held, preview })
 }
 
 fn App.put_down(edit self, index: Size, held: Part) {
-  @commit(drag.dragged(@design(), index, held.at, held.orientation))
+  @commit(with_part_moved(@design(), index, held))
   @cursor = held.at
+}
+
+fn with_part_moved(drawn: Design, index: Size, held: Part) -> Design {
+  if held.at.sheet == drawn.parts.all[index].at.sheet {
+    drag.dragged(drawn, index, held.at, held.orientation)
+  } else {
+    transfer.transferred(drawn, index, held.at, held.orientation)
+  }
 }
 
 pub fn App.start_wire(edit self) {

@@ -1,3 +1,4 @@
+import ./bench { Bench, escape }
 import ./geometry { SheetId }
 import ./symbols { OwnPin, OwnSymbol }
 import ./wiring { Wire }
@@ -140,4 +141,101 @@ test "a label may land on one just like it, so a part can go back where it was" 
   (name, is_rail) = each(("OUT", false), ("R1_2", true))
   away.put_label(Label { at: point(1, 2, 0), name, is_rail })
   expect transferred(away, 0, point(1, 0, 0), Orientation {}) fails Refusal.on_a_label
+}
+
+fn two_sheets() -> Bench {
+  var bench = Bench.new()
+  bench.press("+\r1")
+  bench
+}
+
+// Draws `two_resistors` by the keys, with R1 a locked 10k. The cursor is left on R1.
+fn drawn_by_keys() -> Bench {
+  var bench = two_sheets()
+  bench.press("ares\r\rv10k\roares\rLL\r")
+  bench.press_at(2, 0, "wLl\r")
+  bench.press_at(-2, 0, "whh\rtIN\rllll")
+  bench
+}
+
+fn Bench.drawn(self) -> Design { @screen.app.design() }
+
+test "a part is moved to another sheet as it is, and that's one undo with its labels" {
+  var bench = drawn_by_keys()
+  before = bench.drawn()
+  bench.press("m{each("2", "\t", "\x1b[Z", "72")}\r")
+  after = bench.drawn()
+  expect bench.subject() == "R1 (locked): Resistor 10k"
+  expect after.parts.all.map(part => part.at) == [point(2, 0, 0), point(1, 10, 0)]
+  expect after.labels_on(1) == ["R1_2 2,0"] and after.labels_on(2) == ["IN -4,0", "R1_2 2,0"]
+  expect after.wires == [wire(1, (2, 0), (8, 0)), wire(2, (-4, 0), (-2, 0))]
+  expect bench.connections()[..2] == ["IN: R1.1", "R1_2: R1.2 R2.1"]
+
+  bench.press("u")
+  expect bench.drawn() == before
+  bench.press("U")
+  expect bench.drawn() == after
+}
+
+test "a part that's moved back brings its labels, and gets no new wire" {
+  var bench = drawn_by_keys()
+  bench.press("m2\rm1J\r")
+  after = bench.drawn()
+  expect after.parts.all[0].at == point(1, 0, 5) and after.bounds(2) is none
+  expect after.labels_on(1) == ["IN -4,5", "R1_2 2,0", "R1_2 2,5"]
+  expect after.wires == [wire(1, (2, 0), (8, 0)), wire(1, (-4, 5), (-2, 5))]
+}
+
+test "a ground where two pins met stays, and a part that's flipped on the way keeps its mark" {
+  var bench = two_sheets()
+  bench.press("ares\r\rares\rllll\rhhg")
+  bench.press_at(-2, 0, "xllm2f\r")
+  after = bench.drawn()
+  expect after.labels_on(1) == ["rail GND 2,0"] and after.labels_on(2) == ["rail GND -2,0"]
+  marked = after.pins().filter(pin => pin.is_unused)
+  expect marked.map(pin => ("{pin}", pin.at)) == [("R1.1", point(2, 2, 0))]
+  expect bench.connections().has("GND: R1.2 R2.1")
+}
+
+test "an op amp's supply goes to another sheet by itself, with its rails" {
+  var bench = two_sheets()
+  bench.add("Dual op amp", 0, "TL072")
+  bench.press("cLL\rcLL\r")
+  bench.press_at(20, -2, "p+9V\r")
+  bench.press_at(20, 2, "g")
+  bench.press_at(20, 0, "m\t\r")
+  after = bench.drawn()
+  expect bench.names() == "U1A U1B U1C"
+  expect after.parts.all.map(part => part.at) == [point(1, 0, 0), point(1, 10, 0), point(2, 0, 0)]
+  expect after.labels_on(1).is_empty() and after.labels_on(2) == ["rail +9V 0,-2", "rail GND 0,2"]
+  expect not bench.warnings().any(warning => warning.starts_with("Section"))
+  expect bench.parts_rows() == ["1,Dual op amp,TL072,U1"]
+}
+
+test "a part can't be put on one on another sheet, and one that comes back is just dragged" {
+  var bench = drawn_by_keys()
+  bench.press("2acap\r\r1")
+  before = bench.drawn()
+  expect bench.press("m2l\r").text().contains("A part is in the way.")
+  bench.press(escape)
+  expect bench.drawn() == before
+
+  bench.press("1mkkk\r")
+  dragged = bench.drawn()
+  bench.press("u")
+  bench.press_at(0, 0, "m21kkk\r")
+  expect bench.drawn() == dragged and dragged.labels_on(1) == ["IN -4,-3"]
+}
+
+test "the result is shown before it's put down, and Esc leaves the drawing as it was" {
+  var bench = drawn_by_keys()
+  (before, undo_count) = (bench.drawn(), bench.screen.app.past.size)
+  expect bench.press("m").text().contains("Tab next sheet")
+  preview = bench.press("2").text()
+  expect ["IN", "10k", "R1_2"].all(word => preview.contains(word))
+  expect not bench.press(escape).text().contains("R1")
+  expect bench.drawn() == before and bench.screen.app.past.size == undo_count
+
+  // Beside it, the sheet that it left has the other label.
+  expect bench.press("1bm2r").text().count("R1_2") == 2
 }

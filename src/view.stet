@@ -148,8 +148,7 @@ fn subject_line(app: App) -> Text {
 
 fn hint(app: App) -> Str {
   match app.mode {
-    :placing(_) => "Enter put down   r rotate   f flip   Tab next sheet   Esc cancel"
-    :dragging(_) => "Enter put down   r rotate   f flip   Esc cancel"
+    :placing(_) | :dragging(_) => "Enter put down   r rotate   f flip   Tab next sheet   Esc cancel"
     :drawing_wire(_) => "Move to draw, and go back to take it in   Enter finish   Esc cancel"
     else => "a add   w wire   t label   m move   d erase   u undo   ? all keys   q quit"
   }

@@ -186,12 +186,12 @@ test "sheets are added, retitled, turned and deleted" {
   expect screen_after("w\t").contains("Press Enter to finish this first")
 }
 
-test "a new part or a copy is taken to another sheet, but one that's being dragged isn't" {
+test "a new part or a copy is taken to another sheet, but a wire that's being drawn isn't" {
   var bench = Bench.new()
   bench.press("+\r+\rJ1adio\r\r{each("c", "ares\r")}r{each("3", "\t\t", "\x1b[Z", "73")}\r")
   [_, added] = bench.screen.app.design().parts.all else panic("there are two parts")
   expect (added.at.sheet, added.at.x, added.at.y) == (3, 0, 5) and added.orientation.swaps_axes
-  expect bench.press("m1").text().contains("Press Enter to finish this first")
+  expect bench.press("Lw1").text().contains("Press Enter to finish this first")
 }
 
 test "undoing a new sheet, or redoing its deletion, leaves the cursor on one that exists" {
