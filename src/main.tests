@@ -460,6 +460,15 @@ test "the pedal opens with no warnings, and exports byte for byte as it did" wit
   })
 }
 
+test "a part that's moved to another sheet is still there after quitting" with scenarios {
+  on_machine(() => {
+    first = open_editor()
+    first.type_text("+\r1ares\r\rcllll\rm2\rq")
+    expect first.wait_for_exit(1s) == 0
+    press(open_editor(), "2hh", "Net R2_1: R1.2 R2.1")
+  })
+}
+
 test "a wire that's hidden under a part is warned of until it's erased" with scenarios {
   on_machine(() => {
     short = `{"from": {"sheet": 1, "x": -15, "y": 0}, "to": {"sheet": 1, "x": -11, "y": 0}}`

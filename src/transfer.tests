@@ -1,4 +1,6 @@
+import ./app { App }
 import ./bench { Bench, escape }
+import ./file_format
 import ./geometry { SheetId }
 import ./symbols { OwnPin, OwnSymbol }
 import ./wiring { Wire }
@@ -238,4 +240,40 @@ test "the result is shown before it's put down, and Esc leaves the drawing as it
 
   // Beside it, the sheet that it left has the other label.
   expect bench.press("1bm2r").text().count("R1_2") == 2
+}
+
+const saved_pedal: [u8] = embed "../examples/pedal/schematic.json"
+
+test "the pedal's transistor and its volume control go to a third sheet" {
+  pedal = file_format.decode(saved_pedal)
+  var bench = Bench.new()
+  bench.screen.app = App.new(pedal)
+  bench.press("+\r1")
+  bench.press_at(-3, 0, "m3\r1")
+  bench.press_at(19, 0, "m3LL\r")
+
+  after = bench.drawn()
+  gained: List<Text> = [
+    "Q1_B -5,0", "Q1_C -2,-2", "Q1_E -2,2", "RV1_1 19,-2", "OUT 20,0", "rail GND 19,2",
+  ]
+  expect after.wires == pedal.wires
+  expect after.labels_on(1).sorted() == (pedal.labels_on(1) + gained).sorted()
+  expect after.labels_on(3)
+    == ["Q1_B -2,0", "Q1_C 1,-2", "Q1_E 1,2", "RV1_1 10,-2", "rail GND 10,2", "OUT 11,0"]
+  for line in ["Q1_C: C2.1 Q1.C R1.2 R2.2", "RV1_1: C2.2 D1.A D2.K RV1.1", "OUT: J2.TIP RV1.2"] {
+    expect bench.connections().has(line)
+  }
+
+  expect bench.warnings().is_empty()
+  expect file_format.decode(file_format.encode(after)) == after
+}
+
+test "every part of the pedal can go to an empty sheet, and back to where it was" {
+  var pedal = file_format.decode(saved_pedal)
+  pedal.add_sheet("Third")
+  index = each(0..pedal.parts.all.size)
+  part = pedal.parts.all[index]
+  away = transferred(pedal, index, point(3, 0, 0), part.orientation.turned())
+  back = transferred(away, index, part.at, part.orientation)
+  expect back.parts == pedal.parts and back.wires == pedal.wires and back.bounds(3) is none
 }
