@@ -6,11 +6,13 @@ import ./drag
 import ./file_format
 import ./geometry { Direction, Orientation, Point }
 import ./lists
-import ./parts { Name, Part, SectionName }
+import ./parts { Name, Part, PartPin, SectionName }
 import ./snapshot { Snapshot }
 import ./symbols { Letter, OwnPin, OwnSymbol, Stock, Symbol, alphabet }
+import ./transfer
 import ./warnings { Warning }
 import ./wiring { Wire }
+import ./words { Word }
 
 // A place that's been reached, and whether that was along the level line or the upright one.
 pub data Visit { at: Point, is_level: Bool }
@@ -41,6 +43,13 @@ pub fn Paper.draw(edit self, from: Point, to: Point) {
   }
 
   @crossings.retain(crossing => crossing != from and crossing != to)
+}
+
+fn Paper.rub_out(edit self, from: Point, to: Point) {
+  var line = Paper {}
+  line.draw(from, to)
+  @ink = @ink.difference(line.ink)
+  @crossings = @crossings.filter(at => @line_count(at) == 4)
 }
 
 // From a crossing, this follows the level line if `is_level`, and otherwise the upright one.
@@ -110,6 +119,7 @@ type Step =
   | mark_unused(u8)
   | erase(Spot)
   | drag(u8, Shift, Shift, Orientation)
+  | transfer(u8, Coordinate, Coordinate, Orientation)
 
 fn Spot.point(self) -> Point {
   Point { sheet: if @is_on_first_sheet { 1 } else { 2 }, x: @x, y: @y }
@@ -261,6 +271,12 @@ fn take_step(edit drawn: Design, edit paper: Paper, step: Step) {
       expect_tags_carried(drawn, after, index)
       drawn = after
     }
+    :transfer(choice, x, y, orientation) => {
+      if drawn.parts.all.is_empty() { return }
+      index = choice % drawn.parts.all.size
+      spot = Spot { is_on_first_sheet: drawn.parts.all[index].at.sheet != 1, x, y }
+      transfer_on_both(edit drawn, edit paper, index, spot.point(), orientation)
+    }
   }
 }
 
@@ -390,6 +406,52 @@ fn expect_tags_carried(before: Design, after: Design, index: Size) {
       after.labels == staying
     }
   }
+}
+
+// Returns the label that's to be on the square that a pin leaves.
+fn label_left_by(drawn: Design, paper: Paper, pin: PartPin) -> Label {
+  if drawn.labels.first_where(label => label.at == pin.at) is some(present) { return present }
+  names = paper.listing(drawn, pin.at).labels
+  rails = names.filter(name => drawn.labels.any(label => label.is_rail and label.name == name))
+  plain = "{pin.part.name}_{pin.name}"
+  fresh = List
+    .filled_by(paper.labels.size + 1, i => if i == 0 { plain } else { "{plain}_{i + 1}" })
+    .filter(name => not paper.labels.values().has(name))
+  Label { at: pin.at, name: Word((rails + names + fresh)[0]), is_rail: not rails.is_empty() }
+}
+
+// Nothing is routed, so the model says just which lines, crossings and labels there are afterward.
+fn transfer_on_both(
+  edit drawn: Design,
+  edit paper: Paper,
+  index: Size,
+  at: Point,
+  orientation: Orientation,
+) {
+  after = transfer.transferred(drawn, index, at, orientation)
+  (part, before) = (drawn.parts.all[index], copy paper)
+  (moved, stubs) = (Part { ..part, at, orientation }, tags_on(drawn, part))
+  var labels = copy drawn.labels
+  for i, pin in part.pins() {
+    var from = pin.at, to = moved.pins()[i].at
+    if stubs.first_where(each => each.pin == i) is some(stub) {
+      (from, to) = (stub.end(part), stub.turned(part, moved).end(moved))
+      paper.rub_out(pin.at, from)
+      paper.draw(moved.pins()[i].at, to)
+    } else if before.line_count(from) > 0 or pin_points(drawn).count(other => other == from) > 1 {
+      left = label_left_by(drawn, before, pin)
+      labels.extend([left, Label { ..left, at: to }])
+      continue
+    }
+
+    labels = labels.map(label => if label.at == from { Label { ..label, at: to } } else { label })
+  }
+
+  paper.labels = Map.of(labels, label => (label.at, label.name))
+  expect Paper.traced_from(after) == paper and Set.of(after.labels) == Set.of(labels)
+  expect paper.connections(pin_points(after)) == before.connections(pin_points(drawn))
+  expect after.parts.all[index] == moved
+  drawn = after
 }
 
 fn expect_agreement(drawn: Design, paper: Paper) {
@@ -607,7 +669,7 @@ fn random_step(edit rng: Rng) -> Step {
   orientation = random_orientation(edit rng)
   (choice, direction) = (u8(rng.below(256)), random_direction(edit rng))
   (name, is_rail) = (LabelName.all[rng.below(3)], rng.chance(0.6))
-  match rng.below(24) {
+  match rng.below(26) {
     0 | 1 => :place(Stock.all[rng.below(Stock.all.size)], spot, orientation)
     2 => {
       sides = List.filled_by(rng.between(1, 6), _ => random_direction(edit rng))
@@ -628,6 +690,7 @@ fn random_step(edit rng: Rng) -> Step {
     15 | 16 => :place_section(choice, spot, orientation)
     17 => :name_section(choice, u8(rng.below(256)), u8(rng.below(256)))
     18 => :renumber
+    19 | 20 => :transfer(choice, spot.x, spot.y, orientation)
     else => :drag(choice, rng.between(-4, 4), rng.between(-4, 4), orientation)
   }
 }
@@ -679,10 +742,27 @@ test "a part's tags go with it wherever there's room for them all" (seed: u64) {
       }
     }
 
-    var moved = copy drawn, moved_paper = copy paper
-    move = Step.drag(0, rng.between(-3, 3), rng.between(-3, 3), random_orientation(edit rng))
-    take_step(edit moved, edit moved_paper, move) catch _ { continue }
-    expect_agreement(moved, moved_paper)
+    for move in [
+      Step.drag(0, rng.between(-3, 3), rng.between(-3, 3), random_orientation(edit rng)),
+      Step.transfer(0, spot.x, spot.y, random_orientation(edit rng)),
+    ] {
+      var moved = copy drawn, moved_paper = copy paper
+      take_step(edit moved, edit moved_paper, move) catch _ { continue }
+      expect_agreement(moved, moved_paper)
+    }
+  }
+}
+
+// A transfer that always refused would keep its claims.
+test "the parts of a busy drawing can all be taken to empty sheets, one by one" (seed: u64) {
+  set_time_limit(120s)
+  (busy, busy_paper) = random_drawing(seed)
+  var drawn = copy busy, paper = busy_paper
+  for index, part in busy.parts.all {
+    drawn.add_sheet("Empty")
+    at = Point { sheet: drawn.last_sheet_id(), x: 0, y: 0 }
+    transfer_on_both(edit drawn, edit paper, index, at, part.orientation)
+    expect_agreement(drawn, paper)
   }
 }
 
