@@ -80,6 +80,11 @@ moved = [part["at"] for part in edit(b"lljjmjl\r") if part["at"]["x"] % 10 != 0]
 assert moved == [{"sheet": 1, "x": 251, "y": 151}], moved
 assert export() == nets
 
+# Take it to the second sheet, between two rows.
+moved = [part["at"] for part in edit(b"llljjjm2llk\r") if part["at"]["y"] % 6 != 0]
+assert moved == [{"sheet": 2, "x": 250, "y": 147}], moved
+assert export() == nets
+
 assert len({part["name"] for part in edit(b"N")}) == PART_COUNT
 
 # Now they're 10,000 sections. Each quad op amp has a gate on every sheet, and lacks its supply.
