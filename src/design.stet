@@ -410,7 +410,7 @@ pub fn Design.place_section(edit self, part: Part) {
   @wires = tidied(@wires, @parts, @labels)
 }
 
-// The first step of a drag: puts a part at its new place, among the wires and labels that are left.
+// The first step of a move: puts a part at its new place, among the wires and labels that are left.
 pub fn Design.relocate(
   edit self,
   index: Size,
@@ -418,6 +418,7 @@ pub fn Design.relocate(
   wires: [Wire],
   take labels: List<Label>,
 ) {
+  claim if succeeds { has_same_lines(@wires, wires) }
   claim if succeeds {
     @parts.all == (old @parts.all).with_item_at(index, Part {
       ..(old @parts.all)[index],

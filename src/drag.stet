@@ -5,10 +5,10 @@ import ./geometry { Orientation, Point }
 import ./nets { Net, Nets, Node }
 import ./parts { Part, PartPin }
 import ./router { Field }
-import ./tags { Tag, is_tag }
+import ./tags { Tag, are_tags_of, has_tag_to }
 import ./wiring { Wire, has_end_at, lies_on, runs_past }
 
-// Returns the design with one part at a new place, or fails with a Refusal.
+// Returns the design with one part at a new place on its sheet, or fails with a Refusal.
 pub fn dragged(before: Design, index: Size, at: Point, orientation: Orientation) -> Design {
   require index < before.parts.all.size
 
@@ -66,18 +66,8 @@ spec fn moves_one_part(before: Design, after: Design, index: Size, moved: Part) 
     and after.own_symbols == before.own_symbols
 }
 
-spec fn is_moved(part: Part, moved: Part) -> Bool {
+pub spec fn is_moved(part: Part, moved: Part) -> Bool {
   moved == Part { ..part, at: moved.at, orientation: moved.orientation }
-}
-
-spec fn are_tags_of(drawn: Design, part: Part, found: [Tag]) -> Bool {
-  every tag in found { part.has_pin_at(tag.pin) and is_tag(drawn, tag) }
-}
-
-spec fn has_tag_to(drawn: Design, part: Part, point: Point) -> Bool {
-  any tag: Tag {
-    tag.label == point and part.has_pin_at(tag.pin) and is_tag(drawn, tag)
-  }
 }
 
 spec fn carries_labels(before: Design, part: Part, after: [Label]) -> Bool {
@@ -101,7 +91,7 @@ spec fn is_bystander(before: Design, dragged_pins: [PartPin], wire: Wire) -> Boo
 }
 
 // A wire of another net stays whole, so a new wire that crosses it isn't joined to it there.
-spec fn leaves_other_wires(before: Design, after: Design, dragged_pins: [PartPin]) -> Bool {
+pub spec fn leaves_other_wires(before: Design, after: Design, dragged_pins: [PartPin]) -> Bool {
   every wire in before.wires {
     if is_bystander(before, dragged_pins, wire) {
       after.wires.has(wire) and every point: Point {
@@ -123,7 +113,7 @@ spec fn is_fixed(before: Design, dragged_pins: [PartPin], node: Node) -> Bool {
 
 // Both have the same pins. Any two things that are pins, labels or wires of other nets are
 // connected in both or in neither.
-spec fn has_same_connections(
+pub spec fn has_same_connections(
   before: Design,
   old_pins: [PartPin],
   after: Design,

@@ -24,6 +24,16 @@ pub spec fn is_tag(drawn: Design, tag: Tag) -> Bool {
     and not (any part in drawn.parts.all { part.has_pin_at(tag.label) })
 }
 
+pub spec fn are_tags_of(drawn: Design, part: Part, found: [Tag]) -> Bool {
+  every tag in found { part.has_pin_at(tag.pin) and is_tag(drawn, tag) }
+}
+
+pub spec fn has_tag_to(drawn: Design, part: Part, point: Point) -> Bool {
+  any tag: Tag {
+    tag.label == point and part.has_pin_at(tag.pin) and is_tag(drawn, tag)
+  }
+}
+
 // Returns the tags of one of the design's parts, in the order of its pins.
 pub fn find(drawn: Design, part: Part) -> List<Tag> {
   claim every tag in result { part.has_pin_at(tag.pin) and is_tag(drawn, tag) }

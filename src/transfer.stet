@@ -1,16 +1,27 @@
 // Takes a part to another sheet. Its wires can't follow it there, so labels stand in for them. The
 // check that decides whether a drag may stand decides here too.
 import ./design { Design, Label, Refusal }
-import ./drag
+import ./drag { has_same_connections, leaves_other_wires }
 import ./geometry { Orientation, Point }
 import ./nets { Nets }
 import ./parts { Part, PartPin }
-import ./tags { Tag }
+import ./tags { Tag, are_tags_of, has_tag_to }
+import ./wiring { Stretch, covers, has_end_at, has_stretch }
 import ./words { Word }
 
 // Returns the design with one part on another sheet, or fails with a Refusal.
 pub fn transferred(before: Design, index: Size, at: Point, orientation: Orientation) -> Design {
   require index < before.parts.all.size, at.sheet != before.parts.all[index].at.sheet
+
+  claim if succeeds {
+    takes_one_part(before, result, index, Part { ..before.parts.all[index], at, orientation })
+  }
+
+  claim if succeeds {
+    moved_pins = before.parts.all[index].pins() + result.parts.all[index].pins()
+    has_same_connections(before, before.pins(), result, result.pins(), moved_pins)
+      and leaves_other_wires(before, result, moved_pins)
+  }
 
   part = before.parts.all[index]
   moved = Part { ..part, at, orientation }
@@ -23,6 +34,33 @@ pub fn transferred(before: Design, index: Size, at: Point, orientation: Orientat
   after
 }
 
+// The part is where it was put, no other changes, and nothing that ought to stay is lost.
+spec fn takes_one_part(before: Design, after: Design, index: Size, moved: Part) -> Bool {
+  index < before.parts.all.size
+    and after.parts.all == before.parts.all.with_item_at(index, moved)
+    and keeps_all_but_tags(before, before.parts.all[index], after)
+    and (every label in before.labels {
+      after.labels.has(label) or may_go_along(before, before.parts.all[index], label)
+    })
+    and after.sheets == before.sheets
+    and after.own_symbols == before.own_symbols
+}
+
+spec fn keeps_all_but_tags(before: Design, part: Part, after: Design) -> Bool {
+  every wire in before.wires {
+    has_tag_to(before, part, wire.from)
+      or has_tag_to(before, part, wire.to)
+      or every stretch: Stretch {
+        if has_stretch(wire, stretch) { covers(after.wires, stretch) }
+      }
+  }
+}
+
+spec fn may_go_along(before: Design, part: Part, label: Label) -> Bool {
+  has_tag_to(before, part, label.at)
+    or (part.has_pin_at(label.at) and not has_end_at(before.wires, label.at))
+}
+
 // What has to change besides the part. A label that goes along is lifted, and then added again.
 data Plan {
   old_tags: List<Tag>,
@@ -31,10 +69,19 @@ data Plan {
   new_labels: List<Label> = [],
 }
 
+spec fn Plan.lifts_only_from(self, before: Design, part: Part) -> Bool {
+  are_tags_of(before, part, @old_tags)
+    and every label in @lifted_labels { may_go_along(before, part, label) }
+}
+
 fn Plan.of(before: Design, part: Part, moved: Part) -> Plan {
+  claim result.lifts_only_from(before, part)
+
   (found, all_pins, new_pins) = (before.nets(), before.pins(), moved.pins())
   var plan = Plan { old_tags: tags.find(before, part) }
   for i, pin in part.pins() {
+    invariant plan.lifts_only_from(before, part)
+
     to = new_pins[i].at
     is_attached = before.wires.any(wire => wire.ends_at(pin.at))
       or all_pins.count(other => other.at == pin.at) > 1
@@ -88,6 +135,11 @@ fn free_name(pin: PartPin, labels: [Label]) -> Word {
 }
 
 fn Plan.carried_out(self, before: Design, index: Size, moved: Part) -> Design {
+  proved require index < before.parts.all.size and drag.is_moved(before.parts.all[index], moved)
+  proved require @lifts_only_from(before, before.parts.all[index])
+
+  claim if succeeds { takes_one_part(before, result, index, moved) }
+
   wires = before.wires.filter(wire => not @old_tags.any(tag => wire.ends_at(tag.label)))
   staying = before.labels.filter(label => not @lifted_labels.has(label))
 
