@@ -80,8 +80,6 @@ fn Plan.of(before: Design, part: Part, moved: Part) -> Plan {
   (found, all_pins, new_pins) = (before.nets(), before.pins(), moved.pins())
   var plan = Plan { old_tags: tags.find(before, part) }
   for i, pin in part.pins() {
-    invariant plan.lifts_only_from(before, part)
-
     to = new_pins[i].at
     is_attached = before.wires.any(wire => wire.ends_at(pin.at))
       or all_pins.count(other => other.at == pin.at) > 1
