@@ -22,6 +22,7 @@
 8. After I quit, my drawing is in the folder or I'm told that it isn't, and a version that the
    editor finds there is never destroyed. A write after a save's last look may still be lost.
 9. The parts list counts each part once.
+10. A move and its labels are one undo, and Esc leaves the drawing as it was.
 
 ## Other rules
 - A wire is joined to any pin, label or wire's end that it touches, even in passing. Two pins at one
@@ -56,16 +57,11 @@
   labels staying, and their wires redrawn like any others.
 - A drag is also refused if it would join or part two labels, or change a wire of another net.
 - A move that ends on another sheet is a *transfer*, and one that ends on its own is a drag, however
-  it got there. A transfer and its labels are one undo. A wire that's being drawn can't change sheet.
-- A transfer takes one section, with its name, value, lock, unused marks and tags, and any label on
-  a pin that touches nothing else. Every other wire stays as it's drawn.
-- A pin that leaves a wire or a pin behind gets a copy of the label on the square that it left. If
-  there's none, both get the net's first name in the connection list, as a rail if it's a rail's, or
-  else a plain label named after the pin, such as R1_2.
-- Those names go by the drawing before the move, so two pins on one unnamed net each give it theirs.
-- A transfer is refused if it would put something under a part or a label on a different one, or if
-  a tag would touch anything new. It never leaves tags behind to make room. A label that lands on
-  one just like it becomes that one, so a part can go back where it was.
+  it got there. A wire that's being drawn can't leave its sheet.
+- A transfer's labels take their names from the drawing as it was before, so two pins on one unnamed
+  net each give it theirs. They're rails if they take the net's name and that's a rail's.
+- A transfer never leaves its tags behind to make room. A label that lands on one just like it
+  becomes that one, so a part can go back where it was.
 - A new part gets the lowest free number. Renumbering goes sheet by sheet, from left to right and
   then from the top, and skips locked names, which are underlined. It numbers a part by the first of
   its sections that it meets, and keeps the letters.

@@ -33,6 +33,7 @@ first, as schematic.other1.json or with the lowest free number.
 | Join two wires that cross, or part them | `.` |
 | Put a label, a supply rail or a ground | `t`, `p`, `g` |
 | Move, rotate, flip, copy or erase | `m`, `r`, `f`, `c`, `d` |
+| Move a part to another sheet | `m`, then Tab, Shift-Tab or `1` to `9`, and Enter |
 | Set a part's value, or its name | `v`, `n` |
 | Lock or unlock a name, or number all the unlocked parts | `o`, `N` |
 | List the warnings, or mark a pin as unused | `!`, `x` |
@@ -51,6 +52,18 @@ room for one of them, all their labels stay, and the wires are drawn again.
 A pin is loose if it reaches no other pin, even on a rail, so 9V typed for +9V gets a warning. For a
 supply that's off the page, `x` on the pin silences it. A misspelled rail with two pins on it isn't
 caught.
+
+## Moving a part to another sheet
+While you move a part with `m`, Tab, Shift-Tab and `1` to `9` take it to another sheet, where you
+can still rotate and flip it. It keeps its name, value, lock and unused marks, and only that section
+goes. The move and its labels are one undo. If it ends on the part's own sheet, it's a plain drag.
+
+- Its tags go along, and so does a label on a pin that touches nothing else. Other wires stay.
+- A pin that leaves a wire or a pin behind gets a label, and so does the square that it left. A
+  label, rail or ground that's already on that square is copied. Otherwise both take the net's first
+  name in the connection list, or are named after the pin, as in R1_2, or R1_2_2 if that's taken.
+- The move is refused if it would put something under a part or a label on a different one, if a tag
+  would touch anything new, or if it would change what's connected.
 
 ## Sections
 A dual or quad op amp, a DPDT or 3PDT switch and a dual potentiometer are each one part with several
@@ -105,12 +118,17 @@ Each of these is about the design that's in memory, and about calls that finish 
   No other part or section changes, and no label does, except that one may move if it's on the
   part's pin, or at the end of a wire of up to five squares from that pin, which no other wire or
   label touches.
+- **A move to another sheet that goes through** changes only where that section is and how it's
+  turned, and no other part or section. Every line stays, except such a short wire to a label. So
+  does every label, except one on such a wire, or on a pin of the part that has no wire. Which
+  labels and lines it adds, and where, are only tested.
 
 ## What's checked on every move
-A drag's new wires aren't proved right. They're checked, as are those of a rotation or a flip, and
-the move is refused if the check fails. The check is proved to pass only if:
-- Any two pins or label names are connected just as they were, so two rails stay apart even if
-  neither has a pin.
+A drag's new wires aren't proved right, and nor are the labels that a move to another sheet adds.
+They're checked, as are the wires of a rotation or a flip, and the move is refused if the check
+fails. The check is proved to pass only if:
+- Any two pins, or names that labels already had, are connected just as they were, so two rails stay
+  apart even if neither has a pin.
 - Each wire of a net that the part doesn't touch, before or after the move, is still there in one
   piece and connected to the same things. So a new wire that crosses it isn't joined to it.
 
@@ -129,6 +147,8 @@ what each key does, the order of numbering, routing, the screen, undo, saving an
   values, locks, missing sections and parts list through random edits, and as they're undone.
 - The first model finds tags square by square, and says where each label may be after a move. It
   also finds what's under each part, on sheets with anything anywhere.
+- After a move to another sheet, it says just which lines, crossings and labels there have to be.
+  Every part of a random drawing has to be able to go to an empty sheet.
 - The words on random crowded sheets are read back. Each is whole, and no label's name is next to
   the wrong label. A pin's number is next to that pin and no other.
 - Each exported shape is read back in all eight orientations. It has a lead to every pin and no
