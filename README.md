@@ -82,63 +82,61 @@ in U1.5, and the parts list counts the part once.
   its own pins' names, so a CD4093's A and D can swap when they're level, but not when turned.
 
 ## What's proved
-Each of these is about the design that's in memory, and about calls that finish without a panic.
+The proofs are about the drawing in memory, and about calls that finish without a panic. They take
+each symbol's pins, body and sections as given. They say what an edit does if it goes through. Which
+edits are accepted is only tested.
 
-- **Nets.** Two things are put in one net exactly when a chain of wires and matching labels leads
-  from one to the other. A pin, a label or a wire's end is connected to a wire that it touches
-  anywhere, and two wires that meet are connected unless they merely cross. No chain goes through a
-  crossing. That holds after every edit, and in a file that was edited by hand. The proof takes each
-  symbol's pins as given, and where they lie is only tested.
-- **Lines and crossings.** Drawing a wire adds just its own lines. Putting down a part, a label or a
-  dot adds none and loses none. After any of these, two wires that cross are joined only if there's
-  a wire's end, a pin, a label or a dot at that point, and a joint has become a crossing only if its
-  dot was taken off. Erasing never puts a dot on a crossing. What it erases, and that a wire, a part
-  or a label is accepted where there's room, are only tested.
+- **Nets.** Two things are in one net exactly when a chain of wires and matching labels leads from
+  one to the other. A pin, a label or a wire's end is connected to a wire that it touches anywhere.
+  Two wires that meet are connected, unless they merely cross, and no chain goes through a crossing.
+  That holds after every edit, and in a file that was edited by hand.
+- **Lines and crossings.** Drawing a wire adds just its own lines. Adding a new part, a label or a
+  dot changes no line. None of these joins two wires that cross, unless there's a wire's end, a pin,
+  a label or a dot at that point, and none turns a joint into a crossing. Erasing never puts a dot
+  on a crossing. What it erases is only tested.
 - **The lit net.** On any wire, other than at a crossing, the cursor picks that wire's net. The pins
   and labels that are gathered for a net are exactly those on it, and the warnings come from the
   same nets. Painting the screen and writing the connection list from them are only tested.
-- **Names.** Whatever has one prefix and number is one part: its sections share a symbol, a value
-  and a lock, and none is there twice, even in a file that was edited by hand. Adding a part or a
-  section changes no other. Renumbering changes only the numbers of unlocked parts, and naming a
-  whole part only names and locks. Neither regroups sections.
-- **Naming a section** moves no wire or label, and leaves pins on just the same squares. If it goes
-  through, the section has that name, and no other changes except one that had it, which gets the
-  old name. Another part that's locked loses nothing. Which names are accepted, the pins' new
-  numbers and that unused marks stay put are only tested.
+- **Names.** No two parts have the same name. A part's sections share a symbol, a value and a lock,
+  and none is there twice, even in a file that was edited by hand. Adding a part or a section
+  changes no other. Renumbering changes only the numbers of unlocked parts. Naming a whole part
+  changes only names and locks. Neither moves a section to another part.
+- **Naming a section** moves no wire or label, and leaves pins on just the same squares. The section
+  gets the name, and any section that had it gets the old one. No other changes, and nothing is
+  taken from another part that's locked. The pins' new numbers, and that unused marks stay put, are
+  only tested.
 - **The parts list** is written from a list that has each part just once, whichever of its sections
   are placed. Grouping that into rows is only tested.
 - **Warnings.** A pin that reaches no other gets one unless it's marked as unused, and a marked pin
-  gets one if it does reach another. Any two joined rails are both named in them, and so is every
-  part or section with something under it. Every missing section gets one, which leads to its part's
-  first placed letter. None is false. Where a symbol's body lies, which sections it has, that each
-  pin is counted just once, that no warning is repeated, and their order are only tested.
-- **Opening a file.** If it's accepted, the design has all its sheets, symbols, parts, labels and
-  lines. Reading and writing the JSON are only tested.
-- **A drag that goes through** leaves the part where it was put, and turned as it was asked to be.
-  No other part or section changes, and no label does, except that one may move if it's on the
-  part's pin, or at the end of a wire of up to five squares from that pin, which no other wire or
-  label touches.
-- **A move to another sheet that goes through** changes only where that section is and how it's
-  turned, and no other part or section. Every line stays, except such a short wire to a label. So
-  does every label, except one on such a wire, or on a pin of the part that has no wire. Which
-  labels and lines it adds, and where, are only tested.
+  gets one if it does reach another. Any two joined rails are both named in warnings. A part gets
+  one exactly when something is under it, and a section exactly when it's missing. That a warning
+  names only pins and rails that are really there, that each pin is counted just once, that no
+  warning is repeated, and their order are only tested.
+- **Opening a file** keeps all its sheets, symbols, parts, labels and lines. Reading and writing the
+  JSON are only tested.
+- **A move** leaves the part where you put it, turned as you asked, with its name, value, lock and
+  unused marks. No other part or section changes.
+  - *Within a sheet,* no label is added, lost or renamed. One can move only if it's on one of the
+    part's pins or tags. Where it goes is only tested.
+  - *To another sheet,* every line stays, except the part's tags. So does every label, unless it's
+    on one of those tags, or on a pin of the part that has no wire. What the move adds is only
+    tested, and that includes the tags and labels that go along, and that a rail is still a rail.
 
 ## What's checked on every move
-A drag's new wires aren't proved right, and nor are the labels that a move to another sheet adds.
-They're checked, as are the wires of a rotation or a flip, and the move is refused if the check
-fails. The check is proved to pass only if:
-- Any two pins, or names that labels already had, are connected just as they were, so two rails stay
-  apart even if neither has a pin.
-- Each wire of a net that the part doesn't touch, before or after the move, is still there in one
-  piece and connected to the same things. So a new wire that crosses it isn't joined to it.
+The wires and labels that a move, a rotation or a flip makes aren't proved right. They're checked
+each time, and the move is refused if the check fails. The check is proved to pass only if:
+- Pins, and the names of labels that were already there, are connected to each other just as they
+  were. So two rails stay apart, even if neither has a pin.
+- If the part touches a net neither before nor after the move, each wire of that net is still there
+  in one piece, and connected to the same things. So a new wire that crosses it isn't joined to it.
 
-That's the same with tags or without. The check doesn't say where the wires of the part's own nets
-run, or where they have dots. That ordinary moves go through is only tested, and so is that tags go
-along, keep their length and touch nothing new.
+The check doesn't say where the wires of the part's own nets run, or where they have dots. That tags
+go along, keep their length and touch nothing new is only tested.
 
 ## What's only tested
-Where each symbol's pins lie, that no edit puts anything under a part, that no wire is there twice,
-what each key does, the order of numbering, routing, the screen, undo, saving and the three exports.
+Each symbol's pins, body and sections, that no edit puts anything under a part, that no wire is
+there twice, what each key does, the order of numbering, routing, the screen, undo, saving and the
+three exports.
 
 - A slow model follows the drawn lines through random edits and drags, with symbols of your own too.
   It's compared with the nets, the warnings, the connection list, the lit cells on every sheet, the
