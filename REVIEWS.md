@@ -43,3 +43,53 @@ README.md or NOTES.md allows each of these, but they could hurt a user. The wors
    19. Is that limit acceptable?
 
 I didn't try the known gap of another program's write in the instant before a save's rename.
+
+## 2027-01-07, at 10c205b
+**No bug found.** I read all the code, and ran the built program in a terminal, looking where the
+last review didn't. No code has changed since then, so its six questions are still open.
+
+### What I tried
+- 120 runs of 1,200 random actions each, as a terminal's bytes, with pastes, editing keys, the
+  warning list, emoji, lone accents and huge part numbers. Nothing panicked, and each drawing opened
+  and exported. For the 80 with only stock symbols, I worked out the nets, loose pins and number of
+  parts from schematic.json with a separate script, and the exports agreed.
+- Each part on the pedal's first sheet, dragged to every square within four each way: as it is,
+  turned once or twice, and flipped. Of 3,230 moves, 2,500 went through, and none left a stray wire
+  end or label. No one-square drag, and no quarter turn or flip in place, was refused.
+- Chips of 16 to 100 pins with a resistor on every pin. A drag of 30 steps took at most 2.2 seconds.
+  Also 500 sheets, a value of 200,000 characters, and a wire from one edge of a sheet to the other.
+- What different terminals send for arrows, function keys and Alt, and keys that arrive in pieces.
+- Ctrl-Z, a second editor while the first is suspended, `fg`, a resize, and a terminal that stops
+  taking output. A save and an export that fail at a limit on file size were both reported, and the
+  old schematic.json was left whole.
+- Folders with odd names, `.` and `..`, one project inside another, a file given as the folder,
+  `--export` before the folder, no terminal, and a private schematic.json, which stays private.
+
+### For the owner to decide
+I saw each of these. An owner could have wanted them, but they could hurt a user. The worst is first.
+
+1. **Alt and a letter closes a dialog, and what follows edits the drawing.** It's read as Esc and
+   then that letter, which lets a quick Esc work, but README.md and NOTES.md don't say so. On the
+   pedal's Q1, press `v` and then Alt-D, which deletes a word in a shell. Q1 is erased, with no
+   message. Alt-F flips it. In a symbol's form, Alt-B and then typing GND loses the form, renumbers
+   the parts and deletes the sheet. `u` undoes the edits, but doesn't bring back the form. Should Alt
+   keys edit the text, or do nothing?
+2. **One stray `D` deletes a full sheet, and quitting makes that final.** Open the pedal, and press
+   `D` and `q`. Ten of its 16 parts are gone, and no copy is kept. With Caps Lock on, `d` does that,
+   and the `u` that the message asks for says "There's nothing to redo." A Left arrow also does it if
+   its bytes arrive 60 ms apart, as they might over a bad connection. Should `D` ask first?
+3. **A shorted battery gets no warning.** On the pedal's second sheet, put a ground on BT1.+. The
+   list has "GND: BT1.+ BT1.- …", and the top line says "No warnings", since only rails are compared.
+   Should a battery count as a supply?
+4. **Decimal values get an apostrophe in parts.csv.** The values 0.1, 0.047 and 4.7 are written as
+   `'0.1`, `'0.047` and `'4.7`. That stops a spreadsheet from changing them, but the CSV library's
+   page says that Excel, LibreOffice and Numbers show the mark. Should plain decimals go without it?
+5. **`t` and Enter on a rail makes it a plain label.** Wire the rail +9V to a ground, and press `t`
+   and Enter on the +9V, without changing its name. If that was the only +9V rail, the warning goes
+   and the short stays. That's an easy way into the last review's first case. Should it stay a rail?
+6. **Delete, pressed twice in the list of your symbols, erases a part.** The first deletes the symbol
+   and closes the list, so the second erases what's under the cursor, with no message. `u` brings it
+   back. Should the list stay open?
+
+I didn't look at drawing.svg as a picture, since I had nothing to render it with. Nor did I try
+files that the user may not read or write, or the known gap just before a save's rename.
