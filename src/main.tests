@@ -6,6 +6,7 @@ import server/scenarios {
   CommandResult, HostProcess, becomes_true, main_host, read_file, read_file_bytes, remove_file,
   run_command, start_command, write_file,
 }
+import ./bench { escape }
 
 const file = "fuzz/schematic.json"
 const pedal: [u8] = embed "../examples/pedal/schematic.json"
@@ -496,5 +497,48 @@ test "an export that fails says so" with scenarios {
     editor = open_editor()
     main_host().edit_disk(disk => disk.free_bytes = 0)
     press(editor, "e", "Can't export")
+  })
+}
+
+// Types the keys, and waits a fifth of a second, so that an Esc is a key of its own.
+fn press_and_pause(editor: HostProcess, keys: Str) -> ignorable Text {
+  editor.type_text(keys)
+  _ = tasks.sleep(200ms)
+  screen(editor)
+}
+
+fn alt(key: Str) -> Text { "{escape}{key}" }
+
+fn expect_pedal_untouched(editor: HostProcess) {
+  press(editor, "u", "There's nothing to undo.")
+  editor.type_text("q")
+  expect editor.wait_for_exit(1s) == 0 and read_file_bytes(file) == pedal
+}
+
+test "Alt keys leave a dialog open, a part as it is and a held part held" with scenarios {
+  on_machine(() => {
+    editor = open_pedal()
+    press(editor, "hhhhjjv", "Value of Q1")
+    for key in ["d", "f", "q"] {
+      shown = press_and_pause(editor, alt(key))
+      expect shown.contains("Value of Q1") and shown.contains("│ 2N3904")
+    }
+
+    press_and_pause(editor, escape)
+    press(editor, "l", " -2,0")
+    for keys in ["h", alt("d"), alt("r"), "mj"] { press_and_pause(editor, keys) }
+    expect press_and_pause(editor, alt("d")).contains("Enter put down")
+    press_and_pause(editor, escape)
+    expect_pedal_untouched(editor)
+  })
+}
+
+test "Alt-B goes back a word in a symbol's form, and what's typed next goes there" with scenarios {
+  on_machine(() => {
+    editor = open_pedal()
+    for keys in ["s\rChip\t\t1 2", alt("b")] { press_and_pause(editor, keys) }
+    expect press_and_pause(editor, "GND").contains("Left pins    1 GND2")
+    press_and_pause(editor, escape)
+    expect_pedal_untouched(editor)
   })
 }
