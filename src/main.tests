@@ -6,18 +6,21 @@ import server/scenarios {
   CommandResult, HostProcess, becomes_true, main_host, read_file, read_file_bytes, remove_file,
   run_command, start_command, write_file,
 }
-import ./bench { escape }
+import ./bench { clear_line, escape }
+import ./keys { Command }
 
 const file = "fuzz/schematic.json"
 const pedal: [u8] = embed "../examples/pedal/schematic.json"
 
 fn on_machine(scene: fn()) { scenarios.run(main, autostart: false, scene) }
 
-fn screen(editor: HostProcess) -> Text {
+fn frame(editor: HostProcess) -> tui.Frame {
   var pane = tui.Pane.new(80, 24, 0)
   _ = pane.push(editor.terminal_output().bytes)
-  pane.frame(0).text()
+  pane.frame(0)
 }
+
+fn screen(editor: HostProcess) -> Text { frame(editor).text() }
 
 // Types the keys, and waits for the screen to show the text.
 fn press(editor: HostProcess, keys: Str, expected: Str) {
@@ -540,5 +543,66 @@ test "Alt-B goes back a word in a symbol's form, and what's typed next goes ther
     expect press_and_pause(editor, "GND").contains("Left pins    1 GND2")
     press_and_pause(editor, escape)
     expect_pedal_untouched(editor)
+  })
+}
+
+// Every way that terminals send Alt with a key: as an Esc before a character, a control key or a
+// sequence, or as a number inside the sequence.
+fn alt_keys() -> List<Text> {
+  letters = ["A", "B", "C", "D", "F", "H", "Z"]
+  numbers = [2, 3, 5, 6]
+  List.filled_by(128, code => alt("{Char(u8(code))}"))
+    + [alt("é"), alt("日")]
+    + letters.flat_map(letter => [alt("\x1b[{letter}"), "\x1b[1;3{letter}", "\x1b[1;4{letter}"])
+    + numbers.flat_map(number => [alt("\x1b[{number}~"), "\x1b[{number};3~"])
+}
+
+// What the screen shows, with its styles and its cursor.
+fn appearance(editor: HostProcess) -> (List<List<tui.Run>>, (Int, Int)?) {
+  shown = frame(editor)
+  (shown.runs(), shown.cursor)
+}
+
+// The keys that lead to each thing that the editor can be doing. Any line of text is left empty.
+fn openings() -> List<Text> {
+  commands = Command.all.filter(command => command is not :quit)
+  commands.map(command => match command {
+    :value | :rename | :retitle_sheet => "{command.key}{clear_line}"
+    else => "{command.key}"
+  }) + ["ares\r", "mj", "Kwl", "s\r", "s\x1b[B"]
+}
+
+test "whatever the editor is doing, an Alt key does nothing if there's no word to edit"
+    with scenarios {
+  set_time_limit(120s)
+  on_machine(() => {
+    // The cursor ends on Q1, with loose pins and a symbol of my own for the lists to show.
+    editor = open_pedal()
+    press_and_pause(editor, "JJJs\rChip\t\t1 2\r\rKKKhhhhjj{each(openings())}")
+    _ = tasks.sleep(1s)
+    (shown, saved) = (appearance(editor), read_file(file))
+    for key in alt_keys() {
+      press_and_pause(editor, key)
+      expect (key, appearance(editor)) == (key, shown)
+    }
+
+    _ = tasks.sleep(1s)
+    expect read_file(file) == saved and editor.exit_code() is none
+  })
+}
+
+test "in a line of text, an Alt key at most moves by a word or deletes one" with scenarios {
+  set_time_limit(120s)
+  on_machine(() => {
+    editor = open_editor()
+    press(editor, "T", "Title of this sheet")
+    for key in alt_keys() {
+      // Ctrl-E goes to the end, and Ctrl-B back a letter. Then _ shows where the cursor is.
+      for keys in ["\x05{clear_line}one four\x02\x02", key] { press_and_pause(editor, keys) }
+      shown = press_and_pause(editor, "_")
+      allowed = ["one fo_ur", "one _four", "one four_", "one _ur", "one fo_"]
+      expect shown.contains("Title of this sheet")
+      expect (key, allowed.any(line => shown.contains("│ {line} "))) == (key, true)
+    }
   })
 }
