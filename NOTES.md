@@ -23,6 +23,7 @@
    editor finds there is never destroyed. A write after a save's last look may still be lost.
 9. The parts list counts each part once.
 10. A move and its labels are one undo, and Esc leaves the drawing as it was.
+11. No Alt key changes the drawing or closes a dialog.
 
 ## Other rules
 - A wire is joined to any pin, label or wire's end that it touches, even in passing. Two pins at one
@@ -89,6 +90,7 @@
 - The parts list groups parts whose symbol's title and value are exactly the same, so 10k and 10K
   get a row each.
 - Going to a sheet that has the lit net puts the cursor on that net's label.
+- Two Escs that arrive together are Alt-Esc, which does nothing.
 - An edit is saved within a second, at Ctrl-Z and at exit. If the last save fails, the schematic is
   printed instead, and the exit code is 1. Undo doesn't reach back past the start of the run.
 - Every save looks at schematic.json first, and so do Ctrl-Z and exit, even with no new edit. If the

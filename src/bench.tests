@@ -15,9 +15,9 @@ pub fn Bench.new(size: (Int, Int) = (80, 24)) -> Bench {
   Bench { screen: Screen { app: App.new(Design.new()) }, session: ui.Session.new(size) }
 }
 
-// Types the keys, and returns the screen after them.
+// Types the keys, and returns the screen after them. An Esc with a key after it is Alt.
 pub fn Bench.press(edit self, typed: Str) -> ignorable Frame {
-  @session.send_keys(typed, uses_alt: false)
+  @session.send_keys(typed)
   @session.render((edit provider) => with ui.View = edit provider { view.show(edit @screen) })
 }
 

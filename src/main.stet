@@ -6,6 +6,7 @@ import io
 import screen_io { ScreenIo }
 import terminal
 import extra/term_ui as ui
+import ./alt_escape
 import ./app { App }
 import ./file_format
 import ./project { Failure, SavedFile }
@@ -60,14 +61,17 @@ fn export_if_wanted(folder: Path, edit editor: App) {
 
 // Takes over the terminal, runs the view until it ends, and then puts the terminal back.
 fn run_on_screen(folder: Path, edit session: Session) -> ui.Ending {
-  options = ui.Options { uses_mouse: false, uses_alt: false }
-  (ending, received) = terminal.full_screen(time_to_stop, screen => with ScreenIo = screen.io() {
-    ui.run(edit session, options, (edit draft, edit provider) => with ui.View = edit provider {
-      view.show(edit draft.screen)
-      export_if_wanted(folder, edit draft.screen.app)
-      autosave(folder, edit draft)
-    })
-  })
+  options = ui.Options { uses_mouse: false }
+  (ending, received) = terminal.full_screen(
+    time_to_stop,
+    screen => with ScreenIo = screen.io(), ScreenIo = alt_escape.Reader {} {
+      ui.run(edit session, options, (edit draft, edit provider) => with ui.View = edit provider {
+        view.show(edit draft.screen)
+        export_if_wanted(folder, edit draft.screen.app)
+        autosave(folder, edit draft)
+      })
+    },
+  )
 
   // If a signal stopped the program, it exits by that signal once main has returned.
   if received is some(signal) { Signals.exit_with_signal(signal) }

@@ -14,13 +14,11 @@ const pedal: [u8] = embed "../examples/pedal/schematic.json"
 
 fn on_machine(scene: fn()) { scenarios.run(main, autostart: false, scene) }
 
-fn frame(editor: HostProcess) -> tui.Frame {
+fn screen(editor: HostProcess) -> Text {
   var pane = tui.Pane.new(80, 24, 0)
   _ = pane.push(editor.terminal_output().bytes)
-  pane.frame(0)
+  pane.frame(0).text()
 }
-
-fn screen(editor: HostProcess) -> Text { frame(editor).text() }
 
 // Types the keys, and waits for the screen to show the text.
 fn press(editor: HostProcess, keys: Str, expected: Str) {
@@ -504,10 +502,9 @@ test "an export that fails says so" with scenarios {
 }
 
 // Types the keys, and waits a fifth of a second, so that an Esc is a key of its own.
-fn press_and_pause(editor: HostProcess, keys: Str) -> ignorable Text {
+fn press_and_pause(editor: HostProcess, keys: Str) {
   editor.type_text(keys)
   _ = tasks.sleep(200ms)
-  screen(editor)
 }
 
 fn alt(key: Str) -> Text { "{escape}{key}" }
@@ -523,14 +520,15 @@ test "Alt keys leave a dialog open, a part as it is and a held part held" with s
     editor = open_pedal()
     press(editor, "hhhhjjv", "Value of Q1")
     for key in ["d", "f", "q"] {
-      shown = press_and_pause(editor, alt(key))
+      press_and_pause(editor, alt(key))
+      shown = screen(editor)
       expect shown.contains("Value of Q1") and shown.contains("│ 2N3904")
     }
 
     press_and_pause(editor, escape)
     press(editor, "l", " -2,0")
-    for keys in ["h", alt("d"), alt("r"), "mj"] { press_and_pause(editor, keys) }
-    expect press_and_pause(editor, alt("d")).contains("Enter put down")
+    for keys in ["h", alt("d"), alt("r"), "mj", alt("d")] { press_and_pause(editor, keys) }
+    expect screen(editor).contains("Enter put down")
     press_and_pause(editor, escape)
     expect_pedal_untouched(editor)
   })
@@ -540,7 +538,7 @@ test "Alt-B goes back a word in a symbol's form, and what's typed next goes ther
   on_machine(() => {
     editor = open_pedal()
     for keys in ["s\rChip\t\t1 2", alt("b")] { press_and_pause(editor, keys) }
-    expect press_and_pause(editor, "GND").contains("Left pins    1 GND2")
+    press(editor, "GND", "Left pins    1 GND2")
     press_and_pause(editor, escape)
     expect_pedal_untouched(editor)
   })
@@ -555,12 +553,6 @@ fn alt_keys() -> List<Text> {
     + [alt("é"), alt("日")]
     + letters.flat_map(letter => [alt("\x1b[{letter}"), "\x1b[1;3{letter}", "\x1b[1;4{letter}"])
     + numbers.flat_map(number => [alt("\x1b[{number}~"), "\x1b[{number};3~"])
-}
-
-// What the screen shows, with its styles and its cursor.
-fn appearance(editor: HostProcess) -> (List<List<tui.Run>>, (Int, Int)?) {
-  shown = frame(editor)
-  (shown.runs(), shown.cursor)
 }
 
 // The keys that lead to each thing that the editor can be doing. Any line of text is left empty.
@@ -580,10 +572,10 @@ test "whatever the editor is doing, an Alt key does nothing if there's no word t
     editor = open_pedal()
     press_and_pause(editor, "JJJs\rChip\t\t1 2\r\rKKKhhhhjj{each(openings())}")
     _ = tasks.sleep(1s)
-    (shown, saved) = (appearance(editor), read_file(file))
+    (drawn, saved) = (editor.terminal_output().size, read_file(file))
     for key in alt_keys() {
       press_and_pause(editor, key)
-      expect (key, appearance(editor)) == (key, shown)
+      expect (key, editor.terminal_output()[drawn..]) == (key, "")
     }
 
     _ = tasks.sleep(1s)
@@ -598,8 +590,8 @@ test "in a line of text, an Alt key at most moves by a word or deletes one" with
     press(editor, "T", "Title of this sheet")
     for key in alt_keys() {
       // Ctrl-E goes to the end, and Ctrl-B back a letter. Then _ shows where the cursor is.
-      for keys in ["\x05{clear_line}one four\x02\x02", key] { press_and_pause(editor, keys) }
-      shown = press_and_pause(editor, "_")
+      for keys in ["\x05{clear_line}one four\x02\x02", key, "_"] { press_and_pause(editor, keys) }
+      shown = screen(editor)
       allowed = ["one fo_ur", "one _four", "one four_", "one _ur", "one fo_"]
       expect shown.contains("Title of this sheet")
       expect (key, allowed.any(line => shown.contains("│ {line} "))) == (key, true)

@@ -271,7 +271,10 @@ test "a dragged part takes its wire along, and Esc puts it back" {
   expect drawing_after("{two_diodes}mhhh\r").contains("○───▶├────────────▶├──○")
   expect screen_after("{two_diodes}mjjr\rkk").contains("Net: D1.K D2.A")
   expect screen_after("{two_diodes}f!").contains("Pin D2.K is loose")
-  expect screen_after("{two_diodes}mjj{escape}kk") == screen_after(two_diodes)
+
+  var bench = Bench.new()
+  bench.press("{two_diodes}mjj{escape}")
+  expect bench.press("kk").text() == screen_after(two_diodes)
 }
 
 test "a drag can pass over a place that's refused, but can't end there" {
