@@ -3,6 +3,7 @@ import extra/term_ui as ui
 import extra/tui { Frame }
 import ./app { App }
 import ./design { Design }
+import ./file_format
 import ./lists
 import ./view { Screen }
 
@@ -15,11 +16,21 @@ pub fn Bench.new(size: (Int, Int) = (80, 24)) -> Bench {
   Bench { screen: Screen { app: App.new(Design.new()) }, session: ui.Session.new(size) }
 }
 
+const saved_pedal: [u8] = embed "../examples/pedal/schematic.json"
+
+pub fn Bench.with_pedal() -> Bench {
+  var bench = Bench.new()
+  bench.screen.app = App.new(file_format.decode(saved_pedal))
+  bench
+}
+
 // Types the keys, and returns the screen after them. An Esc with a key after it is Alt.
 pub fn Bench.press(edit self, typed: Str) -> ignorable Frame {
   @session.send_keys(typed)
   @session.render((edit provider) => with ui.View = edit provider { view.show(edit @screen) })
 }
+
+pub fn Bench.drawn(self) -> Design { @screen.app.design() }
 
 // Returns the line below the sheet.
 pub fn Bench.subject(edit self) -> Text {

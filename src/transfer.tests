@@ -1,4 +1,3 @@
-import ./app { App }
 import ./bench { Bench, escape }
 import ./file_format
 import ./geometry { SheetId }
@@ -160,8 +159,6 @@ fn drawn_by_keys() -> Bench {
   bench
 }
 
-fn Bench.drawn(self) -> Design { @screen.app.design() }
-
 test "a part is moved to another sheet as it is, and that's one undo with its labels" {
   var bench = drawn_by_keys()
   before = bench.drawn()
@@ -242,12 +239,9 @@ test "the result is shown before it's put down, and Esc leaves the drawing as it
   expect bench.press("1bm2r").text().count("R1_2") == 2
 }
 
-const saved_pedal: [u8] = embed "../examples/pedal/schematic.json"
-
 test "the pedal's transistor and its volume control go to a third sheet" {
-  pedal = file_format.decode(saved_pedal)
-  var bench = Bench.new()
-  bench.screen.app = App.new(pedal)
+  var bench = Bench.with_pedal()
+  pedal = bench.drawn()
   bench.press("+\r1")
   bench.press_at(-3, 0, "m3\r1")
   bench.press_at(19, 0, "m3LL\r")
@@ -269,7 +263,7 @@ test "the pedal's transistor and its volume control go to a third sheet" {
 }
 
 test "every part of the pedal can go to an empty sheet, and back to where it was" {
-  var pedal = file_format.decode(saved_pedal)
+  var pedal = Bench.with_pedal().drawn()
   pedal.add_sheet("Third")
   index = each(0..pedal.parts.all.size)
   part = pedal.parts.all[index]
