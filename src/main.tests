@@ -598,3 +598,14 @@ test "in a line of text, an Alt key at most moves by a word or deletes one" with
     }
   })
 }
+
+test "Ctrl-C and Ctrl-Z work while D is asking, and keep the sheet" with scenarios {
+  on_machine(() => {
+    editor = open_pedal()
+    departure = each(Departure.ctrl_c, Departure.ctrl_z)
+    editor.type_text("+\rtX\rD{if departure is :ctrl_c { "\x03" } else { "\x1a" }}")
+    _ = tasks.sleep(1ms)
+    expect saved_sheet_count() == 3
+    if departure is :ctrl_c { expect editor.wait_for_exit(1s) == 130 }
+  })
+}
