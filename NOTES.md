@@ -24,6 +24,7 @@
 9. The parts list counts each part once.
 10. A move and its labels are one undo, and Esc leaves the drawing as it was.
 11. No Alt key changes the drawing or closes a dialog.
+12. No sheet with a part, a wire or a label on it is deleted without my yes.
 
 ## Other rules
 - A wire is joined to any pin, label or wire's end that it touches, even in passing. Two pins at one
@@ -90,6 +91,9 @@
 - The parts list groups parts whose symbol's title and value are exactly the same, so 10k and 10K
   get a row each.
 - Going to a sheet that has the lit net puts the cursor on that net's label.
+- While `D` is asking, `y` or `Y` deletes the sheet, as one undo. Any other key ends the question and
+  does nothing else, but Ctrl-C also quits and Ctrl-Z also suspends. An Alt key or a paste leaves the
+  question open. A redo of the deletion doesn't ask again.
 - Two Escs that arrive together are Alt-Esc, which does nothing.
 - An edit is saved within a second, at Ctrl-Z and at exit. If the last save fails, the schematic is
   printed instead, and the exit code is 1. Undo doesn't reach back past the start of the run.

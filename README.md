@@ -42,6 +42,8 @@ first, as schematic.other1.json or with the lowest free number.
 | Go to another sheet, or show the others beside this one | Tab, Shift-Tab or `1` to `9`, `b` |
 | Undo, redo, export, get help or quit | `u`, `U`, `e`, `?`, `q` |
 
+`D` asks before it deletes a sheet that has anything on it. `y` deletes it, and any other key keeps it.
+
 In a line of text, Alt with `b`, `f`, Left or Right moves by a word, and with `d` or Backspace it
 deletes one. Otherwise Alt keys do nothing. A terminal sends Alt as an Esc just before the key, so a
 key that follows Esc at once may count as Alt, and then the Esc is lost. That's within about a
@@ -158,6 +160,7 @@ three exports.
   other ink where a wire could run, and its plus signs and its arrow are beside the right pins.
   So are a section's numbers, which touch neither the shape nor a line where a wire could run.
 - Alt is pressed with each key, in every dialog and with everything that can be held.
+- Random keys never delete a sheet that has anything on it without a yes.
 - Saving is tried with kills, a failing disk, and another program that deletes or replaces the file.
   A write by another program in the instant between a save's last look and its rename can be lost.
 - The built program edits and exports a schematic of 10,000 parts, and one of 10,000 sections.

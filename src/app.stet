@@ -20,6 +20,7 @@ pub type Mode =
   | dragging(Drag)
   | drawing_wire(Sketch)
   | asking(Question, Text)
+  | confirming_removal  // It asks whether to delete the sheet.
   | listing_symbols(selected: Size)
   | defining_symbol(SymbolForm)
   | reading_warnings(selected: Size)
@@ -155,7 +156,21 @@ pub fn App.turn_sheets(edit self, count: Int) {
   @open_sheet((@sheet_index() + count).floor_mod(@design().sheets.size))
 }
 
-pub fn App.remove_sheet(edit self) {
+// Asks first if there's anything to lose. The only sheet is refused, so that needs no question.
+pub fn App.start_removing_sheet(edit self) {
+  if @design().sheets.size > 1 and @design().bounds(@cursor.sheet) is not none {
+    @mode = :confirming_removal
+  } else {
+    @remove_sheet()
+  }
+}
+
+pub fn App.answer_removal(edit self, is_yes: Bool) {
+  @mode = :browsing
+  if is_yes { @remove_sheet() }
+}
+
+fn App.remove_sheet(edit self) {
   point = @cursor
   @change((edit draft) => draft.remove_sheet(point.sheet))
   @jump_to(point)

@@ -15,6 +15,7 @@ pub fn show(edit app: App) {
     :browsing | :placing(_) | :dragging(_) | :drawing_wire(_) => {}
     :choosing(choice) => symbol_chooser(edit app, choice)
     :asking(question, typed) => prompt(edit app, question, typed)
+    :confirming_removal => removal_question(edit app)
     :listing_symbols(selected) => own_symbol_list(edit app, selected)
     :defining_symbol(form) => symbol_editor(edit app, form)
     :reading_warnings(selected) => warning_list(edit app, selected)
@@ -48,6 +49,24 @@ fn prompt(edit app: App, question: Question, take typed: Text) {
       state.notice.clear()
       state.answer(question, typed) catch refusal { state.notice = refusal.message }
     }
+  })
+}
+
+// Any key but an Alt key is an answer, and does nothing else.
+fn removal_question(edit app: App) {
+  ui.dialog("removal", "Delete this sheet?", () => {
+    ui.text(app.design().sheets[app.sheet_index()].title, style: Style { bold: true })
+    ui.text("Press y to delete it and all that's on it, or any other key to keep it.")
+  })
+
+  ui.intercept_keys(event => {
+    :key(key, mods) = event else return false
+    if mods.has_alt { return false }
+    is_yes = key is :char('y' | 'Y') and mods is :plain | :shift
+    app.answer_removal(is_yes) catch refusal { app.notice = refusal.message }
+
+    // These two go on to quit or suspend the program.
+    event is not :key(:char('c' | 'z'), :ctrl)
   })
 }
 

@@ -599,13 +599,21 @@ test "in a line of text, an Alt key at most moves by a word or deletes one" with
   })
 }
 
-test "Ctrl-C and Ctrl-Z work while D is asking, and keep the sheet" with scenarios {
+test "Ctrl-C quits while D is asking, and keeps the sheet" with scenarios {
   on_machine(() => {
     editor = open_pedal()
-    departure = each(Departure.ctrl_c, Departure.ctrl_z)
-    editor.type_text("+\rtX\rD{if departure is :ctrl_c { "\x03" } else { "\x1a" }}")
-    _ = tasks.sleep(1ms)
+    press(editor, "+\rtX\rD", "Delete this sheet?")
+    editor.type_text("\x03")
+    expect editor.wait_for_exit(1s) == 130 and saved_sheet_count() == 3
+  })
+}
+
+test "Ctrl-Z gives the terminal back while D is asking, and keeps the sheet" with scenarios {
+  leave_full_screen = "\x1b[?1049l"
+  on_machine(() => {
+    editor = open_pedal()
+    press_and_pause(editor, "+\rtX\rD\x1a")
+    expect editor.terminal_output().contains(leave_full_screen) and editor.exit_code() is none
     expect saved_sheet_count() == 3
-    if departure is :ctrl_c { expect editor.wait_for_exit(1s) == 130 }
   })
 }

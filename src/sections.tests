@@ -98,7 +98,7 @@ test "sections are erased one by one, and a part goes with its last" {
 
   bench.press_at(10, 0, "c1\r")
   expect bench.names() == "SW1A SW1B SW1C"
-  bench.press("2D")
+  bench.press("2Dy")
   expect bench.missing() == "SW1B SW1C" and bench.parts_rows() == ["1,3PDT switch,Bypass,SW1"]
   bench.press("d")
   expect bench.parts_rows().is_empty() and bench.warnings().is_empty()

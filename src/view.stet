@@ -219,7 +219,7 @@ fn run(edit app: App, command: Command) {
     :ground => app.put_ground()
     :add_sheet => app.mode = :asking(:new_sheet, "")
     :retitle_sheet => app.ask_sheet_title()
-    :remove_sheet => app.remove_sheet()
+    :remove_sheet => app.start_removing_sheet()
     :split => app.is_split = not app.is_split
     :unused => app.toggle_unused()
     :warnings => app.mode = :reading_warnings(selected: 0)

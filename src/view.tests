@@ -178,9 +178,9 @@ const three_sheets = "wlll\rtout\rh+Power\r+Tone\rJJwL\rtout\rj1"
 
 test "sheets are added, retitled, turned and deleted" {
   expect screen_after("+Power\rT supply\r").contains("1 Main  2 Power supply")
-  expect names_after("ares\r\r+\racap\r\r\tD") == "C1"
-  expect names_after("ares\r\r+\racap\r\r+\r\x1b[ZD") == "R1"
-  expect names_after("ares\r\r+\r1Du") == "R1"
+  expect names_after("ares\r\r+\racap\r\r\tDy") == "C1"
+  expect names_after("ares\r\r+\racap\r\r+\r\x1b[ZDy") == "R1"
+  expect names_after("ares\r\r+\r1Dyu") == "R1"
   expect screen_after("D").contains("The only sheet can't be deleted.")
   expect screen_after("7").contains("There's no sheet 7.")
   expect screen_after("w\t").contains("Press Enter to finish this first")
@@ -354,7 +354,7 @@ test "a symbol is refused with a reason" {
 const gestures: List<Text> = Command.all.map(command => "{command.key}").filter(key => key != "q")
   + ["h", "j", "k", "l", "hh", "ll", "H", "L", "\r", "\r", "\t", "2", escape, "\x1b[B", "\x1b[3~"]
   + ["ares\r\r", "aop\rr\r", "wllj\r", "mjr\r", "tx\r", "n{clear_line}R1\r", "{buffer_form}\r"]
-  + ["adual op\rJ\r", "cJ\r", "c\t", "n{clear_line}U1B\r", "s\rGates\t\t1 | 2\r"]
+  + ["adual op\rJ\r", "cJ\r", "c\t", "Dy", "n{clear_line}U1B\r", "s\rGates\t\t1 | 2\r"]
 
 test "whatever keys are pressed, the design can be saved, and undone to the start" (
   choices: List<u8>,
