@@ -1,3 +1,5 @@
+import ./bench { Bench }
+import ./file_format
 import ./parts { Part }
 import ./wiring { Wire }
 
@@ -75,4 +77,29 @@ test "missing sections come after marked pins and before loose ones, and lead to
     "Pin U1.4 is loose.",
   ]
   expect find(drawn)[1..4].all(warning => warning.place() == point(10))
+}
+
+// Draws a wire from 0,0 to 6,0, and types these keys at its ends. The cursor is left at 0,0.
+fn wire_between(left: Str, right: Str) -> Bench {
+  var bench = Bench.new()
+  bench.press("wLl\r{right}Hh{left}")
+  bench
+}
+
+test "a plain label that's GND or a voltage counts as a rail" {
+  name = each("+9V", "9V", "-12V", "4.5V", "3V3", "+1234567890.25V05")
+  bench = wire_between("t{name}\r", each("g", "tGND\r"))
+  expect bench.warnings() == ["The supply rails GND and {name} are joined."]
+}
+
+test "one with any other name doesn't" {
+  name = each("GND", "VCC", "AGND", "9VREF", "V5", "+9", "GND2", "٩V", "９V")
+  expect wire_between("t{name}\r", "g").warnings().is_empty()
+}
+
+test "a rail that's made a plain label keeps its warning, and is saved as a plain one" {
+  var bench = wire_between("p+9V\r", "g")
+  expect bench.press("t\r").text().contains("! GND joined to +9V")
+  saved = file_format.decode(file_format.encode(bench.drawn()))
+  expect saved.labels[1] == Label { at: point(0), name: "+9V", is_rail: false }
 }
