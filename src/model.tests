@@ -99,9 +99,16 @@ fn Paper.traced_from(drawn: Design) -> Paper {
 type Coordinate = Int where 0 <= it <= 9
 type Length = Int where 1 <= it <= 9
 type Shift = Int where -4 <= it <= 4
-type LabelName = a | b | c
 data Spot { is_on_first_sheet: Bool, x: Coordinate, y: Coordinate }
 type Sides = List<Direction> where 1 <= it.size <= 6
+
+// `is_supply` says whether it counts as a rail even on a plain label.
+table LabelName | text: Str | is_supply: Bool {
+  a             | "A"       | false
+  b             | "B"       | false
+  ground        | "GND"     | true
+  voltage       | "+9V"     | true
+}
 
 type Step =
   | place(Stock, Spot, Orientation)
@@ -186,8 +193,8 @@ fn draw_on_both(edit drawn: Design, edit paper: Paper, corners: [Point]) {
 }
 
 fn label_both(edit drawn: Design, edit paper: Paper, at: Point, name: LabelName, is_rail: Bool) {
-  drawn.put_label(Label { at, name: name.name.upper_ascii(), is_rail })
-  paper.labels[at] = name.name.upper_ascii()
+  drawn.put_label(Label { at, name: Word(name.text), is_rail })
+  paper.labels[at] = name.text
 }
 
 fn take_step(edit drawn: Design, edit paper: Paper, step: Step) {
@@ -498,9 +505,12 @@ fn expect_missing_sections(drawn: Design, warned: [Warning]) {
 
 // The warnings on a net name all of its rails if it has several, with as few pairs as can do that.
 fn expect_joined_rails(drawn: Design, paper: Paper, warned: [Warning]) {
+  supplies = LabelName.all.filter(name => name.is_supply).map(name => name.text)
   for label in drawn.labels {
     reached = paper.reached_from(label.at)
-    rails = drawn.labels.filter(other => other.is_rail and reached.has(other.at))
+    rails = drawn.labels.filter(
+      other => (other.is_rail or supplies.has(other.name)) and reached.has(other.at)
+    )
     names = Set.of(rails.map(rail => "{rail.name}"))
     var named = Set<Text>(), count = 0
     for warning in warned {
@@ -651,12 +661,34 @@ test "three rails that are joined, on two sheets, are all named" {
     :label(spot_at(5, 0), :b, false),
     :wire(elsewhere, :down, 5),
     :label(elsewhere, :b, true),
-    :label(Spot { ..elsewhere, y: 3 }, :c, true),
+    :label(Spot { ..elsewhere, y: 3 }, :ground, true),
   ]
   expect play(steps) == steps
 }
 
+test "any two labels are warned of just if both are supplies, on one sheet or through another" {
+  elsewhere = Spot { is_on_first_sheet: false, x: 0, y: 0 }
+  var steps: List<Step> = [
+    :wire(spot_at(0, 0), :right, 5),
+    :label(spot_at(0, 0), each(LabelName.all), each(false, true)),
+  ]
+  var far_end = spot_at(5, 0)
+  if each(false, true) {
+    steps.extend([
+      :label(far_end, :b, false),
+      :wire(elsewhere, :down, 5),
+      :label(elsewhere, :b, false),
+    ])
+    far_end = Spot { ..elsewhere, y: 5 }
+  }
+
+  steps.push(:label(far_end, each(LabelName.all), each(false, true)))
+  expect play(steps) == steps
+}
+
 fn random_direction(edit rng: Rng) -> Direction { Direction.all[rng.below(4)] }
+
+fn random_name(edit rng: Rng) -> LabelName { LabelName.all[rng.below(LabelName.all.size)] }
 
 fn random_orientation(edit rng: Rng) -> Orientation {
   Orientation { swaps_axes: rng.chance(0.5), flips_x: rng.chance(0.5), flips_y: rng.chance(0.5) }
@@ -668,7 +700,7 @@ fn random_step(edit rng: Rng) -> Step {
   spot = Spot { is_on_first_sheet: rng.chance(0.8), x: rng.below(10), y: rng.below(10) }
   orientation = random_orientation(edit rng)
   (choice, direction) = (u8(rng.below(256)), random_direction(edit rng))
-  (name, is_rail) = (LabelName.all[rng.below(3)], rng.chance(0.6))
+  (name, is_rail) = (random_name(edit rng), rng.chance(0.6))
   match rng.below(26) {
     0 | 1 => :place(Stock.all[rng.below(Stock.all.size)], spot, orientation)
     2 => {
@@ -726,7 +758,7 @@ test "a part's tags go with it wherever there's room for them all" (seed: u64) {
     end = pin.step(random_direction(edit rng), rng.between(1, 6))
     {
       draw_on_both(edit drawn, edit paper, [pin, end])
-      label_both(edit drawn, edit paper, end, LabelName.all[rng.below(3)], rng.chance(0.5))
+      label_both(edit drawn, edit paper, end, random_name(edit rng), rng.chance(0.5))
     } catch _ {}
   }
 

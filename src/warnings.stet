@@ -52,11 +52,11 @@ spec fn is_wrongly_marked(drawn: Design, pins: [PartPin], pin: PartPin) -> Bool 
 }
 
 spec fn is_short(drawn: Design, a: Label, b: Label) -> Bool {
-  are_different_rails(a, b) and drawn.connects(:point(a.at), :point(b.at))
+  are_different_supplies(a, b) and drawn.connects(:point(a.at), :point(b.at))
 }
 
-spec fn are_different_rails(a: Label, b: Label) -> Bool {
-  a.is_rail and b.is_rail and a.name != b.name
+spec fn are_different_supplies(a: Label, b: Label) -> Bool {
+  a.is_supply() and b.is_supply() and a.name != b.name
 }
 
 spec fn names_rail(found: [Warning], name: Str) -> Bool {
@@ -71,7 +71,8 @@ spec fn names_second(found: [Warning], name: Str) -> Bool {
 
 // Joined rails come first, since they do the most damage.
 pub fn find(drawn: Design) -> List<Warning> {
-  // Every loose pin gets a warning, and any two rails that are joined are both named in warnings.
+  // Every loose pin gets a warning, and any two supplies that are joined are both named in
+  // warnings.
   claim every pin in drawn.pins() {
     if is_loose(drawn, drawn.pins(), pin) { result.has(:loose_pin(pin)) }
   }
@@ -212,7 +213,7 @@ fn pin_counts(pins: [PartPin], found: Nets) -> Map<Net, Int> {
 }
 
 spec fn share_a_net(found: Nets, a: Label, b: Label) -> Bool {
-  are_different_rails(a, b) and found.at_point(a.at) == found.at_point(b.at)
+  are_different_supplies(a, b) and found.at_point(a.at) == found.at_point(b.at)
 }
 
 // Pairs the first rail on each net with each other rail that's on it.

@@ -17,6 +17,18 @@ pub fn word_from(typed: Str) -> Word? {
   Word.of(unicode.nfc(visible).upper_ascii())
 }
 
+// Whether a name is a voltage, such as +9V, 4.5V or 3V3.
+pub fn is_voltage(name: Str) -> Bool {
+  unsigned = name.strip_prefix("+") else name.strip_prefix("-") else name
+  (number, some(after)) = unsigned.cut('V') else return false
+  (whole, fraction) = number.cut('.')
+  is_digits(whole) and is_digits(fraction else "0") and (after.is_empty() or is_digits(after))
+}
+
+fn is_digits(text: Str) -> Bool {
+  not text.is_empty() and text.bytes.all(byte => byte.is_digit())
+}
+
 fn is_word(text: Str) -> Bool {
   not text.is_empty()
     and is_one_line(text)
