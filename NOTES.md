@@ -46,7 +46,8 @@
 - A marked pin that reaches another pin gets a warning, and keeps its mark and its net.
 - The order of warnings is joined rails, things under parts, marked pins, missing sections and loose
   pins. The top line speaks only of the first kind that there is.
-- Rails are joined if two with different names are on one net.
+- Rails are joined if two with different names are on one net, even 9V and +9V. A plain label that's
+  GND or a voltage counts as one there, but is drawn, saved, listed and copied as a plain label.
 - At a crossing, the cursor lights and erases the level wire. Erasing takes a label first, then a
   wire as far as its next corner or joint, and then a part, whose wires stay.
 - A drag takes along the labels that are on the part's pins, and redraws up to two stretches of each
@@ -91,9 +92,9 @@
 - The parts list groups parts whose symbol's title and value are exactly the same, so 10k and 10K
   get a row each.
 - Going to a sheet that has the lit net puts the cursor on that net's label.
-- While `D` is asking, `y` or `Y` deletes the sheet, as one undo. Any other key ends the question and
-  does nothing else, but Ctrl-C also quits and Ctrl-Z also suspends. An Alt key or a paste leaves the
-  question open. A redo of the deletion doesn't ask again.
+- While `D` is asking, `y` or `Y` deletes the sheet, as one undo. Any other key ends the question
+  and does nothing else, but Ctrl-C also quits and Ctrl-Z also suspends. An Alt key or a paste
+  leaves the question open. A redo of the deletion doesn't ask again.
 - Two Escs that arrive together are Alt-Esc, which does nothing.
 - An edit is saved within a second, at Ctrl-Z and at exit. If the last save fails, the schematic is
   printed instead, and the exit code is 1. Undo doesn't reach back past the start of the run.

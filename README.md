@@ -42,7 +42,8 @@ first, as schematic.other1.json or with the lowest free number.
 | Go to another sheet, or show the others beside this one | Tab, Shift-Tab or `1` to `9`, `b` |
 | Undo, redo, export, get help or quit | `u`, `U`, `e`, `?`, `q` |
 
-`D` asks before it deletes a sheet that has anything on it. `y` deletes it, and any other key keeps it.
+`D` asks before it deletes a sheet that has anything on it. `y` deletes it, and any other key keeps
+it.
 
 In a line of text, Alt with `b`, `f`, Left or Right moves by a word, and with `d` or Backspace it
 deletes one. Otherwise Alt keys do nothing. A terminal sends Alt as an Esc just before the key, so a
@@ -59,6 +60,11 @@ room for one of them, all their labels stay, and the wires are drawn again.
 A pin is loose if it reaches no other pin, even on a rail, so 9V typed for +9V gets a warning. For a
 supply that's off the page, `x` on the pin silences it. A misspelled rail with two pins on it isn't
 caught.
+
+For the warning of joined rails, a plain label counts as a rail if it's GND or a voltage. That's an
+optional + or -, digits with at most one decimal point between them, V, and perhaps more digits, as
+in +9V, 4.5V or 3V3. Any other name, such as VCC or AGND, counts only if there's a rail of that
+name, so put those with `p`.
 
 ## Moving a part to another sheet
 While you move a part with `m`, Tab, Shift-Tab and `1` to `9` take it to another sheet, where you
@@ -115,10 +121,11 @@ edits are accepted is only tested.
 - **The parts list** is written from a list that has each part just once, whichever of its sections
   are placed. Grouping that into rows is only tested.
 - **Warnings.** A pin that reaches no other gets one unless it's marked as unused, and a marked pin
-  gets one if it does reach another. Any two joined rails are both named in warnings. A part gets
-  one exactly when something is under it, and a section exactly when it's missing. That a warning
-  names only pins and rails that are really there, that each pin is counted just once, that no
-  warning is repeated, and their order are only tested.
+  gets one if it does reach another. Any two joined rails are both named in warnings, and so are
+  plain labels that count as rails. Which names are voltages is only tested. A part gets one exactly
+  when something is under it, and a section exactly when it's missing. That a warning names only
+  pins and rails that are really there, that each pin is counted just once, that no warning is
+  repeated, and their order are only tested.
 - **Opening a file** keeps all its sheets, symbols, parts, labels and lines. Reading and writing the
   JSON are only tested.
 - **A move** leaves the part where you put it, turned as you asked, with its name, value, lock and

@@ -216,7 +216,7 @@ spec fn share_a_net(found: Nets, a: Label, b: Label) -> Bool {
   are_different_supplies(a, b) and found.at_point(a.at) == found.at_point(b.at)
 }
 
-// Pairs the first rail on each net with each other rail that's on it.
+// Pairs the first supply on each net with each other supply that's on it.
 fn joined_rails(labels: [Label], found: Nets) -> List<Warning> {
   proved require every a in labels {
     every b in labels {
@@ -233,19 +233,19 @@ fn joined_rails(labels: [Label], found: Nets) -> List<Warning> {
 
   var firsts = Map<Net, Label>(), joined = List<Warning>()
   for done, label in labels {
-    invariant every net, first in firsts { first.is_rail and found.at_point(first.at) == net }
+    invariant every net, first in firsts { first.is_supply() and found.at_point(first.at) == net }
     invariant every warning in joined {
       warning is :joined_rails(a, b) and labels.has(b) and firsts.get(found.at_point(b.at)) == a
     }
 
     invariant every seen in labels[..done] {
-      if seen.is_rail {
+      if seen.is_supply() {
         firsts.get(found.at_point(seen.at)) is some(first)
           and (first.name == seen.name or names_second(joined, seen.name))
       }
     }
 
-    if not label.is_rail { continue }
+    if not label.is_supply() { continue }
     net = found.at_point(label.at)
     if not firsts.has(net) { firsts[net] = label }
     is_named =
