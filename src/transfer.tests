@@ -271,3 +271,49 @@ test "every part of the pedal can go to an empty sheet, and back to where it was
   back = transferred(away, index, part.at, part.orientation)
   expect back.parts == pedal.parts and back.wires == pedal.wires and back.bounds(3) is none
 }
+
+// R1 is at 0,0, with a wire to R2 at 10,0.
+fn wired_pair() -> Bench {
+  var bench = two_sheets()
+  bench.press("ares\r\rares\rLL\r")
+  bench.press_at(2, 0, "wLl\r")
+  bench
+}
+
+test "a move's labels name no pin, so they're still right once the parts are numbered" {
+  var bench = wired_pair()
+  bench.press_at(0, 0, "m2\r")
+  for sheet in [1, 2] { expect bench.drawn().labels_on(sheet) == ["N$1 2,0"] }
+  expect bench.connections().has("N$1: R1.2 R2.1")
+  bench.press("N")
+  expect bench.connections().has("N$1: R1.1 R2.2")
+}
+
+test "two pins on one unnamed net share its name" {
+  var bench = wired_pair()
+  bench.press_at(-2, 0, "wkkkLljjj\r")
+  bench.press_at(0, 0, "m2\r")
+  for sheet in [1, 2] {
+    expect bench.drawn().labels_on(sheet) == ["N$1 -2,0", "N$1 2,0"]
+  }
+
+  expect bench.connections().has("N$1: R1.1 R1.2 R2.1")
+}
+
+test "nets take the lowest numbers that no sheet has, in the order of the part's pins" {
+  var bench = Bench.with_pedal()
+  bench.press("2")
+  bench.press_at(-16, -2, "{each("t", "p")}N$2\r+\r1")
+  bench.press_at(-3, 0, "m3\r")
+  expect bench.connections().filter(line => line.starts_with("N$"))
+    == ["N$1: C1.2 Q1.B R1.1", "N$2: BT1.+ D3.A", "N$3: C2.1 Q1.C R1.2 R2.2", "N$4: Q1.E R3.1"]
+  expect bench.warnings().is_empty()
+}
+
+test "a label that was named after a pin keeps its name" {
+  var bench = wired_pair()
+  bench.press_at(5, 0, "tR1_2\r")
+  bench.press_at(0, 0, "m2\rN")
+  expect bench.drawn().labels_on(1) == ["R1_2 2,0", "R1_2 5,0"]
+  expect bench.drawn().labels_on(2) == ["R1_2 2,0"]
+}
