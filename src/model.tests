@@ -105,7 +105,7 @@ type Sides = List<Direction> where 1 <= it.size <= 6
 // `is_supply` says whether it counts as a rail even on a plain label.
 table LabelName | text: Str | is_supply: Bool {
   a             | "A"       | false
-  b             | "B"       | false
+  numbered      | "N$2"     | false
   ground        | "GND"     | true
   voltage       | "+9V"     | true
 }
@@ -415,16 +415,21 @@ fn expect_tags_carried(before: Design, after: Design, index: Size) {
   }
 }
 
-// Returns the label that's to be on the square that a pin leaves.
-fn label_left_by(drawn: Design, paper: Paper, pin: PartPin) -> Label {
+// Returns the label that's to be on the square that a pin leaves. `earlier` has those that the
+// part's earlier pins left.
+fn label_left_by(drawn: Design, paper: Paper, pin: PartPin, earlier: [Label]) -> Label {
   if drawn.labels.first_where(label => label.at == pin.at) is some(present) { return present }
   names = paper.listing(drawn, pin.at).labels
   rails = names.filter(name => drawn.labels.any(label => label.is_rail and label.name == name))
-  plain = "{pin.part.name}_{pin.name}"
-  fresh = List
-    .filled_by(paper.labels.size + 1, i => if i == 0 { plain } else { "{plain}_{i + 1}" })
-    .filter(name => not paper.labels.values().has(name))
-  Label { at: pin.at, name: Word((rails + names + fresh)[0]), is_rail: not rails.is_empty() }
+  shared =
+    earlier.filter(label => paper.reached_from(pin.at).has(label.at)).map(label => "{label.name}")
+  taken = paper.labels.values() + earlier.map(label => "{label.name}")
+  fresh = List.filled_by(taken.size + 1, i => "N${i + 1}").filter(name => not taken.has(name))
+  Label {
+    at: pin.at,
+    name: Word((rails + names + shared + fresh)[0]),
+    is_rail: not rails.is_empty(),
+  }
 }
 
 // Nothing is routed, so the model says just which lines, crossings and labels there are afterward.
@@ -438,7 +443,7 @@ fn transfer_on_both(
   after = transfer.transferred(drawn, index, at, orientation)
   (part, before) = (drawn.parts.all[index], copy paper)
   (moved, stubs) = (Part { ..part, at, orientation }, tags_on(drawn, part))
-  var labels = copy drawn.labels
+  var labels = copy drawn.labels, left_behind = List<Label>()
   for i, pin in part.pins() {
     var from = pin.at, to = moved.pins()[i].at
     if stubs.first_where(each => each.pin == i) is some(stub) {
@@ -446,7 +451,8 @@ fn transfer_on_both(
       paper.rub_out(pin.at, from)
       paper.draw(moved.pins()[i].at, to)
     } else if before.line_count(from) > 0 or pin_points(drawn).count(other => other == from) > 1 {
-      left = label_left_by(drawn, before, pin)
+      left = label_left_by(drawn, before, pin, left_behind)
+      left_behind.push(left)
       labels.extend([left, Label { ..left, at: to }])
       continue
     }
@@ -658,9 +664,9 @@ test "three rails that are joined, on two sheets, are all named" {
   steps: List<Step> = [
     :wire(spot_at(0, 0), :right, 5),
     :label(spot_at(0, 0), :a, true),
-    :label(spot_at(5, 0), :b, false),
+    :label(spot_at(5, 0), :numbered, false),
     :wire(elsewhere, :down, 5),
-    :label(elsewhere, :b, true),
+    :label(elsewhere, :numbered, true),
     :label(Spot { ..elsewhere, y: 3 }, :ground, true),
   ]
   expect play(steps) == steps
@@ -675,9 +681,9 @@ test "any two labels are warned of just if both are supplies, on one sheet or th
   var far_end = spot_at(5, 0)
   if each(false, true) {
     steps.extend([
-      :label(far_end, :b, false),
+      :label(far_end, :numbered, false),
       :wire(elsewhere, :down, 5),
-      :label(elsewhere, :b, false),
+      :label(elsewhere, :numbered, false),
     ])
     far_end = Spot { ..elsewhere, y: 5 }
   }
@@ -795,6 +801,23 @@ test "the parts of a busy drawing can all be taken to empty sheets, one by one" 
     at = Point { sheet: drawn.last_sheet_id(), x: 0, y: 0 }
     transfer_on_both(edit drawn, edit paper, index, at, part.orientation)
     expect_agreement(drawn, paper)
+  }
+}
+
+// A label that depended on a part's name would be wrong once that had changed.
+test "a move's labels are the same whatever the parts are called" (seed: u64) {
+  set_time_limit(120s)
+  var drawn = random_drawing(seed).0
+  drawn.add_sheet("Empty")
+  at = Point { sheet: drawn.last_sheet_id(), x: 0, y: 0 }
+  var renamed = copy drawn
+  for index in 0..drawn.parts.all.size {
+    renamed.rename(index, Name { prefix: "X", number: 50 + index })
+  }
+
+  for index, part in drawn.parts.all {
+    expect transfer.transferred(renamed, index, at, part.orientation).labels
+      == transfer.transferred(drawn, index, at, part.orientation).labels
   }
 }
 
