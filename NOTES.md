@@ -1,16 +1,14 @@
 # Notes
 
 ## Open questions
-- **What should a moved pin's labels be called if another net already has a label such as R1_2?**
-  That happens once the parts are numbered again. Using it would join the two nets, against rule 3,
-  so they're R1_2_2, or have the next free number.
+None.
 
 ## Rules that must always hold
 1. Wires that merely cross are never connected.
 2. Two pins are connected exactly when a chain of wires, dots and matching labels leads from one to
    the other, on any sheet. The lit net, the warnings and the connection list all say the same.
-3. A move keeps exactly the same pins and labels connected, tags or not, and to whichever sheet, or
-   is refused.
+3. A move keeps exactly the same pins and labels connected, tags or not, to whichever sheet, and
+   whatever labels are already drawn, or is refused.
 4. No two parts ever have the same name. A part's sections always share one name, symbol, value and
    lock, and none is there twice, even in a file that was edited by hand.
 5. Naming and numbering never change what's wired to what. Automatic numbering never regroups
@@ -61,8 +59,9 @@
 - A drag is also refused if it would join or part two labels, or change a wire of another net.
 - A move that ends on another sheet is a *transfer*, and one that ends on its own is a drag, however
   it got there. A wire that's being drawn can't leave its sheet.
-- A transfer's labels take their names from the drawing as it was before, so two pins on one unnamed
-  net each give it theirs. They're rails if they take the net's name and that's a rail's.
+- A transfer's labels are rails if they take the net's name and that's a rail's. Unnamed nets take
+  their N$ numbers in the order of the part's pins, and two pins on one net share the name. Labels
+  that are already drawn keep their names, even one such as R1_2.
 - A transfer never leaves its tags behind to make room. A label that lands on one just like it
   becomes that one, so a part can go back where it was.
 - A new part gets the lowest free number. Renumbering goes sheet by sheet, from left to right and

@@ -74,7 +74,8 @@ goes. The move and its labels are one undo. If it ends on the part's own sheet, 
 - Its tags go along, and so does a label on a pin that touches nothing else. Other wires stay.
 - A pin that leaves a wire or a pin behind gets a label, and so does the square that it left. A
   label, rail or ground that's already on that square is copied. Otherwise both take the net's first
-  name in the connection list, or are named after the pin, as in R1_2, or R1_2_2 if that's taken.
+  name in the connection list, or if it has none, N$1 or the lowest such number that no label or
+  rail has.
 - The move is refused if it would put something under a part or a label on a different one, if a tag
   would touch anything new, or if it would change what's connected.
 

@@ -467,7 +467,7 @@ test "a part that's moved to another sheet is still there after quitting" with s
     first = open_editor()
     first.type_text("+\r1ares\r\rcllll\rm2\rq")
     expect first.wait_for_exit(1s) == 0
-    press(open_editor(), "2hh", "Net R2_1: R1.2 R2.1")
+    press(open_editor(), "2hh", "Net N$1: R1.2 R2.1")
   })
 }
 

@@ -3,7 +3,7 @@
 import ./design { Design, Label, Refusal }
 import ./drag { has_same_connections, leaves_other_wires }
 import ./geometry { Orientation, Point }
-import ./nets { Nets }
+import ./nets { Net, Nets }
 import ./parts { Part, PartPin }
 import ./tags { Tag, are_tags_of, has_tag_to }
 import ./wiring { Stretch, covers, has_end_at, has_stretch }
@@ -67,6 +67,8 @@ data Plan {
   new_tags: List<Tag> = [],
   lifted_labels: List<Label> = [],
   new_labels: List<Label> = [],
+  // What the nets that had no name are called.
+  new_names: Map<Net, Word> = Map(),
 }
 
 spec fn Plan.lifts_only_from(self, before: Design, part: Part) -> Bool {
@@ -112,23 +114,25 @@ fn Plan.leave_label(edit self, before: Design, found: Nets, pin: PartPin) -> Lab
   left = if on_net.min_by(label => label.sort_key()) is some(first) {
     Label { ..first, at: pin.at }
   } else {
-    Label { at: pin.at, name: free_name(pin, before.labels + @new_labels) }
+    if not @new_names.has(net) { @new_names[net] = free_name(before.labels + @new_labels) }
+    Label { at: pin.at, name: @new_names[net] }
   }
 
   @new_labels.push(left)
   left
 }
 
-// Returns a name such as R1_2. If a label has that, it would join two nets, so a number is added.
-fn free_name(pin: PartPin, labels: [Label]) -> Word {
+// Returns the first of N$1, N$2 and so on that no label has. It doesn't name a part or a pin, since
+// those can be renamed.
+fn free_name(labels: [Label]) -> Word {
+  claim every label in labels { label.name != result }
+
   taken = Set.of(labels.map(label => label.name))
-  var suffix = "", count = 1
+  var number = 1
   loop {
-    name =
-      words.word_from("{pin.part.name}_{pin.name}{suffix}") else panic("a pin's name is a word")
+    name = Word.of("N${number}") else panic("that's a word")
     if not taken.has(name) { return name }
-    count += 1
-    suffix = "_{count}"
+    number += 1
   }
 }
 

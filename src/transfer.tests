@@ -37,23 +37,23 @@ fn sent_away(drawn: Design, index: Size = 0) -> Design {
 
 test "a tag goes along and turns, and any other wire stays and gets a label" {
   after = transferred(two_resistors(), 0, point(2, 5, 5), Orientation {}.turned())
-  expect after.labels_on(1) == ["R1_2 2,0"] and after.labels_on(2) == ["IN 5,1", "R1_2 5,7"]
+  expect after.labels_on(1) == ["N$1 2,0"] and after.labels_on(2) == ["IN 5,1", "N$1 5,7"]
   expect after.wires == [wire(2, (5, 1), (5, 3)), wire(1, (2, 0), (8, 0))]
 }
 
 test "a pin that touches nothing gets no label, and takes along one that it has" {
   var drawn = two_resistors()
-  expect sent_away(drawn, index: 1).labels_on(2) == ["R2_1 -2,0"]
+  expect sent_away(drawn, index: 1).labels_on(2) == ["N$1 -2,0"]
   drawn.put_label(Label { at: point(1, 12, 0), name: "OUT" })
   after = sent_away(drawn, index: 1)
-  expect after.labels_on(1) == ["IN -4,0", "R2_1 8,0"]
-  expect after.labels_on(2) == ["R2_1 -2,0", "OUT 2,0"]
+  expect after.labels_on(1) == ["IN -4,0", "N$1 8,0"]
+  expect after.labels_on(2) == ["N$1 -2,0", "OUT 2,0"]
 }
 
 test "a wire that reaches nothing gets a label too" {
   var drawn = two_resistors()
   drawn.erase(point(1, 10, 0))
-  expect sent_away(drawn).labels_on(1) == ["R1_2 2,0"]
+  expect sent_away(drawn).labels_on(1) == ["N$1 2,0"]
 }
 
 test "the labels copy one on the square, or else take the net's first name, with rails first" {
@@ -71,31 +71,25 @@ test "the labels copy one on the square, or else take the net's first name, with
   }
 }
 
-test "two pins on one unnamed net each give it their name" {
-  var drawn = two_resistors()
-  drawn.add_wires([wire(1, (8, 0), (8, 2)), wire(1, (8, 2), (12, 2)), wire(1, (12, 2), (12, 0))])
-  expect sent_away(drawn, index: 1).labels_on(2) == ["R2_1 -2,0", "R2_2 2,0"]
-}
-
-test "a name that's left from before the parts were numbered isn't used for another net" {
+test "a name that an earlier move left isn't used for another net" {
   var drawn = sent_away(two_resistors())
   drawn.add_wires([wire(1, (12, 0), (20, 0))])
   drawn.renumber()
   expect transferred(drawn, 1, point(2, 10, 0), Orientation {}).labels_on(1)
-    == ["R1_2 2,0", "R1_2 8,0", "R1_2_2 12,0"]
+    == ["N$1 2,0", "N$1 8,0", "N$2 12,0"]
 
-  drawn.put_label(Label { at: point(2, 0, 9), name: "R1_2_2" })
-  expect transferred(drawn, 1, point(2, 10, 0), Orientation {}).labels_on(1).has("R1_2_3 12,0")
+  drawn.put_label(Label { at: point(2, 0, 9), name: "N$2" })
+  expect transferred(drawn, 1, point(2, 10, 0), Orientation {}).labels_on(1).has("N$3 12,0")
 }
 
 test "nor is one that another pin has just been given" {
-  pins: List<OwnPin> = [OwnPin { name: "A", side: :left }, OwnPin { name: "A_2", side: :right }]
+  pins: List<OwnPin> = [OwnPin { name: "B", side: :left }, OwnPin { name: "A", side: :right }]
   var drawn = Design.new()
   drawn.add_sheet("Second")
   drawn.place(Part.new(:own(OwnSymbol { title: "Chip", prefix: "U", pins }), point(1, 0, 0)))
   drawn.add_wires(drawn.pins().map(pin => Wire.between(pin.at, pin.at.step(:down))))
-  drawn.put_label(Label { at: point(1, 0, 9), name: "U1_A" })
-  expect sent_away(drawn).labels_on(2) == ["U1_A_2 -3,0", "U1_A_2_2 3,0"]
+  drawn.put_label(Label { at: point(1, 0, 9), name: "N$1" })
+  expect sent_away(drawn).labels_on(2) == ["N$2 -3,0", "N$3 3,0"]
 }
 
 test "it's refused if the part would cover something, or its tag would be under a part" {
@@ -137,9 +131,9 @@ test "a tag may cross a wire, but not touch one or lie over one" {
 test "a label may land on one just like it, so a part can go back where it was" {
   var away = sent_away(two_resistors())
   back = transferred(away, 0, point(1, 0, 0), Orientation {})
-  expect back.labels_on(1) == ["IN -4,0", "R1_2 2,0"] and back.wires == two_resistors().wires
+  expect back.labels_on(1) == ["IN -4,0", "N$1 2,0"] and back.wires == two_resistors().wires
 
-  (name, is_rail) = each(("OUT", false), ("R1_2", true))
+  (name, is_rail) = each(("OUT", false), ("N$1", true))
   away.put_label(Label { at: point(1, 2, 0), name, is_rail })
   expect transferred(away, 0, point(1, 0, 0), Orientation {}) fails Refusal.on_a_label
 }
@@ -166,9 +160,9 @@ test "a part is moved to another sheet as it is, and that's one undo with its la
   after = bench.drawn()
   expect bench.subject() == "R1 (locked): Resistor 10k"
   expect after.parts.all.map(part => part.at) == [point(2, 0, 0), point(1, 10, 0)]
-  expect after.labels_on(1) == ["R1_2 2,0"] and after.labels_on(2) == ["IN -4,0", "R1_2 2,0"]
+  expect after.labels_on(1) == ["N$1 2,0"] and after.labels_on(2) == ["IN -4,0", "N$1 2,0"]
   expect after.wires == [wire(1, (2, 0), (8, 0)), wire(2, (-4, 0), (-2, 0))]
-  expect bench.connections()[..2] == ["IN: R1.1", "R1_2: R1.2 R2.1"]
+  expect bench.connections()[..2] == ["IN: R1.1", "N$1: R1.2 R2.1"]
 
   bench.press("u")
   expect bench.drawn() == before
@@ -181,7 +175,7 @@ test "a part that's moved back brings its labels, and gets no new wire" {
   bench.press("m2\rm1J\r")
   after = bench.drawn()
   expect after.parts.all[0].at == point(1, 0, 5) and after.bounds(2) is none
-  expect after.labels_on(1) == ["IN -4,5", "R1_2 2,0", "R1_2 2,5"]
+  expect after.labels_on(1) == ["IN -4,5", "N$1 2,0", "N$1 2,5"]
   expect after.wires == [wire(1, (2, 0), (8, 0)), wire(1, (-4, 5), (-2, 5))]
 }
 
@@ -231,12 +225,12 @@ test "the result is shown before it's put down, and Esc leaves the drawing as it
   (before, undo_count) = (bench.drawn(), bench.screen.app.past.size)
   expect bench.press("m").text().contains("Tab next sheet")
   preview = bench.press("2").text()
-  expect ["IN", "10k", "R1_2"].all(word => preview.contains(word))
+  expect ["IN", "10k", "N$1"].all(word => preview.contains(word))
   expect not bench.press(escape).text().contains("R1")
   expect bench.drawn() == before and bench.screen.app.past.size == undo_count
 
   // Beside it, the sheet that it left has the other label.
-  expect bench.press("1bm2r").text().count("R1_2") == 2
+  expect bench.press("1bm2r").text().count("N$1") == 2
 }
 
 test "the pedal's transistor and its volume control go to a third sheet" {
@@ -248,13 +242,13 @@ test "the pedal's transistor and its volume control go to a third sheet" {
 
   after = bench.drawn()
   gained: List<Text> = [
-    "Q1_B -5,0", "Q1_C -2,-2", "Q1_E -2,2", "RV1_1 19,-2", "OUT 20,0", "rail GND 19,2",
+    "N$1 -5,0", "N$2 -2,-2", "N$3 -2,2", "N$4 19,-2", "OUT 20,0", "rail GND 19,2",
   ]
   expect after.wires == pedal.wires
   expect after.labels_on(1).sorted() == (pedal.labels_on(1) + gained).sorted()
   expect after.labels_on(3)
-    == ["Q1_B -2,0", "Q1_C 1,-2", "Q1_E 1,2", "RV1_1 10,-2", "rail GND 10,2", "OUT 11,0"]
-  for line in ["Q1_C: C2.1 Q1.C R1.2 R2.2", "RV1_1: C2.2 D1.A D2.K RV1.1", "OUT: J2.TIP RV1.2"] {
+    == ["N$1 -2,0", "N$2 1,-2", "N$3 1,2", "N$4 10,-2", "rail GND 10,2", "OUT 11,0"]
+  for line in ["N$2: C2.1 Q1.C R1.2 R2.2", "N$4: C2.2 D1.A D2.K RV1.1", "OUT: J2.TIP RV1.2"] {
     expect bench.connections().has(line)
   }
 
