@@ -617,3 +617,15 @@ test "Ctrl-Z gives the terminal back while D is asking, and keeps the sheet" wit
     expect saved_sheet_count() == 3
   })
 }
+
+test "an export warns of a shorted battery, and is as it was once that's undone" with scenarios {
+  on_machine(() => {
+    editor = open_pedal()
+    press(editor, "2HHHhhg", "! BT1 is shorted")
+    expect becomes_true(2s, () => read_file_bytes(file) != pedal)
+    expect run_command("fuzz --export") == CommandResult { stderr: "Battery BT1 is shorted.\n" }
+
+    press(editor, "xuue", "Exported")
+    for (name, bytes) in pedal_exports { expect read_file_bytes("fuzz/{name}") == bytes }
+  })
+}

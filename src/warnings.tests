@@ -103,3 +103,24 @@ test "a rail that's made a plain label keeps its warning, and is saved as a plai
   saved = file_format.decode(file_format.encode(bench.drawn()))
   expect saved.labels[1] == Label { at: point(0), name: "+9V", is_rail: false }
 }
+
+test "a shorted battery gets a warning that leads to its + pin, even if that's marked" {
+  var bench = Bench.with_pedal()
+  pedal = bench.drawn()
+  bench.press("2")
+  bench.press_at(-16, -2, "gL1")
+  expect bench.warnings() == ["Battery BT1 is shorted."]
+  expect bench.connections().filter(line => line.starts_with("Warning"))
+    == ["Warning: Battery BT1 is shorted."]
+
+  listed = bench.press("!").text()
+  expect listed.lines()[0].ends_with("! BT1 is shorted")
+    and listed.contains("Battery BT1 is shorted.")
+  bench.press("\r")
+  expect bench.screen.app.cursor == Point { sheet: 2, x: -16, y: -2 }
+  bench.press("x")
+  expect bench.warnings()
+    == ["Battery BT1 is shorted.", "Pin BT1.+ is marked as unused, but is connected."]
+
+  expect bench.press("uu").text().contains("No warnings") and bench.drawn() == pedal
+}
