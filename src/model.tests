@@ -482,6 +482,7 @@ fn expect_agreement(drawn: Design, paper: Paper) {
   shown = Snapshot.of(drawn)
   expect_pin_warnings(drawn, paper, shown.warnings)
   expect_joined_rails(drawn, paper, shown.warnings)
+  expect_shorted_batteries(drawn, paper, shown.warnings)
   expect_missing_sections(drawn, shown.warnings)
   expect_connection_list(drawn, paper, shown.value)
 }
@@ -495,6 +496,22 @@ fn expect_pin_warnings(drawn: Design, paper: Paper, warned: [Warning]) {
     expect warned.count(warning => warning == :marked_pin(pin))
       == if pin.is_unused and not is_alone { 1 } else { 0 }
   }
+}
+
+fn expect_shorted_batteries(drawn: Design, paper: Paper, warned: [Warning]) {
+  var expected = List<(Text, Point)>()
+  for part in drawn.parts.all.sorted_by(part => part.name) {
+    if part.symbol != :stock(:battery) { continue }
+    [plus, minus] = part.pins() else panic("a battery has two pins")
+    if paper.reached_from(plus.at).has(minus.at) {
+      expected.push(("Battery {part.name} is shorted.", plus.at))
+    }
+  }
+
+  expect warned
+      .filter(warning => warning is :shorted_battery(_))
+      .map(warning => ("{warning}", warning.place()))
+    == expected
 }
 
 fn expect_missing_sections(drawn: Design, warned: [Warning]) {
@@ -789,6 +806,24 @@ test "a part's tags go with it wherever there's room for them all" (seed: u64) {
       expect_agreement(moved, moved_paper)
     }
   }
+}
+
+// Random edits seldom short a battery. These have three, and a capacitor whose pins are + and -
+// too.
+test "a battery is warned of just while its pins are joined, by whatever means" (seed: u64) {
+  set_time_limit(120s)
+  var rng = random.new(seed), steps = List<Step>()
+  for i, stock in [Stock.battery, Stock.electrolytic, Stock.battery, Stock.battery] {
+    spot = Spot { is_on_first_sheet: i < 3, x: 8 - 2 * i, y: 3 * i }
+    steps.push(:place(stock, spot, random_orientation(edit rng)))
+  }
+
+  for _ in 0..8 {
+    steps.push(:label_pin(u8(rng.below(8)), random_name(edit rng), rng.chance(0.5)))
+    steps.push(random_step(edit rng))
+  }
+
+  play(steps)
 }
 
 // A transfer that always refused would keep its claims.

@@ -60,15 +60,14 @@ fn sheet_tabs(app: App) {
   })
 }
 
+const short_style = Style { ..picture.warning_style, reverse: true }
+
 fn warning_summary(found: [Warning]) {
   match found.first() {
     none => ui.label("No warnings", style: Style { dim: true })
-    some(:joined_rails(first, other)) => {
-      ui.label("! {first.name} joined to {other.name}", style: Style {
-        ..picture.warning_style,
-        reverse: true,
-      })
-    }
+    some(:joined_rails(first, other)) =>
+      ui.label("! {first.name} joined to {other.name}", style: short_style)
+    some(:shorted_battery(plus)) => ui.label("! {plus.part} is shorted", style: short_style)
     some(:under_part(cover)) =>
       ui.label("! Something is under {cover.part}", style: picture.warning_style)
     some(:marked_pin(pin)) =>

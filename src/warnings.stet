@@ -1,15 +1,16 @@
-// Finds the mistakes that a drawing can hide: joined rails, things under parts, connected pins that
-// are marked as unused, missing sections and loose pins.
+// Finds the mistakes that a drawing can hide: joined rails, shorted batteries, things under parts,
+// connected pins that are marked as unused, missing sections and loose pins.
 import ./covering { Cover, covers_something }
 import ./design { Design, Label }
 import ./geometry { Point }
 import ./nets { Net, Nets }
-import ./parts { PartPin }
+import ./parts { Part, PartPin }
 import ./sections { Gap, is_gap, lacks }
 import ./symbols { Letter }
 
 pub type Warning =
   | joined_rails(Label, Label)
+  | shorted_battery(plus: PartPin)
   | under_part(Cover)
   | marked_pin(PartPin)
   | missing_section(Gap)
@@ -19,6 +20,7 @@ pub Warning is Shown {
   fn text(self) -> Text {
     match self {
       :joined_rails(first, other) => "The supply rails {first.name} and {other.name} are joined."
+      :shorted_battery(plus) => "Battery {plus.part} is shorted."
       :under_part(cover) => "Something is under {cover.part}."
       :marked_pin(pin) => "Pin {pin} is marked as unused, but is connected."
       :missing_section(gap) => "Section {gap.missing} isn't placed."
@@ -32,7 +34,7 @@ pub fn Warning.place(self) -> Point {
     :joined_rails(_, other) => other.at
     :under_part(cover) => cover.at
     :missing_section(gap) => gap.at
-    :marked_pin(pin) | :loose_pin(pin) => pin.at
+    :shorted_battery(pin) | :marked_pin(pin) | :loose_pin(pin) => pin.at
   }
 }
 
@@ -59,6 +61,17 @@ spec fn are_different_supplies(a: Label, b: Label) -> Bool {
   a.is_supply() and b.is_supply() and a.name != b.name
 }
 
+// Whether this is the + pin of a stock battery, and is connected to its - pin.
+spec fn is_shorted_battery(drawn: Design, part: Part, plus: PartPin) -> Bool {
+  part.symbol is :stock(:battery)
+    and part.pins() returns _
+    and part.pins().has(plus)
+    and plus.name == "+"
+    and any minus in part.pins() {
+      minus.name == "-" and drawn.connects(:point(plus.at), :point(minus.at))
+    }
+}
+
 spec fn names_rail(found: [Warning], name: Str) -> Bool {
   any warning in found {
     warning is :joined_rails(a, b) and (a.name == name or b.name == name)
@@ -80,6 +93,13 @@ pub fn find(drawn: Design) -> List<Warning> {
   claim every a in drawn.labels {
     every b in drawn.labels {
       if is_short(drawn, a, b) { names_rail(result, a.name) and names_rail(result, b.name) }
+    }
+  }
+
+  // Every battery that's shorted gets a warning.
+  claim every part in drawn.parts.all {
+    every plus: PartPin {
+      if is_shorted_battery(drawn, part, plus) { result.has(:shorted_battery(plus)) }
     }
   }
 
@@ -119,6 +139,7 @@ pub fn find(drawn: Design) -> List<Warning> {
       :marked_pin(pin) => is_wrongly_marked(drawn, drawn.pins(), pin)
       :missing_section(gap) => is_gap(drawn.parts.all, gap)
       :joined_rails(a, b) => is_short(drawn, a, b)
+      :shorted_battery(plus) => any part in drawn.parts.all { is_shorted_battery(drawn, part, plus) }
       :under_part(cover) => any part in drawn.parts.all {
         part.section_name() == cover.part and covers_something(drawn, part, cover.at)
       }
@@ -163,7 +184,7 @@ fn in_order(
   claim every pin in loose { result.has(:loose_pin(pin)) }
   claim every warning in result {
     joined.has(warning) or match warning {
-      :joined_rails(_, _) => false
+      :joined_rails(_, _) | :shorted_battery(_) => false
       :under_part(cover) => covers.has(cover)
       :marked_pin(pin) => marked.has(pin)
       :missing_section(gap) => gaps.has(gap)
