@@ -13,8 +13,9 @@ None.
    lock, and none is there twice, even in a file that was edited by hand.
 5. Naming and numbering never change what's wired to what. Automatic numbering never regroups
    sections, or changes a name that I've locked.
-6. I'm warned of every loose pin, joined rail, connected pin that's marked as unused, missing
-   section, and part with something under it. No warning is false.
+6. I'm warned of every loose pin, two differently named supplies on one net, shorted battery,
+   connected pin that's marked as unused, missing section, and part with something under it. No
+   warning is false.
 7. My drawing isn't lost: it opens again as I left it, and a file that can't be opened is left
    alone.
 8. After I quit, my drawing is in the folder or I'm told that it isn't, and a version that the
@@ -42,10 +43,11 @@ None.
 - A pin is loose if it reaches no other pin, even if it has a wire, a label or a rail, unless it's
   marked as unused. Where pins meet, they're marked, or unmarked, together.
 - A marked pin that reaches another pin gets a warning, and keeps its mark and its net.
-- The order of warnings is joined rails, things under parts, marked pins, missing sections and loose
-  pins. The top line speaks only of the first kind that there is.
+- The order of warnings is joined rails, shorted batteries, things under parts, marked pins, missing
+  sections and loose pins. The top line speaks only of the first kind that there is.
 - Rails are joined if two with different names are on one net, even 9V and +9V. A plain label that's
   GND or a voltage counts as one there, but is drawn, saved, listed and copied as a plain label.
+- A shorted battery's warning leads to its + pin, and is given even if a pin is marked as unused.
 - At a crossing, the cursor lights and erases the level wire. Erasing takes a label first, then a
   wire as far as its next corner or joint, and then a part, whose wires stay.
 - A drag takes along the labels that are on the part's pins, and redraws up to two stretches of each

@@ -2,8 +2,8 @@
 
 Draws electronic schematics in the terminal. You place symbols and draw wires across several sheets,
 and it works out which pins are really connected, lights up the net under the cursor, warns of loose
-pins, joined supply rails, things hidden under parts, missing sections and connected pins that are
-marked as unused, and numbers the parts.
+pins, joined supply rails, shorted batteries, things hidden under parts, missing sections and
+connected pins that are marked as unused, and numbers the parts.
 
 ```
                             R1      │         C2
@@ -64,7 +64,8 @@ caught.
 For the warning of joined rails, a plain label counts as a rail if it's GND or a voltage. That's an
 optional + or -, digits with at most one decimal point between them, V, and perhaps more digits, as
 in +9V, 4.5V or 3V3. Any other name, such as VCC or AGND, counts only if there's a rail of that
-name, so put those with `p`.
+name, so put those with `p`. A stock battery whose two pins are on one net gets a warning too, but a
+symbol of your own never does.
 
 ## Moving a part to another sheet
 While you move a part with `m`, Tab, Shift-Tab and `1` to `9` take it to another sheet, where you
@@ -123,10 +124,10 @@ edits are accepted is only tested.
   are placed. Grouping that into rows is only tested.
 - **Warnings.** A pin that reaches no other gets one unless it's marked as unused, and a marked pin
   gets one if it does reach another. Any two joined rails are both named in warnings, and so are
-  plain labels that count as rails. Which names are voltages is only tested. A part gets one exactly
-  when something is under it, and a section exactly when it's missing. That a warning names only
-  pins and rails that are really there, that each pin is counted just once, that no warning is
-  repeated, and their order are only tested.
+  plain labels that count as rails. Which names are voltages is only tested. A stock battery gets
+  one exactly when its pins are connected. A part gets one exactly when something is under it, and a
+  section exactly when it's missing. That a warning names only pins and rails that are really there,
+  that each pin is counted just once, that no warning is repeated, and their order are only tested.
 - **Opening a file** keeps all its sheets, symbols, parts, labels and lines. Reading and writing the
   JSON are only tested.
 - **A move** leaves the part where you put it, turned as you asked, with its name, value, lock and

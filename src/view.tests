@@ -246,14 +246,15 @@ test "joined rails show while the wire that joins them is still being drawn" {
 
 test "the warnings are listed worst first, and the top line counts only loose pins as loose" {
   var bench = Bench.new()
-  bench.press("ares\r\rcllll\rhhxJgLp+9v\rwH\r")
+  bench.press("ares\r\rcllll\rhhxJgLp+9v\rwH\rJabat\r\rhhgllllg")
   var contents = bench.screen.app.design().contents()
   contents.labels.push(Label { at: contents.parts[1].at, name: "HIDDEN" })
   bench.screen.app = App.new(Design.of(contents))
 
-  // Each of these keys mends the fault that its warning leads to.
+  // The keys mend the fault that each warning leads to.
   for (summary, first, key) in [
     ("! GND joined to +9V", "The supply rails GND and +9V are joined.", "d"),
+    ("! BT1 is shorted", "Battery BT1 is shorted.", "dlld"),
     ("! Something is under R2", "Something is under R2.", "d"),
     ("! Unused pin R1.2 is connected", "Pin R1.2 is marked as unused, but is connected.", "x"),
     ("! 2 loose pins", "Pin R1.1 is loose.", "x"),

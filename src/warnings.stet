@@ -3,7 +3,7 @@
 import ./covering { Cover, covers_something }
 import ./design { Design, Label }
 import ./geometry { Point }
-import ./nets { Net, Nets }
+import ./nets { Net, Nets, Node }
 import ./parts { Part, PartPin }
 import ./sections { Gap, is_gap, lacks }
 import ./symbols { Letter }
@@ -139,7 +139,9 @@ pub fn find(drawn: Design) -> List<Warning> {
       :marked_pin(pin) => is_wrongly_marked(drawn, drawn.pins(), pin)
       :missing_section(gap) => is_gap(drawn.parts.all, gap)
       :joined_rails(a, b) => is_short(drawn, a, b)
-      :shorted_battery(plus) => any part in drawn.parts.all { is_shorted_battery(drawn, part, plus) }
+      :shorted_battery(plus) => any part in drawn.parts.all {
+        is_shorted_battery(drawn, part, plus)
+      }
       :under_part(cover) => any part in drawn.parts.all {
         part.section_name() == cover.part and covers_something(drawn, part, cover.at)
       }
@@ -163,6 +165,7 @@ pub fn find(drawn: Design) -> List<Warning> {
 
   in_order(
     joined_rails(drawn.labels, found),
+    shorted_batteries(drawn, found),
     covering.find(drawn),
     marked,
     sections.gaps(drawn.parts),
@@ -172,19 +175,22 @@ pub fn find(drawn: Design) -> List<Warning> {
 
 fn in_order(
   joined: [Warning],
+  shorted: [PartPin],
   covers: [Cover],
   marked: [PartPin],
   gaps: [Gap],
   loose: [PartPin],
 ) -> List<Warning> {
   claim every warning in joined { result.has(warning) }
+  claim every plus in shorted { result.has(:shorted_battery(plus)) }
   claim every cover in covers { result.has(:under_part(cover)) }
   claim every pin in marked { result.has(:marked_pin(pin)) }
   claim every gap in gaps { result.has(:missing_section(gap)) }
   claim every pin in loose { result.has(:loose_pin(pin)) }
   claim every warning in result {
     joined.has(warning) or match warning {
-      :joined_rails(_, _) | :shorted_battery(_) => false
+      :joined_rails(_, _) => false
+      :shorted_battery(plus) => shorted.has(plus)
       :under_part(cover) => covers.has(cover)
       :marked_pin(pin) => marked.has(pin)
       :missing_section(gap) => gaps.has(gap)
@@ -193,10 +199,43 @@ fn in_order(
   }
 
   joined
+    + shorted.map(plus => Warning.shorted_battery(plus))
     + covers.map(cover => Warning.under_part(cover))
     + marked.map(pin => Warning.marked_pin(pin))
     + gaps.map(gap => Warning.missing_section(gap))
     + loose.map(pin => Warning.loose_pin(pin))
+}
+
+// Returns their + pins, in the order of their names.
+fn shorted_batteries(drawn: Design, found: Nets) -> List<PartPin> {
+  proved require every a: Node {
+    every b: Node { (found.at(a) == found.at(b)) == drawn.connects(a, b) }
+  }
+
+  claim every plus: PartPin {
+    result.has(plus) == any part in drawn.parts.all { is_shorted_battery(drawn, part, plus) }
+  }
+
+  var shorted = List<PartPin>()
+  for done, part in drawn.parts.all {
+    invariant every plus: PartPin {
+      shorted.has(plus)
+        == any seen in drawn.parts.all[..done] { is_shorted_battery(drawn, seen, plus) }
+    }
+
+    if part.symbol is not :stock(:battery) { continue }
+    pins = part.pins()
+    shorted.append(
+      pins.filter(
+        plus => plus.name == "+"
+          and pins.any(
+            minus => minus.name == "-" and found.at_point(plus.at) == found.at_point(minus.at)
+          )
+      )
+    )
+  }
+
+  shorted.sorted_by(plus => plus.part.sort_key())
 }
 
 // The same as `pins_reached`, in terms of nets.

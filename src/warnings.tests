@@ -1,4 +1,4 @@
-import ./bench { Bench }
+import ./bench { Bench, clear_line }
 import ./file_format
 import ./parts { Part }
 import ./wiring { Wire }
@@ -123,4 +123,11 @@ test "a shorted battery gets a warning that leads to its + pin, even if that's m
     == ["Battery BT1 is shorted.", "Pin BT1.+ is marked as unused, but is connected."]
 
   expect bench.press("uu").text().contains("No warnings") and bench.drawn() == pedal
+}
+
+test "a symbol of my own is never a shorted battery, whatever it's called" {
+  var bench = Bench.new()
+  bench.press("s\rBattery\t{clear_line}BT\t+\t-\r\r")
+  for pin in bench.drawn().pins() { bench.press_at(pin.at.x, pin.at.y, "g") }
+  expect bench.connections() == ["GND: BT1.+ BT1.-"]
 }
