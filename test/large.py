@@ -1,5 +1,5 @@
 #!/usr/bin/env python3
-"""Edits and exports a schematic of 10,000 parts or sections with the built program, $PROGRAM."""
+"""Edits and exports a schematic of 10,000 parts, sections or batteries with the built program, $PROGRAM."""
 import csv
 import fcntl
 import json
@@ -106,3 +106,18 @@ with open("large/parts.csv", encoding="utf-8-sig") as file:
     assert [row[:3] for row in csv.reader(file)][1:] == [[str(CHIP_COUNT), "Quad op amp", "TL074"]]
 texts = ElementTree.parse("large/drawing.svg").findall("{*}text")
 assert sum(text.text.isdigit() for text in texts) == 3 * PART_COUNT + 2
+
+# Now they're 10,000 batteries, with a plain GND on each - pin. That shorts all but the first of a row.
+for index, part in enumerate(parts):
+    del part["section"]
+    part.update(name=f"BT{index + 1}", symbol={"stock": "battery"}, value="9V")
+    at = part["at"]
+    labels.append({"at": {**at, "x": at["x"] + 2}, "name": "GND"})
+with open("large/schematic.json", "w") as file:
+    json.dump({"sheets": sheets, "own_symbols": [], "parts": parts, "wires": wires, "labels": labels}, file)
+
+result = subprocess.run([os.environ["PROGRAM"], "large", "--export"], capture_output=True, check=True)
+assert result.stderr.count(b"is shorted") == PART_COUNT - SHEETS * ROWS
+
+# Neither Alt-D nor Alt-Y deletes anything, and D takes a sheet only at the second asking.
+assert len(edit(b"lljj\x1bdD\x1bynDy")) == PART_COUNT - ROWS * COLUMNS
