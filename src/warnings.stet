@@ -225,14 +225,8 @@ fn shorted_batteries(drawn: Design, found: Nets) -> List<PartPin> {
 
     if part.symbol is not :stock(:battery) { continue }
     pins = part.pins()
-    shorted.append(
-      pins.filter(
-        plus => plus.name == "+"
-          and pins.any(
-            minus => minus.name == "-" and found.at_point(plus.at) == found.at_point(minus.at)
-          )
-      )
-    )
+    minus_nets = pins.filter(pin => pin.name == "-").map(pin => found.at_point(pin.at))
+    shorted.append(pins.filter(pin => pin.name == "+" and minus_nets.has(found.at_point(pin.at))))
   }
 
   shorted.sorted_by(plus => plus.part.sort_key())
