@@ -90,6 +90,8 @@ pub fn gaps(parts: Parts) -> List<Gap> {
   var found = List<Gap>()
   for done, first in leaders {
     invariant every gap in found { is_gap(parts.all, gap) }
+
+    // The parts that are done have had all their gaps named.
     invariant every seen in leaders[..done] { names_gaps(found, parts.all, seen) }
 
     for count, letter in first.symbol.letters() {
