@@ -13,9 +13,9 @@ None.
    lock, and none is there twice, even in a file that was edited by hand.
 5. Naming and numbering never change what's wired to what. Automatic numbering never regroups
    sections, or changes a name that I've locked.
-6. I'm warned of every loose pin, two differently named supplies on one net, shorted battery,
-   connected pin that's marked as unused, missing section, and part with something under it. No
-   warning is false.
+6. I'm warned of every loose pin, shorted battery, connected pin that's marked as unused, missing
+   section, and part with something under it, and of any two differently named supplies on one net.
+   No warning is false.
 7. My drawing isn't lost: it opens again as I left it, and a file that can't be opened is left
    alone.
 8. After I quit, my drawing is in the folder or I'm told that it isn't, and a version that the

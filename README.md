@@ -42,8 +42,7 @@ first, as schematic.other1.json or with the lowest free number.
 | Go to another sheet, or show the others beside this one | Tab, Shift-Tab or `1` to `9`, `b` |
 | Undo, redo, export, get help or quit | `u`, `U`, `e`, `?`, `q` |
 
-`D` asks before it deletes a sheet that has anything on it. `y` deletes it, and any other key keeps
-it.
+`D` asks first if the sheet has anything on it. `y` deletes it, and any other key keeps it.
 
 In a line of text, Alt with `b`, `f`, Left or Right moves by a word, and with `d` or Backspace it
 deletes one. Otherwise Alt keys do nothing. A terminal sends Alt as an Esc just before the key, so a
@@ -172,4 +171,4 @@ three exports.
 - Random keys never delete a sheet that has anything on it without a yes.
 - Saving is tried with kills, a failing disk, and another program that deletes or replaces the file.
   A write by another program in the instant between a save's last look and its rename can be lost.
-- The built program edits and exports a schematic of 10,000 parts, and one of 10,000 sections.
+- The built program edits and exports schematics of 10,000 parts, sections and shorted batteries.

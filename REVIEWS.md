@@ -93,3 +93,7 @@ I saw each of these. An owner could have wanted them, but they could hurt a user
 
 I didn't look at drawing.svg as a picture, since I had nothing to render it with. Nor did I try
 files that the user may not read or write, or the known gap just before a save's rename.
+
+## The owner's answers, 2027-01-07
+A ticket settled cases 1 and 4 of the first review, and 1, 2, 3 and 5 of the second. README.md and
+NOTES.md have the rules. The other cases are to stay as the program answers them.
