@@ -84,3 +84,9 @@ test "whatever keys are pressed, a sheet with anything on it goes only at my yes
     }
   }
 }
+
+test "redoing a sheet's deletion asks no question" {
+  var bench = Bench.with_pedal()
+  expect not bench.press("DyuU").text().contains(question)
+  expect bench.drawn().sheets.size == 1 and bench.drawn().parts.all.size == 6
+}

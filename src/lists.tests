@@ -1,3 +1,4 @@
+import ./bench { Bench }
 import ./design { Label }
 import ./geometry { Point }
 import ./parts { Part }
@@ -61,4 +62,10 @@ test "the parts list counts a part once, whichever of its sections are placed" {
 
   if each(false, true) { drawn.erase(point(0)) }
   expect parts_list(drawn).lines()[1..] == ["2,Dual op amp,TL072,U1 U3", "1,Op amp,TL072,U2"]
+}
+
+test "values that differ only in case get a row each" {
+  var bench = Bench.new()
+  for index, value in ["10k", "10K", "10k"] { bench.add("Resistor", 10 * index, value) }
+  expect bench.parts_rows() == ["2,Resistor,10k,R1 R3", "1,Resistor,10K,R2"]
 }

@@ -311,3 +311,12 @@ test "a label that was named after a pin keeps its name" {
   expect bench.drawn().labels_on(1) == ["R1_2 2,0", "R1_2 5,0"]
   expect bench.drawn().labels_on(2) == ["R1_2 2,0"]
 }
+
+test "a part that's turned on another sheet and brought back is just dragged, with its tag" {
+  var bench = drawn_by_keys()
+  bench.press("m2r1jjj\r")
+  after = bench.drawn()
+  expect after.parts.all[0].at == point(1, 0, 3) and after.parts.all[0].orientation.swaps_axes
+  expect after.labels == [Label { at: point(1, 0, -1), name: "IN" }]
+  expect bench.connections()[..2] == ["IN: R1.1", "net1: R1.2 R2.1"]
+}

@@ -1,7 +1,9 @@
 import ./bench { Bench, clear_line, escape }
 import ./design { Design, Label }
 import ./file_format
+import ./geometry { Point }
 import ./model { Listing }
+import ./wiring { Wire }
 
 fn screen_after(typed: Str) -> Text {
   var bench = Bench.new()
@@ -377,4 +379,73 @@ test "nothing can be drawn beyond the edge of a sheet, where it couldn't be read
   bench.screen.app.cursor.x = 1_000_000_000
   expect bench.press("wl\r").text().contains("beyond the edge")
   expect bench.screen.app.design() == Design.new()
+}
+
+test "in a new schematic, a key that has nothing to act on says so" {
+  var bench = Bench.new()
+  for (key, answer) in [
+    ("U", "There's nothing to redo."),
+    ("d", "There's nothing under the cursor."),
+    ("x", "Put the cursor on a pin first."),
+    ("b", "Press + to add another sheet."),
+  ] {
+    expect bench.press(key).text().contains(answer)
+  }
+}
+
+test "Space puts a part down or ends a wire, m ends a move, and o says what it did" {
+  origin = Point { sheet: 1, x: 0, y: 0 }
+  var bench = Bench.new()
+  bench.press("ares\r ")
+  expect bench.names() == "R1" and bench.drawn().parts.all[0].at == origin
+  bench.press("mjjm")
+  expect bench.drawn().parts.all[0].at == origin.plus(0, 2)
+  bench.press_at(2, 2, "wlll ")
+  expect bench.drawn().wires == [Wire.between(origin.plus(2, 2), origin.plus(5, 2))]
+
+  bench.press_at(0, 2, "")
+  expect bench.press("o").text().contains("R1 is locked.")
+  expect bench.press("o").text().contains("R1 is unlocked.")
+}
+
+test "a dot can't be taken from under a label, and then leaves two whole wires" {
+  origin = Point { sheet: 1, x: 0, y: 0 }
+  var bench = Bench.new()
+  bench.press("wllll\r")
+  expect bench.subject() == "A wire that reaches no pin"
+  bench.press_at(2, -2, "wjjjj\r")
+  bench.press_at(2, 0, ".tA\r")
+  expect bench.press(".").text().contains("A label is in the way.")
+
+  bench.press("\x1b[3~.")
+  expect bench.subject() == "Crossing, not joined. A wire that reaches no pin"
+  saved = file_format.decode(file_format.encode(bench.drawn()))
+  expect saved.labels.is_empty()
+    and saved.wires == [
+      Wire.between(origin.plus(2, -2), origin.plus(2, 2)),
+      Wire.between(origin, origin.plus(4, 0)),
+    ]
+}
+
+test "a ground has its name below it, a rail above it, and a plain GND on its right" {
+  var bench = Bench.new()
+  for (x, typed) in [(0, "pAGND\r"), (6, "tGND\r"), (12, "pVCC\r")] { bench.press_at(x, 0, typed) }
+  screen = bench.press("J").text().replace("·", " ")
+  rows = screen.lines().map(line => line.trim_end())
+  middle = rows.find_where(row => row.contains("▽")) else panic("there's no ground")
+  expect rows[middle - 1..middle + 2].map(row => row.trim_prefix(" ".repeat(39)))
+    == ["                        VCC", " ▽           ◆ GND       ▲", "AGND"]
+}
+
+test "a warning leads to another sheet, and each sheet remembers where the cursor was" {
+  var bench = Bench.new()
+  bench.press("wLl\rgHhp+9V\r+\r")
+  bench.press_at(3, 4, "")
+  expect bench.press("!\r").text().contains("The supply rails GND and +9V are joined.")
+  expect bench.screen.app.cursor == Point { sheet: 1, x: 0, y: 0 }
+
+  bench.press_at(0, 9, "2")
+  expect bench.screen.app.cursor == Point { sheet: 2, x: 3, y: 4 }
+  bench.press("1")
+  expect bench.screen.app.cursor == Point { sheet: 1, x: 0, y: 9 }
 }
