@@ -46,8 +46,8 @@ pub data Label { at: Point, name: Word, is_rail: Bool = false }
 
 pub fn Label.is_ground(self) -> Bool { @is_rail and @name.ends_with("GND") }
 
-// For the warning of joined rails, a plain label counts as one if it has a supply's name.
-pub fn Label.is_supply(self) -> Bool { @is_rail or @name == "GND" or words.is_voltage(@name) }
+// For the warning of joined rails, a plain label counts as one if it's GND or a voltage.
+pub fn Label.counts_as_rail(self) -> Bool { @is_rail or @name == "GND" or words.is_voltage(@name) }
 
 // A net's names are listed in this order, which has those of rails first.
 pub fn Label.sort_key(self) -> (Bool, Str) { (not @is_rail, @name) }

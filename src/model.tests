@@ -102,8 +102,8 @@ type Shift = Int where -4 <= it <= 4
 data Spot { is_on_first_sheet: Bool, x: Coordinate, y: Coordinate }
 type Sides = List<Direction> where 1 <= it.size <= 6
 
-// `is_supply` says whether it counts as a rail even on a plain label.
-table LabelName | text: Str | is_supply: Bool {
+// `counts_as_rail` holds even on a plain label.
+table LabelName | text: Str | counts_as_rail: Bool {
   a             | "A"       | false
   numbered      | "N$2"     | false
   ground        | "GND"     | true
@@ -528,7 +528,7 @@ fn expect_missing_sections(drawn: Design, warned: [Warning]) {
 
 // The warnings on a net name all of its rails if it has several, with as few pairs as can do that.
 fn expect_joined_rails(drawn: Design, paper: Paper, warned: [Warning]) {
-  supplies = LabelName.all.filter(name => name.is_supply).map(name => name.text)
+  supplies = LabelName.all.filter(name => name.counts_as_rail).map(name => name.text)
   for label in drawn.labels {
     reached = paper.reached_from(label.at)
     rails = drawn.labels.filter(

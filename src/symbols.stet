@@ -91,7 +91,7 @@ table Stock.pin_numbers(self) -> List<Str> {
 }
 
 // An op amp's last section has just V+ and V-, and the others have the rest of its pins.
-pub fn Stock.is_supply(self, section: Letter?) -> Bool {
+pub fn Stock.is_supply_section(self, section: Letter?) -> Bool {
   self is :dual_op_amp | :quad_op_amp and section == Symbol.stock(self).letters().last()
 }
 
@@ -100,7 +100,7 @@ fn Stock.pins(self, section: Letter?) -> List<(Str, Int, Int)> {
   single = @single_pins()
   letter = section else return single
   numbers = @pin_numbers()[place_in_alphabet(letter)].words().list()
-  places = if @is_supply(section) { single.last_items(2) } else { single[..] }
+  places = if @is_supply_section(section) { single.last_items(2) } else { single[..] }
   List.filled_by(numbers.size, i => (numbers[i], places[i].1, places[i].2))
 }
 

@@ -54,11 +54,11 @@ spec fn is_wrongly_marked(drawn: Design, pins: [PartPin], pin: PartPin) -> Bool 
 }
 
 spec fn is_short(drawn: Design, a: Label, b: Label) -> Bool {
-  are_different_supplies(a, b) and drawn.connects(:point(a.at), :point(b.at))
+  are_different_rails(a, b) and drawn.connects(:point(a.at), :point(b.at))
 }
 
-spec fn are_different_supplies(a: Label, b: Label) -> Bool {
-  a.is_supply() and b.is_supply() and a.name != b.name
+spec fn are_different_rails(a: Label, b: Label) -> Bool {
+  a.counts_as_rail() and b.counts_as_rail() and a.name != b.name
 }
 
 // Whether this is the + pin of a stock battery, and is connected to its - pin.
@@ -267,7 +267,7 @@ fn pin_counts(pins: [PartPin], found: Nets) -> Map<Net, Int> {
 }
 
 spec fn share_a_net(found: Nets, a: Label, b: Label) -> Bool {
-  are_different_supplies(a, b) and found.at_point(a.at) == found.at_point(b.at)
+  are_different_rails(a, b) and found.at_point(a.at) == found.at_point(b.at)
 }
 
 // Pairs the first supply on each net with each other supply that's on it.
@@ -287,19 +287,22 @@ fn joined_rails(labels: [Label], found: Nets) -> List<Warning> {
 
   var firsts = Map<Net, Label>(), joined = List<Warning>()
   for done, label in labels {
-    invariant every net, first in firsts { first.is_supply() and found.at_point(first.at) == net }
+    invariant every net, first in firsts {
+      first.counts_as_rail() and found.at_point(first.at) == net
+    }
+
     invariant every warning in joined {
       warning is :joined_rails(a, b) and labels.has(b) and firsts.get(found.at_point(b.at)) == a
     }
 
     invariant every seen in labels[..done] {
-      if seen.is_supply() {
+      if seen.counts_as_rail() {
         firsts.get(found.at_point(seen.at)) is some(first)
           and (first.name == seen.name or names_second(joined, seen.name))
       }
     }
 
-    if not label.is_supply() { continue }
+    if not label.counts_as_rail() { continue }
     net = found.at_point(label.at)
     if not firsts.has(net) { firsts[net] = label }
     is_named =
