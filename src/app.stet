@@ -266,11 +266,12 @@ pub fn App.remove_symbol(edit self, index: Size) {
 // it starts a part that gets a name of its own.
 pub fn App.start_copying(edit self) {
   original = @design().parts.all[@pointed_part()]
-  gap = sections.gaps(@design().parts).first_where(each => each.missing.name == original.name)
-  section = gap?.missing.section else original.symbol.letters().first()
+  gap = sections.gaps(@design().parts)
+    .first_where(each => each.missing.part_name == original.part_name)
+  letter = gap?.missing.letter else original.symbol.letters().first()
 
   // allow(slow-guard): it looks through one symbol's letters.
-  held = Part { ..original, section, at: @cursor, unused_pins: [] }
+  held = Part { ..original, letter, at: @cursor, unused_pins: [] }
   @mode = :placing(Placement { held, starts_part: gap is none })
 }
 
@@ -320,7 +321,11 @@ pub fn App.toggle_lock(edit self) {
   index = @pointed_part()
   @change((edit draft) => draft.toggle_lock(index))
   part = @design().parts.all[index]
-  @notice = if part.is_locked { "{part.name} is locked." } else { "{part.name} is unlocked." }
+  @notice = if part.is_locked {
+    "{part.part_name} is locked."
+  } else {
+    "{part.part_name} is unlocked."
+  }
 }
 
 pub fn App.toggle_unused(edit self) {
@@ -360,8 +365,8 @@ pub fn App.answer(edit self, question: Question, typed: Str) {
   @change((edit draft) => match question {
     :value(part) => draft.set_value(part, text)
     :name(part) => match (SectionName.read(text) else fail Refusal.bad_name) {
-      SectionName { name, section: none } => draft.rename(part, name)
-      SectionName { name, section: some(letter) } => draft.name_section(part, name, letter)
+      SectionName { part_name, letter: none } => draft.rename(part, part_name)
+      SectionName { part_name, letter: some(letter) } => draft.name_section(part, part_name, letter)
     }
     :label(is_rail) => {
       draft.put_label(Label {

@@ -67,8 +67,8 @@ fn text_of(chars: [Char]) -> Text {
 }
 
 // Returns a row of text for each row of the symbol's body.
-pub fn stock_art(stock: Stock, section: Letter?, orientation: Orientation) -> List<Text> {
-  drawn = if stock.is_supply_section(section) {
+pub fn stock_art(stock: Stock, letter: Letter?, orientation: Orientation) -> List<Text> {
+  drawn = if stock.is_supply_section(letter) {
     supply_art(orientation.swaps_axes)
   } else if orientation.swaps_axes {
     swapped_art(stock)

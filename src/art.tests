@@ -3,10 +3,10 @@ import ./model
 import ./symbols { Symbol }
 
 test "a symbol's art fits its body, and has a lead at every pin" (orientation: Orientation) {
-  for (stock, section) in model.stock_sections() {
-    footprint = Symbol.stock(stock).footprint(section, Point { sheet: 1, x: 0, y: 0 }, orientation)
+  for (stock, letter) in model.stock_sections() {
+    footprint = Symbol.stock(stock).footprint(letter, Point { sheet: 1, x: 0, y: 0 }, orientation)
     body = footprint.body
-    rows = stock_art(stock, section, orientation).map(row => row.char_list())
+    rows = stock_art(stock, letter, orientation).map(row => row.char_list())
     expect rows.size == body.high.y - body.low.y + 1
     expect rows.all(row => row.size == 2 * (body.high.x - body.low.x) + 3)
     for pin in footprint.pins {

@@ -209,7 +209,7 @@ fn number_places(pin: Pin) -> List<Caption> {
 
 // Returns the numbers of stock sections' pins, where there's room that's next to no other pin.
 fn Clutter.settle_numbers(edit self, drawn: Design) -> List<Caption> {
-  numbered = drawn.parts.all.filter(part => part.symbol is :stock(_) and part.section is not none)
+  numbered = drawn.parts.all.filter(part => part.symbol is :stock(_) and part.letter is not none)
   if numbered.is_empty() { return [] }
 
   var pins = Areas {}, numbers = List<Caption>()

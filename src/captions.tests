@@ -75,10 +75,10 @@ fn crowded_sheet(seed: u64) -> Design {
     at = point(rng.below(12), rng.below(12))
     match rng.below(3) {
       0 => {
-        (stock, section) = kinds[rng.below(kinds.size)]
+        (stock, letter) = kinds[rng.below(kinds.size)]
         drawn.place(Part {
           ..Part.new(:stock(stock), at),
-          section,
+          letter,
           orientation: Orientation { swaps_axes: rng.chance(0.5) },
           value: values[rng.below(values.size)],
         }) catch _ {}
@@ -167,10 +167,11 @@ fn Sighting.pins_nearby(self, drawn: Design) -> List<Text> {
 test "a section that has room shows its name, its value and every number" (
   orientation: Orientation,
 ) {
-  for (stock, section) in model.stock_sections() {
-    if section is none { continue }
+  for (stock, letter) in model.stock_sections() {
+    if letter is none { continue }
     var drawn = Design.new()
-    part = Part { ..Part.new(:stock(stock), point(0, 0)), section, orientation, value: "TL072" }
+    part = Part { ..Part.new(:stock(stock), point(0, 0)), letter, orientation, value: "TL072" }
+
     drawn.place(part)
     drawn.add_wires(
       part.footprint().pins.map(pin => Wire.between(pin.at, pin.at.step(pin.inward, -4)))

@@ -17,27 +17,27 @@ pub spec fn covers_something(drawn: Design, part: Part, point: Point) -> Bool {
 }
 
 // A part, and a square at which it covers something.
-pub data Cover { part: SectionName, at: Point }
+pub data Cover { section: SectionName, at: Point }
 
 // Returns a Cover for each part that has anything under it, in the order of their names.
 pub fn find(drawn: Design) -> List<Cover> {
   claim every part in drawn.parts.all {
     every point: Point {
       if covers_something(drawn, part, point) {
-        any cover in result { cover.part == part.section_name() }
+        any cover in result { cover.section == part.section_name() }
       }
     }
   }
 
   claim every cover in result {
     any part in drawn.parts.all {
-      part.section_name() == cover.part and covers_something(drawn, part, cover.at)
+      part.section_name() == cover.section and covers_something(drawn, part, cover.at)
     }
   }
 
   covers = covered_squares(drawn)
-    .map(((index, at)) => Cover { part: drawn.parts.all[index].section_name(), at })
-  covers.sorted_by(cover => cover.part.sort_key())
+    .map(((index, at)) => Cover { section: drawn.parts.all[index].section_name(), at })
+  covers.sorted_by(cover => cover.section.sort_key())
 }
 
 // The same, with each part's index in place of its name.

@@ -2,7 +2,7 @@
 import json { Json }
 import ./geometry { Direction, Point, Rect, SheetId }
 import ./nets { Link, Nets, Node }
-import ./parts { Name, Part, PartPin, Parts, SectionName, has_same_place, keeps_groups, plays }
+import ./parts { PartName, Part, PartPin, Parts, SectionName, has_same_place, keeps_groups, plays }
 import ./symbols { Letter, OwnSymbol }
 import ./wiring { Wire, cross_at, has_end_at, has_same_lines, is_passed, lies_on }
 import ./words { Line, Word }
@@ -219,7 +219,7 @@ pub fn Design.pins(self) -> List<PartPin> {
   // Nor may one escape its warning by passing for unused.
   claim every pin in result {
     any part in @parts.all {
-      part.section_name() == pin.part and pin.is_unused == part.unused_pins.has(pin.name)
+      part.section_name() == pin.section and pin.is_unused == part.unused_pins.has(pin.name)
     }
   }
 
@@ -381,7 +381,7 @@ fn obstacle_among(
 // Each part that was locked still is, and has the same name.
 spec fn keeps_locked_names(before: [Part], after: [Part]) -> Bool {
   after.size >= before.size and every i, part in before {
-    if part.is_locked { after[i].is_locked and after[i].name == part.name }
+    if part.is_locked { after[i].is_locked and after[i].part_name == part.part_name }
   }
 }
 
@@ -447,21 +447,22 @@ pub fn Design.relocate(
 pub fn Design.set_value(edit self, index: Size, value: Line) {
   claim keeps_locked_names(old @parts.all, @parts.all)
 
-  @parts.set_value(@parts.all[index].name, value)
+  @parts.set_value(@parts.all[index].part_name, value)
 }
 
-pub fn Design.rename(edit self, index: Size, name: Name) {
+pub fn Design.rename(edit self, index: Size, name: PartName) {
   // Nothing changes but names and locks, and every section stays with its part.
   claim self == Design { ..old self, parts: @parts } and keeps_groups(old @parts.all, @parts.all)
   claim every i, part in old @parts.all {
-    @parts.all[i] == Part { ..part, name: @parts.all[i].name, is_locked: @parts.all[i].is_locked }
+    @parts.all[i]
+      == Part { ..part, part_name: @parts.all[i].part_name, is_locked: @parts.all[i].is_locked }
   }
 
   @parts.rename(index, name) catch _ { fail Refusal.name_is_locked }
 }
 
 // Makes one section that letter of the part with this name. If that's already placed, the two swap.
-pub fn Design.name_section(edit self, index: Size, name: Name, letter: Letter) {
+pub fn Design.name_section(edit self, index: Size, name: PartName, letter: Letter) {
   require index < @parts.all.size
 
   claim if fails { self == old self }
@@ -472,27 +473,31 @@ pub fn Design.name_section(edit self, index: Size, name: Name, letter: Letter) {
 
   // The section gets the name, and no other changes, but for one that had it.
   claim if succeeds {
-    @parts.all[index].name == name and @parts.all[index].section == letter
+    @parts.all[index].part_name == name and @parts.all[index].letter == letter
   }
 
   claim every i, part in old @parts.all {
     if i != index and @parts.all[i] != part {
-      part.name == name and part.section == letter and plays(@parts.all[i], (old @parts.all)[index])
+      part.part_name == name
+        and part.letter == letter
+        and plays(@parts.all[i], (old @parts.all)[index])
     }
   }
 
   // Nothing is taken from another part that's locked.
   claim every i, part in old @parts.all {
-    if part.is_locked and part.name != (old @parts.all)[index].name { @parts.all[i] == part }
+    if part.is_locked and part.part_name != (old @parts.all)[index].part_name {
+      @parts.all[i] == part
+    }
   }
 
-  (part, wanted) = (@parts.all[index], SectionName { name, section: letter })
-  if part.section is none { fail Refusal.no_sections }
+  (part, wanted) = (@parts.all[index], SectionName { part_name: name, letter })
+  if part.letter is none { fail Refusal.no_sections }
   if part.section_name() == wanted { return }
-  owner = @parts.all.find_where(other => other.name == name) else fail Refusal.no_such_part
+  owner = @parts.all.find_where(other => other.part_name == name) else fail Refusal.no_such_part
   if @parts.all[owner].symbol != part.symbol { fail Refusal.other_symbol }
   if not part.symbol.has_section(letter) { fail Refusal.no_such_section }
-  if name != part.name and @parts.all[owner].is_locked and @parts.find(wanted) is not none {
+  if name != part.part_name and @parts.all[owner].is_locked and @parts.find(wanted) is not none {
     fail Refusal.name_is_locked
   }
 
@@ -500,7 +505,7 @@ pub fn Design.name_section(edit self, index: Size, name: Name, letter: Letter) {
 }
 
 pub fn Design.toggle_lock(edit self, index: Size) {
-  @parts.set_lock(@parts.all[index].name, not @parts.all[index].is_locked)
+  @parts.set_lock(@parts.all[index].part_name, not @parts.all[index].is_locked)
 }
 
 // Marks the pins at this point as meant to be unconnected, or takes that mark off if any has it.
@@ -514,7 +519,7 @@ pub fn Design.toggle_unused(edit self, point: Point) {
 }
 
 fn Design.set_unused(edit self, pin: PartPin, is_unused: Bool) {
-  index = @parts.find(pin.part) else panic("a pin is on a part")
+  index = @parts.find(pin.section) else panic("a pin is on a part")
   var unused_pins = @parts.all[index].unused_pins.filter(name => name != pin.name)
   if is_unused { unused_pins.push(pin.name) }
   @parts.set_unused_pins(index, unused_pins)
@@ -526,7 +531,10 @@ pub fn Design.renumber(edit self) {
   // Nothing changes but numbers, and every section stays with its part.
   claim self == Design { ..old self, parts: @parts } and keeps_groups(old @parts.all, @parts.all)
   claim every i, part in old @parts.all {
-    @parts.all[i] == Part { ..part, name: Name { ..part.name, number: @parts.all[i].name.number } }
+    @parts.all[i] == Part {
+      ..part,
+      part_name: PartName { ..part.part_name, number: @parts.all[i].part_name.number },
+    }
   }
 
   @parts.renumber()

@@ -35,7 +35,7 @@ fn closable(edit app: App, title: Str, width: Size, children: fn(edit App)) {
 
 fn prompt(edit app: App, question: Question, take typed: Text) {
   title = match question {
-    :value(part) => "Value of {app.design().parts.all[part].name}"
+    :value(part) => "Value of {app.design().parts.all[part].part_name}"
     :name(part) => "New name for {app.design().parts.all[part].section_name()}"
     :label(is_rail) => if is_rail { "Supply rail, such as +9V" } else { "Label" }
     :sheet_title => "Title of this sheet"
@@ -74,12 +74,12 @@ fn removal_question(edit app: App) {
 fn preview(symbol: Symbol) {
   origin = Point { sheet: 1, x: 0, y: 0 }
   var row = List<Part>(), width = 0
-  for section in symbol.sections() {
+  for letter in symbol.letters_to_place() {
     // It reaches as far as its pins, on both sides.
-    reach = symbol.footprint(section, origin, Orientation {}).body.high.x + 1
+    reach = symbol.footprint(letter, origin, Orientation {}).body.high.x + 1
 
     // allow(slow-guard): it looks through one symbol's letters.
-    row.push(Part { ..Part.new(symbol, origin.plus(width + reach, 0)), section })
+    row.push(Part { ..Part.new(symbol, origin.plus(width + reach, 0)), letter })
     width += 2 * reach + 1
   }
 

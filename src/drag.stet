@@ -122,7 +122,7 @@ pub spec fn has_same_connections(
 ) -> Bool {
   new_pins.size == old_pins.size
     and (every i, pin in old_pins {
-      new_pins[i].part == pin.part
+      new_pins[i].section == pin.section
         and new_pins[i].name == pin.name
         and (every j, other in old_pins {
           after.connects(:point(new_pins[i].at), :point(new_pins[j].at))
@@ -160,12 +160,12 @@ pub fn keeps_connections(before: Design, after: Design, dragged_pins: [PartPin])
   var pairing = Pairing {}
   for i, pin in old_pins {
     invariant every j in 0..i {
-      new_pins[j].part == old_pins[j].part
+      new_pins[j].section == old_pins[j].section
         and new_pins[j].name == old_pins[j].name
         and pairing.has(old_nets.at_point(old_pins[j].at), new_nets.at_point(new_pins[j].at))
     }
 
-    if new_pins[i].part != pin.part or new_pins[i].name != pin.name { return false }
+    if new_pins[i].section != pin.section or new_pins[i].name != pin.name { return false }
     if not pairing.add(old_nets.at_point(pin.at), new_nets.at_point(new_pins[i].at)) {
       return false
     }

@@ -33,7 +33,7 @@ pub fn parts_list(drawn: Design) -> Text {
   sheet.write_row(["Quantity", "Part", "Value", "Names"])
   parts = sections.firsts(drawn.parts.all)
   for (title, value), group in parts.group_by(part => (part.symbol.title(), "{part.value}")) {
-    sheet.write_row(["{group.size}", title, value, group.map(part => "{part.name}").join(" ")])
+    sheet.write_row(["{group.size}", title, value, group.map(part => "{part.part_name}").join(" ")])
   }
 
   // Without this mark, Excel garbles µ and Ω.

@@ -56,8 +56,8 @@ test "a value can't run as a formula" {
 
 test "the parts list counts a part once, whichever of its sections are placed" {
   var drawn = in_series([(:dual_op_amp, "TL072"), (:op_amp, "TL072"), (:dual_op_amp, "TL072")])
-  for (section, x) in [('C', 20), ('B', 30)] {
-    drawn.place_section(Part { ..drawn.parts.all[0], section, at: point(x) })
+  for (letter, x) in [('C', 20), ('B', 30)] {
+    drawn.place_section(Part { ..drawn.parts.all[0], letter, at: point(x) })
   }
 
   if each(false, true) { drawn.erase(point(0)) }

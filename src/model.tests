@@ -6,7 +6,7 @@ import ./drag
 import ./file_format
 import ./geometry { Direction, Orientation, Point }
 import ./lists
-import ./parts { Name, Part, PartPin, SectionName }
+import ./parts { PartName, Part, PartPin, SectionName }
 import ./snapshot { Snapshot }
 import ./symbols { Letter, OwnPin, OwnSymbol, Stock, Symbol, alphabet }
 import ./transfer
@@ -149,7 +149,7 @@ fn chosen_pin(drawn: Design, choice: u8) -> Point? {
 }
 
 pub fn stock_sections() -> List<(Stock, Letter?)> {
-  Stock.all.flat_map(stock => Symbol.stock(stock).sections().map(section => (stock, section)))
+  Stock.all.flat_map(stock => Symbol.stock(stock).letters_to_place().map(letter => (stock, letter)))
 }
 
 // Has a pin on each of these sides. Their names differ in length, which changes the box's size.
@@ -163,7 +163,7 @@ fn boxes_with(sides: [Direction]) -> Symbol {
   pins = List.filled_by(2 * sides.size, i => OwnPin {
     name: "{i}".repeat(i % 3 + 1),
     side: sides[i / 2],
-    section: alphabet[i % 2],
+    letter: alphabet[i % 2],
   })
 
   :own(OwnSymbol { title: "Chips", prefix: "U", pins })
@@ -171,13 +171,13 @@ fn boxes_with(sides: [Direction]) -> Symbol {
 
 fn unplaced_letters(drawn: Design, part: Part) -> List<Letter> {
   part.symbol.letters().filter(letter => {
-    not drawn.parts.all.any(other => other.name == part.name and other.section == letter)
+    not drawn.parts.all.any(other => other.part_name == part.part_name and other.letter == letter)
   })
 }
 
 fn chosen_section(drawn: Design, choice: u8) -> Size? {
   indexes =
-    List.filled_by(drawn.parts.all.size, i => i).filter(i => drawn.parts.all[i].section is not none)
+    List.filled_by(drawn.parts.all.size, i => i).filter(i => drawn.parts.all[i].letter is not none)
   if indexes.is_empty() { none } else { indexes[choice % indexes.size] }
 }
 
@@ -207,15 +207,15 @@ fn take_step(edit drawn: Design, edit paper: Paper, step: Step) {
       drawn.place(Part { ..Part.new(boxes_with(sides), spot.point()), orientation })
     :place_section(choice, spot, orientation) => {
       part = drawn.parts.all[chosen_section(drawn, choice) else return]
-      section = unplaced_letters(drawn, part).last() else return
-      drawn.place_section(Part { ..part, section, at: spot.point(), orientation, unused_pins: [] })
+      letter = unplaced_letters(drawn, part).last() else return
+      drawn.place_section(Part { ..part, letter, at: spot.point(), orientation, unused_pins: [] })
     }
     :name_section(choice, owner_choice, letter_choice) => {
       index = chosen_section(drawn, choice) else return
       owner = drawn.parts.all[chosen_section(drawn, owner_choice) else return]
       letters = owner.symbol.letters()
       before = copy drawn
-      drawn.name_section(index, owner.name, letters[letter_choice % letters.size])
+      drawn.name_section(index, owner.part_name, letters[letter_choice % letters.size])
       expect_only_names_changed(before, drawn)
     }
     :renumber => {
@@ -500,11 +500,11 @@ fn expect_pin_warnings(drawn: Design, paper: Paper, warned: [Warning]) {
 
 fn expect_shorted_batteries(drawn: Design, paper: Paper, warned: [Warning]) {
   var expected = List<(Text, Point)>()
-  for part in drawn.parts.all.sorted_by(part => part.name) {
+  for part in drawn.parts.all.sorted_by(part => part.part_name) {
     if part.symbol != :stock(:battery) { continue }
     [plus, minus] = part.pins() else panic("a battery has two pins")
     if paper.reached_from(plus.at).has(minus.at) {
-      expected.push(("Battery {part.name} is shorted.", plus.at))
+      expected.push(("Battery {part.part_name} is shorted.", plus.at))
     }
   }
 
@@ -516,7 +516,7 @@ fn expect_shorted_batteries(drawn: Design, paper: Paper, warned: [Warning]) {
 
 fn expect_missing_sections(drawn: Design, warned: [Warning]) {
   messages = drawn.parts.all.flat_map(part => {
-    unplaced_letters(drawn, part).map(letter => "Section {part.name}{letter} isn't placed.")
+    unplaced_letters(drawn, part).map(letter => "Section {part.part_name}{letter} isn't placed.")
   })
 
   expect warned
@@ -567,7 +567,9 @@ pub fn Paper.listing(self, drawn: Design, start: Point) -> Listing {
   pins = drawn.pins().filter(pin => reached.has(pin.at))
   Listing {
     labels: Set.of(names).keys().sorted(),
-    pins: pins.map(pin => "{pin.part.name.prefix}{pin.part.name.number}.{pin.name}").sorted(),
+    pins: pins
+      .map(pin => "{pin.section.part_name.prefix}{pin.section.part_name.number}.{pin.name}")
+      .sorted(),
   }
 }
 
@@ -847,7 +849,7 @@ test "a move's labels are the same whatever the parts are called" (seed: u64) {
   at = Point { sheet: drawn.last_sheet_id(), x: 0, y: 0 }
   var renamed = copy drawn
   for index in 0..drawn.parts.all.size {
-    renamed.rename(index, Name { prefix: "X", number: 50 + index })
+    renamed.rename(index, PartName { prefix: "X", number: 50 + index })
   }
 
   for index, part in drawn.parts.all {
@@ -874,11 +876,11 @@ fn scattered_drawing(seed: u64) -> Design {
         Wire.between(at, at.step(random_direction(edit rng), rng.between(1, 20)))
       )
       1 => contents.labels.push_unique(Label { at, name: "A" })
-      2 if contents.parts.last() is some(last) and last.section == 'A' =>
-        contents.parts.push(Part { ..last, section: 'B', at: last.at.plus(rng.between(-4, 4), 2) })
+      2 if contents.parts.last() is some(last) and last.letter == 'A' =>
+        contents.parts.push(Part { ..last, letter: 'B', at: last.at.plus(rng.between(-4, 4), 2) })
       else => contents.parts.push(Part {
         ..Part.new(random_symbol(edit rng), at),
-        name: Name { prefix: "X", number },
+        part_name: PartName { prefix: "X", number },
         orientation: random_orientation(edit rng),
       })
     }

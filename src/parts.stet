@@ -1,50 +1,51 @@
 // The parts that have been placed, and their names.
+import json { Json }
 import ./geometry { Orientation, Point, SheetId }
 import ./symbols { Footprint, Letter, Symbol }
 import ./words { Line, Prefix }
 
 pub type Number = Int where it >= 1
 
-pub data Name is Ordered { prefix: Prefix, number: Number }
+pub data PartName is Ordered { prefix: Prefix, number: Number }
 
-pub Name is Shown {
+pub PartName is Shown {
   fn text(self) -> Text { "{@prefix}{@number}" }
 }
 
-pub Name is FromText {
+pub PartName is FromText {
   // Reads a name such as "R12" or "rv3".
-  fn read(typed: Str) -> Name? {
+  fn read(typed: Str) -> PartName? {
     digits_at = try typed.bytes.find_where(byte => byte.is_digit())
     prefix = try Prefix.of(typed[..digits_at].upper_ascii())
-    Name { prefix, number: try Number.of(try typed[digits_at..].parse_digits(10)) }
+    PartName { prefix, number: try Number.of(try typed[digits_at..].parse_digits(10)) }
   }
 }
 
-// What a section is shown as, such as U1B. `section` is none for a part that has no sections.
-pub data SectionName { name: Name, section: Letter? }
+// What a section is shown as, such as U1B. `letter` is none for a part that has no sections.
+pub data SectionName { part_name: PartName, letter: Letter? }
 
 pub SectionName is Shown {
   fn text(self) -> Text {
-    if @section is some(letter) { "{@name}{letter}" } else { "{@name}" }
+    if @letter is some(letter) { "{@part_name}{letter}" } else { "{@part_name}" }
   }
 }
 
 pub SectionName is FromText {
   // Reads a name such as "U2B" or "r12".
   fn read(typed: Str) -> SectionName? {
-    if Name.read(typed) is some(name) { return SectionName { name, section: none } }
+    if PartName.read(typed) is some(name) { return SectionName { part_name: name, letter: none } }
     var rest = typed.upper_ascii()
     letter = try Letter.of(try rest.pop())
-    SectionName { name: try Name.read(rest), section: letter }
+    SectionName { part_name: try PartName.read(rest), letter }
   }
 }
 
-pub fn SectionName.sort_key(self) -> (Name, Letter) { (@name, @section else 'A') }
+pub fn SectionName.sort_key(self) -> (PartName, Letter) { (@part_name, @letter else 'A') }
 
 // One section of a part, as it's placed on a sheet. For most symbols, that's the whole part.
 pub data Part {
-  name: Name,
-  section: Letter? = none,
+  part_name: PartName,
+  letter: Letter? = none,
   is_locked: Bool = false,
   // A part has its own copy, so changing a symbol never moves the pins of one that's wired.
   symbol: Symbol,
@@ -53,39 +54,44 @@ pub data Part {
   orientation: Orientation = Orientation {},
   // The names of the pins that are meant to be left unconnected.
   unused_pins: List<Text> = [],
-} where symbol.has_section(section), "has to be one of its symbol's sections"
+} where symbol.has_section(letter), "has to be one of its symbol's sections"
+
+// The file calls these two what they were first called.
+pub Part is Json { part_name as "name", letter as "section" }
 
 // The part starts at A if it has sections, and gets its real number when it's added.
 pub fn Part.new(symbol: Symbol, at: Point) -> Part {
   value = if symbol is :own(own) { own.title } else { "" }
   Part {
-    name: Name { prefix: symbol.prefix(), number: 1 },
-    section: symbol.letters().first(),
+    part_name: PartName { prefix: symbol.prefix(), number: 1 },
+    letter: symbol.letters().first(),
     symbol,
     value,
     at,
   }
 }
 
-pub fn Part.section_name(self) -> SectionName { SectionName { name: @name, section: @section } }
+pub fn Part.section_name(self) -> SectionName {
+  SectionName { part_name: @part_name, letter: @letter }
+}
 
-pub fn Part.footprint(self) -> Footprint { @symbol.footprint(@section, @at, @orientation) }
+pub fn Part.footprint(self) -> Footprint { @symbol.footprint(@letter, @at, @orientation) }
 
 pub spec fn Part.has_pin_at(self, point: Point) -> Bool {
-  @symbol.footprint(@section, @at, @orientation) returns _
-    and any pin in @symbol.footprint(@section, @at, @orientation).pins { pin.at == point }
+  @symbol.footprint(@letter, @at, @orientation) returns _
+    and any pin in @symbol.footprint(@letter, @at, @orientation).pins { pin.at == point }
 }
 
 pub spec fn Part.has_body_at(self, point: Point) -> Bool {
-  @symbol.footprint(@section, @at, @orientation) returns _
-    and @symbol.footprint(@section, @at, @orientation).body.has(point)
+  @symbol.footprint(@letter, @at, @orientation) returns _
+    and @symbol.footprint(@letter, @at, @orientation).body.has(point)
 }
 
 // A pin of a placed part, which is written as in R1.2, without its section's letter.
-pub data PartPin { part: SectionName, name: Text, at: Point, is_unused: Bool }
+pub data PartPin { section: SectionName, name: Text, at: Point, is_unused: Bool }
 
 pub PartPin is Shown {
-  fn text(self) -> Text { "{@part.name}.{@name}" }
+  fn text(self) -> Text { "{@section.part_name}.{@name}" }
 }
 
 pub fn Part.pins(self) -> List<PartPin> {
@@ -94,11 +100,11 @@ pub fn Part.pins(self) -> List<PartPin> {
   }
 
   claim every pin in result {
-    pin.part == @section_name() and pin.is_unused == @unused_pins.has(pin.name)
+    pin.section == @section_name() and pin.is_unused == @unused_pins.has(pin.name)
   }
 
   @footprint().pins.map(pin => PartPin {
-    part: @section_name(),
+    section: @section_name(),
     name: pin.name,
     at: pin.at,
     is_unused: @unused_pins.has(pin.name),
@@ -118,8 +124,8 @@ spec fn are_consistent(parts: [Part]) -> Bool {
 }
 
 spec fn can_coexist(a: Part, b: Part) -> Bool {
-  a.name != b.name
-    or (a.section != b.section
+  a.part_name != b.part_name
+    or (a.letter != b.letter
       and a.symbol == b.symbol
       and a.value == b.value
       and a.is_locked == b.is_locked)
@@ -137,19 +143,19 @@ pub fn Parts.of(all: [Part]) -> Parts? {
   claim (result is not none) == are_consistent(all)
   claim if result is some(parts) { parts.all == all }
 
-  var placed = Set<SectionName>(), latest = Map<Name, Size>()
+  var placed = Set<SectionName>(), latest = Map<PartName, Size>()
   for done, part in all {
     invariant every name: SectionName {
       placed.has(name) == all[..done].any(seen => seen.section_name() == name)
     }
 
-    invariant every name, index in latest { index < done and all[index].name == name }
-    invariant every seen in all[..done] { latest.has(seen.name) }
+    invariant every name, index in latest { index < done and all[index].part_name == name }
+    invariant every seen in all[..done] { latest.has(seen.part_name) }
 
     if placed.has(part.section_name()) { return none }
-    if latest.get(part.name) is some(index) and not part.is_like(all[index]) { return none }
+    if latest.get(part.part_name) is some(index) and not part.is_like(all[index]) { return none }
     placed.add(part.section_name())
-    latest[part.name] = done
+    latest[part.part_name] = done
   }
 
   Parts { all }
@@ -161,7 +167,7 @@ pub fn Parts.find(self, wanted: SectionName) -> Size? {
 }
 
 // Returns the first name that isn't taken, counting up from `first`.
-fn free_name(taken: Set<Name>, first: Name) -> Name {
+fn free_name(taken: Set<PartName>, first: PartName) -> PartName {
   claim not taken.has(result) and result.prefix == first.prefix
 
   var name = first
@@ -169,26 +175,27 @@ fn free_name(taken: Set<Name>, first: Name) -> Name {
   name
 }
 
-fn lowest_free_name(taken: [Name], prefix: Prefix) -> Name {
+fn lowest_free_name(taken: [PartName], prefix: Prefix) -> PartName {
   claim not taken.has(result)
 
-  free_name(Set.of(taken), Name { prefix, number: 1 })
+  free_name(Set.of(taken), PartName { prefix, number: 1 })
 }
 
 // Starts a new part, unlocked, under the lowest number that's free.
 pub fn Parts.add(edit self, part: Part) {
   // No part that's already there is renamed, or gains a section.
   claim @all.size == old @all.size + 1 and @all[..old @all.size] == old @all
-  claim every other in old @all { other.name != @all[old @all.size].name }
+  claim every other in old @all { other.part_name != @all[old @all.size].part_name }
 
-  name = lowest_free_name(@all.map(other => other.name), part.name.prefix)
-  @all.push(Part { ..part, name, is_locked: false })
+  name = lowest_free_name(@all.map(other => other.part_name), part.part_name.prefix)
+  @all.push(Part { ..part, part_name: name, is_locked: false })
 }
 
 // Adds a section that its part lacks.
 pub fn Parts.add_section(edit self, part: Part) {
   require @all.all(
-    other => other.name != part.name or (other.section != part.section and other.is_like(part))
+    other => other.part_name != part.part_name
+      or (other.letter != part.letter and other.is_like(part))
   )
 
   claim @all == old @all + [part]
@@ -218,53 +225,55 @@ pub fn Parts.set_unused_pins(edit self, index: Size, unused_pins: [Text]) {
   part.unused_pins = unused_pins
 }
 
-pub fn Parts.set_value(edit self, name: Name, value: Line) {
-  @all = @all.map(part => if part.name == name { Part { ..part, value } } else { part })
+pub fn Parts.set_value(edit self, name: PartName, value: Line) {
+  @all = @all.map(part => if part.part_name == name { Part { ..part, value } } else { part })
 }
 
-pub fn Parts.set_lock(edit self, name: Name, is_locked: Bool) {
-  @all = @all.map(part => if part.name == name { Part { ..part, is_locked } } else { part })
+pub fn Parts.set_lock(edit self, name: PartName, is_locked: Bool) {
+  @all = @all.map(part => if part.part_name == name { Part { ..part, is_locked } } else { part })
 }
 
 // Two sections are in one part afterward exactly if they were before.
 pub spec fn keeps_groups(before: [Part], after: [Part]) -> Bool {
   after.size == before.size and every i in 0..before.size {
     every j in 0..before.size {
-      (after[i].name == after[j].name) == (before[i].name == before[j].name)
+      (after[i].part_name == after[j].part_name) == (before[i].part_name == before[j].part_name)
     }
   }
 }
 
-pub data NameIsLocked { name: Name }
+pub data NameIsLocked { name: PartName }
 
 // Gives a whole part a name, and locks it. An unlocked part that had that name gets another number.
-pub fn Parts.rename(edit self, index: Size, name: Name) {
+pub fn Parts.rename(edit self, index: Size, name: PartName) {
   require index < @all.size
 
   claim keeps_groups(old @all, @all)
   claim if succeeds {
-    @all[index] == Part { ..(old @all)[index], name, is_locked: true }
+    @all[index] == Part { ..(old @all)[index], part_name: name, is_locked: true }
   }
 
   claim every i, part in old @all {
-    @all[i] == Part { ..part, name: @all[i].name, is_locked: @all[i].is_locked }
+    @all[i] == Part { ..part, part_name: @all[i].part_name, is_locked: @all[i].is_locked }
   }
 
   claim every i, part in old @all {
-    if part.is_locked and part.name != (old @all)[index].name { @all[i] == part }
+    if part.is_locked and part.part_name != (old @all)[index].part_name { @all[i] == part }
   }
 
-  was = @all[index].name
-  if name != was and @all.any(part => part.name == name and part.is_locked) {
+  was = @all[index].part_name
+  if name != was and @all.any(part => part.part_name == name and part.is_locked) {
     fail NameIsLocked { name }
   }
 
-  spare =
-    lowest_free_name(@all.map(part => if part.name == was { name } else { part.name }), name.prefix)
-  @all = @all.map(part => if part.name == was {
-    Part { ..part, name, is_locked: true }
-  } else if part.name == name {
-    Part { ..part, name: spare }
+  spare = lowest_free_name(
+    @all.map(part => if part.part_name == was { name } else { part.part_name }),
+    name.prefix,
+  )
+  @all = @all.map(part => if part.part_name == was {
+    Part { ..part, part_name: name, is_locked: true }
+  } else if part.part_name == name {
+    Part { ..part, part_name: spare }
   } else {
     part
   })
@@ -305,10 +314,10 @@ pub fn Parts.reassign(edit self, index: Size, owner: Size, letter: Letter) {
 
   claim if fails { self == old self }
   claim if succeeds {
-    is_reassigned(old @all, @all, index, Part { ..(old @all)[owner], section: letter })
+    is_reassigned(old @all, @all, index, Part { ..(old @all)[owner], letter })
   }
 
-  role = Part { ..@all[owner], section: letter }
+  role = Part { ..@all[owner], letter }
   recast = @all[index].recast_as(role)
   if @find(role.section_name()) is some(holder) {
     @all[holder] = @all[holder].recast_as(@all[index])
@@ -343,41 +352,42 @@ pub fn Parts.renumber(edit self) {
   }
 
   claim every i, part in old @all {
-    @all[i] == Part { ..part, name: Name { ..part.name, number: @all[i].name.number } }
+    @all[i]
+      == Part { ..part, part_name: PartName { ..part.part_name, number: @all[i].part_name.number } }
   }
 
   names = names_in_reading_order(@all)
-  @all = @all.map(part => Part { ..part, name: names[part.name] })
+  @all = @all.map(part => Part { ..part, part_name: names[part.part_name] })
 }
 
 // Returns the new name for each old one.
-fn names_in_reading_order(parts: [Part]) -> Map<Name, Name> {
+fn names_in_reading_order(parts: [Part]) -> Map<PartName, PartName> {
   claim every part in parts {
-    result.has(part.name) and (not part.is_locked or result[part.name] == part.name)
+    result.has(part.part_name) and (not part.is_locked or result[part.part_name] == part.part_name)
   }
 
   claim is_renumbering(result)
 
-  var names = Map<Name, Name>()
+  var names = Map<PartName, PartName>()
   for done, part in parts {
     invariant every was, name in names { name == was }
-    invariant every seen in parts[..done] { not seen.is_locked or names.has(seen.name) }
+    invariant every seen in parts[..done] { not seen.is_locked or names.has(seen.part_name) }
 
-    if part.is_locked { names[part.name] = part.name }
+    if part.is_locked { names[part.part_name] = part.part_name }
   }
 
   var taken = Set.of(names.keys()), latest = Map<Prefix, Number>()
-  order = parts.map(part => (part.at, part.name)).sorted_by(((at, _)) => at)
+  order = parts.map(part => (part.at, part.part_name)).sorted_by(((at, _)) => at)
   for done, (_, was) in order {
     invariant is_renumbering(names)
     invariant every _, name in names { taken.has(name) }
     invariant every seen in order[..done] { names.has(seen.1) }
     invariant every part in parts {
-      if part.is_locked { names.get(part.name) == part.name }
+      if part.is_locked { names.get(part.part_name) == part.part_name }
     }
 
     if names.has(was) { continue }
-    name = free_name(taken, Name { ..was, number: latest.get(was.prefix) else 1 })
+    name = free_name(taken, PartName { ..was, number: latest.get(was.prefix) else 1 })
     taken.add(name)
     latest[was.prefix] = name.number
     names[was] = name
@@ -387,7 +397,7 @@ fn names_in_reading_order(parts: [Part]) -> Map<Name, Name> {
 }
 
 // Each name keeps its prefix, and no two become one.
-spec fn is_renumbering(names: Map<Name, Name>) -> Bool {
+spec fn is_renumbering(names: Map<PartName, PartName>) -> Bool {
   every was, name in names {
     name.prefix == was.prefix
       and every other_was, other in names { other_was == was or other != name }

@@ -1,4 +1,4 @@
-fn name(typed: Str) -> Name { Name.read(typed) else panic("that's a name") }
+fn name(typed: Str) -> PartName { PartName.read(typed) else panic("that's a name") }
 
 fn names(parts: Parts) -> Text { parts.all.map(part => "{part.section_name()}").join(" ") }
 
@@ -13,17 +13,18 @@ fn resistors_at(places: [(Int, Int, Int)]) -> Parts {
 }
 
 test "a name is letters and then a number" {
-  expect Name.read("rv03") == Name { prefix: "RV", number: 3 }
-  expect Name.read(each("", "R", "12", "R0", "R-1", "R1A", "Ω1", "R99999999999999999999")) is none
+  expect PartName.read("rv03") == PartName { prefix: "RV", number: 3 }
+  expect PartName.read(each("", "R", "12", "R0", "R-1", "R1A", "Ω1", "R99999999999999999999"))
+    is none
 }
 
-test "a name reads back from its text, so different names look different" (original: Name) {
-  expect Name.read("{original}") == original
+test "a name reads back from its text, so different names look different" (original: PartName) {
+  expect PartName.read("{original}") == original
 }
 
 test "a section's name has one letter more, and reads back too" (original: SectionName) {
   expect SectionName.read("{original}") == original
-  expect SectionName.read("sw02c") == SectionName { name: name("SW2"), section: 'C' }
+  expect SectionName.read("sw02c") == SectionName { part_name: name("SW2"), letter: 'C' }
   expect SectionName.read(each("", "B", "UB", "1B", "U0B", "U1AB", "U1 B", "U1É", "U1B2")) is none
 }
 
@@ -69,7 +70,7 @@ fn two_duals() -> Parts {
     parts.add(Part.new(:stock(:dual_op_amp), Point { sheet: 1, x, y: 0 }))
   }
 
-  parts.add_section(Part { ..parts.all[0], section: 'B', at: Point { sheet: 1, x: 0, y: 0 } })
+  parts.add_section(Part { ..parts.all[0], letter: 'B', at: Point { sheet: 1, x: 0, y: 0 } })
   parts
 }
 

@@ -73,7 +73,7 @@ fn paint_body(
   style: Style,
 ) {
   match part.symbol {
-    :stock(stock) => for row, text in art.stock_art(stock, part.section, part.orientation) {
+    :stock(stock) => for row, text in art.stock_art(stock, part.letter, part.orientation) {
       viewport.put(edit frame, footprint.body.low.plus(0, row), -1, text, style)
     }
     :own(_) => paint_box(edit frame, viewport, footprint, style)
@@ -212,7 +212,7 @@ pub fn paint_sheet(edit frame: Frame, viewport: Viewport, shown: Snapshot, lit: 
 fn paint_parts(edit frame: Frame, viewport: Viewport, shown: Snapshot) {
   var warned_parts = Set<SectionName>(), warned_marks = Set<Point>()
   for warning in shown.warnings {
-    if warning is :under_part(cover) { warned_parts.add(cover.part) }
+    if warning is :under_part(cover) { warned_parts.add(cover.section) }
     if warning is :marked_pin(pin) { warned_marks.add(pin.at) }
   }
 

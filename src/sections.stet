@@ -1,31 +1,35 @@
 // Gathers the sections that are placed into parts, and finds those that are missing.
 import ./geometry { Point }
-import ./parts { Name, Part, Parts, SectionName }
+import ./parts { PartName, Part, Parts, SectionName }
 import ./symbols { Letter }
 
 // Returns the first placed section of each part, in the order of their names.
 pub fn firsts(placed: [Part]) -> List<Part> {
   // Each part is there just once.
   claim every part in placed {
-    any first in result { first.name == part.name }
+    any first in result { first.part_name == part.part_name }
   }
 
   claim every i in 0..result.size {
-    every j in 0..i { result[i].name != result[j].name }
+    every j in 0..i { result[i].part_name != result[j].part_name }
   }
 
   claim every first in result { is_first(placed, first) }
 
-  var found = Map<Name, Part>()
+  var found = Map<PartName, Part>()
   for done, part in placed {
-    invariant every name, first in found { first.name == name and is_first(placed[..done], first) }
-    invariant every seen in placed[..done] { found.has(seen.name) }
+    invariant every name, first in found {
+      first.part_name == name and is_first(placed[..done], first)
+    }
 
-    if found.get(part.name) is some(first) and (first.section else 'A') <= (part.section else 'A') {
+    invariant every seen in placed[..done] { found.has(seen.part_name) }
+
+    if found.get(part.part_name) is some(first)
+        and (first.letter else 'A') <= (part.letter else 'A') {
       continue
     }
 
-    found[part.name] = part
+    found[part.part_name] = part
   }
 
   found.keys().sorted().map(name => found[name])
@@ -33,22 +37,22 @@ pub fn firsts(placed: [Part]) -> List<Part> {
 
 spec fn is_first(placed: [Part], first: Part) -> Bool {
   placed.has(first) and every part in placed {
-    if part.name == first.name { (first.section else 'A') <= (part.section else 'A') }
+    if part.part_name == first.part_name { (first.letter else 'A') <= (part.letter else 'A') }
   }
 }
 
 // Whether this part's symbol has a section with that letter, which is nowhere among `placed`.
 pub spec fn lacks(placed: [Part], part: Part, letter: Letter) -> Bool {
   part.symbol.letters().has(letter)
-    and every other in placed { other.name != part.name or other.section != letter }
+    and every other in placed { other.part_name != part.part_name or other.letter != letter }
 }
 
 // A section that isn't placed, and where its part's first placed letter is.
 pub data Gap { missing: SectionName, at: Point }
 
 pub spec fn is_gap(placed: [Part], gap: Gap) -> Bool {
-  gap.missing.section is some(letter) and any part in placed {
-    part.name == gap.missing.name
+  gap.missing.letter is some(letter) and any part in placed {
+    part.part_name == gap.missing.part_name
       and lacks(placed, part, letter)
       and is_first(placed, part)
       and part.at == gap.at
@@ -60,7 +64,7 @@ spec fn names_gaps(found: [Gap], placed: [Part], part: Part) -> Bool {
   every letter: Letter {
     if lacks(placed, part, letter) {
       any gap in found {
-        gap.missing.name == part.name and gap.missing.section == letter
+        gap.missing.part_name == part.part_name and gap.missing.letter == letter
       }
     }
   }
@@ -71,10 +75,10 @@ pub fn gaps(parts: Parts) -> List<Gap> {
   claim every part in parts.all { names_gaps(result, parts.all, part) }
   claim every gap in result { is_gap(parts.all, gap) }
 
-  lettered = parts.all.filter(part => part.section is not none)
+  lettered = parts.all.filter(part => part.letter is not none)
   placed = Set.of(lettered.map(part => part.section_name()))
   prove every name: SectionName {
-    if name.section is not none {
+    if name.letter is not none {
       placed.has(name) == any part in parts.all { part.section_name() == name }
     }
   }
@@ -82,8 +86,10 @@ pub fn gaps(parts: Parts) -> List<Gap> {
   leaders = firsts(lettered)
   prove every first in leaders { is_first(parts.all, first) }
   prove every part in parts.all {
-    if part.section is not none {
-      any first in leaders { first.name == part.name and first.symbol == part.symbol }
+    if part.letter is not none {
+      any first in leaders {
+        first.part_name == part.part_name and first.symbol == part.symbol
+      }
     }
   }
 
@@ -99,12 +105,12 @@ pub fn gaps(parts: Parts) -> List<Gap> {
       invariant every tried in first.symbol.letters()[..count] {
         if lacks(parts.all, first, tried) {
           any gap in found {
-            gap.missing.name == first.name and gap.missing.section == tried
+            gap.missing.part_name == first.part_name and gap.missing.letter == tried
           }
         }
       }
 
-      missing = SectionName { name: first.name, section: letter }
+      missing = SectionName { part_name: first.part_name, letter }
       if not placed.has(missing) { found.push(Gap { missing, at: first.at }) }
     }
   }

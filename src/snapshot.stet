@@ -36,7 +36,7 @@ pub fn Snapshot.of(take drawn: Design) -> Frozen<Snapshot> {
   claim lists_members(result.members, result.nets, (old drawn).pins(), (old drawn).labels)
 
   found = drawn.nets()
-  members = group_by_net(drawn.pins().sorted_by(pin => pin.part.sort_key()), drawn.labels, found)
+  members = group_by_net(drawn.pins().sorted_by(pin => pin.section.sort_key()), drawn.labels, found)
   Frozen.of(Snapshot {
     footprints: drawn.parts.all.map(part => part.footprint()),
     captions: captions.lay_out(drawn),

@@ -98,7 +98,7 @@ fn Page.caption(self, caption: Caption) -> Html {
 }
 
 fn Page.stock_part(self, stock: Stock, part: Part) -> Html {
-  (lines, solids) = if stock.is_supply_section(part.section) { supply_paths } else { paths(stock) }
+  (lines, solids) = if stock.is_supply_section(part.letter) { supply_paths } else { paths(stock) }
   (a, b) = part.orientation.apply(1, 0)
   (c, d) = part.orientation.apply(0, 1)
   (x, y) = @pixel(part.at)
@@ -109,7 +109,7 @@ fn Page.stock_part(self, stock: Stock, part: Part) -> Html {
 fn Page.pin_numbers(self, stock: Stock, part: Part, footprint: Footprint) -> List<Html> {
   (x, y) = @pixel(part.at)
   var numbers = List<Html>()
-  for i, place in number_places(stock, stock.is_supply_section(part.section)) {
+  for i, place in number_places(stock, stock.is_supply_section(part.letter)) {
     (dx, dy) = part.orientation.apply(place.0, place.1)
     numbers.push(
       "<text x='{x + dx}' y='{y + dy + 4}' text-anchor='middle' fill='#444' font-size='11'>{footprint.pins[i].name}</text>\n"

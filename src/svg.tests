@@ -98,13 +98,13 @@ fn any_orientation() -> Orientation {
   }
 }
 
-fn turned_part(stock: Stock, section: Letter?) -> Part {
-  Part { ..Part.new(:stock(stock), point(3, -7)), section, orientation: any_orientation() }
+fn turned_part(stock: Stock, letter: Letter?) -> Part {
+  Part { ..Part.new(:stock(stock), point(3, -7)), letter, orientation: any_orientation() }
 }
 
 test "each shape has a lead to every pin, and nothing else of it could touch a wire" {
-  (stock, section) = each(model.stock_sections())
-  part = turned_part(stock, section)
+  (stock, letter) = each(model.stock_sections())
+  part = turned_part(stock, letter)
   (shape, page) = exported(part)
   expect_leads_on_pins(shape, part.footprint(), page)
 }
@@ -134,8 +134,8 @@ table positive_numbers(stock: Stock) -> List<Str> {
 }
 
 test "a plus sign is beside each pin that has one in its name, and no other" {
-  (stock, section) = each(model.stock_sections())
-  part = turned_part(stock, section)
+  (stock, letter) = each(model.stock_sections())
+  part = turned_part(stock, letter)
   (shape, page) = exported(part)
   expect plus_signs(shape).map(sign => nearest_pin(part, page, sign)).sorted()
     == part.pins()
@@ -236,7 +236,7 @@ fn expect_part(printed: Printed, page: Registration, shape: Shape, part: Part) {
   for pin in part.footprint().pins {
     if part.symbol is :own(_) {
       expect printed.has_word(pin.name, page.pixel_of(pin.at.step(pin.inward, 2)), square / 4)
-    } else if part.section is not none {
+    } else if part.letter is not none {
       expect printed.has_word(pin.name, page.pixel_of(pin.at), 3 * square / 4)
     }
   }
@@ -281,8 +281,8 @@ test "the picture has the slow model's wires, dots, pins and labels, sheet by sh
 }
 
 test "each pin's number is nearest to that pin, and clear of the shape and of the grid's lines" {
-  (stock, section) = each(model.stock_sections().filter(each => each.1 is not none))
-  part = turned_part(stock, section)
+  (stock, letter) = each(model.stock_sections().filter(each => each.1 is not none))
+  part = turned_part(stock, letter)
   (shape, page) = exported(part)
   var drawn = Design.new()
   drawn.place(part)

@@ -18,11 +18,11 @@ pub data SymbolForm {
 }
 
 pub fn SymbolForm.of(symbol: OwnSymbol, index: Size) -> SymbolForm {
-  sections = Symbol.own(symbol).sections()
+  letters = Symbol.own(symbol).letters_to_place()
   sides = Direction.all.map(side => {
-    var groups = sections.map(section => {
+    var groups = letters.map(letter => {
       symbol.pins
-        .filter(pin => pin.side == side and pin.section == section)
+        .filter(pin => pin.side == side and pin.letter == letter)
         .map(pin => pin.name)
         .join(" ")
     })
@@ -43,8 +43,8 @@ pub fn SymbolForm.symbol(self) -> OwnSymbol {
   var pins = List<OwnPin>()
   for index, box in boxes {
     if boxes.size > 1 and box.is_empty() { fail Refusal.empty_section }
-    section = if boxes.size > 1 { some(alphabet[index]) } else { none }
-    pins.append(box.map(pin => OwnPin { ..pin, section }))
+    letter = if boxes.size > 1 { some(alphabet[index]) } else { none }
+    pins.append(box.map(pin => OwnPin { ..pin, letter }))
   }
 
   if not symbols.has_distinct_names(pins) { fail Refusal.repeated_pin }

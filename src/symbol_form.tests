@@ -12,8 +12,8 @@ test "a symbol is refused for an empty section, a name that's used twice or a 27
 }
 
 test "only a lone bar starts a section" {
-  expect with_left_pins("1|2 || 3").pins.map(pin => pin.section) == [none, none, none]
-  expect with_left_pins("1 \u{200b}| 2").pins.map(pin => pin.section) == ['A', 'B']
+  expect with_left_pins("1|2 || 3").pins.map(pin => pin.letter) == [none, none, none]
+  expect with_left_pins("1 \u{200b}| 2").pins.map(pin => pin.letter) == ['A', 'B']
 }
 
 test "a symbol opens in the form as it was typed" {

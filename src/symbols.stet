@@ -1,4 +1,5 @@
 // The symbols that can be placed, and the room that each takes on the grid.
+import json { Json }
 import extra/tui
 import ./geometry { Direction, Orientation, Point, Rect }
 import ./words { Line, Prefix, Word }
@@ -31,28 +32,28 @@ pub fn Symbol.prefix(self) -> Prefix {
 pub fn Symbol.letters(self) -> [Letter] {
   alphabet.first_items(match self {
     :stock(stock) => stock.pin_numbers().size
-    :own(own) => own.pins.filter_map(pin => place_in_alphabet(try pin.section) + 1).max() else 0
+    :own(own) => own.pins.filter_map(pin => place_in_alphabet(try pin.letter) + 1).max() else 0
   })
 }
 
-// Returns each thing that's placed by itself: the sections, or else the whole symbol.
-pub fn Symbol.sections(self) -> List<Letter?> {
+// Has an item for each thing that's placed by itself: each section, or else the whole symbol.
+pub fn Symbol.letters_to_place(self) -> List<Letter?> {
   if @letters().is_empty() { [none] } else { @letters().map(letter => some(letter)) }
 }
 
-pub fn Symbol.has_section(self, section: Letter?) -> Bool {
-  if section is some(letter) { @letters().has(letter) } else { @letters().is_empty() }
+pub fn Symbol.has_section(self, letter: Letter?) -> Bool {
+  if letter is some(wanted) { @letters().has(wanted) } else { @letters().is_empty() }
 }
 
 pub fn Symbol.footprint(
   self,
-  section: Letter?,
+  letter: Letter?,
   center: Point,
   orientation: Orientation,
 ) -> Footprint {
   match self {
-    :stock(stock) => stock.footprint(section, center, orientation)
-    :own(own) => own.footprint(section, center, orientation)
+    :stock(stock) => stock.footprint(letter, center, orientation)
+    :own(own) => own.footprint(letter, center, orientation)
   }
 }
 
@@ -91,16 +92,15 @@ table Stock.pin_numbers(self) -> List<Str> {
 }
 
 // An op amp's last section has just V+ and V-, and the others have the rest of its pins.
-pub fn Stock.is_supply_section(self, section: Letter?) -> Bool {
-  self is :dual_op_amp | :quad_op_amp and section == Symbol.stock(self).letters().last()
+pub fn Stock.is_supply_section(self, letter: Letter?) -> Bool {
+  self is :dual_op_amp | :quad_op_amp and letter == Symbol.stock(self).letters().last()
 }
 
 // Each pin's name, and where it is from the center before the symbol is turned.
-fn Stock.pins(self, section: Letter?) -> List<(Str, Int, Int)> {
+fn Stock.pins(self, letter: Letter?) -> List<(Str, Int, Int)> {
   single = @single_pins()
-  letter = section else return single
-  numbers = @pin_numbers()[place_in_alphabet(letter)].words().list()
-  places = if @is_supply_section(section) { single.last_items(2) } else { single[..] }
+  numbers = @pin_numbers()[place_in_alphabet(letter else return single)].words().list()
+  places = if @is_supply_section(letter) { single.last_items(2) } else { single[..] }
   List.filled_by(numbers.size, i => (numbers[i], places[i].1, places[i].2))
 }
 
@@ -131,10 +131,10 @@ pub data Pin { name: Text, at: Point, inward: Direction }
 // A symbol's pins come in the same order wherever it is, and however it's turned.
 pub data Footprint { body: Rect, pins: List<Pin> }
 
-fn Stock.footprint(self, section: Letter?, center: Point, orientation: Orientation) -> Footprint {
+fn Stock.footprint(self, letter: Letter?, center: Point, orientation: Orientation) -> Footprint {
   (reach_x, reach_y) = orientation.apply(1, @half_height)
   body = Rect.between(center.plus(-reach_x, -reach_y), center.plus(reach_x, reach_y))
-  pins = @pins(section).map(((name, x, y)) => {
+  pins = @pins(letter).map(((name, x, y)) => {
     (dx, dy) = orientation.apply(x, y)
     at = center.plus(dx, dy)
     Pin { name, at, inward: body.direction_from(at) }
@@ -162,12 +162,14 @@ pub data OwnSymbol { title: Line, prefix: Prefix, pins: List<OwnPin> }
   where has_distinct_names(pins), "has two pins with the same name",
     has_no_empty_section(pins), "has an empty section, or a pin that's in none"
 
-pub data OwnPin { name: Word, side: Direction, section: Letter? = none }
+pub data OwnPin { name: Word, side: Direction, letter: Letter? = none }
+
+pub OwnPin is Json { letter as "section" }
 
 // Either no pin has a letter, or they all do, and the letters run on from A.
 fn has_no_empty_section(pins: [OwnPin]) -> Bool {
-  if pins.all(pin => pin.section is none) { return true }
-  used = Set.of(pins.map(pin => pin.section))
+  if pins.all(pin => pin.letter is none) { return true }
+  used = Set.of(pins.map(pin => pin.letter))
   alphabet.first_items(used.size).count(letter => used.has(letter)) == used.size
 }
 
@@ -178,12 +180,12 @@ pub fn has_distinct_names(pins: [OwnPin]) -> Bool {
 // The box is sized afresh for each orientation, since the pins' names inside it stay level.
 fn OwnSymbol.footprint(
   self,
-  section: Letter?,
+  letter: Letter?,
   center: Point,
   orientation: Orientation,
 ) -> Footprint {
   sides = Direction.all.map(
-    side => @pins.filter(pin => pin.section == section and orientation.side_for(pin.side) == side)
+    side => @pins.filter(pin => pin.letter == letter and orientation.side_for(pin.side) == side)
   )
   [left, right, top, bottom] = sides.map(pins => Rank.of(pins)) else panic("there are four sides")
   rows = max(max(left.count, right.count), 1)
@@ -200,7 +202,7 @@ fn OwnSymbol.footprint(
 
   var counts = [0; 4], pins = List<Pin>()
   for pin in @pins {
-    if pin.section != section { continue }
+    if pin.letter != letter { continue }
     side = orientation.side_for(pin.side)
     count = sides[Int(side)].size
     is_reversed = if side is :left | :right { orientation.flips_y } else { orientation.flips_x }

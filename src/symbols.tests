@@ -11,8 +11,8 @@ fn expect_pins_around_body(footprint: Footprint) {
 }
 
 test "every pin has its own name, and its own place beside the body" (orientation: Orientation) {
-  for (stock, section) in model.stock_sections() {
-    expect_pins_around_body(stock.footprint(section, origin, orientation))
+  for (stock, letter) in model.stock_sections() {
+    expect_pins_around_body(stock.footprint(letter, origin, orientation))
   }
 }
 

@@ -67,9 +67,9 @@ fn warning_summary(found: [Warning]) {
     none => ui.label("No warnings", style: Style { dim: true })
     some(:joined_rails(first, other)) =>
       ui.label("! {first.name} joined to {other.name}", style: short_style)
-    some(:shorted_battery(plus)) => ui.label("! {plus.part} is shorted", style: short_style)
+    some(:shorted_battery(plus)) => ui.label("! {plus.section} is shorted", style: short_style)
     some(:under_part(cover)) =>
-      ui.label("! Something is under {cover.part}", style: picture.warning_style)
+      ui.label("! Something is under {cover.section}", style: picture.warning_style)
     some(:marked_pin(pin)) =>
       ui.label("! Unused pin {pin} is connected", style: picture.warning_style)
     some(:missing_section(gap)) =>

@@ -20,8 +20,8 @@ pub Warning is Shown {
   fn text(self) -> Text {
     match self {
       :joined_rails(first, other) => "The supply rails {first.name} and {other.name} are joined."
-      :shorted_battery(plus) => "Battery {plus.part} is shorted."
-      :under_part(cover) => "Something is under {cover.part}."
+      :shorted_battery(plus) => "Battery {plus.section} is shorted."
+      :under_part(cover) => "Something is under {cover.section}."
       :marked_pin(pin) => "Pin {pin} is marked as unused, but is connected."
       :missing_section(gap) => "Section {gap.missing} isn't placed."
       :loose_pin(pin) => "Pin {pin} is loose."
@@ -113,7 +113,7 @@ pub fn find(drawn: Design) -> List<Warning> {
     every point: Point {
       if covers_something(drawn, part, point) {
         any warning in result {
-          warning is :under_part(cover) and cover.part == part.section_name()
+          warning is :under_part(cover) and cover.section == part.section_name()
         }
       }
     }
@@ -125,8 +125,8 @@ pub fn find(drawn: Design) -> List<Warning> {
       if lacks(drawn.parts.all, part, letter) {
         any warning in result {
           warning is :missing_section(gap)
-            and gap.missing.name == part.name
-            and gap.missing.section == letter
+            and gap.missing.part_name == part.part_name
+            and gap.missing.letter == letter
         }
       }
     }
@@ -143,7 +143,7 @@ pub fn find(drawn: Design) -> List<Warning> {
         is_shorted_battery(drawn, part, plus)
       }
       :under_part(cover) => any part in drawn.parts.all {
-        part.section_name() == cover.part and covers_something(drawn, part, cover.at)
+        part.section_name() == cover.section and covers_something(drawn, part, cover.at)
       }
     }
   }
@@ -229,7 +229,7 @@ fn shorted_batteries(drawn: Design, found: Nets) -> List<PartPin> {
     shorted.append(pins.filter(pin => pin.name == "+" and minus_nets.has(found.at_point(pin.at))))
   }
 
-  shorted.sorted_by(plus => plus.part.sort_key())
+  shorted.sorted_by(plus => plus.section.sort_key())
 }
 
 // The same as `pins_reached`, in terms of nets.
@@ -253,7 +253,7 @@ fn faulty_pins(pins: [PartPin], found: Nets) -> (List<PartPin>, List<PartPin>) {
     pin => pin.is_unused and counts.get(found.at_point(pin.at)) is some(count) and count > 1
   )
   loose = pins.filter(pin => not pin.is_unused and counts.get(found.at_point(pin.at)) == 1)
-  (marked.sorted_by(pin => pin.part.sort_key()), loose.sorted_by(pin => pin.part.sort_key()))
+  (marked.sorted_by(pin => pin.section.sort_key()), loose.sorted_by(pin => pin.section.sort_key()))
 }
 
 fn pin_counts(pins: [PartPin], found: Nets) -> Map<Net, Int> {

@@ -53,7 +53,7 @@ test "rails are joined through a label on another sheet, but not through a part"
 test "a section that covers another of its own part is warned of by its letter" {
   var contents = Design.new().contents()
   first = Part.new(:stock(:dual_op_amp), point(0))
-  contents.parts.extend([Part { ..first, section: 'C', at: point(3) }, first])
+  contents.parts.extend([Part { ..first, letter: 'C', at: point(3) }, first])
   expect messages(Design.of(contents)).filter(message => message.contains("under"))
     == ["Something is under U1C."]
 }
@@ -61,8 +61,8 @@ test "a section that covers another of its own part is warned of by its letter" 
 test "missing sections come after marked pins and before loose ones, and lead to the first letter" {
   var drawn = Design.new()
   quad = Part.new(:stock(:quad_op_amp), point(0))
-  drawn.place(Part { ..quad, section: 'E' })
-  drawn.place_section(Part { ..quad, section: 'C', at: point(10) })
+  drawn.place(Part { ..quad, letter: 'E' })
+  drawn.place_section(Part { ..quad, letter: 'C', at: point(10) })
   drawn.place(Part.new(:stock(:resistor), point(14)))
   drawn.toggle_unused(point(16))
   drawn.rail("VB", point(16))
