@@ -5,12 +5,12 @@ import ./drag
 import ./geometry { Direction, Orientation, Point, SheetId }
 import ./nets { Net }
 import ./parts { Part, SectionName }
-import ./sections
 import ./snapshot { Snapshot }
 import ./symbol_form { SymbolForm }
 import ./symbols { Stock, Symbol }
 import ./trail { Trail }
 import ./transfer
+import ./whole_parts
 import ./words { Line }
 
 pub type Mode =
@@ -149,7 +149,7 @@ pub fn App.open_sheet(edit self, index: Int) {
   id = @design().sheets.get(index)?.id else return @notice.add("There's no sheet {index + 1}.")
   if id == @cursor.sheet { return }
   @jump_to(@shown().label_on(id, @lit_net()) else @resting_place(id))
-  @bring_held_part()
+  @bring_held_section()
 }
 
 pub fn App.turn_sheets(edit self, count: Int) {
@@ -178,7 +178,9 @@ fn App.remove_sheet(edit self) {
 }
 
 // Returns the index of the part under the cursor.
-fn App.pointed_part(self) -> Size { @design().part_at(@cursor) else fail Refusal.no_part_here }
+fn App.pointed_section(self) -> Size {
+  @design().section_at(@cursor) else fail Refusal.no_part_here
+}
 
 pub fn App.move_cursor(edit self, direction: Direction, steps: Int) {
   if @mode is :drawing_wire(_) {
@@ -187,18 +189,18 @@ pub fn App.move_cursor(edit self, direction: Direction, steps: Int) {
   }
 
   @cursor = @cursor.step(direction, steps)
-  @bring_held_part()
+  @bring_held_section()
 }
 
 // Has any part that's being held follow the cursor.
-fn App.bring_held_part(edit self) {
+fn App.bring_held_section(edit self) {
   if edit @mode is :placing(placement) { placement.held.at = @cursor }
   if @mode is :dragging(Drag { index, held, .. }) { @hold(index, Part { ..held, at: @cursor }) }
 }
 
 pub fn App.start_dragging(edit self) {
-  index = @pointed_part()
-  held = @design().parts.all[index]
+  index = @pointed_section()
+  held = @design().parts.sections[index]
   @cursor = held.at
   @mode = :dragging(Drag { index, held, preview: @current })
 }
@@ -216,7 +218,7 @@ fn App.put_down(edit self, index: Size, held: Part) {
 }
 
 fn with_part_moved(drawn: Design, index: Size, held: Part) -> Design {
-  if held.at.sheet == drawn.parts.all[index].at.sheet {
+  if held.at.sheet == drawn.parts.sections[index].at.sheet {
     drag.dragged(drawn, index, held.at, held.orientation)
   } else {
     transfer.transferred(drawn, index, held.at, held.orientation)
@@ -265,8 +267,8 @@ pub fn App.remove_symbol(edit self, index: Size) {
 // A copy has the same symbol, value and orientation. It's the part's first missing section, or else
 // it starts a part that gets a name of its own.
 pub fn App.start_copying(edit self) {
-  original = @design().parts.all[@pointed_part()]
-  gap = sections.gaps(@design().parts)
+  original = @design().parts.sections[@pointed_section()]
+  gap = whole_parts.gaps(@design().parts)
     .first_where(each => each.missing.part_name == original.part_name)
   letter = gap?.missing.letter else original.symbol.letters().first()
 
@@ -285,8 +287,8 @@ pub fn App.reorient(edit self, change: fn(Orientation) -> Orientation) {
     :dragging(Drag { index, held, .. }) =>
       @hold(index, Part { ..held, orientation: change(held.orientation) })
     :browsing => {
-      index = @pointed_part()
-      part = @design().parts.all[index]
+      index = @pointed_section()
+      part = @design().parts.sections[index]
       @put_down(index, Part { ..part, orientation: change(part.orientation) })
     }
     else => {}
@@ -297,7 +299,7 @@ pub fn App.reorient(edit self, change: fn(Orientation) -> Orientation) {
 pub fn App.confirm(edit self) {
   match copy @mode {
     :placing(Placement { held, starts_part }) => @change((edit draft) => if starts_part {
-      draft.place(held)
+      draft.place_new_part(held)
     } else {
       draft.place_section(held)
     })
@@ -318,9 +320,9 @@ pub fn App.toggle_dot(edit self) {
 }
 
 pub fn App.toggle_lock(edit self) {
-  index = @pointed_part()
+  index = @pointed_section()
   @change((edit draft) => draft.toggle_lock(index))
-  part = @design().parts.all[index]
+  part = @design().parts.sections[index]
   @notice = if part.is_locked {
     "{part.part_name} is locked."
   } else {
@@ -339,13 +341,13 @@ pub fn App.renumber(edit self) {
 }
 
 pub fn App.ask_value(edit self) {
-  index = @pointed_part()
-  @mode = :asking(:value(index), @design().parts.all[index].value)
+  index = @pointed_section()
+  @mode = :asking(:value(index), @design().parts.sections[index].value)
 }
 
 pub fn App.ask_name(edit self) {
-  index = @pointed_part()
-  @mode = :asking(:name(index), "{@design().parts.all[index].section_name()}")
+  index = @pointed_section()
+  @mode = :asking(:name(index), "{@design().parts.sections[index].section_name()}")
 }
 
 pub fn App.ask_label(edit self, is_rail: Bool) {
@@ -365,7 +367,7 @@ pub fn App.answer(edit self, question: Question, typed: Str) {
   @change((edit draft) => match question {
     :value(part) => draft.set_value(part, text)
     :name(part) => match (SectionName.read(text) else fail Refusal.bad_name) {
-      SectionName { part_name, letter: none } => draft.rename(part, part_name)
+      SectionName { part_name, letter: none } => draft.rename_part(part, part_name)
       SectionName { part_name, letter: some(letter) } => draft.name_section(part, part_name, letter)
     }
     :label(is_rail) => {

@@ -19,7 +19,7 @@ test "D and y deletes a full sheet, as one undo" {
   var bench = Bench.with_pedal()
   pedal = bench.drawn()
   bench.press("D{each("y", "Y")}")
-  expect bench.drawn().sheets.size == 1 and bench.drawn().parts.all.size == 6
+  expect bench.drawn().sheets.size == 1 and bench.drawn().parts.sections.size == 6
   bench.press("u")
   expect bench.drawn() == pedal
 }
@@ -60,7 +60,7 @@ test "neither Alt-Y nor a pasted y is an answer" {
 }
 
 fn sheets_in_use(drawn: Design) -> List<SheetId> {
-  drawn.parts.all.map(part => part.at.sheet)
+  drawn.parts.sections.map(part => part.at.sheet)
     + drawn.wires.map(wire => wire.from.sheet)
     + drawn.labels.map(label => label.at.sheet)
 }
@@ -88,5 +88,5 @@ test "whatever keys are pressed, a sheet with anything on it goes only at my yes
 test "redoing a sheet's deletion asks no question" {
   var bench = Bench.with_pedal()
   expect not bench.press("DyuU").text().contains(question)
-  expect bench.drawn().sheets.size == 1 and bench.drawn().parts.all.size == 6
+  expect bench.drawn().sheets.size == 1 and bench.drawn().parts.sections.size == 6
 }

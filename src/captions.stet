@@ -209,7 +209,8 @@ fn number_places(pin: Pin) -> List<Caption> {
 
 // Returns the numbers of stock sections' pins, where there's room that's next to no other pin.
 fn Clutter.settle_numbers(edit self, drawn: Design) -> List<Caption> {
-  numbered = drawn.parts.all.filter(part => part.symbol is :stock(_) and part.letter is not none)
+  numbered =
+    drawn.parts.sections.filter(part => part.symbol is :stock(_) and part.letter is not none)
   if numbered.is_empty() { return [] }
 
   var pins = Areas {}, numbers = List<Caption>()
@@ -230,7 +231,7 @@ pub fn lay_out(drawn: Design) -> List<Caption> {
   var clutter = Clutter {}, captions = List<Caption>()
   for wire in drawn.wires { clutter.lines.add(wire.extent()) }
   for pin in drawn.pins() { clutter.lines.add(Rect.between(pin.at, pin.at)) }
-  for part in drawn.parts.all { clutter.bodies.add(part.footprint().body) }
+  for part in drawn.parts.sections { clutter.bodies.add(part.footprint().body) }
   for label in drawn.labels { clutter.labels.add(Rect.between(label.at, label.at)) }
 
   for label in drawn.labels {
@@ -238,7 +239,7 @@ pub fn lay_out(drawn: Design) -> List<Caption> {
     captions.append(clutter.settle(label_layouts(label), mark))
   }
 
-  for part in drawn.parts.all {
+  for part in drawn.parts.sections {
     body = part.footprint().body
     captions.append(clutter.settle(part_layouts(part, body), body))
   }

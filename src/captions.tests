@@ -24,7 +24,7 @@ fn ladder(ratings: [Str], pitch: Int, is_upright: Bool) -> Design {
   for index, value in ratings {
     (x, y) = orientation.apply(0, index * pitch)
     part = Part { ..Part.new(:stock(:resistor), point(x, y)), orientation, value }
-    drawn.place(part)
+    drawn.place_new_part(part)
     drawn.add_wires(
       part.footprint().pins.map(pin => Wire.between(pin.at, pin.at.step(pin.inward, -6)))
     )
@@ -76,7 +76,7 @@ fn crowded_sheet(seed: u64) -> Design {
     match rng.below(3) {
       0 => {
         (stock, letter) = kinds[rng.below(kinds.size)]
-        drawn.place(Part {
+        drawn.place_new_part(Part {
           ..Part.new(:stock(stock), at),
           letter,
           orientation: Orientation { swaps_axes: rng.chance(0.5) },
@@ -147,12 +147,14 @@ test "however crowded a sheet is, each word on it is whole, and names the right 
     expect named.is_empty() or named.has(word.text)
   }
 
-  bodies = drawn.parts.all.map(part => ("{part.section_name()}", part.footprint().body))
+  bodies = drawn.parts.sections.map(part => ("{part.section_name()}", part.footprint().body))
   for word in words_in(frame, Style { bold: true }) {
     expect bodies.any(body => body.0 == word.text)
 
     // A name that has a value with it may stand further off, beyond the value.
-    if drawn.parts.all.any(part => "{part.section_name()}" == word.text and part.value.is_empty()) {
+    if drawn.parts.sections.any(
+      part => "{part.section_name()}" == word.text and part.value.is_empty()
+    ) {
       named = word.seems_to_name(bodies)
       expect named.is_empty() or named.has(word.text)
     }
@@ -172,7 +174,7 @@ test "a section that has room shows its name, its value and every number" (
     var drawn = Design.new()
     part = Part { ..Part.new(:stock(stock), point(0, 0)), letter, orientation, value: "TL072" }
 
-    drawn.place(part)
+    drawn.place_new_part(part)
     drawn.add_wires(
       part.footprint().pins.map(pin => Wire.between(pin.at, pin.at.step(pin.inward, -4)))
     )
@@ -203,6 +205,6 @@ test "a row of parts has all its text in the export, and none of it is on other 
       cells.add((column, caption.at.y))
     }
 
-    expect not drawn.parts.all.any(part => part.footprint().body.overlaps(caption.room()))
+    expect not drawn.parts.sections.any(part => part.footprint().body.overlaps(caption.room()))
   }
 }

@@ -10,7 +10,7 @@ pub spec fn covers_something(drawn: Design, part: Part, point: Point) -> Bool {
   part.has_body_at(point)
     and ((any wire in drawn.wires { lies_on(point, wire) })
       or (any label in drawn.labels { label.at == point })
-      or (any other in drawn.parts.all {
+      or (any other in drawn.parts.sections {
         other.section_name() != part.section_name()
           and (other.has_pin_at(point) or other.has_body_at(point))
       }))
@@ -21,7 +21,7 @@ pub data Cover { section: SectionName, at: Point }
 
 // Returns a Cover for each part that has anything under it, in the order of their names.
 pub fn find(drawn: Design) -> List<Cover> {
-  claim every part in drawn.parts.all {
+  claim every part in drawn.parts.sections {
     every point: Point {
       if covers_something(drawn, part, point) {
         any cover in result { cover.section == part.section_name() }
@@ -30,19 +30,19 @@ pub fn find(drawn: Design) -> List<Cover> {
   }
 
   claim every cover in result {
-    any part in drawn.parts.all {
+    any part in drawn.parts.sections {
       part.section_name() == cover.section and covers_something(drawn, part, cover.at)
     }
   }
 
   covers = covered_squares(drawn)
-    .map(((index, at)) => Cover { section: drawn.parts.all[index].section_name(), at })
+    .map(((index, at)) => Cover { section: drawn.parts.sections[index].section_name(), at })
   covers.sorted_by(cover => cover.section.sort_key())
 }
 
 // The same, with each part's index in place of its name.
 fn covered_squares(drawn: Design) -> List<(Size, Point)> {
-  claim every i, part in drawn.parts.all {
+  claim every i, part in drawn.parts.sections {
     every point: Point {
       if covers_something(drawn, part, point) {
         any found in result { found.0 == i }
@@ -51,10 +51,11 @@ fn covered_squares(drawn: Design) -> List<(Size, Point)> {
   }
 
   claim every found in result {
-    found.0 < drawn.parts.all.size and covers_something(drawn, drawn.parts.all[found.0], found.1)
+    found.0 < drawn.parts.sections.size
+      and covers_something(drawn, drawn.parts.sections[found.0], found.1)
   }
 
-  bodies = body_patches(drawn.parts.all)
+  bodies = body_patches(drawn.parts.sections)
   things = all_patches(drawn)
   search(bodies, things)
     .map(((body, thing)) => (body.owner else panic("a body is a part's"), body.meeting(thing)))
@@ -103,7 +104,7 @@ fn pin_patches(parts: [Part]) -> List<Patch> {
 }
 
 fn all_patches(drawn: Design) -> List<Patch> {
-  claim every i, part in drawn.parts.all {
+  claim every i, part in drawn.parts.sections {
     every point: Point {
       covers_something(drawn, part, point)
         == (part.has_body_at(point) and is_foreign(result, i, point))
@@ -112,8 +113,8 @@ fn all_patches(drawn: Design) -> List<Patch> {
 
   drawn.wires.map(wire => Patch { area: wire.extent() })
     + drawn.labels.map(label => Patch { area: Rect { low: label.at, high: label.at } })
-    + pin_patches(drawn.parts.all)
-    + body_patches(drawn.parts.all)
+    + pin_patches(drawn.parts.sections)
+    + body_patches(drawn.parts.sections)
 }
 
 // A group of this many bodies is quicker to search than to halve.

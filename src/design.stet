@@ -2,7 +2,7 @@
 import json { Json }
 import ./geometry { Direction, Point, Rect, SheetId }
 import ./nets { Link, Nets, Node }
-import ./parts { PartName, Part, PartPin, Parts, SectionName, has_same_place, keeps_groups, plays }
+import ./parts { Part, PartName, PartPin, Parts, SectionName, has_same_place, keeps_groups, plays }
 import ./symbols { Letter, OwnSymbol }
 import ./wiring { Wire, cross_at, has_end_at, has_same_lines, is_passed, lies_on }
 import ./words { Line, Word }
@@ -65,7 +65,7 @@ pub type Design {
   // The wires are tidy: none runs past a pin, a label or the end of another.
   claim every point: Point {
     if is_passed(@wires, point) {
-      not is_terminal(@parts.all, @labels, point) and not has_end_at(@wires, point)
+      not is_terminal(@parts.sections, @labels, point) and not has_end_at(@wires, point)
     }
   }
 
@@ -81,12 +81,15 @@ pub fn Design.new() -> Design {
 pub data Contents {
   sheets: List<Sheet>,
   own_symbols: List<OwnSymbol>,
-  parts: List<Part>,
+  sections: List<Part>,
   wires: List<Wire>,
   labels: List<Label>,
 }
 
-pub Contents is Json { is_saved = true }
+pub Contents is Json {
+  is_saved = true
+  sections as "parts"
+}
 
 pub table Flaw    | message: LogLine {
   bad_sheets      | "it needs at least one sheet, and the sheets' ids have to be in order"
@@ -100,7 +103,7 @@ pub fn Design.contents(self) -> Contents {
   Contents {
     sheets: @sheets,
     own_symbols: @own_symbols,
-    parts: @parts.all,
+    sections: @parts.sections,
     wires: @wires,
     labels: @labels,
   }
@@ -112,12 +115,12 @@ pub fn Design.of(take contents: Contents) -> Design {
   claim if succeeds {
     result.sheets == (old contents).sheets
       and result.own_symbols == (old contents).own_symbols
-      and result.parts.all == (old contents).parts
+      and result.parts.sections == (old contents).sections
       and result.labels == (old contents).labels
       and result.shows((old contents).wires)
   }
 
-  Contents { sheets, own_symbols, parts, wires, labels } = take contents
+  Contents { sheets, own_symbols, sections: parts, wires, labels } = take contents
   ids = sheets.map(sheet => sheet.id)
   if ids.is_empty() or not ids.is_sorted() or Set.of(ids).size < ids.size { fail Flaw.bad_sheets }
   if has_shared_point(labels) { fail Flaw.repeated_label }
@@ -141,7 +144,7 @@ pub fn Design.is_on_paper(self) -> Bool { are_on_paper(@sheets, @parts, @wires, 
 
 fn are_on_paper(sheets: [Sheet], parts: Parts, wires: [Wire], labels: [Label]) -> Bool {
   ids = Set.of(sheets.map(sheet => sheet.id))
-  points = parts.all.map(part => part.at)
+  points = parts.sections.map(part => part.at)
     + labels.map(label => label.at)
     + wires.map(wire => wire.from)
     + wires.map(wire => wire.to)
@@ -183,9 +186,9 @@ pub fn Design.define_symbol(edit self, symbol: OwnSymbol, replacing: Size?) {
 pub fn Design.remove_symbol(edit self, index: Size) { @own_symbols.remove(index) }
 
 // Returns the index of the part that has its body, or else a pin, at this point.
-pub fn Design.part_at(self, point: Point) -> Size? {
-  @parts.all.find_where(part => part.footprint().body.has(point))
-    else @parts.all.find_where(part => part.footprint().pins.any(pin => pin.at == point))
+pub fn Design.section_at(self, point: Point) -> Size? {
+  @parts.sections.find_where(part => part.footprint().body.has(point))
+    else @parts.sections.find_where(part => part.footprint().pins.any(pin => pin.at == point))
 }
 
 // Returns the index of a wire at this point. At a crossing, that's the level one.
@@ -213,29 +216,32 @@ pub fn Design.label_at(self, point: Point) -> Size? {
 pub fn Design.pins(self) -> List<PartPin> {
   // The claims about warnings and drags speak of these pins, so none may be left out.
   claim every point: Point {
-    (any pin in result { pin.at == point }) == (any part in @parts.all { part.has_pin_at(point) })
+    (any pin in result { pin.at == point })
+      == (any part in @parts.sections { part.has_pin_at(point) })
   }
 
   // Nor may one escape its warning by passing for unused.
   claim every pin in result {
-    any part in @parts.all {
+    any part in @parts.sections {
       part.section_name() == pin.section and pin.is_unused == part.unused_pins.has(pin.name)
     }
   }
 
-  @parts.all.flat_map(part => part.pins())
+  @parts.sections.flat_map(part => part.pins())
 }
 
 // Returns the points that have a pin or a label.
 pub fn Design.terminals(self) -> Set<Point> { terminals_of(@parts, @labels) }
 
 fn terminals_of(parts: Parts, labels: [Label]) -> Set<Point> {
-  claim every point: Point { result.has(point) == is_terminal(parts.all, labels, point) }
+  claim every point: Point {
+    result.has(point) == is_terminal(parts.sections, labels, point)
+  }
 
   var points = Set<Point>()
-  for done, part in parts.all {
+  for done, part in parts.sections {
     invariant every point: Point {
-      points.has(point) == any seen in parts.all[..done] { seen.has_pin_at(point) }
+      points.has(point) == any seen in parts.sections[..done] { seen.has_pin_at(point) }
     }
 
     points.extend(part.footprint().pins.map(pin => pin.at))
@@ -247,7 +253,7 @@ fn terminals_of(parts: Parts, labels: [Label]) -> Set<Point> {
 
 // Returns the smallest rectangle around what's on a sheet, or none if it's blank.
 pub fn Design.bounds(self, sheet: SheetId) -> Rect? {
-  areas = @parts.all
+  areas = @parts.sections
       .filter(part => part.at.sheet == sheet)
       .map(part => part.footprint().body.grown(1))
     + @wires.filter(wire => wire.from.sheet == sheet).map(wire => wire.extent())
@@ -280,7 +286,7 @@ spec fn Design.links(self) -> [Link] {
 // A pin or a label is connected to a wire that it touches anywhere along its length.
 pub proof fn touching_connects(drawn: Design, wire: Wire, point: Point) {
   require drawn.wires.has(wire), lies_on(point, wire)
-  require is_terminal(drawn.parts.all, drawn.labels, point) or has_end_at(drawn.wires, point)
+  require is_terminal(drawn.parts.sections, drawn.labels, point) or has_end_at(drawn.wires, point)
 
   claim drawn.connects(:point(point), :point(wire.from))
 
@@ -347,7 +353,7 @@ spec fn Design.shows(self, wires: [Wire]) -> Bool {
     cross_at(@wires, point)
       == (cross_at(wires, point)
         and not has_end_at(wires, point)
-        and not is_terminal(@parts.all, @labels, point))
+        and not is_terminal(@parts.sections, @labels, point))
   }
 }
 
@@ -369,7 +375,7 @@ fn obstacle_among(
   replacing: Size?,
 ) -> Refusal? {
   footprint = part.footprint()
-  for index, other in parts.all {
+  for index, other in parts.sections {
     if index != replacing and other.footprint().collides_with(footprint) { return :on_a_part }
   }
 
@@ -385,25 +391,28 @@ spec fn keeps_locked_names(before: [Part], after: [Part]) -> Bool {
   }
 }
 
-pub fn Design.place(edit self, part: Part) {
+pub fn Design.place_new_part(edit self, part: Part) {
   claim if succeeds { @shows(old @wires) }
   claim if fails { self == old self }
-  claim keeps_locked_names(old @parts.all, @parts.all)
+  claim keeps_locked_names(old @parts.sections, @parts.sections)
 
   // There's one more part, and no other is changed, even if it's unlocked.
   claim if succeeds {
-    @parts.all.size == old @parts.all.size + 1
-      and @parts.all[..old @parts.all.size] == old @parts.all
+    @parts.sections.size == old @parts.sections.size + 1
+      and @parts.sections[..old @parts.sections.size] == old @parts.sections
   }
 
   if @obstacle_to(part) is some(refusal) { fail refusal }
-  @parts.add(part)
+  @parts.add_part(part)
   @wires = tidied(@wires, @parts, @labels)
 }
 
 // Places a section that its part lacks.
 pub fn Design.place_section(edit self, part: Part) {
-  claim if succeeds { @shows(old @wires) and @parts.all == old @parts.all + [part] }
+  claim if succeeds {
+    @shows(old @wires) and @parts.sections == old @parts.sections + [part]
+  }
+
   claim if fails { self == old self }
 
   if @obstacle_to(part) is some(refusal) { fail refusal }
@@ -423,8 +432,8 @@ pub fn Design.relocate(
 ) {
   claim if succeeds { has_same_lines(@wires, wires) }
   claim if succeeds {
-    @parts.all == (old @parts.all).with_item_at(index, Part {
-      ..(old @parts.all)[index],
+    @parts.sections == (old @parts.sections).with_item_at(index, Part {
+      ..(old @parts.sections)[index],
       at: moved.at,
       orientation: moved.orientation,
     })
@@ -439,65 +448,73 @@ pub fn Design.relocate(
 
   if has_shared_point(labels) { fail Refusal.on_a_label }
 
-  @parts.move(index, moved.at, moved.orientation)
+  @parts.move_section(index, moved.at, moved.orientation)
   @labels = labels
   @wires = tidied(wires, @parts, @labels)
 }
 
 pub fn Design.set_value(edit self, index: Size, value: Line) {
-  claim keeps_locked_names(old @parts.all, @parts.all)
+  claim keeps_locked_names(old @parts.sections, @parts.sections)
 
-  @parts.set_value(@parts.all[index].part_name, value)
+  @parts.set_value(@parts.sections[index].part_name, value)
 }
 
-pub fn Design.rename(edit self, index: Size, name: PartName) {
+pub fn Design.rename_part(edit self, index: Size, name: PartName) {
   // Nothing changes but names and locks, and every section stays with its part.
-  claim self == Design { ..old self, parts: @parts } and keeps_groups(old @parts.all, @parts.all)
-  claim every i, part in old @parts.all {
-    @parts.all[i]
-      == Part { ..part, part_name: @parts.all[i].part_name, is_locked: @parts.all[i].is_locked }
+  claim self == Design { ..old self, parts: @parts }
+    and keeps_groups(old @parts.sections, @parts.sections)
+  claim every i, part in old @parts.sections {
+    @parts.sections[i] == Part {
+      ..part,
+      part_name: @parts.sections[i].part_name,
+      is_locked: @parts.sections[i].is_locked,
+    }
   }
 
-  @parts.rename(index, name) catch _ { fail Refusal.name_is_locked }
+  @parts.rename_part(index, name) catch _ { fail Refusal.name_is_locked }
 }
 
 // Makes one section that letter of the part with this name. If that's already placed, the two swap.
 pub fn Design.name_section(edit self, index: Size, name: PartName, letter: Letter) {
-  require index < @parts.all.size
+  require index < @parts.sections.size
 
   claim if fails { self == old self }
 
   // No wire, label or pin moves.
-  claim self == Design { ..old self, parts: @parts } and @parts.all.size == old @parts.all.size
-  claim every i, part in old @parts.all { has_same_place(part, @parts.all[i]) }
+  claim self == Design { ..old self, parts: @parts }
+    and @parts.sections.size == old @parts.sections.size
+  claim every i, part in old @parts.sections { has_same_place(part, @parts.sections[i]) }
 
   // The section gets the name, and no other changes, but for one that had it.
   claim if succeeds {
-    @parts.all[index].part_name == name and @parts.all[index].letter == letter
+    @parts.sections[index].part_name == name and @parts.sections[index].letter == letter
   }
 
-  claim every i, part in old @parts.all {
-    if i != index and @parts.all[i] != part {
+  claim every i, part in old @parts.sections {
+    if i != index and @parts.sections[i] != part {
       part.part_name == name
         and part.letter == letter
-        and plays(@parts.all[i], (old @parts.all)[index])
+        and plays(@parts.sections[i], (old @parts.sections)[index])
     }
   }
 
   // Nothing is taken from another part that's locked.
-  claim every i, part in old @parts.all {
-    if part.is_locked and part.part_name != (old @parts.all)[index].part_name {
-      @parts.all[i] == part
+  claim every i, part in old @parts.sections {
+    if part.is_locked and part.part_name != (old @parts.sections)[index].part_name {
+      @parts.sections[i] == part
     }
   }
 
-  (part, wanted) = (@parts.all[index], SectionName { part_name: name, letter })
+  (part, wanted) = (@parts.sections[index], SectionName { part_name: name, letter })
   if part.letter is none { fail Refusal.no_sections }
   if part.section_name() == wanted { return }
-  owner = @parts.all.find_where(other => other.part_name == name) else fail Refusal.no_such_part
-  if @parts.all[owner].symbol != part.symbol { fail Refusal.other_symbol }
+  owner =
+    @parts.sections.find_where(other => other.part_name == name) else fail Refusal.no_such_part
+  if @parts.sections[owner].symbol != part.symbol { fail Refusal.other_symbol }
   if not part.symbol.has_section(letter) { fail Refusal.no_such_section }
-  if name != part.part_name and @parts.all[owner].is_locked and @parts.find(wanted) is not none {
+  if name != part.part_name
+      and @parts.sections[owner].is_locked
+      and @parts.find_section(wanted) is not none {
     fail Refusal.name_is_locked
   }
 
@@ -505,12 +522,12 @@ pub fn Design.name_section(edit self, index: Size, name: PartName, letter: Lette
 }
 
 pub fn Design.toggle_lock(edit self, index: Size) {
-  @parts.set_lock(@parts.all[index].part_name, not @parts.all[index].is_locked)
+  @parts.set_lock(@parts.sections[index].part_name, not @parts.sections[index].is_locked)
 }
 
 // Marks the pins at this point as meant to be unconnected, or takes that mark off if any has it.
 pub fn Design.toggle_unused(edit self, point: Point) {
-  claim keeps_locked_names(old @parts.all, @parts.all)
+  claim keeps_locked_names(old @parts.sections, @parts.sections)
 
   here = @pins().filter(pin => pin.at == point)
   if here.is_empty() { fail Refusal.no_pin_here }
@@ -519,21 +536,22 @@ pub fn Design.toggle_unused(edit self, point: Point) {
 }
 
 fn Design.set_unused(edit self, pin: PartPin, is_unused: Bool) {
-  index = @parts.find(pin.section) else panic("a pin is on a part")
-  var unused_pins = @parts.all[index].unused_pins.filter(name => name != pin.name)
+  index = @parts.find_section(pin.section) else panic("a pin is on a part")
+  var unused_pins = @parts.sections[index].unused_pins.filter(name => name != pin.name)
   if is_unused { unused_pins.push(pin.name) }
   @parts.set_unused_pins(index, unused_pins)
 }
 
 pub fn Design.renumber(edit self) {
-  claim keeps_locked_names(old @parts.all, @parts.all)
+  claim keeps_locked_names(old @parts.sections, @parts.sections)
 
   // Nothing changes but numbers, and every section stays with its part.
-  claim self == Design { ..old self, parts: @parts } and keeps_groups(old @parts.all, @parts.all)
-  claim every i, part in old @parts.all {
-    @parts.all[i] == Part {
+  claim self == Design { ..old self, parts: @parts }
+    and keeps_groups(old @parts.sections, @parts.sections)
+  claim every i, part in old @parts.sections {
+    @parts.sections[i] == Part {
       ..part,
-      part_name: PartName { ..part.part_name, number: @parts.all[i].part_name.number },
+      part_name: PartName { ..part.part_name, number: @parts.sections[i].part_name.number },
     }
   }
 
@@ -544,7 +562,7 @@ pub fn Design.add_wires(edit self, wires: [Wire]) {
   claim self == Design { ..old self, wires: @wires }
   claim if succeeds { @shows(old @wires + wires) } else { @wires == old @wires }
 
-  for part in @parts.all {
+  for part in @parts.sections {
     body = part.footprint().body
     if wires.any(wire => wire.extent().overlaps(body)) { fail Refusal.on_a_part }
   }
@@ -568,7 +586,7 @@ pub fn Design.put_label(edit self, label: Label) {
   claim has_same_lines(@wires, old @wires)
   claim every point: Point { cross_at(@wires, point) == cross_at(old @wires, point) }
 
-  if @parts.all.any(part => part.footprint().body.has(label.at)) { fail Refusal.on_a_part }
+  if @parts.sections.any(part => part.footprint().body.has(label.at)) { fail Refusal.on_a_part }
   if @is_crossing(label.at) { fail Refusal.label_at_crossing }
   if @label_at(label.at) is some(index) { @labels[index] = label } else { @labels.push(label) }
   @wires = tidied(@wires, @parts, @labels)
@@ -613,7 +631,7 @@ pub fn Design.erase(edit self, point: Point) {
   } else if @wire_at(point) is some(index) {
     return @erase_wire(index)
   } else {
-    @parts.remove(@part_at(point) else fail Refusal.nothing_here)
+    @parts.remove_section(@section_at(point) else fail Refusal.nothing_here)
   }
 
   @wires = tidied(@wires, @parts, @labels)

@@ -35,8 +35,8 @@ fn closable(edit app: App, title: Str, width: Size, children: fn(edit App)) {
 
 fn prompt(edit app: App, question: Question, take typed: Text) {
   title = match question {
-    :value(part) => "Value of {app.design().parts.all[part].part_name}"
-    :name(part) => "New name for {app.design().parts.all[part].section_name()}"
+    :value(part) => "Value of {app.design().parts.sections[part].part_name}"
+    :name(part) => "New name for {app.design().parts.sections[part].section_name()}"
     :label(is_rail) => if is_rail { "Supply rail, such as +9V" } else { "Label" }
     :sheet_title => "Title of this sheet"
     :new_sheet => "Title of the new sheet"

@@ -10,19 +10,19 @@ import ./wiring { Wire, has_end_at, lies_on, runs_past }
 
 // Returns the design with one part at a new place on its sheet, or fails with a Refusal.
 pub fn dragged(before: Design, index: Size, at: Point, orientation: Orientation) -> Design {
-  require index < before.parts.all.size
+  require index < before.parts.sections.size
 
   claim if succeeds {
-    moves_one_part(before, result, index, Part { ..before.parts.all[index], at, orientation })
+    moves_one_part(before, result, index, Part { ..before.parts.sections[index], at, orientation })
   }
 
   claim if succeeds {
-    dragged_pins = before.parts.all[index].pins() + result.parts.all[index].pins()
+    dragged_pins = before.parts.sections[index].pins() + result.parts.sections[index].pins()
     has_same_connections(before, before.pins(), result, result.pins(), dragged_pins)
       and leaves_other_wires(before, result, dragged_pins)
   }
 
-  part = before.parts.all[index]
+  part = before.parts.sections[index]
   if part.at == at and part.orientation == orientation { return before }
   moved = Part { ..part, at, orientation }
   own_tags = tags.find(before, part)
@@ -34,12 +34,13 @@ pub fn dragged(before: Design, index: Size, at: Point, orientation: Orientation)
 
 // Takes these tags along. Any others have their wires redrawn, and their labels stay.
 fn attempt(before: Design, index: Size, moved: Part, carried: [Tag]) -> Design {
-  proved require index < before.parts.all.size and is_moved(before.parts.all[index], moved)
-  proved require are_tags_of(before, before.parts.all[index], carried)
+  proved require index < before.parts.sections.size
+    and is_moved(before.parts.sections[index], moved)
+  proved require are_tags_of(before, before.parts.sections[index], carried)
 
   claim if succeeds { moves_one_part(before, result, index, moved) }
   claim if succeeds {
-    dragged_pins = before.parts.all[index].pins() + result.parts.all[index].pins()
+    dragged_pins = before.parts.sections[index].pins() + result.parts.sections[index].pins()
     has_same_connections(before, before.pins(), result, result.pins(), dragged_pins)
       and leaves_other_wires(before, result, dragged_pins)
   }
@@ -48,7 +49,7 @@ fn attempt(before: Design, index: Size, moved: Part, carried: [Tag]) -> Design {
   if not keeps_connections(
     before,
     after,
-    before.parts.all[index].pins() + after.parts.all[index].pins(),
+    before.parts.sections[index].pins() + after.parts.sections[index].pins(),
   ) {
     fail Refusal.changes_connections
   }
@@ -59,9 +60,9 @@ fn attempt(before: Design, index: Size, moved: Part, carried: [Tag]) -> Design {
 // The part is where it was put. No other part changes, and nor does a label, except that one on
 // the part's pin or on one of its tags may move.
 spec fn moves_one_part(before: Design, after: Design, index: Size, moved: Part) -> Bool {
-  index < before.parts.all.size
-    and after.parts.all == before.parts.all.with_item_at(index, moved)
-    and carries_labels(before, before.parts.all[index], after.labels)
+  index < before.parts.sections.size
+    and after.parts.sections == before.parts.sections.with_item_at(index, moved)
+    and carries_labels(before, before.parts.sections[index], after.labels)
     and after.sheets == before.sheets
     and after.own_symbols == before.own_symbols
 }
@@ -223,12 +224,13 @@ fn Pairing.add(edit self, was: Net, now: Net) -> Bool {
 data Lead { pin: Point, anchor: Point }
 
 fn propose(before: Design, index: Size, moved: Part, carried: [Tag]) -> Design {
-  proved require index < before.parts.all.size and is_moved(before.parts.all[index], moved)
-  proved require are_tags_of(before, before.parts.all[index], carried)
+  proved require index < before.parts.sections.size
+    and is_moved(before.parts.sections[index], moved)
+  proved require are_tags_of(before, before.parts.sections[index], carried)
 
   claim if succeeds { moves_one_part(before, result, index, moved) }
 
-  old_pins = before.parts.all[index].pins().map(pin => pin.at)
+  old_pins = before.parts.sections[index].pins().map(pin => pin.at)
   new_pins = moved.pins().map(pin => pin.at)
   destinations = Map.of(List.filled_by(old_pins.size, i => i), i => (old_pins[i], new_pins[i]))
   terminals = before.terminals()
@@ -236,15 +238,18 @@ fn propose(before: Design, index: Size, moved: Part, carried: [Tag]) -> Design {
 
   var wires = before.wires, labels = before.labels, leads = List<Lead>(), new_tags = List<Tag>()
   for tag in carried {
-    new_tag =
-      tag.carried(destinations[tag.pin], before.parts.all[index].orientation, moved.orientation)
+    new_tag = tag.carried(
+      destinations[tag.pin],
+      before.parts.sections[index].orientation,
+      moved.orientation,
+    )
     _ = lift_wire(edit wires, tag.pin)
     labels[before.label_at(tag.label) else panic("a tag has a label")].at = new_tag.label
     new_tags.push(new_tag)
   }
 
   for from, to in destinations {
-    invariant carries_labels(before, before.parts.all[index], labels)
+    invariant carries_labels(before, before.parts.sections[index], labels)
 
     // Where two parts meet at their pins, the other one keeps what's there.
     if pin_places.count(place => place == from) > 1 {
@@ -293,7 +298,7 @@ fn lift_wire(edit wires: List<Wire>, end: Point) -> Point? {
 // Routes the leads in turn, each around those before it.
 fn route_all(drawn: Design, leads: [Lead]) -> List<Wire>? {
   var field = Field {
-    bodies: drawn.parts.all.map(part => part.footprint().body),
+    bodies: drawn.parts.sections.map(part => part.footprint().body),
     wires: drawn.wires,
     terminals: drawn.terminals().keys() + leads.map(lead => lead.anchor),
   }

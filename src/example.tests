@@ -32,8 +32,8 @@ test "the pedal has the connections that it was drawn with" {
 // A drag that always refused would keep its claim, so this shows that ordinary ones go through.
 test "every part of the pedal can be nudged each way, flipped, and taken far off" {
   pedal = file_format.decode(saved)
-  index = each(0..pedal.parts.all.size)
-  part = pedal.parts.all[index]
+  index = each(0..pedal.parts.sections.size)
+  part = pedal.parts.sections[index]
   for target in Direction.all.map(direction => part.at.step(direction)) + [part.at.plus(3, 30)] {
     expect connections_of(drag.dragged(pedal, index, target, part.orientation)) == connections
   }

@@ -1,8 +1,8 @@
 // The connection list and the parts list.
 import csv
 import ./design { Design }
-import ./sections
 import ./snapshot { Snapshot }
+import ./whole_parts
 
 // Has a line for each net that has a pin, and then the warnings. The nets that have labels come
 // first. The others are numbered in lower case, which no label can be.
@@ -31,7 +31,7 @@ pub fn connection_list(shown: Snapshot) -> Text {
 pub fn parts_list(drawn: Design) -> Text {
   var sheet = csv.Writer.for_people(',', [:general, :words, :words, :words])
   sheet.write_row(["Quantity", "Part", "Value", "Names"])
-  parts = sections.firsts(drawn.parts.all)
+  parts = whole_parts.firsts(drawn.parts.sections)
   for (title, value), group in parts.group_by(part => (part.symbol.title(), "{part.value}")) {
     sheet.write_row(["{group.size}", title, value, group.map(part => "{part.part_name}").join(" ")])
   }

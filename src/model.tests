@@ -6,7 +6,7 @@ import ./drag
 import ./file_format
 import ./geometry { Direction, Orientation, Point }
 import ./lists
-import ./parts { PartName, Part, PartPin, SectionName }
+import ./parts { Part, PartName, PartPin, SectionName }
 import ./snapshot { Snapshot }
 import ./symbols { Letter, OwnPin, OwnSymbol, Stock, Symbol, alphabet }
 import ./transfer
@@ -171,13 +171,16 @@ fn boxes_with(sides: [Direction]) -> Symbol {
 
 fn unplaced_letters(drawn: Design, part: Part) -> List<Letter> {
   part.symbol.letters().filter(letter => {
-    not drawn.parts.all.any(other => other.part_name == part.part_name and other.letter == letter)
+    not drawn.parts.sections.any(
+      other => other.part_name == part.part_name and other.letter == letter
+    )
   })
 }
 
 fn chosen_section(drawn: Design, choice: u8) -> Size? {
-  indexes =
-    List.filled_by(drawn.parts.all.size, i => i).filter(i => drawn.parts.all[i].letter is not none)
+  indexes = List
+    .filled_by(drawn.parts.sections.size, i => i)
+    .filter(i => drawn.parts.sections[i].letter is not none)
   if indexes.is_empty() { none } else { indexes[choice % indexes.size] }
 }
 
@@ -200,19 +203,19 @@ fn label_both(edit drawn: Design, edit paper: Paper, at: Point, name: LabelName,
 fn take_step(edit drawn: Design, edit paper: Paper, step: Step) {
   match step {
     :place(stock, spot, orientation) =>
-      drawn.place(Part { ..Part.new(:stock(stock), spot.point()), orientation })
+      drawn.place_new_part(Part { ..Part.new(:stock(stock), spot.point()), orientation })
     :place_own(sides, spot, orientation) =>
-      drawn.place(Part { ..Part.new(box_with(sides), spot.point()), orientation })
+      drawn.place_new_part(Part { ..Part.new(box_with(sides), spot.point()), orientation })
     :place_split(sides, spot, orientation) =>
-      drawn.place(Part { ..Part.new(boxes_with(sides), spot.point()), orientation })
+      drawn.place_new_part(Part { ..Part.new(boxes_with(sides), spot.point()), orientation })
     :place_section(choice, spot, orientation) => {
-      part = drawn.parts.all[chosen_section(drawn, choice) else return]
+      part = drawn.parts.sections[chosen_section(drawn, choice) else return]
       letter = unplaced_letters(drawn, part).last() else return
       drawn.place_section(Part { ..part, letter, at: spot.point(), orientation, unused_pins: [] })
     }
     :name_section(choice, owner_choice, letter_choice) => {
       index = chosen_section(drawn, choice) else return
-      owner = drawn.parts.all[chosen_section(drawn, owner_choice) else return]
+      owner = drawn.parts.sections[chosen_section(drawn, owner_choice) else return]
       letters = owner.symbol.letters()
       before = copy drawn
       drawn.name_section(index, owner.part_name, letters[letter_choice % letters.size])
@@ -266,22 +269,28 @@ fn take_step(edit drawn: Design, edit paper: Paper, step: Step) {
       expect paper.crossings == crossings.filter(at => paper.line_count(at) == 4)
     }
     :drag(choice, dx, dy, orientation) => {
-      if drawn.parts.all.is_empty() { return }
-      index = choice % drawn.parts.all.size
-      target = offset(drawn.parts.all[index].at, dx, dy)
+      if drawn.parts.sections.is_empty() { return }
+      index = choice % drawn.parts.sections.size
+      target = offset(drawn.parts.sections[index].at, dx, dy)
       before = copy paper
       after = drag.dragged(drawn, index, target, orientation)
       paper = Paper.traced_from(after)
       expect paper.connections(terminal_points(after)) == before.connections(terminal_points(drawn))
-      expect_other_nets_left_alone(before, drawn.parts.all[index], paper, after.parts.all[index])
-      expect after.parts.all[index] == Part { ..drawn.parts.all[index], at: target, orientation }
+      expect_other_nets_left_alone(
+        before,
+        drawn.parts.sections[index],
+        paper,
+        after.parts.sections[index],
+      )
+      expect after.parts.sections[index]
+        == Part { ..drawn.parts.sections[index], at: target, orientation }
       expect_tags_carried(drawn, after, index)
       drawn = after
     }
     :transfer(choice, x, y, orientation) => {
-      if drawn.parts.all.is_empty() { return }
-      index = choice % drawn.parts.all.size
-      spot = Spot { is_on_first_sheet: drawn.parts.all[index].at.sheet != 1, x, y }
+      if drawn.parts.sections.is_empty() { return }
+      index = choice % drawn.parts.sections.size
+      spot = Spot { is_on_first_sheet: drawn.parts.sections[index].at.sheet != 1, x, y }
       transfer_on_both(edit drawn, edit paper, index, spot.point(), orientation)
     }
   }
@@ -351,7 +360,7 @@ fn tags_on(drawn: Design, part: Part) -> List<Stub> {
 
 // Whether the tags fit at the part's new place, where they may only cross other lines.
 fn has_room_for(stubs: [Stub], before: Design, after: Design, index: Size) -> Bool {
-  (part, moved) = (before.parts.all[index], after.parts.all[index])
+  (part, moved) = (before.parts.sections[index], after.parts.sections[index])
   old_ends = stubs.map(stub => stub.end(part))
   var paper = Paper {}
   for wire in before.wires {
@@ -373,7 +382,7 @@ fn has_room_for(stubs: [Stub], before: Design, after: Design, index: Size) -> Bo
         and paper.ink.has((at, -stub.dy, -stub.dx))
       if paper.line_count(at) > 0 and (is_end or not is_crossed) { return false }
       if taken.count(other => other == at) > (if is_end { 1 } else { 0 }) { return false }
-      if after.parts.all.any(other => other.footprint().body.has(at)) { return false }
+      if after.parts.sections.any(other => other.footprint().body.has(at)) { return false }
     }
 
     paper.draw(stub.squares(moved)[0], stub.end(moved))
@@ -384,7 +393,7 @@ fn has_room_for(stubs: [Stub], before: Design, after: Design, index: Size) -> Bo
 
 // All the tags go along or none does, and no other label moves unless it's on one of the pins.
 fn expect_tags_carried(before: Design, after: Design, index: Size) {
-  (part, moved) = (before.parts.all[index], after.parts.all[index])
+  (part, moved) = (before.parts.sections[index], after.parts.sections[index])
   stubs = tags_on(before, part)
   var staying = before.labels, carried = before.labels
   for i, label in before.labels {
@@ -441,7 +450,7 @@ fn transfer_on_both(
   orientation: Orientation,
 ) {
   after = transfer.transferred(drawn, index, at, orientation)
-  (part, before) = (drawn.parts.all[index], copy paper)
+  (part, before) = (drawn.parts.sections[index], copy paper)
   (moved, stubs) = (Part { ..part, at, orientation }, tags_on(drawn, part))
   var labels = copy drawn.labels, left_behind = List<Label>()
   for i, pin in part.pins() {
@@ -463,7 +472,7 @@ fn transfer_on_both(
   paper.labels = Map.of(labels, label => (label.at, label.name))
   expect Paper.traced_from(after) == paper and Set.of(after.labels) == Set.of(labels)
   expect paper.connections(pin_points(after)) == before.connections(pin_points(drawn))
-  expect after.parts.all[index] == moved
+  expect after.parts.sections[index] == moved
   drawn = after
 }
 
@@ -474,7 +483,7 @@ fn expect_agreement(drawn: Design, paper: Paper) {
     == paper.connections(points)
 
   // Nothing is hidden under a part.
-  for part in drawn.parts.all {
+  for part in drawn.parts.sections {
     body = part.footprint().body
     expect not paper.ink.any(line => body.has(line.0)) and not points.any(at => body.has(at))
   }
@@ -500,7 +509,7 @@ fn expect_pin_warnings(drawn: Design, paper: Paper, warned: [Warning]) {
 
 fn expect_shorted_batteries(drawn: Design, paper: Paper, warned: [Warning]) {
   var expected = List<(Text, Point)>()
-  for part in drawn.parts.all.sorted_by(part => part.part_name) {
+  for part in drawn.parts.sections.sorted_by(part => part.part_name) {
     if part.symbol != :stock(:battery) { continue }
     [plus, minus] = part.pins() else panic("a battery has two pins")
     if paper.reached_from(plus.at).has(minus.at) {
@@ -515,7 +524,7 @@ fn expect_shorted_batteries(drawn: Design, paper: Paper, warned: [Warning]) {
 }
 
 fn expect_missing_sections(drawn: Design, warned: [Warning]) {
-  messages = drawn.parts.all.flat_map(part => {
+  messages = drawn.parts.sections.flat_map(part => {
     unplaced_letters(drawn, part).map(letter => "Section {part.part_name}{letter} isn't placed.")
   })
 
@@ -668,7 +677,7 @@ test "wired and marked sections swap and are dragged, however they're turned" (
 test "a cross comes and goes where three pins meet, whichever of them were marked before" {
   var drawn = Design.new(), paper = Paper {}
   for (x, y, swaps_axes) in [(5, 5, false), (1, 5, false), (3, 7, true)] {
-    drawn.place(Part {
+    drawn.place_new_part(Part {
       ..Part.new(:stock(:resistor), spot_at(x, y).point()),
       orientation: Orientation { swaps_axes },
       unused_pins: each("", "1", "2", "1 2").words().map(name => "{name}"),
@@ -778,7 +787,7 @@ test "a part's tags go with it wherever there's room for them all" (seed: u64) {
   set_time_limit(120s)
   var rng = random.new(seed), drawn = Design.new(), paper = Paper {}
   drawn.add_sheet("Second")
-  drawn.place(Part.new(random_symbol(edit rng), spot_at(5, 5).point()))
+  drawn.place_new_part(Part.new(random_symbol(edit rng), spot_at(5, 5).point()))
   for pin in pin_points(drawn) {
     end = pin.step(random_direction(edit rng), rng.between(1, 6))
     {
@@ -833,7 +842,7 @@ test "the parts of a busy drawing can all be taken to empty sheets, one by one" 
   set_time_limit(120s)
   (busy, busy_paper) = random_drawing(seed)
   var drawn = copy busy, paper = busy_paper
-  for index, part in busy.parts.all {
+  for index, part in busy.parts.sections {
     drawn.add_sheet("Empty")
     at = Point { sheet: drawn.last_sheet_id(), x: 0, y: 0 }
     transfer_on_both(edit drawn, edit paper, index, at, part.orientation)
@@ -848,11 +857,11 @@ test "a move's labels are the same whatever the parts are called" (seed: u64) {
   drawn.add_sheet("Empty")
   at = Point { sheet: drawn.last_sheet_id(), x: 0, y: 0 }
   var renamed = copy drawn
-  for index in 0..drawn.parts.all.size {
-    renamed.rename(index, PartName { prefix: "X", number: 50 + index })
+  for index in 0..drawn.parts.sections.size {
+    renamed.rename_part(index, PartName { prefix: "X", number: 50 + index })
   }
 
-  for index, part in drawn.parts.all {
+  for index, part in drawn.parts.sections {
     expect transfer.transferred(renamed, index, at, part.orientation).labels
       == transfer.transferred(drawn, index, at, part.orientation).labels
   }
@@ -876,9 +885,10 @@ fn scattered_drawing(seed: u64) -> Design {
         Wire.between(at, at.step(random_direction(edit rng), rng.between(1, 20)))
       )
       1 => contents.labels.push_unique(Label { at, name: "A" })
-      2 if contents.parts.last() is some(last) and last.letter == 'A' =>
-        contents.parts.push(Part { ..last, letter: 'B', at: last.at.plus(rng.between(-4, 4), 2) })
-      else => contents.parts.push(Part {
+      2 if contents.sections.last() is some(last) and last.letter == 'A' => contents.sections.push(
+        Part { ..last, letter: 'B', at: last.at.plus(rng.between(-4, 4), 2) }
+      )
+      else => contents.sections.push(Part {
         ..Part.new(random_symbol(edit rng), at),
         part_name: PartName { prefix: "X", number },
         orientation: random_orientation(edit rng),
@@ -909,14 +919,14 @@ test "a part gets one warning if it covers anything, which leads to a covered sq
   drawn = scattered_drawing(seed)
   paper = Paper.traced_from(drawn)
   var occupants = Map<Point, List<SectionName>>()
-  for part in drawn.parts.all {
+  for part in drawn.parts.sections {
     for at in body_squares(part) + part.pins().map(pin => pin.at) {
       occupants.get_or_insert(at, []).push(part.section_name())
     }
   }
 
   found = warnings.find(drawn)
-  for part in drawn.parts.all {
+  for part in drawn.parts.sections {
     covered = body_squares(part).filter(at => {
       paper.line_count(at) > 0
         or paper.labels.has(at)

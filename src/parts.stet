@@ -112,10 +112,10 @@ pub fn Part.pins(self) -> List<PartPin> {
 }
 
 // Has an item for each section that's placed. Those with the same name make up one part.
-pub type Parts { pub readonly all: List<Part> }
+pub type Parts { pub readonly sections: List<Part> }
   // A part's sections share one symbol, value and lock, and none is there twice. So a part that has
   // no sections has its name to itself.
-  claim are_consistent(@all)
+  claim are_consistent(@sections)
 
 spec fn are_consistent(parts: [Part]) -> Bool {
   every i in 0..parts.size {
@@ -136,12 +136,12 @@ fn Part.is_like(self, other: Part) -> Bool {
   @symbol == other.symbol and @value == other.value and @is_locked == other.is_locked
 }
 
-pub fn Parts.new() -> Parts { Parts { all: [] } }
+pub fn Parts.new() -> Parts { Parts { sections: [] } }
 
 // Returns none if two that have the same name aren't different sections of one part.
 pub fn Parts.of(all: [Part]) -> Parts? {
   claim (result is not none) == are_consistent(all)
-  claim if result is some(parts) { parts.all == all }
+  claim if result is some(parts) { parts.sections == all }
 
   var placed = Set<SectionName>(), latest = Map<PartName, Size>()
   for done, part in all {
@@ -158,12 +158,12 @@ pub fn Parts.of(all: [Part]) -> Parts? {
     latest[part.part_name] = done
   }
 
-  Parts { all }
+  Parts { sections: all }
 }
 
 // Returns the index of a section, if it's placed.
-pub fn Parts.find(self, wanted: SectionName) -> Size? {
-  @all.find_where(part => part.section_name() == wanted)
+pub fn Parts.find_section(self, wanted: SectionName) -> Size? {
+  @sections.find_where(part => part.section_name() == wanted)
 }
 
 // Returns the first name that isn't taken, counting up from `first`.
@@ -182,55 +182,58 @@ fn lowest_free_name(taken: [PartName], prefix: Prefix) -> PartName {
 }
 
 // Starts a new part, unlocked, under the lowest number that's free.
-pub fn Parts.add(edit self, part: Part) {
+pub fn Parts.add_part(edit self, part: Part) {
   // No part that's already there is renamed, or gains a section.
-  claim @all.size == old @all.size + 1 and @all[..old @all.size] == old @all
-  claim every other in old @all { other.part_name != @all[old @all.size].part_name }
+  claim @sections.size == old @sections.size + 1
+    and @sections[..old @sections.size] == old @sections
+  claim every other in old @sections { other.part_name != @sections[old @sections.size].part_name }
 
-  name = lowest_free_name(@all.map(other => other.part_name), part.part_name.prefix)
-  @all.push(Part { ..part, part_name: name, is_locked: false })
+  name = lowest_free_name(@sections.map(other => other.part_name), part.part_name.prefix)
+  @sections.push(Part { ..part, part_name: name, is_locked: false })
 }
 
 // Adds a section that its part lacks.
 pub fn Parts.add_section(edit self, part: Part) {
-  require @all.all(
+  require @sections.all(
     other => other.part_name != part.part_name
       or (other.letter != part.letter and other.is_like(part))
   )
 
-  claim @all == old @all + [part]
+  claim @sections == old @sections + [part]
 
-  @all.push(part)
+  @sections.push(part)
 }
 
-pub fn Parts.remove(edit self, index: Size) {
-  require index < @all.size
+pub fn Parts.remove_section(edit self, index: Size) {
+  require index < @sections.size
 
-  @all.remove(index)
+  @sections.remove(index)
 }
 
-pub fn Parts.clear_sheet(edit self, id: SheetId) { @all.retain(part => part.at.sheet != id) }
+pub fn Parts.clear_sheet(edit self, id: SheetId) { @sections.retain(part => part.at.sheet != id) }
 
-pub fn Parts.move(edit self, index: Size, at: Point, orientation: Orientation) {
-  require index < @all.size
+pub fn Parts.move_section(edit self, index: Size, at: Point, orientation: Orientation) {
+  require index < @sections.size
 
-  @all[index].at = at
-  @all[index].orientation = orientation
+  @sections[index].at = at
+  @sections[index].orientation = orientation
 }
 
 pub fn Parts.set_unused_pins(edit self, index: Size, unused_pins: [Text]) {
-  require index < @all.size
+  require index < @sections.size
 
-  edit part = @all[index]
+  edit part = @sections[index]
   part.unused_pins = unused_pins
 }
 
 pub fn Parts.set_value(edit self, name: PartName, value: Line) {
-  @all = @all.map(part => if part.part_name == name { Part { ..part, value } } else { part })
+  @sections =
+    @sections.map(part => if part.part_name == name { Part { ..part, value } } else { part })
 }
 
 pub fn Parts.set_lock(edit self, name: PartName, is_locked: Bool) {
-  @all = @all.map(part => if part.part_name == name { Part { ..part, is_locked } } else { part })
+  @sections =
+    @sections.map(part => if part.part_name == name { Part { ..part, is_locked } } else { part })
 }
 
 // Two sections are in one part afterward exactly if they were before.
@@ -245,32 +248,35 @@ pub spec fn keeps_groups(before: [Part], after: [Part]) -> Bool {
 pub data NameIsLocked { name: PartName }
 
 // Gives a whole part a name, and locks it. An unlocked part that had that name gets another number.
-pub fn Parts.rename(edit self, index: Size, name: PartName) {
-  require index < @all.size
+pub fn Parts.rename_part(edit self, index: Size, name: PartName) {
+  require index < @sections.size
 
-  claim keeps_groups(old @all, @all)
+  claim keeps_groups(old @sections, @sections)
   claim if succeeds {
-    @all[index] == Part { ..(old @all)[index], part_name: name, is_locked: true }
+    @sections[index] == Part { ..(old @sections)[index], part_name: name, is_locked: true }
   }
 
-  claim every i, part in old @all {
-    @all[i] == Part { ..part, part_name: @all[i].part_name, is_locked: @all[i].is_locked }
+  claim every i, part in old @sections {
+    @sections[i]
+      == Part { ..part, part_name: @sections[i].part_name, is_locked: @sections[i].is_locked }
   }
 
-  claim every i, part in old @all {
-    if part.is_locked and part.part_name != (old @all)[index].part_name { @all[i] == part }
+  claim every i, part in old @sections {
+    if part.is_locked and part.part_name != (old @sections)[index].part_name {
+      @sections[i] == part
+    }
   }
 
-  was = @all[index].part_name
-  if name != was and @all.any(part => part.part_name == name and part.is_locked) {
+  was = @sections[index].part_name
+  if name != was and @sections.any(part => part.part_name == name and part.is_locked) {
     fail NameIsLocked { name }
   }
 
   spare = lowest_free_name(
-    @all.map(part => if part.part_name == was { name } else { part.part_name }),
+    @sections.map(part => if part.part_name == was { name } else { part.part_name }),
     name.prefix,
   )
-  @all = @all.map(part => if part.part_name == was {
+  @sections = @sections.map(part => if part.part_name == was {
     Part { ..part, part_name: name, is_locked: true }
   } else if part.part_name == name {
     Part { ..part, part_name: spare }
@@ -310,20 +316,22 @@ fn Part.recast_as(self, role: Part) -> Part {
 
 // Makes one section that letter of the part at `owner`. If that's already placed, the two swap.
 pub fn Parts.reassign(edit self, index: Size, owner: Size, letter: Letter) {
-  require index < @all.size, owner < @all.size, @all[owner].symbol.has_section(letter)
+  require index < @sections.size,
+    owner < @sections.size,
+    @sections[owner].symbol.has_section(letter)
 
   claim if fails { self == old self }
   claim if succeeds {
-    is_reassigned(old @all, @all, index, Part { ..(old @all)[owner], letter })
+    is_reassigned(old @sections, @sections, index, Part { ..(old @sections)[owner], letter })
   }
 
-  role = Part { ..@all[owner], letter }
-  recast = @all[index].recast_as(role)
-  if @find(role.section_name()) is some(holder) {
-    @all[holder] = @all[holder].recast_as(@all[index])
+  role = Part { ..@sections[owner], letter }
+  recast = @sections[index].recast_as(role)
+  if @find_section(role.section_name()) is some(holder) {
+    @sections[holder] = @sections[holder].recast_as(@sections[index])
   }
 
-  @all[index] = recast
+  @sections[index] = recast
 }
 
 // The section at `index` has the role, and any that had it has that section's. No other changes,
@@ -344,20 +352,22 @@ pub spec fn is_reassigned(before: [Part], after: [Part], index: Size, role: Part
 // Numbers the unlocked parts afresh: sheet by sheet, from left to right, and then from the top. A
 // part takes its turn at the first of its sections.
 pub fn Parts.renumber(edit self) {
-  claim keeps_groups(old @all, @all)
+  claim keeps_groups(old @sections, @sections)
 
   // A locked part stays just as it was, and any other changes only its number.
-  claim every i, part in old @all {
-    if part.is_locked { @all[i] == part }
+  claim every i, part in old @sections {
+    if part.is_locked { @sections[i] == part }
   }
 
-  claim every i, part in old @all {
-    @all[i]
-      == Part { ..part, part_name: PartName { ..part.part_name, number: @all[i].part_name.number } }
+  claim every i, part in old @sections {
+    @sections[i] == Part {
+      ..part,
+      part_name: PartName { ..part.part_name, number: @sections[i].part_name.number },
+    }
   }
 
-  names = names_in_reading_order(@all)
-  @all = @all.map(part => Part { ..part, part_name: names[part.part_name] })
+  names = names_in_reading_order(@sections)
+  @sections = @sections.map(part => Part { ..part, part_name: names[part.part_name] })
 }
 
 // Returns the new name for each old one.

@@ -1,12 +1,14 @@
 fn name(typed: Str) -> PartName { PartName.read(typed) else panic("that's a name") }
 
-fn names(parts: Parts) -> Text { parts.all.map(part => "{part.section_name()}").join(" ") }
+fn names(parts: Parts) -> Text {
+  parts.sections.map(part => "{part.section_name()}").join(" ")
+}
 
 // Each place is a sheet, an x and a y.
 fn resistors_at(places: [(Int, Int, Int)]) -> Parts {
   var parts = Parts.new()
   for (sheet, x, y) in places {
-    parts.add(Part.new(:stock(:resistor), Point { sheet, x, y }))
+    parts.add_part(Part.new(:stock(:resistor), Point { sheet, x, y }))
   }
 
   parts
@@ -30,9 +32,9 @@ test "a section's name has one letter more, and reads back too" (original: Secti
 
 test "a new part gets the lowest number that's free for its prefix" {
   var parts = resistors_at([(1, 0, 0), (1, 9, 0), (1, 18, 0)])
-  parts.remove(1)
+  parts.remove_section(1)
   for stock in [symbols.Stock.capacitor, :resistor, :electrolytic, :resistor] {
-    parts.add(Part.new(:stock(stock), Point { sheet: 2, x: 0, y: 0 }))
+    parts.add_part(Part.new(:stock(stock), Point { sheet: 2, x: 0, y: 0 }))
   }
 
   expect names(parts) == "R1 R3 C1 R2 C2 R4"
@@ -43,34 +45,34 @@ test "numbering goes by sheet, then across, then down, and skips a locked name" 
   parts.renumber()
   expect names(parts) == "R4 R3 R2 R1 R5"
 
-  parts.rename(4, name("R1"))
+  parts.rename_part(4, name("R1"))
   parts.renumber()
   expect names(parts) == "R5 R4 R3 R2 R1"
 }
 
 test "parts at the same place, and the largest locked number, don't upset numbering" {
   var parts = resistors_at([(1, 0, 0), (1, 0, 0), (1, 0, 0)])
-  parts.rename(1, name("R9223372036854775807"))
+  parts.rename_part(1, name("R9223372036854775807"))
   parts.renumber()
   expect names(parts) == "R1 R9223372036854775807 R2"
 }
 
 test "a name can be taken from an unlocked part, but not from a locked one" {
   var parts = resistors_at([(1, 0, 0), (1, 9, 0), (1, 18, 0)])
-  parts.rename(2, name("R1"))
-  expect names(parts) == "R3 R2 R1" and parts.all[2].is_locked
-  expect parts.rename(1, name("R1")) fails NameIsLocked { .. }
-  expect names(parts) == "R3 R2 R1" and not parts.all[1].is_locked
+  parts.rename_part(2, name("R1"))
+  expect names(parts) == "R3 R2 R1" and parts.sections[2].is_locked
+  expect parts.rename_part(1, name("R1")) fails NameIsLocked { .. }
+  expect names(parts) == "R3 R2 R1" and not parts.sections[1].is_locked
 }
 
 // U1A is at x = 20 and U1B at x = 0, with U2A between them.
 fn two_duals() -> Parts {
   var parts = Parts.new()
   for x in [20, 10] {
-    parts.add(Part.new(:stock(:dual_op_amp), Point { sheet: 1, x, y: 0 }))
+    parts.add_part(Part.new(:stock(:dual_op_amp), Point { sheet: 1, x, y: 0 }))
   }
 
-  parts.add_section(Part { ..parts.all[0], letter: 'B', at: Point { sheet: 1, x: 0, y: 0 } })
+  parts.add_section(Part { ..parts.sections[0], letter: 'B', at: Point { sheet: 1, x: 0, y: 0 } })
   parts
 }
 
@@ -78,17 +80,17 @@ test "a value or a lock is set for all of a part's sections, and for no other pa
   var parts = two_duals()
   parts.set_value(name("U1"), "TL072")
   parts.set_lock(name("U1"), true)
-  expect parts.all.map(part => ("{part.value}", part.is_locked))
+  expect parts.sections.map(part => ("{part.value}", part.is_locked))
     == [("TL072", true), ("", false), ("TL072", true)]
 }
 
 test "sections stay together when their part takes a name, loses one or is numbered" {
   var parts = two_duals()
-  parts.rename(1, name("U1"))
+  parts.rename_part(1, name("U1"))
   expect names(parts) == "U2A U1A U2B"
   parts.set_lock(name("U1"), false)
   parts.renumber()
   expect names(parts) == "U1A U2A U1B"
-  parts.rename(2, name("IC7"))
-  expect names(parts) == "IC7A U2A IC7B" and parts.all[0].is_locked
+  parts.rename_part(2, name("IC7"))
+  expect names(parts) == "IC7A U2A IC7B" and parts.sections[0].is_locked
 }

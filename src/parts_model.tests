@@ -193,7 +193,7 @@ fn expect_agreement(editor: App, board: Board) {
     }
   }
 
-  expect placed == Set.of(editor.design().parts.all.map(part => {
+  expect placed == Set.of(editor.design().parts.sections.map(part => {
     (part.at, "{part.section_name()}", part.symbol.title(), "{part.value}", part.is_locked)
   }))
 

@@ -212,13 +212,13 @@ pub fn paint_sheet(edit frame: Frame, viewport: Viewport, shown: Snapshot, lit: 
 fn paint_parts(edit frame: Frame, viewport: Viewport, shown: Snapshot) {
   var warned_parts = Set<SectionName>(), warned_marks = Set<Point>()
   for warning in shown.warnings {
-    if warning is :under_part(cover) { warned_parts.add(cover.section) }
+    if warning is :under_section(cover) { warned_parts.add(cover.section) }
     if warning is :marked_pin(pin) { warned_marks.add(pin.at) }
   }
 
   for index, footprint in shown.footprints {
     if not footprint.body.grown(1).overlaps(viewport.area()) { continue }
-    part = shown.design.parts.all[index]
+    part = shown.design.parts.sections[index]
     style = if warned_parts.has(part.section_name()) {
       warning_style
     } else {

@@ -55,7 +55,7 @@ test "what's lit on every sheet is what the slow model reaches from the cursor" 
     expect lit_cells(editor) == cells_reached(drawn, paper, cursor)
   }
 
-  for cursor in drawn.parts.all.map(part => part.at) + [Point { sheet: 1, x: 99, y: 99 }] {
+  for cursor in drawn.parts.sections.map(part => part.at) + [Point { sheet: 1, x: 99, y: 99 }] {
     editor.cursor = cursor
     expect lit_cells(editor).is_empty()
   }
@@ -69,7 +69,7 @@ fn is_red(drawn: Design, point: Point) -> Bool {
 
 test "a part is red if something is under it" {
   var contents = Design.new().contents()
-  contents.parts.push(Part.new(:stock(:resistor), origin))
+  contents.sections.push(Part.new(:stock(:resistor), origin))
   expect not is_red(Design.of(contents), origin)
   contents.labels.push(Label { at: origin.plus(1, 0), name: "A" })
   expect is_red(Design.of(contents), origin)
@@ -77,9 +77,9 @@ test "a part is red if something is under it" {
 
 test "an unused pin's cross is red if it's connected" {
   var drawn = Design.new()
-  drawn.place(Part.new(:stock(:resistor), origin))
+  drawn.place_new_part(Part.new(:stock(:resistor), origin))
   drawn.toggle_unused(origin.plus(2, 0))
   expect not is_red(drawn, origin.plus(2, 0))
-  drawn.place(Part.new(:stock(:resistor), origin.plus(4, 0)))
+  drawn.place_new_part(Part.new(:stock(:resistor), origin.plus(4, 0)))
   expect is_red(drawn, origin.plus(2, 0))
 }

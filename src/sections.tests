@@ -2,7 +2,9 @@
 import ./app { App }
 import ./bench { Bench, clear_line, escape }
 import ./file_format
+import ./geometry { Point }
 import ./svg
+import ./whole_parts
 
 // Presses c where the cursor is, and puts down what that gives.
 fn Bench.copy_to(edit self, x: Int) {
@@ -26,7 +28,7 @@ fn Bench.subject_at(edit self, x: Int) -> Text {
 }
 
 fn Bench.missing(self) -> Text {
-  gaps(@screen.app.design().parts).map(gap => "{gap.missing}").join(" ")
+  whole_parts.gaps(@screen.app.design().parts).map(gap => "{gap.missing}").join(" ")
 }
 
 // U1A is at 0,0 and U1B at 10,0. U1C is at 0,0 of the second sheet, and the cursor is on it.
@@ -59,7 +61,7 @@ test "a new part starts at A, and its other sections are missing" {
 test "c gives each missing section, on any sheet, and then starts a part with the same value" {
   var bench = whole_tl072()
   expect bench.names() == "U1A U1B U1C" and bench.missing() == ""
-  expect bench.screen.app.design().parts.all[2].at == Point { sheet: 2, x: 0, y: 0 }
+  expect bench.screen.app.design().parts.sections[2].at == Point { sheet: 2, x: 0, y: 0 }
   expect bench.parts_rows() == ["1,Dual op amp,TL072,U1"]
   picture = svg.drawing(bench.screen.app.shown())
   for word in "U1A U1B U1C 1 2 3 4 5 6 7 8".words() { expect picture.count(">{word}<") == 1 }
@@ -116,7 +118,7 @@ test "a section is dragged by itself, with its tag and its wire to another secti
   bench.press_at(-2, 1, "whh\rtIN\r")
   bench.press_at(0, 0, "mkkk\r")
   drawn = bench.screen.app.design()
-  expect drawn.parts.all.map(part => (part.at.x, part.at.y)) == [(0, -3), (10, 0)]
+  expect drawn.parts.sections.map(part => (part.at.x, part.at.y)) == [(0, -3), (10, 0)]
   expect drawn.labels.map(label => (label.at.x, label.at.y)) == [(-4, -2)]
   expect bench.connections().has("net1: U1.1 U1.5")
 }
@@ -212,7 +214,7 @@ test "numbering goes by a part's first section on the page, and a plain name is 
 const cd4093 = "s\rCD4093\t\t1 2 | 5 6 | 8 9 | 12 13\t3 | 4 | 10 | 11\t| | | | 14\t| | | | 7"
 
 fn Bench.pins_by_section(self) -> List<Text> {
-  @screen.app.design().parts.all.map(part => part.pins().map(pin => pin.name).join(" "))
+  @screen.app.design().parts.sections.map(part => part.pins().map(pin => pin.name).join(" "))
 }
 
 test "a symbol of one's own has a box for each section" {

@@ -38,7 +38,7 @@ pub fn Snapshot.of(take drawn: Design) -> Frozen<Snapshot> {
   found = drawn.nets()
   members = group_by_net(drawn.pins().sorted_by(pin => pin.section.sort_key()), drawn.labels, found)
   Frozen.of(Snapshot {
-    footprints: drawn.parts.all.map(part => part.footprint()),
+    footprints: drawn.parts.sections.map(part => part.footprint()),
     captions: captions.lay_out(drawn),
     members,
     warnings: warnings.find(drawn),

@@ -145,7 +145,7 @@ fn Page.marks(self, shown: Snapshot) -> List<Html> {
   sheet = @area.low.sheet
   var counts = wiring.end_counts(shown.design.wires.filter(wire => wire.from.sheet == sheet))
   var marks = List<Html>()
-  for part in shown.design.parts.all {
+  for part in shown.design.parts.sections {
     if part.at.sheet != sheet { continue }
     for pin in part.pins() {
       counts.increment(pin.at)
@@ -173,7 +173,7 @@ fn Page.contents(self, shown: Snapshot) -> List<Html> {
     }
   }
 
-  for index, part in shown.design.parts.all {
+  for index, part in shown.design.parts.sections {
     if not @area.has(part.at) { continue }
     match part.symbol {
       :stock(stock) => {

@@ -21,7 +21,12 @@ test "the picture has a dot only where wires are joined" {
 test "a part is drawn as it's turned, and its value is only text" {
   var drawn = Design.new()
   turned = Orientation {}.turned()
-  drawn.place(Part { ..Part.new(:stock(:diode), point(0, 0)), orientation: turned, value: "<b>&" })
+  drawn.place_new_part(Part {
+    ..Part.new(:stock(:diode), point(0, 0)),
+    orientation: turned,
+    value: "<b>&",
+  })
+
   expect picture_of(drawn).contains("matrix(0 1 -1 0 ")
   expect picture_of(drawn).contains(">&lt;b&gt;&amp;</text>")
 }
@@ -83,7 +88,7 @@ fn expect_leads_on_pins(shape: Shape, footprint: Footprint, page: Registration) 
 // Exports a part by itself, and reads its shape back.
 fn exported(part: Part) -> (Shape, Registration) {
   var drawn = Design.new()
-  drawn.place(part)
+  drawn.place_new_part(part)
   [element] =
     picture_of(drawn).lines().filter(line => line.starts_with("<g ")) else panic("there's one part")
   shape = svg_reader.read_shape(element)
@@ -250,7 +255,7 @@ test "the picture has the slow model's wires, dots, pins and labels, sheet by sh
   expect sheets.size == drawn.sheets.size
   for index, printed in sheets {
     id = drawn.sheets[index].id
-    parts = drawn.parts.all.filter(part => part.at.sheet == id)
+    parts = drawn.parts.sections.filter(part => part.at.sheet == id)
     labels = drawn.labels.filter(label => label.at.sheet == id)
     expect printed.parts.size == parts.size and printed.labels.size == labels.size
 
@@ -285,7 +290,7 @@ test "each pin's number is nearest to that pin, and clear of the shape and of th
   part = turned_part(stock, letter)
   (shape, page) = exported(part)
   var drawn = Design.new()
-  drawn.place(part)
+  drawn.place_new_part(part)
   numbers = read_sheets(picture_of(drawn))[0].words.filter(word => word.0.to_int() is not none)
   expect numbers.map(word => word.0) == part.pins().map(pin => pin.name)
 

@@ -21,7 +21,7 @@ pub spec fn is_tag(drawn: Design, tag: Tag) -> Bool {
     })
     and (any label in drawn.labels { label.at == tag.label })
     and not (any label in drawn.labels { label.at == tag.pin })
-    and not (any part in drawn.parts.all { part.has_pin_at(tag.label) })
+    and not (any part in drawn.parts.sections { part.has_pin_at(tag.label) })
 }
 
 pub spec fn are_tags_of(drawn: Design, part: Part, found: [Tag]) -> Bool {

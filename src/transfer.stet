@@ -11,23 +11,23 @@ import ./words { Word }
 
 // Returns the design with one part on another sheet, or fails with a Refusal.
 pub fn transferred(before: Design, index: Size, at: Point, orientation: Orientation) -> Design {
-  require index < before.parts.all.size, at.sheet != before.parts.all[index].at.sheet
+  require index < before.parts.sections.size, at.sheet != before.parts.sections[index].at.sheet
 
   claim if succeeds {
-    takes_one_part(before, result, index, Part { ..before.parts.all[index], at, orientation })
+    takes_one_part(before, result, index, Part { ..before.parts.sections[index], at, orientation })
   }
 
   claim if succeeds {
-    moved_pins = before.parts.all[index].pins() + result.parts.all[index].pins()
+    moved_pins = before.parts.sections[index].pins() + result.parts.sections[index].pins()
     has_same_connections(before, before.pins(), result, result.pins(), moved_pins)
       and leaves_other_wires(before, result, moved_pins)
   }
 
-  part = before.parts.all[index]
+  part = before.parts.sections[index]
   moved = Part { ..part, at, orientation }
   plan = Plan.of(before, part, moved)
   after = plan.carried_out(before, index, moved)
-  if not drag.keeps_connections(before, after, part.pins() + after.parts.all[index].pins()) {
+  if not drag.keeps_connections(before, after, part.pins() + after.parts.sections[index].pins()) {
     fail Refusal.changes_connections
   }
 
@@ -36,11 +36,11 @@ pub fn transferred(before: Design, index: Size, at: Point, orientation: Orientat
 
 // The part is where it was put, no other changes, and nothing that ought to stay is lost.
 spec fn takes_one_part(before: Design, after: Design, index: Size, moved: Part) -> Bool {
-  index < before.parts.all.size
-    and after.parts.all == before.parts.all.with_item_at(index, moved)
-    and keeps_all_but_tags(before, before.parts.all[index], after)
+  index < before.parts.sections.size
+    and after.parts.sections == before.parts.sections.with_item_at(index, moved)
+    and keeps_all_but_tags(before, before.parts.sections[index], after)
     and (every label in before.labels {
-      after.labels.has(label) or may_go_along(before, before.parts.all[index], label)
+      after.labels.has(label) or may_go_along(before, before.parts.sections[index], label)
     })
     and after.sheets == before.sheets
     and after.own_symbols == before.own_symbols
@@ -137,8 +137,9 @@ fn free_name(labels: [Label]) -> Word {
 }
 
 fn Plan.carried_out(self, before: Design, index: Size, moved: Part) -> Design {
-  proved require index < before.parts.all.size and drag.is_moved(before.parts.all[index], moved)
-  proved require @lifts_only_from(before, before.parts.all[index])
+  proved require index < before.parts.sections.size
+    and drag.is_moved(before.parts.sections[index], moved)
+  proved require @lifts_only_from(before, before.parts.sections[index])
 
   claim if succeeds { takes_one_part(before, result, index, moved) }
 
@@ -154,7 +155,7 @@ fn Plan.carried_out(self, before: Design, index: Size, moved: Part) -> Design {
   if @new_tags.any(tag => tag.swallows_any(wires)) { fail Refusal.on_a_wire }
 
   // In a file that was edited by hand, even the square that a pin leaves may be under a part.
-  bodies = after.parts.all.map(part => part.footprint().body)
+  bodies = after.parts.sections.map(part => part.footprint().body)
   if @new_labels.any(label => bodies.any(body => body.has(label.at))) { fail Refusal.on_a_part }
 
   tags.check(after, moved, @new_tags)

@@ -24,7 +24,10 @@ fn Design.labels_on(self, sheet: SheetId) -> List<Text> {
 fn two_resistors() -> Design {
   var drawn = Design.new()
   drawn.add_sheet("Second")
-  for x in [0, 10] { drawn.place(Part.new(:stock(:resistor), point(1, x, 0))) }
+  for x in [0, 10] {
+    drawn.place_new_part(Part.new(:stock(:resistor), point(1, x, 0)))
+  }
+
   drawn.add_wires([wire(1, (2, 0), (8, 0)), wire(1, (-2, 0), (-4, 0))])
   drawn.put_label(Label { at: point(1, -4, 0), name: "IN" })
   drawn
@@ -86,7 +89,9 @@ test "nor is one that another pin has just been given" {
   pins: List<OwnPin> = [OwnPin { name: "B", side: :left }, OwnPin { name: "A", side: :right }]
   var drawn = Design.new()
   drawn.add_sheet("Second")
-  drawn.place(Part.new(:own(OwnSymbol { title: "Chip", prefix: "U", pins }), point(1, 0, 0)))
+  drawn.place_new_part(
+    Part.new(:own(OwnSymbol { title: "Chip", prefix: "U", pins }), point(1, 0, 0))
+  )
   drawn.add_wires(drawn.pins().map(pin => Wire.between(pin.at, pin.at.step(:down))))
   drawn.put_label(Label { at: point(1, 0, 9), name: "N$1" })
   expect sent_away(drawn).labels_on(2) == ["N$2 -3,0", "N$3 3,0"]
@@ -96,7 +101,7 @@ test "it's refused if the part would cover something, or its tag would be under 
   var wired = two_resistors(), labeled = two_resistors(), crowded = two_resistors()
   wired.add_wires([wire(2, (0, -3), (0, 3))])
   labeled.put_label(Label { at: point(2, 1, 0), name: "X" })
-  crowded.place(Part.new(:stock(:jack), point(2, -5, 0)))
+  crowded.place_new_part(Part.new(:stock(:jack), point(2, -5, 0)))
   expect sent_away(wired) fails Refusal.on_a_wire
   expect sent_away(labeled) fails Refusal.on_a_label
   expect sent_away(crowded) fails Refusal.on_a_part
@@ -104,7 +109,7 @@ test "it's refused if the part would cover something, or its tag would be under 
 
 test "it's refused if it would leave a label under a part, in a file that was edited by hand" {
   var contents = two_resistors().contents()
-  contents.parts.push(Part.new(:stock(:jack), point(1, 3, 1)))
+  contents.sections.push(Part.new(:stock(:jack), point(1, 3, 1)))
   expect sent_away(Design.of(contents)) fails Refusal.on_a_part
 }
 
@@ -159,7 +164,7 @@ test "a part is moved to another sheet as it is, and that's one undo with its la
   bench.press("m{each("2", "\t", "\x1b[Z", "72")}\r")
   after = bench.drawn()
   expect bench.subject() == "R1 (locked): Resistor 10k"
-  expect after.parts.all.map(part => part.at) == [point(2, 0, 0), point(1, 10, 0)]
+  expect after.parts.sections.map(part => part.at) == [point(2, 0, 0), point(1, 10, 0)]
   expect after.labels_on(1) == ["N$1 2,0"] and after.labels_on(2) == ["IN -4,0", "N$1 2,0"]
   expect after.wires == [wire(1, (2, 0), (8, 0)), wire(2, (-4, 0), (-2, 0))]
   expect bench.connections()[..2] == ["IN: R1.1", "N$1: R1.2 R2.1"]
@@ -174,7 +179,7 @@ test "a part that's moved back brings its labels, and gets no new wire" {
   var bench = drawn_by_keys()
   bench.press("m2\rm1J\r")
   after = bench.drawn()
-  expect after.parts.all[0].at == point(1, 0, 5) and after.bounds(2) is none
+  expect after.parts.sections[0].at == point(1, 0, 5) and after.bounds(2) is none
   expect after.labels_on(1) == ["IN -4,5", "N$1 2,0", "N$1 2,5"]
   expect after.wires == [wire(1, (2, 0), (8, 0)), wire(1, (-4, 5), (-2, 5))]
 }
@@ -199,7 +204,8 @@ test "an op amp's supply goes to another sheet by itself, with its rails" {
   bench.press_at(20, 0, "m\t\r")
   after = bench.drawn()
   expect bench.names() == "U1A U1B U1C"
-  expect after.parts.all.map(part => part.at) == [point(1, 0, 0), point(1, 10, 0), point(2, 0, 0)]
+  expect after.parts.sections.map(part => part.at)
+    == [point(1, 0, 0), point(1, 10, 0), point(2, 0, 0)]
   expect after.labels_on(1).is_empty() and after.labels_on(2) == ["rail +9V 0,-2", "rail GND 0,2"]
   expect not bench.warnings().any(warning => warning.starts_with("Section"))
   expect bench.parts_rows() == ["1,Dual op amp,TL072,U1"]
@@ -259,8 +265,8 @@ test "the pedal's transistor and its volume control go to a third sheet" {
 test "every part of the pedal can go to an empty sheet, and back to where it was" {
   var pedal = Bench.with_pedal().drawn()
   pedal.add_sheet("Third")
-  index = each(0..pedal.parts.all.size)
-  part = pedal.parts.all[index]
+  index = each(0..pedal.parts.sections.size)
+  part = pedal.parts.sections[index]
   away = transferred(pedal, index, point(3, 0, 0), part.orientation.turned())
   back = transferred(away, index, part.at, part.orientation)
   expect back.parts == pedal.parts and back.wires == pedal.wires and back.bounds(3) is none
@@ -316,7 +322,8 @@ test "a part that's turned on another sheet and brought back is just dragged, wi
   var bench = drawn_by_keys()
   bench.press("m2r1jjj\r")
   after = bench.drawn()
-  expect after.parts.all[0].at == point(1, 0, 3) and after.parts.all[0].orientation.swaps_axes
+  expect after.parts.sections[0].at == point(1, 0, 3)
+    and after.parts.sections[0].orientation.swaps_axes
   expect after.labels == [Label { at: point(1, 0, -1), name: "IN" }]
   expect bench.connections()[..2] == ["IN: R1.1", "net1: R1.2 R2.1"]
 }

@@ -68,7 +68,7 @@ fn warning_summary(found: [Warning]) {
     some(:joined_rails(first, other)) =>
       ui.label("! {first.name} joined to {other.name}", style: short_style)
     some(:shorted_battery(plus)) => ui.label("! {plus.section} is shorted", style: short_style)
-    some(:under_part(cover)) =>
+    some(:under_section(cover)) =>
       ui.label("! Something is under {cover.section}", style: picture.warning_style)
     some(:marked_pin(pin)) =>
       ui.label("! Unused pin {pin} is connected", style: picture.warning_style)
@@ -139,7 +139,7 @@ fn subject_line(app: App) -> Text {
     return " {note}{title}: {if pins.is_empty() { "no pins" } else { pins }}"
   }
 
-  part = shown.design.parts.all[shown.design.part_at(app.cursor) else return ""]
+  part = shown.design.parts.sections[shown.design.section_at(app.cursor) else return ""]
   title = part.symbol.title()
   value = if part.value == title { "" } else { part.value[..] }
   " {part.section_name()}{if part.is_locked { " (locked)" } else { "" }}: {title} {value}"

@@ -88,7 +88,7 @@ test "a wire that ends on another has a dot, which goes when it's erased" {
 fn names_after(typed: Str) -> Text {
   var bench = Bench.new()
   bench.press(typed)
-  bench.screen.app.design().parts.all.map(part => "{part.part_name}").join(" ")
+  bench.screen.app.design().parts.sections.map(part => "{part.part_name}").join(" ")
 }
 
 test "a part shows its name and its value, and a copy has the value too" {
@@ -191,7 +191,7 @@ test "sheets are added, retitled, turned and deleted" {
 test "a new part or a copy is taken to another sheet, but a wire that's being drawn isn't" {
   var bench = Bench.new()
   bench.press("+\r+\rJ1adio\r\r{each("c", "ares\r")}r{each("3", "\t\t", "\x1b[Z", "73")}\r")
-  [_, added] = bench.screen.app.design().parts.all else panic("there are two parts")
+  [_, added] = bench.screen.app.design().parts.sections else panic("there are two parts")
   expect (added.at.sheet, added.at.x, added.at.y) == (3, 0, 5) and added.orientation.swaps_axes
   expect bench.press("Lw1").text().contains("Press Enter to finish this first")
 }
@@ -250,7 +250,7 @@ test "the warnings are listed worst first, and the top line counts only loose pi
   var bench = Bench.new()
   bench.press("ares\r\rcllll\rhhxJgLp+9v\rwH\rJabat\r\rhhgllllg")
   var contents = bench.screen.app.design().contents()
-  contents.labels.push(Label { at: contents.parts[1].at, name: "HIDDEN" })
+  contents.labels.push(Label { at: contents.sections[1].at, name: "HIDDEN" })
   bench.screen.app = App.new(Design.of(contents))
 
   // The keys mend the fault that each warning leads to.
@@ -397,9 +397,9 @@ test "Space puts a part down or ends a wire, m ends a move, and o says what it d
   origin = Point { sheet: 1, x: 0, y: 0 }
   var bench = Bench.new()
   bench.press("ares\r ")
-  expect bench.names() == "R1" and bench.drawn().parts.all[0].at == origin
+  expect bench.names() == "R1" and bench.drawn().parts.sections[0].at == origin
   bench.press("mjjm")
-  expect bench.drawn().parts.all[0].at == origin.plus(0, 2)
+  expect bench.drawn().parts.sections[0].at == origin.plus(0, 2)
   bench.press_at(2, 2, "wlll ")
   expect bench.drawn().wires == [Wire.between(origin.plus(2, 2), origin.plus(5, 2))]
 

@@ -5,13 +5,13 @@ import ./design { Design, Label }
 import ./geometry { Point }
 import ./nets { Net, Nets, Node }
 import ./parts { Part, PartPin }
-import ./sections { Gap, is_gap, lacks }
 import ./symbols { Letter }
+import ./whole_parts { Gap, is_gap, lacks }
 
 pub type Warning =
   | joined_rails(Label, Label)
   | shorted_battery(plus: PartPin)
-  | under_part(Cover)
+  | under_section(Cover)
   | marked_pin(PartPin)
   | missing_section(Gap)
   | loose_pin(PartPin)
@@ -21,7 +21,7 @@ pub Warning is Shown {
     match self {
       :joined_rails(first, other) => "The supply rails {first.name} and {other.name} are joined."
       :shorted_battery(plus) => "Battery {plus.section} is shorted."
-      :under_part(cover) => "Something is under {cover.section}."
+      :under_section(cover) => "Something is under {cover.section}."
       :marked_pin(pin) => "Pin {pin} is marked as unused, but is connected."
       :missing_section(gap) => "Section {gap.missing} isn't placed."
       :loose_pin(pin) => "Pin {pin} is loose."
@@ -32,7 +32,7 @@ pub Warning is Shown {
 pub fn Warning.place(self) -> Point {
   match self {
     :joined_rails(_, other) => other.at
-    :under_part(cover) => cover.at
+    :under_section(cover) => cover.at
     :missing_section(gap) => gap.at
     :shorted_battery(pin) | :marked_pin(pin) | :loose_pin(pin) => pin.at
   }
@@ -97,7 +97,7 @@ pub fn find(drawn: Design) -> List<Warning> {
   }
 
   // Every battery that's shorted gets a warning.
-  claim every part in drawn.parts.all {
+  claim every part in drawn.parts.sections {
     every plus: PartPin {
       if is_shorted_battery(drawn, part, plus) { result.has(:shorted_battery(plus)) }
     }
@@ -109,20 +109,20 @@ pub fn find(drawn: Design) -> List<Warning> {
   }
 
   // Every part that has something under it gets a warning.
-  claim every part in drawn.parts.all {
+  claim every part in drawn.parts.sections {
     every point: Point {
       if covers_something(drawn, part, point) {
         any warning in result {
-          warning is :under_part(cover) and cover.section == part.section_name()
+          warning is :under_section(cover) and cover.section == part.section_name()
         }
       }
     }
   }
 
   // Every section that a part lacks gets a warning.
-  claim every part in drawn.parts.all {
+  claim every part in drawn.parts.sections {
     every letter: Letter {
-      if lacks(drawn.parts.all, part, letter) {
+      if lacks(drawn.parts.sections, part, letter) {
         any warning in result {
           warning is :missing_section(gap)
             and gap.missing.part_name == part.part_name
@@ -137,12 +137,12 @@ pub fn find(drawn: Design) -> List<Warning> {
     match warning {
       :loose_pin(pin) => is_loose(drawn, drawn.pins(), pin)
       :marked_pin(pin) => is_wrongly_marked(drawn, drawn.pins(), pin)
-      :missing_section(gap) => is_gap(drawn.parts.all, gap)
+      :missing_section(gap) => is_gap(drawn.parts.sections, gap)
       :joined_rails(a, b) => is_short(drawn, a, b)
-      :shorted_battery(plus) => any part in drawn.parts.all {
+      :shorted_battery(plus) => any part in drawn.parts.sections {
         is_shorted_battery(drawn, part, plus)
       }
-      :under_part(cover) => any part in drawn.parts.all {
+      :under_section(cover) => any part in drawn.parts.sections {
         part.section_name() == cover.section and covers_something(drawn, part, cover.at)
       }
     }
@@ -168,7 +168,7 @@ pub fn find(drawn: Design) -> List<Warning> {
     shorted_batteries(drawn, found),
     covering.find(drawn),
     marked,
-    sections.gaps(drawn.parts),
+    whole_parts.gaps(drawn.parts),
     loose,
   )
 }
@@ -183,7 +183,7 @@ fn in_order(
 ) -> List<Warning> {
   claim every warning in joined { result.has(warning) }
   claim every plus in shorted { result.has(:shorted_battery(plus)) }
-  claim every cover in covers { result.has(:under_part(cover)) }
+  claim every cover in covers { result.has(:under_section(cover)) }
   claim every pin in marked { result.has(:marked_pin(pin)) }
   claim every gap in gaps { result.has(:missing_section(gap)) }
   claim every pin in loose { result.has(:loose_pin(pin)) }
@@ -191,7 +191,7 @@ fn in_order(
     joined.has(warning) or match warning {
       :joined_rails(_, _) => false
       :shorted_battery(plus) => shorted.has(plus)
-      :under_part(cover) => covers.has(cover)
+      :under_section(cover) => covers.has(cover)
       :marked_pin(pin) => marked.has(pin)
       :missing_section(gap) => gaps.has(gap)
       :loose_pin(pin) => loose.has(pin)
@@ -200,7 +200,7 @@ fn in_order(
 
   joined
     + shorted.map(plus => Warning.shorted_battery(plus))
-    + covers.map(cover => Warning.under_part(cover))
+    + covers.map(cover => Warning.under_section(cover))
     + marked.map(pin => Warning.marked_pin(pin))
     + gaps.map(gap => Warning.missing_section(gap))
     + loose.map(pin => Warning.loose_pin(pin))
@@ -213,14 +213,14 @@ fn shorted_batteries(drawn: Design, found: Nets) -> List<PartPin> {
   }
 
   claim every plus: PartPin {
-    result.has(plus) == any part in drawn.parts.all { is_shorted_battery(drawn, part, plus) }
+    result.has(plus) == any part in drawn.parts.sections { is_shorted_battery(drawn, part, plus) }
   }
 
   var shorted = List<PartPin>()
-  for done, part in drawn.parts.all {
+  for done, part in drawn.parts.sections {
     invariant every plus: PartPin {
       shorted.has(plus)
-        == any seen in drawn.parts.all[..done] { is_shorted_battery(drawn, seen, plus) }
+        == any seen in drawn.parts.sections[..done] { is_shorted_battery(drawn, seen, plus) }
     }
 
     if part.symbol is not :stock(:battery) { continue }

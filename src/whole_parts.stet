@@ -1,6 +1,6 @@
 // Gathers the sections that are placed into parts, and finds those that are missing.
 import ./geometry { Point }
-import ./parts { PartName, Part, Parts, SectionName }
+import ./parts { Part, PartName, Parts, SectionName }
 import ./symbols { Letter }
 
 // Returns the first placed section of each part, in the order of their names.
@@ -72,20 +72,20 @@ spec fn names_gaps(found: [Gap], placed: [Part], part: Part) -> Bool {
 
 // They're in the order of their parts' names, and then of their letters.
 pub fn gaps(parts: Parts) -> List<Gap> {
-  claim every part in parts.all { names_gaps(result, parts.all, part) }
-  claim every gap in result { is_gap(parts.all, gap) }
+  claim every part in parts.sections { names_gaps(result, parts.sections, part) }
+  claim every gap in result { is_gap(parts.sections, gap) }
 
-  lettered = parts.all.filter(part => part.letter is not none)
+  lettered = parts.sections.filter(part => part.letter is not none)
   placed = Set.of(lettered.map(part => part.section_name()))
   prove every name: SectionName {
     if name.letter is not none {
-      placed.has(name) == any part in parts.all { part.section_name() == name }
+      placed.has(name) == any part in parts.sections { part.section_name() == name }
     }
   }
 
   leaders = firsts(lettered)
-  prove every first in leaders { is_first(parts.all, first) }
-  prove every part in parts.all {
+  prove every first in leaders { is_first(parts.sections, first) }
+  prove every part in parts.sections {
     if part.letter is not none {
       any first in leaders {
         first.part_name == part.part_name and first.symbol == part.symbol
@@ -95,15 +95,15 @@ pub fn gaps(parts: Parts) -> List<Gap> {
 
   var found = List<Gap>()
   for done, first in leaders {
-    invariant every gap in found { is_gap(parts.all, gap) }
+    invariant every gap in found { is_gap(parts.sections, gap) }
 
     // The parts that are done have had all their gaps named.
-    invariant every seen in leaders[..done] { names_gaps(found, parts.all, seen) }
+    invariant every seen in leaders[..done] { names_gaps(found, parts.sections, seen) }
 
     for count, letter in first.symbol.letters() {
-      invariant every seen in leaders[..done] { names_gaps(found, parts.all, seen) }
+      invariant every seen in leaders[..done] { names_gaps(found, parts.sections, seen) }
       invariant every tried in first.symbol.letters()[..count] {
-        if lacks(parts.all, first, tried) {
+        if lacks(parts.sections, first, tried) {
           any gap in found {
             gap.missing.part_name == first.part_name and gap.missing.letter == tried
           }
