@@ -4,7 +4,7 @@ import ./design { Design, Label, Refusal }
 import ./drag
 import ./geometry { Direction, Orientation, Point, SheetId }
 import ./nets { Net }
-import ./parts { Part, SectionName }
+import ./parts { Section, SectionName }
 import ./snapshot { Snapshot }
 import ./symbol_form { SymbolForm }
 import ./symbols { Stock, Symbol }
@@ -35,10 +35,10 @@ pub fn Mode.is_on_sheet(self) -> Bool {
 pub fn Mode.can_leave_sheet(self) -> Bool { self is :browsing | :placing(_) | :dragging(_) }
 
 // Unless it `starts_part`, `held` is a missing section of the part whose name it has.
-pub data Placement { held: Part, starts_part: Bool }
+pub data Placement { held: Section, starts_part: Bool }
 
 // `held` is the part as it would be put down. `preview` is none while that would be refused.
-pub data Drag { index: Size, held: Part, preview: Frozen<Snapshot>? }
+pub data Drag { index: Size, held: Section, preview: Frozen<Snapshot>? }
 
 // `preview` is the design with the trail drawn into it.
 pub data Sketch { trail: Trail, preview: Frozen<Snapshot> }
@@ -195,7 +195,7 @@ pub fn App.move_cursor(edit self, direction: Direction, steps: Int) {
 // Has any part that's being held follow the cursor.
 fn App.bring_held_section(edit self) {
   if edit @mode is :placing(placement) { placement.held.at = @cursor }
-  if @mode is :dragging(Drag { index, held, .. }) { @hold(index, Part { ..held, at: @cursor }) }
+  if @mode is :dragging(Drag { index, held, .. }) { @hold(index, Section { ..held, at: @cursor }) }
 }
 
 pub fn App.start_dragging(edit self) {
@@ -206,18 +206,18 @@ pub fn App.start_dragging(edit self) {
 }
 
 // Each place is tried from where the drag began, so the way that the cursor came leaves no trace.
-fn App.hold(edit self, index: Size, held: Part) {
+fn App.hold(edit self, index: Size, held: Section) {
   @mode = :dragging(Drag { index, held, preview: none })
   preview = Snapshot.of(with_part_moved(@design(), index, held))
   @mode = :dragging(Drag { index, held, preview })
 }
 
-fn App.put_down(edit self, index: Size, held: Part) {
+fn App.put_down(edit self, index: Size, held: Section) {
   @commit(with_part_moved(@design(), index, held))
   @cursor = held.at
 }
 
-fn with_part_moved(drawn: Design, index: Size, held: Part) -> Design {
+fn with_part_moved(drawn: Design, index: Size, held: Section) -> Design {
   if held.at.sheet == drawn.parts.sections[index].at.sheet {
     drag.dragged(drawn, index, held.at, held.orientation)
   } else {
@@ -248,7 +248,7 @@ pub fn App.symbols_matching(self, search: Str) -> List<Symbol> {
 }
 
 pub fn App.start_placing(edit self, symbol: Symbol) {
-  @mode = :placing(Placement { held: Part.new(symbol, @cursor), starts_part: true })
+  @mode = :placing(Placement { held: Section.new(symbol, @cursor), starts_part: true })
 }
 
 // A new symbol is ready to place at once.
@@ -273,7 +273,7 @@ pub fn App.start_copying(edit self) {
   letter = gap?.missing.letter else original.symbol.letters().first()
 
   // allow(slow-guard): it looks through one symbol's letters.
-  held = Part { ..original, letter, at: @cursor, unused_pins: [] }
+  held = Section { ..original, letter, at: @cursor, unused_pins: [] }
   @mode = :placing(Placement { held, starts_part: gap is none })
 }
 
@@ -281,15 +281,15 @@ pub fn App.start_copying(edit self) {
 pub fn App.reorient(edit self, change: fn(Orientation) -> Orientation) {
   match copy @mode {
     :placing(Placement { held, starts_part }) => {
-      turned = Part { ..held, orientation: change(held.orientation) }
+      turned = Section { ..held, orientation: change(held.orientation) }
       @mode = :placing(Placement { held: turned, starts_part })
     }
     :dragging(Drag { index, held, .. }) =>
-      @hold(index, Part { ..held, orientation: change(held.orientation) })
+      @hold(index, Section { ..held, orientation: change(held.orientation) })
     :browsing => {
       index = @pointed_section()
       part = @design().parts.sections[index]
-      @put_down(index, Part { ..part, orientation: change(part.orientation) })
+      @put_down(index, Section { ..part, orientation: change(part.orientation) })
     }
     else => {}
   }
@@ -347,7 +347,7 @@ pub fn App.ask_value(edit self) {
 
 pub fn App.ask_name(edit self) {
   index = @pointed_section()
-  @mode = :asking(:name(index), "{@design().parts.sections[index].section_name()}")
+  @mode = :asking(:name(index), "{@design().parts.sections[index].name()}")
 }
 
 pub fn App.ask_label(edit self, is_rail: Bool) {

@@ -54,7 +54,7 @@ pub fn Bench.add(edit self, title: Str, x: Int, value: Str = "") {
 // Returns what's placed, sheet by sheet and from left to right, with a star for a lock.
 pub fn Bench.names(self) -> Text {
   placed = @screen.app.design().parts.sections.sorted_by(part => part.at)
-  placed.map(part => "{part.section_name()}{if part.is_locked { "*" } else { "" }}").join(" ")
+  placed.map(part => "{part.name()}{if part.is_locked { "*" } else { "" }}").join(" ")
 }
 
 pub fn Bench.warnings(self) -> List<Text> {

@@ -3,7 +3,7 @@
 import extra/tui
 import ./design { Design, Label }
 import ./geometry { Direction, Point, Rect }
-import ./parts { Part }
+import ./parts { Section }
 import ./symbols { Footprint, Pin }
 
 pub type Align = left | center | right
@@ -120,7 +120,7 @@ fn Clutter.settle(edit self, layouts: [List<Caption>], owner: Rect) -> List<Capt
   placed
 }
 
-fn part_layouts(part: Part, body: Rect) -> List<List<Caption>> {
+fn part_layouts(part: Section, body: Rect) -> List<List<Caption>> {
   (left, right) = (body.low.x - 1 - part.at.x, body.high.x + 1 - part.at.x)
   (top, bottom) = (body.low.y - 1 - part.at.y, body.high.y + 1 - part.at.y)
   extra = if part.value.is_empty() { 0 } else { 1 }
@@ -141,7 +141,7 @@ fn part_layouts(part: Part, body: Rect) -> List<List<Caption>> {
   ]
 
   subject: Subject = if part.is_locked { :locked_name } else { :name }
-  name = Caption { text: "{part.section_name()}", subject, at: part.at, align: :right }
+  name = Caption { text: "{part.name()}", subject, at: part.at, align: :right }
   value = Caption { text: part.value, subject: :value, at: part.at, align: :left }
   stacked = places.map(((dx, name_dy, value_dy, align)) => [
     Caption { ..name, at: part.at.plus(dx, name_dy), align },

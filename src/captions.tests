@@ -23,7 +23,7 @@ fn ladder(ratings: [Str], pitch: Int, is_upright: Bool) -> Design {
   var drawn = Design.new()
   for index, value in ratings {
     (x, y) = orientation.apply(0, index * pitch)
-    part = Part { ..Part.new(:stock(:resistor), point(x, y)), orientation, value }
+    part = Section { ..Section.new(:stock(:resistor), point(x, y)), orientation, value }
     drawn.place_new_part(part)
     drawn.add_wires(
       part.footprint().pins.map(pin => Wire.between(pin.at, pin.at.step(pin.inward, -6)))
@@ -76,8 +76,8 @@ fn crowded_sheet(seed: u64) -> Design {
     match rng.below(3) {
       0 => {
         (stock, letter) = kinds[rng.below(kinds.size)]
-        drawn.place_new_part(Part {
-          ..Part.new(:stock(stock), at),
+        drawn.place_new_part(Section {
+          ..Section.new(:stock(stock), at),
           letter,
           orientation: Orientation { swaps_axes: rng.chance(0.5) },
           value: values[rng.below(values.size)],
@@ -147,14 +147,12 @@ test "however crowded a sheet is, each word on it is whole, and names the right 
     expect named.is_empty() or named.has(word.text)
   }
 
-  bodies = drawn.parts.sections.map(part => ("{part.section_name()}", part.footprint().body))
+  bodies = drawn.parts.sections.map(part => ("{part.name()}", part.footprint().body))
   for word in words_in(frame, Style { bold: true }) {
     expect bodies.any(body => body.0 == word.text)
 
     // A name that has a value with it may stand further off, beyond the value.
-    if drawn.parts.sections.any(
-      part => "{part.section_name()}" == word.text and part.value.is_empty()
-    ) {
+    if drawn.parts.sections.any(part => "{part.name()}" == word.text and part.value.is_empty()) {
       named = word.seems_to_name(bodies)
       expect named.is_empty() or named.has(word.text)
     }
@@ -172,14 +170,19 @@ test "a section that has room shows its name, its value and every number" (
   for (stock, letter) in model.stock_sections() {
     if letter is none { continue }
     var drawn = Design.new()
-    part = Part { ..Part.new(:stock(stock), point(0, 0)), letter, orientation, value: "TL072" }
+    part = Section {
+      ..Section.new(:stock(stock), point(0, 0)),
+      letter,
+      orientation,
+      value: "TL072",
+    }
 
     drawn.place_new_part(part)
     drawn.add_wires(
       part.footprint().pins.map(pin => Wire.between(pin.at, pin.at.step(pin.inward, -4)))
     )
     frame = painted(drawn)
-    expect frame.text().contains("{part.section_name()}") and frame.text().contains("TL072")
+    expect frame.text().contains("{part.name()}") and frame.text().contains("TL072")
     expect words_in(frame, number_style).map(word => word.text).sorted()
       == part.pins().map(pin => pin.name).sorted()
   }

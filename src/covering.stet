@@ -1,18 +1,17 @@
 // Finds the parts that have something under them, which a file that was edited by hand may have.
 import ./design { Design }
 import ./geometry { Point, Rect }
-import ./parts { Part, SectionName }
+import ./parts { Section, SectionName }
 import ./wiring { lies_on }
 
-// Whether the part's body covers a wire, a label, or another part's pin or body at this point.
-// Each section counts as a part here, since it can cover another of the same part.
-pub spec fn covers_something(drawn: Design, part: Part, point: Point) -> Bool {
+// Whether the section's body covers a wire, a label, or another section's pin or body at this
+// point.
+pub spec fn covers_something(drawn: Design, part: Section, point: Point) -> Bool {
   part.has_body_at(point)
     and ((any wire in drawn.wires { lies_on(point, wire) })
       or (any label in drawn.labels { label.at == point })
       or (any other in drawn.parts.sections {
-        other.section_name() != part.section_name()
-          and (other.has_pin_at(point) or other.has_body_at(point))
+        other.name() != part.name() and (other.has_pin_at(point) or other.has_body_at(point))
       }))
 }
 
@@ -24,19 +23,19 @@ pub fn find(drawn: Design) -> List<Cover> {
   claim every part in drawn.parts.sections {
     every point: Point {
       if covers_something(drawn, part, point) {
-        any cover in result { cover.section == part.section_name() }
+        any cover in result { cover.section == part.name() }
       }
     }
   }
 
   claim every cover in result {
     any part in drawn.parts.sections {
-      part.section_name() == cover.section and covers_something(drawn, part, cover.at)
+      part.name() == cover.section and covers_something(drawn, part, cover.at)
     }
   }
 
   covers = covered_squares(drawn)
-    .map(((index, at)) => Cover { section: drawn.parts.sections[index].section_name(), at })
+    .map(((index, at)) => Cover { section: drawn.parts.sections[index].name(), at })
   covers.sorted_by(cover => cover.section.sort_key())
 }
 
@@ -76,7 +75,7 @@ spec fn is_foreign(things: [Patch], index: Size, point: Point) -> Bool {
   any thing in things { thing.owner != index and thing.area.has(point) }
 }
 
-fn body_patches(parts: [Part]) -> List<Patch> {
+fn body_patches(parts: [Section]) -> List<Patch> {
   claim result.size == parts.size
   claim every i, part in parts {
     result[i].owner == i
@@ -86,7 +85,7 @@ fn body_patches(parts: [Part]) -> List<Patch> {
   List.filled_by(parts.size, i => Patch { area: parts[i].footprint().body, owner: i })
 }
 
-fn pin_patches(parts: [Part]) -> List<Patch> {
+fn pin_patches(parts: [Section]) -> List<Patch> {
   claim every index: Size {
     every point: Point {
       is_foreign(result, index, point)

@@ -2,7 +2,9 @@
 import json { Json }
 import ./geometry { Direction, Point, Rect, SheetId }
 import ./nets { Link, Nets, Node }
-import ./parts { Part, PartName, PartPin, Parts, SectionName, has_same_place, keeps_groups, plays }
+import ./parts {
+  Section, PartName, PartPin, Parts, SectionName, has_same_place, keeps_groups, plays,
+}
 import ./symbols { Letter, OwnSymbol }
 import ./wiring { Wire, cross_at, has_end_at, has_same_lines, is_passed, lies_on }
 import ./words { Line, Word }
@@ -69,7 +71,7 @@ pub type Design {
     }
   }
 
-pub spec fn is_terminal(parts: [Part], labels: [Label], point: Point) -> Bool {
+pub spec fn is_terminal(parts: [Section], labels: [Label], point: Point) -> Bool {
   (any part in parts { part.has_pin_at(point) }) or (any label in labels { label.at == point })
 }
 
@@ -81,7 +83,7 @@ pub fn Design.new() -> Design {
 pub data Contents {
   sheets: List<Sheet>,
   own_symbols: List<OwnSymbol>,
-  sections: List<Part>,
+  sections: List<Section>,
   wires: List<Wire>,
   labels: List<Label>,
 }
@@ -131,8 +133,8 @@ pub fn Design.of(take contents: Contents) -> Design {
 }
 
 // Says why these can't be a design's parts.
-fn flaw_in(parts: [Part]) -> Flaw {
-  is_repeated = Set.of(parts.map(part => part.section_name())).size < parts.size
+fn flaw_in(parts: [Section]) -> Flaw {
+  is_repeated = Set.of(parts.map(part => part.name())).size < parts.size
   if is_repeated { :repeated_name } else { :unlike_sections }
 }
 
@@ -223,7 +225,7 @@ pub fn Design.pins(self) -> List<PartPin> {
   // Nor may one escape its warning by passing for unused.
   claim every pin in result {
     any part in @parts.sections {
-      part.section_name() == pin.section and pin.is_unused == part.unused_pins.has(pin.name)
+      part.name() == pin.section and pin.is_unused == part.unused_pins.has(pin.name)
     }
   }
 
@@ -362,7 +364,7 @@ fn tidied(wires: [Wire], parts: Parts, labels: [Label]) -> List<Wire> {
 }
 
 // Says what a part would hide, or be hidden by. Pins may meet, which connects them.
-pub fn Design.obstacle_to(self, part: Part) -> Refusal? {
+pub fn Design.obstacle_to(self, part: Section) -> Refusal? {
   obstacle_among(@parts, @wires, @labels, part, replacing: none)
 }
 
@@ -371,7 +373,7 @@ fn obstacle_among(
   parts: Parts,
   wires: [Wire],
   labels: [Label],
-  part: Part,
+  part: Section,
   replacing: Size?,
 ) -> Refusal? {
   footprint = part.footprint()
@@ -385,13 +387,13 @@ fn obstacle_among(
 }
 
 // Each part that was locked still is, and has the same name.
-spec fn keeps_locked_names(before: [Part], after: [Part]) -> Bool {
+spec fn keeps_locked_names(before: [Section], after: [Section]) -> Bool {
   after.size >= before.size and every i, part in before {
     if part.is_locked { after[i].is_locked and after[i].part_name == part.part_name }
   }
 }
 
-pub fn Design.place_new_part(edit self, part: Part) {
+pub fn Design.place_new_part(edit self, part: Section) {
   claim if succeeds { @shows(old @wires) }
   claim if fails { self == old self }
   claim keeps_locked_names(old @parts.sections, @parts.sections)
@@ -408,7 +410,7 @@ pub fn Design.place_new_part(edit self, part: Part) {
 }
 
 // Places a section that its part lacks.
-pub fn Design.place_section(edit self, part: Part) {
+pub fn Design.place_section(edit self, part: Section) {
   claim if succeeds {
     @shows(old @wires) and @parts.sections == old @parts.sections + [part]
   }
@@ -426,13 +428,13 @@ pub fn Design.place_section(edit self, part: Part) {
 pub fn Design.relocate(
   edit self,
   index: Size,
-  moved: Part,
+  moved: Section,
   wires: [Wire],
   take labels: List<Label>,
 ) {
   claim if succeeds { has_same_lines(@wires, wires) }
   claim if succeeds {
-    @parts.sections == (old @parts.sections).with_item_at(index, Part {
+    @parts.sections == (old @parts.sections).with_item_at(index, Section {
       ..(old @parts.sections)[index],
       at: moved.at,
       orientation: moved.orientation,
@@ -464,7 +466,7 @@ pub fn Design.rename_part(edit self, index: Size, name: PartName) {
   claim self == Design { ..old self, parts: @parts }
     and keeps_groups(old @parts.sections, @parts.sections)
   claim every i, part in old @parts.sections {
-    @parts.sections[i] == Part {
+    @parts.sections[i] == Section {
       ..part,
       part_name: @parts.sections[i].part_name,
       is_locked: @parts.sections[i].is_locked,
@@ -507,7 +509,7 @@ pub fn Design.name_section(edit self, index: Size, name: PartName, letter: Lette
 
   (part, wanted) = (@parts.sections[index], SectionName { part_name: name, letter })
   if part.letter is none { fail Refusal.no_sections }
-  if part.section_name() == wanted { return }
+  if part.name() == wanted { return }
   owner =
     @parts.sections.find_where(other => other.part_name == name) else fail Refusal.no_such_part
   if @parts.sections[owner].symbol != part.symbol { fail Refusal.other_symbol }
@@ -549,7 +551,7 @@ pub fn Design.renumber(edit self) {
   claim self == Design { ..old self, parts: @parts }
     and keeps_groups(old @parts.sections, @parts.sections)
   claim every i, part in old @parts.sections {
-    @parts.sections[i] == Part {
+    @parts.sections[i] == Section {
       ..part,
       part_name: PartName { ..part.part_name, number: @parts.sections[i].part_name.number },
     }

@@ -22,7 +22,7 @@ test "what was once on a wire doesn't join it to one that crosses there later" {
   drawn.add_wires([wire(0, 0, 2, 0)])
   drawn.add_wires([wire(2, 0, 20, 0), wire(5, 0, 5, 1)])
   drawn.put_label(Label { at: point(8, 0), name: "A" })
-  drawn.place_new_part(Part.new(:stock(:potentiometer), point(12, 1)))
+  drawn.place_new_part(Section.new(:stock(:potentiometer), point(12, 1)))
   for erased in [point(5, 1), point(8, 0), point(12, 1)] { drawn.erase(erased) }
   for x in [2, 5, 8, 12] {
     drawn.add_wires([wire(x, -3, x, 3)])

@@ -4,7 +4,7 @@ import extra/tui { Style }
 import ./app { App, Choice, Question }
 import ./geometry { Direction, Orientation, Point }
 import ./keys { Command }
-import ./parts { Part }
+import ./parts { Section }
 import ./picture { Viewport }
 import ./symbol_form { SymbolForm }
 import ./symbols { Symbol }
@@ -36,7 +36,7 @@ fn closable(edit app: App, title: Str, width: Size, children: fn(edit App)) {
 fn prompt(edit app: App, question: Question, take typed: Text) {
   title = match question {
     :value(part) => "Value of {app.design().parts.sections[part].part_name}"
-    :name(part) => "New name for {app.design().parts.sections[part].section_name()}"
+    :name(part) => "New name for {app.design().parts.sections[part].name()}"
     :label(is_rail) => if is_rail { "Supply rail, such as +9V" } else { "Label" }
     :sheet_title => "Title of this sheet"
     :new_sheet => "Title of the new sheet"
@@ -73,13 +73,13 @@ fn removal_question(edit app: App) {
 // Shows a symbol's sections side by side, from A, as far as there's room.
 fn preview(symbol: Symbol) {
   origin = Point { sheet: 1, x: 0, y: 0 }
-  var row = List<Part>(), width = 0
+  var row = List<Section>(), width = 0
   for letter in symbol.letters_to_place() {
     // It reaches as far as its pins, on both sides.
     reach = symbol.footprint(letter, origin, Orientation {}).body.high.x + 1
 
     // allow(slow-guard): it looks through one symbol's letters.
-    row.push(Part { ..Part.new(symbol, origin.plus(width + reach, 0)), letter })
+    row.push(Section { ..Section.new(symbol, origin.plus(width + reach, 0)), letter })
     width += 2 * reach + 1
   }
 

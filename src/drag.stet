@@ -3,7 +3,7 @@
 import ./design { Design, Label, Refusal }
 import ./geometry { Orientation, Point }
 import ./nets { Net, Nets, Node }
-import ./parts { Part, PartPin }
+import ./parts { Section, PartPin }
 import ./router { Field }
 import ./tags { Tag, are_tags_of, has_tag_to }
 import ./wiring { Wire, has_end_at, lies_on, runs_past }
@@ -13,7 +13,11 @@ pub fn dragged(before: Design, index: Size, at: Point, orientation: Orientation)
   require index < before.parts.sections.size
 
   claim if succeeds {
-    moves_one_part(before, result, index, Part { ..before.parts.sections[index], at, orientation })
+    moves_one_part(before, result, index, Section {
+      ..before.parts.sections[index],
+      at,
+      orientation,
+    })
   }
 
   claim if succeeds {
@@ -24,7 +28,7 @@ pub fn dragged(before: Design, index: Size, at: Point, orientation: Orientation)
 
   part = before.parts.sections[index]
   if part.at == at and part.orientation == orientation { return before }
-  moved = Part { ..part, at, orientation }
+  moved = Section { ..part, at, orientation }
   own_tags = tags.find(before, part)
   attempt(before, index, moved, own_tags) catch refusal {
     if own_tags.is_empty() { fail refusal }
@@ -33,7 +37,7 @@ pub fn dragged(before: Design, index: Size, at: Point, orientation: Orientation)
 }
 
 // Takes these tags along. Any others have their wires redrawn, and their labels stay.
-fn attempt(before: Design, index: Size, moved: Part, carried: [Tag]) -> Design {
+fn attempt(before: Design, index: Size, moved: Section, carried: [Tag]) -> Design {
   proved require index < before.parts.sections.size
     and is_moved(before.parts.sections[index], moved)
   proved require are_tags_of(before, before.parts.sections[index], carried)
@@ -59,7 +63,7 @@ fn attempt(before: Design, index: Size, moved: Part, carried: [Tag]) -> Design {
 
 // The part is where it was put. No other part changes, and nor does a label, except that one on
 // the part's pin or on one of its tags may move.
-spec fn moves_one_part(before: Design, after: Design, index: Size, moved: Part) -> Bool {
+spec fn moves_one_part(before: Design, after: Design, index: Size, moved: Section) -> Bool {
   index < before.parts.sections.size
     and after.parts.sections == before.parts.sections.with_item_at(index, moved)
     and carries_labels(before, before.parts.sections[index], after.labels)
@@ -67,11 +71,11 @@ spec fn moves_one_part(before: Design, after: Design, index: Size, moved: Part) 
     and after.own_symbols == before.own_symbols
 }
 
-pub spec fn is_moved(part: Part, moved: Part) -> Bool {
-  moved == Part { ..part, at: moved.at, orientation: moved.orientation }
+pub spec fn is_moved(part: Section, moved: Section) -> Bool {
+  moved == Section { ..part, at: moved.at, orientation: moved.orientation }
 }
 
-spec fn carries_labels(before: Design, part: Part, after: [Label]) -> Bool {
+spec fn carries_labels(before: Design, part: Section, after: [Label]) -> Bool {
   after.size == before.labels.size and every i, label in before.labels {
     after[i].name == label.name
       and after[i].is_rail == label.is_rail
@@ -223,7 +227,7 @@ fn Pairing.add(edit self, was: Net, now: Net) -> Bool {
 // A connection that has to be drawn again, from a pin's new place to a point that stays.
 data Lead { pin: Point, anchor: Point }
 
-fn propose(before: Design, index: Size, moved: Part, carried: [Tag]) -> Design {
+fn propose(before: Design, index: Size, moved: Section, carried: [Tag]) -> Design {
   proved require index < before.parts.sections.size
     and is_moved(before.parts.sections[index], moved)
   proved require are_tags_of(before, before.parts.sections[index], carried)

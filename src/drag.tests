@@ -18,8 +18,8 @@ fn shifted(drawn: Design, dx: Int, dy: Int) -> Design {
 // R1 is at the origin, and R2 is ten squares to its right.
 fn two_resistors() -> Design {
   var drawn = Design.new()
-  drawn.place_new_part(Part.new(:stock(:resistor), point(0, 0)))
-  drawn.place_new_part(Part.new(:stock(:resistor), point(10, 0)))
+  drawn.place_new_part(Section.new(:stock(:resistor), point(0, 0)))
+  drawn.place_new_part(Section.new(:stock(:resistor), point(10, 0)))
   drawn
 }
 
@@ -73,7 +73,7 @@ test "a wire that's drawn again crosses another without a dot" {
 
 test "three wires that meet at a pin may come to meet at a dot" {
   var drawn = Design.new()
-  drawn.place_new_part(Part.new(:stock(:pnp), point(4, 2)))
+  drawn.place_new_part(Section.new(:stock(:pnp), point(4, 2)))
   drawn.draw([(2, 2), (-1, 2)])
   drawn.draw([(2, 9), (2, 1)])
   after = dragged(drawn, 0, point(4, 2), Orientation { swaps_axes: true })
@@ -110,7 +110,7 @@ test "a move is refused if its wire can't follow" {
 // R1 is at the origin, with a wire from its right pin to the label A.
 fn tagged_resistor(label_x: Int) -> Design {
   var drawn = Design.new()
-  drawn.place_new_part(Part.new(:stock(:resistor), point(0, 0)))
+  drawn.place_new_part(Section.new(:stock(:resistor), point(0, 0)))
   drawn.draw([(2, 0), (label_x, 0)])
   drawn.put_label(Label { at: point(label_x, 0), name: "A" })
   drawn
@@ -141,8 +141,8 @@ test "nor is one that anything else touches" {
   match each(Intruder.all) {
     :branch => drawn.draw([(x, 0), (x, -3)])
     :label => drawn.put_label(Label { at: point(min(x, 5), 0), name: "A" })
-    :pin => drawn.place_new_part(Part {
-      ..Part.new(:stock(:diode), point(x, -2)),
+    :pin => drawn.place_new_part(Section {
+      ..Section.new(:stock(:diode), point(x, -2)),
       orientation: Orientation {}.turned(),
     })
   }
@@ -173,7 +173,7 @@ test "every label stays if one tag would touch something new, or be under a part
     :bare_wire => drawn.draw([(3, 2), (3, 5)])
     :same_wire => drawn.draw([(2, 2), (4, 2)])
     :same_name => drawn.put_label(Label { at: point(3, 2), name: "A" })
-    :body => drawn.place_new_part(Part.new(:stock(:jack), point(5, 3)))
+    :body => drawn.place_new_part(Section.new(:stock(:jack), point(5, 3)))
   }
 
   after = shifted(drawn, 0, 2)

@@ -1,6 +1,6 @@
 import ./design { Label }
 import ./geometry { Point }
-import ./parts { Part }
+import ./parts { Section }
 import ./snapshot { Snapshot }
 import ./symbols { OwnPin, OwnSymbol }
 import ./wiring { Wire }
@@ -13,11 +13,11 @@ fn sample() -> Design {
   var drawn = Design.new()
   drawn.add_sheet("Power")
   drawn.define_symbol(chip, none)
-  drawn.place_new_part(Part.new(:own(chip), point(20, 20)))
-  drawn.place_new_part(Part { ..Part.new(:stock(:resistor), point(-2, 0)), value: "4.7kΩ" })
-  drawn.place_new_part(Part.new(:stock(:resistor), point(-2, 9)))
-  drawn.place_new_part(Part { ..Part.new(:stock(:dpdt_switch), point(40, 0)), value: "Tone" })
-  drawn.place_section(Part { ..drawn.parts.sections[3], letter: 'B', at: point(40, 5) })
+  drawn.place_new_part(Section.new(:own(chip), point(20, 20)))
+  drawn.place_new_part(Section { ..Section.new(:stock(:resistor), point(-2, 0)), value: "4.7kΩ" })
+  drawn.place_new_part(Section.new(:stock(:resistor), point(-2, 9)))
+  drawn.place_new_part(Section { ..Section.new(:stock(:dpdt_switch), point(40, 0)), value: "Tone" })
+  drawn.place_section(Section { ..drawn.parts.sections[3], letter: 'B', at: point(40, 5) })
   drawn.toggle_lock(1)
   drawn.toggle_unused(point(-4, 0))
   drawn.add_wires([Wire.between(point(0, 0), point(8, 0))])

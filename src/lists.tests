@@ -1,7 +1,7 @@
 import ./bench { Bench }
 import ./design { Label }
 import ./geometry { Point }
-import ./parts { Part }
+import ./parts { Section }
 import ./symbols { Stock }
 
 fn point(x: Int) -> Point { Point { sheet: 1, x, y: 0 } }
@@ -10,7 +10,7 @@ fn point(x: Int) -> Point { Point { sheet: 1, x, y: 0 } }
 fn in_series(parts: [(Stock, Str)]) -> Design {
   var drawn = Design.new()
   for index, (stock, value) in parts {
-    drawn.place_new_part(Part { ..Part.new(:stock(stock), point(4 * index)), value })
+    drawn.place_new_part(Section { ..Section.new(:stock(stock), point(4 * index)), value })
   }
 
   drawn
@@ -57,7 +57,7 @@ test "a value can't run as a formula" {
 test "the parts list counts a part once, whichever of its sections are placed" {
   var drawn = in_series([(:dual_op_amp, "TL072"), (:op_amp, "TL072"), (:dual_op_amp, "TL072")])
   for (letter, x) in [('C', 20), ('B', 30)] {
-    drawn.place_section(Part { ..drawn.parts.sections[0], letter, at: point(x) })
+    drawn.place_section(Section { ..drawn.parts.sections[0], letter, at: point(x) })
   }
 
   if each(false, true) { drawn.erase(point(0)) }

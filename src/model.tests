@@ -6,7 +6,7 @@ import ./drag
 import ./file_format
 import ./geometry { Direction, Orientation, Point }
 import ./lists
-import ./parts { Part, PartName, PartPin, SectionName }
+import ./parts { Section, PartName, PartPin, SectionName }
 import ./snapshot { Snapshot }
 import ./symbols { Letter, OwnPin, OwnSymbol, Stock, Symbol, alphabet }
 import ./transfer
@@ -169,7 +169,7 @@ fn boxes_with(sides: [Direction]) -> Symbol {
   :own(OwnSymbol { title: "Chips", prefix: "U", pins })
 }
 
-fn unplaced_letters(drawn: Design, part: Part) -> List<Letter> {
+fn unplaced_letters(drawn: Design, part: Section) -> List<Letter> {
   part.symbol.letters().filter(letter => {
     not drawn.parts.sections.any(
       other => other.part_name == part.part_name and other.letter == letter
@@ -203,15 +203,21 @@ fn label_both(edit drawn: Design, edit paper: Paper, at: Point, name: LabelName,
 fn take_step(edit drawn: Design, edit paper: Paper, step: Step) {
   match step {
     :place(stock, spot, orientation) =>
-      drawn.place_new_part(Part { ..Part.new(:stock(stock), spot.point()), orientation })
+      drawn.place_new_part(Section { ..Section.new(:stock(stock), spot.point()), orientation })
     :place_own(sides, spot, orientation) =>
-      drawn.place_new_part(Part { ..Part.new(box_with(sides), spot.point()), orientation })
+      drawn.place_new_part(Section { ..Section.new(box_with(sides), spot.point()), orientation })
     :place_split(sides, spot, orientation) =>
-      drawn.place_new_part(Part { ..Part.new(boxes_with(sides), spot.point()), orientation })
+      drawn.place_new_part(Section { ..Section.new(boxes_with(sides), spot.point()), orientation })
     :place_section(choice, spot, orientation) => {
       part = drawn.parts.sections[chosen_section(drawn, choice) else return]
       letter = unplaced_letters(drawn, part).last() else return
-      drawn.place_section(Part { ..part, letter, at: spot.point(), orientation, unused_pins: [] })
+      drawn.place_section(Section {
+        ..part,
+        letter,
+        at: spot.point(),
+        orientation,
+        unused_pins: [],
+      })
     }
     :name_section(choice, owner_choice, letter_choice) => {
       index = chosen_section(drawn, choice) else return
@@ -283,7 +289,7 @@ fn take_step(edit drawn: Design, edit paper: Paper, step: Step) {
         after.parts.sections[index],
       )
       expect after.parts.sections[index]
-        == Part { ..drawn.parts.sections[index], at: target, orientation }
+        == Section { ..drawn.parts.sections[index], at: target, orientation }
       expect_tags_carried(drawn, after, index)
       drawn = after
     }
@@ -302,7 +308,7 @@ fn Paper.ink_on(self, visits: Set<Visit>) -> Set<(Point, Int, Int)> {
 }
 
 // A net that isn't the dragged part's keeps exactly its lines, even if it has no pin or label.
-fn expect_other_nets_left_alone(before: Paper, part: Part, after: Paper, moved: Part) {
+fn expect_other_nets_left_alone(before: Paper, part: Section, after: Paper, moved: Section) {
   var done = Set<Visit>()
   for pin in part.pins() { done.add_all(before.visits_from(pin.at)) }
   for (at, dx, _) in before.ink {
@@ -320,13 +326,13 @@ fn expect_other_nets_left_alone(before: Paper, part: Part, after: Paper, moved: 
 // A straight line from one of a part's pins, which takes `length` steps of `dx` and `dy`.
 data Stub { pin: Size, dx: Int, dy: Int, length: Size }
 
-fn Stub.squares(self, part: Part) -> List<Point> {
+fn Stub.squares(self, part: Section) -> List<Point> {
   List.filled_by(@length + 1, i => offset(part.pins()[@pin].at, i * @dx, i * @dy))
 }
 
-fn Stub.end(self, part: Part) -> Point { @squares(part)[@length] }
+fn Stub.end(self, part: Section) -> Point { @squares(part)[@length] }
 
-fn Stub.turned(self, part: Part, moved: Part) -> Stub {
+fn Stub.turned(self, part: Section, moved: Section) -> Stub {
   (x, y) = ways.first_where(way => part.orientation.apply(way.0, way.1) == (@dx, @dy))
     else panic("a stub goes one of four ways")
   (dx, dy) = moved.orientation.apply(x, y)
@@ -334,7 +340,7 @@ fn Stub.turned(self, part: Part, moved: Part) -> Stub {
 }
 
 // Tries every short line from every pin, square by square.
-fn tags_on(drawn: Design, part: Part) -> List<Stub> {
+fn tags_on(drawn: Design, part: Section) -> List<Stub> {
   (paper, pins) = (Paper.traced_from(drawn), pin_points(drawn))
   var found = List<Stub>()
   for pin, start in part.pins().map(each => each.at) {
@@ -451,7 +457,7 @@ fn transfer_on_both(
 ) {
   after = transfer.transferred(drawn, index, at, orientation)
   (part, before) = (drawn.parts.sections[index], copy paper)
-  (moved, stubs) = (Part { ..part, at, orientation }, tags_on(drawn, part))
+  (moved, stubs) = (Section { ..part, at, orientation }, tags_on(drawn, part))
   var labels = copy drawn.labels, left_behind = List<Label>()
   for i, pin in part.pins() {
     var from = pin.at, to = moved.pins()[i].at
@@ -677,8 +683,8 @@ test "wired and marked sections swap and are dragged, however they're turned" (
 test "a cross comes and goes where three pins meet, whichever of them were marked before" {
   var drawn = Design.new(), paper = Paper {}
   for (x, y, swaps_axes) in [(5, 5, false), (1, 5, false), (3, 7, true)] {
-    drawn.place_new_part(Part {
-      ..Part.new(:stock(:resistor), spot_at(x, y).point()),
+    drawn.place_new_part(Section {
+      ..Section.new(:stock(:resistor), spot_at(x, y).point()),
       orientation: Orientation { swaps_axes },
       unused_pins: each("", "1", "2", "1 2").words().map(name => "{name}"),
     })
@@ -787,7 +793,7 @@ test "a part's tags go with it wherever there's room for them all" (seed: u64) {
   set_time_limit(120s)
   var rng = random.new(seed), drawn = Design.new(), paper = Paper {}
   drawn.add_sheet("Second")
-  drawn.place_new_part(Part.new(random_symbol(edit rng), spot_at(5, 5).point()))
+  drawn.place_new_part(Section.new(random_symbol(edit rng), spot_at(5, 5).point()))
   for pin in pin_points(drawn) {
     end = pin.step(random_direction(edit rng), rng.between(1, 6))
     {
@@ -886,10 +892,10 @@ fn scattered_drawing(seed: u64) -> Design {
       )
       1 => contents.labels.push_unique(Label { at, name: "A" })
       2 if contents.sections.last() is some(last) and last.letter == 'A' => contents.sections.push(
-        Part { ..last, letter: 'B', at: last.at.plus(rng.between(-4, 4), 2) }
+        Section { ..last, letter: 'B', at: last.at.plus(rng.between(-4, 4), 2) }
       )
-      else => contents.sections.push(Part {
-        ..Part.new(random_symbol(edit rng), at),
+      else => contents.sections.push(Section {
+        ..Section.new(random_symbol(edit rng), at),
         part_name: PartName { prefix: "X", number },
         orientation: random_orientation(edit rng),
       })
@@ -904,7 +910,7 @@ fn random_symbol(edit rng: Rng) -> Symbol {
   box_with(List.filled_by(rng.between(1, 6), _ => random_direction(edit rng)))
 }
 
-fn body_squares(part: Part) -> List<Point> {
+fn body_squares(part: Section) -> List<Point> {
   body = part.footprint().body
   var squares = List<Point>()
   for x in body.low.x..=body.high.x {
@@ -921,7 +927,7 @@ test "a part gets one warning if it covers anything, which leads to a covered sq
   var occupants = Map<Point, List<SectionName>>()
   for part in drawn.parts.sections {
     for at in body_squares(part) + part.pins().map(pin => pin.at) {
-      occupants.get_or_insert(at, []).push(part.section_name())
+      occupants.get_or_insert(at, []).push(part.name())
     }
   }
 
@@ -930,10 +936,10 @@ test "a part gets one warning if it covers anything, which leads to a covered sq
     covered = body_squares(part).filter(at => {
       paper.line_count(at) > 0
         or paper.labels.has(at)
-        or occupants[at].any(name => name != part.section_name())
+        or occupants[at].any(name => name != part.name())
     })
 
-    warned = found.filter(warning => "{warning}" == "Something is under {part.section_name()}.")
+    warned = found.filter(warning => "{warning}" == "Something is under {part.name()}.")
     expect warned.size == min(covered.size, 1)
     expect warned.all(warning => covered.has(warning.place()))
   }

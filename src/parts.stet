@@ -42,8 +42,8 @@ pub SectionName is FromText {
 
 pub fn SectionName.sort_key(self) -> (PartName, Letter) { (@part_name, @letter else 'A') }
 
-// One section of a part, as it's placed on a sheet. For most symbols, that's the whole part.
-pub data Part {
+// What's placed on a sheet. Most parts are just one of these, which has no letter.
+pub data Section {
   part_name: PartName,
   letter: Letter? = none,
   is_locked: Bool = false,
@@ -56,13 +56,13 @@ pub data Part {
   unused_pins: List<Text> = [],
 } where symbol.has_section(letter), "has to be one of its symbol's sections"
 
-// The file calls these two what they were first called.
-pub Part is Json { part_name as "name", letter as "section" }
+// Saved files have older names for these two.
+pub Section is Json { part_name as "name", letter as "section" }
 
-// The part starts at A if it has sections, and gets its real number when it's added.
-pub fn Part.new(symbol: Symbol, at: Point) -> Part {
+// Returns a new part's first section. The part gets its real number when it's added.
+pub fn Section.new(symbol: Symbol, at: Point) -> Section {
   value = if symbol is :own(own) { own.title } else { "" }
-  Part {
+  Section {
     part_name: PartName { prefix: symbol.prefix(), number: 1 },
     letter: symbol.letters().first(),
     symbol,
@@ -71,59 +71,56 @@ pub fn Part.new(symbol: Symbol, at: Point) -> Part {
   }
 }
 
-pub fn Part.section_name(self) -> SectionName {
-  SectionName { part_name: @part_name, letter: @letter }
-}
+pub fn Section.name(self) -> SectionName { SectionName { part_name: @part_name, letter: @letter } }
 
-pub fn Part.footprint(self) -> Footprint { @symbol.footprint(@letter, @at, @orientation) }
+pub fn Section.footprint(self) -> Footprint { @symbol.footprint(@letter, @at, @orientation) }
 
-pub spec fn Part.has_pin_at(self, point: Point) -> Bool {
+pub spec fn Section.has_pin_at(self, point: Point) -> Bool {
   @symbol.footprint(@letter, @at, @orientation) returns _
     and any pin in @symbol.footprint(@letter, @at, @orientation).pins { pin.at == point }
 }
 
-pub spec fn Part.has_body_at(self, point: Point) -> Bool {
+pub spec fn Section.has_body_at(self, point: Point) -> Bool {
   @symbol.footprint(@letter, @at, @orientation) returns _
     and @symbol.footprint(@letter, @at, @orientation).body.has(point)
 }
 
-// A pin of a placed part, which is written as in R1.2, without its section's letter.
+// A placed pin. It's written by its part's name alone, as in U1.5, whichever section it's on.
 pub data PartPin { section: SectionName, name: Text, at: Point, is_unused: Bool }
 
 pub PartPin is Shown {
   fn text(self) -> Text { "{@section.part_name}.{@name}" }
 }
 
-pub fn Part.pins(self) -> List<PartPin> {
+pub fn Section.pins(self) -> List<PartPin> {
   claim every point: Point {
     (any pin in result { pin.at == point }) == @has_pin_at(point)
   }
 
   claim every pin in result {
-    pin.section == @section_name() and pin.is_unused == @unused_pins.has(pin.name)
+    pin.section == @name() and pin.is_unused == @unused_pins.has(pin.name)
   }
 
   @footprint().pins.map(pin => PartPin {
-    section: @section_name(),
+    section: @name(),
     name: pin.name,
     at: pin.at,
     is_unused: @unused_pins.has(pin.name),
   })
 }
 
-// Has an item for each section that's placed. Those with the same name make up one part.
-pub type Parts { pub readonly sections: List<Part> }
+pub type Parts { pub readonly sections: List<Section> }
   // A part's sections share one symbol, value and lock, and none is there twice. So a part that has
   // no sections has its name to itself.
   claim are_consistent(@sections)
 
-spec fn are_consistent(parts: [Part]) -> Bool {
+spec fn are_consistent(parts: [Section]) -> Bool {
   every i in 0..parts.size {
     every j in 0..i { can_coexist(parts[i], parts[j]) }
   }
 }
 
-spec fn can_coexist(a: Part, b: Part) -> Bool {
+spec fn can_coexist(a: Section, b: Section) -> Bool {
   a.part_name != b.part_name
     or (a.letter != b.letter
       and a.symbol == b.symbol
@@ -132,29 +129,29 @@ spec fn can_coexist(a: Part, b: Part) -> Bool {
 }
 
 // Whether these two could be sections of one part.
-fn Part.is_like(self, other: Part) -> Bool {
+fn Section.is_like(self, other: Section) -> Bool {
   @symbol == other.symbol and @value == other.value and @is_locked == other.is_locked
 }
 
 pub fn Parts.new() -> Parts { Parts { sections: [] } }
 
 // Returns none if two that have the same name aren't different sections of one part.
-pub fn Parts.of(all: [Part]) -> Parts? {
+pub fn Parts.of(all: [Section]) -> Parts? {
   claim (result is not none) == are_consistent(all)
   claim if result is some(parts) { parts.sections == all }
 
   var placed = Set<SectionName>(), latest = Map<PartName, Size>()
   for done, part in all {
     invariant every name: SectionName {
-      placed.has(name) == all[..done].any(seen => seen.section_name() == name)
+      placed.has(name) == all[..done].any(seen => seen.name() == name)
     }
 
     invariant every name, index in latest { index < done and all[index].part_name == name }
     invariant every seen in all[..done] { latest.has(seen.part_name) }
 
-    if placed.has(part.section_name()) { return none }
+    if placed.has(part.name()) { return none }
     if latest.get(part.part_name) is some(index) and not part.is_like(all[index]) { return none }
-    placed.add(part.section_name())
+    placed.add(part.name())
     latest[part.part_name] = done
   }
 
@@ -163,7 +160,7 @@ pub fn Parts.of(all: [Part]) -> Parts? {
 
 // Returns the index of a section, if it's placed.
 pub fn Parts.find_section(self, wanted: SectionName) -> Size? {
-  @sections.find_where(part => part.section_name() == wanted)
+  @sections.find_where(part => part.name() == wanted)
 }
 
 // Returns the first name that isn't taken, counting up from `first`.
@@ -182,18 +179,18 @@ fn lowest_free_name(taken: [PartName], prefix: Prefix) -> PartName {
 }
 
 // Starts a new part, unlocked, under the lowest number that's free.
-pub fn Parts.add_part(edit self, part: Part) {
+pub fn Parts.add_part(edit self, part: Section) {
   // No part that's already there is renamed, or gains a section.
   claim @sections.size == old @sections.size + 1
     and @sections[..old @sections.size] == old @sections
   claim every other in old @sections { other.part_name != @sections[old @sections.size].part_name }
 
   name = lowest_free_name(@sections.map(other => other.part_name), part.part_name.prefix)
-  @sections.push(Part { ..part, part_name: name, is_locked: false })
+  @sections.push(Section { ..part, part_name: name, is_locked: false })
 }
 
 // Adds a section that its part lacks.
-pub fn Parts.add_section(edit self, part: Part) {
+pub fn Parts.add_section(edit self, part: Section) {
   require @sections.all(
     other => other.part_name != part.part_name
       or (other.letter != part.letter and other.is_like(part))
@@ -228,16 +225,16 @@ pub fn Parts.set_unused_pins(edit self, index: Size, unused_pins: [Text]) {
 
 pub fn Parts.set_value(edit self, name: PartName, value: Line) {
   @sections =
-    @sections.map(part => if part.part_name == name { Part { ..part, value } } else { part })
+    @sections.map(part => if part.part_name == name { Section { ..part, value } } else { part })
 }
 
 pub fn Parts.set_lock(edit self, name: PartName, is_locked: Bool) {
   @sections =
-    @sections.map(part => if part.part_name == name { Part { ..part, is_locked } } else { part })
+    @sections.map(part => if part.part_name == name { Section { ..part, is_locked } } else { part })
 }
 
 // Two sections are in one part afterward exactly if they were before.
-pub spec fn keeps_groups(before: [Part], after: [Part]) -> Bool {
+pub spec fn keeps_groups(before: [Section], after: [Section]) -> Bool {
   after.size == before.size and every i in 0..before.size {
     every j in 0..before.size {
       (after[i].part_name == after[j].part_name) == (before[i].part_name == before[j].part_name)
@@ -253,12 +250,12 @@ pub fn Parts.rename_part(edit self, index: Size, name: PartName) {
 
   claim keeps_groups(old @sections, @sections)
   claim if succeeds {
-    @sections[index] == Part { ..(old @sections)[index], part_name: name, is_locked: true }
+    @sections[index] == Section { ..(old @sections)[index], part_name: name, is_locked: true }
   }
 
   claim every i, part in old @sections {
     @sections[i]
-      == Part { ..part, part_name: @sections[i].part_name, is_locked: @sections[i].is_locked }
+      == Section { ..part, part_name: @sections[i].part_name, is_locked: @sections[i].is_locked }
   }
 
   claim every i, part in old @sections {
@@ -277,24 +274,24 @@ pub fn Parts.rename_part(edit self, index: Size, name: PartName) {
     name.prefix,
   )
   @sections = @sections.map(part => if part.part_name == was {
-    Part { ..part, part_name: name, is_locked: true }
+    Section { ..part, part_name: name, is_locked: true }
   } else if part.part_name == name {
-    Part { ..part, part_name: spare }
+    Section { ..part, part_name: spare }
   } else {
     part
   })
 }
 
 // Both have their bodies and their pins on the same squares, so the same wires reach them.
-pub spec fn has_same_place(a: Part, b: Part) -> Bool {
+pub spec fn has_same_place(a: Section, b: Section) -> Bool {
   every point: Point {
     a.has_pin_at(point) == b.has_pin_at(point) and a.has_body_at(point) == b.has_body_at(point)
   }
 }
 
 // Whether `part` has the name, letter, symbol, value and lock of `role`.
-pub spec fn plays(part: Part, role: Part) -> Bool {
-  part.section_name() == role.section_name()
+pub spec fn plays(part: Section, role: Section) -> Bool {
+  part.name() == role.name()
     and part.symbol == role.symbol
     and part.value == role.value
     and part.is_locked == role.is_locked
@@ -303,10 +300,10 @@ pub spec fn plays(part: Part, role: Part) -> Bool {
 pub data ShapeWouldChange {}
 
 // Returns another section as it would be in this one's place, with its marks on the same squares.
-fn Part.recast_as(self, role: Part) -> Part {
+fn Section.recast_as(self, role: Section) -> Section {
   claim if succeeds { plays(result, role) and has_same_place(self, result) }
 
-  var recast = Part { ..role, at: @at, orientation: @orientation }
+  var recast = Section { ..role, at: @at, orientation: @orientation }
   footprint = recast.footprint()
   if not footprint.has_shape_of(@footprint()) { fail ShapeWouldChange {} }
   marked = @pins().filter(pin => pin.is_unused).map(pin => pin.at)
@@ -322,12 +319,12 @@ pub fn Parts.reassign(edit self, index: Size, owner: Size, letter: Letter) {
 
   claim if fails { self == old self }
   claim if succeeds {
-    is_reassigned(old @sections, @sections, index, Part { ..(old @sections)[owner], letter })
+    is_reassigned(old @sections, @sections, index, Section { ..(old @sections)[owner], letter })
   }
 
-  role = Part { ..@sections[owner], letter }
+  role = Section { ..@sections[owner], letter }
   recast = @sections[index].recast_as(role)
-  if @find_section(role.section_name()) is some(holder) {
+  if @find_section(role.name()) is some(holder) {
     @sections[holder] = @sections[holder].recast_as(@sections[index])
   }
 
@@ -336,12 +333,12 @@ pub fn Parts.reassign(edit self, index: Size, owner: Size, letter: Letter) {
 
 // The section at `index` has the role, and any that had it has that section's. No other changes,
 // and every pin is where it was.
-pub spec fn is_reassigned(before: [Part], after: [Part], index: Size, role: Part) -> Bool {
+pub spec fn is_reassigned(before: [Section], after: [Section], index: Size, role: Section) -> Bool {
   after.size == before.size and index < before.size and every i, part in before {
     has_same_place(part, after[i])
       and if i == index {
         plays(after[i], role)
-      } else if part.section_name() == role.section_name() {
+      } else if part.name() == role.name() {
         plays(after[i], before[index])
       } else {
         after[i] == part
@@ -360,18 +357,18 @@ pub fn Parts.renumber(edit self) {
   }
 
   claim every i, part in old @sections {
-    @sections[i] == Part {
+    @sections[i] == Section {
       ..part,
       part_name: PartName { ..part.part_name, number: @sections[i].part_name.number },
     }
   }
 
   names = names_in_reading_order(@sections)
-  @sections = @sections.map(part => Part { ..part, part_name: names[part.part_name] })
+  @sections = @sections.map(part => Section { ..part, part_name: names[part.part_name] })
 }
 
 // Returns the new name for each old one.
-fn names_in_reading_order(parts: [Part]) -> Map<PartName, PartName> {
+fn names_in_reading_order(parts: [Section]) -> Map<PartName, PartName> {
   claim every part in parts {
     result.has(part.part_name) and (not part.is_locked or result[part.part_name] == part.part_name)
   }

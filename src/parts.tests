@@ -1,14 +1,12 @@
 fn name(typed: Str) -> PartName { PartName.read(typed) else panic("that's a name") }
 
-fn names(parts: Parts) -> Text {
-  parts.sections.map(part => "{part.section_name()}").join(" ")
-}
+fn names(parts: Parts) -> Text { parts.sections.map(part => "{part.name()}").join(" ") }
 
 // Each place is a sheet, an x and a y.
 fn resistors_at(places: [(Int, Int, Int)]) -> Parts {
   var parts = Parts.new()
   for (sheet, x, y) in places {
-    parts.add_part(Part.new(:stock(:resistor), Point { sheet, x, y }))
+    parts.add_part(Section.new(:stock(:resistor), Point { sheet, x, y }))
   }
 
   parts
@@ -34,7 +32,7 @@ test "a new part gets the lowest number that's free for its prefix" {
   var parts = resistors_at([(1, 0, 0), (1, 9, 0), (1, 18, 0)])
   parts.remove_section(1)
   for stock in [symbols.Stock.capacitor, :resistor, :electrolytic, :resistor] {
-    parts.add_part(Part.new(:stock(stock), Point { sheet: 2, x: 0, y: 0 }))
+    parts.add_part(Section.new(:stock(stock), Point { sheet: 2, x: 0, y: 0 }))
   }
 
   expect names(parts) == "R1 R3 C1 R2 C2 R4"
@@ -69,10 +67,15 @@ test "a name can be taken from an unlocked part, but not from a locked one" {
 fn two_duals() -> Parts {
   var parts = Parts.new()
   for x in [20, 10] {
-    parts.add_part(Part.new(:stock(:dual_op_amp), Point { sheet: 1, x, y: 0 }))
+    parts.add_part(Section.new(:stock(:dual_op_amp), Point { sheet: 1, x, y: 0 }))
   }
 
-  parts.add_section(Part { ..parts.sections[0], letter: 'B', at: Point { sheet: 1, x: 0, y: 0 } })
+  parts.add_section(Section {
+    ..parts.sections[0],
+    letter: 'B',
+    at: Point { sheet: 1, x: 0, y: 0 },
+  })
+
   parts
 }
 

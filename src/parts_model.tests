@@ -194,7 +194,7 @@ fn expect_agreement(editor: App, board: Board) {
   }
 
   expect placed == Set.of(editor.design().parts.sections.map(part => {
-    (part.at, "{part.section_name()}", part.symbol.title(), "{part.value}", part.is_locked)
+    (part.at, "{part.name()}", part.symbol.title(), "{part.value}", part.is_locked)
   }))
 
   warned = editor.shown().warnings.filter(warning => warning is :missing_section(_))

@@ -5,7 +5,7 @@ import ./art
 import ./captions { Subject }
 import ./geometry { Direction, Point, Rect }
 import ./nets { Net }
-import ./parts { Part, SectionName }
+import ./parts { Section, SectionName }
 import ./snapshot { Snapshot }
 import ./symbols { Footprint }
 import ./wiring { Wire }
@@ -68,7 +68,7 @@ fn paint_grid(edit frame: Frame, viewport: Viewport) {
 fn paint_body(
   edit frame: Frame,
   viewport: Viewport,
-  part: Part,
+  part: Section,
   footprint: Footprint,
   style: Style,
 ) {
@@ -112,7 +112,7 @@ fn paint_box(edit frame: Frame, viewport: Viewport, footprint: Footprint, style:
 }
 
 // Paints a part that isn't connected to anything, such as one that's being placed.
-pub fn paint_lone_part(edit frame: Frame, viewport: Viewport, part: Part, style: Style) {
+pub fn paint_lone_part(edit frame: Frame, viewport: Viewport, part: Section, style: Style) {
   footprint = part.footprint()
   paint_body(edit frame, viewport, part, footprint, style)
   for pin in footprint.pins { viewport.put(edit frame, pin.at, 0, "○", style) }
@@ -219,11 +219,7 @@ fn paint_parts(edit frame: Frame, viewport: Viewport, shown: Snapshot) {
   for index, footprint in shown.footprints {
     if not footprint.body.grown(1).overlaps(viewport.area()) { continue }
     part = shown.design.parts.sections[index]
-    style = if warned_parts.has(part.section_name()) {
-      warning_style
-    } else {
-      Style { color: :cyan }
-    }
+    style = if warned_parts.has(part.name()) { warning_style } else { Style { color: :cyan } }
 
     paint_body(edit frame, viewport, part, footprint, style)
     for pin in part.pins() {

@@ -69,7 +69,7 @@ fn is_red(drawn: Design, point: Point) -> Bool {
 
 test "a part is red if something is under it" {
   var contents = Design.new().contents()
-  contents.sections.push(Part.new(:stock(:resistor), origin))
+  contents.sections.push(Section.new(:stock(:resistor), origin))
   expect not is_red(Design.of(contents), origin)
   contents.labels.push(Label { at: origin.plus(1, 0), name: "A" })
   expect is_red(Design.of(contents), origin)
@@ -77,9 +77,9 @@ test "a part is red if something is under it" {
 
 test "an unused pin's cross is red if it's connected" {
   var drawn = Design.new()
-  drawn.place_new_part(Part.new(:stock(:resistor), origin))
+  drawn.place_new_part(Section.new(:stock(:resistor), origin))
   drawn.toggle_unused(origin.plus(2, 0))
   expect not is_red(drawn, origin.plus(2, 0))
-  drawn.place_new_part(Part.new(:stock(:resistor), origin.plus(4, 0)))
+  drawn.place_new_part(Section.new(:stock(:resistor), origin.plus(4, 0)))
   expect is_red(drawn, origin.plus(2, 0))
 }

@@ -4,7 +4,7 @@ import extra/tui
 import ./captions { Caption }
 import ./design { Label, Sheet }
 import ./geometry { Point, Rect }
-import ./parts { Part }
+import ./parts { Section }
 import ./snapshot { Snapshot }
 import ./symbols { Footprint, Stock }
 import ./wiring
@@ -97,7 +97,7 @@ fn Page.caption(self, caption: Caption) -> Html {
   "<text x='{at}' y='{y + 5}' text-anchor='{anchor}' fill='{color}' font-weight='{weight}'>{caption.text}</text>\n"
 }
 
-fn Page.stock_part(self, stock: Stock, part: Part) -> Html {
+fn Page.stock_part(self, stock: Stock, part: Section) -> Html {
   (lines, solids) = if stock.is_supply_section(part.letter) { supply_paths } else { paths(stock) }
   (a, b) = part.orientation.apply(1, 0)
   (c, d) = part.orientation.apply(0, 1)
@@ -106,7 +106,7 @@ fn Page.stock_part(self, stock: Stock, part: Part) -> Html {
   "<g stroke='#8c1c13' transform='matrix({a} {b} {c} {d} {x} {y})'><path fill='none' d='{lines}'/>{solid}</g>\n"
 }
 
-fn Page.pin_numbers(self, stock: Stock, part: Part, footprint: Footprint) -> List<Html> {
+fn Page.pin_numbers(self, stock: Stock, part: Section, footprint: Footprint) -> List<Html> {
   (x, y) = @pixel(part.at)
   var numbers = List<Html>()
   for i, place in number_places(stock, stock.is_supply_section(part.letter)) {

@@ -21,8 +21,8 @@ test "the picture has a dot only where wires are joined" {
 test "a part is drawn as it's turned, and its value is only text" {
   var drawn = Design.new()
   turned = Orientation {}.turned()
-  drawn.place_new_part(Part {
-    ..Part.new(:stock(:diode), point(0, 0)),
+  drawn.place_new_part(Section {
+    ..Section.new(:stock(:diode), point(0, 0)),
     orientation: turned,
     value: "<b>&",
   })
@@ -86,7 +86,7 @@ fn expect_leads_on_pins(shape: Shape, footprint: Footprint, page: Registration) 
 }
 
 // Exports a part by itself, and reads its shape back.
-fn exported(part: Part) -> (Shape, Registration) {
+fn exported(part: Section) -> (Shape, Registration) {
   var drawn = Design.new()
   drawn.place_new_part(part)
   [element] =
@@ -103,8 +103,8 @@ fn any_orientation() -> Orientation {
   }
 }
 
-fn turned_part(stock: Stock, letter: Letter?) -> Part {
-  Part { ..Part.new(:stock(stock), point(3, -7)), letter, orientation: any_orientation() }
+fn turned_part(stock: Stock, letter: Letter?) -> Section {
+  Section { ..Section.new(:stock(stock), point(3, -7)), letter, orientation: any_orientation() }
 }
 
 test "each shape has a lead to every pin, and nothing else of it could touch a wire" {
@@ -114,7 +114,7 @@ test "each shape has a lead to every pin, and nothing else of it could touch a w
   expect_leads_on_pins(shape, part.footprint(), page)
 }
 
-fn nearest_pin(part: Part, page: Registration, to: Pixel) -> Text {
+fn nearest_pin(part: Section, page: Registration, to: Pixel) -> Text {
   nearest = part.pins().min_by(pin => {
     at = page.pixel_of(pin.at)
     (at.x - to.x).pow(2) + (at.y - to.y).pow(2)
@@ -236,7 +236,7 @@ fn expect_wires_and_dots(printed: Printed, page: Registration, drawn: Design, pa
   expect Set.of(printed.dots.map(dot => page.point_at(dot))) == Set.of(joints)
 }
 
-fn expect_part(printed: Printed, page: Registration, shape: Shape, part: Part) {
+fn expect_part(printed: Printed, page: Registration, shape: Shape, part: Section) {
   expect_leads_on_pins(shape, part.footprint(), page)
   for pin in part.footprint().pins {
     if part.symbol is :own(_) {

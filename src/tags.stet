@@ -1,7 +1,7 @@
 // The short wires that lead from a pin to a label, and move with the pin's part.
 import ./design { Design, Refusal }
 import ./geometry { Orientation, Point }
-import ./parts { Part }
+import ./parts { Section }
 import ./wiring { Wire }
 
 const longest_tag = 5
@@ -24,18 +24,18 @@ pub spec fn is_tag(drawn: Design, tag: Tag) -> Bool {
     and not (any part in drawn.parts.sections { part.has_pin_at(tag.label) })
 }
 
-pub spec fn are_tags_of(drawn: Design, part: Part, found: [Tag]) -> Bool {
+pub spec fn are_tags_of(drawn: Design, part: Section, found: [Tag]) -> Bool {
   every tag in found { part.has_pin_at(tag.pin) and is_tag(drawn, tag) }
 }
 
-pub spec fn has_tag_to(drawn: Design, part: Part, point: Point) -> Bool {
+pub spec fn has_tag_to(drawn: Design, part: Section, point: Point) -> Bool {
   any tag: Tag {
     tag.label == point and part.has_pin_at(tag.pin) and is_tag(drawn, tag)
   }
 }
 
 // Returns the tags of one of the design's parts, in the order of its pins.
-pub fn find(drawn: Design, part: Part) -> List<Tag> {
+pub fn find(drawn: Design, part: Section) -> List<Tag> {
   claim every tag in result { part.has_pin_at(tag.pin) and is_tag(drawn, tag) }
 
   all_pins = drawn.pins()
@@ -72,7 +72,7 @@ pub fn Tag.carried(self, pin: Point, was: Orientation, now: Orientation) -> Tag 
 pub fn Tag.swallows_any(self, wires: [Wire]) -> Bool { wires.any(wire => @wire().includes(wire)) }
 
 // Refuses tags that anything has come to touch, or that are beyond the sheet's edge.
-pub fn check(after: Design, moved: Part, new_tags: [Tag]) {
+pub fn check(after: Design, moved: Section, new_tags: [Tag]) {
   found = find(after, moved)
   if not new_tags.all(tag => found.has(tag)) { fail Refusal.tag_is_touched }
   if not after.is_on_paper() { fail Refusal.off_the_paper }

@@ -4,7 +4,7 @@ import ./design { Design, Label, Refusal }
 import ./drag { has_same_connections, leaves_other_wires }
 import ./geometry { Orientation, Point }
 import ./nets { Net, Nets }
-import ./parts { Part, PartPin }
+import ./parts { Section, PartPin }
 import ./tags { Tag, are_tags_of, has_tag_to }
 import ./wiring { Stretch, covers, has_end_at, has_stretch }
 import ./words { Word }
@@ -14,7 +14,11 @@ pub fn transferred(before: Design, index: Size, at: Point, orientation: Orientat
   require index < before.parts.sections.size, at.sheet != before.parts.sections[index].at.sheet
 
   claim if succeeds {
-    takes_one_part(before, result, index, Part { ..before.parts.sections[index], at, orientation })
+    takes_one_part(before, result, index, Section {
+      ..before.parts.sections[index],
+      at,
+      orientation,
+    })
   }
 
   claim if succeeds {
@@ -24,7 +28,7 @@ pub fn transferred(before: Design, index: Size, at: Point, orientation: Orientat
   }
 
   part = before.parts.sections[index]
-  moved = Part { ..part, at, orientation }
+  moved = Section { ..part, at, orientation }
   plan = Plan.of(before, part, moved)
   after = plan.carried_out(before, index, moved)
   if not drag.keeps_connections(before, after, part.pins() + after.parts.sections[index].pins()) {
@@ -35,7 +39,7 @@ pub fn transferred(before: Design, index: Size, at: Point, orientation: Orientat
 }
 
 // The part is where it was put, no other changes, and nothing that ought to stay is lost.
-spec fn takes_one_part(before: Design, after: Design, index: Size, moved: Part) -> Bool {
+spec fn takes_one_part(before: Design, after: Design, index: Size, moved: Section) -> Bool {
   index < before.parts.sections.size
     and after.parts.sections == before.parts.sections.with_item_at(index, moved)
     and keeps_all_but_tags(before, before.parts.sections[index], after)
@@ -46,7 +50,7 @@ spec fn takes_one_part(before: Design, after: Design, index: Size, moved: Part) 
     and after.own_symbols == before.own_symbols
 }
 
-spec fn keeps_all_but_tags(before: Design, part: Part, after: Design) -> Bool {
+spec fn keeps_all_but_tags(before: Design, part: Section, after: Design) -> Bool {
   every wire in before.wires {
     has_tag_to(before, part, wire.from)
       or has_tag_to(before, part, wire.to)
@@ -56,7 +60,7 @@ spec fn keeps_all_but_tags(before: Design, part: Part, after: Design) -> Bool {
   }
 }
 
-spec fn may_go_along(before: Design, part: Part, label: Label) -> Bool {
+spec fn may_go_along(before: Design, part: Section, label: Label) -> Bool {
   has_tag_to(before, part, label.at)
     or (part.has_pin_at(label.at) and not has_end_at(before.wires, label.at))
 }
@@ -71,12 +75,12 @@ data Plan {
   new_names: Map<Net, Word> = Map(),
 }
 
-spec fn Plan.lifts_only_from(self, before: Design, part: Part) -> Bool {
+spec fn Plan.lifts_only_from(self, before: Design, part: Section) -> Bool {
   are_tags_of(before, part, @old_tags)
     and every label in @lifted_labels { may_go_along(before, part, label) }
 }
 
-fn Plan.of(before: Design, part: Part, moved: Part) -> Plan {
+fn Plan.of(before: Design, part: Section, moved: Section) -> Plan {
   claim result.lifts_only_from(before, part)
 
   (found, all_pins, new_pins) = (before.nets(), before.pins(), moved.pins())
@@ -136,7 +140,7 @@ fn free_name(labels: [Label]) -> Word {
   }
 }
 
-fn Plan.carried_out(self, before: Design, index: Size, moved: Part) -> Design {
+fn Plan.carried_out(self, before: Design, index: Size, moved: Section) -> Design {
   proved require index < before.parts.sections.size
     and drag.is_moved(before.parts.sections[index], moved)
   proved require @lifts_only_from(before, before.parts.sections[index])

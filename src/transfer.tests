@@ -25,7 +25,7 @@ fn two_resistors() -> Design {
   var drawn = Design.new()
   drawn.add_sheet("Second")
   for x in [0, 10] {
-    drawn.place_new_part(Part.new(:stock(:resistor), point(1, x, 0)))
+    drawn.place_new_part(Section.new(:stock(:resistor), point(1, x, 0)))
   }
 
   drawn.add_wires([wire(1, (2, 0), (8, 0)), wire(1, (-2, 0), (-4, 0))])
@@ -90,7 +90,7 @@ test "nor is one that another pin has just been given" {
   var drawn = Design.new()
   drawn.add_sheet("Second")
   drawn.place_new_part(
-    Part.new(:own(OwnSymbol { title: "Chip", prefix: "U", pins }), point(1, 0, 0))
+    Section.new(:own(OwnSymbol { title: "Chip", prefix: "U", pins }), point(1, 0, 0))
   )
   drawn.add_wires(drawn.pins().map(pin => Wire.between(pin.at, pin.at.step(:down))))
   drawn.put_label(Label { at: point(1, 0, 9), name: "N$1" })
@@ -101,7 +101,7 @@ test "it's refused if the part would cover something, or its tag would be under 
   var wired = two_resistors(), labeled = two_resistors(), crowded = two_resistors()
   wired.add_wires([wire(2, (0, -3), (0, 3))])
   labeled.put_label(Label { at: point(2, 1, 0), name: "X" })
-  crowded.place_new_part(Part.new(:stock(:jack), point(2, -5, 0)))
+  crowded.place_new_part(Section.new(:stock(:jack), point(2, -5, 0)))
   expect sent_away(wired) fails Refusal.on_a_wire
   expect sent_away(labeled) fails Refusal.on_a_label
   expect sent_away(crowded) fails Refusal.on_a_part
@@ -109,7 +109,7 @@ test "it's refused if the part would cover something, or its tag would be under 
 
 test "it's refused if it would leave a label under a part, in a file that was edited by hand" {
   var contents = two_resistors().contents()
-  contents.sections.push(Part.new(:stock(:jack), point(1, 3, 1)))
+  contents.sections.push(Section.new(:stock(:jack), point(1, 3, 1)))
   expect sent_away(Design.of(contents)) fails Refusal.on_a_part
 }
 

@@ -142,7 +142,7 @@ fn subject_line(app: App) -> Text {
   part = shown.design.parts.sections[shown.design.section_at(app.cursor) else return ""]
   title = part.symbol.title()
   value = if part.value == title { "" } else { part.value[..] }
-  " {part.section_name()}{if part.is_locked { " (locked)" } else { "" }}: {title} {value}"
+  " {part.name()}{if part.is_locked { " (locked)" } else { "" }}: {title} {value}"
 }
 
 fn hint(app: App) -> Str {

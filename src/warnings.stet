@@ -4,7 +4,7 @@ import ./covering { Cover, covers_something }
 import ./design { Design, Label }
 import ./geometry { Point }
 import ./nets { Net, Nets, Node }
-import ./parts { Part, PartPin }
+import ./parts { Section, PartPin }
 import ./symbols { Letter }
 import ./whole_parts { Gap, is_gap, lacks }
 
@@ -62,7 +62,7 @@ spec fn are_different_rails(a: Label, b: Label) -> Bool {
 }
 
 // Whether this is the + pin of a stock battery, and is connected to its - pin.
-spec fn is_shorted_battery(drawn: Design, part: Part, plus: PartPin) -> Bool {
+spec fn is_shorted_battery(drawn: Design, part: Section, plus: PartPin) -> Bool {
   part.symbol is :stock(:battery)
     and part.pins() returns _
     and part.pins().has(plus)
@@ -113,7 +113,7 @@ pub fn find(drawn: Design) -> List<Warning> {
     every point: Point {
       if covers_something(drawn, part, point) {
         any warning in result {
-          warning is :under_section(cover) and cover.section == part.section_name()
+          warning is :under_section(cover) and cover.section == part.name()
         }
       }
     }
@@ -143,7 +143,7 @@ pub fn find(drawn: Design) -> List<Warning> {
         is_shorted_battery(drawn, part, plus)
       }
       :under_section(cover) => any part in drawn.parts.sections {
-        part.section_name() == cover.section and covers_something(drawn, part, cover.at)
+        part.name() == cover.section and covers_something(drawn, part, cover.at)
       }
     }
   }

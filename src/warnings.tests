@@ -1,6 +1,6 @@
 import ./bench { Bench, clear_line }
 import ./file_format
-import ./parts { Part }
+import ./parts { Section }
 import ./wiring { Wire }
 
 fn point(x: Int, sheet: Int = 1) -> Point { Point { sheet, x, y: 0 } }
@@ -11,13 +11,13 @@ fn Design.rail(edit self, name: Str, at: Point) { @put_label(Label { at, name, i
 
 test "a pin is loose until it reaches another pin, even on a rail" {
   var drawn = Design.new()
-  drawn.place_new_part(Part.new(:stock(:resistor), point(0)))
+  drawn.place_new_part(Section.new(:stock(:resistor), point(0)))
   drawn.add_wires([Wire.between(point(2), point(5))])
   drawn.put_label(Label { at: point(5), name: "OUT" })
   expect messages(drawn) == ["Pin R1.1 is loose.", "Pin R1.2 is loose."]
 
   drawn.rail("GND", point(-2))
-  drawn.place_new_part(Part.new(:stock(:diode), point(0, sheet: 2)))
+  drawn.place_new_part(Section.new(:stock(:diode), point(0, sheet: 2)))
   drawn.put_label(Label { at: point(2, sheet: 2), name: "OUT" })
   expect messages(drawn) == ["Pin D1.A is loose.", "Pin R1.1 is loose."]
 
@@ -27,7 +27,7 @@ test "a pin is loose until it reaches another pin, even on a rail" {
 
 test "a pin that's marked as unused gets no warning" {
   var drawn = Design.new()
-  drawn.place_new_part(Part.new(:stock(:resistor), point(0)))
+  drawn.place_new_part(Section.new(:stock(:resistor), point(0)))
   drawn.toggle_unused(point(2))
   expect messages(drawn) == ["Pin R1.1 is loose."]
   drawn.toggle_unused(point(2))
@@ -36,7 +36,7 @@ test "a pin that's marked as unused gets no warning" {
 
 test "rails are joined through a label on another sheet, but not through a part" {
   var drawn = Design.new()
-  drawn.place_new_part(Part.new(:stock(:resistor), point(0)))
+  drawn.place_new_part(Section.new(:stock(:resistor), point(0)))
   drawn.add_wires([Wire.between(point(2), point(5))])
   drawn.rail("GND", point(-2))
   drawn.rail("+9V", point(4))
@@ -52,18 +52,18 @@ test "rails are joined through a label on another sheet, but not through a part"
 
 test "a section that covers another of its own part is warned of by its letter" {
   var contents = Design.new().contents()
-  first = Part.new(:stock(:dual_op_amp), point(0))
-  contents.sections.extend([Part { ..first, letter: 'C', at: point(3) }, first])
+  first = Section.new(:stock(:dual_op_amp), point(0))
+  contents.sections.extend([Section { ..first, letter: 'C', at: point(3) }, first])
   expect messages(Design.of(contents)).filter(message => message.contains("under"))
     == ["Something is under U1C."]
 }
 
 test "missing sections come after marked pins and before loose ones, and lead to the first letter" {
   var drawn = Design.new()
-  quad = Part.new(:stock(:quad_op_amp), point(0))
-  drawn.place_new_part(Part { ..quad, letter: 'E' })
-  drawn.place_section(Part { ..quad, letter: 'C', at: point(10) })
-  drawn.place_new_part(Part.new(:stock(:resistor), point(14)))
+  quad = Section.new(:stock(:quad_op_amp), point(0))
+  drawn.place_new_part(Section { ..quad, letter: 'E' })
+  drawn.place_section(Section { ..quad, letter: 'C', at: point(10) })
+  drawn.place_new_part(Section.new(:stock(:resistor), point(14)))
   drawn.toggle_unused(point(16))
   drawn.rail("VB", point(16))
   drawn.rail("VB", point(0).plus(0, 2))

@@ -1,10 +1,10 @@
 // Gathers the sections that are placed into parts, and finds those that are missing.
 import ./geometry { Point }
-import ./parts { Part, PartName, Parts, SectionName }
+import ./parts { Section, PartName, Parts, SectionName }
 import ./symbols { Letter }
 
 // Returns the first placed section of each part, in the order of their names.
-pub fn firsts(placed: [Part]) -> List<Part> {
+pub fn firsts(placed: [Section]) -> List<Section> {
   // Each part is there just once.
   claim every part in placed {
     any first in result { first.part_name == part.part_name }
@@ -16,7 +16,7 @@ pub fn firsts(placed: [Part]) -> List<Part> {
 
   claim every first in result { is_first(placed, first) }
 
-  var found = Map<PartName, Part>()
+  var found = Map<PartName, Section>()
   for done, part in placed {
     invariant every name, first in found {
       first.part_name == name and is_first(placed[..done], first)
@@ -35,14 +35,14 @@ pub fn firsts(placed: [Part]) -> List<Part> {
   found.keys().sorted().map(name => found[name])
 }
 
-spec fn is_first(placed: [Part], first: Part) -> Bool {
+spec fn is_first(placed: [Section], first: Section) -> Bool {
   placed.has(first) and every part in placed {
     if part.part_name == first.part_name { (first.letter else 'A') <= (part.letter else 'A') }
   }
 }
 
 // Whether this part's symbol has a section with that letter, which is nowhere among `placed`.
-pub spec fn lacks(placed: [Part], part: Part, letter: Letter) -> Bool {
+pub spec fn lacks(placed: [Section], part: Section, letter: Letter) -> Bool {
   part.symbol.letters().has(letter)
     and every other in placed { other.part_name != part.part_name or other.letter != letter }
 }
@@ -50,7 +50,7 @@ pub spec fn lacks(placed: [Part], part: Part, letter: Letter) -> Bool {
 // A section that isn't placed, and where its part's first placed letter is.
 pub data Gap { missing: SectionName, at: Point }
 
-pub spec fn is_gap(placed: [Part], gap: Gap) -> Bool {
+pub spec fn is_gap(placed: [Section], gap: Gap) -> Bool {
   gap.missing.letter is some(letter) and any part in placed {
     part.part_name == gap.missing.part_name
       and lacks(placed, part, letter)
@@ -60,7 +60,7 @@ pub spec fn is_gap(placed: [Part], gap: Gap) -> Bool {
 }
 
 // Whether every section that this part lacks is among those found.
-spec fn names_gaps(found: [Gap], placed: [Part], part: Part) -> Bool {
+spec fn names_gaps(found: [Gap], placed: [Section], part: Section) -> Bool {
   every letter: Letter {
     if lacks(placed, part, letter) {
       any gap in found {
@@ -76,10 +76,10 @@ pub fn gaps(parts: Parts) -> List<Gap> {
   claim every gap in result { is_gap(parts.sections, gap) }
 
   lettered = parts.sections.filter(part => part.letter is not none)
-  placed = Set.of(lettered.map(part => part.section_name()))
+  placed = Set.of(lettered.map(part => part.name()))
   prove every name: SectionName {
     if name.letter is not none {
-      placed.has(name) == any part in parts.sections { part.section_name() == name }
+      placed.has(name) == any part in parts.sections { part.name() == name }
     }
   }
 
