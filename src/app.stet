@@ -37,7 +37,7 @@ pub fn Mode.can_leave_sheet(self) -> Bool { self is :browsing | :placing(_) | :d
 // Unless it `starts_part`, `held` is a missing section of the part whose name it has.
 pub data Placement { held: Section, starts_part: Bool }
 
-// `held` is the part as it would be put down. `preview` is none while that would be refused.
+// `held` is the section as it would be put down. `preview` is none while that would be refused.
 pub data Drag { index: Size, held: Section, preview: Frozen<Snapshot>? }
 
 // `preview` is the design with the trail drawn into it.
@@ -46,8 +46,8 @@ pub data Sketch { trail: Trail, preview: Frozen<Snapshot> }
 pub data Choice { search: Text = "", selected: Size = 0 }
 
 pub type Question =
-  | value(part: Size)
-  | name(part: Size)
+  | value(section: Size)
+  | name(section: Size)
   | label(is_rail: Bool)
   | sheet_title
   | new_sheet
@@ -143,7 +143,7 @@ pub fn App.sheet_index(self) -> Size {
   @design().sheet_index(@cursor.sheet) else panic("the cursor is on a sheet")
 }
 
-// The cursor lands on the lit net if that sheet has it, so that the net stays lit. A part that's
+// The cursor lands on the lit net if that sheet has it, so that the net stays lit. A section that's
 // being held goes along.
 pub fn App.open_sheet(edit self, index: Int) {
   id = @design().sheets.get(index)?.id else return @notice.add("There's no sheet {index + 1}.")
@@ -177,7 +177,7 @@ fn App.remove_sheet(edit self) {
   @notice = "The sheet is deleted. Press u to bring it back."
 }
 
-// Returns the index of the part under the cursor.
+// Returns the index of the section under the cursor.
 fn App.pointed_section(self) -> Size {
   @design().section_at(@cursor) else fail Refusal.no_part_here
 }
@@ -192,7 +192,7 @@ pub fn App.move_cursor(edit self, direction: Direction, steps: Int) {
   @bring_held_section()
 }
 
-// Has any part that's being held follow the cursor.
+// Has any section that's being held follow the cursor.
 fn App.bring_held_section(edit self) {
   if edit @mode is :placing(placement) { placement.held.at = @cursor }
   if @mode is :dragging(Drag { index, held, .. }) { @hold(index, Section { ..held, at: @cursor }) }
@@ -208,16 +208,16 @@ pub fn App.start_dragging(edit self) {
 // Each place is tried from where the drag began, so the way that the cursor came leaves no trace.
 fn App.hold(edit self, index: Size, held: Section) {
   @mode = :dragging(Drag { index, held, preview: none })
-  preview = Snapshot.of(with_part_moved(@design(), index, held))
+  preview = Snapshot.of(with_section_moved(@design(), index, held))
   @mode = :dragging(Drag { index, held, preview })
 }
 
 fn App.put_down(edit self, index: Size, held: Section) {
-  @commit(with_part_moved(@design(), index, held))
+  @commit(with_section_moved(@design(), index, held))
   @cursor = held.at
 }
 
-fn with_part_moved(drawn: Design, index: Size, held: Section) -> Design {
+fn with_section_moved(drawn: Design, index: Size, held: Section) -> Design {
   if held.at.sheet == drawn.parts.sections[index].at.sheet {
     drag.dragged(drawn, index, held.at, held.orientation)
   } else {
@@ -277,7 +277,7 @@ pub fn App.start_copying(edit self) {
   @mode = :placing(Placement { held, starts_part: gap is none })
 }
 
-// Turns or flips the part that's being held, or else the one under the cursor.
+// Turns or flips the section that's being held, or else the one under the cursor.
 pub fn App.reorient(edit self, change: fn(Orientation) -> Orientation) {
   match copy @mode {
     :placing(Placement { held, starts_part }) => {
@@ -288,8 +288,8 @@ pub fn App.reorient(edit self, change: fn(Orientation) -> Orientation) {
       @hold(index, Section { ..held, orientation: change(held.orientation) })
     :browsing => {
       index = @pointed_section()
-      part = @design().parts.sections[index]
-      @put_down(index, Section { ..part, orientation: change(part.orientation) })
+      section = @design().parts.sections[index]
+      @put_down(index, Section { ..section, orientation: change(section.orientation) })
     }
     else => {}
   }
@@ -322,11 +322,11 @@ pub fn App.toggle_dot(edit self) {
 pub fn App.toggle_lock(edit self) {
   index = @pointed_section()
   @change((edit draft) => draft.toggle_lock(index))
-  part = @design().parts.sections[index]
-  @notice = if part.is_locked {
-    "{part.part_name} is locked."
+  section = @design().parts.sections[index]
+  @notice = if section.is_locked {
+    "{section.part_name} is locked."
   } else {
-    "{part.part_name} is unlocked."
+    "{section.part_name} is unlocked."
   }
 }
 
@@ -365,10 +365,11 @@ pub fn App.answer(edit self, question: Question, typed: Str) {
   text = Line.of(unicode.trim(typed)) else fail Refusal.bad_text
   (at, sheet) = (@cursor, @sheet_index())
   @change((edit draft) => match question {
-    :value(part) => draft.set_value(part, text)
-    :name(part) => match (SectionName.read(text) else fail Refusal.bad_name) {
-      SectionName { part_name, letter: none } => draft.rename_part(part, part_name)
-      SectionName { part_name, letter: some(letter) } => draft.name_section(part, part_name, letter)
+    :value(section) => draft.set_value(section, text)
+    :name(section) => match (SectionName.read(text) else fail Refusal.bad_name) {
+      SectionName { part_name, letter: none } => draft.rename_part(section, part_name)
+      SectionName { part_name, letter: some(letter) } =>
+        draft.name_section(section, part_name, letter)
     }
     :label(is_rail) => {
       draft.put_label(Label {

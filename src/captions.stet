@@ -1,5 +1,5 @@
-// Finds room on the sheets for the text that goes beside each part and label, so that it hides as
-// little as it can. Two characters fit in a square.
+// Finds room on the sheets for the text that goes beside each section and label, so that it hides
+// as little as it can. Two characters fit in a square.
 import extra/tui
 import ./design { Design, Label }
 import ./geometry { Direction, Point, Rect }
@@ -18,7 +18,7 @@ pub data Caption { text: Text, subject: Subject, at: Point, align: Align, is_cro
 pub fn Caption.shift(self) -> Int {
   last = tui.display_width(@text) - 1
 
-  // A part's art spills one column past its body.
+  // A section's art spills one column past its body.
   gap = if @subject is :name | :locked_name | :value { 1 } else { 0 }
   match @align {
     :left => gap
@@ -103,7 +103,8 @@ fn closeness(layout: [Caption], is_in: fn(Rect) -> Bool) -> Int {
   if is_above_or_below { 1 } else { 0 }
 }
 
-// Whether a reader would take these captions to be about some other label or part than their owner.
+// Whether a reader would take these captions to be about some other label or section than their
+// owner.
 fn Clutter.misleads(self, layout: [Caption], owner: Rect) -> Bool {
   others = if layout[0].subject is :label { @labels } else { @bodies }
   closeness(layout, strip => others.count_in(strip) > 0)
@@ -120,12 +121,12 @@ fn Clutter.settle(edit self, layouts: [List<Caption>], owner: Rect) -> List<Capt
   placed
 }
 
-fn part_layouts(part: Section, body: Rect) -> List<List<Caption>> {
-  (left, right) = (body.low.x - 1 - part.at.x, body.high.x + 1 - part.at.x)
-  (top, bottom) = (body.low.y - 1 - part.at.y, body.high.y + 1 - part.at.y)
-  extra = if part.value.is_empty() { 0 } else { 1 }
+fn section_layouts(section: Section, body: Rect) -> List<List<Caption>> {
+  (left, right) = (body.low.x - 1 - section.at.x, body.high.x + 1 - section.at.x)
+  (top, bottom) = (body.low.y - 1 - section.at.y, body.high.y + 1 - section.at.y)
+  extra = if section.value.is_empty() { 0 } else { 1 }
 
-  // Each has the column, the name's row and the value's row, from the part's center.
+  // Each has the column, the name's row and the value's row, from the section's center.
   places: List<(Int, Int, Int, Align)> = [
     (0, top, bottom, :center),
     (right, -extra, 0, :left),
@@ -140,18 +141,18 @@ fn part_layouts(part: Section, body: Rect) -> List<List<Caption>> {
     (left, bottom, bottom + 1, :right),
   ]
 
-  subject: Subject = if part.is_locked { :locked_name } else { :name }
-  name = Caption { text: "{part.name()}", subject, at: part.at, align: :right }
-  value = Caption { text: part.value, subject: :value, at: part.at, align: :left }
+  subject: Subject = if section.is_locked { :locked_name } else { :name }
+  name = Caption { text: "{section.name()}", subject, at: section.at, align: :right }
+  value = Caption { text: section.value, subject: :value, at: section.at, align: :left }
   stacked = places.map(((dx, name_dy, value_dy, align)) => [
-    Caption { ..name, at: part.at.plus(dx, name_dy), align },
-    Caption { ..value, at: part.at.plus(dx, value_dy), align },
+    Caption { ..name, at: section.at.plus(dx, name_dy), align },
+    Caption { ..value, at: section.at.plus(dx, value_dy), align },
   ])
 
-  // Between two parts there may be only one row for both.
+  // Between two sections there may be only one row for both.
   in_one_row = [top, bottom].map(dy => [
-    Caption { ..name, at: part.at.plus(0, dy) },
-    Caption { ..value, at: part.at.plus(0, dy) },
+    Caption { ..name, at: section.at.plus(0, dy) },
+    Caption { ..value, at: section.at.plus(0, dy) },
   ])
 
   (stacked + in_one_row).map(lines => lines.filter(line => not line.text.is_empty()))
@@ -209,13 +210,14 @@ fn number_places(pin: Pin) -> List<Caption> {
 
 // Returns the numbers of stock sections' pins, where there's room that's next to no other pin.
 fn Clutter.settle_numbers(edit self, drawn: Design) -> List<Caption> {
-  numbered =
-    drawn.parts.sections.filter(part => part.symbol is :stock(_) and part.letter is not none)
+  numbered = drawn.parts.sections.filter(
+    section => section.symbol is :stock(_) and section.letter is not none
+  )
   if numbered.is_empty() { return [] }
 
   var pins = Areas {}, numbers = List<Caption>()
   for pin in drawn.pins() { pins.add(Rect.between(pin.at, pin.at)) }
-  for pin in numbered.flat_map(part => part.footprint().pins) {
+  for pin in numbered.flat_map(section => section.footprint().pins) {
     places = number_places(pin)
     number = places.first_where(
       place => @clashes([place]) == (0, 0) and pins.count_around(place.room()) == 1
@@ -231,7 +233,7 @@ pub fn lay_out(drawn: Design) -> List<Caption> {
   var clutter = Clutter {}, captions = List<Caption>()
   for wire in drawn.wires { clutter.lines.add(wire.extent()) }
   for pin in drawn.pins() { clutter.lines.add(Rect.between(pin.at, pin.at)) }
-  for part in drawn.parts.sections { clutter.bodies.add(part.footprint().body) }
+  for section in drawn.parts.sections { clutter.bodies.add(section.footprint().body) }
   for label in drawn.labels { clutter.labels.add(Rect.between(label.at, label.at)) }
 
   for label in drawn.labels {
@@ -239,9 +241,9 @@ pub fn lay_out(drawn: Design) -> List<Caption> {
     captions.append(clutter.settle(label_layouts(label), mark))
   }
 
-  for part in drawn.parts.sections {
-    body = part.footprint().body
-    captions.append(clutter.settle(part_layouts(part, body), body))
+  for section in drawn.parts.sections {
+    body = section.footprint().body
+    captions.append(clutter.settle(section_layouts(section, body), body))
   }
 
   captions.append(clutter.settle_numbers(drawn))

@@ -1,4 +1,4 @@
-// Finds the parts that have something under them, which a file that was edited by hand may have.
+// Finds the sections that have something under them, which a file that was edited by hand may have.
 import ./design { Design }
 import ./geometry { Point, Rect }
 import ./parts { Section, SectionName }
@@ -6,31 +6,31 @@ import ./wiring { lies_on }
 
 // Whether the section's body covers a wire, a label, or another section's pin or body at this
 // point.
-pub spec fn covers_something(drawn: Design, part: Section, point: Point) -> Bool {
-  part.has_body_at(point)
+pub spec fn covers_something(drawn: Design, section: Section, point: Point) -> Bool {
+  section.has_body_at(point)
     and ((any wire in drawn.wires { lies_on(point, wire) })
       or (any label in drawn.labels { label.at == point })
       or (any other in drawn.parts.sections {
-        other.name() != part.name() and (other.has_pin_at(point) or other.has_body_at(point))
+        other.name() != section.name() and (other.has_pin_at(point) or other.has_body_at(point))
       }))
 }
 
-// A part, and a square at which it covers something.
+// A section, and a square at which it covers something.
 pub data Cover { section: SectionName, at: Point }
 
-// Returns a Cover for each part that has anything under it, in the order of their names.
+// Returns a Cover for each section that has anything under it, in the order of their names.
 pub fn find(drawn: Design) -> List<Cover> {
-  claim every part in drawn.parts.sections {
+  claim every section in drawn.parts.sections {
     every point: Point {
-      if covers_something(drawn, part, point) {
-        any cover in result { cover.section == part.name() }
+      if covers_something(drawn, section, point) {
+        any cover in result { cover.section == section.name() }
       }
     }
   }
 
   claim every cover in result {
-    any part in drawn.parts.sections {
-      part.name() == cover.section and covers_something(drawn, part, cover.at)
+    any section in drawn.parts.sections {
+      section.name() == cover.section and covers_something(drawn, section, cover.at)
     }
   }
 
@@ -39,11 +39,11 @@ pub fn find(drawn: Design) -> List<Cover> {
   covers.sorted_by(cover => cover.section.sort_key())
 }
 
-// The same, with each part's index in place of its name.
+// The same, with each section's index in place of its name.
 fn covered_squares(drawn: Design) -> List<(Size, Point)> {
-  claim every i, part in drawn.parts.sections {
+  claim every i, section in drawn.parts.sections {
     every point: Point {
-      if covers_something(drawn, part, point) {
+      if covers_something(drawn, section, point) {
         any found in result { found.0 == i }
       }
     }
@@ -57,10 +57,10 @@ fn covered_squares(drawn: Design) -> List<(Size, Point)> {
   bodies = body_patches(drawn.parts.sections)
   things = all_patches(drawn)
   search(bodies, things)
-    .map(((body, thing)) => (body.owner else panic("a body is a part's"), body.meeting(thing)))
+    .map(((body, thing)) => (body.owner else panic("a body is a section's"), body.meeting(thing)))
 }
 
-// The squares that something takes up. For a body or a pin, `owner` is its part's index.
+// The squares that something takes up. For a body or a pin, `owner` is its section's index.
 data Patch { area: Rect, owner: Size? = none }
 
 // Returns the top left of the squares that both patches have, if they have any.
@@ -70,32 +70,32 @@ fn Patch.hides(self, other: Patch) -> Bool {
   @area.has(@meeting(other)) and other.area.has(@meeting(other)) and @owner != other.owner
 }
 
-// Whether one of these things is at the point, and doesn't belong to the part at `index`.
+// Whether one of these things is at the point, and doesn't belong to the section at `index`.
 spec fn is_foreign(things: [Patch], index: Size, point: Point) -> Bool {
   any thing in things { thing.owner != index and thing.area.has(point) }
 }
 
-fn body_patches(parts: [Section]) -> List<Patch> {
-  claim result.size == parts.size
-  claim every i, part in parts {
+fn body_patches(sections: [Section]) -> List<Patch> {
+  claim result.size == sections.size
+  claim every i, section in sections {
     result[i].owner == i
-      and every point: Point { result[i].area.has(point) == part.has_body_at(point) }
+      and every point: Point { result[i].area.has(point) == section.has_body_at(point) }
   }
 
-  List.filled_by(parts.size, i => Patch { area: parts[i].footprint().body, owner: i })
+  List.filled_by(sections.size, i => Patch { area: sections[i].footprint().body, owner: i })
 }
 
-fn pin_patches(parts: [Section]) -> List<Patch> {
+fn pin_patches(sections: [Section]) -> List<Patch> {
   claim every index: Size {
     every point: Point {
       is_foreign(result, index, point)
-        == any i, part in parts { i != index and part.has_pin_at(point) }
+        == any i, section in sections { i != index and section.has_pin_at(point) }
     }
   }
 
   var patches = List<Patch>()
-  for owner, part in parts {
-    patches.append(part.footprint().pins
+  for owner, section in sections {
+    patches.append(section.footprint().pins
       .map(pin => Patch { area: Rect { low: pin.at, high: pin.at }, owner }))
   }
 
@@ -103,10 +103,10 @@ fn pin_patches(parts: [Section]) -> List<Patch> {
 }
 
 fn all_patches(drawn: Design) -> List<Patch> {
-  claim every i, part in drawn.parts.sections {
+  claim every i, section in drawn.parts.sections {
     every point: Point {
-      covers_something(drawn, part, point)
-        == (part.has_body_at(point) and is_foreign(result, i, point))
+      covers_something(drawn, section, point)
+        == (section.has_body_at(point) and is_foreign(result, i, point))
     }
   }
 

@@ -71,8 +71,9 @@ pub type Design {
     }
   }
 
-pub spec fn is_terminal(parts: [Section], labels: [Label], point: Point) -> Bool {
-  (any part in parts { part.has_pin_at(point) }) or (any label in labels { label.at == point })
+pub spec fn is_terminal(sections: [Section], labels: [Label], point: Point) -> Bool {
+  (any section in sections { section.has_pin_at(point) })
+    or (any label in labels { label.at == point })
 }
 
 pub fn Design.new() -> Design {
@@ -122,19 +123,19 @@ pub fn Design.of(take contents: Contents) -> Design {
       and result.shows((old contents).wires)
   }
 
-  Contents { sheets, own_symbols, sections: parts, wires, labels } = take contents
+  Contents { sheets, own_symbols, sections, wires, labels } = take contents
   ids = sheets.map(sheet => sheet.id)
   if ids.is_empty() or not ids.is_sorted() or Set.of(ids).size < ids.size { fail Flaw.bad_sheets }
   if has_shared_point(labels) { fail Flaw.repeated_label }
 
-  named = Parts.of(parts) else fail flaw_in(parts)
-  if not are_on_paper(sheets, named, wires, labels) { fail Flaw.stray_point }
-  Design { wires: tidied(wires, named, labels), sheets, own_symbols, parts: named, labels }
+  parts = Parts.of(sections) else fail flaw_in(sections)
+  if not are_on_paper(sheets, parts, wires, labels) { fail Flaw.stray_point }
+  Design { wires: tidied(wires, parts, labels), sheets, own_symbols, parts, labels }
 }
 
 // Says why these can't be a design's parts.
-fn flaw_in(parts: [Section]) -> Flaw {
-  is_repeated = Set.of(parts.map(part => part.name())).size < parts.size
+fn flaw_in(sections: [Section]) -> Flaw {
+  is_repeated = Set.of(sections.map(section => section.name())).size < sections.size
   if is_repeated { :repeated_name } else { :unlike_sections }
 }
 
@@ -146,7 +147,7 @@ pub fn Design.is_on_paper(self) -> Bool { are_on_paper(@sheets, @parts, @wires, 
 
 fn are_on_paper(sheets: [Sheet], parts: Parts, wires: [Wire], labels: [Label]) -> Bool {
   ids = Set.of(sheets.map(sheet => sheet.id))
-  points = parts.sections.map(part => part.at)
+  points = parts.sections.map(section => section.at)
     + labels.map(label => label.at)
     + wires.map(wire => wire.from)
     + wires.map(wire => wire.to)
@@ -187,10 +188,10 @@ pub fn Design.define_symbol(edit self, symbol: OwnSymbol, replacing: Size?) {
 
 pub fn Design.remove_symbol(edit self, index: Size) { @own_symbols.remove(index) }
 
-// Returns the index of the part that has its body, or else a pin, at this point.
+// Returns the index of the section that has its body, or else a pin, at this point.
 pub fn Design.section_at(self, point: Point) -> Size? {
-  @parts.sections.find_where(part => part.footprint().body.has(point))
-    else @parts.sections.find_where(part => part.footprint().pins.any(pin => pin.at == point))
+  @parts.sections.find_where(section => section.footprint().body.has(point))
+    else @parts.sections.find_where(section => section.footprint().pins.any(pin => pin.at == point))
 }
 
 // Returns the index of a wire at this point. At a crossing, that's the level one.
@@ -219,17 +220,17 @@ pub fn Design.pins(self) -> List<PartPin> {
   // The claims about warnings and drags speak of these pins, so none may be left out.
   claim every point: Point {
     (any pin in result { pin.at == point })
-      == (any part in @parts.sections { part.has_pin_at(point) })
+      == (any section in @parts.sections { section.has_pin_at(point) })
   }
 
   // Nor may one escape its warning by passing for unused.
   claim every pin in result {
-    any part in @parts.sections {
-      part.name() == pin.section and pin.is_unused == part.unused_pins.has(pin.name)
+    any section in @parts.sections {
+      section.name() == pin.section and pin.is_unused == section.unused_pins.has(pin.name)
     }
   }
 
-  @parts.sections.flat_map(part => part.pins())
+  @parts.sections.flat_map(section => section.pins())
 }
 
 // Returns the points that have a pin or a label.
@@ -241,12 +242,12 @@ fn terminals_of(parts: Parts, labels: [Label]) -> Set<Point> {
   }
 
   var points = Set<Point>()
-  for done, part in parts.sections {
+  for done, section in parts.sections {
     invariant every point: Point {
       points.has(point) == any seen in parts.sections[..done] { seen.has_pin_at(point) }
     }
 
-    points.extend(part.footprint().pins.map(pin => pin.at))
+    points.extend(section.footprint().pins.map(pin => pin.at))
   }
 
   points.extend(labels.map(label => label.at))
@@ -256,8 +257,8 @@ fn terminals_of(parts: Parts, labels: [Label]) -> Set<Point> {
 // Returns the smallest rectangle around what's on a sheet, or none if it's blank.
 pub fn Design.bounds(self, sheet: SheetId) -> Rect? {
   areas = @parts.sections
-      .filter(part => part.at.sheet == sheet)
-      .map(part => part.footprint().body.grown(1))
+      .filter(section => section.at.sheet == sheet)
+      .map(section => section.footprint().body.grown(1))
     + @wires.filter(wire => wire.from.sheet == sheet).map(wire => wire.extent())
     + @labels
       .filter(label => label.at.sheet == sheet)
@@ -363,20 +364,20 @@ fn tidied(wires: [Wire], parts: Parts, labels: [Label]) -> List<Wire> {
   wiring.tidy(wires, terminals_of(parts, labels))
 }
 
-// Says what a part would hide, or be hidden by. Pins may meet, which connects them.
-pub fn Design.obstacle_to(self, part: Section) -> Refusal? {
-  obstacle_among(@parts, @wires, @labels, part, replacing: none)
+// Says what a section would hide, or be hidden by. Pins may meet, which connects them.
+pub fn Design.obstacle_to(self, section: Section) -> Refusal? {
+  obstacle_among(@parts, @wires, @labels, section, replacing: none)
 }
 
-// `replacing` is the index of a part to leave out.
+// `replacing` is the index of a section to leave out.
 fn obstacle_among(
   parts: Parts,
   wires: [Wire],
   labels: [Label],
-  part: Section,
+  section: Section,
   replacing: Size?,
 ) -> Refusal? {
-  footprint = part.footprint()
+  footprint = section.footprint()
   for index, other in parts.sections {
     if index != replacing and other.footprint().collides_with(footprint) { return :on_a_part }
   }
@@ -388,12 +389,14 @@ fn obstacle_among(
 
 // Each part that was locked still is, and has the same name.
 spec fn keeps_locked_names(before: [Section], after: [Section]) -> Bool {
-  after.size >= before.size and every i, part in before {
-    if part.is_locked { after[i].is_locked and after[i].part_name == part.part_name }
+  after.size >= before.size and every i, section in before {
+    if section.is_locked {
+      after[i].is_locked and after[i].part_name == section.part_name
+    }
   }
 }
 
-pub fn Design.place_new_part(edit self, part: Section) {
+pub fn Design.place_new_part(edit self, section: Section) {
   claim if succeeds { @shows(old @wires) }
   claim if fails { self == old self }
   claim keeps_locked_names(old @parts.sections, @parts.sections)
@@ -404,27 +407,28 @@ pub fn Design.place_new_part(edit self, part: Section) {
       and @parts.sections[..old @parts.sections.size] == old @parts.sections
   }
 
-  if @obstacle_to(part) is some(refusal) { fail refusal }
-  @parts.add_part(part)
+  if @obstacle_to(section) is some(refusal) { fail refusal }
+  @parts.add_part(section)
   @wires = tidied(@wires, @parts, @labels)
 }
 
 // Places a section that its part lacks.
-pub fn Design.place_section(edit self, part: Section) {
+pub fn Design.place_section(edit self, section: Section) {
   claim if succeeds {
-    @shows(old @wires) and @parts.sections == old @parts.sections + [part]
+    @shows(old @wires) and @parts.sections == old @parts.sections + [section]
   }
 
   claim if fails { self == old self }
 
-  if @obstacle_to(part) is some(refusal) { fail refusal }
+  if @obstacle_to(section) is some(refusal) { fail refusal }
 
-  // allow(slow-guard): placing goes through every part anyway.
-  @parts.add_section(part)
+  // allow(slow-guard): placing goes through every section anyway.
+  @parts.add_section(section)
   @wires = tidied(@wires, @parts, @labels)
 }
 
-// The first step of a move: puts a part at its new place, among the wires and labels that are left.
+// The first step of a move: puts a section at its new place, among the wires and labels that are
+// left.
 pub fn Design.relocate(
   edit self,
   index: Size,
@@ -465,9 +469,9 @@ pub fn Design.rename_part(edit self, index: Size, name: PartName) {
   // Nothing changes but names and locks, and every section stays with its part.
   claim self == Design { ..old self, parts: @parts }
     and keeps_groups(old @parts.sections, @parts.sections)
-  claim every i, part in old @parts.sections {
+  claim every i, section in old @parts.sections {
     @parts.sections[i] == Section {
-      ..part,
+      ..section,
       part_name: @parts.sections[i].part_name,
       is_locked: @parts.sections[i].is_locked,
     }
@@ -485,36 +489,36 @@ pub fn Design.name_section(edit self, index: Size, name: PartName, letter: Lette
   // No wire, label or pin moves.
   claim self == Design { ..old self, parts: @parts }
     and @parts.sections.size == old @parts.sections.size
-  claim every i, part in old @parts.sections { has_same_place(part, @parts.sections[i]) }
+  claim every i, section in old @parts.sections { has_same_place(section, @parts.sections[i]) }
 
   // The section gets the name, and no other changes, but for one that had it.
   claim if succeeds {
     @parts.sections[index].part_name == name and @parts.sections[index].letter == letter
   }
 
-  claim every i, part in old @parts.sections {
-    if i != index and @parts.sections[i] != part {
-      part.part_name == name
-        and part.letter == letter
+  claim every i, section in old @parts.sections {
+    if i != index and @parts.sections[i] != section {
+      section.part_name == name
+        and section.letter == letter
         and plays(@parts.sections[i], (old @parts.sections)[index])
     }
   }
 
   // Nothing is taken from another part that's locked.
-  claim every i, part in old @parts.sections {
-    if part.is_locked and part.part_name != (old @parts.sections)[index].part_name {
-      @parts.sections[i] == part
+  claim every i, section in old @parts.sections {
+    if section.is_locked and section.part_name != (old @parts.sections)[index].part_name {
+      @parts.sections[i] == section
     }
   }
 
-  (part, wanted) = (@parts.sections[index], SectionName { part_name: name, letter })
-  if part.letter is none { fail Refusal.no_sections }
-  if part.name() == wanted { return }
+  (section, wanted) = (@parts.sections[index], SectionName { part_name: name, letter })
+  if section.letter is none { fail Refusal.no_sections }
+  if section.name() == wanted { return }
   owner =
     @parts.sections.find_where(other => other.part_name == name) else fail Refusal.no_such_part
-  if @parts.sections[owner].symbol != part.symbol { fail Refusal.other_symbol }
-  if not part.symbol.has_section(letter) { fail Refusal.no_such_section }
-  if name != part.part_name
+  if @parts.sections[owner].symbol != section.symbol { fail Refusal.other_symbol }
+  if not section.symbol.has_section(letter) { fail Refusal.no_such_section }
+  if name != section.part_name
       and @parts.sections[owner].is_locked
       and @parts.find_section(wanted) is not none {
     fail Refusal.name_is_locked
@@ -538,7 +542,7 @@ pub fn Design.toggle_unused(edit self, point: Point) {
 }
 
 fn Design.set_unused(edit self, pin: PartPin, is_unused: Bool) {
-  index = @parts.find_section(pin.section) else panic("a pin is on a part")
+  index = @parts.find_section(pin.section) else panic("a pin is on a section")
   var unused_pins = @parts.sections[index].unused_pins.filter(name => name != pin.name)
   if is_unused { unused_pins.push(pin.name) }
   @parts.set_unused_pins(index, unused_pins)
@@ -550,10 +554,10 @@ pub fn Design.renumber(edit self) {
   // Nothing changes but numbers, and every section stays with its part.
   claim self == Design { ..old self, parts: @parts }
     and keeps_groups(old @parts.sections, @parts.sections)
-  claim every i, part in old @parts.sections {
+  claim every i, section in old @parts.sections {
     @parts.sections[i] == Section {
-      ..part,
-      part_name: PartName { ..part.part_name, number: @parts.sections[i].part_name.number },
+      ..section,
+      part_name: PartName { ..section.part_name, number: @parts.sections[i].part_name.number },
     }
   }
 
@@ -564,8 +568,8 @@ pub fn Design.add_wires(edit self, wires: [Wire]) {
   claim self == Design { ..old self, wires: @wires }
   claim if succeeds { @shows(old @wires + wires) } else { @wires == old @wires }
 
-  for part in @parts.sections {
-    body = part.footprint().body
+  for section in @parts.sections {
+    body = section.footprint().body
     if wires.any(wire => wire.extent().overlaps(body)) { fail Refusal.on_a_part }
   }
 
@@ -588,7 +592,10 @@ pub fn Design.put_label(edit self, label: Label) {
   claim has_same_lines(@wires, old @wires)
   claim every point: Point { cross_at(@wires, point) == cross_at(old @wires, point) }
 
-  if @parts.sections.any(part => part.footprint().body.has(label.at)) { fail Refusal.on_a_part }
+  if @parts.sections.any(section => section.footprint().body.has(label.at)) {
+    fail Refusal.on_a_part
+  }
+
   if @is_crossing(label.at) { fail Refusal.label_at_crossing }
   if @label_at(label.at) is some(index) { @labels[index] = label } else { @labels.push(label) }
   @wires = tidied(@wires, @parts, @labels)
@@ -621,7 +628,7 @@ pub fn Design.toggle_dot(edit self, point: Point) {
   @wires = tidied(toggled, @parts, @labels)
 }
 
-// Erases a label, or else a wire as far as the knots on either side, or else a part.
+// Erases a label, or else a wire as far as the knots on either side, or else a section.
 pub fn Design.erase(edit self, point: Point) {
   // No new knot appears, so no crossing gets a dot.
   claim every other: Point {

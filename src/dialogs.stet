@@ -35,8 +35,8 @@ fn closable(edit app: App, title: Str, width: Size, children: fn(edit App)) {
 
 fn prompt(edit app: App, question: Question, take typed: Text) {
   title = match question {
-    :value(part) => "Value of {app.design().parts.sections[part].part_name}"
-    :name(part) => "New name for {app.design().parts.sections[part].name()}"
+    :value(section) => "Value of {app.design().parts.sections[section].part_name}"
+    :name(section) => "New name for {app.design().parts.sections[section].name()}"
     :label(is_rail) => if is_rail { "Supply rail, such as +9V" } else { "Label" }
     :sheet_title => "Title of this sheet"
     :new_sheet => "Title of the new sheet"
@@ -86,8 +86,8 @@ fn preview(symbol: Symbol) {
   ui.canvas((edit frame) => {
     middle = max(min(width / 2, frame.columns / 4), row[0].at.x)
     viewport = Viewport.centered(origin.plus(middle, 0), frame.columns, frame.rows)
-    for part in row {
-      picture.paint_lone_part(edit frame, viewport, part, Style {})
+    for section in row {
+      picture.paint_lone_section(edit frame, viewport, section, Style {})
     }
   })
 }

@@ -1,5 +1,5 @@
-// Moves a part and takes its wires along. `propose` does its best, and then a check that's proved
-// decides whether the result may stand.
+// Moves a section and takes its wires along. `propose` does its best, and then a check that's
+// proved decides whether the result may stand.
 import ./design { Design, Label, Refusal }
 import ./geometry { Orientation, Point }
 import ./nets { Net, Nets, Node }
@@ -8,12 +8,12 @@ import ./router { Field }
 import ./tags { Tag, are_tags_of, has_tag_to }
 import ./wiring { Wire, has_end_at, lies_on, runs_past }
 
-// Returns the design with one part at a new place on its sheet, or fails with a Refusal.
+// Returns the design with one section at a new place on its sheet, or fails with a Refusal.
 pub fn dragged(before: Design, index: Size, at: Point, orientation: Orientation) -> Design {
   require index < before.parts.sections.size
 
   claim if succeeds {
-    moves_one_part(before, result, index, Section {
+    moves_one_section(before, result, index, Section {
       ..before.parts.sections[index],
       at,
       orientation,
@@ -26,10 +26,10 @@ pub fn dragged(before: Design, index: Size, at: Point, orientation: Orientation)
       and leaves_other_wires(before, result, dragged_pins)
   }
 
-  part = before.parts.sections[index]
-  if part.at == at and part.orientation == orientation { return before }
-  moved = Section { ..part, at, orientation }
-  own_tags = tags.find(before, part)
+  section = before.parts.sections[index]
+  if section.at == at and section.orientation == orientation { return before }
+  moved = Section { ..section, at, orientation }
+  own_tags = tags.find(before, section)
   attempt(before, index, moved, own_tags) catch refusal {
     if own_tags.is_empty() { fail refusal }
     attempt(before, index, moved, carried: [])
@@ -42,7 +42,7 @@ fn attempt(before: Design, index: Size, moved: Section, carried: [Tag]) -> Desig
     and is_moved(before.parts.sections[index], moved)
   proved require are_tags_of(before, before.parts.sections[index], carried)
 
-  claim if succeeds { moves_one_part(before, result, index, moved) }
+  claim if succeeds { moves_one_section(before, result, index, moved) }
   claim if succeeds {
     dragged_pins = before.parts.sections[index].pins() + result.parts.sections[index].pins()
     has_same_connections(before, before.pins(), result, result.pins(), dragged_pins)
@@ -61,9 +61,9 @@ fn attempt(before: Design, index: Size, moved: Section, carried: [Tag]) -> Desig
   after
 }
 
-// The part is where it was put. No other part changes, and nor does a label, except that one on
-// the part's pin or on one of its tags may move.
-spec fn moves_one_part(before: Design, after: Design, index: Size, moved: Section) -> Bool {
+// The section is where it was put. No other section changes, and nor does a label, except that one
+// on the section's pin or on one of its tags may move.
+spec fn moves_one_section(before: Design, after: Design, index: Size, moved: Section) -> Bool {
   index < before.parts.sections.size
     and after.parts.sections == before.parts.sections.with_item_at(index, moved)
     and carries_labels(before, before.parts.sections[index], after.labels)
@@ -71,21 +71,21 @@ spec fn moves_one_part(before: Design, after: Design, index: Size, moved: Sectio
     and after.own_symbols == before.own_symbols
 }
 
-pub spec fn is_moved(part: Section, moved: Section) -> Bool {
-  moved == Section { ..part, at: moved.at, orientation: moved.orientation }
+pub spec fn is_moved(section: Section, moved: Section) -> Bool {
+  moved == Section { ..section, at: moved.at, orientation: moved.orientation }
 }
 
-spec fn carries_labels(before: Design, part: Section, after: [Label]) -> Bool {
+spec fn carries_labels(before: Design, section: Section, after: [Label]) -> Bool {
   after.size == before.labels.size and every i, label in before.labels {
     after[i].name == label.name
       and after[i].is_rail == label.is_rail
       and (after[i].at == label.at
-        or part.has_pin_at(label.at)
-        or has_tag_to(before, part, label.at))
+        or section.has_pin_at(label.at)
+        or has_tag_to(before, section, label.at))
   }
 }
 
-// Whether the dragged part touches no wire of this one's net. `dragged_pins` has its pins both
+// Whether the dragged section touches no wire of this one's net. `dragged_pins` has its pins both
 // where they were and where they're put.
 spec fn is_bystander(before: Design, dragged_pins: [PartPin], wire: Wire) -> Bool {
   every other in before.wires {
@@ -232,7 +232,7 @@ fn propose(before: Design, index: Size, moved: Section, carried: [Tag]) -> Desig
     and is_moved(before.parts.sections[index], moved)
   proved require are_tags_of(before, before.parts.sections[index], carried)
 
-  claim if succeeds { moves_one_part(before, result, index, moved) }
+  claim if succeeds { moves_one_section(before, result, index, moved) }
 
   old_pins = before.parts.sections[index].pins().map(pin => pin.at)
   new_pins = moved.pins().map(pin => pin.at)
@@ -255,7 +255,7 @@ fn propose(before: Design, index: Size, moved: Section, carried: [Tag]) -> Desig
   for from, to in destinations {
     invariant carries_labels(before, before.parts.sections[index], labels)
 
-    // Where two parts meet at their pins, the other one keeps what's there.
+    // Where two sections meet at their pins, the other one keeps what's there.
     if pin_places.count(place => place == from) > 1 {
       leads.push(Lead { pin: to, anchor: from })
       continue
@@ -302,7 +302,7 @@ fn lift_wire(edit wires: List<Wire>, end: Point) -> Point? {
 // Routes the leads in turn, each around those before it.
 fn route_all(drawn: Design, leads: [Lead]) -> List<Wire>? {
   var field = Field {
-    bodies: drawn.parts.sections.map(part => part.footprint().body),
+    bodies: drawn.parts.sections.map(section => section.footprint().body),
     wires: drawn.wires,
     terminals: drawn.terminals().keys() + leads.map(lead => lead.anchor),
   }

@@ -31,9 +31,14 @@ pub fn connection_list(shown: Snapshot) -> Text {
 pub fn parts_list(drawn: Design) -> Text {
   var sheet = csv.Writer.for_people(',', [:general, :words, :words, :words])
   sheet.write_row(["Quantity", "Part", "Value", "Names"])
-  parts = whole_parts.firsts(drawn.parts.sections)
-  for (title, value), group in parts.group_by(part => (part.symbol.title(), "{part.value}")) {
-    sheet.write_row(["{group.size}", title, value, group.map(part => "{part.part_name}").join(" ")])
+  firsts = whole_parts.firsts(drawn.parts.sections)
+  for (title, value), group in firsts.group_by(first => (first.symbol.title(), "{first.value}")) {
+    sheet.write_row([
+      "{group.size}",
+      title,
+      value,
+      group.map(first => "{first.part_name}").join(" "),
+    ])
   }
 
   // Without this mark, Excel garbles µ and Ω.

@@ -47,7 +47,7 @@ pub data Section {
   part_name: PartName,
   letter: Letter? = none,
   is_locked: Bool = false,
-  // A part has its own copy, so changing a symbol never moves the pins of one that's wired.
+  // Each has its own copy, so changing a symbol never moves the pins of one that's wired.
   symbol: Symbol,
   value: Line = "",
   at: Point,
@@ -114,9 +114,9 @@ pub type Parts { pub readonly sections: List<Section> }
   // no sections has its name to itself.
   claim are_consistent(@sections)
 
-spec fn are_consistent(parts: [Section]) -> Bool {
-  every i in 0..parts.size {
-    every j in 0..i { can_coexist(parts[i], parts[j]) }
+spec fn are_consistent(sections: [Section]) -> Bool {
+  every i in 0..sections.size {
+    every j in 0..i { can_coexist(sections[i], sections[j]) }
   }
 }
 
@@ -136,31 +136,34 @@ fn Section.is_like(self, other: Section) -> Bool {
 pub fn Parts.new() -> Parts { Parts { sections: [] } }
 
 // Returns none if two that have the same name aren't different sections of one part.
-pub fn Parts.of(all: [Section]) -> Parts? {
-  claim (result is not none) == are_consistent(all)
-  claim if result is some(parts) { parts.sections == all }
+pub fn Parts.of(sections: [Section]) -> Parts? {
+  claim (result is not none) == are_consistent(sections)
+  claim if result is some(parts) { parts.sections == sections }
 
   var placed = Set<SectionName>(), latest = Map<PartName, Size>()
-  for done, part in all {
+  for done, section in sections {
     invariant every name: SectionName {
-      placed.has(name) == all[..done].any(seen => seen.name() == name)
+      placed.has(name) == sections[..done].any(seen => seen.name() == name)
     }
 
-    invariant every name, index in latest { index < done and all[index].part_name == name }
-    invariant every seen in all[..done] { latest.has(seen.part_name) }
+    invariant every name, index in latest { index < done and sections[index].part_name == name }
+    invariant every seen in sections[..done] { latest.has(seen.part_name) }
 
-    if placed.has(part.name()) { return none }
-    if latest.get(part.part_name) is some(index) and not part.is_like(all[index]) { return none }
-    placed.add(part.name())
-    latest[part.part_name] = done
+    if placed.has(section.name()) { return none }
+    if latest.get(section.part_name) is some(index) and not section.is_like(sections[index]) {
+      return none
+    }
+
+    placed.add(section.name())
+    latest[section.part_name] = done
   }
 
-  Parts { sections: all }
+  Parts { sections }
 }
 
 // Returns the index of a section, if it's placed.
 pub fn Parts.find_section(self, wanted: SectionName) -> Size? {
-  @sections.find_where(part => part.name() == wanted)
+  @sections.find_where(section => section.name() == wanted)
 }
 
 // Returns the first name that isn't taken, counting up from `first`.
@@ -179,26 +182,26 @@ fn lowest_free_name(taken: [PartName], prefix: Prefix) -> PartName {
 }
 
 // Starts a new part, unlocked, under the lowest number that's free.
-pub fn Parts.add_part(edit self, part: Section) {
+pub fn Parts.add_part(edit self, section: Section) {
   // No part that's already there is renamed, or gains a section.
   claim @sections.size == old @sections.size + 1
     and @sections[..old @sections.size] == old @sections
   claim every other in old @sections { other.part_name != @sections[old @sections.size].part_name }
 
-  name = lowest_free_name(@sections.map(other => other.part_name), part.part_name.prefix)
-  @sections.push(Section { ..part, part_name: name, is_locked: false })
+  name = lowest_free_name(@sections.map(other => other.part_name), section.part_name.prefix)
+  @sections.push(Section { ..section, part_name: name, is_locked: false })
 }
 
 // Adds a section that its part lacks.
-pub fn Parts.add_section(edit self, part: Section) {
+pub fn Parts.add_section(edit self, section: Section) {
   require @sections.all(
-    other => other.part_name != part.part_name
-      or (other.letter != part.letter and other.is_like(part))
+    other => other.part_name != section.part_name
+      or (other.letter != section.letter and other.is_like(section))
   )
 
-  claim @sections == old @sections + [part]
+  claim @sections == old @sections + [section]
 
-  @sections.push(part)
+  @sections.push(section)
 }
 
 pub fn Parts.remove_section(edit self, index: Size) {
@@ -207,7 +210,9 @@ pub fn Parts.remove_section(edit self, index: Size) {
   @sections.remove(index)
 }
 
-pub fn Parts.clear_sheet(edit self, id: SheetId) { @sections.retain(part => part.at.sheet != id) }
+pub fn Parts.clear_sheet(edit self, id: SheetId) {
+  @sections.retain(section => section.at.sheet != id)
+}
 
 pub fn Parts.move_section(edit self, index: Size, at: Point, orientation: Orientation) {
   require index < @sections.size
@@ -219,18 +224,24 @@ pub fn Parts.move_section(edit self, index: Size, at: Point, orientation: Orient
 pub fn Parts.set_unused_pins(edit self, index: Size, unused_pins: [Text]) {
   require index < @sections.size
 
-  edit part = @sections[index]
-  part.unused_pins = unused_pins
+  edit section = @sections[index]
+  section.unused_pins = unused_pins
 }
 
 pub fn Parts.set_value(edit self, name: PartName, value: Line) {
-  @sections =
-    @sections.map(part => if part.part_name == name { Section { ..part, value } } else { part })
+  @sections = @sections.map(section => if section.part_name == name {
+    Section { ..section, value }
+  } else {
+    section
+  })
 }
 
 pub fn Parts.set_lock(edit self, name: PartName, is_locked: Bool) {
-  @sections =
-    @sections.map(part => if part.part_name == name { Section { ..part, is_locked } } else { part })
+  @sections = @sections.map(section => if section.part_name == name {
+    Section { ..section, is_locked }
+  } else {
+    section
+  })
 }
 
 // Two sections are in one part afterward exactly if they were before.
@@ -253,32 +264,32 @@ pub fn Parts.rename_part(edit self, index: Size, name: PartName) {
     @sections[index] == Section { ..(old @sections)[index], part_name: name, is_locked: true }
   }
 
-  claim every i, part in old @sections {
+  claim every i, section in old @sections {
     @sections[i]
-      == Section { ..part, part_name: @sections[i].part_name, is_locked: @sections[i].is_locked }
+      == Section { ..section, part_name: @sections[i].part_name, is_locked: @sections[i].is_locked }
   }
 
-  claim every i, part in old @sections {
-    if part.is_locked and part.part_name != (old @sections)[index].part_name {
-      @sections[i] == part
+  claim every i, section in old @sections {
+    if section.is_locked and section.part_name != (old @sections)[index].part_name {
+      @sections[i] == section
     }
   }
 
   was = @sections[index].part_name
-  if name != was and @sections.any(part => part.part_name == name and part.is_locked) {
+  if name != was and @sections.any(section => section.part_name == name and section.is_locked) {
     fail NameIsLocked { name }
   }
 
   spare = lowest_free_name(
-    @sections.map(part => if part.part_name == was { name } else { part.part_name }),
+    @sections.map(section => if section.part_name == was { name } else { section.part_name }),
     name.prefix,
   )
-  @sections = @sections.map(part => if part.part_name == was {
-    Section { ..part, part_name: name, is_locked: true }
-  } else if part.part_name == name {
-    Section { ..part, part_name: spare }
+  @sections = @sections.map(section => if section.part_name == was {
+    Section { ..section, part_name: name, is_locked: true }
+  } else if section.part_name == name {
+    Section { ..section, part_name: spare }
   } else {
-    part
+    section
   })
 }
 
@@ -289,12 +300,12 @@ pub spec fn has_same_place(a: Section, b: Section) -> Bool {
   }
 }
 
-// Whether `part` has the name, letter, symbol, value and lock of `role`.
-pub spec fn plays(part: Section, role: Section) -> Bool {
-  part.name() == role.name()
-    and part.symbol == role.symbol
-    and part.value == role.value
-    and part.is_locked == role.is_locked
+// Whether `section` has the name, letter, symbol, value and lock of `role`.
+pub spec fn plays(section: Section, role: Section) -> Bool {
+  section.name() == role.name()
+    and section.symbol == role.symbol
+    and section.value == role.value
+    and section.is_locked == role.is_locked
 }
 
 pub data ShapeWouldChange {}
@@ -334,14 +345,14 @@ pub fn Parts.reassign(edit self, index: Size, owner: Size, letter: Letter) {
 // The section at `index` has the role, and any that had it has that section's. No other changes,
 // and every pin is where it was.
 pub spec fn is_reassigned(before: [Section], after: [Section], index: Size, role: Section) -> Bool {
-  after.size == before.size and index < before.size and every i, part in before {
-    has_same_place(part, after[i])
+  after.size == before.size and index < before.size and every i, section in before {
+    has_same_place(section, after[i])
       and if i == index {
         plays(after[i], role)
-      } else if part.name() == role.name() {
+      } else if section.name() == role.name() {
         plays(after[i], before[index])
       } else {
-        after[i] == part
+        after[i] == section
       }
   }
 }
@@ -352,45 +363,46 @@ pub fn Parts.renumber(edit self) {
   claim keeps_groups(old @sections, @sections)
 
   // A locked part stays just as it was, and any other changes only its number.
-  claim every i, part in old @sections {
-    if part.is_locked { @sections[i] == part }
+  claim every i, section in old @sections {
+    if section.is_locked { @sections[i] == section }
   }
 
-  claim every i, part in old @sections {
+  claim every i, section in old @sections {
     @sections[i] == Section {
-      ..part,
-      part_name: PartName { ..part.part_name, number: @sections[i].part_name.number },
+      ..section,
+      part_name: PartName { ..section.part_name, number: @sections[i].part_name.number },
     }
   }
 
   names = names_in_reading_order(@sections)
-  @sections = @sections.map(part => Section { ..part, part_name: names[part.part_name] })
+  @sections = @sections.map(section => Section { ..section, part_name: names[section.part_name] })
 }
 
 // Returns the new name for each old one.
-fn names_in_reading_order(parts: [Section]) -> Map<PartName, PartName> {
-  claim every part in parts {
-    result.has(part.part_name) and (not part.is_locked or result[part.part_name] == part.part_name)
+fn names_in_reading_order(sections: [Section]) -> Map<PartName, PartName> {
+  claim every section in sections {
+    result.has(section.part_name)
+      and (not section.is_locked or result[section.part_name] == section.part_name)
   }
 
   claim is_renumbering(result)
 
   var names = Map<PartName, PartName>()
-  for done, part in parts {
+  for done, section in sections {
     invariant every was, name in names { name == was }
-    invariant every seen in parts[..done] { not seen.is_locked or names.has(seen.part_name) }
+    invariant every seen in sections[..done] { not seen.is_locked or names.has(seen.part_name) }
 
-    if part.is_locked { names[part.part_name] = part.part_name }
+    if section.is_locked { names[section.part_name] = section.part_name }
   }
 
   var taken = Set.of(names.keys()), latest = Map<Prefix, Number>()
-  order = parts.map(part => (part.at, part.part_name)).sorted_by(((at, _)) => at)
+  order = sections.map(section => (section.at, section.part_name)).sorted_by(((at, _)) => at)
   for done, (_, was) in order {
     invariant is_renumbering(names)
     invariant every _, name in names { taken.has(name) }
     invariant every seen in order[..done] { names.has(seen.1) }
-    invariant every part in parts {
-      if part.is_locked { names.get(part.part_name) == part.part_name }
+    invariant every section in sections {
+      if section.is_locked { names.get(section.part_name) == section.part_name }
     }
 
     if names.has(was) { continue }

@@ -68,12 +68,12 @@ fn paint_grid(edit frame: Frame, viewport: Viewport) {
 fn paint_body(
   edit frame: Frame,
   viewport: Viewport,
-  part: Section,
+  section: Section,
   footprint: Footprint,
   style: Style,
 ) {
-  match part.symbol {
-    :stock(stock) => for row, text in art.stock_art(stock, part.letter, part.orientation) {
+  match section.symbol {
+    :stock(stock) => for row, text in art.stock_art(stock, section.letter, section.orientation) {
       viewport.put(edit frame, footprint.body.low.plus(0, row), -1, text, style)
     }
     :own(_) => paint_box(edit frame, viewport, footprint, style)
@@ -111,10 +111,10 @@ fn paint_box(edit frame: Frame, viewport: Viewport, footprint: Footprint, style:
   }
 }
 
-// Paints a part that isn't connected to anything, such as one that's being placed.
-pub fn paint_lone_part(edit frame: Frame, viewport: Viewport, part: Section, style: Style) {
-  footprint = part.footprint()
-  paint_body(edit frame, viewport, part, footprint, style)
+// Paints a section that isn't connected to anything, such as one that's being placed.
+pub fn paint_lone_section(edit frame: Frame, viewport: Viewport, section: Section, style: Style) {
+  footprint = section.footprint()
+  paint_body(edit frame, viewport, section, footprint, style)
   for pin in footprint.pins { viewport.put(edit frame, pin.at, 0, "○", style) }
 }
 
@@ -206,23 +206,23 @@ pub fn paint_sheet(edit frame: Frame, viewport: Viewport, shown: Snapshot, lit: 
   paint_captions(edit frame, viewport, shown)
   paint_lines(edit frame, viewport, shown, lit)
   paint_labels(edit frame, viewport, shown, lit)
-  paint_parts(edit frame, viewport, shown)
+  paint_sections(edit frame, viewport, shown)
 }
 
-fn paint_parts(edit frame: Frame, viewport: Viewport, shown: Snapshot) {
-  var warned_parts = Set<SectionName>(), warned_marks = Set<Point>()
+fn paint_sections(edit frame: Frame, viewport: Viewport, shown: Snapshot) {
+  var warned_sections = Set<SectionName>(), warned_marks = Set<Point>()
   for warning in shown.warnings {
-    if warning is :under_section(cover) { warned_parts.add(cover.section) }
+    if warning is :under_section(cover) { warned_sections.add(cover.section) }
     if warning is :marked_pin(pin) { warned_marks.add(pin.at) }
   }
 
   for index, footprint in shown.footprints {
     if not footprint.body.grown(1).overlaps(viewport.area()) { continue }
-    part = shown.design.parts.sections[index]
-    style = if warned_parts.has(part.name()) { warning_style } else { Style { color: :cyan } }
+    section = shown.design.parts.sections[index]
+    style = if warned_sections.has(section.name()) { warning_style } else { Style { color: :cyan } }
 
-    paint_body(edit frame, viewport, part, footprint, style)
-    for pin in part.pins() {
+    paint_body(edit frame, viewport, section, footprint, style)
+    for pin in section.pins() {
       if pin.is_unused {
         mark_style = if warned_marks.has(pin.at) { warning_style } else { Style { dim: true } }
         viewport.put(edit frame, pin.at, 0, "×", mark_style)

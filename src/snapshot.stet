@@ -10,7 +10,7 @@ import ./wiring { cross_at, lies_on }
 
 pub type Snapshot {
   pub readonly design: Frozen<Design>,
-  // Has one for each of the design's parts.
+  // Has one for each of the design's sections.
   pub readonly footprints: List<Footprint>,
   pub readonly captions: List<Caption>,
   // Has every net with a pin or a label on it.
@@ -38,7 +38,7 @@ pub fn Snapshot.of(take drawn: Design) -> Frozen<Snapshot> {
   found = drawn.nets()
   members = group_by_net(drawn.pins().sorted_by(pin => pin.section.sort_key()), drawn.labels, found)
   Frozen.of(Snapshot {
-    footprints: drawn.parts.sections.map(part => part.footprint()),
+    footprints: drawn.parts.sections.map(section => section.footprint()),
     captions: captions.lay_out(drawn),
     members,
     warnings: warnings.find(drawn),

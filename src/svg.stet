@@ -97,20 +97,25 @@ fn Page.caption(self, caption: Caption) -> Html {
   "<text x='{at}' y='{y + 5}' text-anchor='{anchor}' fill='{color}' font-weight='{weight}'>{caption.text}</text>\n"
 }
 
-fn Page.stock_part(self, stock: Stock, part: Section) -> Html {
-  (lines, solids) = if stock.is_supply_section(part.letter) { supply_paths } else { paths(stock) }
-  (a, b) = part.orientation.apply(1, 0)
-  (c, d) = part.orientation.apply(0, 1)
-  (x, y) = @pixel(part.at)
+fn Page.stock_section(self, stock: Stock, section: Section) -> Html {
+  (lines, solids) = if stock.is_supply_section(section.letter) {
+    supply_paths
+  } else {
+    paths(stock)
+  }
+
+  (a, b) = section.orientation.apply(1, 0)
+  (c, d) = section.orientation.apply(0, 1)
+  (x, y) = @pixel(section.at)
   solid: Html = if solids.is_empty() { "" } else { "<path fill='#8c1c13' d='{solids}'/>" }
   "<g stroke='#8c1c13' transform='matrix({a} {b} {c} {d} {x} {y})'><path fill='none' d='{lines}'/>{solid}</g>\n"
 }
 
-fn Page.pin_numbers(self, stock: Stock, part: Section, footprint: Footprint) -> List<Html> {
-  (x, y) = @pixel(part.at)
+fn Page.pin_numbers(self, stock: Stock, section: Section, footprint: Footprint) -> List<Html> {
+  (x, y) = @pixel(section.at)
   var numbers = List<Html>()
-  for i, place in number_places(stock, stock.is_supply_section(part.letter)) {
-    (dx, dy) = part.orientation.apply(place.0, place.1)
+  for i, place in number_places(stock, stock.is_supply_section(section.letter)) {
+    (dx, dy) = section.orientation.apply(place.0, place.1)
     numbers.push(
       "<text x='{x + dx}' y='{y + dy + 4}' text-anchor='middle' fill='#444' font-size='11'>{footprint.pins[i].name}</text>\n"
     )
@@ -119,7 +124,7 @@ fn Page.pin_numbers(self, stock: Stock, part: Section, footprint: Footprint) -> 
   numbers
 }
 
-fn Page.own_part(self, footprint: Footprint) -> Html {
+fn Page.own_section(self, footprint: Footprint) -> Html {
   body = footprint.body
   (width, height) = ((body.high.x - body.low.x) * square, (body.high.y - body.low.y) * square)
   leads = footprint.pins.map(pin => @line(pin.at, pin.at.step(pin.inward))).join("")
@@ -145,9 +150,9 @@ fn Page.marks(self, shown: Snapshot) -> List<Html> {
   sheet = @area.low.sheet
   var counts = wiring.end_counts(shown.design.wires.filter(wire => wire.from.sheet == sheet))
   var marks = List<Html>()
-  for part in shown.design.parts.sections {
-    if part.at.sheet != sheet { continue }
-    for pin in part.pins() {
+  for section in shown.design.parts.sections {
+    if section.at.sheet != sheet { continue }
+    for pin in section.pins() {
       counts.increment(pin.at)
       if pin.is_unused {
         marks.push("<path stroke='#444' d='{@move_to(pin.at)}m-5-5l10 10m0-10l-10 10'/>\n")
@@ -173,14 +178,14 @@ fn Page.contents(self, shown: Snapshot) -> List<Html> {
     }
   }
 
-  for index, part in shown.design.parts.sections {
-    if not @area.has(part.at) { continue }
-    match part.symbol {
+  for index, section in shown.design.parts.sections {
+    if not @area.has(section.at) { continue }
+    match section.symbol {
       :stock(stock) => {
-        items.push(@stock_part(stock, part))
-        items.append(@pin_numbers(stock, part, shown.footprints[index]))
+        items.push(@stock_section(stock, section))
+        items.append(@pin_numbers(stock, section, shown.footprints[index]))
       }
-      :own(_) => items.push(@own_part(shown.footprints[index]))
+      :own(_) => items.push(@own_section(shown.footprints[index]))
     }
   }
 

@@ -1,4 +1,4 @@
-// The short wires that lead from a pin to a label, and move with the pin's part.
+// The short wires that lead from a pin to a label, and move with the pin's section.
 import ./design { Design, Refusal }
 import ./geometry { Orientation, Point }
 import ./parts { Section }
@@ -21,25 +21,25 @@ pub spec fn is_tag(drawn: Design, tag: Tag) -> Bool {
     })
     and (any label in drawn.labels { label.at == tag.label })
     and not (any label in drawn.labels { label.at == tag.pin })
-    and not (any part in drawn.parts.sections { part.has_pin_at(tag.label) })
+    and not (any section in drawn.parts.sections { section.has_pin_at(tag.label) })
 }
 
-pub spec fn are_tags_of(drawn: Design, part: Section, found: [Tag]) -> Bool {
-  every tag in found { part.has_pin_at(tag.pin) and is_tag(drawn, tag) }
+pub spec fn are_tags_of(drawn: Design, section: Section, found: [Tag]) -> Bool {
+  every tag in found { section.has_pin_at(tag.pin) and is_tag(drawn, tag) }
 }
 
-pub spec fn has_tag_to(drawn: Design, part: Section, point: Point) -> Bool {
+pub spec fn has_tag_to(drawn: Design, section: Section, point: Point) -> Bool {
   any tag: Tag {
-    tag.label == point and part.has_pin_at(tag.pin) and is_tag(drawn, tag)
+    tag.label == point and section.has_pin_at(tag.pin) and is_tag(drawn, tag)
   }
 }
 
-// Returns the tags of one of the design's parts, in the order of its pins.
-pub fn find(drawn: Design, part: Section) -> List<Tag> {
-  claim every tag in result { part.has_pin_at(tag.pin) and is_tag(drawn, tag) }
+// Returns the tags of one of the design's sections, in the order of its pins.
+pub fn find(drawn: Design, section: Section) -> List<Tag> {
+  claim every tag in result { section.has_pin_at(tag.pin) and is_tag(drawn, tag) }
 
   all_pins = drawn.pins()
-  part.pins().filter_map(pin => {
+  section.pins().filter_map(pin => {
     tag = try labeled_lead(drawn, pin.at)
     is_alone = all_pins.count(other => other.at == tag.pin) == 1
       and not all_pins.any(other => other.at == tag.label)
@@ -61,7 +61,8 @@ fn labeled_lead(drawn: Design, pin: Point) -> Tag? {
   Tag { pin, label }
 }
 
-// Returns this tag at its pin's new place, when its part has gone from one orientation to another.
+// Returns this tag at its pin's new place, when its section has gone from one orientation to
+// another.
 pub fn Tag.carried(self, pin: Point, was: Orientation, now: Orientation) -> Tag {
   (x, y) = was.undo(@label.x - @pin.x, @label.y - @pin.y)
   (dx, dy) = now.apply(x, y)

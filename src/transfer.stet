@@ -1,5 +1,5 @@
-// Takes a part to another sheet. Its wires can't follow it there, so labels stand in for them. The
-// check that decides whether a drag may stand decides here too.
+// Takes a section to another sheet. Its wires can't follow it there, so labels stand in for them.
+// The check that decides whether a drag may stand decides here too.
 import ./design { Design, Label, Refusal }
 import ./drag { has_same_connections, leaves_other_wires }
 import ./geometry { Orientation, Point }
@@ -9,12 +9,12 @@ import ./tags { Tag, are_tags_of, has_tag_to }
 import ./wiring { Stretch, covers, has_end_at, has_stretch }
 import ./words { Word }
 
-// Returns the design with one part on another sheet, or fails with a Refusal.
+// Returns the design with one section on another sheet, or fails with a Refusal.
 pub fn transferred(before: Design, index: Size, at: Point, orientation: Orientation) -> Design {
   require index < before.parts.sections.size, at.sheet != before.parts.sections[index].at.sheet
 
   claim if succeeds {
-    takes_one_part(before, result, index, Section {
+    takes_one_section(before, result, index, Section {
       ..before.parts.sections[index],
       at,
       orientation,
@@ -27,19 +27,23 @@ pub fn transferred(before: Design, index: Size, at: Point, orientation: Orientat
       and leaves_other_wires(before, result, moved_pins)
   }
 
-  part = before.parts.sections[index]
-  moved = Section { ..part, at, orientation }
-  plan = Plan.of(before, part, moved)
+  section = before.parts.sections[index]
+  moved = Section { ..section, at, orientation }
+  plan = Plan.of(before, section, moved)
   after = plan.carried_out(before, index, moved)
-  if not drag.keeps_connections(before, after, part.pins() + after.parts.sections[index].pins()) {
+  if not drag.keeps_connections(
+    before,
+    after,
+    section.pins() + after.parts.sections[index].pins(),
+  ) {
     fail Refusal.changes_connections
   }
 
   after
 }
 
-// The part is where it was put, no other changes, and nothing that ought to stay is lost.
-spec fn takes_one_part(before: Design, after: Design, index: Size, moved: Section) -> Bool {
+// The section is where it was put, no other changes, and nothing that ought to stay is lost.
+spec fn takes_one_section(before: Design, after: Design, index: Size, moved: Section) -> Bool {
   index < before.parts.sections.size
     and after.parts.sections == before.parts.sections.with_item_at(index, moved)
     and keeps_all_but_tags(before, before.parts.sections[index], after)
@@ -50,22 +54,22 @@ spec fn takes_one_part(before: Design, after: Design, index: Size, moved: Sectio
     and after.own_symbols == before.own_symbols
 }
 
-spec fn keeps_all_but_tags(before: Design, part: Section, after: Design) -> Bool {
+spec fn keeps_all_but_tags(before: Design, section: Section, after: Design) -> Bool {
   every wire in before.wires {
-    has_tag_to(before, part, wire.from)
-      or has_tag_to(before, part, wire.to)
+    has_tag_to(before, section, wire.from)
+      or has_tag_to(before, section, wire.to)
       or every stretch: Stretch {
         if has_stretch(wire, stretch) { covers(after.wires, stretch) }
       }
   }
 }
 
-spec fn may_go_along(before: Design, part: Section, label: Label) -> Bool {
-  has_tag_to(before, part, label.at)
-    or (part.has_pin_at(label.at) and not has_end_at(before.wires, label.at))
+spec fn may_go_along(before: Design, section: Section, label: Label) -> Bool {
+  has_tag_to(before, section, label.at)
+    or (section.has_pin_at(label.at) and not has_end_at(before.wires, label.at))
 }
 
-// What has to change besides the part. A label that goes along is lifted, and then added again.
+// What has to change besides the section. A label that goes along is lifted, and then added again.
 data Plan {
   old_tags: List<Tag>,
   new_tags: List<Tag> = [],
@@ -75,22 +79,22 @@ data Plan {
   new_names: Map<Net, Word> = Map(),
 }
 
-spec fn Plan.lifts_only_from(self, before: Design, part: Section) -> Bool {
-  are_tags_of(before, part, @old_tags)
-    and every label in @lifted_labels { may_go_along(before, part, label) }
+spec fn Plan.lifts_only_from(self, before: Design, section: Section) -> Bool {
+  are_tags_of(before, section, @old_tags)
+    and every label in @lifted_labels { may_go_along(before, section, label) }
 }
 
-fn Plan.of(before: Design, part: Section, moved: Section) -> Plan {
-  claim result.lifts_only_from(before, part)
+fn Plan.of(before: Design, section: Section, moved: Section) -> Plan {
+  claim result.lifts_only_from(before, section)
 
   (found, all_pins, new_pins) = (before.nets(), before.pins(), moved.pins())
-  var plan = Plan { old_tags: tags.find(before, part) }
-  for i, pin in part.pins() {
+  var plan = Plan { old_tags: tags.find(before, section) }
+  for i, pin in section.pins() {
     to = new_pins[i].at
     is_attached = before.wires.any(wire => wire.ends_at(pin.at))
       or all_pins.count(other => other.at == pin.at) > 1
     if plan.old_tags.first_where(each => each.pin == pin.at) is some(tag) {
-      new_tag = tag.carried(to, part.orientation, moved.orientation)
+      new_tag = tag.carried(to, section.orientation, moved.orientation)
       plan.carry(label_on(before, tag.label) else panic("a tag has a label"), new_tag.label)
       plan.new_tags.push(new_tag)
     } else if is_attached {
@@ -145,12 +149,12 @@ fn Plan.carried_out(self, before: Design, index: Size, moved: Section) -> Design
     and drag.is_moved(before.parts.sections[index], moved)
   proved require @lifts_only_from(before, before.parts.sections[index])
 
-  claim if succeeds { takes_one_part(before, result, index, moved) }
+  claim if succeeds { takes_one_section(before, result, index, moved) }
 
   wires = before.wires.filter(wire => not @old_tags.any(tag => wire.ends_at(tag.label)))
   staying = before.labels.filter(label => not @lifted_labels.has(label))
 
-  // A part that goes back where it was finds its labels there already.
+  // A section that goes back where it was finds its labels there already.
   labels = staying + @new_labels.filter(label => not staying.has(label))
 
   var after = before
@@ -158,8 +162,8 @@ fn Plan.carried_out(self, before: Design, index: Size, moved: Section) -> Design
   after.add_wires(@new_tags.map(tag => tag.wire()))
   if @new_tags.any(tag => tag.swallows_any(wires)) { fail Refusal.on_a_wire }
 
-  // In a file that was edited by hand, even the square that a pin leaves may be under a part.
-  bodies = after.parts.sections.map(part => part.footprint().body)
+  // In a file that was edited by hand, even the square that a pin leaves may be under a section.
+  bodies = after.parts.sections.map(section => section.footprint().body)
   if @new_labels.any(label => bodies.any(body => body.has(label.at))) { fail Refusal.on_a_part }
 
   tags.check(after, moved, @new_tags)

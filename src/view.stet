@@ -113,11 +113,11 @@ fn sheet(edit screen: Screen, columns: Size, rows: Size) {
     picture.paint_sheet(edit frame, viewport, screen.app.shown(), screen.app.lit_net())
     if screen.app.mode is :placing(placement) {
       fits = screen.app.design().obstacle_to(placement.held) is none
-      picture.paint_lone_part(edit frame, viewport, placement.held, held_style(fits))
+      picture.paint_lone_section(edit frame, viewport, placement.held, held_style(fits))
     }
 
     if screen.app.mode is :dragging(drag) and drag.preview is none {
-      picture.paint_lone_part(edit frame, viewport, drag.held, held_style(false))
+      picture.paint_lone_section(edit frame, viewport, drag.held, held_style(false))
     }
 
     frame.cursor = viewport.cell(cursor)
@@ -139,10 +139,10 @@ fn subject_line(app: App) -> Text {
     return " {note}{title}: {if pins.is_empty() { "no pins" } else { pins }}"
   }
 
-  part = shown.design.parts.sections[shown.design.section_at(app.cursor) else return ""]
-  title = part.symbol.title()
-  value = if part.value == title { "" } else { part.value[..] }
-  " {part.name()}{if part.is_locked { " (locked)" } else { "" }}: {title} {value}"
+  section = shown.design.parts.sections[shown.design.section_at(app.cursor) else return ""]
+  title = section.symbol.title()
+  value = if section.value == title { "" } else { section.value[..] }
+  " {section.name()}{if section.is_locked { " (locked)" } else { "" }}: {title} {value}"
 }
 
 fn hint(app: App) -> Str {

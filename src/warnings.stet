@@ -62,12 +62,12 @@ spec fn are_different_rails(a: Label, b: Label) -> Bool {
 }
 
 // Whether this is the + pin of a stock battery, and is connected to its - pin.
-spec fn is_shorted_battery(drawn: Design, part: Section, plus: PartPin) -> Bool {
-  part.symbol is :stock(:battery)
-    and part.pins() returns _
-    and part.pins().has(plus)
+spec fn is_shorted_battery(drawn: Design, section: Section, plus: PartPin) -> Bool {
+  section.symbol is :stock(:battery)
+    and section.pins() returns _
+    and section.pins().has(plus)
     and plus.name == "+"
-    and any minus in part.pins() {
+    and any minus in section.pins() {
       minus.name == "-" and drawn.connects(:point(plus.at), :point(minus.at))
     }
 }
@@ -97,9 +97,9 @@ pub fn find(drawn: Design) -> List<Warning> {
   }
 
   // Every battery that's shorted gets a warning.
-  claim every part in drawn.parts.sections {
+  claim every section in drawn.parts.sections {
     every plus: PartPin {
-      if is_shorted_battery(drawn, part, plus) { result.has(:shorted_battery(plus)) }
+      if is_shorted_battery(drawn, section, plus) { result.has(:shorted_battery(plus)) }
     }
   }
 
@@ -108,24 +108,24 @@ pub fn find(drawn: Design) -> List<Warning> {
     if is_wrongly_marked(drawn, drawn.pins(), pin) { result.has(:marked_pin(pin)) }
   }
 
-  // Every part that has something under it gets a warning.
-  claim every part in drawn.parts.sections {
+  // Every section that has something under it gets a warning.
+  claim every section in drawn.parts.sections {
     every point: Point {
-      if covers_something(drawn, part, point) {
+      if covers_something(drawn, section, point) {
         any warning in result {
-          warning is :under_section(cover) and cover.section == part.name()
+          warning is :under_section(cover) and cover.section == section.name()
         }
       }
     }
   }
 
   // Every section that a part lacks gets a warning.
-  claim every part in drawn.parts.sections {
+  claim every section in drawn.parts.sections {
     every letter: Letter {
-      if lacks(drawn.parts.sections, part, letter) {
+      if lacks(drawn.parts.sections, section, letter) {
         any warning in result {
           warning is :missing_section(gap)
-            and gap.missing.part_name == part.part_name
+            and gap.missing.part_name == section.part_name
             and gap.missing.letter == letter
         }
       }
@@ -139,11 +139,11 @@ pub fn find(drawn: Design) -> List<Warning> {
       :marked_pin(pin) => is_wrongly_marked(drawn, drawn.pins(), pin)
       :missing_section(gap) => is_gap(drawn.parts.sections, gap)
       :joined_rails(a, b) => is_short(drawn, a, b)
-      :shorted_battery(plus) => any part in drawn.parts.sections {
-        is_shorted_battery(drawn, part, plus)
+      :shorted_battery(plus) => any section in drawn.parts.sections {
+        is_shorted_battery(drawn, section, plus)
       }
-      :under_section(cover) => any part in drawn.parts.sections {
-        part.name() == cover.section and covers_something(drawn, part, cover.at)
+      :under_section(cover) => any section in drawn.parts.sections {
+        section.name() == cover.section and covers_something(drawn, section, cover.at)
       }
     }
   }
@@ -213,18 +213,19 @@ fn shorted_batteries(drawn: Design, found: Nets) -> List<PartPin> {
   }
 
   claim every plus: PartPin {
-    result.has(plus) == any part in drawn.parts.sections { is_shorted_battery(drawn, part, plus) }
+    result.has(plus)
+      == any section in drawn.parts.sections { is_shorted_battery(drawn, section, plus) }
   }
 
   var shorted = List<PartPin>()
-  for done, part in drawn.parts.sections {
+  for done, section in drawn.parts.sections {
     invariant every plus: PartPin {
       shorted.has(plus)
         == any seen in drawn.parts.sections[..done] { is_shorted_battery(drawn, seen, plus) }
     }
 
-    if part.symbol is not :stock(:battery) { continue }
-    pins = part.pins()
+    if section.symbol is not :stock(:battery) { continue }
+    pins = section.pins()
     minus_nets = pins.filter(pin => pin.name == "-").map(pin => found.at_point(pin.at))
     shorted.append(pins.filter(pin => pin.name == "+" and minus_nets.has(found.at_point(pin.at))))
   }

@@ -6,8 +6,8 @@ import ./symbols { Letter }
 // Returns the first placed section of each part, in the order of their names.
 pub fn firsts(placed: [Section]) -> List<Section> {
   // Each part is there just once.
-  claim every part in placed {
-    any first in result { first.part_name == part.part_name }
+  claim every section in placed {
+    any first in result { first.part_name == section.part_name }
   }
 
   claim every i in 0..result.size {
@@ -17,54 +17,55 @@ pub fn firsts(placed: [Section]) -> List<Section> {
   claim every first in result { is_first(placed, first) }
 
   var found = Map<PartName, Section>()
-  for done, part in placed {
+  for done, section in placed {
     invariant every name, first in found {
       first.part_name == name and is_first(placed[..done], first)
     }
 
     invariant every seen in placed[..done] { found.has(seen.part_name) }
 
-    if found.get(part.part_name) is some(first)
-        and (first.letter else 'A') <= (part.letter else 'A') {
+    if found.get(section.part_name) is some(first)
+        and (first.letter else 'A') <= (section.letter else 'A') {
       continue
     }
 
-    found[part.part_name] = part
+    found[section.part_name] = section
   }
 
   found.keys().sorted().map(name => found[name])
 }
 
 spec fn is_first(placed: [Section], first: Section) -> Bool {
-  placed.has(first) and every part in placed {
-    if part.part_name == first.part_name { (first.letter else 'A') <= (part.letter else 'A') }
+  placed.has(first) and every section in placed {
+    if section.part_name == first.part_name { (first.letter else 'A') <= (section.letter else 'A') }
   }
 }
 
-// Whether this part's symbol has a section with that letter, which is nowhere among `placed`.
-pub spec fn lacks(placed: [Section], part: Section, letter: Letter) -> Bool {
-  part.symbol.letters().has(letter)
-    and every other in placed { other.part_name != part.part_name or other.letter != letter }
+// Whether this section's part should have one with that letter, which is nowhere among `placed`.
+pub spec fn lacks(placed: [Section], section: Section, letter: Letter) -> Bool {
+  section.symbol.letters().has(letter) and every other in placed {
+    other.part_name != section.part_name or other.letter != letter
+  }
 }
 
 // A section that isn't placed, and where its part's first placed letter is.
 pub data Gap { missing: SectionName, at: Point }
 
 pub spec fn is_gap(placed: [Section], gap: Gap) -> Bool {
-  gap.missing.letter is some(letter) and any part in placed {
-    part.part_name == gap.missing.part_name
-      and lacks(placed, part, letter)
-      and is_first(placed, part)
-      and part.at == gap.at
+  gap.missing.letter is some(letter) and any section in placed {
+    section.part_name == gap.missing.part_name
+      and lacks(placed, section, letter)
+      and is_first(placed, section)
+      and section.at == gap.at
   }
 }
 
-// Whether every section that this part lacks is among those found.
-spec fn names_gaps(found: [Gap], placed: [Section], part: Section) -> Bool {
+// Whether every letter that this section's part lacks is among those found.
+spec fn names_gaps(found: [Gap], placed: [Section], section: Section) -> Bool {
   every letter: Letter {
-    if lacks(placed, part, letter) {
+    if lacks(placed, section, letter) {
       any gap in found {
-        gap.missing.part_name == part.part_name and gap.missing.letter == letter
+        gap.missing.part_name == section.part_name and gap.missing.letter == letter
       }
     }
   }
@@ -72,23 +73,23 @@ spec fn names_gaps(found: [Gap], placed: [Section], part: Section) -> Bool {
 
 // They're in the order of their parts' names, and then of their letters.
 pub fn gaps(parts: Parts) -> List<Gap> {
-  claim every part in parts.sections { names_gaps(result, parts.sections, part) }
+  claim every section in parts.sections { names_gaps(result, parts.sections, section) }
   claim every gap in result { is_gap(parts.sections, gap) }
 
-  lettered = parts.sections.filter(part => part.letter is not none)
-  placed = Set.of(lettered.map(part => part.name()))
+  lettered = parts.sections.filter(section => section.letter is not none)
+  placed = Set.of(lettered.map(section => section.name()))
   prove every name: SectionName {
     if name.letter is not none {
-      placed.has(name) == any part in parts.sections { part.name() == name }
+      placed.has(name) == any section in parts.sections { section.name() == name }
     }
   }
 
   leaders = firsts(lettered)
   prove every first in leaders { is_first(parts.sections, first) }
-  prove every part in parts.sections {
-    if part.letter is not none {
+  prove every section in parts.sections {
+    if section.letter is not none {
       any first in leaders {
-        first.part_name == part.part_name and first.symbol == part.symbol
+        first.part_name == section.part_name and first.symbol == section.symbol
       }
     }
   }
