@@ -60,7 +60,7 @@ test "neither Alt-Y nor a pasted y is an answer" {
 }
 
 fn sheets_in_use(drawn: Design) -> List<SheetId> {
-  drawn.parts.sections.map(part => part.at.sheet)
+  drawn.parts.sections.map(section => section.at.sheet)
     + drawn.wires.map(wire => wire.from.sheet)
     + drawn.labels.map(label => label.at.sheet)
 }

@@ -53,8 +53,8 @@ pub fn Bench.add(edit self, title: Str, x: Int, value: Str = "") {
 
 // Returns what's placed, sheet by sheet and from left to right, with a star for a lock.
 pub fn Bench.names(self) -> Text {
-  placed = @screen.app.design().parts.sections.sorted_by(part => part.at)
-  placed.map(part => "{part.name()}{if part.is_locked { "*" } else { "" }}").join(" ")
+  placed = @screen.app.design().parts.sections.sorted_by(section => section.at)
+  placed.map(section => "{section.name()}{if section.is_locked { "*" } else { "" }}").join(" ")
 }
 
 pub fn Bench.warnings(self) -> List<Text> {

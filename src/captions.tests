@@ -23,10 +23,10 @@ fn ladder(ratings: [Str], pitch: Int, is_upright: Bool) -> Design {
   var drawn = Design.new()
   for index, value in ratings {
     (x, y) = orientation.apply(0, index * pitch)
-    part = Section { ..Section.new(:stock(:resistor), point(x, y)), orientation, value }
-    drawn.place_new_part(part)
+    section = Section { ..Section.new(:stock(:resistor), point(x, y)), orientation, value }
+    drawn.place_new_part(section)
     drawn.add_wires(
-      part.footprint().pins.map(pin => Wire.between(pin.at, pin.at.step(pin.inward, -6)))
+      section.footprint().pins.map(pin => Wire.between(pin.at, pin.at.step(pin.inward, -6)))
     )
   }
 
@@ -147,12 +147,14 @@ test "however crowded a sheet is, each word on it is whole, and names the right 
     expect named.is_empty() or named.has(word.text)
   }
 
-  bodies = drawn.parts.sections.map(part => ("{part.name()}", part.footprint().body))
+  bodies = drawn.parts.sections.map(section => ("{section.name()}", section.footprint().body))
   for word in words_in(frame, Style { bold: true }) {
     expect bodies.any(body => body.0 == word.text)
 
     // A name that has a value with it may stand further off, beyond the value.
-    if drawn.parts.sections.any(part => "{part.name()}" == word.text and part.value.is_empty()) {
+    if drawn.parts.sections.any(
+      section => "{section.name()}" == word.text and section.value.is_empty()
+    ) {
       named = word.seems_to_name(bodies)
       expect named.is_empty() or named.has(word.text)
     }
@@ -170,21 +172,21 @@ test "a section that has room shows its name, its value and every number" (
   for (stock, letter) in model.stock_sections() {
     if letter is none { continue }
     var drawn = Design.new()
-    part = Section {
+    section = Section {
       ..Section.new(:stock(stock), point(0, 0)),
       letter,
       orientation,
       value: "TL072",
     }
 
-    drawn.place_new_part(part)
+    drawn.place_new_part(section)
     drawn.add_wires(
-      part.footprint().pins.map(pin => Wire.between(pin.at, pin.at.step(pin.inward, -4)))
+      section.footprint().pins.map(pin => Wire.between(pin.at, pin.at.step(pin.inward, -4)))
     )
     frame = painted(drawn)
-    expect frame.text().contains("{part.name()}") and frame.text().contains("TL072")
+    expect frame.text().contains("{section.name()}") and frame.text().contains("TL072")
     expect words_in(frame, number_style).map(word => word.text).sorted()
-      == part.pins().map(pin => pin.name).sorted()
+      == section.pins().map(pin => pin.name).sorted()
   }
 }
 
@@ -208,6 +210,8 @@ test "a row of parts has all its text in the export, and none of it is on other 
       cells.add((column, caption.at.y))
     }
 
-    expect not drawn.parts.sections.any(part => part.footprint().body.overlaps(caption.room()))
+    expect not drawn.parts.sections.any(
+      section => section.footprint().body.overlaps(caption.room())
+    )
   }
 }

@@ -11,8 +11,8 @@ fn Design.draw(edit self, corners: [(Int, Int)]) {
 fn wire(x1: Int, y1: Int, x2: Int, y2: Int) -> Wire { Wire.between(point(x1, y1), point(x2, y2)) }
 
 fn shifted(drawn: Design, dx: Int, dy: Int) -> Design {
-  part = drawn.parts.sections[0]
-  dragged(drawn, 0, part.at.plus(dx, dy), part.orientation)
+  section = drawn.parts.sections[0]
+  dragged(drawn, 0, section.at.plus(dx, dy), section.orientation)
 }
 
 // R1 is at the origin, and R2 is ten squares to its right.

@@ -33,12 +33,13 @@ test "the pedal has the connections that it was drawn with" {
 test "every part of the pedal can be nudged each way, flipped, and taken far off" {
   pedal = file_format.decode(saved)
   index = each(0..pedal.parts.sections.size)
-  part = pedal.parts.sections[index]
-  for target in Direction.all.map(direction => part.at.step(direction)) + [part.at.plus(3, 30)] {
-    expect connections_of(drag.dragged(pedal, index, target, part.orientation)) == connections
+  section = pedal.parts.sections[index]
+  for target in Direction.all.map(direction => section.at.step(direction))
+      + [section.at.plus(3, 30)] {
+    expect connections_of(drag.dragged(pedal, index, target, section.orientation)) == connections
   }
 
-  expect connections_of(drag.dragged(pedal, index, part.at, part.orientation.mirrored()))
+  expect connections_of(drag.dragged(pedal, index, section.at, section.orientation.mirrored()))
     == connections
 }
 

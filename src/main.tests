@@ -34,7 +34,7 @@ fn open_editor() -> HostProcess {
 
 fn saved_names() -> Text {
   saved = file_format.decode(read_file(file) else return "")
-  saved.parts.sections.map(part => "{part.part_name}").join(" ")
+  saved.parts.sections.map(section => "{section.part_name}").join(" ")
 }
 
 test "a drawing is saved at the quit, and opens again" with scenarios {

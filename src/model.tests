@@ -169,10 +169,10 @@ fn boxes_with(sides: [Direction]) -> Symbol {
   :own(OwnSymbol { title: "Chips", prefix: "U", pins })
 }
 
-fn unplaced_letters(drawn: Design, part: Section) -> List<Letter> {
-  part.symbol.letters().filter(letter => {
+fn unplaced_letters(drawn: Design, section: Section) -> List<Letter> {
+  section.symbol.letters().filter(letter => {
     not drawn.parts.sections.any(
-      other => other.part_name == part.part_name and other.letter == letter
+      other => other.part_name == section.part_name and other.letter == letter
     )
   })
 }
@@ -209,10 +209,10 @@ fn take_step(edit drawn: Design, edit paper: Paper, step: Step) {
     :place_split(sides, spot, orientation) =>
       drawn.place_new_part(Section { ..Section.new(boxes_with(sides), spot.point()), orientation })
     :place_section(choice, spot, orientation) => {
-      part = drawn.parts.sections[chosen_section(drawn, choice) else return]
-      letter = unplaced_letters(drawn, part).last() else return
+      section = drawn.parts.sections[chosen_section(drawn, choice) else return]
+      letter = unplaced_letters(drawn, section).last() else return
       drawn.place_section(Section {
-        ..part,
+        ..section,
         letter,
         at: spot.point(),
         orientation,
@@ -307,10 +307,10 @@ fn Paper.ink_on(self, visits: Set<Visit>) -> Set<(Point, Int, Int)> {
   @ink.filter(((at, dx, _)) => visits.has(Visit { at, is_level: dx != 0 }))
 }
 
-// A net that isn't the dragged part's keeps exactly its lines, even if it has no pin or label.
-fn expect_other_nets_left_alone(before: Paper, part: Section, after: Paper, moved: Section) {
+// A net that isn't the dragged section's keeps exactly its lines, even if it has no pin or label.
+fn expect_other_nets_left_alone(before: Paper, section: Section, after: Paper, moved: Section) {
   var done = Set<Visit>()
-  for pin in part.pins() { done.add_all(before.visits_from(pin.at)) }
+  for pin in section.pins() { done.add_all(before.visits_from(pin.at)) }
   for (at, dx, _) in before.ink {
     if before.crossings.has(at) or done.has(Visit { at, is_level: true }) { continue }
     visits = before.visits_from(at)
@@ -323,27 +323,27 @@ fn expect_other_nets_left_alone(before: Paper, part: Section, after: Paper, move
   }
 }
 
-// A straight line from one of a part's pins, which takes `length` steps of `dx` and `dy`.
+// A straight line from one of a section's pins, which takes `length` steps of `dx` and `dy`.
 data Stub { pin: Size, dx: Int, dy: Int, length: Size }
 
-fn Stub.squares(self, part: Section) -> List<Point> {
-  List.filled_by(@length + 1, i => offset(part.pins()[@pin].at, i * @dx, i * @dy))
+fn Stub.squares(self, section: Section) -> List<Point> {
+  List.filled_by(@length + 1, i => offset(section.pins()[@pin].at, i * @dx, i * @dy))
 }
 
-fn Stub.end(self, part: Section) -> Point { @squares(part)[@length] }
+fn Stub.end(self, section: Section) -> Point { @squares(section)[@length] }
 
-fn Stub.turned(self, part: Section, moved: Section) -> Stub {
-  (x, y) = ways.first_where(way => part.orientation.apply(way.0, way.1) == (@dx, @dy))
+fn Stub.turned(self, section: Section, moved: Section) -> Stub {
+  (x, y) = ways.first_where(way => section.orientation.apply(way.0, way.1) == (@dx, @dy))
     else panic("a stub goes one of four ways")
   (dx, dy) = moved.orientation.apply(x, y)
   Stub { ..self, dx, dy }
 }
 
 // Tries every short line from every pin, square by square.
-fn tags_on(drawn: Design, part: Section) -> List<Stub> {
+fn tags_on(drawn: Design, section: Section) -> List<Stub> {
   (paper, pins) = (Paper.traced_from(drawn), pin_points(drawn))
   var found = List<Stub>()
-  for pin, start in part.pins().map(each => each.at) {
+  for pin, start in section.pins().map(each => each.at) {
     if paper.line_count(start) != 1 or paper.labels.has(start) { continue }
     if pins.count(at => at == start) > 1 { continue }
     for (dx, dy) in ways {
@@ -364,16 +364,16 @@ fn tags_on(drawn: Design, part: Section) -> List<Stub> {
   found
 }
 
-// Whether the tags fit at the part's new place, where they may only cross other lines.
+// Whether the tags fit at the section's new place, where they may only cross other lines.
 fn has_room_for(stubs: [Stub], before: Design, after: Design, index: Size) -> Bool {
-  (part, moved) = (before.parts.sections[index], after.parts.sections[index])
-  old_ends = stubs.map(stub => stub.end(part))
+  (section, moved) = (before.parts.sections[index], after.parts.sections[index])
+  old_ends = stubs.map(stub => stub.end(section))
   var paper = Paper {}
   for wire in before.wires {
     if not old_ends.has(wire.from) and not old_ends.has(wire.to) { paper.draw(wire.from, wire.to) }
   }
 
-  turned = stubs.map(stub => stub.turned(part, moved))
+  turned = stubs.map(stub => stub.turned(section, moved))
   taken = pin_points(after)
     + List
       .filled_by(before.labels.size, i => i)
@@ -399,27 +399,27 @@ fn has_room_for(stubs: [Stub], before: Design, after: Design, index: Size) -> Bo
 
 // All the tags go along or none does, and no other label moves unless it's on one of the pins.
 fn expect_tags_carried(before: Design, after: Design, index: Size) {
-  (part, moved) = (before.parts.sections[index], after.parts.sections[index])
-  stubs = tags_on(before, part)
+  (section, moved) = (before.parts.sections[index], after.parts.sections[index])
+  stubs = tags_on(before, section)
   var staying = before.labels, carried = before.labels
   for i, label in before.labels {
-    pin = part.pins().find_where(each => each.at == label.at)
+    pin = section.pins().find_where(each => each.at == label.at)
     if pin is some(n) and pin_points(before).count(at => at == label.at) == 1 {
       staying[i].at = moved.pins()[n].at
     }
 
-    stub = stubs.first_where(each => each.end(part) == label.at)
-    carried[i].at = stub.map(each => each.turned(part, moved).end(moved)) else staying[i].at
+    stub = stubs.first_where(each => each.end(section) == label.at)
+    carried[i].at = stub.map(each => each.turned(section, moved).end(moved)) else staying[i].at
   }
 
   new_stubs = tags_on(after, moved)
   went_along =
-    after.labels == carried and stubs.all(stub => new_stubs.has(stub.turned(part, moved)))
+    after.labels == carried and stubs.all(stub => new_stubs.has(stub.turned(section, moved)))
   expect went_along or after.labels == staying
 
   // The model can't route, so it says which of the two only if no other wire has to follow.
   paper = Paper.traced_from(before)
-  leads = part.pins()
+  leads = section.pins()
     .count(pin => paper.line_count(pin.at) > 0 or pin_points(before).count(at => at == pin.at) > 1)
   if leads == stubs.size {
     expect if has_room_for(stubs, before, after, index) {
@@ -431,7 +431,7 @@ fn expect_tags_carried(before: Design, after: Design, index: Size) {
 }
 
 // Returns the label that's to be on the square that a pin leaves. `earlier` has those that the
-// part's earlier pins left.
+// section's earlier pins left.
 fn label_left_by(drawn: Design, paper: Paper, pin: PartPin, earlier: [Label]) -> Label {
   if drawn.labels.first_where(label => label.at == pin.at) is some(present) { return present }
   names = paper.listing(drawn, pin.at).labels
@@ -456,13 +456,13 @@ fn transfer_on_both(
   orientation: Orientation,
 ) {
   after = transfer.transferred(drawn, index, at, orientation)
-  (part, before) = (drawn.parts.sections[index], copy paper)
-  (moved, stubs) = (Section { ..part, at, orientation }, tags_on(drawn, part))
+  (section, before) = (drawn.parts.sections[index], copy paper)
+  (moved, stubs) = (Section { ..section, at, orientation }, tags_on(drawn, section))
   var labels = copy drawn.labels, left_behind = List<Label>()
-  for i, pin in part.pins() {
+  for i, pin in section.pins() {
     var from = pin.at, to = moved.pins()[i].at
     if stubs.first_where(each => each.pin == i) is some(stub) {
-      (from, to) = (stub.end(part), stub.turned(part, moved).end(moved))
+      (from, to) = (stub.end(section), stub.turned(section, moved).end(moved))
       paper.rub_out(pin.at, from)
       paper.draw(moved.pins()[i].at, to)
     } else if before.line_count(from) > 0 or pin_points(drawn).count(other => other == from) > 1 {
@@ -489,8 +489,8 @@ fn expect_agreement(drawn: Design, paper: Paper) {
     == paper.connections(points)
 
   // Nothing is hidden under a part.
-  for part in drawn.parts.sections {
-    body = part.footprint().body
+  for section in drawn.parts.sections {
+    body = section.footprint().body
     expect not paper.ink.any(line => body.has(line.0)) and not points.any(at => body.has(at))
   }
 
@@ -515,11 +515,11 @@ fn expect_pin_warnings(drawn: Design, paper: Paper, warned: [Warning]) {
 
 fn expect_shorted_batteries(drawn: Design, paper: Paper, warned: [Warning]) {
   var expected = List<(Text, Point)>()
-  for part in drawn.parts.sections.sorted_by(part => part.part_name) {
-    if part.symbol != :stock(:battery) { continue }
-    [plus, minus] = part.pins() else panic("a battery has two pins")
+  for section in drawn.parts.sections.sorted_by(section => section.part_name) {
+    if section.symbol != :stock(:battery) { continue }
+    [plus, minus] = section.pins() else panic("a battery has two pins")
     if paper.reached_from(plus.at).has(minus.at) {
-      expected.push(("Battery {part.part_name} is shorted.", plus.at))
+      expected.push(("Battery {section.part_name} is shorted.", plus.at))
     }
   }
 
@@ -530,8 +530,9 @@ fn expect_shorted_batteries(drawn: Design, paper: Paper, warned: [Warning]) {
 }
 
 fn expect_missing_sections(drawn: Design, warned: [Warning]) {
-  messages = drawn.parts.sections.flat_map(part => {
-    unplaced_letters(drawn, part).map(letter => "Section {part.part_name}{letter} isn't placed.")
+  messages = drawn.parts.sections.flat_map(section => {
+    unplaced_letters(drawn, section)
+      .map(letter => "Section {section.part_name}{letter} isn't placed.")
   })
 
   expect warned
@@ -848,10 +849,10 @@ test "the parts of a busy drawing can all be taken to empty sheets, one by one" 
   set_time_limit(120s)
   (busy, busy_paper) = random_drawing(seed)
   var drawn = copy busy, paper = busy_paper
-  for index, part in busy.parts.sections {
+  for index, section in busy.parts.sections {
     drawn.add_sheet("Empty")
     at = Point { sheet: drawn.last_sheet_id(), x: 0, y: 0 }
-    transfer_on_both(edit drawn, edit paper, index, at, part.orientation)
+    transfer_on_both(edit drawn, edit paper, index, at, section.orientation)
     expect_agreement(drawn, paper)
   }
 }
@@ -867,9 +868,9 @@ test "a move's labels are the same whatever the parts are called" (seed: u64) {
     renamed.rename_part(index, PartName { prefix: "X", number: 50 + index })
   }
 
-  for index, part in drawn.parts.sections {
-    expect transfer.transferred(renamed, index, at, part.orientation).labels
-      == transfer.transferred(drawn, index, at, part.orientation).labels
+  for index, section in drawn.parts.sections {
+    expect transfer.transferred(renamed, index, at, section.orientation).labels
+      == transfer.transferred(drawn, index, at, section.orientation).labels
   }
 }
 
@@ -910,11 +911,11 @@ fn random_symbol(edit rng: Rng) -> Symbol {
   box_with(List.filled_by(rng.between(1, 6), _ => random_direction(edit rng)))
 }
 
-fn body_squares(part: Section) -> List<Point> {
-  body = part.footprint().body
+fn body_squares(section: Section) -> List<Point> {
+  body = section.footprint().body
   var squares = List<Point>()
   for x in body.low.x..=body.high.x {
-    for y in body.low.y..=body.high.y { squares.push(Point { ..part.at, x, y }) }
+    for y in body.low.y..=body.high.y { squares.push(Point { ..section.at, x, y }) }
   }
 
   squares
@@ -925,21 +926,21 @@ test "a part gets one warning if it covers anything, which leads to a covered sq
   drawn = scattered_drawing(seed)
   paper = Paper.traced_from(drawn)
   var occupants = Map<Point, List<SectionName>>()
-  for part in drawn.parts.sections {
-    for at in body_squares(part) + part.pins().map(pin => pin.at) {
-      occupants.get_or_insert(at, []).push(part.name())
+  for section in drawn.parts.sections {
+    for at in body_squares(section) + section.pins().map(pin => pin.at) {
+      occupants.get_or_insert(at, []).push(section.name())
     }
   }
 
   found = warnings.find(drawn)
-  for part in drawn.parts.sections {
-    covered = body_squares(part).filter(at => {
+  for section in drawn.parts.sections {
+    covered = body_squares(section).filter(at => {
       paper.line_count(at) > 0
         or paper.labels.has(at)
-        or occupants[at].any(name => name != part.name())
+        or occupants[at].any(name => name != section.name())
     })
 
-    warned = found.filter(warning => "{warning}" == "Something is under {part.name()}.")
+    warned = found.filter(warning => "{warning}" == "Something is under {section.name()}.")
     expect warned.size == min(covered.size, 1)
     expect warned.all(warning => covered.has(warning.place()))
   }

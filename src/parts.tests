@@ -1,6 +1,6 @@
 fn name(typed: Str) -> PartName { PartName.read(typed) else panic("that's a name") }
 
-fn names(parts: Parts) -> Text { parts.sections.map(part => "{part.name()}").join(" ") }
+fn names(parts: Parts) -> Text { parts.sections.map(section => "{section.name()}").join(" ") }
 
 // Each place is a sheet, an x and a y.
 fn resistors_at(places: [(Int, Int, Int)]) -> Parts {
@@ -83,7 +83,7 @@ test "a value or a lock is set for all of a part's sections, and for no other pa
   var parts = two_duals()
   parts.set_value(name("U1"), "TL072")
   parts.set_lock(name("U1"), true)
-  expect parts.sections.map(part => ("{part.value}", part.is_locked))
+  expect parts.sections.map(section => ("{section.value}", section.is_locked))
     == [("TL072", true), ("", false), ("TL072", true)]
 }
 

@@ -193,8 +193,8 @@ fn expect_agreement(editor: App, board: Board) {
     }
   }
 
-  expect placed == Set.of(editor.design().parts.sections.map(part => {
-    (part.at, "{part.name()}", part.symbol.title(), "{part.value}", part.is_locked)
+  expect placed == Set.of(editor.design().parts.sections.map(section => {
+    (section.at, "{section.name()}", section.symbol.title(), "{section.value}", section.is_locked)
   }))
 
   warned = editor.shown().warnings.filter(warning => warning is :missing_section(_))

@@ -55,7 +55,8 @@ test "what's lit on every sheet is what the slow model reaches from the cursor" 
     expect lit_cells(editor) == cells_reached(drawn, paper, cursor)
   }
 
-  for cursor in drawn.parts.sections.map(part => part.at) + [Point { sheet: 1, x: 99, y: 99 }] {
+  for cursor in drawn.parts.sections.map(section => section.at)
+      + [Point { sheet: 1, x: 99, y: 99 }] {
     editor.cursor = cursor
     expect lit_cells(editor).is_empty()
   }

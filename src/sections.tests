@@ -118,7 +118,7 @@ test "a section is dragged by itself, with its tag and its wire to another secti
   bench.press_at(-2, 1, "whh\rtIN\r")
   bench.press_at(0, 0, "mkkk\r")
   drawn = bench.screen.app.design()
-  expect drawn.parts.sections.map(part => (part.at.x, part.at.y)) == [(0, -3), (10, 0)]
+  expect drawn.parts.sections.map(section => (section.at.x, section.at.y)) == [(0, -3), (10, 0)]
   expect drawn.labels.map(label => (label.at.x, label.at.y)) == [(-4, -2)]
   expect bench.connections().has("net1: U1.1 U1.5")
 }
@@ -214,7 +214,7 @@ test "numbering goes by a part's first section on the page, and a plain name is 
 const cd4093 = "s\rCD4093\t\t1 2 | 5 6 | 8 9 | 12 13\t3 | 4 | 10 | 11\t| | | | 14\t| | | | 7"
 
 fn Bench.pins_by_section(self) -> List<Text> {
-  @screen.app.design().parts.sections.map(part => part.pins().map(pin => pin.name).join(" "))
+  @screen.app.design().parts.sections.map(section => section.pins().map(pin => pin.name).join(" "))
 }
 
 test "a symbol of one's own has a box for each section" {

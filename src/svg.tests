@@ -85,14 +85,14 @@ fn expect_leads_on_pins(shape: Shape, footprint: Footprint, page: Registration) 
   }
 }
 
-// Exports a part by itself, and reads its shape back.
-fn exported(part: Section) -> (Shape, Registration) {
+// Exports a section by itself, and reads its shape back.
+fn exported(section: Section) -> (Shape, Registration) {
   var drawn = Design.new()
-  drawn.place_new_part(part)
+  drawn.place_new_part(section)
   [element] =
     picture_of(drawn).lines().filter(line => line.starts_with("<g ")) else panic("there's one part")
   shape = svg_reader.read_shape(element)
-  (shape, Registration { point: part.at, pixel: shape.origin })
+  (shape, Registration { point: section.at, pixel: shape.origin })
 }
 
 fn any_orientation() -> Orientation {
@@ -103,19 +103,19 @@ fn any_orientation() -> Orientation {
   }
 }
 
-fn turned_part(stock: Stock, letter: Letter?) -> Section {
+fn turned_section(stock: Stock, letter: Letter?) -> Section {
   Section { ..Section.new(:stock(stock), point(3, -7)), letter, orientation: any_orientation() }
 }
 
 test "each shape has a lead to every pin, and nothing else of it could touch a wire" {
   (stock, letter) = each(model.stock_sections())
-  part = turned_part(stock, letter)
-  (shape, page) = exported(part)
-  expect_leads_on_pins(shape, part.footprint(), page)
+  section = turned_section(stock, letter)
+  (shape, page) = exported(section)
+  expect_leads_on_pins(shape, section.footprint(), page)
 }
 
-fn nearest_pin(part: Section, page: Registration, to: Pixel) -> Text {
-  nearest = part.pins().min_by(pin => {
+fn nearest_pin(section: Section, page: Registration, to: Pixel) -> Text {
+  nearest = section.pins().min_by(pin => {
     at = page.pixel_of(pin.at)
     (at.x - to.x).pow(2) + (at.y - to.y).pow(2)
   })
@@ -140,10 +140,10 @@ table positive_numbers(stock: Stock) -> List<Str> {
 
 test "a plus sign is beside each pin that has one in its name, and no other" {
   (stock, letter) = each(model.stock_sections())
-  part = turned_part(stock, letter)
-  (shape, page) = exported(part)
-  expect plus_signs(shape).map(sign => nearest_pin(part, page, sign)).sorted()
-    == part.pins()
+  section = turned_section(stock, letter)
+  (shape, page) = exported(section)
+  expect plus_signs(shape).map(sign => nearest_pin(section, page, sign)).sorted()
+    == section.pins()
       .map(pin => pin.name)
       .filter(name => name.ends_with("+") or positive_numbers(stock).has(name))
       .sorted()
@@ -161,12 +161,12 @@ test "an arrow is beside the pin that it marks" {
   )
 
   // The first triangle is the arrow. A diode's has its weight toward the anode.
-  part = turned_part(stock, Symbol.stock(stock).letters().first())
-  (shape, page) = exported(part)
+  section = turned_section(stock, Symbol.stock(stock).letters().first())
+  (shape, page) = exported(section)
   triangles = shape.strokes.filter(stroke => stroke.size == 4 and stroke[0] == stroke[3])
   [[a, b, c, _], ..] = triangles else panic("it has an arrow")
   center = Pixel { x: (a.x + b.x + c.x) / 3, y: (a.y + b.y + c.y) / 3 }
-  expect nearest_pin(part, page, center) == marked
+  expect nearest_pin(section, page, center) == marked
 }
 
 // What the picture has for one sheet, from the row `top` to the row `bottom`.
@@ -174,7 +174,7 @@ data Printed {
   top: Int,
   bottom: Int,
   wires: List<Shape> = [],
-  parts: List<Shape> = [],
+  sections: List<Shape> = [],
   labels: List<Shape> = [],
   dots: List<Pixel> = [],
   words: List<(Text, Pixel)> = [],
@@ -201,7 +201,7 @@ fn read_sheets(picture: Str) -> List<Printed> {
     } else if line.contains("stroke='#1b6b34'") {
       sheet.wires.push(svg_reader.read_shape(line))
     } else if line.contains("stroke='#8c1c13'") {
-      sheet.parts.push(svg_reader.read_shape(line))
+      sheet.sections.push(svg_reader.read_shape(line))
     } else if line.contains("stroke='#14529c'") {
       sheet.labels.push(svg_reader.read_shape(line))
     }
@@ -236,12 +236,12 @@ fn expect_wires_and_dots(printed: Printed, page: Registration, drawn: Design, pa
   expect Set.of(printed.dots.map(dot => page.point_at(dot))) == Set.of(joints)
 }
 
-fn expect_part(printed: Printed, page: Registration, shape: Shape, part: Section) {
-  expect_leads_on_pins(shape, part.footprint(), page)
-  for pin in part.footprint().pins {
-    if part.symbol is :own(_) {
+fn expect_section(printed: Printed, page: Registration, shape: Shape, section: Section) {
+  expect_leads_on_pins(shape, section.footprint(), page)
+  for pin in section.footprint().pins {
+    if section.symbol is :own(_) {
       expect printed.has_word(pin.name, page.pixel_of(pin.at.step(pin.inward, 2)), square / 4)
-    } else if part.letter is not none {
+    } else if section.letter is not none {
       expect printed.has_word(pin.name, page.pixel_of(pin.at), 3 * square / 4)
     }
   }
@@ -255,15 +255,19 @@ test "the picture has the slow model's wires, dots, pins and labels, sheet by sh
   expect sheets.size == drawn.sheets.size
   for index, printed in sheets {
     id = drawn.sheets[index].id
-    parts = drawn.parts.sections.filter(part => part.at.sheet == id)
+    sections = drawn.parts.sections.filter(section => section.at.sheet == id)
     labels = drawn.labels.filter(label => label.at.sheet == id)
-    expect printed.parts.size == parts.size and printed.labels.size == labels.size
+    expect printed.sections.size == sections.size and printed.labels.size == labels.size
 
     // The picture is lined up with the sheet by the leftmost thing on each. A box begins at a
     // corner.
-    shapes = printed.wires + printed.parts + printed.labels
+    shapes = printed.wires + printed.sections + printed.labels
     origins = paper.ink.map(line => line.0).filter(at => at.sheet == id)
-      + parts.map(part => if part.symbol is :own(_) { part.footprint().body.low } else { part.at })
+      + sections.map(section => if section.symbol is :own(_) {
+        section.footprint().body.low
+      } else {
+        section.at
+      })
       + labels.map(label => label.at)
     expect shapes.is_empty() == origins.is_empty()
     page = Registration {
@@ -272,7 +276,7 @@ test "the picture has the slow model's wires, dots, pins and labels, sheet by sh
     }
 
     expect_wires_and_dots(printed, page, drawn, paper)
-    for i, part in parts { expect_part(printed, page, printed.parts[i], part) }
+    for i, section in sections { expect_section(printed, page, printed.sections[i], section) }
     for i, label in labels {
       expect page.point_at(printed.labels[i].origin) == label.at
       expect printed.has_word(label.name, page.pixel_of(label.at), 3 * square / 2)
@@ -287,25 +291,25 @@ test "the picture has the slow model's wires, dots, pins and labels, sheet by sh
 
 test "each pin's number is nearest to that pin, and clear of the shape and of the grid's lines" {
   (stock, letter) = each(model.stock_sections().filter(each => each.1 is not none))
-  part = turned_part(stock, letter)
-  (shape, page) = exported(part)
+  section = turned_section(stock, letter)
+  (shape, page) = exported(section)
   var drawn = Design.new()
-  drawn.place_new_part(part)
+  drawn.place_new_part(section)
   numbers = read_sheets(picture_of(drawn))[0].words.filter(word => word.0.to_int() is not none)
-  expect numbers.map(word => word.0) == part.pins().map(pin => pin.name)
+  expect numbers.map(word => word.0) == section.pins().map(pin => pin.name)
 
   ink = shape.ink()
   for (number, at) in numbers {
     // A digit is about 7 pixels wide and 8 high.
     (middle, reach_x, reach_y) = (at.plus(0, 1), 3 * number.size + 1, 5)
-    expect nearest_pin(part, page, middle) == number
+    expect nearest_pin(section, page, middle) == number
     expect not ink.any(
       pixel => (pixel.x - middle.x).abs() <= reach_x and (pixel.y - middle.y).abs() <= reach_y
     )
 
     // A wire can run along any line of the grid that's outside the body.
     (low, high) =
-      (page.pixel_of(part.footprint().body.low), page.pixel_of(part.footprint().body.high))
+      (page.pixel_of(section.footprint().body.low), page.pixel_of(section.footprint().body.high))
     for x in [low.x - square, high.x + square] { expect (x - middle.x).abs() > reach_x }
     for y in [low.y - square, high.y + square] { expect (y - middle.y).abs() > reach_y }
   }

@@ -164,7 +164,7 @@ test "a part is moved to another sheet as it is, and that's one undo with its la
   bench.press("m{each("2", "\t", "\x1b[Z", "72")}\r")
   after = bench.drawn()
   expect bench.subject() == "R1 (locked): Resistor 10k"
-  expect after.parts.sections.map(part => part.at) == [point(2, 0, 0), point(1, 10, 0)]
+  expect after.parts.sections.map(section => section.at) == [point(2, 0, 0), point(1, 10, 0)]
   expect after.labels_on(1) == ["N$1 2,0"] and after.labels_on(2) == ["IN -4,0", "N$1 2,0"]
   expect after.wires == [wire(1, (2, 0), (8, 0)), wire(2, (-4, 0), (-2, 0))]
   expect bench.connections()[..2] == ["IN: R1.1", "N$1: R1.2 R2.1"]
@@ -204,7 +204,7 @@ test "an op amp's supply goes to another sheet by itself, with its rails" {
   bench.press_at(20, 0, "m\t\r")
   after = bench.drawn()
   expect bench.names() == "U1A U1B U1C"
-  expect after.parts.sections.map(part => part.at)
+  expect after.parts.sections.map(section => section.at)
     == [point(1, 0, 0), point(1, 10, 0), point(2, 0, 0)]
   expect after.labels_on(1).is_empty() and after.labels_on(2) == ["rail +9V 0,-2", "rail GND 0,2"]
   expect not bench.warnings().any(warning => warning.starts_with("Section"))
@@ -266,9 +266,9 @@ test "every part of the pedal can go to an empty sheet, and back to where it was
   var pedal = Bench.with_pedal().drawn()
   pedal.add_sheet("Third")
   index = each(0..pedal.parts.sections.size)
-  part = pedal.parts.sections[index]
-  away = transferred(pedal, index, point(3, 0, 0), part.orientation.turned())
-  back = transferred(away, index, part.at, part.orientation)
+  section = pedal.parts.sections[index]
+  away = transferred(pedal, index, point(3, 0, 0), section.orientation.turned())
+  back = transferred(away, index, section.at, section.orientation)
   expect back.parts == pedal.parts and back.wires == pedal.wires and back.bounds(3) is none
 }
 

@@ -88,7 +88,7 @@ test "a wire that ends on another has a dot, which goes when it's erased" {
 fn names_after(typed: Str) -> Text {
   var bench = Bench.new()
   bench.press(typed)
-  bench.screen.app.design().parts.sections.map(part => "{part.part_name}").join(" ")
+  bench.screen.app.design().parts.sections.map(section => "{section.part_name}").join(" ")
 }
 
 test "a part shows its name and its value, and a copy has the value too" {
