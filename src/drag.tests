@@ -1,5 +1,6 @@
 import ./design { Label }
 import ./lists
+import ./move_check
 import ./snapshot { Snapshot }
 
 fn point(x: Int, y: Int) -> Point { Point { sheet: 1, x, y } }
@@ -187,7 +188,8 @@ test "a label stays if its tag would leave the sheet" {
 
 // Asks the check about a drag of R1 that ended where it began.
 fn allows(before: Design, after: Design) -> Bool {
-  keeps_connections(before, after, before.parts.sections[0].pins())
+  move_check.check(before, after, 0) catch _ { return false }
+  true
 }
 
 test "the check refuses a net that's split, and two that are joined" {

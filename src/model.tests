@@ -6,7 +6,7 @@ import ./drag
 import ./file_format
 import ./geometry { Direction, Orientation, Point }
 import ./lists
-import ./parts { Section, PartName, PartPin, SectionName }
+import ./parts { PartName, PartPin, Section, SectionName }
 import ./snapshot { Snapshot }
 import ./symbols { Letter, OwnPin, OwnSymbol, Stock, Symbol, alphabet }
 import ./transfer

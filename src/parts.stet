@@ -85,6 +85,11 @@ pub spec fn Section.has_body_at(self, point: Point) -> Bool {
     and @symbol.footprint(@letter, @at, @orientation).body.has(point)
 }
 
+// Whether `moved` differs only in where it is and how it's turned.
+pub spec fn is_moved(section: Section, moved: Section) -> Bool {
+  moved == Section { ..section, at: moved.at, orientation: moved.orientation }
+}
+
 // A placed pin. It's written by its part's name alone, as in U1.5, whichever section it's on.
 pub data PartPin { section: SectionName, name: Text, at: Point, is_unused: Bool }
 

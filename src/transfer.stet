@@ -1,10 +1,9 @@
 // Takes a section to another sheet. Its wires can't follow it there, so labels stand in for them.
-// The check that decides whether a drag may stand decides here too.
 import ./design { Design, Label, Refusal }
-import ./drag { has_same_connections, leaves_other_wires }
 import ./geometry { Orientation, Point }
+import ./move_check { keeps_connections }
 import ./nets { Net, Nets }
-import ./parts { Section, PartPin }
+import ./parts { PartPin, Section, is_moved }
 import ./tags { Tag, are_tags_of, has_tag_to }
 import ./wiring { Stretch, covers, has_end_at, has_stretch }
 import ./words { Word }
@@ -21,24 +20,13 @@ pub fn transferred(before: Design, index: Size, at: Point, orientation: Orientat
     })
   }
 
-  claim if succeeds {
-    moved_pins = before.parts.sections[index].pins() + result.parts.sections[index].pins()
-    has_same_connections(before, before.pins(), result, result.pins(), moved_pins)
-      and leaves_other_wires(before, result, moved_pins)
-  }
+  claim if succeeds { keeps_connections(before, result, index) }
 
   section = before.parts.sections[index]
   moved = Section { ..section, at, orientation }
   plan = Plan.of(before, section, moved)
   after = plan.carried_out(before, index, moved)
-  if not drag.keeps_connections(
-    before,
-    after,
-    section.pins() + after.parts.sections[index].pins(),
-  ) {
-    fail Refusal.changes_connections
-  }
-
+  move_check.check(before, after, index)
   after
 }
 
@@ -146,7 +134,7 @@ fn free_name(labels: [Label]) -> Word {
 
 fn Plan.carried_out(self, before: Design, index: Size, moved: Section) -> Design {
   proved require index < before.parts.sections.size
-    and drag.is_moved(before.parts.sections[index], moved)
+    and is_moved(before.parts.sections[index], moved)
   proved require @lifts_only_from(before, before.parts.sections[index])
 
   claim if succeeds { takes_one_section(before, result, index, moved) }

@@ -4,7 +4,7 @@ import ./covering { Cover, covers_something }
 import ./design { Design, Label }
 import ./geometry { Point }
 import ./nets { Net, Nets, Node }
-import ./parts { Section, PartPin }
+import ./parts { PartPin, Section }
 import ./symbols { Letter }
 import ./whole_parts { Gap, is_gap, lacks }
 

@@ -1,6 +1,6 @@
 // Gathers the sections that are placed into parts, and finds those that are missing.
 import ./geometry { Point }
-import ./parts { Section, PartName, Parts, SectionName }
+import ./parts { PartName, Parts, Section, SectionName }
 import ./symbols { Letter }
 
 // Returns the first placed section of each part, in the order of their names.
