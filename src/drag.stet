@@ -115,11 +115,9 @@ fn propose(before: Design, index: Size, moved: Section, carried: [Tag]) -> Desig
     }
   }
 
-  if new_tags.any(tag => tag.swallows_any(wires)) { fail Refusal.on_a_wire }
-
   var after = before
   after.relocate(index, moved, wires, labels)
-  if not new_tags.is_empty() { after.add_wires(new_tags.map(tag => tag.wire())) }
+  tags.lay(edit after, new_tags, wires)
   after.add_wires(
     route_all(after, leads) else route_all(after, leads.reversed()) else fail Refusal.no_route
   )
@@ -132,7 +130,10 @@ fn propose(before: Design, index: Size, moved: Section, carried: [Tag]) -> Desig
     }
   }
 
-  if not new_tags.is_empty() { tags.check(after, moved, new_tags) }
+  tags.check(after, moved, new_tags)
+
+  // The editor would refuse this later, but by then the tags couldn't stay behind.
+  if not new_tags.is_empty() and not after.is_on_paper() { fail Refusal.off_the_paper }
   after
 }
 

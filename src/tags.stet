@@ -69,12 +69,20 @@ pub fn Tag.carried(self, pin: Point, was: Orientation, now: Orientation) -> Tag 
   Tag { pin, label: pin.plus(dx, dy) }
 }
 
-// A tag would swallow a wire that it was laid over, and afterward nothing would show that it had.
-pub fn Tag.swallows_any(self, wires: [Wire]) -> Bool { wires.any(wire => @wire().includes(wire)) }
+// Draws the wires of a moved section's tags, whose labels are there already. `other_wires` are
+// those that the move left alone.
+pub fn lay(edit after: Design, new_tags: [Tag], other_wires: [Wire]) {
+  if new_tags.is_empty() { return }
+  laid = new_tags.map(tag => tag.wire())
+  after.add_wires(laid)
 
-// Refuses tags that anything has come to touch, or that are beyond the sheet's edge.
+  // A tag swallows a wire that it's laid over, so `check` couldn't tell that it had.
+  if other_wires.any(wire => laid.any(tag => tag.includes(wire))) { fail Refusal.on_a_wire }
+}
+
+// Refuses tags that anything has come to touch. It's for when the move has drawn all that it will.
 pub fn check(after: Design, moved: Section, new_tags: [Tag]) {
+  if new_tags.is_empty() { return }
   found = find(after, moved)
   if not new_tags.all(tag => found.has(tag)) { fail Refusal.tag_is_touched }
-  if not after.is_on_paper() { fail Refusal.off_the_paper }
 }

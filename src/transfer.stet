@@ -147,13 +147,13 @@ fn Plan.carried_out(self, before: Design, index: Size, moved: Section) -> Design
 
   var after = before
   after.relocate(index, moved, wires, labels)
-  after.add_wires(@new_tags.map(tag => tag.wire()))
-  if @new_tags.any(tag => tag.swallows_any(wires)) { fail Refusal.on_a_wire }
+  tags.lay(edit after, @new_tags, wires)
 
   // In a file that was edited by hand, even the square that a pin leaves may be under a section.
   bodies = after.parts.sections.map(section => section.footprint().body)
   if @new_labels.any(label => bodies.any(body => body.has(label.at))) { fail Refusal.on_a_part }
 
   tags.check(after, moved, @new_tags)
+  if not after.is_on_paper() { fail Refusal.off_the_paper }
   after
 }
