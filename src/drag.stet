@@ -66,9 +66,6 @@ spec fn carries_labels(before: Design, section: Section, after: [Label]) -> Bool
   }
 }
 
-// A connection that has to be drawn again, from a pin's new place to a point that stays.
-data Lead { pin: Point, anchor: Point }
-
 fn propose(before: Design, index: Size, moved: Section, carried: [Tag]) -> Design {
   proved require index < before.parts.sections.size
     and is_moved(before.parts.sections[index], moved)
@@ -76,65 +73,103 @@ fn propose(before: Design, index: Size, moved: Section, carried: [Tag]) -> Desig
 
   claim if succeeds { moves_one_section(before, result, index, moved) }
 
-  old_pins = before.parts.sections[index].pins().map(pin => pin.at)
-  new_pins = moved.pins().map(pin => pin.at)
-  destinations = Map.of(List.filled_by(old_pins.size, i => i), i => (old_pins[i], new_pins[i]))
-  terminals = before.terminals()
-  pin_places = before.pins().map(pin => pin.at)
+  section = before.parts.sections[index]
+  pins = Pins.of(before, section, moved)
+  new_tags = carried.map(tag => {
+    tag.carried(pins.destinations[tag.pin], section.orientation, moved.orientation)
+  })
 
-  var wires = before.wires, labels = before.labels, leads = List<Lead>(), new_tags = List<Tag>()
-  for tag in carried {
-    new_tag = tag.carried(
-      destinations[tag.pin],
-      before.parts.sections[index].orientation,
-      moved.orientation,
-    )
-    _ = lift_wire(edit wires, tag.pin)
-    labels[before.label_at(tag.label) else panic("a tag has a label")].at = new_tag.label
-    new_tags.push(new_tag)
-  }
-
-  for from, to in destinations {
-    invariant carries_labels(before, before.parts.sections[index], labels)
-
-    // Where two sections meet at their pins, the other one keeps what's there.
-    if pin_places.count(place => place == from) > 1 {
-      leads.push(Lead { pin: to, anchor: from })
-      continue
-    }
-
-    if before.label_at(from) is some(label) { labels[label].at = to }
-    while lift_wire(edit wires, from) is some(end) {
-      is_corner = not terminals.has(end) and before.arms_at(end).size == 2
-      anchor = if is_corner { lift_wire(edit wires, end) else end } else { end }
-      is_carried = pin_places.count(place => place == anchor) == 1
-      leads.push(Lead {
-        pin: to,
-        anchor: if is_carried { destinations.get(anchor) else anchor } else { anchor },
-      })
-    }
-  }
+  var wires = before.wires.filter(wire => not carried.any(tag => wire.ends_at(tag.label)))
+  leads = lift_leads(edit wires, before, pins)
 
   var after = before
-  after.relocate(index, moved, wires, labels)
+  after.relocate(index, moved, wires, moved_labels(before, section, pins, carried, new_tags))
   tags.lay(edit after, new_tags, wires)
   after.add_wires(
     route_all(after, leads) else route_all(after, leads.reversed()) else fail Refusal.no_route
   )
 
-  // A route that ends partway along a wire can leave the rest of that wire going nowhere.
-  for lead in leads {
-    is_stub = before.arms_at(lead.anchor).size > 1 and after.arms_at(lead.anchor).size == 1
-    if is_stub and not after.terminals().has(lead.anchor) {
-      after.erase_wire(after.wire_at(lead.anchor) else panic("a stub is a wire"))
-    }
-  }
-
+  trim_stubs(edit after, before, leads)
   tags.check(after, moved, new_tags)
 
   // The editor would refuse this later, but by then the tags couldn't stay behind.
   if not new_tags.is_empty() and not after.is_on_paper() { fail Refusal.off_the_paper }
   after
+}
+
+// `destinations` says where each of the section's pins goes, and `all` is where every pin of the
+// design was.
+data Pins { destinations: Map<Point, Point>, all: List<Point> }
+
+fn Pins.of(before: Design, section: Section, moved: Section) -> Pins {
+  claim every from, _ in result.destinations { section.has_pin_at(from) }
+
+  new_pins = moved.pins()
+  var destinations = Map<Point, Point>()
+  for i, pin in section.pins() { destinations[pin.at] = new_pins[i].at }
+  Pins { destinations, all: before.pins().map(pin => pin.at) }
+}
+
+// Where two sections meet at their pins, the one that stays keeps the wires and any label.
+fn Pins.is_shared(self, point: Point) -> Bool { @all.count(at => at == point) > 1 }
+
+// Returns where a wire's far end has to be afterward. It moves too if it's on another of the
+// section's own pins.
+fn Pins.follow(self, end: Point) -> Point {
+  if @destinations.get(end) is some(to) and not @is_shared(end) { to } else { end }
+}
+
+// Returns all the labels, with those on the section's pins and tags at their new places.
+fn moved_labels(
+  before: Design,
+  section: Section,
+  pins: Pins,
+  old_tags: [Tag],
+  new_tags: [Tag],
+) -> List<Label> {
+  proved require are_tags_of(before, section, old_tags)
+  proved require every from, _ in pins.destinations { section.has_pin_at(from) }
+
+  claim carries_labels(before, section, result)
+
+  var labels = before.labels
+  for i, tag in old_tags {
+    invariant carries_labels(before, section, labels)
+
+    labels[before.label_at(tag.label) else panic("a tag has a label")].at = new_tags[i].label
+  }
+
+  for from, to in pins.destinations {
+    invariant carries_labels(before, section, labels)
+
+    if before.label_at(from) is some(label) and not pins.is_shared(from) { labels[label].at = to }
+  }
+
+  labels
+}
+
+// A connection that has to be drawn again, from a pin's new place to what it was wired to.
+data Lead { pin: Point, anchor: Point }
+
+// Takes away the wires that reach the section's pins, and returns what has to be drawn instead.
+fn lift_leads(edit wires: List<Wire>, before: Design, pins: Pins) -> List<Lead> {
+  var leads = List<Lead>()
+  for from, to in pins.destinations {
+    if pins.is_shared(from) {
+      leads.push(Lead { pin: to, anchor: from })
+      continue
+    }
+
+    while lift_wire(edit wires, from) is some(end) {
+      // The wire beyond a bare corner goes too, so that a bend can shift or straighten out.
+      is_bare_corner =
+        before.arms_at(end).size == 2 and before.label_at(end) is none and not pins.all.has(end)
+      far_end = if is_bare_corner { lift_wire(edit wires, end) else end } else { end }
+      leads.push(Lead { pin: to, anchor: pins.follow(far_end) })
+    }
+  }
+
+  leads
 }
 
 // Takes away a wire that ends at this point, and returns its other end.
@@ -155,4 +190,14 @@ fn route_all(drawn: Design, leads: [Lead]) -> List<Wire>? {
   }
 
   field.wires.split_off(drawn.wires.size)
+}
+
+// A route that ends partway along a wire can leave the rest of that wire going nowhere.
+fn trim_stubs(edit after: Design, before: Design, leads: [Lead]) {
+  for lead in leads {
+    is_stub = before.arms_at(lead.anchor).size > 1 and after.arms_at(lead.anchor).size == 1
+    if is_stub and not after.terminals().has(lead.anchor) {
+      after.erase_wire(after.wire_at(lead.anchor) else panic("a stub is a wire"))
+    }
+  }
 }
