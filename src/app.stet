@@ -1,10 +1,11 @@
 // The state of the editor, and what the user can do to it. There are no ports here.
 import unicode
-import ./design { Design, Label, Refusal }
+import ./design { Design, Label }
 import ./drag
 import ./geometry { Direction, Orientation, Point, SheetId }
 import ./nets { Net }
 import ./parts { Section, SectionName }
+import ./refusals { Refusal }
 import ./snapshot { Snapshot }
 import ./symbol_form { SymbolForm }
 import ./symbols { Stock, Symbol }

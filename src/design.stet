@@ -5,42 +5,10 @@ import ./nets { Link, Nets, Node }
 import ./parts {
   Section, PartName, PartPin, Parts, SectionName, has_same_place, keeps_groups, plays,
 }
+import ./refusals { Refusal }
 import ./symbols { Letter, OwnSymbol }
 import ./wiring { Wire, cross_at, has_end_at, has_same_lines, is_passed, lies_on }
 import ./words { Line, Word }
-
-// Why an edit can't be made. The design is then as it was.
-pub table Refusal     | message: Str {
-  on_a_part           | "A part is in the way."
-  nothing_here        | "There's nothing under the cursor."
-  on_a_wire           | "A wire is in the way."
-  not_a_crossing      | "A dot goes where two wires cross. Other joints get theirs by themselves."
-  no_part_here        | "Put the cursor on a part first."
-  name_is_locked      | "Another part has that name, and it's locked."
-  bad_name            | "A name is letters and then a number, such as R12."
-  no_sections         | "A name is letters and then a number. This part has no sections."
-  no_such_part        | "No part has that name, so it has no sections."
-  other_symbol        | "That part has another symbol."
-  no_such_section     | "That part has no section with that letter."
-  changes_shape       | "That would change a section's shape."
-  bad_text            | "That can't have control characters."
-  bad_label           | "A label is one word, such as INPUT or +9V."
-  label_at_crossing   | "Wires can't cross at a label, since it would join them."
-  on_a_label          | "A label is in the way."
-  last_sheet          | "The only sheet can't be deleted."
-  no_pin_here         | "Put the cursor on a pin first."
-  no_route            | "Its wires can't follow it there."
-  changes_connections | "That would change which pins are connected."
-  tag_is_touched      | "One of its tags would touch something there."
-  bad_prefix          | "A prefix is letters only, such as U or SW."
-  repeated_pin        | "Two pins have the same name."
-  empty_section       | "Every section needs at least one pin."
-  too_many_sections   | "A symbol can have 26 sections, from A to Z."
-  blank_symbol        | "A symbol needs a title, and at least one pin."
-  title_is_taken      | "Another of your symbols has that title."
-  off_the_paper       | "That's beyond the edge of the sheet."
-  too_many_sheets     | "There are no sheet numbers left."
-}
 
 // Labels with the same name are connected, on any sheet. A rail's label says that its net is a
 // supply, such as +9V or GND.

@@ -1,9 +1,10 @@
 // Moves a section and takes its wires along. `propose` does its best, and then move_check
 // decides whether the result may stand.
-import ./design { Design, Label, Refusal }
+import ./design { Design, Label }
 import ./geometry { Orientation, Point }
 import ./move_check { keeps_connections }
 import ./parts { Section, is_moved }
+import ./refusals { Refusal }
 import ./router { Field }
 import ./tags { Tag, are_tags_of, has_tag_to }
 import ./wiring { Wire }

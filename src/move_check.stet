@@ -1,9 +1,10 @@
 // The check that decides whether a move may stand, be it a drag or a transfer. The wires and labels
 // that those make aren't proved right, but this is.
-import ./design { Design, Refusal }
+import ./design { Design }
 import ./geometry { Point }
 import ./nets { Net, Nets, Node }
 import ./parts { PartPin }
+import ./refusals { Refusal }
 import ./wiring { Wire, has_end_at, lies_on, runs_past }
 
 // What every move of the section at `index` promises.

@@ -1,7 +1,7 @@
 // What the user types to define a symbol of their own.
 import unicode
-import ./design { Refusal }
 import ./geometry { Direction }
+import ./refusals { Refusal }
 import ./symbols { OwnPin, OwnSymbol, Symbol, alphabet }
 import ./words { Line, Prefix }
 

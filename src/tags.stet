@@ -1,7 +1,8 @@
 // The short wires that lead from a pin to a label, and move with the pin's section.
-import ./design { Design, Refusal }
+import ./design { Design }
 import ./geometry { Orientation, Point }
 import ./parts { Section }
+import ./refusals { Refusal }
 import ./wiring { Wire }
 
 const longest_tag = 5

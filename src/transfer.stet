@@ -1,9 +1,10 @@
 // Takes a section to another sheet. Its wires can't follow it there, so labels stand in for them.
-import ./design { Design, Label, Refusal }
+import ./design { Design, Label }
 import ./geometry { Orientation, Point }
 import ./move_check { keeps_connections }
 import ./nets { Net, Nets }
 import ./parts { PartPin, Section, is_moved }
+import ./refusals { Refusal }
 import ./tags { Tag, are_tags_of, has_tag_to }
 import ./wiring { Stretch, covers, has_end_at, has_stretch }
 import ./words { Word }
