@@ -2,9 +2,7 @@
 import json { Json }
 import ./geometry { Direction, Point, Rect, SheetId }
 import ./nets { Link, Nets, Node }
-import ./parts {
-  Section, PartName, PartPin, Parts, SectionName, has_same_place, keeps_groups, plays,
-}
+import ./parts { PartName, PartPin, Parts, Section, keeps_groups, names_section }
 import ./refusals { Refusal }
 import ./symbols { Letter, OwnSymbol }
 import ./wiring { Wire, cross_at, has_end_at, has_same_lines, is_passed, lies_on }
@@ -445,54 +443,19 @@ pub fn Design.rename_part(edit self, index: Size, name: PartName) {
     }
   }
 
-  @parts.rename_part(index, name) catch _ { fail Refusal.name_is_locked }
+  @parts.rename_part(index, name)
 }
 
-// Makes one section that letter of the part with this name. If that's already placed, the two swap.
 pub fn Design.name_section(edit self, index: Size, name: PartName, letter: Letter) {
   require index < @parts.sections.size
 
   claim if fails { self == old self }
-
-  // No wire, label or pin moves.
   claim self == Design { ..old self, parts: @parts }
-    and @parts.sections.size == old @parts.sections.size
-  claim every i, section in old @parts.sections { has_same_place(section, @parts.sections[i]) }
-
-  // The section gets the name, and no other changes, but for one that had it.
   claim if succeeds {
-    @parts.sections[index].part_name == name and @parts.sections[index].letter == letter
+    names_section(old @parts.sections, @parts.sections, index, name, letter)
   }
 
-  claim every i, section in old @parts.sections {
-    if i != index and @parts.sections[i] != section {
-      section.part_name == name
-        and section.letter == letter
-        and plays(@parts.sections[i], (old @parts.sections)[index])
-    }
-  }
-
-  // Nothing is taken from another part that's locked.
-  claim every i, section in old @parts.sections {
-    if section.is_locked and section.part_name != (old @parts.sections)[index].part_name {
-      @parts.sections[i] == section
-    }
-  }
-
-  (section, wanted) = (@parts.sections[index], SectionName { part_name: name, letter })
-  if section.letter is none { fail Refusal.no_sections }
-  if section.name() == wanted { return }
-  owner =
-    @parts.sections.find_where(other => other.part_name == name) else fail Refusal.no_such_part
-  if @parts.sections[owner].symbol != section.symbol { fail Refusal.other_symbol }
-  if not section.symbol.has_section(letter) { fail Refusal.no_such_section }
-  if name != section.part_name
-      and @parts.sections[owner].is_locked
-      and @parts.find_section(wanted) is not none {
-    fail Refusal.name_is_locked
-  }
-
-  @parts.reassign(index, owner, letter) catch _ { fail Refusal.changes_shape }
+  @parts.name_section(index, name, letter)
 }
 
 pub fn Design.toggle_lock(edit self, index: Size) {

@@ -1,6 +1,7 @@
 // The parts that have been placed, and their names.
 import json { Json }
 import ./geometry { Orientation, Point, SheetId }
+import ./refusals { Refusal }
 import ./symbols { Footprint, Letter, Symbol }
 import ./words { Line, Prefix }
 
@@ -258,8 +259,6 @@ pub spec fn keeps_groups(before: [Section], after: [Section]) -> Bool {
   }
 }
 
-pub data NameIsLocked { name: PartName }
-
 // Gives a whole part a name, and locks it. An unlocked part that had that name gets another number.
 pub fn Parts.rename_part(edit self, index: Size, name: PartName) {
   require index < @sections.size
@@ -282,7 +281,7 @@ pub fn Parts.rename_part(edit self, index: Size, name: PartName) {
 
   was = @sections[index].part_name
   if name != was and @sections.any(section => section.part_name == name and section.is_locked) {
-    fail NameIsLocked { name }
+    fail Refusal.name_is_locked
   }
 
   spare = lowest_free_name(
@@ -298,22 +297,66 @@ pub fn Parts.rename_part(edit self, index: Size, name: PartName) {
   })
 }
 
+// Makes one section that letter of the part with this name. If that's already placed, the two swap.
+pub fn Parts.name_section(edit self, index: Size, name: PartName, letter: Letter) {
+  require index < @sections.size
+
+  claim if fails { self == old self }
+  claim if succeeds { names_section(old @sections, @sections, index, name, letter) }
+
+  (section, wanted) = (@sections[index], SectionName { part_name: name, letter })
+  if section.letter is none { fail Refusal.no_sections }
+  if section.name() == wanted { return }
+  owner = @sections.find_where(other => other.part_name == name) else fail Refusal.no_such_part
+  if @sections[owner].symbol != section.symbol { fail Refusal.other_symbol }
+  if not section.symbol.has_section(letter) { fail Refusal.no_such_section }
+  if name != section.part_name
+      and @sections[owner].is_locked
+      and @find_section(wanted) is not none {
+    fail Refusal.name_is_locked
+  }
+
+  @reassign(index, owner, letter)
+}
+
+// The section at `index` gets the name, and no other changes, but for one that had it. No pin
+// moves, and nothing is taken from another part that's locked.
+pub spec fn names_section(
+  before: [Section],
+  after: [Section],
+  index: Size,
+  name: PartName,
+  letter: Letter,
+) -> Bool {
+  after.size == before.size
+    and index < before.size
+    and after[index].part_name == name
+    and after[index].letter == letter
+    and (every i, section in before { has_same_place(section, after[i]) })
+    and (every i, section in before {
+      if i != index and after[i] != section {
+        section.part_name == name and section.letter == letter and plays(after[i], before[index])
+      }
+    })
+    and (every i, section in before {
+      if section.is_locked and section.part_name != before[index].part_name { after[i] == section }
+    })
+}
+
 // Both have their bodies and their pins on the same squares, so the same wires reach them.
-pub spec fn has_same_place(a: Section, b: Section) -> Bool {
+spec fn has_same_place(a: Section, b: Section) -> Bool {
   every point: Point {
     a.has_pin_at(point) == b.has_pin_at(point) and a.has_body_at(point) == b.has_body_at(point)
   }
 }
 
 // Whether `section` has the name, letter, symbol, value and lock of `role`.
-pub spec fn plays(section: Section, role: Section) -> Bool {
+spec fn plays(section: Section, role: Section) -> Bool {
   section.name() == role.name()
     and section.symbol == role.symbol
     and section.value == role.value
     and section.is_locked == role.is_locked
 }
-
-pub data ShapeWouldChange {}
 
 // Returns another section as it would be in this one's place, with its marks on the same squares.
 fn Section.recast_as(self, role: Section) -> Section {
@@ -321,14 +364,14 @@ fn Section.recast_as(self, role: Section) -> Section {
 
   var recast = Section { ..role, at: @at, orientation: @orientation }
   footprint = recast.footprint()
-  if not footprint.has_shape_of(@footprint()) { fail ShapeWouldChange {} }
+  if not footprint.has_shape_of(@footprint()) { fail Refusal.changes_shape }
   marked = @pins().filter(pin => pin.is_unused).map(pin => pin.at)
   recast.unused_pins = footprint.pins.filter(pin => marked.has(pin.at)).map(pin => pin.name)
   recast
 }
 
-// Makes one section that letter of the part at `owner`. If that's already placed, the two swap.
-pub fn Parts.reassign(edit self, index: Size, owner: Size, letter: Letter) {
+// Gives a section that letter of the part at `owner`, unless a section's shape would change.
+fn Parts.reassign(edit self, index: Size, owner: Size, letter: Letter) {
   require index < @sections.size,
     owner < @sections.size,
     @sections[owner].symbol.has_section(letter)
@@ -349,7 +392,7 @@ pub fn Parts.reassign(edit self, index: Size, owner: Size, letter: Letter) {
 
 // The section at `index` has the role, and any that had it has that section's. No other changes,
 // and every pin is where it was.
-pub spec fn is_reassigned(before: [Section], after: [Section], index: Size, role: Section) -> Bool {
+spec fn is_reassigned(before: [Section], after: [Section], index: Size, role: Section) -> Bool {
   after.size == before.size and index < before.size and every i, section in before {
     has_same_place(section, after[i])
       and if i == index {

@@ -59,7 +59,7 @@ test "a name can be taken from an unlocked part, but not from a locked one" {
   var parts = resistors_at([(1, 0, 0), (1, 9, 0), (1, 18, 0)])
   parts.rename_part(2, name("R1"))
   expect names(parts) == "R3 R2 R1" and parts.sections[2].is_locked
-  expect parts.rename_part(1, name("R1")) fails NameIsLocked { .. }
+  expect parts.rename_part(1, name("R1")) fails Refusal.name_is_locked
   expect names(parts) == "R3 R2 R1" and not parts.sections[1].is_locked
 }
 
