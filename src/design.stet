@@ -1,4 +1,6 @@
 // Everything that the user has drawn, and the edits that can be made to it.
+part design/connections, design/contents, design/queries
+
 import json { Json }
 import ./geometry { Direction, Point, Rect, SheetId }
 import ./nets { Link, Nets, Node }
@@ -46,85 +48,9 @@ pub fn Design.new() -> Design {
   Design { sheets: [Sheet { id: 1, title: "Main" }], parts: Parts.new() }
 }
 
-// A design as its file has it, which nothing has checked yet.
-pub data Contents {
-  sheets: List<Sheet>,
-  own_symbols: List<OwnSymbol>,
-  sections: List<Section>,
-  wires: List<Wire>,
-  labels: List<Label>,
-}
-
-pub Contents is Json {
-  is_saved = true
-  sections as "parts"
-}
-
-pub table Flaw    | message: LogLine {
-  bad_sheets      | "it needs at least one sheet, and the sheets' ids have to be in order"
-  repeated_name   | "two parts have the same name"
-  unlike_sections | "a part's sections have different symbols, values or locks"
-  repeated_label  | "two labels are at the same point"
-  stray_point     | "something is on a sheet that isn't listed, or beyond its edge"
-}
-
-pub fn Design.contents(self) -> Contents {
-  Contents {
-    sheets: @sheets,
-    own_symbols: @own_symbols,
-    sections: @parts.sections,
-    wires: @wires,
-    labels: @labels,
-  }
-}
-
-// Fails with a Flaw. A file may have been edited by hand, so its wires are tidied.
-pub fn Design.of(take contents: Contents) -> Design {
-  // Nothing that the file has is lost.
-  claim if succeeds {
-    result.sheets == (old contents).sheets
-      and result.own_symbols == (old contents).own_symbols
-      and result.parts.sections == (old contents).sections
-      and result.labels == (old contents).labels
-      and result.shows((old contents).wires)
-  }
-
-  Contents { sheets, own_symbols, sections, wires, labels } = take contents
-  ids = sheets.map(sheet => sheet.id)
-  if ids.is_empty() or not ids.is_sorted() or Set.of(ids).size < ids.size { fail Flaw.bad_sheets }
-  if has_shared_point(labels) { fail Flaw.repeated_label }
-
-  parts = Parts.of(sections) else fail flaw_in(sections)
-  if not are_on_paper(sheets, parts, wires, labels) { fail Flaw.stray_point }
-  Design { wires: tidied(wires, parts, labels), sheets, own_symbols, parts, labels }
-}
-
-// Says why these can't be a design's parts.
-fn flaw_in(sections: [Section]) -> Flaw {
-  is_repeated = Set.of(sections.map(section => section.name())).size < sections.size
-  if is_repeated { :repeated_name } else { :unlike_sections }
-}
-
 fn has_shared_point(labels: [Label]) -> Bool {
   Set.of(labels.map(label => label.at)).size < labels.size
 }
-
-pub fn Design.is_on_paper(self) -> Bool { are_on_paper(@sheets, @parts, @wires, @labels) }
-
-fn are_on_paper(sheets: [Sheet], parts: Parts, wires: [Wire], labels: [Label]) -> Bool {
-  ids = Set.of(sheets.map(sheet => sheet.id))
-  points = parts.sections.map(section => section.at)
-    + labels.map(label => label.at)
-    + wires.map(wire => wire.from)
-    + wires.map(wire => wire.to)
-  points.all(point => ids.has(point.sheet) and point.is_on_paper())
-}
-
-pub fn Design.sheet_index(self, id: SheetId) -> Size? {
-  @sheets.find_where(sheet => sheet.id == id)
-}
-
-pub fn Design.last_sheet_id(self) -> SheetId { @sheets[@sheets.size - 1].id }
 
 pub fn Design.add_sheet(edit self, title: Line) {
   id = SheetId.of(@last_sheet_id() + 1) else fail Refusal.too_many_sheets
@@ -153,168 +79,6 @@ pub fn Design.define_symbol(edit self, symbol: OwnSymbol, replacing: Size?) {
 }
 
 pub fn Design.remove_symbol(edit self, index: Size) { @own_symbols.remove(index) }
-
-// Returns the index of the section that has its body, or else a pin, at this point.
-pub fn Design.section_at(self, point: Point) -> Size? {
-  @parts.sections.find_where(section => section.footprint().body.has(point))
-    else @parts.sections.find_where(section => section.footprint().pins.any(pin => pin.at == point))
-}
-
-// Returns the index of a wire at this point. At a crossing, that's the level one.
-pub fn Design.wire_at(self, point: Point) -> Size? {
-  @wires.find_where(wire => wire.is_level() and wire.extent().has(point))
-    else @wires.find_where(wire => wire.extent().has(point))
-}
-
-pub fn Design.is_crossing(self, point: Point) -> Bool {
-  claim result == cross_at(@wires, point)
-
-  @wires.any(wire => wire.is_level() and wire.passes(point))
-    and @wires.any(wire => not wire.is_level() and wire.passes(point))
-}
-
-// Returns the directions in which wires leave a point.
-pub fn Design.arms_at(self, point: Point) -> List<Direction> {
-  Direction.all.filter(direction => @wires.any(wire => wire.leaves(point, direction)))
-}
-
-pub fn Design.label_at(self, point: Point) -> Size? {
-  @labels.find_where(label => label.at == point)
-}
-
-pub fn Design.pins(self) -> List<PartPin> {
-  // The claims about warnings and drags speak of these pins, so none may be left out.
-  claim every point: Point {
-    (any pin in result { pin.at == point })
-      == (any section in @parts.sections { section.has_pin_at(point) })
-  }
-
-  // Nor may one escape its warning by passing for unused.
-  claim every pin in result {
-    any section in @parts.sections {
-      section.name() == pin.section and pin.is_unused == section.unused_pins.has(pin.name)
-    }
-  }
-
-  @parts.sections.flat_map(section => section.pins())
-}
-
-// Returns the points that have a pin or a label.
-pub fn Design.terminals(self) -> Set<Point> { terminals_of(@parts, @labels) }
-
-fn terminals_of(parts: Parts, labels: [Label]) -> Set<Point> {
-  claim every point: Point {
-    result.has(point) == is_terminal(parts.sections, labels, point)
-  }
-
-  var points = Set<Point>()
-  for done, section in parts.sections {
-    invariant every point: Point {
-      points.has(point) == any seen in parts.sections[..done] { seen.has_pin_at(point) }
-    }
-
-    points.extend(section.footprint().pins.map(pin => pin.at))
-  }
-
-  points.extend(labels.map(label => label.at))
-  points
-}
-
-// Returns the smallest rectangle around what's on a sheet, or none if it's blank.
-pub fn Design.bounds(self, sheet: SheetId) -> Rect? {
-  areas = @parts.sections
-      .filter(section => section.at.sheet == sheet)
-      .map(section => section.footprint().body.grown(1))
-    + @wires.filter(wire => wire.from.sheet == sheet).map(wire => wire.extent())
-    + @labels
-      .filter(label => label.at.sheet == sheet)
-      .map(label => Rect.between(label.at, label.at))
-  var whole = try areas.first()
-  for area in areas { whole = whole.around(area) }
-  whole
-}
-
-pub fn Design.middle(self, sheet: SheetId) -> Point {
-  @bounds(sheet)?.center() else Point { sheet, x: 0, y: 0 }
-}
-
-// Whether a chain of wires and matching labels leads from one node to the other. A wire counts only
-// at its two ends, and not where another crosses it.
-pub spec fn Design.connects(self, from: Node, to: Node) -> Bool {
-  opaque
-
-  nets.has_chain(@links(), from, to)
-}
-
-spec fn Design.links(self) -> [Link] {
-  @wires.map(wire => Link { a: :point(wire.from), b: :point(wire.to) })
-    + @labels.map(label => Link { a: :point(label.at), b: :name(label.name) })
-}
-
-// Since the wires are tidy, counting only their ends gives the connections that the drawing shows.
-// A pin or a label is connected to a wire that it touches anywhere along its length.
-pub proof fn touching_connects(drawn: Design, wire: Wire, point: Point) {
-  require drawn.wires.has(wire), lies_on(point, wire)
-  require is_terminal(drawn.parts.sections, drawn.labels, point) or has_end_at(drawn.wires, point)
-
-  claim drawn.connects(:point(point), :point(wire.from))
-
-  nets.a_link_is_a_chain(drawn.links(), Link { a: :point(wire.from), b: :point(wire.to) })
-  nets.a_node_reaches_itself(drawn.links(), :point(wire.from))
-}
-
-// Two wires that have a point in common are connected, unless it's a crossing.
-pub proof fn meeting_connects(drawn: Design, a: Wire, b: Wire, point: Point) {
-  require drawn.wires.has(a), drawn.wires.has(b), lies_on(point, a), lies_on(point, b)
-  require not cross_at(drawn.wires, point)
-
-  claim drawn.connects(:point(a.from), :point(b.from))
-
-  // If neither ends at the point, they lie along each other from where the later one begins.
-  knot = if has_end_at(drawn.wires, point) {
-    point
-  } else if a.from < b.from {
-    b.from
-  } else {
-    a.from
-  }
-
-  touching_connects(drawn, a, knot)
-
-  // The other wire touches that knot too, so a chain goes through it.
-  touching_connects(drawn, b, knot)
-  nets.chains_reverse(drawn.links(), :point(knot), :point(a.from))
-  nets.chains_join(drawn.links(), :point(a.from), :point(knot), :point(b.from))
-}
-
-pub proof fn matching_labels_connect(drawn: Design, a: Label, b: Label) {
-  require drawn.labels.has(a), drawn.labels.has(b), a.name == b.name
-
-  claim drawn.connects(:point(a.at), :point(b.at))
-
-  nets.a_link_is_a_chain(drawn.links(), Link { a: :point(a.at), b: :name(a.name) })
-  nets.a_link_is_a_chain(drawn.links(), Link { a: :point(b.at), b: :name(b.name) })
-  nets.chains_join(drawn.links(), :point(a.at), :name(a.name), :point(b.at))
-}
-
-// No chain goes through a crossing.
-pub proof fn crossings_join_nothing(drawn: Design, point: Point, other: Node) {
-  require cross_at(drawn.wires, point)
-
-  claim drawn.connects(:point(point), other) == (other == :point(point))
-
-  nets.no_chain_without_a_link(drawn.links(), :point(point), other)
-}
-
-pub fn Design.nets(self) -> Nets {
-  claim every a: Node {
-    every b: Node { (result.at(a) == result.at(b)) == @connects(a, b) }
-  }
-
-  wired = @wires.map(wire => Link { a: :point(wire.from), b: :point(wire.to) })
-  labeled = @labels.map(label => Link { a: :point(label.at), b: :name(label.name) })
-  Nets.of(wired + labeled)
-}
 
 // Whether the wires run just where these do, and merely cross wherever these do with no knot there.
 spec fn Design.shows(self, wires: [Wire]) -> Bool {
