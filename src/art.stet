@@ -1,48 +1,45 @@
-// How symbols look in the terminal's cells. A symbol's art covers its body, and one more column on
-// each side, which is where the leads to its left and right pins run.
+// How stock symbols look in the terminal's cells. A figure's art covers its body, and one more
+// column on each side, which is where the leads to its left and right pins run.
 import ./geometry { Orientation }
-import ./symbols { Letter, Stock }
+import ./symbols { Figure }
 
-table plain_art(stock: Stock) -> List<Str> {
-  :resistor                                    => [`─/\/\/─`]
-  :capacitor                                   => ["──┤ ├──"]
-  :electrolytic                                => ["─+┤ (──"]
-  :potentiometer or :dual_potentiometer        => [`─/\▼\/─`]
-  :inductor                                    => ["─∩∩∩∩∩─"]
-  :diode                                       => ["───▶├──"]
-  :led                                         => ["───▷├↗─"]
-  :npn                                         => ["   ┠─┘ ", "───┨   ", "   ┠▶┐ "]
-  :pnp                                         => ["   ┠─┘ ", "───┨   ", "   ┠◀┐ "]
-  :jfet                                        => ["  d┠─┘ ", "──▶┨   ", "  s┠─┐ "]
-  :op_amp                                      => [`─┤-\⁺  `, " │  ▷──", `─┤+/⁻  `]
-  :dual_op_amp or :quad_op_amp                 => [`─┤-\   `, " │  ▷──", `─┤+/   `]
-  :switch or :dpdt_switch or :three_pdt_switch => ["   ╭─o─", "─o─╯   ", "     o─"]
-  :jack                                        => [" ┃ ▽───", " ┃     ", " ┠─────"]
-  :battery                                     => ["─+┨ ├──"]
+table plain_art(figure: Figure) -> List<Str> {
+  :resistor      => [`─/\/\/─`]
+  :capacitor     => ["──┤ ├──"]
+  :electrolytic  => ["─+┤ (──"]
+  :potentiometer => [`─/\▼\/─`]
+  :inductor      => ["─∩∩∩∩∩─"]
+  :diode         => ["───▶├──"]
+  :led           => ["───▷├↗─"]
+  :npn           => ["   ┠─┘ ", "───┨   ", "   ┠▶┐ "]
+  :pnp           => ["   ┠─┘ ", "───┨   ", "   ┠◀┐ "]
+  :jfet          => ["  d┠─┘ ", "──▶┨   ", "  s┠─┐ "]
+  :op_amp        => [`─┤-\⁺  `, " │  ▷──", `─┤+/⁻  `]
+  :amplifier     => [`─┤-\   `, " │  ▷──", `─┤+/   `]
+  :op_amp_supply => [` ┌─\⁺  `, " │  ▷  ", ` └─/⁻  `]
+  :switch        => ["   ╭─o─", "─o─╯   ", "     o─"]
+  :jack          => [" ┃ ▽───", " ┃     ", " ┠─────"]
+  :battery       => ["─+┨ ├──"]
 }
 
-// A cell isn't square, so a symbol whose axes are swapped has to be drawn afresh.
-table swapped_art(stock: Stock) -> List<Str> {
-  :resistor                                    => [` \ `, ` / `, ` \ `]
-  :capacitor                                   => [" │ ", "═══", " │ "]
-  :electrolytic                                => ["+│ ", "═══", " │ "]
-  :potentiometer or :dual_potentiometer        => [` \ `, `▶/ `, ` \ `]
-  :inductor                                    => [" ) ", " ) ", " ) "]
-  :diode                                       => [" │ ", " ▼ ", "─┬─"]
-  :led                                         => [" │ ", " ▽↗", "─┬─"]
-  :npn                                         => ["   │   ", " ┯━┷━┯ ", "─┘   └▶"]
-  :pnp                                         => ["   │   ", " ┯━┷━┯ ", "─┘   └◀"]
-  :jfet                                        => ["   ▼   ", " ┯━┷━┯ ", "─┘d s└─"]
-  :op_amp                                      => [" ┴-─+┴ ", `⁺─\ /─⁻`, "   ▽   "]
-  :dual_op_amp or :quad_op_amp                 => [" ┴-─+┴ ", `  \ /  `, "   ▽   "]
-  :switch or :dpdt_switch or :three_pdt_switch => ["   o   ", " ╭─╯   ", " o   o "]
-  :jack                                        => [" ━━━━┯ ", " ▷   │ ", " │   │ "]
-  :battery                                     => ["+│ ", "━┷━", " ┬ "]
-}
-
-table supply_art(swaps_axes: Bool) -> List<Str> {
-  false => [` ┌─\⁺  `, " │  ▷  ", ` └─/⁻  `]
-  true  => [" ┌───┐ ", `⁺─\ /─⁻`, "   ▽   "]
+// A cell isn't square, so a figure whose axes are swapped has to be drawn afresh.
+table swapped_art(figure: Figure) -> List<Str> {
+  :resistor      => [` \ `, ` / `, ` \ `]
+  :capacitor     => [" │ ", "═══", " │ "]
+  :electrolytic  => ["+│ ", "═══", " │ "]
+  :potentiometer => [` \ `, `▶/ `, ` \ `]
+  :inductor      => [" ) ", " ) ", " ) "]
+  :diode         => [" │ ", " ▼ ", "─┬─"]
+  :led           => [" │ ", " ▽↗", "─┬─"]
+  :npn           => ["   │   ", " ┯━┷━┯ ", "─┘   └▶"]
+  :pnp           => ["   │   ", " ┯━┷━┯ ", "─┘   └◀"]
+  :jfet          => ["   ▼   ", " ┯━┷━┯ ", "─┘d s└─"]
+  :op_amp        => [" ┴-─+┴ ", `⁺─\ /─⁻`, "   ▽   "]
+  :amplifier     => [" ┴-─+┴ ", `  \ /  `, "   ▽   "]
+  :op_amp_supply => [" ┌───┐ ", `⁺─\ /─⁻`, "   ▽   "]
+  :switch        => ["   o   ", " ╭─╯   ", " o   o "]
+  :jack          => [" ━━━━┯ ", " ▷   │ ", " │   │ "]
+  :battery       => ["+│ ", "━┷━", " ┬ "]
 }
 
 // Each pair of characters are each other's reflection.
@@ -66,16 +63,9 @@ fn text_of(chars: [Char]) -> Text {
   text.replace("/", "\u{2571}").replace(`\`, "\u{2572}")
 }
 
-// Returns a row of text for each row of the symbol's body.
-pub fn stock_art(stock: Stock, letter: Letter?, orientation: Orientation) -> List<Text> {
-  drawn = if stock.is_supply_section(letter) {
-    supply_art(orientation.swaps_axes)
-  } else if orientation.swaps_axes {
-    swapped_art(stock)
-  } else {
-    plain_art(stock)
-  }
-
+// Returns a row of text for each row of the figure's body.
+pub fn figure_art(figure: Figure, orientation: Orientation) -> List<Text> {
+  drawn = if orientation.swaps_axes { swapped_art(figure) } else { plain_art(figure) }
   var rows = drawn.map(row => row.char_list())
   if orientation.flips_x {
     rows = rows.map(row => row.reversed().map(char => reflected(char, left_right_pairs)))

@@ -6,7 +6,7 @@ test "a symbol's art fits its body, and has a lead at every pin" (orientation: O
   for (stock, letter) in model.stock_sections() {
     footprint = Symbol.stock(stock).footprint(letter, Point { sheet: 1, x: 0, y: 0 }, orientation)
     body = footprint.body
-    rows = stock_art(stock, letter, orientation).map(row => row.char_list())
+    rows = figure_art(stock.figure(letter), orientation).map(row => row.char_list())
     expect rows.size == body.high.y - body.low.y + 1
     expect rows.all(row => row.size == 2 * (body.high.x - body.low.x) + 3)
     for pin in footprint.pins {
@@ -18,7 +18,7 @@ test "a symbol's art fits its body, and has a lead at every pin" (orientation: O
 
 test "a diode points at its cathode whichever way it's turned" {
   once = Orientation {}.turned()
-  expect stock_art(:diode, none, once) == [" │ ", " ▼ ", "─┬─"]
-  expect stock_art(:diode, none, once.turned()) == ["──┤◀───"]
-  expect stock_art(:diode, none, once.turned().turned()) == ["─┴─", " ▲ ", " │ "]
+  expect figure_art(:diode, once) == [" │ ", " ▼ ", "─┬─"]
+  expect figure_art(:diode, once.turned()) == ["──┤◀───"]
+  expect figure_art(:diode, once.turned().turned()) == ["─┴─", " ▲ ", " │ "]
 }

@@ -191,8 +191,9 @@ pub fn pin_names(footprint: Footprint) -> List<Caption> {
   })
 }
 
-// Returns the places for a pin's number: beside the pin, and then a square in or out from there.
-fn number_places(pin: Pin) -> List<Caption> {
+// Returns a pin's number at each place that it may have: beside the pin, and then a square in or
+// out from there.
+fn number_captions(pin: Pin) -> List<Caption> {
   sides: List<Direction> = if pin.inward is :left | :right { [:up, :down] } else { [:right, :left] }
   [0, 1, -1].flat_map(steps => sides.map(side => {
     at = pin.at.step(side).step(pin.inward, steps)
@@ -218,7 +219,7 @@ fn Clutter.settle_numbers(edit self, drawn: Design) -> List<Caption> {
   var pins = Areas {}, numbers = List<Caption>()
   for pin in drawn.pins() { pins.add(Rect.between(pin.at, pin.at)) }
   for pin in numbered.flat_map(section => section.footprint().pins) {
-    places = number_places(pin)
+    places = number_captions(pin)
     number = places.first_where(
       place => @clashes([place]) == (0, 0) and pins.count_around(place.room()) == 1
     ) else continue

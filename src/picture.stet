@@ -73,7 +73,10 @@ fn paint_body(
   style: Style,
 ) {
   match section.symbol {
-    :stock(stock) => for row, text in art.stock_art(stock, section.letter, section.orientation) {
+    :stock(stock) => for row, text in art.figure_art(
+      stock.figure(section.letter),
+      section.orientation,
+    ) {
       viewport.put(edit frame, footprint.body.low.plus(0, row), -1, text, style)
     }
     :own(_) => paint_box(edit frame, viewport, footprint, style)

@@ -6,10 +6,10 @@ import ./design { Label, Sheet }
 import ./geometry { Point, Rect }
 import ./parts { Section }
 import ./snapshot { Snapshot }
-import ./symbols { Footprint, Stock }
+import ./symbols { Figure, Footprint }
 import ./wiring
 
-// A square's side, in pixels. The symbols' paths are drawn to this scale.
+// A square's side, in pixels. The figures' paths are drawn to this scale.
 const square = 20
 
 // The squares that are left around a sheet's contents, and between sheets.
@@ -23,22 +23,23 @@ const envelope = "M-21 0a25 25 0 1 0 50 0a25 25 0 1 0-50 0"
 const bipolar = "{envelope}M-40 0H-6M-6-14V14M-6-6L20-20V-40M-6 6L20 20V40"
 
 // Returns the path to draw as lines, and the one to fill.
-table paths(stock: Stock) -> (Text, Text) {
-  :resistor                                    => (zigzag, "")
-  :capacitor                                   => ("M-40 0H-4M-4-11V11M4-11V11M4 0H40", "")
-  :electrolytic                                => ("M-40 0H-4M-4-11V11M8-11Q0 0 8 11M4 0H40{plus_sign}", "")
-  :potentiometer or :dual_potentiometer        => ("{zigzag}M0-20v4", "M0-8l-4-8h8z")
-  :inductor                                    => ("M-40 0H-24{"q6-18 12 0".repeat(4)}H40", "")
-  :diode                                       => (diode_lines, diode_arrow)
-  :led                                         => ("{diode_lines}M13-5l5-5M21-5l5-5", "{diode_arrow}M19-11h-3l3 3zM27-11h-3l3 3z")
-  :npn                                         => (bipolar, "M16 18L5 16 9 10z")
-  :pnp                                         => (bipolar, "M-2 8L9 10 5 16z")
-  :jfet                                        => ("{envelope}M-40 0H-28V10H0M0-16V16M0-10H20V-40M0 10H20V40", "M-1 10l-10-4v8z")
-  :op_amp                                      => ("{triangle}{signal_leads}{supply_leads}{input_signs}{supply_signs}", "")
-  :dual_op_amp or :quad_op_amp                 => ("{triangle}{signal_leads}{input_signs}", "")
-  :switch or :dpdt_switch or :three_pdt_switch => ("M-40 0H-20L18-13M40-20H20M40 20H20", "M-22-2h4v4h-4zM18-22h4v4h-4zM18 18h4v4h-4z")
-  :jack                                        => ("M40-20H4L-4-8-12-20M40 20H-22V8M-27-14h10v22h-10z", "")
-  :battery                                     => ("M-40 0H-4M-4-13V13M4 0H40{plus_sign}", "M3-6h3v12h-3z")
+table paths(figure: Figure) -> (Text, Text) {
+  :resistor      => (zigzag, "")
+  :capacitor     => ("M-40 0H-4M-4-11V11M4-11V11M4 0H40", "")
+  :electrolytic  => ("M-40 0H-4M-4-11V11M8-11Q0 0 8 11M4 0H40{plus_sign}", "")
+  :potentiometer => ("{zigzag}M0-20v4", "M0-8l-4-8h8z")
+  :inductor      => ("M-40 0H-24{"q6-18 12 0".repeat(4)}H40", "")
+  :diode         => (diode_lines, diode_arrow)
+  :led           => ("{diode_lines}M13-5l5-5M21-5l5-5", "{diode_arrow}M19-11h-3l3 3zM27-11h-3l3 3z")
+  :npn           => (bipolar, "M16 18L5 16 9 10z")
+  :pnp           => (bipolar, "M-2 8L9 10 5 16z")
+  :jfet          => ("{envelope}M-40 0H-28V10H0M0-16V16M0-10H20V-40M0 10H20V40", "M-1 10l-10-4v8z")
+  :op_amp        => ("{triangle}{signal_leads}{supply_leads}{input_signs}{supply_signs}", "")
+  :amplifier     => ("{triangle}{signal_leads}{input_signs}", "")
+  :op_amp_supply => ("{triangle}{supply_leads}{inner_supply_signs}", "")
+  :switch        => ("M-40 0H-20L18-13M40-20H20M40 20H20", "M-22-2h4v4h-4zM18-22h4v4h-4zM18 18h4v4h-4z")
+  :jack          => ("M40-20H4L-4-8-12-20M40 20H-22V8M-27-14h10v22h-10z", "")
+  :battery       => ("M-40 0H-4M-4-13V13M4 0H40{plus_sign}", "M3-6h3v12h-3z")
 }
 
 // The pieces of an op amp.
@@ -49,16 +50,17 @@ const supply_leads = "M0-40V-19M0 40V19"
 const supply_signs = "M5-30h6M8-33v6M5 30h6"
 
 // A supply section has its signs inside, since pin 4 beside a minus would read as -4.
-const supply_paths: (Text, Text) = ("{triangle}{supply_leads}M-3-10h6M0-13v6M-3 10h6", "")
+const inner_supply_signs = "M-3-10h6M0-13v6M-3 10h6"
 
 // Where the middle of each pin's number goes, in pixels before the section is turned. That's beside
-// the pin's lead and off the grid, so there's room for it however crowded the sheet is.
-table number_places(stock: Stock, is_supply: Bool) -> List<(Int, Int)> {
-  _                                 | true => [(10, -31), (10, 31)]
-  :dual_op_amp or :quad_op_amp      | _    => [(-32, -29), (-32, 29), (32, -10)]
-  :dpdt_switch or :three_pdt_switch | _    => [(-31, -9), (31, -29), (31, 29)]
-  :dual_potentiometer               | _    => [(-31, -9), (10, -14), (31, -9)]
-  _                                 | _    => []
+// the pin's lead and off the grid, so there's room for it however crowded the sheet is. Only the
+// figures of split symbols need these.
+table number_offsets(figure: Figure) -> List<(Int, Int)> {
+  :amplifier     => [(-32, -29), (-32, 29), (32, -10)]
+  :op_amp_supply => [(10, -31), (10, 31)]
+  :switch        => [(-31, -9), (31, -29), (31, 29)]
+  :potentiometer => [(-31, -9), (10, -14), (31, -9)]
+  else           => []
 }
 
 // Places a sheet's points in the picture.
@@ -97,13 +99,8 @@ fn Page.caption(self, caption: Caption) -> Html {
   "<text x='{at}' y='{y + 5}' text-anchor='{anchor}' fill='{color}' font-weight='{weight}'>{caption.text}</text>\n"
 }
 
-fn Page.stock_section(self, stock: Stock, section: Section) -> Html {
-  (lines, solids) = if stock.is_supply_section(section.letter) {
-    supply_paths
-  } else {
-    paths(stock)
-  }
-
+fn Page.stock_section(self, figure: Figure, section: Section) -> Html {
+  (lines, solids) = paths(figure)
   (a, b) = section.orientation.apply(1, 0)
   (c, d) = section.orientation.apply(0, 1)
   (x, y) = @pixel(section.at)
@@ -111,11 +108,11 @@ fn Page.stock_section(self, stock: Stock, section: Section) -> Html {
   "<g stroke='#8c1c13' transform='matrix({a} {b} {c} {d} {x} {y})'><path fill='none' d='{lines}'/>{solid}</g>\n"
 }
 
-fn Page.pin_numbers(self, stock: Stock, section: Section, footprint: Footprint) -> List<Html> {
+fn Page.pin_numbers(self, figure: Figure, section: Section, footprint: Footprint) -> List<Html> {
   (x, y) = @pixel(section.at)
   var numbers = List<Html>()
-  for i, place in number_places(stock, stock.is_supply_section(section.letter)) {
-    (dx, dy) = section.orientation.apply(place.0, place.1)
+  for i, offset in number_offsets(figure) {
+    (dx, dy) = section.orientation.apply(offset.0, offset.1)
     numbers.push(
       "<text x='{x + dx}' y='{y + dy + 4}' text-anchor='middle' fill='#444' font-size='11'>{footprint.pins[i].name}</text>\n"
     )
@@ -182,8 +179,11 @@ fn Page.contents(self, shown: Snapshot) -> List<Html> {
     if not @area.has(section.at) { continue }
     match section.symbol {
       :stock(stock) => {
-        items.push(@stock_section(stock, section))
-        items.append(@pin_numbers(stock, section, shown.footprints[index]))
+        figure = stock.figure(section.letter)
+        items.push(@stock_section(figure, section))
+        if section.letter is not none {
+          items.append(@pin_numbers(figure, section, shown.footprints[index]))
+        }
       }
       :own(_) => items.push(@own_section(shown.footprints[index]))
     }

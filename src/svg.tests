@@ -2,7 +2,7 @@ import ./design { Design }
 import ./geometry { Orientation }
 import ./model { Paper }
 import ./svg_reader { Pixel, Shape }
-import ./symbols { Letter, Symbol }
+import ./symbols { Letter, Stock, Symbol }
 import ./wiring { Wire }
 
 fn point(x: Int, y: Int) -> Point { Point { sheet: 1, x, y } }

@@ -1,4 +1,6 @@
 // The symbols that can be placed, and the room that each takes on the grid.
+part symbols/stock
+
 import json { Json }
 import extra/tui
 import ./geometry { Direction, Orientation, Point, Rect }
@@ -31,7 +33,7 @@ pub fn Symbol.prefix(self) -> Prefix {
 // Returns the letters of its sections, in order. Most symbols have none.
 pub fn Symbol.letters(self) -> [Letter] {
   alphabet.first_items(match self {
-    :stock(stock) => stock.pin_numbers().size
+    :stock(stock) => stock.section_count()
     :own(own) => own.pins.filter_map(pin => place_in_alphabet(try pin.letter) + 1).max() else 0
   })
 }
@@ -57,91 +59,11 @@ pub fn Symbol.footprint(
   }
 }
 
-// A stock symbol's body is three squares wide, and reaches `half_height` squares above and
-// below its center.
-pub table Stock      | title: Str               | prefix: Str | half_height: Int {
-  resistor           | "Resistor"               | "R"         | 0
-  capacitor          | "Capacitor"              | "C"         | 0
-  electrolytic       | "Electrolytic capacitor" | "C"         | 0
-  potentiometer      | "Potentiometer"          | "RV"        | 0
-  inductor           | "Inductor"               | "L"         | 0
-  diode              | "Diode"                  | "D"         | 0
-  led                | "LED"                    | "D"         | 0
-  npn                | "NPN transistor"         | "Q"         | 1
-  pnp                | "PNP transistor"         | "Q"         | 1
-  jfet               | "N-channel JFET"         | "Q"         | 1
-  op_amp             | "Op amp"                 | "U"         | 1
-  switch             | "SPDT switch"            | "SW"        | 1
-  jack               | "Jack"                   | "J"         | 1
-  battery            | "Battery"                | "BT"        | 0
-  dual_op_amp        | "Dual op amp"            | "U"         | 1
-  quad_op_amp        | "Quad op amp"            | "U"         | 1
-  dpdt_switch        | "DPDT switch"            | "SW"        | 1
-  three_pdt_switch   | "3PDT switch"            | "SW"        | 1
-  dual_potentiometer | "Dual potentiometer"     | "RV"        | 0
-}
-
-// The numbers on the package, section by section, in the order of the single symbol's pins.
-table Stock.pin_numbers(self) -> List<Str> {
-  :dual_op_amp        => ["2 3 1", "6 5 7", "8 4"]
-  :quad_op_amp        => ["2 3 1", "6 5 7", "9 10 8", "13 12 14", "4 11"]
-  :dpdt_switch        => ["2 1 3", "5 4 6"]
-  :three_pdt_switch   => ["2 1 3", "5 4 6", "8 7 9"]
-  :dual_potentiometer => ["1 2 3", "4 5 6"]
-  else                => []
-}
-
-// An op amp's last section has just V+ and V-, and the others have the rest of its pins.
-pub fn Stock.is_supply_section(self, letter: Letter?) -> Bool {
-  self is :dual_op_amp | :quad_op_amp and letter == Symbol.stock(self).letters().last()
-}
-
-// Each pin's name, and where it is from the center before the symbol is turned.
-fn Stock.pins(self, letter: Letter?) -> List<(Str, Int, Int)> {
-  single = @single_pins()
-  numbers = @pin_numbers()[place_in_alphabet(letter else return single)].words().list()
-  places = if @is_supply_section(letter) { single.last_items(2) } else { single[..] }
-  List.filled_by(numbers.size, i => (numbers[i], places[i].1, places[i].2))
-}
-
-// The same for a symbol that has no sections, or for the one that its sections look like.
-fn Stock.single_pins(self) -> List<(Str, Int, Int)> {
-  match self {
-    :resistor | :capacitor | :inductor => [("1", -2, 0), ("2", 2, 0)]
-    :electrolytic | :battery => [("+", -2, 0), ("-", 2, 0)]
-    :potentiometer | :dual_potentiometer => [("1", -2, 0), ("2", 0, -1), ("3", 2, 0)]
-    :diode | :led => [("A", -2, 0), ("K", 2, 0)]
-    :npn | :pnp => [("B", -2, 0), ("C", 1, -2), ("E", 1, 2)]
-    :jfet => [("G", -2, 0), ("D", 1, -2), ("S", 1, 2)]
-    :op_amp | :dual_op_amp | :quad_op_amp => [
-      ("IN-", -2, -1),
-      ("IN+", -2, 1),
-      ("OUT", 2, 0),
-      ("V+", 0, -2),
-      ("V-", 0, 2),
-    ]
-    :switch | :dpdt_switch | :three_pdt_switch => [("COM", -2, 0), ("A", 2, -1), ("B", 2, 1)]
-    :jack => [("TIP", 2, -1), ("SLEEVE", 2, 1)]
-  }
-}
-
 // A pin is one square outside its body, which lies in the direction `inward`.
 pub data Pin { name: Text, at: Point, inward: Direction }
 
 // A symbol's pins come in the same order wherever it is, and however it's turned.
 pub data Footprint { body: Rect, pins: List<Pin> }
-
-fn Stock.footprint(self, letter: Letter?, center: Point, orientation: Orientation) -> Footprint {
-  (reach_x, reach_y) = orientation.apply(1, @half_height)
-  body = Rect.between(center.plus(-reach_x, -reach_y), center.plus(reach_x, reach_y))
-  pins = @pins(letter).map(((name, x, y)) => {
-    (dx, dy) = orientation.apply(x, y)
-    at = center.plus(dx, dy)
-    Pin { name, at, inward: body.direction_from(at) }
-  })
-
-  Footprint { body, pins }
-}
 
 // Whether the two differ only in their pins' names.
 pub fn Footprint.has_shape_of(self, other: Footprint) -> Bool {

@@ -16,6 +16,11 @@ test "every pin has its own name, and its own place beside the body" (orientatio
   }
 }
 
+test "a stock section has just as many numbers as its figure has pins" {
+  (stock, letter) = each(model.stock_sections())
+  expect stock.pin_names(letter).size == stock.figure(letter).pins.size
+}
+
 test "a turned diode has its anode at the top" {
   pins = Stock.diode.footprint(none, origin, Orientation {}.turned()).pins
   expect pins[0] == Pin { name: "A", at: origin.plus(0, -2), inward: :down }
