@@ -17,8 +17,10 @@ test "every pin has its own name, and its own place beside the body" (orientatio
 }
 
 test "a stock section has just as many numbers as its figure has pins" {
-  (stock, letter) = each(model.stock_sections())
-  expect stock.pin_names(letter).size == stock.figure(letter).pins.size
+  for stock in Stock.all {
+    :split(sections) = stock.makeup else continue
+    for (figure, numbers) in sections { expect numbers.words().count() == figure.pins.size }
+  }
 }
 
 test "a turned diode has its anode at the top" {

@@ -90,23 +90,29 @@ pub fn Stock.figure(self, letter: Letter?) -> Figure {
   }
 }
 
-// A section's pins go by their numbers, and a whole symbol's by the names that its figure gives.
-fn Stock.pin_names(self, letter: Letter?) -> List<Str> {
+fn Stock.footprint(self, letter: Letter?, center: Point, orientation: Orientation) -> Footprint {
   match @makeup {
-    :whole(figure) => figure.pins.map(pin => pin.0)
-    :split(sections) => sections[place_of(letter)].1.words().list()
+    :whole(figure) => figure.footprint(center, orientation, numbers: none)
+    :split(sections) => {
+      (figure, numbers) = sections[place_of(letter)]
+      figure.footprint(center, orientation, numbers.words().list())
+    }
   }
 }
 
-fn Stock.footprint(self, letter: Letter?, center: Point, orientation: Orientation) -> Footprint {
-  (figure, names) = (@figure(letter), @pin_names(letter))
-  (reach_x, reach_y) = orientation.apply(1, figure.half_height)
+// The pins go by these numbers if there are any, and otherwise by their names.
+fn Figure.footprint(self, center: Point, orientation: Orientation, numbers: [Str]?) -> Footprint {
+  (reach_x, reach_y) = orientation.apply(1, @half_height)
   body = Rect.between(center.plus(-reach_x, -reach_y), center.plus(reach_x, reach_y))
-  pins = List.filled_by(figure.pins.size, i => {
-    (_, x, y) = figure.pins[i]
+  pins = List.filled_by(@pins.size, i => {
+    (name, x, y) = @pins[i]
     (dx, dy) = orientation.apply(x, y)
     at = center.plus(dx, dy)
-    Pin { name: names[i], at, inward: body.direction_from(at) }
+    Pin {
+      name: if numbers is some(all) { all[i] } else { name },
+      at,
+      inward: body.direction_from(at),
+    }
   })
 
   Footprint { body, pins }
