@@ -83,6 +83,9 @@ fn propose(before: Design, index: Size, moved: Section, carried: [Tag]) -> Desig
   var wires = before.wires.filter(wire => not carried.any(tag => wire.ends_at(tag.label)))
   leads = lift_leads(edit wires, before, pins)
 
+  // `lay` refuses this too, but on a large drawing it's quicker to give up here.
+  tags.refuse_swallowing(new_tags, wires)
+
   var after = before
   after.relocate(index, moved, wires, moved_labels(before, section, pins, carried, new_tags))
   tags.lay(edit after, new_tags, wires)

@@ -74,11 +74,13 @@ pub fn Tag.carried(self, pin: Point, was: Orientation, now: Orientation) -> Tag 
 // those that the move left alone.
 pub fn lay(edit after: Design, new_tags: [Tag], other_wires: [Wire]) {
   if new_tags.is_empty() { return }
-  laid = new_tags.map(tag => tag.wire())
-  after.add_wires(laid)
+  after.add_wires(new_tags.map(tag => tag.wire()))
+  refuse_swallowing(new_tags, other_wires)
+}
 
-  // A tag swallows a wire that it's laid over, so `check` couldn't tell that it had.
-  if other_wires.any(wire => laid.any(tag => tag.includes(wire))) { fail Refusal.on_a_wire }
+// A tag would swallow a wire that it was laid over, and afterward nothing would show that it had.
+pub fn refuse_swallowing(new_tags: [Tag], wires: [Wire]) {
+  if new_tags.any(tag => wires.any(wire => tag.wire().includes(wire))) { fail Refusal.on_a_wire }
 }
 
 // Refuses tags that anything has come to touch. It's for when the move has drawn all that it will.
