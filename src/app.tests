@@ -1,5 +1,5 @@
-import ./bench { Bench }
 import ./keys { Command }
+import ./testing/bench { Bench }
 
 const question = "Delete this sheet?"
 

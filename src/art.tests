@@ -1,10 +1,10 @@
-import ./geometry { Point }
 import ./model
 import ./symbols { Symbol }
+import ./testing/samples { point }
 
 test "a symbol's art fits its body, and has a lead at every pin" (orientation: Orientation) {
   for (stock, letter) in model.stock_sections() {
-    footprint = Symbol.stock(stock).footprint(letter, Point { sheet: 1, x: 0, y: 0 }, orientation)
+    footprint = Symbol.stock(stock).footprint(letter, point(0, 0), orientation)
     body = footprint.body
     rows = figure_art(stock.figure(letter), orientation).map(row => row.char_list())
     expect rows.size == body.high.y - body.low.y + 1

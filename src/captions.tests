@@ -1,13 +1,12 @@
 // Reads the text on a painted sheet, as a person would.
 import random
 import extra/tui { Frame, Style }
-import ./geometry { Direction, Orientation }
+import ./geometry { Orientation }
 import ./model
 import ./picture { Viewport }
 import ./snapshot { Snapshot }
+import ./testing/samples { point, wire }
 import ./wiring { Wire }
-
-fn point(x: Int, y: Int) -> Point { Point { sheet: 1, x, y } }
 
 const viewport = Viewport { corner: point(-20, -15), width: 50, height: 40 }
 
@@ -45,8 +44,8 @@ test "a value that has no room isn't cut down to another value" {
 
 test "a label's name isn't written beside the label above it" {
   var drawn = Design.new()
-  drawn.add_wires([Wire.between(point(0, 0), point(6, 0)), Wire.between(point(-6, 1), point(6, 1))])
-  drawn.add_wires([Wire.between(point(-6, 2), point(6, 2))])
+  drawn.add_wires([wire(0, 0, 6, 0), wire(-6, 1, 6, 1)])
+  drawn.add_wires([wire(-6, 2, 6, 2)])
   drawn.put_label(Label { at: point(0, 1), name: "OUT" })
   drawn.put_label(Label { at: point(0, 0), name: "IN" })
   expect not painted(drawn).text().contains("OUT ◆")

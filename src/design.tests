@@ -1,6 +1,4 @@
-fn point(x: Int, y: Int) -> Point { Point { sheet: 1, x, y } }
-
-fn wire(x1: Int, y1: Int, x2: Int, y2: Int) -> Wire { Wire.between(point(x1, y1), point(x2, y2)) }
+import ./testing/samples { point, wire }
 
 fn Design.joins(self, a: Point, b: Point) -> Bool {
   found = @nets()
@@ -31,7 +29,7 @@ test "what was once on a wire doesn't join it to one that crosses there later" {
 }
 
 test "labels connect across sheets if their names match, and a wire doesn't" {
-  elsewhere = Point { sheet: 2, x: 0, y: 0 }
+  elsewhere = point(0, 0, sheet: 2)
   var drawn = Design.new()
   drawn.add_wires([wire(0, 0, 4, 0)])
   drawn.put_label(Label { at: point(2, 0), name: "OUT" })

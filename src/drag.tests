@@ -1,15 +1,10 @@
-import ./design { Label }
 import ./lists
-import ./move_check
 import ./snapshot { Snapshot }
-
-fn point(x: Int, y: Int) -> Point { Point { sheet: 1, x, y } }
+import ./testing/samples { point, wire }
 
 fn Design.draw(edit self, corners: [(Int, Int)]) {
   @add_wires(wiring.wires_along(corners.map(((x, y)) => point(x, y))))
 }
-
-fn wire(x1: Int, y1: Int, x2: Int, y2: Int) -> Wire { Wire.between(point(x1, y1), point(x2, y2)) }
 
 fn shifted(drawn: Design, dx: Int, dy: Int) -> Design {
   section = drawn.parts.sections[0]

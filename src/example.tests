@@ -2,9 +2,10 @@
 import ./design { Design, Label }
 import ./drag
 import ./file_format
-import ./geometry { Direction, Point }
+import ./geometry { Direction }
 import ./lists
 import ./snapshot { Snapshot }
+import ./testing/samples { point }
 import ./warnings
 
 const saved: [u8] = embed "../examples/pedal/schematic.json"
@@ -45,7 +46,7 @@ test "every part of the pedal can be nudged each way, flipped, and taken far off
 
 fn messages(drawn: Design) -> List<Text> { warnings.find(drawn).map(warning => "{warning}") }
 
-const above_r2 = Point { sheet: 1, x: -2, y: -11 }
+const above_r2 = point(-2, -11)
 
 fn with_misspelled_rail() -> Design {
   var pedal = file_format.decode(saved)
@@ -61,7 +62,7 @@ test "a misspelled rail leaves its pin loose, until that's marked as unused" {
 }
 
 test "a wired pin that's marked as unused gets a warning, and keeps its net" {
-  left_of_c1 = Point { sheet: 1, x: -15, y: 0 }
+  left_of_c1 = point(-15, 0)
   var pedal = with_misspelled_rail()
   pedal.toggle_unused(left_of_c1)
   expect messages(pedal)

@@ -1,11 +1,8 @@
 import ./design { Label }
-import ./geometry { Point }
 import ./parts { Section }
 import ./snapshot { Snapshot }
 import ./symbols { OwnPin, OwnSymbol }
-import ./wiring { Wire }
-
-fn point(x: Int, y: Int) -> Point { Point { sheet: 1, x, y } }
+import ./testing/samples { point, wire }
 
 // Has something of every kind.
 fn sample() -> Design {
@@ -20,8 +17,8 @@ fn sample() -> Design {
   drawn.place_section(Section { ..drawn.parts.sections[3], letter: 'B', at: point(40, 5) })
   drawn.toggle_lock(1)
   drawn.toggle_unused(point(-4, 0))
-  drawn.add_wires([Wire.between(point(0, 0), point(8, 0))])
-  for x in [2, 4] { drawn.add_wires([Wire.between(point(x, -3), point(x, 3))]) }
+  drawn.add_wires([wire(0, 0, 8, 0)])
+  for x in [2, 4] { drawn.add_wires([wire(x, -3, x, 3)]) }
   drawn.toggle_dot(point(4, 0))
   drawn.put_label(Label { at: point(8, 0), name: "GND", is_rail: true })
   drawn.put_label(Label { at: point(9, 0), name: "OUT" })

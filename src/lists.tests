@@ -1,16 +1,14 @@
-import ./bench { Bench }
 import ./design { Label }
-import ./geometry { Point }
 import ./parts { Section }
 import ./symbols { Stock }
-
-fn point(x: Int) -> Point { Point { sheet: 1, x, y: 0 } }
+import ./testing/bench { Bench }
+import ./testing/samples { point }
 
 // Each part's right pin meets the next one's left pin.
 fn in_series(parts: [(Stock, Str)]) -> Design {
   var drawn = Design.new()
   for index, (stock, value) in parts {
-    drawn.place_new_part(Section { ..Section.new(:stock(stock), point(4 * index)), value })
+    drawn.place_new_part(Section { ..Section.new(:stock(stock), point(4 * index, 0)), value })
   }
 
   drawn
@@ -18,9 +16,9 @@ fn in_series(parts: [(Stock, Str)]) -> Design {
 
 test "the connection list has each pin once, under its net" {
   var drawn = in_series([(:resistor, ""), (:diode, ""), (:capacitor, ""), (:resistor, "")])
-  drawn.put_label(Label { at: point(2), name: "VB", is_rail: true })
-  drawn.put_label(Label { at: point(14), name: "OUT" })
-  drawn.put_label(Label { at: point(30), name: "SPARE" })
+  drawn.put_label(Label { at: point(2, 0), name: "VB", is_rail: true })
+  drawn.put_label(Label { at: point(14, 0), name: "OUT" })
+  drawn.put_label(Label { at: point(30, 0), name: "SPARE" })
   expect connection_list(Snapshot.of(drawn).value) == """
     OUT: R2.2
     VB: D1.A R1.2
@@ -57,10 +55,10 @@ test "a value can't run as a formula" {
 test "the parts list counts a part once, whichever of its sections are placed" {
   var drawn = in_series([(:dual_op_amp, "TL072"), (:op_amp, "TL072"), (:dual_op_amp, "TL072")])
   for (letter, x) in [('C', 20), ('B', 30)] {
-    drawn.place_section(Section { ..drawn.parts.sections[0], letter, at: point(x) })
+    drawn.place_section(Section { ..drawn.parts.sections[0], letter, at: point(x, 0) })
   }
 
-  if each(false, true) { drawn.erase(point(0)) }
+  if each(false, true) { drawn.erase(point(0, 0)) }
   expect parts_list(drawn).lines()[1..] == ["2,Dual op amp,TL072,U1 U3", "1,Op amp,TL072,U2"]
 }
 

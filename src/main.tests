@@ -6,8 +6,8 @@ import server/scenarios {
   CommandResult, HostProcess, becomes_true, main_host, read_file, read_file_bytes, remove_file,
   run_command, start_command, write_file,
 }
-import ./bench { clear_line, escape }
 import ./keys { Command }
+import ./testing/bench { clear_line, escape }
 
 const file = "fuzz/schematic.json"
 const pedal: [u8] = embed "../examples/pedal/schematic.json"

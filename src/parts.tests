@@ -1,3 +1,5 @@
+import ./testing/samples { point }
+
 fn name(typed: Str) -> PartName { PartName.read(typed) else panic("that's a name") }
 
 fn names(parts: Parts) -> Text { parts.sections.map(section => "{section.name()}").join(" ") }
@@ -32,7 +34,7 @@ test "a new part gets the lowest number that's free for its prefix" {
   var parts = resistors_at([(1, 0, 0), (1, 9, 0), (1, 18, 0)])
   parts.remove_section(1)
   for stock in [symbols.Stock.capacitor, :resistor, :electrolytic, :resistor] {
-    parts.add_part(Section.new(:stock(stock), Point { sheet: 2, x: 0, y: 0 }))
+    parts.add_part(Section.new(:stock(stock), point(0, 0, sheet: 2)))
   }
 
   expect names(parts) == "R1 R3 C1 R2 C2 R4"
@@ -70,11 +72,7 @@ fn two_duals() -> Parts {
     parts.add_part(Section.new(:stock(:dual_op_amp), Point { sheet: 1, x, y: 0 }))
   }
 
-  parts.add_section(Section {
-    ..parts.sections[0],
-    letter: 'B',
-    at: Point { sheet: 1, x: 0, y: 0 },
-  })
+  parts.add_section(Section { ..parts.sections[0], letter: 'B', at: point(0, 0) })
 
   parts
 }

@@ -1,6 +1,7 @@
 import ./app { App }
 import ./design { Design, Label }
 import ./model { Paper }
+import ./testing/samples { origin, point }
 
 // A character's place on a sheet: the point that it shows, and 1 if it's in the gap after that.
 type Cell = (Point, Int)
@@ -55,14 +56,11 @@ test "what's lit on every sheet is what the slow model reaches from the cursor" 
     expect lit_cells(editor) == cells_reached(drawn, paper, cursor)
   }
 
-  for cursor in drawn.parts.sections.map(section => section.at)
-      + [Point { sheet: 1, x: 99, y: 99 }] {
+  for cursor in drawn.parts.sections.map(section => section.at) + [point(99, 99)] {
     editor.cursor = cursor
     expect lit_cells(editor).is_empty()
   }
 }
-
-const origin = Point { sheet: 1, x: 0, y: 0 }
 
 fn is_red(drawn: Design, point: Point) -> Bool {
   cells_in(warning_style, App.new(drawn)).has((point, 0))

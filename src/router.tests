@@ -1,6 +1,4 @@
-fn point(x: Int, y: Int) -> Point { Point { sheet: 1, x, y } }
-
-fn wire(x1: Int, y1: Int, x2: Int, y2: Int) -> Wire { Wire.between(point(x1, y1), point(x2, y2)) }
+import ./testing/samples { point, wire }
 
 const open_field = Field { bodies: [], wires: [], terminals: [] }
 

@@ -1,9 +1,9 @@
 // Works on parts that have sections, by the keys that a user would press.
 import ./app { App }
-import ./bench { Bench, clear_line, escape }
 import ./file_format
-import ./geometry { Point }
 import ./svg
+import ./testing/bench { Bench, clear_line, escape }
+import ./testing/samples { point }
 import ./whole_parts
 
 // Presses c where the cursor is, and puts down what that gives.
@@ -61,7 +61,7 @@ test "a new part starts at A, and its other sections are missing" {
 test "c gives each missing section, on any sheet, and then starts a part with the same value" {
   var bench = whole_tl072()
   expect bench.names() == "U1A U1B U1C" and bench.missing() == ""
-  expect bench.screen.app.design().parts.sections[2].at == Point { sheet: 2, x: 0, y: 0 }
+  expect bench.screen.app.design().parts.sections[2].at == point(0, 0, sheet: 2)
   expect bench.parts_rows() == ["1,Dual op amp,TL072,U1"]
   picture = svg.drawing(bench.screen.app.shown())
   for word in "U1A U1B U1C 1 2 3 4 5 6 7 8".words() { expect picture.count(">{word}<") == 1 }

@@ -1,17 +1,15 @@
 import ./design { Design }
 import ./geometry { Orientation }
 import ./model { Paper }
-import ./svg_reader { Pixel, Shape }
 import ./symbols { Letter, Stock, Symbol }
-import ./wiring { Wire }
-
-fn point(x: Int, y: Int) -> Point { Point { sheet: 1, x, y } }
+import ./testing/samples { point, wire }
+import ./testing/svg_reader { Pixel, Shape }
 
 fn picture_of(drawn: Design) -> Text { drawing(Snapshot.of(drawn).value) }
 
 test "the picture has a dot only where wires are joined" {
   var drawn = Design.new()
-  drawn.add_wires([Wire.between(point(0, 2), point(4, 2)), Wire.between(point(2, 0), point(2, 4))])
+  drawn.add_wires([wire(0, 2, 4, 2), wire(2, 0, 2, 4)])
   expect picture_of(drawn).count("<circle") == 0
   expect picture_of(drawn).contains("M40 120l80 0") and picture_of(drawn).contains("M80 80l0 80")
   drawn.toggle_dot(point(2, 2))
@@ -34,7 +32,7 @@ test "a part is drawn as it's turned, and its value is only text" {
 test "every sheet is in the picture, even a blank one" {
   var drawn = Design.new()
   drawn.add_sheet("Power")
-  drawn.put_label(Label { at: Point { sheet: 2, x: -50, y: 70 }, name: "VB" })
+  drawn.put_label(Label { at: point(-50, 70, sheet: 2), name: "VB" })
   picture = picture_of(drawn)
   expect picture.contains("Sheet 1 of 2: Main") and picture.contains("Sheet 2 of 2: Power")
   expect picture.count(">VB<") == 1

@@ -1,7 +1,6 @@
 import ./captions
 import ./model
-
-const origin = Point { sheet: 1, x: 0, y: 0 }
+import ./testing/samples { origin }
 
 fn expect_pins_around_body(footprint: Footprint) {
   for pin in footprint.pins {

@@ -1,14 +1,9 @@
-import ./bench { Bench, escape }
 import ./file_format
 import ./geometry { SheetId }
 import ./symbols { OwnPin, OwnSymbol }
+import ./testing/bench { Bench, escape }
+import ./testing/samples { point, wire }
 import ./wiring { Wire }
-
-fn point(sheet: SheetId, x: Int, y: Int) -> Point { Point { sheet, x, y } }
-
-fn wire(sheet: SheetId, from: (Int, Int), to: (Int, Int)) -> Wire {
-  Wire.between(point(sheet, from.0, from.1), point(sheet, to.0, to.1))
-}
 
 // Lists a sheet's labels from left to right, as in "IN -4,0" or "rail GND 2,0".
 fn Design.labels_on(self, sheet: SheetId) -> List<Text> {
@@ -25,29 +20,29 @@ fn two_resistors() -> Design {
   var drawn = Design.new()
   drawn.add_sheet("Second")
   for x in [0, 10] {
-    drawn.place_new_part(Section.new(:stock(:resistor), point(1, x, 0)))
+    drawn.place_new_part(Section.new(:stock(:resistor), point(x, 0)))
   }
 
-  drawn.add_wires([wire(1, (2, 0), (8, 0)), wire(1, (-2, 0), (-4, 0))])
-  drawn.put_label(Label { at: point(1, -4, 0), name: "IN" })
+  drawn.add_wires([wire(2, 0, 8, 0), wire(-2, 0, -4, 0)])
+  drawn.put_label(Label { at: point(-4, 0), name: "IN" })
   drawn
 }
 
 // Takes a part to 0,0 of the second sheet.
 fn sent_away(drawn: Design, index: Size = 0) -> Design {
-  transferred(drawn, index, point(2, 0, 0), Orientation {})
+  transferred(drawn, index, point(0, 0, sheet: 2), Orientation {})
 }
 
 test "a tag goes along and turns, and any other wire stays and gets a label" {
-  after = transferred(two_resistors(), 0, point(2, 5, 5), Orientation {}.turned())
+  after = transferred(two_resistors(), 0, point(5, 5, sheet: 2), Orientation {}.turned())
   expect after.labels_on(1) == ["N$1 2,0"] and after.labels_on(2) == ["IN 5,1", "N$1 5,7"]
-  expect after.wires == [wire(2, (5, 1), (5, 3)), wire(1, (2, 0), (8, 0))]
+  expect after.wires == [wire(5, 1, 5, 3, sheet: 2), wire(2, 0, 8, 0)]
 }
 
 test "a pin that touches nothing gets no label, and takes along one that it has" {
   var drawn = two_resistors()
   expect sent_away(drawn, index: 1).labels_on(2) == ["N$1 -2,0"]
-  drawn.put_label(Label { at: point(1, 12, 0), name: "OUT" })
+  drawn.put_label(Label { at: point(12, 0), name: "OUT" })
   after = sent_away(drawn, index: 1)
   expect after.labels_on(1) == ["IN -4,0", "N$1 8,0"]
   expect after.labels_on(2) == ["N$1 -2,0", "OUT 2,0"]
@@ -55,7 +50,7 @@ test "a pin that touches nothing gets no label, and takes along one that it has"
 
 test "a wire that reaches nothing gets a label too" {
   var drawn = two_resistors()
-  drawn.erase(point(1, 10, 0))
+  drawn.erase(point(10, 0))
   expect sent_away(drawn).labels_on(1) == ["N$1 2,0"]
 }
 
@@ -68,7 +63,7 @@ test "the labels copy one on the square, or else take the net's first name, with
     (30, "OUT", true, "rail OUT 2,0"),
     (2, "VB", false, "VB 2,0"),
   ] {
-    drawn.put_label(Label { at: point(1, x, 0), name, is_rail })
+    drawn.put_label(Label { at: point(x, 0), name, is_rail })
     after = sent_away(drawn)
     expect after.labels_on(1)[0] == expected and after.labels_on(2) == ["IN -4,0", expected]
   }
@@ -76,13 +71,13 @@ test "the labels copy one on the square, or else take the net's first name, with
 
 test "a name that an earlier move left isn't used for another net" {
   var drawn = sent_away(two_resistors())
-  drawn.add_wires([wire(1, (12, 0), (20, 0))])
+  drawn.add_wires([wire(12, 0, 20, 0)])
   drawn.renumber()
-  expect transferred(drawn, 1, point(2, 10, 0), Orientation {}).labels_on(1)
+  expect transferred(drawn, 1, point(10, 0, sheet: 2), Orientation {}).labels_on(1)
     == ["N$1 2,0", "N$1 8,0", "N$2 12,0"]
 
-  drawn.put_label(Label { at: point(2, 0, 9), name: "N$2" })
-  expect transferred(drawn, 1, point(2, 10, 0), Orientation {}).labels_on(1).has("N$3 12,0")
+  drawn.put_label(Label { at: point(0, 9, sheet: 2), name: "N$2" })
+  expect transferred(drawn, 1, point(10, 0, sheet: 2), Orientation {}).labels_on(1).has("N$3 12,0")
 }
 
 test "nor is one that another pin has just been given" {
@@ -90,18 +85,18 @@ test "nor is one that another pin has just been given" {
   var drawn = Design.new()
   drawn.add_sheet("Second")
   drawn.place_new_part(
-    Section.new(:own(OwnSymbol { title: "Chip", prefix: "U", pins }), point(1, 0, 0))
+    Section.new(:own(OwnSymbol { title: "Chip", prefix: "U", pins }), point(0, 0))
   )
   drawn.add_wires(drawn.pins().map(pin => Wire.between(pin.at, pin.at.step(:down))))
-  drawn.put_label(Label { at: point(1, 0, 9), name: "N$1" })
+  drawn.put_label(Label { at: point(0, 9), name: "N$1" })
   expect sent_away(drawn).labels_on(2) == ["N$2 -3,0", "N$3 3,0"]
 }
 
 test "it's refused if the part would cover something, or its tag would be under a part" {
   var wired = two_resistors(), labeled = two_resistors(), crowded = two_resistors()
-  wired.add_wires([wire(2, (0, -3), (0, 3))])
-  labeled.put_label(Label { at: point(2, 1, 0), name: "X" })
-  crowded.place_new_part(Section.new(:stock(:jack), point(2, -5, 0)))
+  wired.add_wires([wire(0, -3, 0, 3, sheet: 2)])
+  labeled.put_label(Label { at: point(1, 0, sheet: 2), name: "X" })
+  crowded.place_new_part(Section.new(:stock(:jack), point(-5, 0, sheet: 2)))
   expect sent_away(wired) fails Refusal.on_a_wire
   expect sent_away(labeled) fails Refusal.on_a_label
   expect sent_away(crowded) fails Refusal.on_a_part
@@ -109,38 +104,38 @@ test "it's refused if the part would cover something, or its tag would be under 
 
 test "it's refused if it would leave a label under a part, in a file that was edited by hand" {
   var contents = two_resistors().contents()
-  contents.sections.push(Section.new(:stock(:jack), point(1, 3, 1)))
+  contents.sections.push(Section.new(:stock(:jack), point(3, 1)))
   expect sent_away(Design.of(contents)) fails Refusal.on_a_part
 }
 
 test "a pin may land on a wire that reaches nothing, but not on another net" {
   var drawn = two_resistors()
-  drawn.add_wires([wire(2, (2, -3), (2, 3))])
-  expect sent_away(drawn).arms_at(point(2, 2, 0)) == [:up, :down]
+  drawn.add_wires([wire(2, -3, 2, 3, sheet: 2)])
+  expect sent_away(drawn).arms_at(point(2, 0, sheet: 2)) == [:up, :down]
 
   var named = copy drawn
-  named.put_label(Label { at: point(2, 2, 3), name: "X" })
+  named.put_label(Label { at: point(2, 3, sheet: 2), name: "X" })
   expect sent_away(named) fails Refusal.changes_connections
 }
 
 test "a tag may cross a wire, but not touch one or lie over one" {
   var crossed = two_resistors(), touched = two_resistors(), covered = two_resistors()
-  crossed.add_wires([wire(2, (-3, -3), (-3, 3))])
-  touched.add_wires([wire(2, (-3, 0), (-3, 3))])
-  covered.add_wires([wire(2, (-4, 0), (-3, 0))])
-  expect sent_away(crossed).is_crossing(point(2, -3, 0))
+  crossed.add_wires([wire(-3, -3, -3, 3, sheet: 2)])
+  touched.add_wires([wire(-3, 0, -3, 3, sheet: 2)])
+  covered.add_wires([wire(-4, 0, -3, 0, sheet: 2)])
+  expect sent_away(crossed).is_crossing(point(-3, 0, sheet: 2))
   expect sent_away(touched) fails Refusal.tag_is_touched
   expect sent_away(covered) fails Refusal.on_a_wire
 }
 
 test "a label may land on one just like it, so a part can go back where it was" {
   var away = sent_away(two_resistors())
-  back = transferred(away, 0, point(1, 0, 0), Orientation {})
+  back = transferred(away, 0, point(0, 0), Orientation {})
   expect back.labels_on(1) == ["IN -4,0", "N$1 2,0"] and back.wires == two_resistors().wires
 
   (name, is_rail) = each(("OUT", false), ("N$1", true))
-  away.put_label(Label { at: point(1, 2, 0), name, is_rail })
-  expect transferred(away, 0, point(1, 0, 0), Orientation {}) fails Refusal.on_a_label
+  away.put_label(Label { at: point(2, 0), name, is_rail })
+  expect transferred(away, 0, point(0, 0), Orientation {}) fails Refusal.on_a_label
 }
 
 fn two_sheets() -> Bench {
@@ -164,9 +159,9 @@ test "a part is moved to another sheet as it is, and that's one undo with its la
   bench.press("m{each("2", "\t", "\x1b[Z", "72")}\r")
   after = bench.drawn()
   expect bench.subject() == "R1 (locked): Resistor 10k"
-  expect after.parts.sections.map(section => section.at) == [point(2, 0, 0), point(1, 10, 0)]
+  expect after.parts.sections.map(section => section.at) == [point(0, 0, sheet: 2), point(10, 0)]
   expect after.labels_on(1) == ["N$1 2,0"] and after.labels_on(2) == ["IN -4,0", "N$1 2,0"]
-  expect after.wires == [wire(1, (2, 0), (8, 0)), wire(2, (-4, 0), (-2, 0))]
+  expect after.wires == [wire(2, 0, 8, 0), wire(-4, 0, -2, 0, sheet: 2)]
   expect bench.connections()[..2] == ["IN: R1.1", "N$1: R1.2 R2.1"]
 
   bench.press("u")
@@ -179,9 +174,9 @@ test "a part that's moved back brings its labels, and gets no new wire" {
   var bench = drawn_by_keys()
   bench.press("m2\rm1J\r")
   after = bench.drawn()
-  expect after.parts.sections[0].at == point(1, 0, 5) and after.bounds(2) is none
+  expect after.parts.sections[0].at == point(0, 5) and after.bounds(2) is none
   expect after.labels_on(1) == ["IN -4,5", "N$1 2,0", "N$1 2,5"]
-  expect after.wires == [wire(1, (2, 0), (8, 0)), wire(1, (-4, 5), (-2, 5))]
+  expect after.wires == [wire(2, 0, 8, 0), wire(-4, 5, -2, 5)]
 }
 
 test "a ground where two pins met stays, and a part that's flipped on the way keeps its mark" {
@@ -191,7 +186,7 @@ test "a ground where two pins met stays, and a part that's flipped on the way ke
   after = bench.drawn()
   expect after.labels_on(1) == ["rail GND 2,0"] and after.labels_on(2) == ["rail GND -2,0"]
   marked = after.pins().filter(pin => pin.is_unused)
-  expect marked.map(pin => ("{pin}", pin.at)) == [("R1.1", point(2, 2, 0))]
+  expect marked.map(pin => ("{pin}", pin.at)) == [("R1.1", point(2, 0, sheet: 2))]
   expect bench.connections().has("GND: R1.2 R2.1")
 }
 
@@ -205,7 +200,7 @@ test "an op amp's supply goes to another sheet by itself, with its rails" {
   after = bench.drawn()
   expect bench.names() == "U1A U1B U1C"
   expect after.parts.sections.map(section => section.at)
-    == [point(1, 0, 0), point(1, 10, 0), point(2, 0, 0)]
+    == [point(0, 0), point(10, 0), point(0, 0, sheet: 2)]
   expect after.labels_on(1).is_empty() and after.labels_on(2) == ["rail +9V 0,-2", "rail GND 0,2"]
   expect not bench.warnings().any(warning => warning.starts_with("Section"))
   expect bench.parts_rows() == ["1,Dual op amp,TL072,U1"]
@@ -267,7 +262,7 @@ test "every part of the pedal can go to an empty sheet, and back to where it was
   pedal.add_sheet("Third")
   index = each(0..pedal.parts.sections.size)
   section = pedal.parts.sections[index]
-  away = transferred(pedal, index, point(3, 0, 0), section.orientation.turned())
+  away = transferred(pedal, index, point(0, 0, sheet: 3), section.orientation.turned())
   back = transferred(away, index, section.at, section.orientation)
   expect back.parts == pedal.parts and back.wires == pedal.wires and back.bounds(3) is none
 }
@@ -322,8 +317,8 @@ test "a part that's turned on another sheet and brought back is just dragged, wi
   var bench = drawn_by_keys()
   bench.press("m2r1jjj\r")
   after = bench.drawn()
-  expect after.parts.sections[0].at == point(1, 0, 3)
+  expect after.parts.sections[0].at == point(0, 3)
     and after.parts.sections[0].orientation.swaps_axes
-  expect after.labels == [Label { at: point(1, 0, -1), name: "IN" }]
+  expect after.labels == [Label { at: point(0, -1), name: "IN" }]
   expect bench.connections()[..2] == ["IN: R1.1", "net1: R1.2 R2.1"]
 }

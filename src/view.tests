@@ -1,9 +1,8 @@
-import ./bench { Bench, clear_line, escape }
 import ./design { Design, Label }
 import ./file_format
-import ./geometry { Point }
 import ./model { Listing }
-import ./wiring { Wire }
+import ./testing/bench { Bench, clear_line, escape }
+import ./testing/samples { origin, point, wire }
 
 fn screen_after(typed: Str) -> Text {
   var bench = Bench.new()
@@ -394,14 +393,13 @@ test "in a new schematic, a key that has nothing to act on says so" {
 }
 
 test "Space puts a part down or ends a wire, m ends a move, and o says what it did" {
-  origin = Point { sheet: 1, x: 0, y: 0 }
   var bench = Bench.new()
   bench.press("ares\r ")
   expect bench.names() == "R1" and bench.drawn().parts.sections[0].at == origin
   bench.press("mjjm")
-  expect bench.drawn().parts.sections[0].at == origin.plus(0, 2)
+  expect bench.drawn().parts.sections[0].at == point(0, 2)
   bench.press_at(2, 2, "wlll ")
-  expect bench.drawn().wires == [Wire.between(origin.plus(2, 2), origin.plus(5, 2))]
+  expect bench.drawn().wires == [wire(2, 2, 5, 2)]
 
   bench.press_at(0, 2, "")
   expect bench.press("o").text().contains("R1 is locked.")
@@ -409,7 +407,6 @@ test "Space puts a part down or ends a wire, m ends a move, and o says what it d
 }
 
 test "a dot can't be taken from under a label, and then leaves two whole wires" {
-  origin = Point { sheet: 1, x: 0, y: 0 }
   var bench = Bench.new()
   bench.press("wllll\r")
   expect bench.subject() == "A wire that reaches no pin"
@@ -420,11 +417,7 @@ test "a dot can't be taken from under a label, and then leaves two whole wires" 
   bench.press("\x1b[3~.")
   expect bench.subject() == "Crossing, not joined. A wire that reaches no pin"
   saved = file_format.decode(file_format.encode(bench.drawn()))
-  expect saved.labels.is_empty()
-    and saved.wires == [
-      Wire.between(origin.plus(2, -2), origin.plus(2, 2)),
-      Wire.between(origin, origin.plus(4, 0)),
-    ]
+  expect saved.labels.is_empty() and saved.wires == [wire(2, -2, 2, 2), wire(0, 0, 4, 0)]
 }
 
 test "a ground has its name below it, a rail above it, and a plain GND on its right" {
@@ -442,10 +435,10 @@ test "a warning leads to another sheet, and each sheet remembers where the curso
   bench.press("wLl\rgHhp+9V\r+\r")
   bench.press_at(3, 4, "")
   expect bench.press("!\r").text().contains("The supply rails GND and +9V are joined.")
-  expect bench.screen.app.cursor == Point { sheet: 1, x: 0, y: 0 }
+  expect bench.screen.app.cursor == point(0, 0)
 
   bench.press_at(0, 9, "2")
-  expect bench.screen.app.cursor == Point { sheet: 2, x: 3, y: 4 }
+  expect bench.screen.app.cursor == point(3, 4, sheet: 2)
   bench.press("1")
-  expect bench.screen.app.cursor == Point { sheet: 1, x: 0, y: 9 }
+  expect bench.screen.app.cursor == point(0, 9)
 }

@@ -1,9 +1,6 @@
-import ./bench { Bench, clear_line }
 import ./file_format
-import ./parts { Section }
-import ./wiring { Wire }
-
-fn point(x: Int, sheet: Int = 1) -> Point { Point { sheet, x, y: 0 } }
+import ./testing/bench { Bench, clear_line }
+import ./testing/samples { point, wire }
 
 fn messages(drawn: Design) -> List<Text> { find(drawn).map(warning => "{warning}") }
 
@@ -11,62 +8,62 @@ fn Design.rail(edit self, name: Str, at: Point) { @put_label(Label { at, name, i
 
 test "a pin is loose until it reaches another pin, even on a rail" {
   var drawn = Design.new()
-  drawn.place_new_part(Section.new(:stock(:resistor), point(0)))
-  drawn.add_wires([Wire.between(point(2), point(5))])
-  drawn.put_label(Label { at: point(5), name: "OUT" })
+  drawn.place_new_part(Section.new(:stock(:resistor), point(0, 0)))
+  drawn.add_wires([wire(2, 0, 5, 0)])
+  drawn.put_label(Label { at: point(5, 0), name: "OUT" })
   expect messages(drawn) == ["Pin R1.1 is loose.", "Pin R1.2 is loose."]
 
-  drawn.rail("GND", point(-2))
-  drawn.place_new_part(Section.new(:stock(:diode), point(0, sheet: 2)))
-  drawn.put_label(Label { at: point(2, sheet: 2), name: "OUT" })
+  drawn.rail("GND", point(-2, 0))
+  drawn.place_new_part(Section.new(:stock(:diode), point(0, 0, sheet: 2)))
+  drawn.put_label(Label { at: point(2, 0, sheet: 2), name: "OUT" })
   expect messages(drawn) == ["Pin D1.A is loose.", "Pin R1.1 is loose."]
 
-  drawn.rail("GND", point(-2, sheet: 2))
+  drawn.rail("GND", point(-2, 0, sheet: 2))
   expect messages(drawn).is_empty()
 }
 
 test "a pin that's marked as unused gets no warning" {
   var drawn = Design.new()
-  drawn.place_new_part(Section.new(:stock(:resistor), point(0)))
-  drawn.toggle_unused(point(2))
+  drawn.place_new_part(Section.new(:stock(:resistor), point(0, 0)))
+  drawn.toggle_unused(point(2, 0))
   expect messages(drawn) == ["Pin R1.1 is loose."]
-  drawn.toggle_unused(point(2))
+  drawn.toggle_unused(point(2, 0))
   expect messages(drawn).size == 2
 }
 
 test "rails are joined through a label on another sheet, but not through a part" {
   var drawn = Design.new()
-  drawn.place_new_part(Section.new(:stock(:resistor), point(0)))
-  drawn.add_wires([Wire.between(point(2), point(5))])
-  drawn.rail("GND", point(-2))
-  drawn.rail("+9V", point(4))
-  drawn.put_label(Label { at: point(5), name: "VCC" })
+  drawn.place_new_part(Section.new(:stock(:resistor), point(0, 0)))
+  drawn.add_wires([wire(2, 0, 5, 0)])
+  drawn.rail("GND", point(-2, 0))
+  drawn.rail("+9V", point(4, 0))
+  drawn.put_label(Label { at: point(5, 0), name: "VCC" })
   expect messages(drawn) == ["Pin R1.1 is loose.", "Pin R1.2 is loose."]
 
-  drawn.add_wires([Wire.between(point(0, sheet: 2), point(9, sheet: 2))])
-  drawn.put_label(Label { at: point(0, sheet: 2), name: "VCC" })
-  for x, name in ["GND", "GND", "VB"] { drawn.rail(name, point(x + 1, sheet: 2)) }
+  drawn.add_wires([wire(0, 0, 9, 0, sheet: 2)])
+  drawn.put_label(Label { at: point(0, 0, sheet: 2), name: "VCC" })
+  for x, name in ["GND", "GND", "VB"] { drawn.rail(name, point(x + 1, 0, sheet: 2)) }
   expect messages(drawn)
     == ["The supply rails GND and +9V are joined.", "The supply rails GND and VB are joined."]
 }
 
 test "a section that covers another of its own part is warned of by its letter" {
   var contents = Design.new().contents()
-  first = Section.new(:stock(:dual_op_amp), point(0))
-  contents.sections.extend([Section { ..first, letter: 'C', at: point(3) }, first])
+  first = Section.new(:stock(:dual_op_amp), point(0, 0))
+  contents.sections.extend([Section { ..first, letter: 'C', at: point(3, 0) }, first])
   expect messages(Design.of(contents)).filter(message => message.contains("under"))
     == ["Something is under U1C."]
 }
 
 test "missing sections come after marked pins and before loose ones, and lead to the first letter" {
   var drawn = Design.new()
-  quad = Section.new(:stock(:quad_op_amp), point(0))
+  quad = Section.new(:stock(:quad_op_amp), point(0, 0))
   drawn.place_new_part(Section { ..quad, letter: 'E' })
-  drawn.place_section(Section { ..quad, letter: 'C', at: point(10) })
-  drawn.place_new_part(Section.new(:stock(:resistor), point(14)))
-  drawn.toggle_unused(point(16))
-  drawn.rail("VB", point(16))
-  drawn.rail("VB", point(0).plus(0, 2))
+  drawn.place_section(Section { ..quad, letter: 'C', at: point(10, 0) })
+  drawn.place_new_part(Section.new(:stock(:resistor), point(14, 0)))
+  drawn.toggle_unused(point(16, 0))
+  drawn.rail("VB", point(16, 0))
+  drawn.rail("VB", point(0, 2))
   expect messages(drawn) == [
     "Pin R1.2 is marked as unused, but is connected.",
     "Section U1A isn't placed.",
@@ -76,7 +73,7 @@ test "missing sections come after marked pins and before loose ones, and lead to
     "Pin U1.10 is loose.",
     "Pin U1.4 is loose.",
   ]
-  expect find(drawn)[1..4].all(warning => warning.place() == point(10))
+  expect find(drawn)[1..4].all(warning => warning.place() == point(10, 0))
 }
 
 // Draws a wire from 0,0 to 6,0, and types these keys at its ends. The cursor is left at 0,0.
@@ -101,7 +98,7 @@ test "a rail that's made a plain label keeps its warning, and is saved as a plai
   var bench = wire_between("p+9V\r", "g")
   expect bench.press("t\r").text().contains("! GND joined to +9V")
   saved = file_format.decode(file_format.encode(bench.drawn()))
-  expect saved.labels[1] == Label { at: point(0), name: "+9V", is_rail: false }
+  expect saved.labels[1] == Label { at: point(0, 0), name: "+9V", is_rail: false }
 }
 
 test "a shorted battery gets a warning that leads to its + pin, even if that's marked" {
@@ -117,7 +114,7 @@ test "a shorted battery gets a warning that leads to its + pin, even if that's m
   expect listed.lines()[0].ends_with("! BT1 is shorted")
     and listed.contains("Battery BT1 is shorted.")
   bench.press("\r")
-  expect bench.screen.app.cursor == Point { sheet: 2, x: -16, y: -2 }
+  expect bench.screen.app.cursor == point(-16, -2, sheet: 2)
   bench.press("x")
   expect bench.warnings()
     == ["Battery BT1 is shorted.", "Pin BT1.+ is marked as unused, but is connected."]

@@ -1,11 +1,11 @@
 // An editor on a terminal that isn't there.
 import extra/term_ui as ui
 import extra/tui { Frame }
-import ./app { App }
-import ./design { Design }
-import ./file_format
-import ./lists
-import ./view { Screen }
+import ../app { App }
+import ../design { Design }
+import ../file_format
+import ../lists
+import ../view { Screen }
 
 pub const escape = "\x1b"
 pub const clear_line = "\x15"
@@ -16,7 +16,7 @@ pub fn Bench.new(size: (Int, Int) = (80, 24)) -> Bench {
   Bench { screen: Screen { app: App.new(Design.new()) }, session: ui.Session.new(size) }
 }
 
-const saved_pedal: [u8] = embed "../examples/pedal/schematic.json"
+const saved_pedal: [u8] = embed "../../examples/pedal/schematic.json"
 
 pub fn Bench.with_pedal() -> Bench {
   var bench = Bench.new()
