@@ -1,5 +1,4 @@
-import ./keys { Command }
-import ./testing/bench { Bench }
+import ./testing/bench { Bench, command_keys }
 
 const question = "Delete this sheet?"
 
@@ -12,7 +11,7 @@ test "D asks about a full sheet by its title, and D, Enter or q then keeps it" {
     expect bench.press(key).text() == before and not bench.session.has_quit()
   }
 
-  expect bench.screen.app.past.is_empty()
+  expect bench.undo_count() == 0
 }
 
 test "D and y deletes a full sheet, as one undo" {
@@ -65,7 +64,7 @@ fn sheets_in_use(drawn: Design) -> List<SheetId> {
     + drawn.labels.map(label => label.at.sheet)
 }
 
-const gestures: List<Text> = Command.all.map(command => "{command.key}").filter(key => key != "q")
+const gestures: List<Text> = command_keys
   + ["D", "D", "D", "D", "y", "Y", "y", "u", "U", "\t", "\r", "\x1b", "+\r", "+\r", "mJ\t\r"]
   + contents
 

@@ -1,9 +1,8 @@
-import ./model
 import ./symbols { Symbol }
-import ./testing/samples { point }
+import ./testing/samples { point, stock_sections }
 
 test "a symbol's art fits its body, and has a lead at every pin" (orientation: Orientation) {
-  for (stock, letter) in model.stock_sections() {
+  for (stock, letter) in stock_sections() {
     footprint = Symbol.stock(stock).footprint(letter, point(0, 0), orientation)
     body = footprint.body
     rows = figure_art(stock.figure(letter), orientation).map(row => row.char_list())

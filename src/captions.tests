@@ -2,10 +2,9 @@
 import random
 import extra/tui { Frame, Style }
 import ./geometry { Orientation }
-import ./model
 import ./picture { Viewport }
 import ./snapshot { Snapshot }
-import ./testing/samples { point, wire }
+import ./testing/samples { point, stock_sections, wire }
 import ./wiring { Wire }
 
 const viewport = Viewport { corner: point(-20, -15), width: 50, height: 40 }
@@ -69,7 +68,7 @@ const number_style = Style { color: :cyan, dim: true }
 
 fn crowded_sheet(seed: u64) -> Design {
   var rng = random.new(seed), drawn = Design.new()
-  kinds = model.stock_sections()
+  kinds = stock_sections()
   for _ in 0..rng.between(1, 40) {
     at = point(rng.below(12), rng.below(12))
     match rng.below(3) {
@@ -168,7 +167,7 @@ fn Sighting.pins_nearby(self, drawn: Design) -> List<Text> {
 test "a section that has room shows its name, its value and every number" (
   orientation: Orientation,
 ) {
-  for (stock, letter) in model.stock_sections() {
+  for (stock, letter) in stock_sections() {
     if letter is none { continue }
     var drawn = Design.new()
     section = Section {

@@ -1,27 +1,13 @@
-import ./lists
-import ./snapshot { Snapshot }
-import ./testing/samples { point, wire }
-
-fn Design.draw(edit self, corners: [(Int, Int)]) {
-  @add_wires(wiring.wires_along(corners.map(((x, y)) => point(x, y))))
-}
+import ./testing/samples { connections_of, draw, point, two_resistors, wire }
 
 fn shifted(drawn: Design, dx: Int, dy: Int) -> Design {
   section = drawn.parts.sections[0]
   dragged(drawn, 0, section.at.plus(dx, dy), section.orientation)
 }
 
-// R1 is at the origin, and R2 is ten squares to its right.
-fn two_resistors() -> Design {
-  var drawn = Design.new()
-  drawn.place_new_part(Section.new(:stock(:resistor), point(0, 0)))
-  drawn.place_new_part(Section.new(:stock(:resistor), point(10, 0)))
-  drawn
-}
-
 test "a wire stretches, bends, straightens again, and vanishes when the pins meet" {
   var drawn = two_resistors()
-  drawn.draw([(2, 0), (8, 0)])
+  draw(edit drawn, [(2, 0), (8, 0)])
   expect shifted(drawn, -3, 0).wires == [wire(-1, 0, 8, 0)]
   expect shifted(drawn, 0, 3).wires.size == 2
   expect shifted(shifted(drawn, 0, 3), 0, -3) == drawn
@@ -31,35 +17,35 @@ test "a wire stretches, bends, straightens again, and vanishes when the pins mee
 
 test "a part that's turned round keeps its wire on the same pin" {
   var drawn = two_resistors()
-  drawn.draw([(2, 0), (8, 0)])
+  draw(edit drawn, [(2, 0), (8, 0)])
   after = dragged(drawn, 0, point(0, 0), Orientation {}.mirrored())
   expect after.arms_at(point(-2, 0)).size == 1 and after.arms_at(point(2, 0)).is_empty()
 }
 
 test "a branch slides along the wire that it hangs from" {
   var drawn = two_resistors()
-  drawn.draw([(-9, -4), (9, -4)])
-  drawn.draw([(2, 0), (2, -4)])
+  draw(edit drawn, [(-9, -4), (9, -4)])
+  draw(edit drawn, [(2, 0), (2, -4)])
   expect shifted(drawn, 3, 0).wires == [wire(5, -4, 5, 0), wire(-9, -4, 5, -4), wire(5, -4, 9, -4)]
 }
 
 test "a route that cuts a corner leaves no stub" {
   var drawn = two_resistors()
-  drawn.draw([(2, 0), (4, 0), (4, 6), (12, 6), (12, 0)])
+  draw(edit drawn, [(2, 0), (4, 0), (4, 6), (12, 6), (12, 0)])
   expect shifted(drawn, 5, 8).wires == [wire(7, 6, 7, 8), wire(12, 0, 12, 6), wire(7, 6, 12, 6)]
 }
 
 test "a label on a pin goes with it, and so does a wire between two of the part's pins" {
   var drawn = two_resistors()
   drawn.put_label(Label { at: point(-2, 0), name: "GND", is_rail: true })
-  drawn.draw([(-2, 0), (-2, 2), (2, 2), (2, 0)])
+  draw(edit drawn, [(-2, 0), (-2, 2), (2, 2), (2, 0)])
   expect shifted(drawn, 0, -5).labels[0].at == point(-2, -5)
 }
 
 test "a wire that's drawn again crosses another without a dot" {
   var drawn = two_resistors()
-  drawn.draw([(2, 0), (8, 0)])
-  drawn.draw([(-20, -4), (20, -4)])
+  draw(edit drawn, [(2, 0), (8, 0)])
+  draw(edit drawn, [(-20, -4), (20, -4)])
   after = shifted(drawn, 4, -8)
   expect after.wires.has(wire(-20, -4, 20, -4))
   expect after.wires.count(
@@ -70,16 +56,16 @@ test "a wire that's drawn again crosses another without a dot" {
 test "three wires that meet at a pin may come to meet at a dot" {
   var drawn = Design.new()
   drawn.place_new_part(Section.new(:stock(:pnp), point(4, 2)))
-  drawn.draw([(2, 2), (-1, 2)])
-  drawn.draw([(2, 9), (2, 1)])
+  draw(edit drawn, [(2, 2), (-1, 2)])
+  draw(edit drawn, [(2, 9), (2, 1)])
   after = dragged(drawn, 0, point(4, 2), Orientation { swaps_axes: true })
   expect wiring.end_counts(after.wires).values().has(4)
 }
 
 test "a pin may be put down on a wire that reaches nothing, even where its own wire crossed that" {
   var drawn = two_resistors()
-  drawn.draw([(2, 0), (8, 0)])
-  drawn.draw([(4, -2), (4, 2)])
+  draw(edit drawn, [(2, 0), (8, 0)])
+  draw(edit drawn, [(4, -2), (4, 2)])
   expect shifted(drawn, 2, 0).wires == [wire(4, -2, 4, 0), wire(4, 0, 4, 2), wire(4, 0, 8, 0)]
 }
 
@@ -88,7 +74,7 @@ test "a move is refused if a pin would land on another net, or the body on somet
   expect shifted(drawn, 6, 0) fails Refusal.changes_connections
   expect shifted(drawn, 9, 0) fails Refusal.on_a_part
 
-  drawn.draw([(8, 0), (8, 9)])
+  draw(edit drawn, [(8, 0), (8, 9)])
   expect shifted(drawn, 6, 4) fails Refusal.changes_connections
   expect shifted(drawn, 8, 4) fails Refusal.on_a_wire
 
@@ -98,7 +84,7 @@ test "a move is refused if a pin would land on another net, or the body on somet
 
 test "a move is refused if its wire can't follow" {
   var drawn = two_resistors()
-  drawn.draw([(2, 0), (8, 0)])
+  draw(edit drawn, [(2, 0), (8, 0)])
   for at in [point(2, 19), point(2, 21), point(3, 20)] { drawn.put_label(Label { at, name: "X" }) }
   expect shifted(drawn, 0, 20) fails Refusal.no_route
 }
@@ -107,14 +93,12 @@ test "a move is refused if its wire can't follow" {
 fn tagged_resistor(label_x: Int) -> Design {
   var drawn = Design.new()
   drawn.place_new_part(Section.new(:stock(:resistor), point(0, 0)))
-  drawn.draw([(2, 0), (label_x, 0)])
+  draw(edit drawn, [(2, 0), (label_x, 0)])
   drawn.put_label(Label { at: point(label_x, 0), name: "A" })
   drawn
 }
 
-fn lists_just_a(drawn: Design) -> Bool {
-  lists.connection_list(Snapshot.of(drawn).value).starts_with("A: R1.2\n")
-}
+fn lists_just_a(drawn: Design) -> Bool { connections_of(drawn).starts_with("A: R1.2\n") }
 
 test "a tag turns and flips with its part" {
   turned = dragged(tagged_resistor(7), 0, point(0, 0), Orientation {}.turned())
@@ -135,7 +119,7 @@ test "nor is one that anything else touches" {
   var drawn = tagged_resistor(6)
   x = each(2, 4, 6)
   match each(Intruder.all) {
-    :branch => drawn.draw([(x, 0), (x, -3)])
+    :branch => draw(edit drawn, [(x, 0), (x, -3)])
     :label => drawn.put_label(Label { at: point(min(x, 5), 0), name: "A" })
     :pin => drawn.place_new_part(Section {
       ..Section.new(:stock(:diode), point(x, -2)),
@@ -148,7 +132,7 @@ test "nor is one that anything else touches" {
 
 test "a tag may cross a wire, both before a move and after it" {
   var drawn = tagged_resistor(6)
-  drawn.draw([(4, -9), (4, 9)])
+  draw(edit drawn, [(4, -9), (4, 9)])
   expect shifted(drawn, 0, 2).wires == [wire(4, -9, 4, 9), wire(2, 2, 6, 2)]
 }
 
@@ -157,17 +141,17 @@ type Obstacle = other_net | bare_wire | same_wire | same_name | body
 test "every label stays if one tag would touch something new, or be under a part" {
   var drawn = tagged_resistor(4)
   if each(false, true) {
-    drawn.draw([(-2, 0), (-4, 0)])
+    draw(edit drawn, [(-2, 0), (-4, 0)])
     drawn.put_label(Label { at: point(-4, 0), name: "GND", is_rail: true })
   }
 
   match each(Obstacle.all) {
     :other_net => {
-      drawn.draw([(4, 2), (8, 2)])
+      draw(edit drawn, [(4, 2), (8, 2)])
       drawn.put_label(Label { at: point(8, 2), name: "B" })
     }
-    :bare_wire => drawn.draw([(3, 2), (3, 5)])
-    :same_wire => drawn.draw([(2, 2), (4, 2)])
+    :bare_wire => draw(edit drawn, [(3, 2), (3, 5)])
+    :same_wire => draw(edit drawn, [(2, 2), (4, 2)])
     :same_name => drawn.put_label(Label { at: point(3, 2), name: "A" })
     :body => drawn.place_new_part(Section.new(:stock(:jack), point(5, 3)))
   }
@@ -190,7 +174,7 @@ fn allows(before: Design, after: Design) -> Bool {
 test "the check refuses a net that's split, and two that are joined" {
   apart = two_resistors()
   var wired = two_resistors()
-  wired.draw([(2, 0), (8, 0)])
+  draw(edit wired, [(2, 0), (8, 0)])
   expect allows(wired, wired)
   expect not allows(wired, apart) and not allows(apart, wired)
 }
@@ -200,20 +184,20 @@ test "the check refuses to join two rails that have no pin, or to part them" {
   apart.put_label(Label { at: point(0, 5), name: "GND", is_rail: true })
   apart.put_label(Label { at: point(4, 5), name: "+9V", is_rail: true })
   var joined = copy apart
-  joined.draw([(0, 5), (4, 5)])
+  draw(edit joined, [(0, 5), (4, 5)])
   expect not allows(apart, joined) and not allows(joined, apart)
 }
 
 test "the check lets a new wire cross one that reaches nothing, but not join it or erase it" {
   var before = two_resistors()
-  before.draw([(5, -2), (5, 2)])
+  draw(edit before, [(5, -2), (5, 2)])
   var crossed = copy before
-  crossed.draw([(2, 0), (6, 0)])
+  draw(edit crossed, [(2, 0), (6, 0)])
   expect allows(before, crossed)
 
   var dotted = crossed, at_its_end = copy before
   dotted.toggle_dot(point(5, 0))
-  at_its_end.draw([(2, 0), (2, 2), (6, 2)])
+  draw(edit at_its_end, [(2, 0), (2, 2), (6, 2)])
   expect not allows(before, dotted) and not allows(before, at_its_end)
   expect not allows(before, two_resistors())
 }

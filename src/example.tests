@@ -1,14 +1,8 @@
 // Works on the pedal in examples/, which was drawn with the program itself.
 import ./design { Design, Label }
 import ./drag
-import ./file_format
 import ./geometry { Direction }
-import ./lists
-import ./snapshot { Snapshot }
-import ./testing/samples { point }
-import ./warnings
-
-const saved: [u8] = embed "../examples/pedal/schematic.json"
+import ./testing/samples { connections_of, pedal_design, point, warnings_of }
 
 const connections = """
   +9V: C3.+ D3.K R2.1 R4.1
@@ -24,15 +18,13 @@ const connections = """
 
   """
 
-fn connections_of(drawn: Design) -> Text { lists.connection_list(Snapshot.of(drawn).value) }
-
 test "the pedal has the connections that it was drawn with" {
-  expect connections_of(file_format.decode(saved)) == connections
+  expect connections_of(pedal_design()) == connections
 }
 
 // A drag that always refused would keep its claim, so this shows that ordinary ones go through.
 test "every part of the pedal can be nudged each way, flipped, and taken far off" {
-  pedal = file_format.decode(saved)
+  pedal = pedal_design()
   index = each(0..pedal.parts.sections.size)
   section = pedal.parts.sections[index]
   for target in Direction.all.map(direction => section.at.step(direction))
@@ -44,33 +36,31 @@ test "every part of the pedal can be nudged each way, flipped, and taken far off
     == connections
 }
 
-fn messages(drawn: Design) -> List<Text> { warnings.find(drawn).map(warning => "{warning}") }
-
 const above_r2 = point(-2, -11)
 
 fn with_misspelled_rail() -> Design {
-  var pedal = file_format.decode(saved)
+  var pedal = pedal_design()
   pedal.put_label(Label { at: above_r2, name: "9V", is_rail: true })
   pedal
 }
 
 test "a misspelled rail leaves its pin loose, until that's marked as unused" {
   var pedal = with_misspelled_rail()
-  expect messages(pedal) == ["Pin R2.1 is loose."]
+  expect warnings_of(pedal) == ["Pin R2.1 is loose."]
   pedal.toggle_unused(above_r2)
-  expect messages(pedal).is_empty() and connections_of(pedal).contains("\n9V: R2.1\n")
+  expect warnings_of(pedal).is_empty() and connections_of(pedal).contains("\n9V: R2.1\n")
 }
 
 test "a wired pin that's marked as unused gets a warning, and keeps its net" {
   left_of_c1 = point(-15, 0)
   var pedal = with_misspelled_rail()
   pedal.toggle_unused(left_of_c1)
-  expect messages(pedal)
+  expect warnings_of(pedal)
     == ["Pin C1.1 is marked as unused, but is connected.", "Pin R2.1 is loose."]
   for line in ["9V: R2.1", "net2: C1.1 J1.TIP"] {
     expect connections_of(pedal).contains("\n{line}\n")
   }
 
   for pin in [left_of_c1, above_r2] { pedal.toggle_unused(pin) }
-  expect messages(pedal).is_empty()
+  expect warnings_of(pedal).is_empty()
 }

@@ -8,9 +8,9 @@ import server/scenarios {
 }
 import ./keys { Command }
 import ./testing/bench { clear_line, escape }
+import ./testing/samples { pedal_file }
 
 const file = "fuzz/schematic.json"
-const pedal: [u8] = embed "../examples/pedal/schematic.json"
 
 fn on_machine(scene: fn()) { scenarios.run(main, autostart: false, scene) }
 
@@ -193,7 +193,7 @@ fn saved_sheet_count() -> Int {
 }
 
 fn open_pedal() -> HostProcess {
-  write_file(file, pedal)
+  write_file(file, pedal_file)
   open_editor()
 }
 
@@ -218,10 +218,10 @@ test "an older copy that replaces the file is kept, and so is the new sheet" wit
   on_machine(() => {
     editor = open_pedal()
     add_third_sheet(editor)
-    write_file(file, pedal)
+    write_file(file, pedal_file)
     editor.type_text("q")
     expect editor.wait_for_exit(1s) == 0
-    expect saved_sheet_count() == 3 and read_file(other_file(1)) == pedal.utf8_lossy()
+    expect saved_sheet_count() == 3 and read_file(other_file(1)) == pedal_file.utf8_lossy()
   })
 }
 
@@ -232,7 +232,7 @@ test "another version gets the lowest free number, even if nothing was edited" w
     write_file(file, "oops")
     editor.type_text("q")
     expect editor.wait_for_exit(1s) == 0
-    expect read_file(other_file(2)) == "oops" and read_file(file) == pedal.utf8_lossy()
+    expect read_file(other_file(2)) == "oops" and read_file(file) == pedal_file.utf8_lossy()
     expect editor.terminal_output().contains("schematic.other2.json")
     for number in [1, 3] { expect read_file(other_file(number)) == "taken" }
   })
@@ -276,7 +276,7 @@ test "a kept file is named even if my drawing then can't be written" with scenar
 test "opening and quitting writes nothing, to a new folder or a file laid out by hand"
     with scenarios {
   on_machine(() => {
-    if each(false, true) { write_file(file, pedal.replace("\n", "")) }
+    if each(false, true) { write_file(file, pedal_file.replace("\n", "")) }
     before = read_file(file)
     editor = open_editor()
     main_host().edit_disk(disk => disk.free_bytes = 0)
@@ -375,7 +375,7 @@ fn Expected.follow(edit self, editor: HostProcess, incident: Incident, serial: S
     }
     :replaced(is_readable) => {
       @forget_current_file()
-      version = concat([if is_readable { pedal } else { [0xff, 0] }, " ".repeat(serial + 1)])
+      version = concat([if is_readable { pedal_file } else { [0xff, 0] }, " ".repeat(serial + 1)])
       write_file(file, version)
       @others.push(version)
     }
@@ -453,7 +453,7 @@ const pedal_exports = embed "../test/pedal_exports/"
 
 test "the pedal opens with no warnings, and exports byte for byte as it did" with scenarios {
   on_machine(() => {
-    write_file(file, pedal)
+    write_file(file, pedal_file)
     editor = open_editor()
     expect screen(editor).contains("No warnings")
     press(editor, "e", "Exported")
@@ -474,7 +474,7 @@ test "a part that's moved to another sheet is still there after quitting" with s
 test "a wire that's hidden under a part is warned of until it's erased" with scenarios {
   on_machine(() => {
     short = `{"from": {"sheet": 1, "x": -15, "y": 0}, "to": {"sheet": 1, "x": -11, "y": 0}}`
-    write_file(file, pedal.replace(`"wires": [`, "\"wires\": [{short},"))
+    write_file(file, pedal_file.replace(`"wires": [`, "\"wires\": [{short},"))
     expect run_command("fuzz --export") == CommandResult { stderr: "Something is under C1.\n" }
     listed = read_file("fuzz/connections.txt") else panic("nothing was exported")
     expect listed.contains("\nnet2: C1.1 C1.2 J1.TIP Q1.B R1.1\n")
@@ -487,7 +487,7 @@ test "a wire that's hidden under a part is warned of until it's erased" with sce
     press(editor, "e", "Exported")
     mended = read_file("fuzz/connections.txt")
     editor.signal(:kill)
-    write_file(file, pedal)
+    write_file(file, pedal_file)
     expect run_command("fuzz --export") == CommandResult {}
     expect read_file("fuzz/connections.txt") == mended
   })
@@ -512,7 +512,7 @@ fn alt(key: Str) -> Text { "{escape}{key}" }
 fn expect_pedal_untouched(editor: HostProcess) {
   press(editor, "u", "There's nothing to undo.")
   editor.type_text("q")
-  expect editor.wait_for_exit(1s) == 0 and read_file_bytes(file) == pedal
+  expect editor.wait_for_exit(1s) == 0 and read_file_bytes(file) == pedal_file
 }
 
 test "Alt keys leave a dialog open, a part as it is and a held part held" with scenarios {
@@ -622,7 +622,7 @@ test "an export warns of a shorted battery, and is as it was once that's undone"
   on_machine(() => {
     editor = open_pedal()
     press(editor, "2HHHhhg", "! BT1 is shorted")
-    expect becomes_true(2s, () => read_file_bytes(file) != pedal)
+    expect becomes_true(2s, () => read_file_bytes(file) != pedal_file)
     expect run_command("fuzz --export") == CommandResult { stderr: "Battery BT1 is shorted.\n" }
 
     press(editor, "xuue", "Exported")

@@ -3,12 +3,12 @@
 import random { Rng }
 import ./design { Design, Label }
 import ./drag
-import ./file_format
 import ./geometry { Direction, Orientation, Point }
 import ./lists
 import ./parts { PartName, PartPin, Section, SectionName }
 import ./snapshot { Snapshot }
 import ./symbols { Letter, OwnPin, OwnSymbol, Stock, Symbol, alphabet }
+import ./testing/samples { any_orientation, reopened, wire }
 import ./transfer
 import ./warnings { Warning }
 import ./wiring { Wire }
@@ -146,10 +146,6 @@ fn crosses(drawn: Design) -> Set<Point> {
 fn chosen_pin(drawn: Design, choice: u8) -> Point? {
   pins = pin_points(drawn)
   if pins.is_empty() { none } else { pins[choice % pins.size] }
-}
-
-pub fn stock_sections() -> List<(Stock, Letter?)> {
-  Stock.all.flat_map(stock => Symbol.stock(stock).letters_to_place().map(letter => (stock, letter)))
 }
 
 // Has a pin on each of these sides. Their names differ in length, which changes the box's size.
@@ -618,7 +614,7 @@ fn play(steps: [Step]) -> ignorable List<Step> {
     expect_agreement(drawn, paper)
   }
 
-  expect file_format.decode(file_format.encode(drawn)) == drawn
+  expect reopened(drawn) == drawn
   taken
 }
 
@@ -646,12 +642,7 @@ test "and they still are on a busy sheet" (steps: [Step; 8]) {
 fn spot_at(x: Coordinate, y: Coordinate) -> Spot { Spot { is_on_first_sheet: true, x, y } }
 
 test "a wired symbol of one's own can be dragged, however it's turned" {
-  orientation = Orientation {
-    swaps_axes: each(false, true),
-    flips_x: each(false, true),
-    flips_y: each(false, true),
-  }
-
+  orientation = any_orientation()
   steps: List<Step> = [
     :place_own([:left, :left, :right, :up, :down], spot_at(0, 0), Orientation {}),
     :place(:resistor, spot_at(9, 9), Orientation {}),

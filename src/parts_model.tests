@@ -3,10 +3,10 @@
 import random { Rng }
 import ./app { App }
 import ./design { Design }
-import ./file_format
 import ./geometry { Point }
 import ./lists
 import ./symbols { Stock }
+import ./testing/samples { reopened }
 
 // A place for a section. They're numbered in reading order, four to a sheet.
 type Slot = Int where 0 <= it < 8
@@ -236,7 +236,7 @@ test "the parts are what the slow model makes of any edits, and each edit is one
     if board != before { history.push(before) }
   }
 
-  expect file_format.decode(file_format.encode(editor.design())) == editor.design()
+  expect reopened(editor.design()) == editor.design()
   editor.mode = :browsing
   while history.pop() is some(earlier) {
     editor.undo()

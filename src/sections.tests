@@ -1,9 +1,8 @@
 // Works on parts that have sections, by the keys that a user would press.
 import ./app { App }
-import ./file_format
 import ./svg
 import ./testing/bench { Bench, clear_line, escape }
-import ./testing/samples { point }
+import ./testing/samples { point, reopened }
 import ./whole_parts
 
 // Presses c where the cursor is, and puts down what that gives.
@@ -15,10 +14,10 @@ fn Bench.copy_to(edit self, x: Int) {
 fn Bench.name(edit self, x: Int, typed: Str) { @press_at(x, 0, "n{clear_line}{typed}\r") }
 
 fn Bench.expect_refusal(edit self, x: Int, typed: Str, reason: Str) {
-  (before, undo_count) = (copy @screen.app.design(), @screen.app.past.size)
+  (before, undo_count) = (@drawn(), @undo_count())
   @name(x, typed)
-  expect @screen.app.notice.contains(reason)
-  expect @screen.app.design() == before and @screen.app.past.size == undo_count
+  expect @notice().contains(reason)
+  expect @drawn() == before and @undo_count() == undo_count
   @press(escape)
 }
 
@@ -28,7 +27,7 @@ fn Bench.subject_at(edit self, x: Int) -> Text {
 }
 
 fn Bench.missing(self) -> Text {
-  whole_parts.gaps(@screen.app.design().parts).map(gap => "{gap.missing}").join(" ")
+  whole_parts.gaps(@drawn().parts).map(gap => "{gap.missing}").join(" ")
 }
 
 // U1A is at 0,0 and U1B at 10,0. U1C is at 0,0 of the second sheet, and the cursor is on it.
@@ -61,7 +60,7 @@ test "a new part starts at A, and its other sections are missing" {
 test "c gives each missing section, on any sheet, and then starts a part with the same value" {
   var bench = whole_tl072()
   expect bench.names() == "U1A U1B U1C" and bench.missing() == ""
-  expect bench.screen.app.design().parts.sections[2].at == point(0, 0, sheet: 2)
+  expect bench.drawn().parts.sections[2].at == point(0, 0, sheet: 2)
   expect bench.parts_rows() == ["1,Dual op amp,TL072,U1"]
   picture = svg.drawing(bench.screen.app.shown())
   for word in "U1A U1B U1C 1 2 3 4 5 6 7 8".words() { expect picture.count(">{word}<") == 1 }
@@ -75,7 +74,7 @@ test "a section has its part's lock but not its marks, and isn't placed until it
   var bench = Bench.new()
   bench.add("DPDT", 0)
   bench.press("ohhxllc\r")
-  expect bench.screen.app.notice == "A part is in the way."
+  expect bench.notice() == "A part is in the way."
   bench.press(escape)
   expect bench.names() == "SW1A*"
   bench.copy_to(10)
@@ -94,7 +93,7 @@ test "sections are erased one by one, and a part goes with its last" {
   expect bench.press("1").text().count("Bypass") == 2
 
   bench.press("d!\r")
-  expect bench.screen.app.notice == "Section SW1A isn't placed."
+  expect bench.notice() == "Section SW1A isn't placed."
   expect bench.subject() == "SW1B: 3PDT switch Bypass"
   expect not bench.connections().any(line => line.contains("SW1.2"))
 
@@ -106,7 +105,7 @@ test "sections are erased one by one, and a part goes with its last" {
   expect bench.parts_rows().is_empty() and bench.warnings().is_empty()
 
   bench.press("uu")
-  bench.screen.app = App.new(file_format.decode(file_format.encode(bench.screen.app.design())))
+  bench.screen.app = App.new(reopened(bench.drawn()))
   expect bench.names() == "SW1A SW1B SW1C"
 }
 
@@ -117,7 +116,7 @@ test "a section is dragged by itself, with its tag and its wire to another secti
   bench.press_at(2, 0, "wllljlll\r")
   bench.press_at(-2, 1, "whh\rtIN\r")
   bench.press_at(0, 0, "mkkk\r")
-  drawn = bench.screen.app.design()
+  drawn = bench.drawn()
   expect drawn.parts.sections.map(section => (section.at.x, section.at.y)) == [(0, -3), (10, 0)]
   expect drawn.labels.map(label => (label.at.x, label.at.y)) == [(-4, -2)]
   expect bench.connections().has("net1: U1.1 U1.5")
@@ -137,7 +136,7 @@ test "two sections of a part swap, and their pins take new numbers on the same w
 
   bench.name(0, "U1B")
   expect bench.connections()[2..5] == ["IN: U1.5", "MID: U1.3 U1.7", "OUT: U1.1"]
-  marked = bench.screen.app.design().pins().filter(pin => pin.is_unused)
+  marked = bench.drawn().pins().filter(pin => pin.is_unused)
   expect marked.map(pin => ("{pin}", pin.at.x, pin.at.y)) == [("U1.2", 8, -1)]
   expect bench.names() == "U1B U1A U1C"
 
@@ -189,9 +188,9 @@ test "a section's name is offered as it stands, and entering that changes nothin
   var bench = Bench.new()
   bench.add("Dual op amp", 0)
   bench.press("llxhhhhkxjll")
-  undo_count = bench.screen.app.past.size
+  undo_count = bench.undo_count()
   bench.press("n\r")
-  expect bench.screen.app.mode is :browsing and bench.screen.app.past.size == undo_count
+  expect bench.screen.app.mode is :browsing and bench.undo_count() == undo_count
   bench.press("n\x7fb\r")
   expect bench.names() == "U1B"
 }
@@ -214,7 +213,7 @@ test "numbering goes by a part's first section on the page, and a plain name is 
 const cd4093 = "s\rCD4093\t\t1 2 | 5 6 | 8 9 | 12 13\t3 | 4 | 10 | 11\t| | | | 14\t| | | | 7"
 
 fn Bench.pins_by_section(self) -> List<Text> {
-  @screen.app.design().parts.sections.map(section => section.pins().map(pin => pin.name).join(" "))
+  @drawn().parts.sections.map(section => section.pins().map(pin => pin.name).join(" "))
 }
 
 test "a symbol of one's own has a box for each section" {
@@ -226,8 +225,7 @@ test "a symbol of one's own has a box for each section" {
   for x in [10, 20, 30, 40] { bench.copy_to(x) }
   expect bench.names() == "U1A U1B U1C U1D U1E" and bench.missing() == ""
   expect bench.pins_by_section() == ["1 2 3", "5 6 4", "8 9 10", "12 13 11", "14 7"]
-  expect file_format.decode(file_format.encode(bench.screen.app.design()))
-    == bench.screen.app.design()
+  expect reopened(bench.drawn()) == bench.drawn()
 }
 
 test "a box takes a letter whose box has the same shape, and no other" {

@@ -2,7 +2,7 @@ import ./design { Design }
 import ./geometry { Orientation }
 import ./model { Paper }
 import ./symbols { Letter, Stock, Symbol }
-import ./testing/samples { point, wire }
+import ./testing/samples { any_orientation, point, stock_sections, wire }
 import ./testing/svg_reader { Pixel, Shape }
 
 fn picture_of(drawn: Design) -> Text { drawing(Snapshot.of(drawn).value) }
@@ -93,20 +93,12 @@ fn exported(section: Section) -> (Shape, Registration) {
   (shape, Registration { point: section.at, pixel: shape.origin })
 }
 
-fn any_orientation() -> Orientation {
-  Orientation {
-    swaps_axes: each(false, true),
-    flips_x: each(false, true),
-    flips_y: each(false, true),
-  }
-}
-
 fn turned_section(stock: Stock, letter: Letter?) -> Section {
   Section { ..Section.new(:stock(stock), point(3, -7)), letter, orientation: any_orientation() }
 }
 
 test "each shape has a lead to every pin, and nothing else of it could touch a wire" {
-  (stock, letter) = each(model.stock_sections())
+  (stock, letter) = each(stock_sections())
   section = turned_section(stock, letter)
   (shape, page) = exported(section)
   expect_leads_on_pins(shape, section.footprint(), page)
@@ -137,7 +129,7 @@ table positive_numbers(stock: Stock) -> List<Str> {
 }
 
 test "a plus sign is beside each pin that has one in its name, and no other" {
-  (stock, letter) = each(model.stock_sections())
+  (stock, letter) = each(stock_sections())
   section = turned_section(stock, letter)
   (shape, page) = exported(section)
   expect plus_signs(shape).map(sign => nearest_pin(section, page, sign)).sorted()
@@ -288,7 +280,7 @@ test "the picture has the slow model's wires, dots, pins and labels, sheet by sh
 }
 
 test "each pin's number is nearest to that pin, and clear of the shape and of the grid's lines" {
-  (stock, letter) = each(model.stock_sections().filter(each => each.1 is not none))
+  (stock, letter) = each(stock_sections().filter(each => each.1 is not none))
   section = turned_section(stock, letter)
   (shape, page) = exported(section)
   var drawn = Design.new()

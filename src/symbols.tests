@@ -1,6 +1,5 @@
 import ./captions
-import ./model
-import ./testing/samples { origin }
+import ./testing/samples { origin, stock_sections }
 
 fn expect_pins_around_body(footprint: Footprint) {
   for pin in footprint.pins {
@@ -10,7 +9,7 @@ fn expect_pins_around_body(footprint: Footprint) {
 }
 
 test "every pin has its own name, and its own place beside the body" (orientation: Orientation) {
-  for (stock, letter) in model.stock_sections() {
+  for (stock, letter) in stock_sections() {
     expect_pins_around_body(stock.footprint(letter, origin, orientation))
   }
 }

@@ -1,8 +1,7 @@
-import ./file_format
 import ./geometry { SheetId }
 import ./symbols { OwnPin, OwnSymbol }
 import ./testing/bench { Bench, escape }
-import ./testing/samples { point, wire }
+import ./testing/samples { pedal_design, point, reopened, two_resistors, wire }
 import ./wiring { Wire }
 
 // Lists a sheet's labels from left to right, as in "IN -4,0" or "rail GND 2,0".
@@ -16,13 +15,9 @@ fn Design.labels_on(self, sheet: SheetId) -> List<Text> {
 }
 
 // R1 is at 0,0, with a tag to IN at -4,0 and a wire to R2 at 10,0. The second sheet is empty.
-fn two_resistors() -> Design {
-  var drawn = Design.new()
+fn tagged_pair() -> Design {
+  var drawn = two_resistors()
   drawn.add_sheet("Second")
-  for x in [0, 10] {
-    drawn.place_new_part(Section.new(:stock(:resistor), point(x, 0)))
-  }
-
   drawn.add_wires([wire(2, 0, 8, 0), wire(-2, 0, -4, 0)])
   drawn.put_label(Label { at: point(-4, 0), name: "IN" })
   drawn
@@ -34,13 +29,13 @@ fn sent_away(drawn: Design, index: Size = 0) -> Design {
 }
 
 test "a tag goes along and turns, and any other wire stays and gets a label" {
-  after = transferred(two_resistors(), 0, point(5, 5, sheet: 2), Orientation {}.turned())
+  after = transferred(tagged_pair(), 0, point(5, 5, sheet: 2), Orientation {}.turned())
   expect after.labels_on(1) == ["N$1 2,0"] and after.labels_on(2) == ["IN 5,1", "N$1 5,7"]
   expect after.wires == [wire(5, 1, 5, 3, sheet: 2), wire(2, 0, 8, 0)]
 }
 
 test "a pin that touches nothing gets no label, and takes along one that it has" {
-  var drawn = two_resistors()
+  var drawn = tagged_pair()
   expect sent_away(drawn, index: 1).labels_on(2) == ["N$1 -2,0"]
   drawn.put_label(Label { at: point(12, 0), name: "OUT" })
   after = sent_away(drawn, index: 1)
@@ -49,13 +44,13 @@ test "a pin that touches nothing gets no label, and takes along one that it has"
 }
 
 test "a wire that reaches nothing gets a label too" {
-  var drawn = two_resistors()
+  var drawn = tagged_pair()
   drawn.erase(point(10, 0))
   expect sent_away(drawn).labels_on(1) == ["N$1 2,0"]
 }
 
 test "the labels copy one on the square, or else take the net's first name, with rails first" {
-  var drawn = two_resistors()
+  var drawn = tagged_pair()
   for (x, name, is_rail, expected) in [
     (4, "OUT", false, "OUT 2,0"),
     (5, "BIAS", false, "BIAS 2,0"),
@@ -70,7 +65,7 @@ test "the labels copy one on the square, or else take the net's first name, with
 }
 
 test "a name that an earlier move left isn't used for another net" {
-  var drawn = sent_away(two_resistors())
+  var drawn = sent_away(tagged_pair())
   drawn.add_wires([wire(12, 0, 20, 0)])
   drawn.renumber()
   expect transferred(drawn, 1, point(10, 0, sheet: 2), Orientation {}).labels_on(1)
@@ -93,7 +88,7 @@ test "nor is one that another pin has just been given" {
 }
 
 test "it's refused if the part would cover something, or its tag would be under a part" {
-  var wired = two_resistors(), labeled = two_resistors(), crowded = two_resistors()
+  var wired = tagged_pair(), labeled = tagged_pair(), crowded = tagged_pair()
   wired.add_wires([wire(0, -3, 0, 3, sheet: 2)])
   labeled.put_label(Label { at: point(1, 0, sheet: 2), name: "X" })
   crowded.place_new_part(Section.new(:stock(:jack), point(-5, 0, sheet: 2)))
@@ -103,13 +98,13 @@ test "it's refused if the part would cover something, or its tag would be under 
 }
 
 test "it's refused if it would leave a label under a part, in a file that was edited by hand" {
-  var contents = two_resistors().contents()
+  var contents = tagged_pair().contents()
   contents.sections.push(Section.new(:stock(:jack), point(3, 1)))
   expect sent_away(Design.of(contents)) fails Refusal.on_a_part
 }
 
 test "a pin may land on a wire that reaches nothing, but not on another net" {
-  var drawn = two_resistors()
+  var drawn = tagged_pair()
   drawn.add_wires([wire(2, -3, 2, 3, sheet: 2)])
   expect sent_away(drawn).arms_at(point(2, 0, sheet: 2)) == [:up, :down]
 
@@ -119,7 +114,7 @@ test "a pin may land on a wire that reaches nothing, but not on another net" {
 }
 
 test "a tag may cross a wire, but not touch one or lie over one" {
-  var crossed = two_resistors(), touched = two_resistors(), covered = two_resistors()
+  var crossed = tagged_pair(), touched = tagged_pair(), covered = tagged_pair()
   crossed.add_wires([wire(-3, -3, -3, 3, sheet: 2)])
   touched.add_wires([wire(-3, 0, -3, 3, sheet: 2)])
   covered.add_wires([wire(-4, 0, -3, 0, sheet: 2)])
@@ -129,9 +124,9 @@ test "a tag may cross a wire, but not touch one or lie over one" {
 }
 
 test "a label may land on one just like it, so a part can go back where it was" {
-  var away = sent_away(two_resistors())
+  var away = sent_away(tagged_pair())
   back = transferred(away, 0, point(0, 0), Orientation {})
-  expect back.labels_on(1) == ["IN -4,0", "N$1 2,0"] and back.wires == two_resistors().wires
+  expect back.labels_on(1) == ["IN -4,0", "N$1 2,0"] and back.wires == tagged_pair().wires
 
   (name, is_rail) = each(("OUT", false), ("N$1", true))
   away.put_label(Label { at: point(2, 0), name, is_rail })
@@ -144,7 +139,7 @@ fn two_sheets() -> Bench {
   bench
 }
 
-// Draws `two_resistors` by the keys, with R1 a locked 10k. The cursor is left on R1.
+// Draws `tagged_pair` by the keys, with R1 a locked 10k. The cursor is left on R1.
 fn drawn_by_keys() -> Bench {
   var bench = two_sheets()
   bench.press("ares\r\rv10k\roares\rLL\r")
@@ -223,12 +218,12 @@ test "a part can't be put on one on another sheet, and one that comes back is ju
 
 test "the result is shown before it's put down, and Esc leaves the drawing as it was" {
   var bench = drawn_by_keys()
-  (before, undo_count) = (bench.drawn(), bench.screen.app.past.size)
+  (before, undo_count) = (bench.drawn(), bench.undo_count())
   expect bench.press("m").text().contains("Tab next sheet")
   preview = bench.press("2").text()
   expect ["IN", "10k", "N$1"].all(word => preview.contains(word))
   expect not bench.press(escape).text().contains("R1")
-  expect bench.drawn() == before and bench.screen.app.past.size == undo_count
+  expect bench.drawn() == before and bench.undo_count() == undo_count
 
   // Beside it, the sheet that it left has the other label.
   expect bench.press("1bm2r").text().count("N$1") == 2
@@ -254,11 +249,11 @@ test "the pedal's transistor and its volume control go to a third sheet" {
   }
 
   expect bench.warnings().is_empty()
-  expect file_format.decode(file_format.encode(after)) == after
+  expect reopened(after) == after
 }
 
 test "every part of the pedal can go to an empty sheet, and back to where it was" {
-  var pedal = Bench.with_pedal().drawn()
+  var pedal = pedal_design()
   pedal.add_sheet("Third")
   index = each(0..pedal.parts.sections.size)
   section = pedal.parts.sections[index]

@@ -1,8 +1,7 @@
 import ./design { Design, Label }
-import ./file_format
 import ./model { Listing }
-import ./testing/bench { Bench, clear_line, escape }
-import ./testing/samples { origin, point, wire }
+import ./testing/bench { Bench, clear_line, command_keys, escape }
+import ./testing/samples { origin, point, reopened, wire }
 
 fn screen_after(typed: Str) -> Text {
   var bench = Bench.new()
@@ -87,7 +86,7 @@ test "a wire that ends on another has a dot, which goes when it's erased" {
 fn names_after(typed: Str) -> Text {
   var bench = Bench.new()
   bench.press(typed)
-  bench.screen.app.design().parts.sections.map(section => "{section.part_name}").join(" ")
+  bench.drawn().parts.sections.map(section => "{section.part_name}").join(" ")
 }
 
 test "a part shows its name and its value, and a copy has the value too" {
@@ -190,7 +189,7 @@ test "sheets are added, retitled, turned and deleted" {
 test "a new part or a copy is taken to another sheet, but a wire that's being drawn isn't" {
   var bench = Bench.new()
   bench.press("+\r+\rJ1adio\r\r{each("c", "ares\r")}r{each("3", "\t\t", "\x1b[Z", "73")}\r")
-  [_, added] = bench.screen.app.design().parts.sections else panic("there are two parts")
+  [_, added] = bench.drawn().parts.sections else panic("there are two parts")
   expect (added.at.sheet, added.at.x, added.at.y) == (3, 0, 5) and added.orientation.swaps_axes
   expect bench.press("Lw1").text().contains("Press Enter to finish this first")
 }
@@ -211,7 +210,7 @@ test "a net lights up on every sheet that has it" {
 test "the line below the sheet, and the tabs, say what the slow model finds" (seed: u64) {
   set_time_limit(120s)
   (drawn, paper) = model.random_drawing(seed)
-  var bench = Bench { screen: Screen { app: App.new(drawn) }, session: ui.Session.new((200, 6)) }
+  var bench = Bench.showing(drawn, (200, 6))
   for cursor in model.terminal_points(drawn) {
     bench.screen.app.cursor = cursor
     lines = bench.press("").text().lines().map(line => "{line}")
@@ -248,7 +247,7 @@ test "joined rails show while the wire that joins them is still being drawn" {
 test "the warnings are listed worst first, and the top line counts only loose pins as loose" {
   var bench = Bench.new()
   bench.press("ares\r\rcllll\rhhxJgLp+9v\rwH\rJabat\r\rhhgllllg")
-  var contents = bench.screen.app.design().contents()
+  var contents = bench.drawn().contents()
   contents.labels.push(Label { at: contents.sections[1].at, name: "HIDDEN" })
   bench.screen.app = App.new(Design.of(contents))
 
@@ -309,30 +308,30 @@ test "the line below the sheet leaves out a value that's the same as the title" 
 }
 
 fn Bench.label_place(self, name: Str) -> (Int, Int)? {
-  label = try @screen.app.design().labels.first_where(each => each.name == name)
+  label = try @drawn().labels.first_where(each => each.name == name)
   (label.at.x, label.at.y)
 }
 
 test "a chip with 16 tags takes them all along, and one undo puts them back" {
   var bench = Bench.new()
   bench.press("s\rChip\t\t1 2 3 4 5 6 7 8\t16 15 14 13 12 11 10 9\r\r")
-  center = bench.screen.app.cursor
-  for pin in bench.screen.app.design().pins() {
+  center = bench.cursor()
+  for pin in bench.drawn().pins() {
     bench.screen.app.cursor = pin.at
     bench.press("w{if pin.at.x < 0 { "hh" } else { "ll" }}\rtp{pin.name}\r")
   }
 
-  before = copy bench.screen.app.design()
+  before = bench.drawn()
   expect bench.label_place("P1") == (-5, -4) and bench.label_place("P9") == (5, 3)
 
   bench.screen.app.cursor = center
   bench.press("mk\r")
   expect bench.label_place("P1") == (-5, -5) and bench.label_place("P9") == (5, 2)
-  wires = bench.screen.app.design().wires
+  wires = bench.drawn().wires
   expect wires.size == 16 and wires.all(wire => wire.to == wire.from.plus(2, 0))
 
   bench.press("u")
-  expect bench.screen.app.design() == before
+  expect bench.drawn() == before
   bench.press("mL\r")
   expect bench.label_place("P1") == (0, -4) and bench.label_place("P9") == (10, 3)
 }
@@ -353,7 +352,7 @@ test "a symbol is refused with a reason" {
 }
 
 // Each of these is typed as a whole, so that generated runs get past the dialogs.
-const gestures: List<Text> = Command.all.map(command => "{command.key}").filter(key => key != "q")
+const gestures: List<Text> = command_keys
   + ["h", "j", "k", "l", "hh", "ll", "H", "L", "\r", "\r", "\t", "2", escape, "\x1b[B", "\x1b[3~"]
   + ["ares\r\r", "aop\rr\r", "wllj\r", "mjr\r", "tx\r", "n{clear_line}R1\r", "{buffer_form}\r"]
   + ["adual op\rJ\r", "cJ\r", "c\t", "Dy", "n{clear_line}U1B\r", "s\rGates\t\t1 | 2\r"]
@@ -367,17 +366,17 @@ test "whatever keys are pressed, the design can be saved, and undone to the star
   bench.press(two_diodes)
   for choice in choices.first_items(40) { bench.press(gestures[choice % gestures.size]) }
 
-  drawn = copy bench.screen.app.design()
-  expect file_format.decode(file_format.encode(drawn)) == drawn
-  while not bench.screen.app.past.is_empty() { bench.screen.app.undo() }
-  expect bench.screen.app.design() == Design.new()
+  drawn = bench.drawn()
+  expect reopened(drawn) == drawn
+  while bench.undo_count() > 0 { bench.screen.app.undo() }
+  expect bench.drawn() == Design.new()
 }
 
 test "nothing can be drawn beyond the edge of a sheet, where it couldn't be read back" {
   var bench = Bench.new()
   bench.screen.app.cursor.x = 1_000_000_000
   expect bench.press("wl\r").text().contains("beyond the edge")
-  expect bench.screen.app.design() == Design.new()
+  expect bench.drawn() == Design.new()
 }
 
 test "in a new schematic, a key that has nothing to act on says so" {
@@ -416,7 +415,7 @@ test "a dot can't be taken from under a label, and then leaves two whole wires" 
 
   bench.press("\x1b[3~.")
   expect bench.subject() == "Crossing, not joined. A wire that reaches no pin"
-  saved = file_format.decode(file_format.encode(bench.drawn()))
+  saved = reopened(bench.drawn())
   expect saved.labels.is_empty() and saved.wires == [wire(2, -2, 2, 2), wire(0, 0, 4, 0)]
 }
 
@@ -435,10 +434,10 @@ test "a warning leads to another sheet, and each sheet remembers where the curso
   bench.press("wLl\rgHhp+9V\r+\r")
   bench.press_at(3, 4, "")
   expect bench.press("!\r").text().contains("The supply rails GND and +9V are joined.")
-  expect bench.screen.app.cursor == point(0, 0)
+  expect bench.cursor() == point(0, 0)
 
   bench.press_at(0, 9, "2")
-  expect bench.screen.app.cursor == point(3, 4, sheet: 2)
+  expect bench.cursor() == point(3, 4, sheet: 2)
   bench.press("1")
-  expect bench.screen.app.cursor == point(0, 9)
+  expect bench.cursor() == point(0, 9)
 }

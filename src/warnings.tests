@@ -1,8 +1,5 @@
-import ./file_format
 import ./testing/bench { Bench, clear_line }
-import ./testing/samples { point, wire }
-
-fn messages(drawn: Design) -> List<Text> { find(drawn).map(warning => "{warning}") }
+import ./testing/samples { point, reopened, warnings_of, wire }
 
 fn Design.rail(edit self, name: Str, at: Point) { @put_label(Label { at, name, is_rail: true }) }
 
@@ -11,24 +8,24 @@ test "a pin is loose until it reaches another pin, even on a rail" {
   drawn.place_new_part(Section.new(:stock(:resistor), point(0, 0)))
   drawn.add_wires([wire(2, 0, 5, 0)])
   drawn.put_label(Label { at: point(5, 0), name: "OUT" })
-  expect messages(drawn) == ["Pin R1.1 is loose.", "Pin R1.2 is loose."]
+  expect warnings_of(drawn) == ["Pin R1.1 is loose.", "Pin R1.2 is loose."]
 
   drawn.rail("GND", point(-2, 0))
   drawn.place_new_part(Section.new(:stock(:diode), point(0, 0, sheet: 2)))
   drawn.put_label(Label { at: point(2, 0, sheet: 2), name: "OUT" })
-  expect messages(drawn) == ["Pin D1.A is loose.", "Pin R1.1 is loose."]
+  expect warnings_of(drawn) == ["Pin D1.A is loose.", "Pin R1.1 is loose."]
 
   drawn.rail("GND", point(-2, 0, sheet: 2))
-  expect messages(drawn).is_empty()
+  expect warnings_of(drawn).is_empty()
 }
 
 test "a pin that's marked as unused gets no warning" {
   var drawn = Design.new()
   drawn.place_new_part(Section.new(:stock(:resistor), point(0, 0)))
   drawn.toggle_unused(point(2, 0))
-  expect messages(drawn) == ["Pin R1.1 is loose."]
+  expect warnings_of(drawn) == ["Pin R1.1 is loose."]
   drawn.toggle_unused(point(2, 0))
-  expect messages(drawn).size == 2
+  expect warnings_of(drawn).size == 2
 }
 
 test "rails are joined through a label on another sheet, but not through a part" {
@@ -38,12 +35,12 @@ test "rails are joined through a label on another sheet, but not through a part"
   drawn.rail("GND", point(-2, 0))
   drawn.rail("+9V", point(4, 0))
   drawn.put_label(Label { at: point(5, 0), name: "VCC" })
-  expect messages(drawn) == ["Pin R1.1 is loose.", "Pin R1.2 is loose."]
+  expect warnings_of(drawn) == ["Pin R1.1 is loose.", "Pin R1.2 is loose."]
 
   drawn.add_wires([wire(0, 0, 9, 0, sheet: 2)])
   drawn.put_label(Label { at: point(0, 0, sheet: 2), name: "VCC" })
   for x, name in ["GND", "GND", "VB"] { drawn.rail(name, point(x + 1, 0, sheet: 2)) }
-  expect messages(drawn)
+  expect warnings_of(drawn)
     == ["The supply rails GND and +9V are joined.", "The supply rails GND and VB are joined."]
 }
 
@@ -51,7 +48,7 @@ test "a section that covers another of its own part is warned of by its letter" 
   var contents = Design.new().contents()
   first = Section.new(:stock(:dual_op_amp), point(0, 0))
   contents.sections.extend([Section { ..first, letter: 'C', at: point(3, 0) }, first])
-  expect messages(Design.of(contents)).filter(message => message.contains("under"))
+  expect warnings_of(Design.of(contents)).filter(message => message.contains("under"))
     == ["Something is under U1C."]
 }
 
@@ -64,7 +61,7 @@ test "missing sections come after marked pins and before loose ones, and lead to
   drawn.toggle_unused(point(16, 0))
   drawn.rail("VB", point(16, 0))
   drawn.rail("VB", point(0, 2))
-  expect messages(drawn) == [
+  expect warnings_of(drawn) == [
     "Pin R1.2 is marked as unused, but is connected.",
     "Section U1A isn't placed.",
     "Section U1B isn't placed.",
@@ -97,7 +94,7 @@ test "one with any other name doesn't" {
 test "a rail that's made a plain label keeps its warning, and is saved as a plain one" {
   var bench = wire_between("p+9V\r", "g")
   expect bench.press("t\r").text().contains("! GND joined to +9V")
-  saved = file_format.decode(file_format.encode(bench.drawn()))
+  saved = reopened(bench.drawn())
   expect saved.labels[1] == Label { at: point(0, 0), name: "+9V", is_rail: false }
 }
 
@@ -114,7 +111,7 @@ test "a shorted battery gets a warning that leads to its + pin, even if that's m
   expect listed.lines()[0].ends_with("! BT1 is shorted")
     and listed.contains("Battery BT1 is shorted.")
   bench.press("\r")
-  expect bench.screen.app.cursor == point(-16, -2, sheet: 2)
+  expect bench.cursor() == point(-16, -2, sheet: 2)
   bench.press("x")
   expect bench.warnings()
     == ["Battery BT1 is shorted.", "Pin BT1.+ is marked as unused, but is connected."]

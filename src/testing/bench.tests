@@ -3,26 +3,28 @@ import extra/term_ui as ui
 import extra/tui { Frame }
 import ../app { App }
 import ../design { Design }
-import ../file_format
+import ../geometry { Point }
+import ../keys { Command }
 import ../lists
 import ../view { Screen }
+import ./samples { pedal_design }
 
 pub const escape = "\x1b"
 pub const clear_line = "\x15"
 
+// The key of each command, but for the one that quits.
+pub const command_keys: List<Text> =
+  Command.all.filter(command => command is not :quit).map(command => "{command.key}")
+
 pub data Bench { screen: Screen, session: ui.Session }
 
-pub fn Bench.new(size: (Int, Int) = (80, 24)) -> Bench {
-  Bench { screen: Screen { app: App.new(Design.new()) }, session: ui.Session.new(size) }
+pub fn Bench.showing(drawn: Design, size: (Int, Int) = (80, 24)) -> Bench {
+  Bench { screen: Screen { app: App.new(drawn) }, session: ui.Session.new(size) }
 }
 
-const saved_pedal: [u8] = embed "../../examples/pedal/schematic.json"
+pub fn Bench.new(size: (Int, Int) = (80, 24)) -> Bench { Bench.showing(Design.new(), size) }
 
-pub fn Bench.with_pedal() -> Bench {
-  var bench = Bench.new()
-  bench.screen.app = App.new(file_format.decode(saved_pedal))
-  bench
-}
+pub fn Bench.with_pedal() -> Bench { Bench.showing(pedal_design()) }
 
 // Types the keys, and returns the screen after them. An Esc with a key after it is Alt.
 pub fn Bench.press(edit self, typed: Str) -> ignorable Frame {
@@ -31,6 +33,12 @@ pub fn Bench.press(edit self, typed: Str) -> ignorable Frame {
 }
 
 pub fn Bench.drawn(self) -> Design { @screen.app.design() }
+
+pub fn Bench.cursor(self) -> Point { @screen.app.cursor }
+
+pub fn Bench.notice(self) -> Text { @screen.app.notice }
+
+pub fn Bench.undo_count(self) -> Size { @screen.app.past.size }
 
 // Returns the line below the sheet.
 pub fn Bench.subject(edit self) -> Text {
@@ -53,7 +61,7 @@ pub fn Bench.add(edit self, title: Str, x: Int, value: Str = "") {
 
 // Returns what's placed, sheet by sheet and from left to right, with a star for a lock.
 pub fn Bench.names(self) -> Text {
-  placed = @screen.app.design().parts.sections.sorted_by(section => section.at)
+  placed = @drawn().parts.sections.sorted_by(section => section.at)
   placed.map(section => "{section.name()}{if section.is_locked { "*" } else { "" }}").join(" ")
 }
 
@@ -66,5 +74,5 @@ pub fn Bench.connections(self) -> List<Text> {
 }
 
 pub fn Bench.parts_rows(self) -> List<Text> {
-  lists.parts_list(@screen.app.design()).lines()[1..].map(line => "{line}")
+  lists.parts_list(@drawn()).lines()[1..].map(line => "{line}")
 }

@@ -1,5 +1,12 @@
 // The points, wires and small drawings that many tests begin with.
-import ../geometry { Point, SheetId }
+import ../design { Design }
+import ../file_format
+import ../geometry { Orientation, Point, SheetId }
+import ../lists
+import ../parts { Section }
+import ../snapshot { Snapshot }
+import ../symbols { Letter, Stock, Symbol }
+import ../warnings
 import ../wiring { Wire }
 
 pub fn point(x: Int, y: Int, sheet: SheetId = 1) -> Point { Point { sheet, x, y } }
@@ -9,3 +16,43 @@ pub fn wire(x1: Int, y1: Int, x2: Int, y2: Int, sheet: SheetId = 1) -> Wire {
 }
 
 pub const origin = point(0, 0)
+
+// The example, which was drawn with the program itself.
+pub const pedal_file: [u8] = embed "../../examples/pedal/schematic.json"
+
+pub fn pedal_design() -> Design { file_format.decode(pedal_file) }
+
+// R1 is at the origin, and R2 is ten squares to its right.
+pub fn two_resistors() -> Design {
+  var drawn = Design.new()
+  for x in [0, 10] {
+    drawn.place_new_part(Section.new(:stock(:resistor), point(x, 0)))
+  }
+
+  drawn
+}
+
+// Draws a wire through these corners of the first sheet.
+pub fn draw(edit drawn: Design, corners: [(Int, Int)]) {
+  drawn.add_wires(wiring.wires_along(corners.map(((x, y)) => point(x, y))))
+}
+
+pub fn stock_sections() -> List<(Stock, Letter?)> {
+  Stock.all.flat_map(stock => Symbol.stock(stock).letters_to_place().map(letter => (stock, letter)))
+}
+
+// A test that calls this runs once for each of the eight.
+pub fn any_orientation() -> Orientation {
+  Orientation {
+    swaps_axes: each(false, true),
+    flips_x: each(false, true),
+    flips_y: each(false, true),
+  }
+}
+
+pub fn warnings_of(drawn: Design) -> List<Text> { warnings.find(drawn).map(warning => "{warning}") }
+
+pub fn connections_of(drawn: Design) -> Text { lists.connection_list(Snapshot.of(drawn).value) }
+
+// Returns the design as it would be once it had been saved and opened again.
+pub fn reopened(drawn: Design) -> Design { file_format.decode(file_format.encode(drawn)) }
