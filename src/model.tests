@@ -5,96 +5,16 @@ import ./design { Design, Label }
 import ./drag
 import ./geometry { Direction, Orientation, Point }
 import ./lists
-import ./parts { PartName, PartPin, Section, SectionName }
+import ./parts { PartName, Section, SectionName }
 import ./snapshot { Snapshot }
 import ./symbols { Letter, OwnPin, OwnSymbol, Stock, Symbol, alphabet }
+import ./testing/paper { Listing, Paper, offset, pin_points, terminal_points }
+import ./testing/paper_moves { expect_other_nets_left_alone, expect_tags_carried, transfer_on_both }
 import ./testing/samples { any_orientation, reopened, wire }
 import ./transfer
 import ./warnings { Warning }
 import ./wiring { Wire }
 import ./words { Word }
-
-// A place that's been reached, and whether that was along the level line or the upright one.
-pub data Visit { at: Point, is_level: Bool }
-
-// `ink` has each way that a line leaves each point. Lines meet wherever they touch, but at
-// `crossings`.
-pub data Paper {
-  ink: Set<(Point, Int, Int)> = Set(),
-  crossings: Set<Point> = Set(),
-  labels: Map<Point, Text> = Map(),
-}
-
-fn offset(at: Point, dx: Int, dy: Int) -> Point { Point { ..at, x: at.x + dx, y: at.y + dy } }
-
-const ways: List<(Int, Int)> = [(1, 0), (-1, 0), (0, 1), (0, -1)]
-
-pub fn Paper.line_count(self, at: Point) -> Int { ways.count(((dx, dy)) => @ink.has((at, dx, dy))) }
-
-pub fn Paper.draw(edit self, from: Point, to: Point) {
-  (dx, dy) = ((to.x - from.x).sign(), (to.y - from.y).sign())
-  var at = from
-  while at != to {
-    next = offset(at, dx, dy)
-    is_across = @line_count(next) == 2 and @ink.has((next, dy, dx)) and @ink.has((next, -dy, -dx))
-    if is_across { @crossings.add(next) }
-    @ink.extend([(at, dx, dy), (next, -dx, -dy)])
-    at = next
-  }
-
-  @crossings.retain(crossing => crossing != from and crossing != to)
-}
-
-fn Paper.rub_out(edit self, from: Point, to: Point) {
-  var line = Paper {}
-  line.draw(from, to)
-  @ink = @ink.difference(line.ink)
-  @crossings = @crossings.filter(at => @line_count(at) == 4)
-}
-
-// From a crossing, this follows the level line if `is_level`, and otherwise the upright one.
-pub fn Paper.visits_from(self, start: Point, is_level: Bool = true) -> Set<Visit> {
-  var seen = Set<Visit>(), waiting: List<Visit> = [Visit { at: start, is_level }]
-  while waiting.pop() is some(visit) {
-    if seen.has(visit) { continue }
-    seen.add(visit)
-    if not @crossings.has(visit.at) {
-      waiting.push(Visit { ..visit, is_level: not visit.is_level })
-    }
-
-    for sign in [1, -1] {
-      (dx, dy) = if visit.is_level { (sign, 0) } else { (0, sign) }
-      if @ink.has((visit.at, dx, dy)) {
-        waiting.push(Visit { ..visit, at: offset(visit.at, dx, dy) })
-      }
-    }
-
-    for at, name in @labels {
-      if @labels.get(visit.at) == name { waiting.push(Visit { ..visit, at }) }
-    }
-  }
-
-  seen
-}
-
-fn Paper.reached_from(self, start: Point) -> Set<Point> {
-  Set.of(@visits_from(start).map(visit => visit.at))
-}
-
-// Returns which of these points each of them is connected to.
-fn Paper.connections(self, points: [Point]) -> List<List<Bool>> {
-  points.map(from => {
-    reached = @reached_from(from)
-    points.map(to => reached.has(to))
-  })
-}
-
-// The model doesn't say where a drag puts wires, so after one it starts from the new picture.
-fn Paper.traced_from(drawn: Design) -> Paper {
-  var paper = Paper { labels: Map.of(drawn.labels, label => (label.at, label.name)) }
-  for wire in drawn.wires { paper.draw(wire.from, wire.to) }
-  paper
-}
 
 type Coordinate = Int where 0 <= it <= 9
 type Length = Int where 1 <= it <= 9
@@ -130,12 +50,6 @@ type Step =
 
 fn Spot.point(self) -> Point {
   Point { sheet: if @is_on_first_sheet { 1 } else { 2 }, x: @x, y: @y }
-}
-
-fn pin_points(drawn: Design) -> List<Point> { drawn.pins().map(pin => pin.at) }
-
-pub fn terminal_points(drawn: Design) -> List<Point> {
-  pin_points(drawn) + drawn.labels.map(label => label.at)
 }
 
 // Returns the points that are drawn with the cross of an unused pin.
@@ -298,186 +212,6 @@ fn take_step(edit drawn: Design, edit paper: Paper, step: Step) {
   }
 }
 
-// Returns the lines that leave the points which were visited.
-fn Paper.ink_on(self, visits: Set<Visit>) -> Set<(Point, Int, Int)> {
-  @ink.filter(((at, dx, _)) => visits.has(Visit { at, is_level: dx != 0 }))
-}
-
-// A net that isn't the dragged section's keeps exactly its lines, even if it has no pin or label.
-fn expect_other_nets_left_alone(before: Paper, section: Section, after: Paper, moved: Section) {
-  var done = Set<Visit>()
-  for pin in section.pins() { done.add_all(before.visits_from(pin.at)) }
-  for (at, dx, _) in before.ink {
-    if before.crossings.has(at) or done.has(Visit { at, is_level: true }) { continue }
-    visits = before.visits_from(at)
-    done.add_all(visits)
-    expect after.ink.has_all(before.ink_on(visits))
-
-    // It's joined to more only if a pin is put down on it.
-    if moved.pins().any(pin => visits.any(visit => visit.at == pin.at)) { continue }
-    expect after.ink_on(after.visits_from(at, is_level: dx != 0)) == before.ink_on(visits)
-  }
-}
-
-// A straight line from one of a section's pins, which takes `length` steps of `dx` and `dy`.
-data Stub { pin: Size, dx: Int, dy: Int, length: Size }
-
-fn Stub.squares(self, section: Section) -> List<Point> {
-  List.filled_by(@length + 1, i => offset(section.pins()[@pin].at, i * @dx, i * @dy))
-}
-
-fn Stub.end(self, section: Section) -> Point { @squares(section)[@length] }
-
-fn Stub.turned(self, section: Section, moved: Section) -> Stub {
-  (x, y) = ways.first_where(way => section.orientation.apply(way.0, way.1) == (@dx, @dy))
-    else panic("a stub goes one of four ways")
-  (dx, dy) = moved.orientation.apply(x, y)
-  Stub { ..self, dx, dy }
-}
-
-// Tries every short line from every pin, square by square.
-fn tags_on(drawn: Design, section: Section) -> List<Stub> {
-  (paper, pins) = (Paper.traced_from(drawn), pin_points(drawn))
-  var found = List<Stub>()
-  for pin, start in section.pins().map(each => each.at) {
-    if paper.line_count(start) != 1 or paper.labels.has(start) { continue }
-    if pins.count(at => at == start) > 1 { continue }
-    for (dx, dy) in ways {
-      for length in 1..=5 {
-        at = offset(start, length * dx, length * dy)
-        if not paper.ink.has((at, -dx, -dy)) or pins.has(at) { break }
-        if paper.labels.has(at) and paper.line_count(at) == 1 {
-          found.push(Stub { pin, dx, dy, length })
-        }
-
-        if paper.labels.has(at) or (paper.line_count(at) > 2 and not paper.crossings.has(at)) {
-          break
-        }
-      }
-    }
-  }
-
-  found
-}
-
-// Whether the tags fit at the section's new place, where they may only cross other lines.
-fn has_room_for(stubs: [Stub], before: Design, after: Design, index: Size) -> Bool {
-  (section, moved) = (before.parts.sections[index], after.parts.sections[index])
-  old_ends = stubs.map(stub => stub.end(section))
-  var paper = Paper {}
-  for wire in before.wires {
-    if not old_ends.has(wire.from) and not old_ends.has(wire.to) { paper.draw(wire.from, wire.to) }
-  }
-
-  turned = stubs.map(stub => stub.turned(section, moved))
-  taken = pin_points(after)
-    + List
-      .filled_by(before.labels.size, i => i)
-      .filter(i => not old_ends.has(before.labels[i].at))
-      .map(i => after.labels[i].at)
-    + turned.map(stub => stub.end(moved))
-  for stub in turned {
-    for i, at in stub.squares(moved) {
-      is_end = i == 0 or i == stub.length
-      is_crossed = paper.line_count(at) == 2
-        and paper.ink.has((at, stub.dy, stub.dx))
-        and paper.ink.has((at, -stub.dy, -stub.dx))
-      if paper.line_count(at) > 0 and (is_end or not is_crossed) { return false }
-      if taken.count(other => other == at) > (if is_end { 1 } else { 0 }) { return false }
-      if after.parts.sections.any(other => other.footprint().body.has(at)) { return false }
-    }
-
-    paper.draw(stub.squares(moved)[0], stub.end(moved))
-  }
-
-  true
-}
-
-// All the tags go along or none does, and no other label moves unless it's on one of the pins.
-fn expect_tags_carried(before: Design, after: Design, index: Size) {
-  (section, moved) = (before.parts.sections[index], after.parts.sections[index])
-  stubs = tags_on(before, section)
-  var staying = before.labels, carried = before.labels
-  for i, label in before.labels {
-    pin = section.pins().find_where(each => each.at == label.at)
-    if pin is some(n) and pin_points(before).count(at => at == label.at) == 1 {
-      staying[i].at = moved.pins()[n].at
-    }
-
-    stub = stubs.first_where(each => each.end(section) == label.at)
-    carried[i].at = stub.map(each => each.turned(section, moved).end(moved)) else staying[i].at
-  }
-
-  new_stubs = tags_on(after, moved)
-  went_along =
-    after.labels == carried and stubs.all(stub => new_stubs.has(stub.turned(section, moved)))
-  expect went_along or after.labels == staying
-
-  // The model can't route, so it says which of the two only if no other wire has to follow.
-  paper = Paper.traced_from(before)
-  leads = section.pins()
-    .count(pin => paper.line_count(pin.at) > 0 or pin_points(before).count(at => at == pin.at) > 1)
-  if leads == stubs.size {
-    expect if has_room_for(stubs, before, after, index) {
-      went_along
-    } else {
-      after.labels == staying
-    }
-  }
-}
-
-// Returns the label that's to be on the square that a pin leaves. `earlier` has those that the
-// section's earlier pins left.
-fn label_left_by(drawn: Design, paper: Paper, pin: PartPin, earlier: [Label]) -> Label {
-  if drawn.labels.first_where(label => label.at == pin.at) is some(present) { return present }
-  names = paper.listing(drawn, pin.at).labels
-  rails = names.filter(name => drawn.labels.any(label => label.is_rail and label.name == name))
-  shared =
-    earlier.filter(label => paper.reached_from(pin.at).has(label.at)).map(label => "{label.name}")
-  taken = paper.labels.values() + earlier.map(label => "{label.name}")
-  fresh = List.filled_by(taken.size + 1, i => "N${i + 1}").filter(name => not taken.has(name))
-  Label {
-    at: pin.at,
-    name: Word((rails + names + shared + fresh)[0]),
-    is_rail: not rails.is_empty(),
-  }
-}
-
-// Nothing is routed, so the model says just which lines, crossings and labels there are afterward.
-fn transfer_on_both(
-  edit drawn: Design,
-  edit paper: Paper,
-  index: Size,
-  at: Point,
-  orientation: Orientation,
-) {
-  after = transfer.transferred(drawn, index, at, orientation)
-  (section, before) = (drawn.parts.sections[index], copy paper)
-  (moved, stubs) = (Section { ..section, at, orientation }, tags_on(drawn, section))
-  var labels = copy drawn.labels, left_behind = List<Label>()
-  for i, pin in section.pins() {
-    var from = pin.at, to = moved.pins()[i].at
-    if stubs.first_where(each => each.pin == i) is some(stub) {
-      (from, to) = (stub.end(section), stub.turned(section, moved).end(moved))
-      paper.rub_out(pin.at, from)
-      paper.draw(moved.pins()[i].at, to)
-    } else if before.line_count(from) > 0 or pin_points(drawn).count(other => other == from) > 1 {
-      left = label_left_by(drawn, before, pin, left_behind)
-      left_behind.push(left)
-      labels.extend([left, Label { ..left, at: to }])
-      continue
-    }
-
-    labels = labels.map(label => if label.at == from { Label { ..label, at: to } } else { label })
-  }
-
-  paper.labels = Map.of(labels, label => (label.at, label.name))
-  expect Paper.traced_from(after) == paper and Set.of(after.labels) == Set.of(labels)
-  expect paper.connections(pin_points(after)) == before.connections(pin_points(drawn))
-  expect after.parts.sections[index] == moved
-  drawn = after
-}
-
 fn expect_agreement(drawn: Design, paper: Paper) {
   found = drawn.nets()
   points = pin_points(drawn) + paper.labels.keys() + drawn.wires.map(wire => wire.from)
@@ -557,31 +291,6 @@ fn expect_joined_rails(drawn: Design, paper: Paper, warned: [Warning]) {
     }
 
     expect count == max(names.size - 1, 0) and (count == 0 or named == names)
-  }
-}
-
-// The names of the labels and of the pins on a net, each in the order of its text.
-pub data Listing is Ordered { labels: List<Text>, pins: List<Text> }
-
-// Reads what's on each side of the colon in a line such as "GND = VB: C1.2 R1.1".
-pub fn Listing.read(title: Str, pins: Str) -> Listing {
-  // A word with small letters, such as "net1", isn't a label.
-  labels = title.words().filter(word => word != "=" and word == word.upper_ascii())
-  Listing {
-    labels: labels.map(word => "{word}").sorted(),
-    pins: pins.words().map(word => "{word}").sorted(),
-  }
-}
-
-pub fn Paper.listing(self, drawn: Design, start: Point) -> Listing {
-  reached = @reached_from(start)
-  names = @labels.filter((at, _) => reached.has(at)).values()
-  pins = drawn.pins().filter(pin => reached.has(pin.at))
-  Listing {
-    labels: Set.of(names).keys().sorted(),
-    pins: pins
-      .map(pin => "{pin.section.part_name.prefix}{pin.section.part_name.number}.{pin.name}")
-      .sorted(),
   }
 }
 

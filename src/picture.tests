@@ -1,6 +1,7 @@
 import ./app { App }
 import ./design { Design, Label }
-import ./model { Paper }
+import ./model { random_drawing }
+import ./testing/paper { Paper, terminal_points }
 import ./testing/samples { origin, point }
 
 // A character's place on a sheet: the point that it shows, and 1 if it's in the gap after that.
@@ -48,10 +49,10 @@ fn cells_reached(drawn: Design, paper: Paper, start: Point) -> Set<Cell> {
 
 test "what's lit on every sheet is what the slow model reaches from the cursor" (seed: u64) {
   set_time_limit(120s)
-  (drawn, paper) = model.random_drawing(seed)
+  (drawn, paper) = random_drawing(seed)
   var editor = App.new(drawn)
   along_wires = drawn.wires.map(wire => wire.extent().center())
-  for cursor in Set.of(model.terminal_points(drawn) + along_wires + paper.crossings.keys()) {
+  for cursor in Set.of(terminal_points(drawn) + along_wires + paper.crossings.keys()) {
     editor.cursor = cursor
     expect lit_cells(editor) == cells_reached(drawn, paper, cursor)
   }

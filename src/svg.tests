@@ -1,7 +1,8 @@
 import ./design { Design }
 import ./geometry { Orientation }
-import ./model { Paper }
+import ./model { random_drawing }
 import ./symbols { Letter, Stock, Symbol }
+import ./testing/paper { Paper }
 import ./testing/samples { any_orientation, point, stock_sections, wire }
 import ./testing/svg_reader { Pixel, Shape }
 
@@ -239,7 +240,7 @@ fn expect_section(printed: Printed, page: Registration, shape: Shape, section: S
 
 test "the picture has the slow model's wires, dots, pins and labels, sheet by sheet" (seed: u64) {
   set_time_limit(120s)
-  (drawn, paper) = model.random_drawing(seed)
+  (drawn, paper) = random_drawing(seed)
   picture = picture_of(drawn)
   sheets = read_sheets(picture)
   expect sheets.size == drawn.sheets.size

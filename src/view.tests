@@ -1,6 +1,7 @@
 import ./design { Design, Label }
-import ./model { Listing }
+import ./model { random_drawing }
 import ./testing/bench { Bench, clear_line, command_keys, escape }
+import ./testing/paper { Listing, terminal_points }
 import ./testing/samples { origin, point, reopened, wire }
 
 fn screen_after(typed: Str) -> Text {
@@ -209,9 +210,9 @@ test "a net lights up on every sheet that has it" {
 
 test "the line below the sheet, and the tabs, say what the slow model finds" (seed: u64) {
   set_time_limit(120s)
-  (drawn, paper) = model.random_drawing(seed)
+  (drawn, paper) = random_drawing(seed)
   var bench = Bench.showing(drawn, (200, 6))
-  for cursor in model.terminal_points(drawn) {
+  for cursor in terminal_points(drawn) {
     bench.screen.app.cursor = cursor
     lines = bench.press("").text().lines().map(line => "{line}")
     (title, some(pins)) = lines[4].cut_text(": ") else panic("there's no net in {lines[4]}")
