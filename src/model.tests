@@ -2,330 +2,19 @@
 // follows the ink from square to square as a reader of the drawing would.
 import random { Rng }
 import ./design { Design, Label }
-import ./drag
 import ./geometry { Direction, Orientation, Point }
-import ./lists
 import ./parts { PartName, Section, SectionName }
-import ./snapshot { Snapshot }
-import ./symbols { Letter, OwnPin, OwnSymbol, Stock, Symbol, alphabet }
-import ./testing/paper { Listing, Paper, offset, pin_points, terminal_points }
-import ./testing/paper_moves { expect_other_nets_left_alone, expect_tags_carried, transfer_on_both }
-import ./testing/samples { any_orientation, reopened, wire }
+import ./symbols { Stock, Symbol }
+import ./testing/comparisons { expect_agreement }
+import ./testing/paper { Paper, pin_points }
+import ./testing/paper_moves { transfer_on_both }
+import ./testing/samples { any_orientation }
+import ./testing/steps {
+  LabelName, Spot, Step, box_with, draw_on_both, label_both, play, spot_at, take_step,
+}
 import ./transfer
-import ./warnings { Warning }
+import ./warnings
 import ./wiring { Wire }
-import ./words { Word }
-
-type Coordinate = Int where 0 <= it <= 9
-type Length = Int where 1 <= it <= 9
-type Shift = Int where -4 <= it <= 4
-data Spot { is_on_first_sheet: Bool, x: Coordinate, y: Coordinate }
-type Sides = List<Direction> where 1 <= it.size <= 6
-
-// `counts_as_rail` holds even on a plain label.
-table LabelName | text: Str | counts_as_rail: Bool {
-  a             | "A"       | false
-  numbered      | "N$2"     | false
-  ground        | "GND"     | true
-  voltage       | "+9V"     | true
-}
-
-type Step =
-  | place(Stock, Spot, Orientation)
-  | place_own(Sides, Spot, Orientation)
-  | place_split(Sides, Spot, Orientation)
-  | place_section(u8, Spot, Orientation)
-  | name_section(u8, u8, u8)
-  | renumber
-  | wire(Spot, Direction, Length)
-  | wire_from_pin(u8, Direction, Length)
-  | wire_between_pins(u8, u8)
-  | dot(u8)
-  | label(Spot, LabelName, Bool)
-  | label_pin(u8, LabelName, Bool)
-  | mark_unused(u8)
-  | erase(Spot)
-  | drag(u8, Shift, Shift, Orientation)
-  | transfer(u8, Coordinate, Coordinate, Orientation)
-
-fn Spot.point(self) -> Point {
-  Point { sheet: if @is_on_first_sheet { 1 } else { 2 }, x: @x, y: @y }
-}
-
-// Returns the points that are drawn with the cross of an unused pin.
-fn crosses(drawn: Design) -> Set<Point> {
-  Set.of(drawn.pins().filter(pin => pin.is_unused).map(pin => pin.at))
-}
-
-fn chosen_pin(drawn: Design, choice: u8) -> Point? {
-  pins = pin_points(drawn)
-  if pins.is_empty() { none } else { pins[choice % pins.size] }
-}
-
-// Has a pin on each of these sides. Their names differ in length, which changes the box's size.
-fn box_with(sides: [Direction]) -> Symbol {
-  pins = List.filled_by(sides.size, i => OwnPin { name: "{i}".repeat(i % 3 + 1), side: sides[i] })
-  :own(OwnSymbol { title: "Chip", prefix: "U", pins })
-}
-
-// The same, with its pins in two sections, which may or may not have one shape.
-fn boxes_with(sides: [Direction]) -> Symbol {
-  pins = List.filled_by(2 * sides.size, i => OwnPin {
-    name: "{i}".repeat(i % 3 + 1),
-    side: sides[i / 2],
-    letter: alphabet[i % 2],
-  })
-
-  :own(OwnSymbol { title: "Chips", prefix: "U", pins })
-}
-
-fn unplaced_letters(drawn: Design, section: Section) -> List<Letter> {
-  section.symbol.letters().filter(letter => {
-    not drawn.parts.sections.any(
-      other => other.part_name == section.part_name and other.letter == letter
-    )
-  })
-}
-
-fn chosen_section(drawn: Design, choice: u8) -> Size? {
-  indexes = List
-    .filled_by(drawn.parts.sections.size, i => i)
-    .filter(i => drawn.parts.sections[i].letter is not none)
-  if indexes.is_empty() { none } else { indexes[choice % indexes.size] }
-}
-
-// The model's paper stays as it is, so the nets have to as well.
-fn expect_only_names_changed(before: Design, after: Design) {
-  expect pin_points(after).sorted() == pin_points(before).sorted()
-  expect crosses(after) == crosses(before)
-}
-
-fn draw_on_both(edit drawn: Design, edit paper: Paper, corners: [Point]) {
-  drawn.add_wires(List.filled_by(corners.size - 1, i => Wire.between(corners[i], corners[i + 1])))
-  for i in 1..corners.size { paper.draw(corners[i - 1], corners[i]) }
-}
-
-fn label_both(edit drawn: Design, edit paper: Paper, at: Point, name: LabelName, is_rail: Bool) {
-  drawn.put_label(Label { at, name: Word(name.text), is_rail })
-  paper.labels[at] = name.text
-}
-
-fn take_step(edit drawn: Design, edit paper: Paper, step: Step) {
-  match step {
-    :place(stock, spot, orientation) =>
-      drawn.place_new_part(Section { ..Section.new(:stock(stock), spot.point()), orientation })
-    :place_own(sides, spot, orientation) =>
-      drawn.place_new_part(Section { ..Section.new(box_with(sides), spot.point()), orientation })
-    :place_split(sides, spot, orientation) =>
-      drawn.place_new_part(Section { ..Section.new(boxes_with(sides), spot.point()), orientation })
-    :place_section(choice, spot, orientation) => {
-      section = drawn.parts.sections[chosen_section(drawn, choice) else return]
-      letter = unplaced_letters(drawn, section).last() else return
-      drawn.place_section(Section {
-        ..section,
-        letter,
-        at: spot.point(),
-        orientation,
-        unused_pins: [],
-      })
-    }
-    :name_section(choice, owner_choice, letter_choice) => {
-      index = chosen_section(drawn, choice) else return
-      owner = drawn.parts.sections[chosen_section(drawn, owner_choice) else return]
-      letters = owner.symbol.letters()
-      before = copy drawn
-      drawn.name_section(index, owner.part_name, letters[letter_choice % letters.size])
-      expect_only_names_changed(before, drawn)
-    }
-    :renumber => {
-      before = copy drawn
-      drawn.renumber()
-      expect_only_names_changed(before, drawn)
-    }
-    :wire(spot, direction, length) =>
-      draw_on_both(edit drawn, edit paper, [spot.point(), spot.point().step(direction, length)])
-    :wire_from_pin(choice, direction, length) => {
-      from = chosen_pin(drawn, choice) else return
-      draw_on_both(edit drawn, edit paper, [from, from.step(direction, length)])
-    }
-    :wire_between_pins(first, second) => {
-      from = chosen_pin(drawn, first) else return
-      to = chosen_pin(drawn, second) else return
-      if from.sheet != to.sheet or from == to { return }
-      var corners: List<Point> = [from, Point { ..from, x: to.x }, to]
-      corners.dedup()
-      draw_on_both(edit drawn, edit paper, corners)
-    }
-    :dot(choice) => {
-      places = paper.ink.map(line => line.0).filter(at => paper.line_count(at) == 4)
-      if places.is_empty() { return }
-      at = places[choice % places.size]
-      drawn.toggle_dot(at)
-      if paper.crossings.has(at) {
-        _ = paper.crossings.swap_remove(at)
-      } else {
-        paper.crossings.add(at)
-      }
-    }
-    :label(spot, name, is_rail) => label_both(edit drawn, edit paper, spot.point(), name, is_rail)
-    :label_pin(choice, name, is_rail) =>
-      label_both(edit drawn, edit paper, chosen_pin(drawn, choice) else return, name, is_rail)
-    :mark_unused(choice) => {
-      at = chosen_pin(drawn, choice) else return
-      before = crosses(drawn)
-      drawn.toggle_unused(at)
-      after = crosses(drawn)
-      expect after.has(at) != before.has(at)
-      expect after.filter(other => other != at) == before.filter(other => other != at)
-    }
-    :erase(spot) => {
-      drawn.erase(spot.point())
-      crossings = paper.crossings
-      paper = Paper.traced_from(drawn)
-      expect paper.crossings == crossings.filter(at => paper.line_count(at) == 4)
-    }
-    :drag(choice, dx, dy, orientation) => {
-      if drawn.parts.sections.is_empty() { return }
-      index = choice % drawn.parts.sections.size
-      target = offset(drawn.parts.sections[index].at, dx, dy)
-      before = copy paper
-      after = drag.dragged(drawn, index, target, orientation)
-      paper = Paper.traced_from(after)
-      expect paper.connections(terminal_points(after)) == before.connections(terminal_points(drawn))
-      expect_other_nets_left_alone(
-        before,
-        drawn.parts.sections[index],
-        paper,
-        after.parts.sections[index],
-      )
-      expect after.parts.sections[index]
-        == Section { ..drawn.parts.sections[index], at: target, orientation }
-      expect_tags_carried(drawn, after, index)
-      drawn = after
-    }
-    :transfer(choice, x, y, orientation) => {
-      if drawn.parts.sections.is_empty() { return }
-      index = choice % drawn.parts.sections.size
-      spot = Spot { is_on_first_sheet: drawn.parts.sections[index].at.sheet != 1, x, y }
-      transfer_on_both(edit drawn, edit paper, index, spot.point(), orientation)
-    }
-  }
-}
-
-fn expect_agreement(drawn: Design, paper: Paper) {
-  found = drawn.nets()
-  points = pin_points(drawn) + paper.labels.keys() + drawn.wires.map(wire => wire.from)
-  expect points.map(a => points.map(b => found.at_point(a) == found.at_point(b)))
-    == paper.connections(points)
-
-  // Nothing is hidden under a part.
-  for section in drawn.parts.sections {
-    body = section.footprint().body
-    expect not paper.ink.any(line => body.has(line.0)) and not points.any(at => body.has(at))
-  }
-
-  shown = Snapshot.of(drawn)
-  expect_pin_warnings(drawn, paper, shown.warnings)
-  expect_joined_rails(drawn, paper, shown.warnings)
-  expect_shorted_batteries(drawn, paper, shown.warnings)
-  expect_missing_sections(drawn, shown.warnings)
-  expect_connection_list(drawn, paper, shown.value)
-}
-
-fn expect_pin_warnings(drawn: Design, paper: Paper, warned: [Warning]) {
-  for pin in drawn.pins() {
-    reached = paper.reached_from(pin.at)
-    is_alone = pin_points(drawn).count(at => reached.has(at)) == 1
-    expect warned.count(warning => warning == :loose_pin(pin))
-      == if is_alone and not pin.is_unused { 1 } else { 0 }
-    expect warned.count(warning => warning == :marked_pin(pin))
-      == if pin.is_unused and not is_alone { 1 } else { 0 }
-  }
-}
-
-fn expect_shorted_batteries(drawn: Design, paper: Paper, warned: [Warning]) {
-  var expected = List<(Text, Point)>()
-  for section in drawn.parts.sections.sorted_by(section => section.part_name) {
-    if section.symbol != :stock(:battery) { continue }
-    [plus, minus] = section.pins() else panic("a battery has two pins")
-    if paper.reached_from(plus.at).has(minus.at) {
-      expected.push(("Battery {section.part_name} is shorted.", plus.at))
-    }
-  }
-
-  expect warned
-      .filter(warning => warning is :shorted_battery(_))
-      .map(warning => ("{warning}", warning.place()))
-    == expected
-}
-
-fn expect_missing_sections(drawn: Design, warned: [Warning]) {
-  messages = drawn.parts.sections.flat_map(section => {
-    unplaced_letters(drawn, section)
-      .map(letter => "Section {section.part_name}{letter} isn't placed.")
-  })
-
-  expect warned
-      .filter(warning => warning is :missing_section(_))
-      .map(warning => "{warning}")
-      .sorted()
-    == Set.of(messages).keys().sorted()
-}
-
-// The warnings on a net name all of its rails if it has several, with as few pairs as can do that.
-fn expect_joined_rails(drawn: Design, paper: Paper, warned: [Warning]) {
-  supplies = LabelName.all.filter(name => name.counts_as_rail).map(name => name.text)
-  for label in drawn.labels {
-    reached = paper.reached_from(label.at)
-    rails = drawn.labels.filter(
-      other => (other.is_rail or supplies.has(other.name)) and reached.has(other.at)
-    )
-    names = Set.of(rails.map(rail => "{rail.name}"))
-    var named = Set<Text>(), count = 0
-    for warning in warned {
-      if warning is :joined_rails(a, b) and reached.has(b.at) {
-        expect rails.has(a) and rails.has(b)
-        named.extend([a.name, b.name])
-        count += 1
-      }
-    }
-
-    expect count == max(names.size - 1, 0) and (count == 0 or named == names)
-  }
-}
-
-fn expect_connection_list(drawn: Design, paper: Paper, shown: Snapshot) {
-  var listed = List<Listing>(), titles = List<Text>(), warned = List<Text>()
-  for line in lists.connection_list(shown).lines() {
-    (title, some(rest)) = line.cut_text(": ") else continue
-    if title == "Warning" {
-      warned.push(rest)
-    } else {
-      listed.push(Listing.read(title, rest))
-      if title == "unconnected" { expect rest.words().count() == 1 } else { titles.push(title) }
-    }
-  }
-
-  nets = Set.of(pin_points(drawn).map(at => paper.listing(drawn, at)))
-  expect listed.sorted() == nets.keys().sorted()
-  expect Set.of(titles).size == titles.size
-  expect warned == shown.warnings.map(warning => "{warning}")
-}
-
-// Returns the steps that changed the design.
-fn play(steps: [Step]) -> ignorable List<Step> {
-  var drawn = Design.new(), paper = Paper {}, taken = List<Step>()
-  drawn.add_sheet("Second")
-  for step in steps {
-    before = copy drawn
-    take_step(edit drawn, edit paper, step) catch _ { expect drawn == before }
-    if drawn != before { taken.push(step) }
-    expect_agreement(drawn, paper)
-  }
-
-  expect reopened(drawn) == drawn
-  taken
-}
 
 test "the nets are what a reader of the drawing would find" (steps: List<Step>) {
   set_time_limit(120s)
@@ -347,8 +36,6 @@ test "and they still are on a busy sheet" (steps: [Step; 8]) {
   start.extend([:wire(spot_at(9, 1), :down, 6), :wire(spot_at(3, 0), :right, 4)])
   play(start + steps)
 }
-
-fn spot_at(x: Coordinate, y: Coordinate) -> Spot { Spot { is_on_first_sheet: true, x, y } }
 
 test "a wired symbol of one's own can be dragged, however it's turned" {
   orientation = any_orientation()
