@@ -1,9 +1,5 @@
-import ./testing/samples { connections_of, draw, point, two_resistors, wire }
-
-fn shifted(drawn: Design, dx: Int, dy: Int) -> Design {
-  section = drawn.parts.sections[0]
-  dragged(drawn, 0, section.at.plus(dx, dy), section.orientation)
-}
+import ./testing/samples { any_orientation, draw, point, shifted, two_resistors, wire }
+import ./testing/steps { Step, play, spot_at }
 
 test "a wire stretches, bends, straightens again, and vanishes when the pins meet" {
   var drawn = two_resistors()
@@ -89,115 +85,32 @@ test "a move is refused if its wire can't follow" {
   expect shifted(drawn, 0, 20) fails Refusal.no_route
 }
 
-// R1 is at the origin, with a wire from its right pin to the label A.
-fn tagged_resistor(label_x: Int) -> Design {
-  var drawn = Design.new()
-  drawn.place_new_part(Section.new(:stock(:resistor), point(0, 0)))
-  draw(edit drawn, [(2, 0), (label_x, 0)])
-  drawn.put_label(Label { at: point(label_x, 0), name: "A" })
-  drawn
+test "a wired symbol of one's own can be dragged, however it's turned" {
+  orientation = any_orientation()
+  steps: List<Step> = [
+    :place_own([:left, :left, :right, :up, :down], spot_at(0, 0), Orientation {}),
+    :place(:resistor, spot_at(9, 9), Orientation {}),
+    :wire_from_pin(0, :left, 9),
+    :wire_from_pin(3, :up, 9),
+    :wire_between_pins(2, 5),
+    :label_pin(4, :a, true),
+    :drag(0, -1, 1, orientation),
+  ]
+  expect play(steps) == steps
 }
 
-fn lists_just_a(drawn: Design) -> Bool { connections_of(drawn).starts_with("A: R1.2\n") }
-
-test "a tag turns and flips with its part" {
-  turned = dragged(tagged_resistor(7), 0, point(0, 0), Orientation {}.turned())
-  expect turned.labels[0].at == point(0, 7) and turned.wires == [wire(0, 2, 0, 7)]
-  flipped = dragged(tagged_resistor(7), 0, point(0, 0), Orientation {}.mirrored())
-  expect flipped.labels[0].at == point(-7, 0) and flipped.wires == [wire(-7, 0, -2, 0)]
-  expect lists_just_a(turned) and lists_just_a(flipped)
-}
-
-test "a wire of six squares isn't a tag" {
-  after = shifted(tagged_resistor(8), 0, 2)
-  expect after.labels[0].at == point(8, 0) and lists_just_a(after)
-}
-
-type Intruder = branch | label | pin
-
-test "nor is one that anything else touches" {
-  var drawn = tagged_resistor(6)
-  x = each(2, 4, 6)
-  match each(Intruder.all) {
-    :branch => draw(edit drawn, [(x, 0), (x, -3)])
-    :label => drawn.put_label(Label { at: point(min(x, 5), 0), name: "A" })
-    :pin => drawn.place_new_part(Section {
-      ..Section.new(:stock(:diode), point(x, -2)),
-      orientation: Orientation {}.turned(),
-    })
-  }
-
-  expect shifted(drawn, 0, 4).labels[0].at == point(6, 0)
-}
-
-test "a tag may cross a wire, both before a move and after it" {
-  var drawn = tagged_resistor(6)
-  draw(edit drawn, [(4, -9), (4, 9)])
-  expect shifted(drawn, 0, 2).wires == [wire(4, -9, 4, 9), wire(2, 2, 6, 2)]
-}
-
-type Obstacle = other_net | bare_wire | same_wire | same_name | body
-
-test "every label stays if one tag would touch something new, or be under a part" {
-  var drawn = tagged_resistor(4)
-  if each(false, true) {
-    draw(edit drawn, [(-2, 0), (-4, 0)])
-    drawn.put_label(Label { at: point(-4, 0), name: "GND", is_rail: true })
-  }
-
-  match each(Obstacle.all) {
-    :other_net => {
-      draw(edit drawn, [(4, 2), (8, 2)])
-      drawn.put_label(Label { at: point(8, 2), name: "B" })
-    }
-    :bare_wire => draw(edit drawn, [(3, 2), (3, 5)])
-    :same_wire => draw(edit drawn, [(2, 2), (4, 2)])
-    :same_name => drawn.put_label(Label { at: point(3, 2), name: "A" })
-    :body => drawn.place_new_part(Section.new(:stock(:jack), point(5, 3)))
-  }
-
-  after = shifted(drawn, 0, 2)
-  expect after.parts.sections[0].at == point(0, 2) and after.labels == drawn.labels
-  expect lists_just_a(after)
-}
-
-test "a label stays if its tag would leave the sheet" {
-  expect shifted(tagged_resistor(4), 999_999_997, 2).labels[0].at == point(4, 0)
-}
-
-// Asks the check about a drag of R1 that ended where it began.
-fn allows(before: Design, after: Design) -> Bool {
-  move_check.check(before, after, 0) catch _ { return false }
-  true
-}
-
-test "the check refuses a net that's split, and two that are joined" {
-  apart = two_resistors()
-  var wired = two_resistors()
-  draw(edit wired, [(2, 0), (8, 0)])
-  expect allows(wired, wired)
-  expect not allows(wired, apart) and not allows(apart, wired)
-}
-
-test "the check refuses to join two rails that have no pin, or to part them" {
-  var apart = two_resistors()
-  apart.put_label(Label { at: point(0, 5), name: "GND", is_rail: true })
-  apart.put_label(Label { at: point(4, 5), name: "+9V", is_rail: true })
-  var joined = copy apart
-  draw(edit joined, [(0, 5), (4, 5)])
-  expect not allows(apart, joined) and not allows(joined, apart)
-}
-
-test "the check lets a new wire cross one that reaches nothing, but not join it or erase it" {
-  var before = two_resistors()
-  draw(edit before, [(5, -2), (5, 2)])
-  var crossed = copy before
-  draw(edit crossed, [(2, 0), (6, 0)])
-  expect allows(before, crossed)
-
-  var dotted = crossed, at_its_end = copy before
-  dotted.toggle_dot(point(5, 0))
-  draw(edit at_its_end, [(2, 0), (2, 2), (6, 2)])
-  expect not allows(before, dotted) and not allows(before, at_its_end)
-  expect not allows(before, two_resistors())
+test "wired and marked sections swap and are dragged, however they're turned" (
+  orientation: Orientation,
+) {
+  steps: List<Step> = [
+    :place(:dpdt_switch, spot_at(1, 1), Orientation {}),
+    :place_section(0, spot_at(8, 8), orientation),
+    :wire_from_pin(1, :right, 4),
+    :label(spot_at(7, 0), :a, false),
+    :label_pin(3, :a, false),
+    :mark_unused(5),
+    :name_section(0, 0, 1),
+    :drag(0, 0, -2, orientation),
+  ]
+  expect play(steps) == steps
 }

@@ -1,7 +1,7 @@
 import ./app { App }
 import ./design { Design, Label }
-import ./model { random_drawing }
 import ./testing/paper { Paper, terminal_points }
+import ./testing/random_drawings { random_drawing }
 import ./testing/samples { origin, point }
 
 // A character's place on a sheet: the point that it shows, and 1 if it's in the gap after that.

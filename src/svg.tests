@@ -1,8 +1,8 @@
 import ./design { Design }
 import ./geometry { Orientation }
-import ./model { random_drawing }
 import ./symbols { Letter, Stock, Symbol }
 import ./testing/paper { Paper }
+import ./testing/random_drawings { random_drawing }
 import ./testing/samples { any_orientation, point, stock_sections, wire }
 import ./testing/svg_reader { Pixel, Shape }
 

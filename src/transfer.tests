@@ -1,6 +1,10 @@
 import ./geometry { SheetId }
+import ./parts { PartName }
 import ./symbols { OwnPin, OwnSymbol }
 import ./testing/bench { Bench, escape }
+import ./testing/comparisons { expect_agreement }
+import ./testing/paper_moves { transfer_on_both }
+import ./testing/random_drawings { random_drawing }
 import ./testing/samples { pedal_design, point, reopened, two_resistors, wire }
 import ./wiring { Wire }
 
@@ -75,7 +79,7 @@ test "a name that an earlier move left isn't used for another net" {
   expect transferred(drawn, 1, point(10, 0, sheet: 2), Orientation {}).labels_on(1).has("N$3 12,0")
 }
 
-test "nor is one that another pin has just been given" {
+test "a name that one pin has just been given isn't used for another net" {
   pins: List<OwnPin> = [OwnPin { name: "B", side: :left }, OwnPin { name: "A", side: :right }]
   var drawn = Design.new()
   drawn.add_sheet("Second")
@@ -87,7 +91,7 @@ test "nor is one that another pin has just been given" {
   expect sent_away(drawn).labels_on(2) == ["N$2 -3,0", "N$3 3,0"]
 }
 
-test "it's refused if the part would cover something, or its tag would be under a part" {
+test "a transfer is refused if the part would cover something, or its tag would be under a part" {
   var wired = tagged_pair(), labeled = tagged_pair(), crowded = tagged_pair()
   wired.add_wires([wire(0, -3, 0, 3, sheet: 2)])
   labeled.put_label(Label { at: point(1, 0, sheet: 2), name: "X" })
@@ -97,7 +101,7 @@ test "it's refused if the part would cover something, or its tag would be under 
   expect sent_away(crowded) fails Refusal.on_a_part
 }
 
-test "it's refused if it would leave a label under a part, in a file that was edited by hand" {
+test "a transfer is refused if it would leave a label under a part, in a hand-edited file" {
   var contents = tagged_pair().contents()
   contents.sections.push(Section.new(:stock(:jack), point(3, 1)))
   expect sent_away(Design.of(contents)) fails Refusal.on_a_part
@@ -316,4 +320,34 @@ test "a part that's turned on another sheet and brought back is just dragged, wi
     and after.parts.sections[0].orientation.swaps_axes
   expect after.labels == [Label { at: point(0, -1), name: "IN" }]
   expect bench.connections()[..2] == ["IN: R1.1", "net1: R1.2 R2.1"]
+}
+
+// A transfer that always refused would keep its claims.
+test "the parts of a busy drawing can all be taken to empty sheets, one by one" (seed: u64) {
+  set_time_limit(120s)
+  (busy, busy_paper) = random_drawing(seed)
+  var drawn = copy busy, paper = busy_paper
+  for index, section in busy.parts.sections {
+    drawn.add_sheet("Empty")
+    at = Point { sheet: drawn.last_sheet_id(), x: 0, y: 0 }
+    transfer_on_both(edit drawn, edit paper, index, at, section.orientation)
+    expect_agreement(drawn, paper)
+  }
+}
+
+// A label that depended on a part's name would be wrong once that had changed.
+test "a move's labels are the same whatever the parts are called" (seed: u64) {
+  set_time_limit(120s)
+  var drawn = random_drawing(seed).0
+  drawn.add_sheet("Empty")
+  at = Point { sheet: drawn.last_sheet_id(), x: 0, y: 0 }
+  var renamed = copy drawn
+  for index in 0..drawn.parts.sections.size {
+    renamed.rename_part(index, PartName { prefix: "X", number: 50 + index })
+  }
+
+  for index, section in drawn.parts.sections {
+    expect transferred(renamed, index, at, section.orientation).labels
+      == transferred(drawn, index, at, section.orientation).labels
+  }
 }

@@ -1,7 +1,7 @@
 import ./design { Design, Label }
-import ./model { random_drawing }
 import ./testing/bench { Bench, clear_line, command_keys, escape }
 import ./testing/paper { Listing, terminal_points }
+import ./testing/random_drawings { random_drawing }
 import ./testing/samples { origin, point, reopened, wire }
 
 fn screen_after(typed: Str) -> Text {

@@ -1,5 +1,11 @@
+import random
+import ./geometry { Orientation }
+import ./symbols { Stock }
 import ./testing/bench { Bench, clear_line }
+import ./testing/paper { Paper }
+import ./testing/random_drawings { random_name, random_orientation, random_step }
 import ./testing/samples { point, reopened, warnings_of, wire }
+import ./testing/steps { LabelName, Spot, Step, play, spot_at, take_step }
 
 fn Design.rail(edit self, name: Str, at: Point) { @put_label(Label { at, name, is_rail: true }) }
 
@@ -44,14 +50,6 @@ test "rails are joined through a label on another sheet, but not through a part"
     == ["The supply rails GND and +9V are joined.", "The supply rails GND and VB are joined."]
 }
 
-test "a section that covers another of its own part is warned of by its letter" {
-  var contents = Design.new().contents()
-  first = Section.new(:stock(:dual_op_amp), point(0, 0))
-  contents.sections.extend([Section { ..first, letter: 'C', at: point(3, 0) }, first])
-  expect warnings_of(Design.of(contents)).filter(message => message.contains("under"))
-    == ["Something is under U1C."]
-}
-
 test "missing sections come after marked pins and before loose ones, and lead to the first letter" {
   var drawn = Design.new()
   quad = Section.new(:stock(:quad_op_amp), point(0, 0))
@@ -86,7 +84,7 @@ test "a plain label that's GND or a voltage counts as a rail" {
   expect bench.warnings() == ["The supply rails GND and {name} are joined."]
 }
 
-test "one with any other name doesn't" {
+test "a plain label with any other name doesn't count as a rail" {
   name = each("GND", "VCC", "AGND", "9VREF", "V5", "+9", "GND2", "٩V", "９V")
   expect wire_between("t{name}\r", "g").warnings().is_empty()
 }
@@ -124,4 +122,69 @@ test "a symbol of my own is never a shorted battery, whatever it's called" {
   bench.press("s\rBattery\t{clear_line}BT\t+\t-\r\r")
   for pin in bench.drawn().pins() { bench.press_at(pin.at.x, pin.at.y, "g") }
   expect bench.connections() == ["GND: BT1.+ BT1.-"]
+}
+
+// Random edits seldom bring marked pins together.
+test "a cross comes and goes where three pins meet, whichever of them were marked before" {
+  var drawn = Design.new(), paper = Paper {}
+  for (x, y, swaps_axes) in [(5, 5, false), (1, 5, false), (3, 7, true)] {
+    drawn.place_new_part(Section {
+      ..Section.new(:stock(:resistor), spot_at(x, y).point()),
+      orientation: Orientation { swaps_axes },
+      unused_pins: each("", "1", "2", "1 2").words().map(name => "{name}"),
+    })
+  }
+
+  for _ in 0..2 { take_step(edit drawn, edit paper, :mark_unused(0)) }
+}
+
+test "three rails that are joined, on two sheets, are all named" {
+  elsewhere = Spot { is_on_first_sheet: false, x: 0, y: 0 }
+  steps: List<Step> = [
+    :wire(spot_at(0, 0), :right, 5),
+    :label(spot_at(0, 0), :a, true),
+    :label(spot_at(5, 0), :numbered, false),
+    :wire(elsewhere, :down, 5),
+    :label(elsewhere, :numbered, true),
+    :label(Spot { ..elsewhere, y: 3 }, :ground, true),
+  ]
+  expect play(steps) == steps
+}
+
+test "any two labels are warned of just if both are supplies, on one sheet or through another" {
+  elsewhere = Spot { is_on_first_sheet: false, x: 0, y: 0 }
+  var steps: List<Step> = [
+    :wire(spot_at(0, 0), :right, 5),
+    :label(spot_at(0, 0), each(LabelName.all), each(false, true)),
+  ]
+  var far_end = spot_at(5, 0)
+  if each(false, true) {
+    steps.extend([
+      :label(far_end, :numbered, false),
+      :wire(elsewhere, :down, 5),
+      :label(elsewhere, :numbered, false),
+    ])
+    far_end = Spot { ..elsewhere, y: 5 }
+  }
+
+  steps.push(:label(far_end, each(LabelName.all), each(false, true)))
+  expect play(steps) == steps
+}
+
+// Random edits seldom short a battery. These have three, and a capacitor whose pins are + and -
+// too.
+test "a battery is warned of just while its pins are joined, by whatever means" (seed: u64) {
+  set_time_limit(120s)
+  var rng = random.new(seed), steps = List<Step>()
+  for i, stock in [Stock.battery, Stock.electrolytic, Stock.battery, Stock.battery] {
+    spot = Spot { is_on_first_sheet: i < 3, x: 8 - 2 * i, y: 3 * i }
+    steps.push(:place(stock, spot, random_orientation(edit rng)))
+  }
+
+  for _ in 0..8 {
+    steps.push(:label_pin(u8(rng.below(8)), random_name(edit rng), rng.chance(0.5)))
+    steps.push(random_step(edit rng))
+  }
+
+  play(steps)
 }

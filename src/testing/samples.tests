@@ -1,5 +1,6 @@
 // The points, wires and small drawings that many tests begin with.
 import ../design { Design }
+import ../drag
 import ../file_format
 import ../geometry { Orientation, Point, SheetId }
 import ../lists
@@ -56,3 +57,9 @@ pub fn connections_of(drawn: Design) -> Text { lists.connection_list(Snapshot.of
 
 // Returns the design as it would be once it had been saved and opened again.
 pub fn reopened(drawn: Design) -> Design { file_format.decode(file_format.encode(drawn)) }
+
+// Drags the design's first section, without turning it.
+pub fn shifted(drawn: Design, dx: Int, dy: Int) -> Design {
+  section = drawn.parts.sections[0]
+  drag.dragged(drawn, 0, section.at.plus(dx, dy), section.orientation)
+}
