@@ -1,9 +1,11 @@
 import random
+import server/scenarios { CommandResult, read_file, run_command, write_file }
 import ./design { Label }
 import ./parts { PartName }
+import ./testing/machine { file, on_machine, open_editor, press }
 import ./testing/paper { Paper }
 import ./testing/random_drawings { random_direction, random_orientation, random_symbol }
-import ./testing/samples { point, warnings_of }
+import ./testing/samples { pedal_file, point, warnings_of }
 import ./warnings
 import ./wiring { Wire }
 
@@ -80,4 +82,26 @@ test "a section that covers another of its own part is warned of by its letter" 
   contents.sections.extend([Section { ..first, letter: 'C', at: point(3, 0) }, first])
   expect warnings_of(Design.of(contents)).filter(message => message.contains("under"))
     == ["Something is under U1C."]
+}
+
+test "a wire that's hidden under a part is warned of until it's erased" with scenarios {
+  on_machine(() => {
+    short = `{"from": {"sheet": 1, "x": -15, "y": 0}, "to": {"sheet": 1, "x": -11, "y": 0}}`
+    write_file(file, pedal_file.replace(`"wires": [`, "\"wires\": [{short},"))
+    expect run_command("fuzz --export") == CommandResult { stderr: "Something is under C1.\n" }
+    listed = read_file("fuzz/connections.txt") else panic("nothing was exported")
+    expect listed.contains("\nnet2: C1.1 C1.2 J1.TIP Q1.B R1.1\n")
+    expect listed.ends_with("\nWarning: Something is under C1.\n")
+
+    editor = open_editor()
+    press(editor, "", "! Something is under C1")
+    press(editor, "!\r", "-14,0")
+    press(editor, "ld", "No warnings")
+    press(editor, "e", "Exported")
+    mended = read_file("fuzz/connections.txt")
+    editor.signal(:kill)
+    write_file(file, pedal_file)
+    expect run_command("fuzz --export") == CommandResult {}
+    expect read_file("fuzz/connections.txt") == mended
+  })
 }

@@ -1,16 +1,10 @@
 import ./design { Design, Label }
-import ./testing/bench { Bench, clear_line, command_keys, escape }
+import ./testing/bench {
+  Bench, clear_line, command_keys, drawing_after, escape, names_after, screen_after,
+}
 import ./testing/paper { Listing, terminal_points }
 import ./testing/random_drawings { random_drawing }
 import ./testing/samples { origin, point, reopened, wire }
-
-fn screen_after(typed: Str) -> Text {
-  var bench = Bench.new()
-  bench.press(typed).text()
-}
-
-// Moves the cursor off the drawing afterward, so that nothing is lit.
-fn drawing_after(typed: Str) -> Text { screen_after("{typed}JJkk") }
 
 test "letters and arrows move the cursor, and Shift moves it further" {
   expect screen_after("llj").contains("2,1")
@@ -82,12 +76,6 @@ test "a crossing has a dot only while one is put there" {
 test "a wire that ends on another has a dot, which goes when it's erased" {
   expect drawing_after("wllll\rhhwjj\r").contains("○───●───○")
   expect drawing_after("wllll\rhhwjj\rd").contains("○───────○")
-}
-
-fn names_after(typed: Str) -> Text {
-  var bench = Bench.new()
-  bench.press(typed)
-  bench.drawn().parts.sections.map(section => "{section.part_name}").join(" ")
 }
 
 test "a part shows its name and its value, and a copy has the value too" {
@@ -177,12 +165,8 @@ test "the line below the sheet says what's under the cursor" {
 // OUT is on the first and third of three sheets, and the cursor is on the first one's wire.
 const three_sheets = "wlll\rtout\rh+Power\r+Tone\rJJwL\rtout\rj1"
 
-test "sheets are added, retitled, turned and deleted" {
+test "sheets are added and retitled, and a key for one that can't be opened says why" {
   expect screen_after("+Power\rT supply\r").contains("1 Main  2 Power supply")
-  expect names_after("ares\r\r+\racap\r\r\tDy") == "C1"
-  expect names_after("ares\r\r+\racap\r\r+\r\x1b[ZDy") == "R1"
-  expect names_after("ares\r\r+\r1Dyu") == "R1"
-  expect screen_after("D").contains("The only sheet can't be deleted.")
   expect screen_after("7").contains("There's no sheet 7.")
   expect screen_after("w\t").contains("Press Enter to finish this first")
 }
@@ -193,11 +177,6 @@ test "a new part or a copy is taken to another sheet, but a wire that's being dr
   [_, added] = bench.drawn().parts.sections else panic("there are two parts")
   expect (added.at.sheet, added.at.x, added.at.y) == (3, 0, 5) and added.orientation.swaps_axes
   expect bench.press("Lw1").text().contains("Press Enter to finish this first")
-}
-
-test "undoing a new sheet, or redoing its deletion, leaves the cursor on one that exists" {
-  expect not screen_after("+Power\ru").contains("Power")
-  expect not screen_after("+Power\rDuU").contains("Power")
 }
 
 test "a net lights up on every sheet that has it" {

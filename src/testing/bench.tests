@@ -76,3 +76,17 @@ pub fn Bench.connections(self) -> List<Text> {
 pub fn Bench.parts_rows(self) -> List<Text> {
   lists.parts_list(@drawn()).lines()[1..].map(line => "{line}")
 }
+
+pub fn screen_after(typed: Str) -> Text {
+  var bench = Bench.new()
+  bench.press(typed).text()
+}
+
+// Moves the cursor off the drawing afterward, so that nothing is lit.
+pub fn drawing_after(typed: Str) -> Text { screen_after("{typed}JJkk") }
+
+pub fn names_after(typed: Str) -> Text {
+  var bench = Bench.new()
+  bench.press(typed)
+  bench.drawn().parts.sections.map(section => "{section.part_name}").join(" ")
+}

@@ -1,4 +1,9 @@
-import ./testing/bench { Bench, command_keys }
+// No sheet that has anything on it is deleted without my yes.
+import server/scenarios
+import ./design { Design }
+import ./geometry { SheetId }
+import ./testing/bench { Bench, command_keys, names_after, screen_after }
+import ./testing/machine { on_machine, open_pedal, press, press_and_pause, saved_sheet_count }
 
 const question = "Delete this sheet?"
 
@@ -88,4 +93,35 @@ test "redoing a sheet's deletion asks no question" {
   var bench = Bench.with_pedal()
   expect not bench.press("DyuU").text().contains(question)
   expect bench.drawn().sheets.size == 1 and bench.drawn().parts.sections.size == 6
+}
+
+test "D deletes the sheet that Tab, Shift-Tab or a digit has led to" {
+  expect names_after("ares\r\r+\racap\r\r\tDy") == "C1"
+  expect names_after("ares\r\r+\racap\r\r+\r\x1b[ZDy") == "R1"
+  expect names_after("ares\r\r+\r1Dyu") == "R1"
+  expect screen_after("D").contains("The only sheet can't be deleted.")
+}
+
+test "undoing a new sheet, or redoing its deletion, leaves the cursor on one that exists" {
+  expect not screen_after("+Power\ru").contains("Power")
+  expect not screen_after("+Power\rDuU").contains("Power")
+}
+
+test "Ctrl-C quits while D is asking, and keeps the sheet" with scenarios {
+  on_machine(() => {
+    editor = open_pedal()
+    press(editor, "+\rtX\rD", "Delete this sheet?")
+    editor.type_text("\x03")
+    expect editor.wait_for_exit(1s) == 130 and saved_sheet_count() == 3
+  })
+}
+
+test "Ctrl-Z gives the terminal back while D is asking, and keeps the sheet" with scenarios {
+  leave_full_screen = "\x1b[?1049l"
+  on_machine(() => {
+    editor = open_pedal()
+    press_and_pause(editor, "+\rtX\rD\x1a")
+    expect editor.terminal_output().contains(leave_full_screen) and editor.exit_code() is none
+    expect saved_sheet_count() == 3
+  })
 }
