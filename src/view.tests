@@ -1,10 +1,11 @@
 import ./design { Design, Label }
 import ./testing/bench {
-  Bench, clear_line, command_keys, drawing_after, escape, names_after, screen_after,
+  Bench, buffer_form, clear_line, command_keys, crossing, drawing_after, escape, names_after,
+  screen_after, two_diodes,
 }
 import ./testing/paper { Listing, terminal_points }
 import ./testing/random_drawings { random_drawing }
-import ./testing/samples { origin, point, reopened, wire }
+import ./testing/samples { point, reopened }
 
 test "letters and arrows move the cursor, and Shift moves it further" {
   expect screen_after("llj").contains("2,1")
@@ -20,68 +21,10 @@ test "the cursor stays on a screen of any size" (columns: u8, rows: u8, strides:
   }
 }
 
-test "a part is found by its title, turned, placed and erased" {
-  expect screen_after("ares\r\r").contains("○─\u{2571}\u{2572}")
-  expect screen_after("adio\rrr\r").contains("○──┤◀───○")
-  expect screen_after("adio\rf\r").contains("○──┤◀───○")
-  expect screen_after("a\x1b[B\r\r").contains("○──┤ ├──○")
-  expect not screen_after("adio\r\rd").contains("○")
-  expect not screen_after("adio\r{escape}").contains("○")
-}
-
-test "a part that has sections starts at A, and its symbols are listed after the single ones" {
-  expect screen_after("adual op\r\r").contains("U1A: Dual op amp")
-  expect drawing_after("adual op\r\ra3pdt\rLL\r").contains("SW1A")
-  expect App.new(Design.new()).symbols_matching("")[13..].map(symbol => symbol.title()).join(", ")
-    == "Battery, Dual op amp, Quad op amp, DPDT switch, 3PDT switch, Dual potentiometer"
-}
-
-test "a search that finds nothing places nothing" {
-  expect screen_after("azzz\r").contains("Add a part")
-}
-
-test "parts can meet at their pins, but can't overlap" {
-  expect screen_after("adio\r\radio\rllll\r").contains("○───▶├──────▶├──○")
-  expect screen_after("adio\r\radio\rlll\r").contains("A part is in the way.")
-}
-
 test "the help lists every key" {
   for command in Command.all {
     expect screen_after("?").contains("{command.key}  {command.help}")
   }
-}
-
-// Two wires that cross at 2,0, where the cursor is left.
-const crossing = "wllll\rhhkkwjjjj\rkk"
-
-test "a wire follows the cursor, until Enter keeps it or Esc drops it" {
-  expect drawing_after("wlllhjj\r").contains("○───┐")
-  expect drawing_after("wllw").contains("○───○")
-  expect not screen_after("wlll{escape}").contains("○")
-}
-
-test "a wire stops at a part, and a part can't be put on a wire" {
-  expect screen_after("adio\r\rHwL").contains("A part is in the way.")
-  expect drawing_after("adio\r\rHwL\r").contains("○─────────▶├──○")
-  expect screen_after("wL\radio\r\r").contains("A wire is in the way.")
-}
-
-test "a crossing has a dot only while one is put there" {
-  expect drawing_after(crossing).contains("○───│───○")
-  expect drawing_after("{crossing}.").contains("○───●───○")
-  expect drawing_after("{crossing}..").contains("○───│───○")
-  expect screen_after("{crossing}l.").contains("A dot goes where two wires cross.")
-}
-
-test "a wire that ends on another has a dot, which goes when it's erased" {
-  expect drawing_after("wllll\rhhwjj\r").contains("○───●───○")
-  expect drawing_after("wllll\rhhwjj\rd").contains("○───────○")
-}
-
-test "a part shows its name and its value, and a copy has the value too" {
-  screen = drawing_after("ares\r\rv 4.7kΩ \rcLL\r")
-  expect screen.contains("R1") and screen.contains("R2") and screen.count("4.7kΩ") == 2
-  expect screen_after("v").contains("Put the cursor on a part first.")
 }
 
 test "a caption moves out of a wire's way" {
@@ -115,36 +58,6 @@ test "an edit ends what could be redone, unless it changes nothing" {
   expect names_after("ares\r\rcLL\ruNU") == "R1 R2"
 }
 
-test "a label is one word, which is shown in capitals and can be changed or erased" {
-  expect drawing_after("wll\rtout\r").contains("○───◆ OUT")
-  expect drawing_after("wll\rtout\rt2\r").contains("○───◆ OUT2")
-  expect drawing_after("wll\rtout\rd").contains("○───○")
-  expect screen_after("tmy net\r").contains("A label is one word")
-  expect drawing_after("p+9v\r").contains("+9V") and drawing_after("wll\rg").contains("○───▽")
-}
-
-test "labels that read the same are joined, however their letters were typed or pasted" {
-  (first, second) = each(
-    ("R\u{c9}F", "RE\u{301}F"),
-    ("r\u{e9}f", "re\u{301}f"),
-    ("8\u{3a9}", "8\u{2126}"),
-    ("OUT", "\u{200b}OUT"),
-    ("VBIAS", "V\u{ad}BIAS\u{feff}"),
-  )
-
-  expect screen_after("ares\r\rllp{first}\rJacap\r\rllp{second}\r").contains(": C1.2 R1.2")
-}
-
-test "a label can't be invisible, and two pins can't have names that read the same" {
-  expect screen_after("t\u{200b}\r").contains("A label is one word")
-  expect screen_after("s\rChip\t\tin\tin\u{200b}\r").contains("Two pins have the same name.")
-}
-
-test "a label never joins two wires that cross" {
-  expect screen_after("{crossing}g").contains("Wires can't cross at a label")
-  expect screen_after("wllll\rhhgkkwJ").contains("Wires can't cross at a label")
-}
-
 test "the net under the cursor lights up, and the wire that crosses it doesn't" {
   on_level = screen_after("{crossing}l")
   on_upright = screen_after("{crossing}k")
@@ -169,14 +82,6 @@ test "sheets are added and retitled, and a key for one that can't be opened says
   expect screen_after("+Power\rT supply\r").contains("1 Main  2 Power supply")
   expect screen_after("7").contains("There's no sheet 7.")
   expect screen_after("w\t").contains("Press Enter to finish this first")
-}
-
-test "a new part or a copy is taken to another sheet, but a wire that's being drawn isn't" {
-  var bench = Bench.new()
-  bench.press("+\r+\rJ1adio\r\r{each("c", "ares\r")}r{each("3", "\t\t", "\x1b[Z", "73")}\r")
-  [_, added] = bench.drawn().parts.sections else panic("there are two parts")
-  expect (added.at.sheet, added.at.x, added.at.y) == (3, 0, 5) and added.orientation.swaps_axes
-  expect bench.press("Lw1").text().contains("Press Enter to finish this first")
 }
 
 test "a net lights up on every sheet that has it" {
@@ -245,9 +150,6 @@ test "the warnings are listed worst first, and the top line counts only loose pi
   }
 }
 
-// D1's cathode is wired to D2's anode, and the cursor is on D2.
-const two_diodes = "adio\r\rcLL\rhhwHh\rLlll"
-
 test "a dragged part takes its wire along, and Esc puts it back" {
   expect drawing_after("{two_diodes}mhhh\r").contains("○───▶├────────────▶├──○")
   expect screen_after("{two_diodes}mjjr\rkk").contains("Net: D1.K D2.A")
@@ -269,14 +171,6 @@ test "a pin's unused mark can be taken off where it meets another pin" {
   met = "{two_diodes}hhxllmHh\rhh"
   expect screen_after(met).contains("├──×───▶")
   expect not screen_after("{met}x").contains("×")
-}
-
-const buffer_form = "s\rBuffer\t\tin\tout\tv+\tgnd"
-
-test "a symbol of one's own is previewed, placed and wired" {
-  expect screen_after(buffer_form).contains("○─┤ IN    OUT ├─○")
-  expect screen_after("{buffer_form}\r\r").contains("U1: Buffer")
-  expect screen_after("{buffer_form}\r\rabuf\rLL\rhhhhwhh").contains("Net: U1.OUT U2.IN")
 }
 
 test "the line below the sheet leaves out a value that's the same as the title" {
@@ -316,21 +210,6 @@ test "a chip with 16 tags takes them all along, and one undo puts them back" {
   expect bench.label_place("P1") == (0, -4) and bench.label_place("P9") == (10, 3)
 }
 
-test "a symbol that's changed or deleted leaves its parts as they were" {
-  changed = "{buffer_form}\r\rs\x1b[B\r\t\t\t2\r"
-  expect screen_after(changed).contains("IN    OUT ├")
-  expect screen_after("{changed}abuf").contains("OUT2")
-  expect screen_after("{changed}s\x1b[B\x1b[3~").contains("IN    OUT ├")
-  expect not screen_after("{changed}s\x1b[B\x1b[3~JJJJs").contains("Buffer")
-}
-
-test "a symbol is refused with a reason" {
-  expect screen_after("s\rChip\r").contains("A symbol needs a title, and at least one pin.")
-  expect screen_after("s\rChip\t1\ta\r").contains("A prefix is letters only")
-  expect screen_after("s\rChip\t\ta\tA\r").contains("Two pins have the same name.")
-  expect screen_after("{buffer_form}\r\r{buffer_form}\r").contains("has that title")
-}
-
 // Each of these is typed as a whole, so that generated runs get past the dialogs.
 const gestures: List<Text> = command_keys
   + ["h", "j", "k", "l", "hh", "ll", "H", "L", "\r", "\r", "\t", "2", escape, "\x1b[B", "\x1b[3~"]
@@ -352,13 +231,6 @@ test "whatever keys are pressed, the design can be saved, and undone to the star
   expect bench.drawn() == Design.new()
 }
 
-test "nothing can be drawn beyond the edge of a sheet, where it couldn't be read back" {
-  var bench = Bench.new()
-  bench.screen.app.cursor.x = 1_000_000_000
-  expect bench.press("wl\r").text().contains("beyond the edge")
-  expect bench.drawn() == Design.new()
-}
-
 test "in a new schematic, a key that has nothing to act on says so" {
   var bench = Bench.new()
   for (key, answer) in [
@@ -369,44 +241,6 @@ test "in a new schematic, a key that has nothing to act on says so" {
   ] {
     expect bench.press(key).text().contains(answer)
   }
-}
-
-test "Space puts a part down or ends a wire, m ends a move, and o says what it did" {
-  var bench = Bench.new()
-  bench.press("ares\r ")
-  expect bench.names() == "R1" and bench.drawn().parts.sections[0].at == origin
-  bench.press("mjjm")
-  expect bench.drawn().parts.sections[0].at == point(0, 2)
-  bench.press_at(2, 2, "wlll ")
-  expect bench.drawn().wires == [wire(2, 2, 5, 2)]
-
-  bench.press_at(0, 2, "")
-  expect bench.press("o").text().contains("R1 is locked.")
-  expect bench.press("o").text().contains("R1 is unlocked.")
-}
-
-test "a dot can't be taken from under a label, and then leaves two whole wires" {
-  var bench = Bench.new()
-  bench.press("wllll\r")
-  expect bench.subject() == "A wire that reaches no pin"
-  bench.press_at(2, -2, "wjjjj\r")
-  bench.press_at(2, 0, ".tA\r")
-  expect bench.press(".").text().contains("A label is in the way.")
-
-  bench.press("\x1b[3~.")
-  expect bench.subject() == "Crossing, not joined. A wire that reaches no pin"
-  saved = reopened(bench.drawn())
-  expect saved.labels.is_empty() and saved.wires == [wire(2, -2, 2, 2), wire(0, 0, 4, 0)]
-}
-
-test "a ground has its name below it, a rail above it, and a plain GND on its right" {
-  var bench = Bench.new()
-  for (x, typed) in [(0, "pAGND\r"), (6, "tGND\r"), (12, "pVCC\r")] { bench.press_at(x, 0, typed) }
-  screen = bench.press("J").text().replace("·", " ")
-  rows = screen.lines().map(line => line.trim_end())
-  middle = rows.find_where(row => row.contains("▽")) else panic("there's no ground")
-  expect rows[middle - 1..middle + 2].map(row => row.trim_prefix(" ".repeat(39)))
-    == ["                        VCC", " ▽           ◆ GND       ▲", "AGND"]
 }
 
 test "a warning leads to another sheet, and each sheet remembers where the cursor was" {

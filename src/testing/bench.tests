@@ -90,3 +90,12 @@ pub fn names_after(typed: Str) -> Text {
   bench.press(typed)
   bench.drawn().parts.sections.map(section => "{section.part_name}").join(" ")
 }
+
+// Two wires that cross at 2,0, where the cursor is left.
+pub const crossing = "wllll\rhhkkwjjjj\rkk"
+
+// D1's cathode is wired to D2's anode, and the cursor is on D2.
+pub const two_diodes = "adio\r\rcLL\rhhwHh\rLlll"
+
+// The form for a symbol of one's own, filled in but not yet entered.
+pub const buffer_form = "s\rBuffer\t\tin\tout\tv+\tgnd"

@@ -63,3 +63,8 @@ pub fn shifted(drawn: Design, dx: Int, dy: Int) -> Design {
   section = drawn.parts.sections[0]
   drag.dragged(drawn, 0, section.at.plus(dx, dy), section.orientation)
 }
+
+pub fn joins(drawn: Design, a: Point, b: Point) -> Bool {
+  found = drawn.nets()
+  found.at(:point(a)) == found.at(:point(b))
+}
