@@ -4,6 +4,7 @@ import extra/tui { Frame, Style }
 import ./geometry { Orientation }
 import ./picture { Viewport }
 import ./snapshot { Snapshot }
+import ./testing/bench { screen_after }
 import ./testing/samples { point, stock_sections, wire }
 import ./wiring { Wire }
 
@@ -212,4 +213,8 @@ test "a row of parts has all its text in the export, and none of it is on other 
       section => section.footprint().body.overlaps(caption.room())
     )
   }
+}
+
+test "a caption moves out of a wire's way" {
+  expect screen_after("ares\r\rv100k\rjhhhwLl\r").contains("100k")
 }

@@ -1,4 +1,9 @@
-import ./testing/samples { any_orientation, draw, point, shifted, two_resistors, wire }
+import ./geometry { Direction }
+import ./testing/bench { Bench, drawing_after, escape, screen_after, two_diodes }
+import ./testing/samples {
+  any_orientation, connections_of, draw, pedal_connections, pedal_design, point, shifted,
+  two_resistors, wire,
+}
 import ./testing/steps { Step, play, spot_at }
 
 test "a wire stretches, bends, straightens again, and vanishes when the pins meet" {
@@ -113,4 +118,35 @@ test "wired and marked sections swap and are dragged, however they're turned" (
     :drag(0, 0, -2, orientation),
   ]
   expect play(steps) == steps
+}
+
+// A drag that always refused would keep its claim, so this shows that ordinary ones go through.
+test "every part of the pedal can be nudged each way, flipped, and taken far off" {
+  pedal = pedal_design()
+  index = each(0..pedal.parts.sections.size)
+  section = pedal.parts.sections[index]
+  for target in Direction.all.map(direction => section.at.step(direction))
+      + [section.at.plus(3, 30)] {
+    expect connections_of(dragged(pedal, index, target, section.orientation)) == pedal_connections
+  }
+
+  expect connections_of(dragged(pedal, index, section.at, section.orientation.mirrored()))
+    == pedal_connections
+}
+
+test "a dragged part takes its wire along, and Esc puts it back" {
+  expect drawing_after("{two_diodes}mhhh\r").contains("○───▶├────────────▶├──○")
+  expect screen_after("{two_diodes}mjjr\rkk").contains("Net: D1.K D2.A")
+  expect screen_after("{two_diodes}f!").contains("Pin D2.K is loose")
+
+  var bench = Bench.new()
+  bench.press("{two_diodes}mjj{escape}")
+  expect bench.press("kk").text() == screen_after(two_diodes)
+}
+
+test "a drag can pass over a place that's refused, but can't end there" {
+  expect screen_after("{two_diodes}mHH").contains("A part is in the way.")
+  expect screen_after("{two_diodes}mHH\r").contains("A part is in the way.")
+  expect screen_after("{two_diodes}mHH\rLL\r") == screen_after(two_diodes)
+  expect screen_after("adio\r\rcLL\rmHh\r").contains("That would change which pins are connected.")
 }

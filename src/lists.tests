@@ -2,7 +2,7 @@ import ./design { Label }
 import ./parts { Section }
 import ./symbols { Stock }
 import ./testing/bench { Bench }
-import ./testing/samples { point }
+import ./testing/samples { connections_of, pedal_connections, pedal_design, point }
 
 // Each part's right pin meets the next one's left pin.
 fn in_series(parts: [(Stock, Str)]) -> Design {
@@ -66,4 +66,8 @@ test "values that differ only in case get a row each" {
   var bench = Bench.new()
   for index, value in ["10k", "10K", "10k"] { bench.add("Resistor", 10 * index, value) }
   expect bench.parts_rows() == ["2,Resistor,10k,R1 R3", "1,Resistor,10K,R2"]
+}
+
+test "the pedal has the connections that it was drawn with" {
+  expect connections_of(pedal_design()) == pedal_connections
 }

@@ -1,3 +1,4 @@
+import ./testing/bench { clear_line, names_after, screen_after }
 import ./testing/samples { point }
 
 fn name(typed: Str) -> PartName { PartName.read(typed) else panic("that's a name") }
@@ -94,4 +95,19 @@ test "sections stay together when their part takes a name, loses one or is numbe
   expect names(parts) == "U1A U2A U1B"
   parts.rename_part(2, name("IC7"))
   expect names(parts) == "IC7A U2A IC7B" and parts.sections[0].is_locked
+}
+
+test "renumbering leaves a name alone until it's unlocked" {
+  right_to_left = "ares\r\rcHH\rcHH\r"
+  expect names_after("{right_to_left}N") == "R3 R2 R1"
+  expect names_after("{right_to_left}LLoN") == "R3 R2 R1"
+  expect names_after("{right_to_left}oN") == "R2 R1 R3"
+  expect names_after("{right_to_left}n{clear_line}r10\rN") == "R2 R1 R10"
+  expect names_after("{right_to_left}n{clear_line}r10\roN") == "R3 R2 R1"
+}
+
+test "a name that's refused stays in the box, with the reason" {
+  expect screen_after("ares\r\rnx\r").contains("R1x")
+  expect screen_after("ares\r\rnx\r").contains("A name is letters")
+  expect screen_after("ares\r\rocLL\rn\x7f1\r").contains("it's locked")
 }

@@ -1,6 +1,7 @@
 import random
 import ./design { Label }
 import ./drag
+import ./testing/bench { Bench }
 import ./testing/comparisons { expect_agreement }
 import ./testing/paper { Paper, pin_points }
 import ./testing/random_drawings {
@@ -120,4 +121,33 @@ test "a part's tags go with it wherever there's room for them all" (seed: u64) {
       expect_agreement(moved, moved_paper)
     }
   }
+}
+
+fn Bench.label_place(self, name: Str) -> (Int, Int)? {
+  label = try @drawn().labels.first_where(each => each.name == name)
+  (label.at.x, label.at.y)
+}
+
+test "a chip with 16 tags takes them all along, and one undo puts them back" {
+  var bench = Bench.new()
+  bench.press("s\rChip\t\t1 2 3 4 5 6 7 8\t16 15 14 13 12 11 10 9\r\r")
+  center = bench.cursor()
+  for pin in bench.drawn().pins() {
+    bench.screen.app.cursor = pin.at
+    bench.press("w{if pin.at.x < 0 { "hh" } else { "ll" }}\rtp{pin.name}\r")
+  }
+
+  before = bench.drawn()
+  expect bench.label_place("P1") == (-5, -4) and bench.label_place("P9") == (5, 3)
+
+  bench.screen.app.cursor = center
+  bench.press("mk\r")
+  expect bench.label_place("P1") == (-5, -5) and bench.label_place("P9") == (5, 2)
+  wires = bench.drawn().wires
+  expect wires.size == 16 and wires.all(wire => wire.to == wire.from.plus(2, 0))
+
+  bench.press("u")
+  expect bench.drawn() == before
+  bench.press("mL\r")
+  expect bench.label_place("P1") == (0, -4) and bench.label_place("P9") == (10, 3)
 }

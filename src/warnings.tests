@@ -1,10 +1,11 @@
 import random
+import ./app { App }
 import ./geometry { Orientation }
 import ./symbols { Stock }
-import ./testing/bench { Bench, clear_line }
+import ./testing/bench { Bench, clear_line, screen_after, two_diodes }
 import ./testing/paper { Paper }
 import ./testing/random_drawings { random_name, random_orientation, random_step }
-import ./testing/samples { point, reopened, warnings_of, wire }
+import ./testing/samples { connections_of, pedal_design, point, reopened, warnings_of, wire }
 import ./testing/steps { LabelName, Spot, Step, play, spot_at, take_step }
 
 fn Design.rail(edit self, name: Str, at: Point) { @put_label(Label { at, name, is_rail: true }) }
@@ -187,4 +188,75 @@ test "a battery is warned of just while its pins are joined, by whatever means" 
   }
 
   play(steps)
+}
+
+test "loose pins are counted, listed and visited, and can be marked as unused" {
+  expect screen_after("!").contains("No pin is loose")
+  expect screen_after("adio\r\r").contains("! 2 loose pins")
+  visited = "adio\r\r+\r!\x1b[B\r"
+  expect screen_after(visited).contains("Net: D1.K")
+  expect screen_after("{visited}x").contains("○───▶├──×")
+  expect screen_after("{visited}xhhhhg").contains("! 1 loose pin")
+  expect screen_after("{visited}xhhhhgx").contains("No warnings")
+}
+
+test "joined rails show while the wire that joins them is still being drawn" {
+  expect screen_after("gLp+9v\rwH").contains("! GND joined to +9V")
+  expect screen_after("gLp+9v\rwHl").contains("No warnings")
+}
+
+test "the warnings are listed worst first, and the top line counts only loose pins as loose" {
+  var bench = Bench.new()
+  bench.press("ares\r\rcllll\rhhxJgLp+9v\rwH\rJabat\r\rhhgllllg")
+  var contents = bench.drawn().contents()
+  contents.labels.push(Label { at: contents.sections[1].at, name: "HIDDEN" })
+  bench.screen.app = App.new(Design.of(contents))
+
+  // The keys mend the fault that each warning leads to.
+  for (summary, first, key) in [
+    ("! GND joined to +9V", "The supply rails GND and +9V are joined.", "d"),
+    ("! BT1 is shorted", "Battery BT1 is shorted.", "dlld"),
+    ("! Something is under R2", "Something is under R2.", "d"),
+    ("! Unused pin R1.2 is connected", "Pin R1.2 is marked as unused, but is connected.", "x"),
+    ("! 2 loose pins", "Pin R1.1 is loose.", "x"),
+  ] {
+    screen = bench.press("!").text()
+    expect screen.lines()[0].ends_with(summary) and screen.contains(first)
+    bench.press("\r{key}")
+  }
+}
+
+test "a pin's unused mark can be taken off where it meets another pin" {
+  met = "{two_diodes}hhxllmHh\rhh"
+  expect screen_after(met).contains("├──×───▶")
+  expect not screen_after("{met}x").contains("×")
+}
+
+const above_r2 = point(-2, -11)
+
+fn with_misspelled_rail() -> Design {
+  var pedal = pedal_design()
+  pedal.put_label(Label { at: above_r2, name: "9V", is_rail: true })
+  pedal
+}
+
+test "a misspelled rail leaves its pin loose, until that's marked as unused" {
+  var pedal = with_misspelled_rail()
+  expect warnings_of(pedal) == ["Pin R2.1 is loose."]
+  pedal.toggle_unused(above_r2)
+  expect warnings_of(pedal).is_empty() and connections_of(pedal).contains("\n9V: R2.1\n")
+}
+
+test "a wired pin that's marked as unused gets a warning, and keeps its net" {
+  left_of_c1 = point(-15, 0)
+  var pedal = with_misspelled_rail()
+  pedal.toggle_unused(left_of_c1)
+  expect warnings_of(pedal)
+    == ["Pin C1.1 is marked as unused, but is connected.", "Pin R2.1 is loose."]
+  for line in ["9V: R2.1", "net2: C1.1 J1.TIP"] {
+    expect connections_of(pedal).contains("\n{line}\n")
+  }
+
+  for pin in [left_of_c1, above_r2] { pedal.toggle_unused(pin) }
+  expect warnings_of(pedal).is_empty()
 }
