@@ -1,9 +1,12 @@
 # Hobby Schematic Sketcher
 
-Draws electronic schematics in the terminal. You place symbols and draw wires across several sheets,
-and it works out which pins are really connected, lights up the net under the cursor, warns of loose
-pins, joined supply rails, shorted batteries, things hidden under parts, missing sections and
-connected pins that are marked as unused, and numbers the parts.
+This program draws electronic schematics in the terminal, for documenting something homemade such as
+a guitar pedal. You place symbols and draw wires across several sheets. It works out which pins are
+really connected, lights up the net (the set of connected pins) under the cursor, and numbers the
+parts. It exports the drawing, a connection list and a parts list.
+
+It also warns you of loose pins, joined supply rails, shorted batteries, things hidden under parts,
+missing sections, and connected pins that are marked as unused.
 
 ```
                             R1      │         C2
@@ -14,15 +17,41 @@ J1            C1      │           ┠─┘  Q1             │  D1
 ┃            100n                 ┠▶┐                ─┬─
 ```
 
-    stet release -o out/sketcher    # builds it
-    cp -r examples/pedal my-pedal
-    out/sketcher my-pedal           # opens that folder, or starts one if it's new
-    out/sketcher my-pedal --export  # exports without opening the editor
+## A first schematic
+Build the program, and start it on a folder that's empty or doesn't exist yet.
 
-Changes are saved as you go, in the folder's schematic.json. An export writes drawing.svg,
-connections.txt and parts.csv beside it. If schematic.json is deleted or changed while the editor is
-open, your drawing is written again at the next save or when you leave. The other version is kept
-first, as schematic.other1.json or with the lowest free number.
+    stet release -o out/sketcher
+    out/sketcher lamp
+
+Then press these keys, which wire a resistor to an LED. Capitals matter: `l` and `h` move the cursor
+one square right or left, and `L` and `H` move it five.
+
+1. Press `a`, type `res` and press Enter to choose a resistor. Press Enter again to put R1 down.
+2. Press `a`, type `led` and press Enter. Press `L` twice, and Enter to put D1 down there.
+3. Press `h` twice to reach the LED's left pin, and `w` to begin a wire there.
+4. Press `H` and `h` to take the wire to the resistor's right pin, and Enter to finish it.
+5. Press `e` to export, and `q` to quit.
+
+The folder now has the picture in drawing.svg, the parts list in parts.csv, and this connection list
+in connections.txt:
+
+    net1: D1.A R1.2
+    unconnected: D1.K
+    unconnected: R1.1
+
+    Warning: Pin D1.K is loose.
+    Warning: Pin R1.1 is loose.
+
+The first line says that the LED's anode is connected to pin 2 of the resistor. The other two pins
+reach nothing yet, so each gets a warning.
+
+Your changes are saved as you go, in the folder's schematic.json, so the same command opens the
+drawing again. To look at a larger one, try a copy of the pedal. The last command here exports it
+without opening the editor.
+
+    cp -r examples/pedal my-pedal
+    out/sketcher my-pedal
+    out/sketcher my-pedal --export
 
 ## Keys
 | To | Press |
@@ -42,31 +71,38 @@ first, as schematic.other1.json or with the lowest free number.
 | Go to another sheet, or show the others beside this one | Tab, Shift-Tab or `1` to `9`, `b` |
 | Undo, redo, export, get help or quit | `u`, `U`, `e`, `?`, `q` |
 
-`D` asks first if the sheet has anything on it. `y` deletes it, and any other key keeps it.
+## The fine print
+NOTES.md has the smaller rules that this page leaves out.
 
-In a line of text, Alt with `b`, `f`, Left or Right moves by a word, and with `d` or Backspace it
-deletes one. Otherwise Alt keys do nothing. A terminal sends Alt as an Esc just before the key, so a
-key that follows Esc at once may count as Alt, and then the Esc is lost. That's within about a
-twentieth of a second, or longer if the editor is busy or the connection is slow.
-
+### Wires and labels
 A wire that ends on another is joined to it, and gets a dot. One that's drawn straight across isn't,
-until you press `.` there. Labels with the same name are joined, on any sheet.
+until you press `.` there. Labels with the same name are joined, on any sheet, and that includes
+rails and grounds.
 
-A *tag* is a straight wire of up to five squares from a pin to a label, a rail or a ground, which
-nothing else touches. A part takes its tags along when it's moved, rotated or flipped. If there's no
-room for one of them, all their labels stay, and the wires are drawn again.
+### Warnings
+A pin is loose if it reaches no other pin, even if it has a wire, a label or a rail. So 9V typed for
++9V gets a warning, but a misspelled rail with two pins on it isn't caught. For a supply that's off
+the page, press `x` on the pin to mark it as unused, which silences the warning.
 
-A pin is loose if it reaches no other pin, even on a rail, so 9V typed for +9V gets a warning. For a
-supply that's off the page, `x` on the pin silences it. A misspelled rail with two pins on it isn't
-caught.
+Two rails are joined if they have different names and are on one net, even 9V and +9V. For that
+warning alone, a plain label counts as a rail if it's GND or a voltage. A voltage is an optional +
+or -, digits with at most one decimal point between them, V, and perhaps more digits, as in +9V,
+4.5V or 3V3. Any other name, such as VCC or AGND, counts only if there's a rail of that name, so put
+those with `p`.
 
-For the warning of joined rails, a plain label counts as a rail if it's GND or a voltage. That's an
-optional + or -, digits with at most one decimal point between them, V, and perhaps more digits, as
-in +9V, 4.5V or 3V3. Any other name, such as VCC or AGND, counts only if there's a rail of that
-name, so put those with `p`. A stock battery whose two pins are on one net gets a warning too, but a
-symbol of your own never does.
+A stock battery whose two pins are on one net gets a warning too, but a symbol of your own never
+does.
 
-## Moving a part to another sheet
+### Moving a part
+A part's wires follow it when it's moved, rotated or flipped. The same pins stay connected, or else
+the move is refused.
+
+A *tag* is one straight wire of up to five squares from a pin to a label, a rail or a ground, which
+nothing else touches, except by merely crossing it. A part takes its tags along, and each keeps its
+length and turns with it. If there's no room for one of them, all their labels stay, and the wires
+are drawn again.
+
+### Moving a part to another sheet
 While you move a part with `m`, Tab, Shift-Tab and `1` to `9` take it to another sheet, where you
 can still rotate and flip it. It keeps its name, value, lock and unused marks, and only that section
 goes. The move and its labels are one undo. If it ends on the part's own sheet, it's a plain drag.
@@ -79,7 +115,7 @@ goes. The move and its labels are one undo. If it ends on the part's own sheet, 
 - The move is refused if it would put something under a part or a label on a different one, if a tag
   would touch anything new, or if it would change what's connected.
 
-## Sections
+### Sections
 A dual or quad op amp, a DPDT or 3PDT switch and a dual potentiometer are each one part with several
 *sections*, such as U1A and U1B. An op amp's last section is its supply. Each is placed by itself,
 on any sheet, and they share a name, a value and a lock. Pins go by their numbers on the package, as
@@ -94,6 +130,27 @@ in U1.5, and the parts list counts the part once.
   `1 2 | 5 6`, the right pins `3 | 4` and the top pins `| | 14 7` make two gates and a supply.
 - Turned sections whose boxes differ in size can't take each other's letters. Each box is sized for
   its own pins' names, so a CD4093's A and D can swap when they're level, but not when turned.
+
+### Deleting a sheet
+`D` asks first if the sheet has anything on it. `y` or `Y` deletes it, as one undo, and a redo
+doesn't ask again. Any other key keeps the sheet and does nothing else, except that Ctrl-C still
+quits and Ctrl-Z still suspends. An Alt key or a paste leaves the question open.
+
+### Alt keys
+In a line of text, Alt with `b`, `f`, Left or Right moves by a word, and with `d` or Backspace it
+deletes one. Otherwise Alt keys do nothing. A terminal sends Alt as an Esc just before the key, so a
+key that follows Esc at once may count as Alt, and then the Esc is lost. That's within about a
+twentieth of a second, or longer if the editor is busy or the connection is slow.
+
+### If another program changes the file
+If schematic.json or its folder is deleted while the editor is open, or the file is changed, your
+drawing is written again at the next save, at Ctrl-Z or when you leave. The other version is kept
+first, as schematic.other1.json or with the lowest free number. If it can't be kept, or isn't a
+file, it's left alone and the save fails. The screen names the latest kept file from then on, and
+standard error names them all at exit.
+
+A write by another program can still be lost, if it comes in the instant between a save's last look
+at the file and its rename.
 
 ## What's proved
 The proofs are about the drawing in memory, and about calls that finish without a panic. They take

@@ -5,6 +5,23 @@ import server/scenarios {
 import ./testing/machine { file, on_machine, open_editor, open_pedal, press, screen }
 import ./testing/samples { pedal_file }
 
+test "the first schematic in README.md exports the list that's shown there" with scenarios {
+  on_machine(() => {
+    editor = open_editor()
+    for keys in ["ares\r\r", "aled\rLL\r", "hhw", "Hh\r", "eq"] { editor.type_text(keys) }
+    expect editor.wait_for_exit(1s) == 0
+    expect read_file("fuzz/connections.txt") == """
+      net1: D1.A R1.2
+      unconnected: D1.K
+      unconnected: R1.1
+
+      Warning: Pin D1.K is loose.
+      Warning: Pin R1.1 is loose.
+
+      """
+  })
+}
+
 test "e exports the drawing as it is then, and --export what was saved" with scenarios {
   on_machine(() => {
     expect run_command("fuzz --export").exit_code == 1
