@@ -152,49 +152,76 @@ standard error names them all at exit.
 A write by another program can still be lost, if it comes in the instant between a save's last look
 at the file and its rename.
 
-## What's proved
-The proofs are about the drawing in memory, and about calls that finish without a panic. They take
-each symbol's pins, body and sections as given. They say what an edit does if it goes through. Which
-edits are accepted is only tested.
+## How far you can rely on it
+Some rules are *proved*: the compiler has shown that they hold for every drawing. One is *checked*
+each time that you move a part. The rest are only *tested*, on examples and on random drawings.
 
-- **Nets.** Two things are in one net exactly when a chain of wires and matching labels leads from
-  one to the other. A pin, a label or a wire's end is connected to a wire that it touches anywhere.
-  Two wires that meet are connected, unless they merely cross, and no chain goes through a crossing.
-  That holds after every edit, and in a file that was edited by hand.
-- **Lines and crossings.** Drawing a wire adds just its own lines. Adding a new part, a label or a
-  dot changes no line. None of these joins two wires that cross, unless there's a wire's end, a pin,
-  a label or a dot at that point, and none turns a joint into a crossing. Erasing never puts a dot
-  on a crossing. What it erases is only tested.
-- **The lit net.** On any wire, other than at a crossing, the cursor picks that wire's net. The pins
-  and labels that are gathered for a net are exactly those on it, and the warnings come from the
-  same nets. Painting the screen and writing the connection list from them are only tested.
-- **Names.** No two parts have the same name. A part's sections share a symbol, a value and a lock,
-  and none is there twice, even in a file that was edited by hand. Adding a part or a section
-  changes no other. Renumbering changes only the numbers of unlocked parts. Naming a whole part
-  changes only names and locks. Neither moves a section to another part.
-- **Naming a section** moves no wire or label, and leaves pins on just the same squares. The section
-  gets the name, and any section that had it gets the old one. No other changes, and nothing is
-  taken from another part that's locked. The pins' new numbers, and that unused marks stay put, are
-  only tested.
-- **The parts list** is written from a list that has each part just once, whichever of its sections
-  are placed. Grouping that into rows is only tested.
-- **Warnings.** A pin that reaches no other gets one unless it's marked as unused, and a marked pin
-  gets one if it does reach another. Any two joined rails are both named in warnings, and so are
-  plain labels that count as rails. Which names are voltages is only tested. A stock battery gets
-  one exactly when its pins are connected. A part gets one exactly when something is under it, and a
-  section exactly when it's missing. That a warning names only pins and rails that are really there,
-  that each pin is counted just once, that no warning is repeated, and their order are only tested.
-- **Opening a file** keeps all its sheets, symbols, parts, labels and lines. Reading and writing the
-  JSON are only tested.
-- **A move** leaves the part where you put it, turned as you asked, with its name, value, lock and
-  unused marks. No other part or section changes.
-  - *Within a sheet,* no label is added, lost or renamed. One can move only if it's on one of the
-    part's pins or tags. Where it goes is only tested.
-  - *To another sheet,* every line stays, except the part's tags. So does every label, unless it's
-    on one of those tags, or on a pin of the part that has no wire. What the move adds is only
-    tested, and that includes the tags and labels that go along, and that a rail is still a rail.
+In short, it's proved that the program works out the right nets, that wires which merely cross
+aren't connected, that a move keeps the same pins connected, and that numbering never repeats a name
+or changes a locked one. The keys, the screen, saving and the exported files are only tested.
 
-## What's checked on every move
+The proofs have three limits:
+- They're about the drawing in memory, and about calls that finish without a panic.
+- They take each symbol's pins, body and sections as given.
+- They say what an edit does if it goes through. Which edits are accepted is only tested.
+
+### What's proved about connections
+Two things are in one net exactly when a chain of wires and matching labels leads from one to the
+other. A pin, a label or a wire's end is connected to a wire that it touches anywhere. Two wires
+that meet are connected, unless they merely cross, and no chain goes through a crossing. All of that
+holds after every edit, and in a file that was edited by hand.
+
+Drawing a wire adds just its own lines, and adding a new part, a label or a dot changes no line.
+None of those edits joins two wires that cross, unless there's a wire's end, a pin, a label or a dot
+at that point. None turns a joint into a crossing, except for taking a dot away. Erasing never puts
+a dot on a crossing, but what it erases is only tested.
+
+On any wire, other than at a crossing, the cursor picks that wire's net. The pins and labels that
+are gathered for a net are exactly those on it, and the warnings come from the same nets. Painting
+the screen and writing the connection list from them are only tested.
+
+### What's proved about names
+No two parts have the same name. A part's sections share a symbol, a value and a lock, and none is
+there twice, even in a file that was edited by hand.
+
+- Adding a part or a section changes no other.
+- Renumbering changes only the numbers of unlocked parts, and naming a whole part changes only names
+  and locks. Neither moves a section to another part.
+- Naming a section gives it that name, and gives its old one to any section that had the new one.
+  No other section changes, and nothing is taken from another part that's locked. No wire or label
+  moves, and pins are left on just the same squares. The pins' new numbers, and that unused marks
+  stay put, are only tested.
+
+### What's proved about warnings
+- A pin that reaches no other gets a warning unless it's marked as unused, and a marked pin gets one
+  if it does reach another.
+- Any two joined rails are both named in warnings, and so are plain labels that count as rails.
+  Which names are voltages is only tested.
+- A stock battery gets a warning exactly when its pins are connected.
+- A part gets one exactly when something is under it, and a section exactly when it's missing.
+
+It's only tested that a warning names only pins and rails that are really there, that each pin is
+counted just once, that no warning is repeated, and that they come in the right order.
+
+### What's proved about files
+Opening a file keeps all its sheets, symbols, parts, labels and lines. Reading and writing the JSON
+are only tested.
+
+The parts list is written from a list that has each part just once, whichever of its sections are
+placed. Grouping that into rows is only tested.
+
+### What's proved about a move
+A move leaves the part where you put it, turned as you asked, with its name, value, lock and unused
+marks. No other part or section changes.
+
+Within a sheet, no label is added, lost or renamed. One can move only if it's on one of the part's
+pins or tags, and where it goes is only tested.
+
+In a move to another sheet, every line stays, except the part's tags. So does every label, unless
+it's on one of those tags, or on a pin of the part that has no wire. What the move adds is only
+tested. That includes the tags and labels that go along, and that a rail is still a rail.
+
+### What's checked on every move
 The wires and labels that a move, a rotation or a flip makes aren't proved right. They're checked
 each time, and the move is refused if the check fails. The check is proved to pass only if:
 - Pins, and the names of labels that were already there, are connected to each other just as they
@@ -205,10 +232,11 @@ each time, and the move is refused if the check fails. The check is proved to pa
 The check doesn't say where the wires of the part's own nets run, or where they have dots. That tags
 go along, keep their length and touch nothing new is only tested.
 
-## What's only tested
-Each symbol's pins, body and sections, that no edit puts anything under a part, that no wire is
-there twice, what each key does, the order of numbering, routing, the screen, undo, saving and the
-three exports.
+### What's only tested
+Besides the things named above, these are only tested: each symbol's pins, body and sections, what
+each key does, the order of numbering, routing, the screen, undo, saving and the three exports. So
+are the rules that no edit puts anything under a part, and that no wire is there twice. These are
+the main tests:
 
 - A slow model follows the drawn lines through random edits and drags, with symbols of your own too.
   It's compared with the nets, the warnings, the connection list, the lit cells on every sheet, the
@@ -227,5 +255,4 @@ three exports.
 - Alt is pressed with each key, in every dialog and with everything that can be held.
 - Random keys never delete a sheet that has anything on it without a yes.
 - Saving is tried with kills, a failing disk, and another program that deletes or replaces the file.
-  A write by another program in the instant between a save's last look and its rename can be lost.
 - The built program edits and exports schematics of 10,000 parts, sections and shorted batteries.
