@@ -153,12 +153,13 @@ A write by another program can still be lost, if it comes in the instant between
 at the file and its rename.
 
 ## How far you can rely on it
-Some rules are *proved*: the compiler has shown that they hold for every drawing. One is *checked*
-each time that you move a part. The rest are only *tested*, on examples and on random drawings.
+Some rules are *proved*, which means that the compiler has shown that they hold for every drawing.
+Others are only *tested*, on examples and on random drawings.
 
 In short, it's proved that the program works out the right nets, that wires which merely cross
-aren't connected, that a move keeps the same pins connected, and that numbering never repeats a name
-or changes a locked one. The keys, the screen, saving and the exported files are only tested.
+aren't connected, and that numbering never repeats a name or changes a locked one. That a move keeps
+the same pins connected is checked on every move, by code that's itself proved. The keys, the
+screen, saving and the exported files are only tested.
 
 The proofs have three limits:
 - They're about the drawing in memory, and about calls that finish without a panic.
@@ -173,8 +174,8 @@ holds after every edit, and in a file that was edited by hand.
 
 Drawing a wire adds just its own lines, and adding a new part, a label or a dot changes no line.
 None of those edits joins two wires that cross, unless there's a wire's end, a pin, a label or a dot
-at that point. None turns a joint into a crossing, except for taking a dot away. Erasing never puts
-a dot on a crossing, but what it erases is only tested.
+at that point. None turns a joint into a crossing. Erasing never puts a dot on a crossing, but what
+it erases is only tested.
 
 On any wire, other than at a crossing, the cursor picks that wire's net. The pins and labels that
 are gathered for a net are exactly those on it, and the warnings come from the same nets. Painting
