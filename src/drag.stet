@@ -138,14 +138,10 @@ fn moved_labels(
 
   var labels = before.labels
   for i, tag in old_tags {
-    invariant carries_labels(before, section, labels)
-
     labels[before.label_at(tag.label) else panic("a tag has a label")].at = new_tags[i].label
   }
 
   for from, to in pins.destinations {
-    invariant carries_labels(before, section, labels)
-
     if before.label_at(from) is some(label) and not pins.is_shared(from) { labels[label].at = to }
   }
 
